@@ -1,0 +1,38 @@
+// Finds the bright bands in a profile, by smoothing it along its local tilt.
+//
+// 1. Each pixel gets a contrast: how much brighter it is than the pixels above and below it.
+// 2. For each tilt, the contrasts are added up along the line that runs through the pixel.
+// 3. Along a layer they reinforce each other, and across one they cancel. A tilt's consistency is
+//    the share that survives the adding, on the pixel's line and the two on either side of it.
+// 4. The most consistent tilt is kept, and its sum is the smoothed pixel.
+// 5. A band is a smoothed pixel that is consistent enough, and a peak in its column.
+part plain
+
+import ./profile { Profile }
+
+pub const tilt_unit = 8  // A tilt of this much is one row deeper in each column.
+pub const brightness_unit = 16  // A brightness of this much is one level above the background.
+const background_rows = 8  // The background is this many rows above a pixel, and as many below.
+const side_lines = 2  // Consistency takes in this many lines on either side.
+
+// A band has to outshine this many rows on either side. Otherwise a line that only grazes a bright
+// layer would make a ghost beside it.
+const peak_rows = 4
+
+// These ranges keep every sum within 16 bits.
+pub type Reach = Int where 1 <= it <= 24
+pub type MaxTilt = Int where 0 <= it <= 16
+pub type Percent = Int where 0 <= it <= 100
+
+pub data Smoothing {
+  reach: Reach = 12,  // how many columns a line runs on each side of its pixel
+  max_tilt: MaxTilt = 8,
+  min_consistency: Percent = 60,
+}
+
+pub data Band { row: Size, brightness: u16, tilt: i8 }
+
+// Returns each column's bands, from the top down.
+pub fn find(profile: Profile, smoothing: Smoothing) -> List<List<Band>> {
+  find_plainly(profile, smoothing)
+}

@@ -1,0 +1,40 @@
+import ./sample { Survey }
+
+fn picture(columns: Size, rows: Size, level: fn(Int, Int) -> u8) -> Profile {
+  levels = List.filled_by(columns * rows, i => level(i % columns, i / columns))
+  Profile { columns, rows, levels }
+}
+
+// It takes 8 columns to tell two neighboring tilts apart.
+const short_reach = Smoothing { reach: 8, max_tilt: 8 }
+
+test "a clean line is one band in every column, with its own tilt" {
+  tilt = each(-8, 0, 8)
+  line = picture(12, 40, (column, row) => if row == 20 + tilt / 8 * column { 140 } else { 100 })
+  for column, found in find(line, short_reach) {
+    // Half of the line's 40 levels are left as contrast, even at the ends of the route.
+    expect found == [Band { row: 20 + tilt / 8 * column, brightness: 20 * 16, tilt: i8(tilt) }]
+  }
+}
+
+test "changes of gain from column to column aren't bands" {
+  streaks = picture(12, 20, (column, _) => u8(column * 83 % 256))
+  expect find(streaks, short_reach).all(found => found.is_empty())
+}
+
+test "a line that flickers between bright and dark isn't consistent" {
+  flicker =
+    picture(13, 20, (column, row) => if row != 10 { 100 } else { u8(190 - column % 2 * 150) })
+  flat = Smoothing { reach: 4, max_tilt: 0 }
+  expect find(flicker, flat)[6] == []
+  expect find(flicker, Smoothing { ..flat, min_consistency: 0 })[6].any(band => band.row == 10)
+}
+
+test "a layer is found in noise" {
+  survey = Survey { columns: 25, rows: 70, seed: 1 }
+  for column, found in find(survey.profile(), Smoothing { max_tilt: 2 }) {
+    // The layer is 50 levels bright. Noise can make a band too, but only a dim one.
+    [band] = found.filter(band => band.brightness > 10 * 16) else panic("expected one bright band")
+    expect (F64(band.row) - survey.true_row(0, column)).abs() <= 1.5
+  }
+}

@@ -1,0 +1,60 @@
+// A made-up survey whose true layers are known, for trying the command and judging its answers.
+import math { tau }
+import random
+import ./profile { Profile }
+
+const layer_spacing = 30  // rows
+const noise = 14.0        // The noise's standard deviation, in levels.
+const short_fade = 26     // columns
+const long_fade = 120     // columns
+
+pub data Survey { columns: Size, rows: Size, seed: Int } where columns >= 1, rows >= 1
+
+pub fn Survey.layer_count(self) -> Int { max(@rows * 9 / 10 / layer_spacing - 1, 0) }
+
+// The layers are folded together, more so at depth, and each has a slight ripple of its own.
+pub fn Survey.true_row(self, layer: Int, column: Int) -> F64 {
+  x = tau * F64(column)
+  level_row = F64((layer + 1) * layer_spacing + layer * layer * 7 % 11)
+  fold = 0.7 * (x / 610.0).sin() + 0.3 * (x / 230.0 + 1.0).sin()
+  fold_height = min(F64(@rows) / 10.0, 36.0) * level_row / F64(@rows)
+  level_row + fold * fold_height + 1.5 * (x / 350.0 + F64(layer)).sin()
+}
+
+// One layer in three has short fades all along the route, and one in five has one long fade.
+pub fn Survey.is_faded(self, layer: Int, column: Int) -> Bool {
+  long_start = @columns * (5 + layer % 3) / 8
+  (layer % 3 == 1 and (column + 97 * layer) % 500 >= 500 - short_fade)
+    or (layer % 5 == 3 and long_start <= column < long_start + long_fade)
+}
+
+// Echoes weaken with depth, and the radar's gain jumps from one column to the next.
+pub fn Survey.profile(self) -> Profile {
+  var rng = random.new(@seed)
+  gains = List.filled_by(@columns, _ => 6.0 * rng.normal())
+  var levels = List<u8>()
+  for row in 0..@rows {
+    background = 130.0 - 60.0 * F64(row) / F64(@rows)
+    for gain in gains {
+      levels.push(to_level(background + gain + noise * rng.normal()))
+    }
+  }
+
+  for layer in 0..@layer_count() {
+    strength = 50.0 - 22.0 * F64(layer) / F64(@layer_count())
+    for column in 0..@columns {
+      if @is_faded(layer, column) { continue }
+      center = @true_row(layer, column)
+      nearest = center.round().to_int() else panic("a layer is inside the profile")
+      for row in max(nearest - 4, 0)..min(nearest + 5, @rows) {
+        edit level = levels[row * @columns + column]
+        level = to_level(F64(level) + strength * (-(F64(row) - center).powi(2) / 4.0).exp())
+      }
+    }
+  }
+
+  Profile { columns: @columns, rows: @rows, levels }
+}
+
+// The receiver saturates at black and at white.
+fn to_level(echo: F64) -> u8 { u8((echo + 0.5).to_int_clamped(0, 255)) }

@@ -1,0 +1,15 @@
+test "the true layers are inside the profile, and well apart" (extra_rows: u16, column: u16) {
+  survey = Survey { columns: 70_000, rows: Int(extra_rows) + 1, seed: 0 }
+  var above = 0.0
+  for layer in 0..survey.layer_count() {
+    row = survey.true_row(layer, column)
+    expect above + 12.0 < row < F64(survey.rows - 4)
+    above = row
+  }
+}
+
+test "a seed repeats its noise" {
+  survey = Survey { columns: 8, rows: 70, seed: 1 }
+  expect survey.profile() == survey.profile()
+  expect survey.profile() != Survey { ..survey, seed: 2 }.profile()
+}
