@@ -1,0 +1,43 @@
+test "a bridge is labeled, and ends at an echo" {
+  var tracks = Tracks.new([5], 2)
+  expect tracks.extend(0, [6, 7], 8)
+  expect tracks.layers[0].map(pick => (pick.row, pick.source.name))
+    == [(5, "marked"), (6, "bridged"), (7, "bridged"), (8, "traced")]
+}
+
+test "a layer can't touch another, even past one that has ended" {
+  var tracks = Tracks.new([2, 4, 6], 2)
+  expect tracks.extend(2, [5, 5], 5)
+  before = tracks
+  expect not tracks.extend(0, [], 5)
+  expect not tracks.extend(0, [3, 6], 3)
+  expect tracks == before
+  expect tracks.extend(0, [4, 4], 4)
+  expect not tracks.extend(1, [], 4)
+}
+
+type Layer = Int where 0 <= it < 4
+type Row = Int where 0 <= it < 8
+
+test "a proposal is refused exactly when it would break the order" (
+  steps: List<(Layer, Row?, Row)>,
+) {
+  var tracks = Tracks.new([1, 3, 4, 6], 1)
+  var rows: List<List<Int>> = [[1], [3], [4], [6]]
+  for (layer, guess, row) in steps {
+    bridge: List<Size> = if guess is some(guessed) { [guessed] } else { [] }
+    var proposed = rows
+    for next in bridge + [row] { proposed[layer].push(next) }
+    is_ordered = every lower in 0..4 {
+      every upper in 0..lower {
+        every step in 0..min(proposed[upper].size, proposed[lower].size) {
+          proposed[upper][step] < proposed[lower][step]
+        }
+      }
+    }
+
+    expect tracks.extend(layer, bridge, row) == is_ordered
+    if is_ordered { rows = proposed }
+    expect tracks.layers.map(picks => picks.map(pick => Int(pick.row))) == rows
+  }
+}
