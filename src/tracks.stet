@@ -32,6 +32,12 @@ pub spec fn has_only_short_gaps(picks: [Pick], max_gap: Int) -> Bool {
     }
 }
 
+pub fn go_down(marks: [Size]) -> Bool {
+  every lower in 0..marks.size {
+    every upper in 0..lower { marks[upper] < marks[lower] }
+  }
+}
+
 pub fn Tracks.new(marks: [Size], max_gap: Size) -> Tracks {
   require every lower in 0..marks.size {
     every upper in 0..lower { marks[upper] < marks[lower] }

@@ -1,0 +1,167 @@
+// Follows the marked layers from band to band, on one side of the drill site.
+import ./bands { Band }
+import ./tracks { Tracks, go_down }
+
+const fine = 256              // Positions, tilts and averages are kept in 256ths.
+const tilt_memory = 4         // A layer's tilt is averaged over about this many columns,
+const brightness_memory = 64  // and its usual brightness over this many.
+const nearby_rows = 40        // A faded layer is steered by the bands within this many rows.
+
+pub data Limits {
+  max_gap: Size = 40,  // the most columns in a row that may be bridged
+  search: u8 = 3,      // how many rows a band may be from where its layer is expected
+}
+
+pub table Direction | sign: Int {
+  backward          | -1
+  forward           | 1
+}
+
+// Why a layer stops before the route does.
+pub type Loss = faded | too_close | left_profile | unconfirmed
+
+// `losses` has none for a layer that reaches the end of the route.
+pub data Side { tracks: Tracks, losses: List<Loss?> } where losses.size == tracks.layers.size
+
+// A layer that hasn't been lost yet.
+data Follower {
+  layer: Size,
+  position: Int,
+  tilt: Int,
+  usual_brightness: Int = 0,
+  echoes: Size = 0,
+  course: List<Int> = [],  // its position in each column since its last echo
+}
+
+// `found` has each column's bands, and `marks` has each layer's row at the drill site.
+pub fn follow(
+  found: [List<Band>],
+  rows: Size,
+  drill_column: Size,
+  marks: [Size],
+  direction: Direction,
+  limits: Limits,
+) -> Side {
+  require drill_column < found.size, go_down(marks)
+
+  var tracks = Tracks.new(marks, limits.max_gap), losses = List<Loss?>.filled(marks.size, none)
+  var followers = List.filled_by(marks.size, layer => {
+    position = marks[layer] * fine
+    Follower { layer, position, tilt: nearby_tilt(found[drill_column], position) else 0 }
+  })
+
+  last_step = if direction is :forward { found.size - 1 - drill_column } else { drill_column }
+  for step in 1..=last_step {
+    column_bands = found[drill_column + direction.sign * step]
+    for edit follower in followers { follower.position += direction.sign * follower.tilt }
+    choices = List.filled_by(followers.size, i => choose(followers, i, column_bands, limits.search))
+
+    // Echoes are placed first, so that a faded layer gives way to one that can be seen.
+    for i, choice in choices {
+      if choice is some(band) {
+        losses[followers[i].layer] = followers[i].land(band, edit tracks, rows)
+      }
+    }
+
+    for i, choice in choices {
+      if choice is none {
+        losses[followers[i].layer] = followers[i].coast(column_bands, tracks, step, rows, limits)
+      }
+    }
+
+    followers.retain(follower => losses[follower.layer] is none)
+  }
+
+  for follower in followers {
+    if not follower.course.is_empty() { losses[follower.layer] = :unconfirmed }
+  }
+
+  Side { tracks, losses }
+}
+
+// Returns the nearest band that can be this layer's echo, or the upper of two that are as near.
+// Smoothing blurs the edge of a fade, and half the usual brightness is where that edge really is.
+fn choose(followers: [Follower], i: Size, column_bands: [Band], search: u8) -> Band? {
+  follower = followers[i]
+  var nearest: Band? = none, nearest_distance = Int.max_value()
+  for band in bands_near(column_bands, follower.position, search) {
+    position = band.row * fine
+    if 2 * fine * Int(band.brightness) < follower.usual_brightness { continue }
+
+    // A band that's halfway to a neighbor or further isn't this layer's to take.
+    if i > 0 and 2 * position <= followers[i - 1].position + follower.position { continue }
+    if followers.get(i + 1) is some(lower) and 2 * position >= follower.position + lower.position {
+      continue
+    }
+
+    distance = (position - follower.position).abs()
+    if distance < nearest_distance { (nearest, nearest_distance) = (band, distance) }
+  }
+
+  nearest
+}
+
+// Takes the band as the layer's echo, and bridges any gap behind it.
+fn Follower.land(edit self, band: Band, edit tracks: Tracks, rows: Size) -> Loss? {
+  // The bridge keeps the shape of the course, and shares out the miss so that it meets the echo.
+  miss = band.row * fine - @position
+  var bridge = List<Size>()
+  for i, position in @course {
+    row = nearest_row(position + miss * (i + 1) / (@course.size + 1))
+    if not 0 <= row < rows { return :left_profile }
+    bridge.push(row)
+  }
+
+  if not tracks.extend(@layer, bridge, band.row) { return :too_close }
+
+  @course.clear()
+  @position = band.row * fine
+  @steer(fine_tilt(band))
+  @echoes += 1
+  @usual_brightness += (fine * Int(band.brightness) - @usual_brightness)
+    / min(@echoes, brightness_memory)
+  none
+}
+
+// Carries on through a column that has no echo of the layer.
+fn Follower.coast(
+  edit self,
+  column_bands: [Band],
+  tracks: Tracks,
+  step: Size,
+  rows: Size,
+  limits: Limits,
+) -> Loss? {
+  row = nearest_row(@position)
+  if not 0 <= row < rows { return :left_profile }
+
+  // Any closer to another layer, and it could take that layer's band.
+  is_clear = tracks.has_room(@layer, step, row - limits.search)
+    and tracks.has_room(@layer, step, row + limits.search)
+  if not is_clear { return :too_close }
+  if @course.size == limits.max_gap { return :faded }
+
+  @course.push(@position)
+  if nearby_tilt(column_bands, @position) is some(tilt) { @steer(tilt) }
+  none
+}
+
+fn Follower.steer(edit self, tilt: Int) { @tilt += (tilt - @tilt) / tilt_memory }
+
+// The average tilt of the bands around a position, in which brighter ones count for more.
+fn nearby_tilt(column_bands: [Band], position: Int) -> Int? {
+  near = bands_near(column_bands, position, nearby_rows)
+  weight = near.sum(band => Int(band.brightness))
+  if weight == 0 { return none }
+  near.sum(band => Int(band.brightness) * fine_tilt(band)) / weight
+}
+
+fn bands_near(column_bands: [Band], position: Int, rows: u8) -> [Band] {
+  reach = Int(rows) * fine
+  rest = column_bands[column_bands.partition_point(band => band.row * fine < position - reach)..]
+  rest[..rest.find_where(band => band.row * fine > position + reach) else rest.size]
+}
+
+fn fine_tilt(band: Band) -> Int { Int(band.tilt) * fine / bands.tilt_unit }
+
+fn nearest_row(position: Int) -> Int { (position + fine / 2).floor_div(fine) }

@@ -1,0 +1,87 @@
+import ./tracks { Pick }
+
+// Reads a drawing, with a line for each row. # is a level band, and + is one that's under half as
+// bright. \ and / are bands that tilt by a row in each column.
+fn drawn_bands(lines: [Str]) -> List<List<Band>> {
+  List.filled_by(lines[0].size, column => {
+    var column_bands = List<Band>()
+    for row, line in lines {
+      if line[column] == '.' { continue }
+      brightness: u16 = if line[column] == '+' { 49 } else { 100 }
+      tilt: i8 = match line[column] {
+        '\\' => 8
+        '/' => -8
+        else => 0
+      }
+
+      column_bands.push(Band { row, brightness, tilt })
+    }
+
+    column_bands
+  })
+}
+
+// A row is a digit if it's the mark or an echo, and a letter from a for 0 if it's bridged.
+fn pick_text(pick: Pick) -> Text {
+  "{Char(u8(pick.row) + if pick.source is :bridged { 'a' } else { '0' })}"
+}
+
+// Follows the marks forward from column 0, and describes each layer.
+fn followed(lines: [Str], marks: [Size], max_gap: Size = 3, search: u8 = 1) -> List<Text> {
+  side = follow(drawn_bands(lines), lines.size, 0, marks, :forward, Limits { max_gap, search })
+  List.filled_by(marks.size, layer => {
+    rows = side.tracks.layers[layer].map(pick_text).join("")
+    if side.losses[layer] is some(loss) { "{rows} {loss.name}" } else { rows }
+  })
+}
+
+test "a layer steps from band to band, within the search" {
+  expect followed(["##....", "..#...", "...###"], [0]) == ["001222"]
+  expect followed(["##....", "......", "..####"], [0]) == ["00 faded"]
+}
+
+test "a gap of the allowed length is bridged, and a longer one ends the layer for good" {
+  expect followed(["##...##"], [0]) == ["00aaa00"]
+  expect followed(["##....####"], [0]) == ["00 faded"]
+  expect followed(["##.##"], [0], max_gap: 0) == ["00 faded"]
+}
+
+test "each gap has the whole allowance" { expect followed(["#...#...#"], [0]) == ["0aaa0aaa0"] }
+
+test "a gap that's still open at the end of the route isn't guessed" {
+  expect followed(["###.."], [0]) == ["000 unconfirmed"]
+}
+
+test "a band that's under half the usual brightness is a gap" {
+  expect followed(["###++##"], [0]) == ["000aa00"]
+  expect followed(["+++++##"], [0]) == ["0000000"]
+}
+
+test "a bridge bends to meet the echo" {
+  expect followed(["##....", "......", "......", "....##"], [0], search: 3) == ["00bc33"]
+}
+
+test "a faded layer moves with the bands around it" {
+  lines = [`\....`, `.\...`, `..\..`, `...\.`, `\...\`, `.....`, `.....`, `.....`, `....\`]
+
+  expect followed(lines, [4]) == ["4fgh8"]
+}
+
+test "a layer that runs off the top is ended" {
+  expect followed(["../..", "./...", "/...."], [2]) == ["210 left_profile"]
+}
+
+test "when two layers merge, only the nearer keeps the band" {
+  expect followed(["###...", "...###", "......", "###..."], [0, 3], search: 2)
+    == ["000111", "333 too_close"]
+}
+
+test "a band that's halfway between two layers goes to neither" {
+  expect followed(["##.#", "..#.", "##.#"], [0, 2]) == ["00a0", "22c2"]
+}
+
+test "going backward, a tilt runs the other way" {
+  found = drawn_bands([`\..`, `.\.`, `..\`])
+  side = follow(found, 3, 2, [2], :backward, Limits { search: 0 })
+  expect side.tracks.layers[0].map(pick_text) == ["2", "1", "0"]
+}
