@@ -2,10 +2,11 @@
 import ./bands { Band }
 import ./tracks { Tracks, go_down }
 
-const fine = 256              // Positions, tilts and averages are kept in 256ths.
-const tilt_memory = 4         // A layer's tilt is averaged over about this many columns,
+const fine = 256  // Positions, tilts and averages are kept in 256ths.
+const tilt_memory = 4  // A layer's tilt is averaged over about this many columns,
 const brightness_memory = 64  // and its usual brightness over this many.
-const nearby_rows = 40        // A faded layer is steered by the bands within this many rows.
+const nearby_rows = 64  // A faded layer is steered by the bands within this many rows.
+const widening = 16  // In a gap, the search takes in one more row after each this many columns.
 
 pub data Limits {
   max_gap: Size = 40,  // the most columns in a row that may be bridged
@@ -83,8 +84,11 @@ pub fn follow(
 // Smoothing blurs the edge of a fade, and half the usual brightness is where that edge really is.
 fn choose(followers: [Follower], i: Size, column_bands: [Band], search: u8) -> Band? {
   follower = followers[i]
+
+  // The course drifts as a gap goes on. The search at most doubles, or it could reach any layer.
+  rows = search + min(follower.course.size / widening, search)
   var nearest: Band? = none, nearest_distance = Int.max_value()
-  for band in bands_near(column_bands, follower.position, search) {
+  for band in bands_near(column_bands, follower.position, rows) {
     position = band.row * fine
     if 2 * fine * Int(band.brightness) < follower.usual_brightness { continue }
 
@@ -156,8 +160,8 @@ fn nearby_tilt(column_bands: [Band], position: Int) -> Int? {
   near.sum(band => Int(band.brightness) * fine_tilt(band)) / weight
 }
 
-fn bands_near(column_bands: [Band], position: Int, rows: u8) -> [Band] {
-  reach = Int(rows) * fine
+fn bands_near(column_bands: [Band], position: Int, rows: Int) -> [Band] {
+  reach = rows * fine
   rest = column_bands[column_bands.partition_point(band => band.row * fine < position - reach)..]
   rest[..rest.find_where(band => band.row * fine > position + reach) else rest.size]
 }

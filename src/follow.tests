@@ -61,6 +61,18 @@ test "a bridge bends to meet the echo" {
   expect followed(["##....", "......", "......", "....##"], [0], search: 3) == ["00bc33"]
 }
 
+fn is_found_again(gap: Size, rows_away: Size) -> Bool {
+  var found = List.filled(gap + 2, List<Band>())
+  found[gap + 1].push(Band { row: rows_away, brightness: 100, tilt: 0 })
+  follow(found, 9, 0, [0], :forward, Limits { max_gap: 99, search: 1 }).losses[0] is none
+}
+
+test "the search widens in a long gap, to at most double" {
+  expect not is_found_again(gap: 15, rows_away: 2)
+  expect is_found_again(gap: 16, rows_away: 2)
+  expect not is_found_again(gap: 90, rows_away: 3)
+}
+
 test "a faded layer moves with the bands around it" {
   lines = [`\....`, `.\...`, `..\..`, `...\.`, `\...\`, `.....`, `.....`, `.....`, `....\`]
 
