@@ -1,0 +1,106 @@
+// The layers along the whole route, followed both ways from the drill site.
+import parallel
+import ./bands { Band }
+import ./follow { Direction, Limits, Loss, Side }
+import ./tracks { Pick, go_down }
+
+pub data Tracing { columns: Size, drill_column: Size, backward: Side, forward: Side }
+  where drill_column < columns, backward.tracks.layers.size == forward.tracks.layers.size
+
+pub fn trace_layers(
+  found: [List<Band>],
+  rows: Size,
+  drill_column: Size,
+  marks: [Size],
+  limits: Limits,
+) -> Tracing {
+  require drill_column < found.size, go_down(marks)
+
+  (backward, forward) = parallel.both_complete(
+    () => follow.follow(found, rows, drill_column, marks, :backward, limits),
+    () => follow.follow(found, rows, drill_column, marks, :forward, limits),
+  )
+
+  Tracing { columns: found.size, drill_column, backward, forward }
+}
+
+pub fn Tracing.layer_count(self) -> Size { @forward.tracks.layers.size }
+
+// A layer's one depth in a column, or none if it was lost before it got there.
+pub fn Tracing.pick(self, layer: Size, column: Size) -> Pick? {
+  require layer < @layer_count()
+
+  if column < @drill_column {
+    @backward.tracks.layers[layer].get(@drill_column - column)
+  } else {
+    @forward.tracks.layers[layer].get(column - @drill_column)
+  }
+}
+
+pub data Thickness { rows: Int, is_bridged: Bool }
+
+// How far it is from a layer down to the next one, where both have a depth.
+pub fn Tracing.thickness(self, layer: Size, column: Size) -> Thickness? {
+  require layer + 1 < @layer_count()
+
+  upper = try @pick(layer, column)
+  lower = try @pick(layer + 1, column)
+  is_bridged = upper.source == :bridged or lower.source == :bridged
+  Thickness { rows: lower.row - upper.row, is_bridged }
+}
+
+pub type Issue = bridged | lost(Loss)
+
+// Columns where a layer needs a human look, because its depths are guessed or missing. `row` is the
+// layer's last sure depth before them, coming from the drill site.
+pub data Place { layer: Size, issue: Issue, first_column: Size, last_column: Size, row: Size }
+
+// Lists the places in the order of the route, and from the top down where they start together.
+pub fn Tracing.places(self) -> List<Place> {
+  var places = @side_places(@backward, :backward) + @side_places(@forward, :forward)
+  places.sort_by(place => (place.first_column, place.layer))
+  places
+}
+
+fn Tracing.side_places(self, side: Side, direction: Direction) -> List<Place> {
+  last_step = if direction is :forward { @columns - 1 - @drill_column } else { @drill_column }
+  var places = List<Place>()
+  for layer, picks in side.tracks.layers {
+    var sure = 0  // The last step that has a mark or an echo.
+    for step, pick in picks {
+      if pick.source is :bridged { continue }
+      if step > sure + 1 {
+        (first_column, last_column) = @columns_of(direction, sure + 1, step - 1)
+        places.push(Place {
+          layer,
+          issue: :bridged,
+          first_column,
+          last_column,
+          row: picks[sure].row,
+        })
+      }
+
+      sure = step
+    }
+
+    if side.losses[layer] is some(loss) {
+      (first_column, last_column) = @columns_of(direction, sure + 1, last_step)
+      places.push(Place {
+        layer,
+        issue: :lost(loss),
+        first_column,
+        last_column,
+        row: picks[sure].row,
+      })
+    }
+  }
+
+  places
+}
+
+fn Tracing.columns_of(self, direction: Direction, first_step: Int, last_step: Int) -> (Size, Size) {
+  match direction {
+    :backward => (@drill_column - last_step, @drill_column - first_step)
+    :forward => (@drill_column + first_step, @drill_column + last_step)
+  }
+}
