@@ -2,7 +2,7 @@
 import parallel
 import ./bands { Band }
 import ./follow { Direction, Limits, Loss, Side }
-import ./tracks { Pick, go_down }
+import ./tracks { Pick, Source, go_down }
 
 pub data Tracing { columns: Size, drill_column: Size, backward: Side, forward: Side }
   where drill_column < columns, backward.tracks.layers.size == forward.tracks.layers.size
@@ -37,7 +37,17 @@ pub fn Tracing.pick(self, layer: Size, column: Size) -> Pick? {
   }
 }
 
-pub data Thickness { rows: Int, is_bridged: Bool }
+// The first and last columns in which a layer has a depth.
+pub fn Tracing.extent(self, layer: Size) -> (Size, Size) {
+  require layer < @layer_count()
+
+  (
+    @drill_column + 1 - @backward.tracks.layers[layer].size,
+    @drill_column + @forward.tracks.layers[layer].size - 1,
+  )
+}
+
+pub data Thickness { rows: Int, source: Source }
 
 // How far it is from a layer down to the next one, where both have a depth.
 pub fn Tracing.thickness(self, layer: Size, column: Size) -> Thickness? {
@@ -45,8 +55,8 @@ pub fn Tracing.thickness(self, layer: Size, column: Size) -> Thickness? {
 
   upper = try @pick(layer, column)
   lower = try @pick(layer + 1, column)
-  is_bridged = upper.source == :bridged or lower.source == :bridged
-  Thickness { rows: lower.row - upper.row, is_bridged }
+  source = if upper.source is :bridged { upper.source } else { lower.source }
+  Thickness { rows: lower.row - upper.row, source }
 }
 
 pub type Issue = bridged | lost(Loss)

@@ -18,6 +18,7 @@ test "layers run both ways from the mark" {
   tracing = two_layers()
   sources = List.filled_by(9, column => tracing.pick(0, column)?.source.name else "none")
   expect sources.join(" ") == "traced bridged bridged traced marked traced traced bridged traced"
+  expect (tracing.extent(0), tracing.extent(1)) == ((0, 8), (3, 8))
   expect tracing.pick(1, 2) is none
   expect tracing.pick(1, 3) == Pick { row: 25, source: :traced }
 }
@@ -25,8 +26,8 @@ test "layers run both ways from the mark" {
 test "a thickness needs both layers, and is bridged if either is" {
   tracing = two_layers()
   expect tracing.thickness(0, 2) is none
-  expect tracing.thickness(0, 4) == Thickness { rows: 15, is_bridged: false }
-  expect tracing.thickness(0, 7) == Thickness { rows: 15, is_bridged: true }
+  expect tracing.thickness(0, 4) == Thickness { rows: 15, source: :marked }
+  expect tracing.thickness(0, 7) == Thickness { rows: 15, source: :bridged }
 }
 
 test "bridges and losses are listed along the route" {
