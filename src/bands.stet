@@ -27,7 +27,7 @@ pub type Percent = Int where 0 <= it <= 100
 pub data Smoothing {
   reach: Reach = 12,  // how many columns a line runs on each side of its pixel
   max_tilt: MaxTilt = 8,
-  min_consistency: Percent = 60,
+  min_consistency: Percent = 55,
 }
 
 pub data Band { row: Size, brightness: u16, tilt: i8 }

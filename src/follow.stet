@@ -51,6 +51,12 @@ pub fn follow(
     Follower { layer, position, tilt: nearby_tilt(found[drill_column], position) else 0 }
   })
 
+  for i in 0..followers.size {
+    if choose(followers, i, found[drill_column], limits.search) is some(band) {
+      followers[i].learn_brightness(band)
+    }
+  }
+
   last_step = if direction is :forward { found.size - 1 - drill_column } else { drill_column }
   for step in 1..=last_step {
     column_bands = found[drill_column + direction.sign * step]
@@ -121,9 +127,7 @@ fn Follower.land(edit self, band: Band, edit tracks: Tracks, rows: Size) -> Loss
   @course.clear()
   @position = band.row * fine
   @steer(fine_tilt(band))
-  @echoes += 1
-  @usual_brightness += (fine * Int(band.brightness) - @usual_brightness)
-    / min(@echoes, brightness_memory)
+  @learn_brightness(band)
   none
 }
 
@@ -148,6 +152,12 @@ fn Follower.coast(
   @course.push(@position)
   if nearby_tilt(column_bands, @position) is some(tilt) { @steer(tilt) }
   none
+}
+
+fn Follower.learn_brightness(edit self, band: Band) {
+  @echoes += 1
+  change = fine * Int(band.brightness) - @usual_brightness
+  @usual_brightness += change / min(@echoes, brightness_memory)
 }
 
 fn Follower.steer(edit self, tilt: Int) { @tilt += (tilt - @tilt) / tilt_memory }

@@ -54,6 +54,7 @@ test "a gap that's still open at the end of the route isn't guessed" {
 
 test "a band that's under half the usual brightness is a gap" {
   expect followed(["###++##"], [0]) == ["000aa00"]
+  expect followed(["#+++###"], [0]) == ["0aaa000"]
   expect followed(["+++++##"], [0]) == ["0000000"]
 }
 

@@ -2,26 +2,113 @@
 import cli
 import io
 import system
+import ./bands { Smoothing }
+import ./follow { Limits }
+import ./marks { Mark }
 import ./profile { Profile }
+import ./scale { Scale, Step }
+import ./tables { Report }
+import ./tracing
 
-// Follows buried snowfall layers through a radar profile.
-data Options {
-  profile: cli.File,  // the radar picture, as a binary PGM file
+// Follows buried snowfall layers through a radar profile, and marks where it loses them.
+type Command =
+  | trace(profile: cli.File, marks: cli.File, TraceOptions)  // follow the marked layers
+
+data TraceOptions {
+  out: cli.File,                            // the folder for the results
+  drill_column: Size,                       // the column of the drill site, counting from 0
+  row_height: Step,                         // meters of depth in each row
+  column_width: Step,                       // meters of route in each column
+  max_gap: Size = Limits {}.max_gap,        // the longest fade to bridge
+  search: u8 = Limits {}.search,            // how far a band may be from where it's expected
+  reach: bands.Reach = Smoothing {}.reach,  // how far to smooth on each side
+  // the steepest tilt, in eighths of a row per column
+  max_tilt: bands.MaxTilt = Smoothing {}.max_tilt,
+  min_consistency: bands.Percent = Smoothing {}.min_consistency,  // a band below this is noise
 }
 
-Options is cli.Cli { profile as "PROFILE" }
+Command is cli.Cli
+
+TraceOptions is cli.Cli {
+  out as "-o --out FOLDER",
+  drill_column as "--drill-column COLUMN",
+  row_height as "--row-height METERS",
+  column_width as "--column-width METERS",
+  max_gap as "--max-gap COLUMNS",
+  search as "--search ROWS",
+  reach as "--reach COLUMNS",
+  max_tilt as "--max-tilt EIGHTHS",
+  min_consistency as "--min-consistency PERCENT"
+}
 
 // Each case holds the message for the user.
-type Failure = bad_input(Text)
+type Failure = bad_input(Text) | write_failed(Text)
 
 fn read_profile(file: cli.File) -> Profile {
   bytes = io.read(file.path()) catch e { fail Failure.bad_input("{e}") }
   profile.from_pgm(bytes) catch e { fail Failure.bad_input("{file}: {e.message}") }
 }
 
-fn run(options: Options) {
-  radar = read_profile(options.profile)
-  Console.print("{radar.columns} columns, {radar.rows} rows")
+fn read_marks(file: cli.File, units: Scale, rows: Size) -> List<Mark> {
+  text = io.read_text(file.path()) catch e { fail Failure.bad_input("{e}") }
+  marks.from_csv(text, units, rows) catch e { fail Failure.bad_input("{file}: {e.message()}") }
+}
+
+const result_names = ["depths.csv", "thickness.csv", "review.csv"]
+
+fn refuse_to_overwrite(input: cli.File, folder: Path) {
+  for name in result_names {
+    is_input = io.is_same_file(input.path(), "{folder}/{name}") catch e {
+      fail Failure.write_failed("{e}")
+    }
+
+    if is_input {
+      fail Failure.bad_input("{input}: the results would overwrite it")
+    }
+  }
+}
+
+fn write_results(report: Report, folder: Path) {
+  places = report.tracing.places()
+  io.make_folders(folder)
+  io.save_with("{folder}/depths.csv", add => report.write_depths(add))
+  io.save_with("{folder}/thickness.csv", add => report.write_thicknesses(add))
+  io.save("{folder}/review.csv", report.review(places))
+  io.with_stdout(add => add(report.summary(places)))
+}
+
+fn run_trace(profile_file: cli.File, marks_file: cli.File, options: TraceOptions) {
+  radar = read_profile(profile_file)
+  if options.drill_column >= radar.columns {
+    fail Failure.bad_input("--drill-column is past the profile's last column, {radar.columns - 1}")
+  }
+
+  units = Scale { row_height: options.row_height, column_width: options.column_width }
+  layers = read_marks(marks_file, units, radar.rows)
+  folder = options.out.path()
+  refuse_to_overwrite(profile_file, folder)
+  refuse_to_overwrite(marks_file, folder)
+
+  smoothing = Smoothing {
+    reach: options.reach,
+    max_tilt: options.max_tilt,
+    min_consistency: options.min_consistency,
+  }
+
+  found = bands.find(radar, smoothing)
+  limits = Limits { max_gap: options.max_gap, search: options.search }
+  mark_rows = layers.map(mark => mark.row)
+  traced = tracing.trace_layers(found, radar.rows, options.drill_column, mark_rows, limits)
+  report = Report { tracing: traced, marks: layers, scale: units, rows: radar.rows }
+  write_results(report, folder) catch e {
+    fail Failure.write_failed("the results are incomplete: {e}")
+  }
+}
+
+fn run(command: Command) {
+  match command {
+    :trace(profile_file, marks_file, options) => run_trace(profile_file, marks_file, options)
+  }
 }
 
 fn report_error(exit_code: u8, message: Str) -> u8 {
@@ -29,10 +116,11 @@ fn report_error(exit_code: u8, message: Str) -> u8 {
 }
 
 fn main() -> u8 {
-  options = cli.read<Options>("icetrace") catch e { return cli.report(e) }
-  run(options) catch failure {
+  command = cli.read<Command>("icetrace") catch e { return cli.report(e) }
+  run(command) catch failure {
     return match failure {
       :bad_input(message) => report_error(2, message)
+      :write_failed(message) => report_error(3, message)
     }
   }
 

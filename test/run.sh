@@ -18,11 +18,13 @@ expect_text() {
   grep -qF -- "$2" "$1" || { echo "expected '$2' in $1, but got: $(cat "$1")"; exit 1; }
 }
 
-printf 'P5 2 1 255\nab' > tiny.pgm
-expect_exit 0 "$PROGRAM" tiny.pgm
-expect_text out '2 columns'
+site='--drill-column 0 --row-height 0.5 --column-width 2'
+printf 'P5 3 5 255\n      zzz      ' > tiny.pgm
+printf 'layer,depth_m\nmelt,1\n' > marks.csv
+expect_exit 0 "$PROGRAM" trace tiny.pgm marks.csv --out results $site
+expect_text results/depths.csv '2,4.0000,1.0000,traced'
 
-expect_exit 2 "$PROGRAM" missing
+expect_exit 2 "$PROGRAM" trace missing marks.csv --out results $site
 expect_text err 'no such file or folder'
 
 expect_exit 0 "$PROGRAM" --help
