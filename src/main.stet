@@ -6,6 +6,7 @@ import ./bands { Smoothing }
 import ./follow { Limits }
 import ./marks { Mark }
 import ./profile { Profile }
+import ./sample { Survey }
 import ./scale { Scale, Step }
 import ./tables { Report }
 import ./tracing
@@ -13,6 +14,7 @@ import ./tracing
 // Follows buried snowfall layers through a radar profile, and marks where it loses them.
 type Command =
   | trace(profile: cli.File, marks: cli.File, TraceOptions)  // follow the marked layers
+  | sample(SampleOptions)  // make up a profile and its marks, to try the command on
 
 data TraceOptions {
   out: cli.File,                            // the folder for the results
@@ -27,7 +29,15 @@ data TraceOptions {
   min_consistency: bands.Percent = Smoothing {}.min_consistency,  // a band below this is noise
 }
 
+data SampleOptions {
+  out: cli.File,  // the folder for profile.pgm and marks.csv
+  columns: sample.Columns = 1200,
+  rows: sample.Rows = 400,
+  seed: Int = 1,  // chooses the noise
+}
+
 Command is cli.Cli
+SampleOptions is cli.Cli { out as "-o --out FOLDER" }
 
 TraceOptions is cli.Cli {
   out as "-o --out FOLDER",
@@ -105,9 +115,27 @@ fn run_trace(profile_file: cli.File, marks_file: cli.File, options: TraceOptions
   }
 }
 
+fn write_sample(options: SampleOptions) {
+  survey = Survey { columns: options.columns, rows: options.rows, seed: options.seed }
+  radar = survey.profile()
+  folder = options.out.path()
+  io.make_folders(folder)
+  io.save_with("{folder}/profile.pgm", add => {
+    add(radar.pgm_header())
+    add(radar.levels)
+  })
+
+  io.save("{folder}/marks.csv", marks.to_csv(survey.marks(), sample.units))
+  steps = "--row-height {sample.units.row_height} --column-width {sample.units.column_width}"
+  Console.print("trace it with --drill-column {survey.drill_column()} {steps}")
+}
+
 fn run(command: Command) {
   match command {
     :trace(profile_file, marks_file, options) => run_trace(profile_file, marks_file, options)
+    :sample(options) => write_sample(options) catch e {
+      fail Failure.write_failed("the sample is incomplete: {e}")
+    }
   }
 }
 

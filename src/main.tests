@@ -102,3 +102,14 @@ test "results that can't be written end the command with 3" with scenarios {
     expect (result.exit_code, result.stdout) == (3, "")
   })
 }
+
+test "a sample can be traced with the options that it prints" with scenarios {
+  with_tool(() => {
+    options = "--drill-column 2 --row-height 0.0500 --column-width 2.0000"
+    expect run_command("sample -o demo --columns 8 --rows 70")
+      == CommandResult { stdout: "trace it with {options}\n" }
+    expect read_file("demo/marks.csv") == "layer,depth_m\nL1,1.5500\n"
+    result = run_command("trace demo/profile.pgm demo/marks.csv -o out {options} --max-tilt 1")
+    expect result.stdout.ends_with("L1     1.55     0       14    0        -\n")
+  })
+}

@@ -1,16 +1,32 @@
 // A made-up survey whose true layers are known, for trying the command and judging its answers.
 import math { tau }
 import random
+import ./marks { Mark }
 import ./profile { Profile }
+import ./scale { Scale }
+
+pub const units = Scale { row_height: 0.05, column_width: 2 }
 
 const layer_spacing = 30  // rows
 const noise = 14.0        // The noise's standard deviation, in levels.
 const short_fade = 26     // columns
 const long_fade = 120     // columns
 
-pub data Survey { columns: Size, rows: Size, seed: Int } where columns >= 1, rows >= 1
+// A sample has room for at least one layer, and fits in a few gigabytes.
+pub type Columns = Int where 1 <= it <= 1_000_000
+pub type Rows = Int where 70 <= it <= 4000
 
-pub fn Survey.layer_count(self) -> Int { max(@rows * 9 / 10 / layer_spacing - 1, 0) }
+pub data Survey { columns: Columns, rows: Rows, seed: Int }
+
+pub fn Survey.drill_column(self) -> Size { @columns / 4 }
+
+pub fn Survey.marks(self) -> List<Mark> {
+  List.filled_by(@layer_count(), layer => {
+    Mark { name: "L{layer + 1}", row: @nearest_row(layer, @drill_column()) }
+  })
+}
+
+pub fn Survey.layer_count(self) -> Int { @rows * 9 / 10 / layer_spacing - 1 }
 
 // The layers are folded together, more so at depth, and each has a slight ripple of its own.
 pub fn Survey.true_row(self, layer: Int, column: Int) -> F64 {
@@ -19,6 +35,10 @@ pub fn Survey.true_row(self, layer: Int, column: Int) -> F64 {
   fold = 0.7 * (x / 610.0).sin() + 0.3 * (x / 230.0 + 1.0).sin()
   fold_height = min(F64(@rows) / 10.0, 36.0) * level_row / F64(@rows)
   level_row + fold * fold_height + 1.5 * (x / 350.0 + F64(layer)).sin()
+}
+
+fn Survey.nearest_row(self, layer: Int, column: Int) -> Size {
+  @true_row(layer, column).round().to_int(0, @rows - 1) else panic("a layer is inside the profile")
 }
 
 // One layer in three has short fades all along the route, and one in five has one long fade.
@@ -45,7 +65,7 @@ pub fn Survey.profile(self) -> Profile {
     for column in 0..@columns {
       if @is_faded(layer, column) { continue }
       center = @true_row(layer, column)
-      nearest = center.round().to_int() else panic("a layer is inside the profile")
+      nearest = @nearest_row(layer, column)
       for row in max(nearest - 4, 0)..min(nearest + 5, @rows) {
         edit level = levels[row * @columns + column]
         level = to_level(F64(level) + strength * (-(F64(row) - center).powi(2) / 4.0).exp())

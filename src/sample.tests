@@ -1,5 +1,5 @@
-test "the true layers are inside the profile, and well apart" (extra_rows: u16, column: u16) {
-  survey = Survey { columns: 70_000, rows: Int(extra_rows) + 1, seed: 0 }
+test "the true layers are inside the profile, and well apart" (rows: Rows, column: u16) {
+  survey = Survey { columns: 70_000, rows, seed: 0 }
   var above = 0.0
   for layer in 0..survey.layer_count() {
     row = survey.true_row(layer, column)
