@@ -6,8 +6,11 @@
 //    the share that survives the adding, on the pixel's line and the two on either side of it.
 // 4. The most consistent tilt is kept, and its sum is the smoothed pixel.
 // 5. A band is a smoothed pixel that is consistent enough, and a peak in its column.
-part plain
+part plain, fast
 
+import arrays
+import masks
+import parallel
 import ./profile { Profile }
 
 pub const tilt_unit = 8  // A tilt of this much is one row deeper in each column.
@@ -34,5 +37,5 @@ pub data Band { row: Size, brightness: u16, tilt: i8 }
 
 // Returns each column's bands, from the top down.
 pub fn find(profile: Profile, smoothing: Smoothing) -> List<List<Band>> {
-  find_plainly(profile, smoothing)
+  find_in_strips(profile, smoothing, strip_columns)
 }

@@ -1,3 +1,4 @@
+import random
 import ./sample { Survey }
 
 fn picture(columns: Size, rows: Size, level: fn(Int, Int) -> u8) -> Profile {
@@ -37,4 +38,42 @@ test "a layer is found in noise" {
     [band] = found.filter(band => band.brightness > 10 * 16) else panic("expected one bright band")
     expect (F64(band.row) - survey.true_row(0, column)).abs() <= 1.5
   }
+}
+
+// Noise finds slips at the edges, two levels make ties, and stripes make the largest sums.
+type Texture = noise | two_levels | stripes | sparks
+
+fn textured(texture: Texture, columns: Size, rows: Size, seed: Int) -> Profile {
+  var rng = random.new(seed)
+  picture(columns, rows, (_, row) => match texture {
+    :noise => u8(rng.below(256))
+    :two_levels => u8(rng.below(2) * 16)
+    :stripes => if row % 12 < 3 { 255 } else { 0 }
+    :sparks => if rng.below(20) == 0 { 255 } else { 0 }
+  })
+}
+
+type Few = Int where 1 <= it <= 7
+type Rows = Int where 1 <= it <= 36
+
+test "the fast version matches the plain one on small pictures" (
+  texture: Texture,
+  columns: Few,
+  rows: Rows,
+  seed: u8,
+  smoothing: Smoothing,
+  strip_size: Few,
+) {
+  small = textured(texture, columns, rows, seed)
+  expect find_in_strips(small, smoothing, strip_size) == find_plainly(small, smoothing)
+}
+
+test "the fast version matches the plain one where its sums are largest" {
+  bright = textured(:stripes, 50, 16, 0)
+  widest = Smoothing { reach: 24, max_tilt: 1, min_consistency: 99 }
+  expect find(bright, widest) == find_plainly(bright, widest)
+}
+
+test "a product is compared by its halves" (a: u16, b: u16, c: u16, d: u16) {
+  expect is_greater_product(a, b, c, d) == (Int(a) * b > Int(c) * d)
 }

@@ -27,6 +27,7 @@ data TraceOptions {
   // the steepest tilt, in eighths of a row per column
   max_tilt: bands.MaxTilt = Smoothing {}.max_tilt,
   min_consistency: bands.Percent = Smoothing {}.min_consistency,  // a band below this is noise
+  plain: Bool,  // smooth with the slow, plain version, which gives the same results
 }
 
 data SampleOptions {
@@ -105,7 +106,12 @@ fn run_trace(profile_file: cli.File, marks_file: cli.File, options: TraceOptions
     min_consistency: options.min_consistency,
   }
 
-  found = bands.find(radar, smoothing)
+  found = if options.plain {
+    bands.find_plainly(radar, smoothing)
+  } else {
+    bands.find(radar, smoothing)
+  }
+
   limits = Limits { max_gap: options.max_gap, search: options.search }
   mark_rows = layers.map(mark => mark.row)
   traced = tracing.trace_layers(found, radar.rows, options.drill_column, mark_rows, limits)
