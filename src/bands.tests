@@ -77,3 +77,11 @@ test "the fast version matches the plain one where its sums are largest" {
 test "a product is compared by its halves" (a: u16, b: u16, c: u16, d: u16) {
   expect is_greater_product(a, b, c, d) == (Int(a) * b > Int(c) * d)
 }
+
+test "where two lines cross, the tie goes to the one that goes deeper" {
+  cross =
+    picture(17, 21, (column, row) => if (row - 10).abs() == (column - 8).abs() { 140 } else { 100 })
+  found = find(cross, short_reach)
+  expect found[8].map(band => (band.row, band.tilt)) == [(10, 8)]
+  expect found == find_plainly(cross, short_reach)
+}
