@@ -1,4 +1,7 @@
+import random
+import ./model { Answer, Depth }
 import ./profile { Profile }
+import ./sample { Survey }
 
 // Level bands, with a row and a drawing for each: # where it shows, and . where it doesn't.
 fn level_bands(layers: [(Size, Str)]) -> List<List<Band>> {
@@ -54,4 +57,122 @@ test "a fade in a clean picture is measured at its true length" {
   } else {
     expect (place.issue, place.last_column) == (:lost(:faded), 59)
   }
+}
+
+fn Tracing.answer(self) -> Answer {
+  depths = List.filled_by(@layer_count(), layer => {
+    List.filled_by(@columns, column => {
+      @pick(layer, column).map(pick => Depth { row: pick.row, source: pick.source.name })
+    })
+  })
+
+  losses = [@backward, @forward].map(side => {
+    side.losses.map(loss => loss.map(reason => "{reason.name}"))
+  })
+
+  Answer { depths, losses }
+}
+
+// Compares a tracing with the plain version's, and checks what its user relies on.
+fn checked_tracing(
+  found: [List<Band>],
+  rows: Size,
+  drill: Size,
+  marks: [Size],
+  limits: Limits,
+) -> Tracing {
+  tracing = trace_layers(found, rows, drill, marks, limits)
+  expect tracing.answer()
+    == model.plain_tracing(found, rows, drill, marks, limits.max_gap, limits.search)
+
+  places = tracing.places()
+  for layer in 0..marks.size {
+    var gap = 0
+    for column in 0..found.size {
+      pick = tracing.pick(layer, column)
+      gap = if pick?.source == :bridged { gap + 1 } else { 0 }
+      expect gap <= limits.max_gap
+
+      // A column is up for review, just once, exactly when its depth is guessed or missing.
+      listed = places.filter(
+        place => place.layer == layer and place.first_column <= column <= place.last_column
+      )
+      expected: List<Bool> = if pick is none { [false] } else if gap > 0 { [true] } else { [] }
+      expect listed.map(place => place.issue == :bridged) == expected
+
+      depth = pick else continue
+      expect depth.row < rows
+      if depth.source is :traced { expect found[column].any(band => band.row == depth.row) }
+      for upper in 0..layer {
+        expect (tracing.pick(upper, column)?.row else -1) < depth.row
+      }
+    }
+  }
+
+  tracing
+}
+
+// Layers that wander, fade, cross and leave the profile, among stray bands.
+fn wandering_bands(
+  edit rng: random.Rng,
+  starts: [Size],
+  columns: Size,
+  rows: Size,
+) -> List<List<Band>> {
+  var layers = starts.map(row => (Int(row), true))
+  List.filled_by(columns, _ => {
+    var shown = [rng.below(rows * 3)].map(stray => stray)
+    for edit layer in layers {
+      if rng.chance(0.3) { layer.0 += rng.below(3) - 1 }
+      if rng.chance(if layer.1 { 0.1 } else { 0.25 }) { layer.1 = not layer.1 }
+      if layer.1 { shown.push(layer.0) }
+    }
+
+    List.filled_by(rows, row => row).filter(row => shown.has(row)).map(row => {
+      Band { row, brightness: u16(rng.below(5) * 20), tilt: i8(rng.below(9) - 4) }
+    })
+  })
+}
+
+fn unruly_tracing(seed: Int) -> Tracing {
+  var rng = random.new(seed)
+  rows = 1 + rng.below(30)
+  columns = 1 + rng.below(40)
+  marks = List<Size>.filled_by(rows, row => row).filter(_ => rng.chance(0.2))
+  found = wandering_bands(edit rng, marks, columns, rows)
+  limits = Limits { max_gap: rng.below(7), search: u8(rng.below(5)) }
+  checked_tracing(found, rows, rng.below(columns), marks, limits)
+}
+
+test "unruly layers are traced as the plain version traces them" (seed: u32) {
+  _ = unruly_tracing(seed)
+}
+
+test "the unruly layers meet every kind of trouble" {
+  var issues = List<Issue>()
+  for seed in 0..60 {
+    for place in unruly_tracing(seed).places() { issues.push_unique(place.issue) }
+  }
+
+  expect issues.size == 1 + Loss.all.size
+}
+
+// The second layer has a short fade in columns 377 to 402, and the fourth a long one from 281.
+test "a noisy survey is traced close to its true layers" {
+  set_time_limit(120s)
+  survey = Survey { columns: 450, rows: 170, seed: 3 }
+  found = bands.find(survey.profile(), bands.Smoothing { max_tilt: 3 })
+  marks = survey.marks().map(mark => mark.row)
+  tracing = checked_tracing(found, survey.rows, survey.drill_column(), marks, Limits {})
+  for layer in 0..marks.size {
+    for column in 0..survey.columns {
+      pick = tracing.pick(layer, column) else continue
+      expect (F64(pick.row) - survey.true_row(layer, column)).abs() <= 2.5
+    }
+  }
+
+  [lost, bridge] = tracing.places() else panic("expected two places: {tracing.places()}")
+  expect (lost.layer, lost.issue, bridge.layer, bridge.issue) == (3, :lost(:faded), 1, :bridged)
+  expect (lost.first_column - 281).abs() <= 4
+  expect (bridge.first_column - 377).abs() <= 4 and (bridge.last_column - 402).abs() <= 4
 }
