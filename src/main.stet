@@ -5,6 +5,7 @@ import system
 import ./bands { Smoothing }
 import ./follow { Limits }
 import ./marks { Mark }
+import ./picture
 import ./profile { Profile }
 import ./sample { Survey }
 import ./scale { Scale, Step }
@@ -18,6 +19,7 @@ type Command =
 
 data TraceOptions {
   out: cli.File,                            // the folder for the results
+  picture: cli.File?,                       // also draw the layers over the profile
   drill_column: Size,                       // the column of the drill site, counting from 0
   row_height: Step,                         // meters of depth in each row
   column_width: Step,                       // meters of route in each column
@@ -42,6 +44,7 @@ SampleOptions is cli.Cli { out as "-o --out FOLDER" }
 
 TraceOptions is cli.Cli {
   out as "-o --out FOLDER",
+  picture as "--picture PNG",
   drill_column as "--drill-column COLUMN",
   row_height as "--row-height METERS",
   column_width as "--column-width METERS",
@@ -65,26 +68,29 @@ fn read_marks(file: cli.File, units: Scale, rows: Size) -> List<Mark> {
   marks.from_csv(text, units, rows) catch e { fail Failure.bad_input("{file}: {e.message()}") }
 }
 
-const result_names = ["depths.csv", "thickness.csv", "review.csv"]
-
-fn refuse_to_overwrite(input: cli.File, folder: Path) {
-  for name in result_names {
-    is_input = io.is_same_file(input.path(), "{folder}/{name}") catch e {
-      fail Failure.write_failed("{e}")
-    }
-
+fn refuse_to_overwrite(input: cli.File, options: TraceOptions) {
+  folder = options.out.path()
+  var outputs: List<Path> = ["{folder}/depths.csv", "{folder}/thickness.csv", "{folder}/review.csv"]
+  if options.picture is some(file) { outputs.push(file.path()) }
+  for output in outputs {
+    is_input = io.is_same_file(input.path(), output) catch e { fail Failure.write_failed("{e}") }
     if is_input {
       fail Failure.bad_input("{input}: the results would overwrite it")
     }
   }
 }
 
-fn write_results(report: Report, folder: Path) {
+fn write_results(report: Report, radar: Profile, options: TraceOptions) {
   places = report.tracing.places()
+  folder = options.out.path()
   io.make_folders(folder)
   io.save_with("{folder}/depths.csv", add => report.write_depths(add))
   io.save_with("{folder}/thickness.csv", add => report.write_thicknesses(add))
   io.save("{folder}/review.csv", report.review(places))
+  if options.picture is some(file) {
+    io.save_with(file.path(), add => picture.write(radar, report.tracing, add))
+  }
+
   io.with_stdout(add => add(report.summary(places)))
 }
 
@@ -96,9 +102,8 @@ fn run_trace(profile_file: cli.File, marks_file: cli.File, options: TraceOptions
 
   units = Scale { row_height: options.row_height, column_width: options.column_width }
   layers = read_marks(marks_file, units, radar.rows)
-  folder = options.out.path()
-  refuse_to_overwrite(profile_file, folder)
-  refuse_to_overwrite(marks_file, folder)
+  refuse_to_overwrite(profile_file, options)
+  refuse_to_overwrite(marks_file, options)
 
   smoothing = Smoothing {
     reach: options.reach,
@@ -116,7 +121,7 @@ fn run_trace(profile_file: cli.File, marks_file: cli.File, options: TraceOptions
   mark_rows = layers.map(mark => mark.row)
   traced = tracing.trace_layers(found, radar.rows, options.drill_column, mark_rows, limits)
   report = Report { tracing: traced, marks: layers, scale: units, rows: radar.rows }
-  write_results(report, folder) catch e {
+  write_results(report, radar, options) catch e {
     fail Failure.write_failed("the results are incomplete: {e}")
   }
 }

@@ -92,6 +92,8 @@ test "the results never overwrite an input" with scenarios {
   with_tool(() => {
     expect trace_with("in.pgm review.csv -o . --drill-column 1")
       == refusal("review.csv: the results would overwrite it")
+    expect trace_with("in.pgm marks.csv -o out --picture in.pgm --drill-column 1")
+      == refusal("in.pgm: the results would overwrite it")
     expect read_file("review.csv") == read_file("marks.csv")
   })
 }
