@@ -1,6 +1,6 @@
 // Follows the marked layers from band to band, on one side of the drill site.
 import ./bands { Band }
-import ./tracks { Tracks, go_down }
+import ./tracks { Pick, Tracks, go_down, is_continued }
 
 const fine = 256  // Positions, tilts and averages are kept in 256ths.
 const tilt_memory = 4  // A layer's tilt is averaged over about this many columns,
@@ -34,6 +34,41 @@ data Follower {
   course: List<Int> = [],  // its position in each column since its last echo
 }
 
+spec fn Follower.is_at(self, step: Int, tracks: Tracks) -> Bool {
+  @layer < tracks.layers.size and tracks.layers[@layer].size + @course.size == step
+}
+
+spec fn Follower.has_passed(self, step: Int, tracks: Tracks, losses: [Loss?]) -> Bool {
+  @layer < losses.size and (losses[@layer] is not none or @is_at(step + 1, tracks))
+}
+
+spec fn are_distinct(followers: [Follower]) -> Bool {
+  every j in 0..followers.size {
+    every i in 0..j { followers[i].layer < followers[j].layer }
+  }
+}
+
+// Whether each depth that isn't labeled as bridged is its layer's mark, or a band in its column.
+pub spec fn has_honest_labels(
+  layers: [[Pick]],
+  found: [[Band]],
+  drill_column: Int,
+  marks: [Size],
+  direction: Direction,
+) -> Bool {
+  layers.size == marks.size and every layer in 0..layers.size {
+    every step in 0..layers[layer].size {
+      pick = layers[layer][step]
+      column = if direction is :forward { drill_column + step } else { drill_column - step }
+      match pick.source {
+        :marked => step == 0 and pick.row == marks[layer]
+        :traced => 0 <= column < found.size and found[column].any(band => band.row == pick.row)
+        :bridged => true
+      }
+    }
+  }
+}
+
 // `found` has each column's bands, and `marks` has each layer's row at the drill site.
 pub fn follow(
   found: [List<Band>],
@@ -44,6 +79,8 @@ pub fn follow(
   limits: Limits,
 ) -> Side {
   require drill_column < found.size, go_down(marks)
+  claim result.tracks.max_gap == limits.max_gap
+  claim has_honest_labels(result.tracks.layers, found, drill_column, marks, direction)
 
   var tracks = Tracks.new(marks, limits.max_gap), losses = List<Loss?>.filled(marks.size, none)
   var followers = List.filled_by(marks.size, layer => {
@@ -58,19 +95,45 @@ pub fn follow(
   }
 
   last_step = if direction is :forward { found.size - 1 - drill_column } else { drill_column }
-  for step in 1..=last_step {
+  for step in 1..last_step + 1 {
+    invariant tracks.max_gap == limits.max_gap and losses.size == marks.size
+    invariant has_honest_labels(tracks.layers, found, drill_column, marks, direction)
+    invariant are_distinct(followers)
+    invariant every follower in followers { follower.is_at(step, tracks) }
+
     column_bands = found[drill_column + direction.sign * step]
     for edit follower in followers { follower.position += direction.sign * follower.tilt }
     choices = List.filled_by(followers.size, i => choose(followers, i, column_bands, limits.search))
 
     // Echoes are placed first, so that a faded layer gives way to one that can be seen.
     for i, choice in choices {
+      invariant tracks.max_gap == limits.max_gap and losses.size == marks.size
+      invariant has_honest_labels(tracks.layers, found, drill_column, marks, direction)
+      invariant are_distinct(followers) and followers.size == choices.size
+      invariant every j in 0..followers.size {
+        if j < i and choices[j] is not none {
+          followers[j].has_passed(step, tracks, losses)
+        } else {
+          followers[j].is_at(step, tracks)
+        }
+      }
+
       if choice is some(band) {
         losses[followers[i].layer] = followers[i].land(band, edit tracks, rows)
       }
     }
 
     for i, choice in choices {
+      invariant losses.size == marks.size
+      invariant are_distinct(followers) and followers.size == choices.size
+      invariant every j in 0..followers.size {
+        if j < i or choices[j] is not none {
+          followers[j].has_passed(step, tracks, losses)
+        } else {
+          followers[j].is_at(step, tracks)
+        }
+      }
+
       if choice is none {
         losses[followers[i].layer] = followers[i].coast(column_bands, tracks, step, rows, limits)
       }
@@ -89,6 +152,8 @@ pub fn follow(
 // Returns the nearest band that can be this layer's echo, or the upper of two that are as near.
 // Smoothing blurs the edge of a fade, and half the usual brightness is where that edge really is.
 fn choose(followers: [Follower], i: Size, column_bands: [Band], search: u8) -> Band? {
+  claim if result is some(chosen) { column_bands.any(band => band.row == chosen.row) }
+
   follower = followers[i]
 
   // The course drifts as a gap goes on. The search at most doubles, or it could reach any layer.
@@ -113,6 +178,23 @@ fn choose(followers: [Follower], i: Size, column_bands: [Band], search: u8) -> B
 
 // Takes the band as the layer's echo, and bridges any gap behind it.
 fn Follower.land(edit self, band: Band, edit tracks: Tracks, rows: Size) -> Loss? {
+  require @layer < tracks.layers.size
+  claim @layer == old @layer and tracks.max_gap == old tracks.max_gap
+  claim tracks.layers.size == (old tracks).layers.size
+  claim every other in 0..tracks.layers.size {
+    if other != @layer or result is not none { tracks.layers[other] == (old tracks).layers[other] }
+  }
+
+  claim if result is none {
+    @course.is_empty()
+      and is_continued(
+        (old tracks).layers[@layer],
+        tracks.layers[@layer],
+        (old @course).size,
+        band.row,
+      )
+  }
+
   // The bridge keeps the shape of the course, and shares out the miss so that it meets the echo.
   miss = band.row * fine - @position
   var bridge = List<Size>()
@@ -140,6 +222,9 @@ fn Follower.coast(
   rows: Size,
   limits: Limits,
 ) -> Loss? {
+  claim @layer == old @layer
+  claim result is not none or @course.size == (old @course).size + 1
+
   row = nearest_row(@position)
   if not 0 <= row < rows { return :left_profile }
 

@@ -15,6 +15,22 @@ pub fn trace_layers(
   limits: Limits,
 ) -> Tracing {
   require drill_column < found.size, go_down(marks)
+  claim result.drill_column == drill_column and result.layer_count() == marks.size
+  claim result.backward.tracks.max_gap == limits.max_gap
+    and result.forward.tracks.max_gap == limits.max_gap
+
+  // Only the drill site's marks, and bands in their own column, pass for more than a guess.
+  claim every layer in 0..marks.size {
+    every column in 0..found.size {
+      if result.pick(layer, column) is some(pick) {
+        match pick.source {
+          :marked => column == drill_column and pick.row == marks[layer]
+          :traced => found[column].any(band => band.row == pick.row)
+          :bridged => true
+        }
+      }
+    }
+  }
 
   (backward, forward) = parallel.both_complete(
     () => follow.follow(found, rows, drill_column, marks, :backward, limits),
@@ -37,9 +53,20 @@ pub fn Tracing.pick(self, layer: Size, column: Size) -> Pick? {
   }
 }
 
+pub proof fn layers_never_cross(tracing: Tracing, upper: Size, lower: Size, column: Size) {
+  require upper < lower < tracing.layer_count()
+  claim if tracing.pick(upper, column) is some(above)
+      and tracing.pick(lower, column) is some(below) {
+    above.row < below.row
+  }
+}
+
 // The first and last columns in which a layer has a depth.
 pub fn Tracing.extent(self, layer: Size) -> (Size, Size) {
   require layer < @layer_count()
+  claim every column: Size {
+    (@pick(layer, column) is not none) == (result.0 <= column <= result.1)
+  }
 
   (
     @drill_column + 1 - @backward.tracks.layers[layer].size,
@@ -52,6 +79,7 @@ pub data Thickness { rows: Int, source: Source }
 // How far it is from a layer down to the next one, where both have a depth.
 pub fn Tracing.thickness(self, layer: Size, column: Size) -> Thickness? {
   require layer + 1 < @layer_count()
+  claim if result is some(thickness) { thickness.rows > 0 }
 
   upper = try @pick(layer, column)
   lower = try @pick(layer + 1, column)

@@ -74,10 +74,31 @@ pub fn Tracks.has_room(self, layer: Size, step: Size, row: Int) -> Bool {
   true
 }
 
+// Whether `after` is `before`, then `gap` bridged picks, and then an echo at `row`.
+pub spec fn is_continued(before: [Pick], after: [Pick], gap: Int, row: Int) -> Bool {
+  after.size == before.size + gap + 1 and every step in 0..after.size {
+    if step < before.size {
+      after[step] == before[step]
+    } else if step < before.size + gap {
+      after[step].source == :bridged
+    } else {
+      after[step].source == :traced and after[step].row == row
+    }
+  }
+}
+
 // Continues a layer with the guessed rows in `bridge`, and then an echo at `row`. Returns false,
 // and adds nothing, if any of them would touch or cross another layer.
 pub fn Tracks.extend(edit self, layer: Size, bridge: [Size], row: Size) -> Bool {
   require layer < @layers.size, bridge.size <= @max_gap
+  claim @max_gap == old @max_gap and @layers.size == (old @layers).size
+  claim every other in 0..@layers.size {
+    if other != layer or not result { @layers[other] == (old @layers)[other] }
+  }
+
+  claim if result {
+    is_continued((old @layers)[layer], @layers[layer], bridge.size, row)
+  }
 
   var picks = bridge.map(guess => Pick { row: guess, source: :bridged })
   picks.push(Pick { row, source: :traced })
