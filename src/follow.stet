@@ -34,6 +34,8 @@ data Follower {
   course: List<Int> = [],  // its position in each column since its last echo
 }
 
+// A follower's picks and its open gap cover every step so far, so its next echo lands in the right
+// column.
 spec fn Follower.is_at(self, step: Int, tracks: Tracks) -> Bool {
   @layer < tracks.layers.size and tracks.layers[@layer].size + @course.size == step
 }
@@ -96,8 +98,6 @@ pub fn follow(
 
   last_step = if direction is :forward { found.size - 1 - drill_column } else { drill_column }
   for step in 1..last_step + 1 {
-    invariant tracks.max_gap == limits.max_gap and losses.size == marks.size
-    invariant has_honest_labels(tracks.layers, found, drill_column, marks, direction)
     invariant are_distinct(followers)
     invariant every follower in followers { follower.is_at(step, tracks) }
 
@@ -107,9 +107,7 @@ pub fn follow(
 
     // Echoes are placed first, so that a faded layer gives way to one that can be seen.
     for i, choice in choices {
-      invariant tracks.max_gap == limits.max_gap and losses.size == marks.size
       invariant has_honest_labels(tracks.layers, found, drill_column, marks, direction)
-      invariant are_distinct(followers) and followers.size == choices.size
       invariant every j in 0..followers.size {
         if j < i and choices[j] is not none {
           followers[j].has_passed(step, tracks, losses)
@@ -124,7 +122,6 @@ pub fn follow(
     }
 
     for i, choice in choices {
-      invariant losses.size == marks.size
       invariant are_distinct(followers) and followers.size == choices.size
       invariant every j in 0..followers.size {
         if j < i or choices[j] is not none {
