@@ -2,7 +2,7 @@
 
 ## Open questions about the spec
 - **What does the radar write?** The spec names no format. The profile is taken as a binary PGM picture that is already converted to depth, so that every row is the same thickness of snow.
-- **When has a layer faded?** The spec doesn't say. A fade is judged on the smoothed picture, so a dropout that is shorter than the smoothing's reach is usually smoothed over and isn't a gap.
+- **When has a layer faded?** The spec doesn't say. A fade is judged on the smoothed picture, so a dropout that is shorter than the smoothing's reach is usually smoothed over and isn't a gap. In noise, a fade tends to be measured a few columns shorter than it is.
 - **Is a gap of exactly the allowed length bridged?** Taken as yes, since only a "longer" one ends a layer.
 
 ## Rules that must always hold
@@ -12,3 +12,16 @@
 4. A layer has at most one depth in each column.
 5. The fast smoothing and the tracing give exactly what a plain version gives.
 6. Every bridge, and every place where a layer is lost, is on my list of places to look at.
+
+## Other rules
+- A mark is trusted. It goes to the nearest row, and is never moved onto a band. It counts as a sure depth, so a fade across the drill site is two gaps.
+- Marks may come in any order. Two with the same name or in the same row are refused, as is one outside the profile.
+- Meters have at most four decimal places, and a row's height or a column's width is at most 10,000.
+- A 16-bit profile is scaled to 8 bits before it's smoothed.
+- Bands within 4 rows of each other count as one, the brighter.
+- A layer's usual brightness is averaged over about 64 echoes, so it may dim slowly, but a sudden drop to under half is a fade.
+- A lost layer's depths stop at its last echo, and its line in the review runs from there to the end of the route.
+- A thickness is only given between layers that were marked next to each other, so losing a layer empties both of its thicknesses.
+- A layer's name that a spreadsheet would run as a formula gets a ' before it in the tables.
+- Results replace those of an earlier run, each file whole, but never an input. After exit code 3, the folder may have files from both runs.
+- A sample has 70 to 4,000 rows, and at most a million columns. A real profile is only limited by memory.
