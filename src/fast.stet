@@ -124,8 +124,11 @@ fn rows_dropped(tilt: Int, column: Int) -> Int { (tilt * column).floor_div(tilt_
 fn turned(profile: Profile, first: Size, end: Size, stride: Size) -> List<u8> {
   var levels = List.filled((end - first) * stride, u8(0))
   for at in 0..stride by 8 {
-    starts: [Int; 8] =
-      arrays.filled_by(i => (at + i - background_rows).clamp(0, profile.rows - 1) * profile.columns)
+    var starts = [0; 8]
+    for i in 0..8 {
+      starts[i] = (at + i - background_rows).clamp(0, profile.rows - 1) * profile.columns
+    }
+
     for column in first..end {
       var word: u64 = 0
       for i in 0..8 { word |= u64(profile.levels[starts[i] + column]) << (8 * i) }
