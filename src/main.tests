@@ -115,3 +115,70 @@ test "a sample can be traced with the options that it prints" with scenarios {
     expect result.stdout.ends_with("L1     1.55     0       14    0        -\n")
   })
 }
+
+// One straight layer with no noise, which starts in row 10 and is missing from `first` to `last`.
+fn clean_profile(columns: Size, rows: Size, first: Int, last: Int, eighths: Int = 0) -> List<u8> {
+  levels = List<u8>.filled_by(columns * rows, i => {
+    column = i % columns
+    distance = (i / columns - 10 - column * eighths / 8).abs()
+    if first <= column <= last or distance > 1 { 65 } else if distance == 1 { 100 } else { 115 }
+  })
+
+  concat(["P5\n{columns} {rows}\n255\n", levels])
+}
+
+fn with_survey(radar: [u8], mark_lines: Str, scene: fn()) {
+  marks_file = "layer,depth_m\n{mark_lines}\n"
+  files = [("in.pgm", radar), ("marks.csv", marks_file.bytes)]
+  scenarios.run(main, autostart: false, files: files, scene)
+}
+
+fn trace_survey(options: Str) -> CommandResult {
+  run_command("trace in.pgm marks.csv -o out --row-height 0.05 --column-width 2 {options}")
+}
+
+fn summary_of(line: Str) -> CommandResult {
+  CommandResult { stdout: "layer  depth_m  from_m  to_m  bridges  lost\n{line}\n" }
+}
+
+// Five noisy layers that sink a row in 10 columns, and are all missing in columns 70 to 105.
+const dropout: [u8] = embed "../test/dropout.pgm"
+
+test "after a dropout, each layer comes back on its own band" with scenarios {
+  set_time_limit(120s)
+  with_survey(dropout, "L1,0.80\nL2,1.70\nL3,2.60\nL4,3.50\nL5,4.40", () => {
+    expect trace_survey("--drill-column 10").exit_code == 0
+    depths = read_file("out/depths.csv") else panic("no depths")
+    expect depths.lines()[1 + 88].count("bridged") == 5
+    expect depths.lines()[1 + 180]
+      == "180,360.0000,1.6500,traced,2.5500,traced,3.4500,traced,4.3500,traced,5.2500,traced"
+  })
+}
+
+test "a level layer is bridged across a short fade" with scenarios {
+  with_survey(clean_profile(160, 20, 66, 95), "L1,0.50", () => {
+    expect trace_survey("--drill-column 10")
+      == summary_of("L1     0.5      0       318   1        -")
+  })
+}
+
+test "a sloping layer is bridged across a short fade" with scenarios {
+  with_survey(clean_profile(130, 85, 62, 91, eighths: 4), "L1,0.75", () => {
+    expect trace_survey("--drill-column 10")
+      == summary_of("L1     0.75     0       258   1        -")
+  })
+}
+
+test "a short fade is bridged going backward" with scenarios {
+  with_survey(clean_profile(160, 20, 61, 94), "L1,0.50", () => {
+    expect trace_survey("--drill-column 150")
+      == summary_of("L1     0.5      0       318   1        -")
+  })
+}
+
+test "a level layer doesn't leave the profile in a long fade" with scenarios {
+  with_survey(clean_profile(160, 20, 66, 125), "L1,0.50", () => {
+    expect trace_survey("--drill-column 10")
+      == summary_of("L1     0.5      0       132   0        faded")
+  })
+}
