@@ -1,0 +1,169 @@
+#!/usr/bin/env python3
+"""Draws layers with fades of many kinds, and compares what is traced with what was drawn."""
+import csv, math, os, random, subprocess, sys
+from dataclasses import dataclass
+
+rng = random.Random(1)
+BLUR = 5  # In a clean picture, a fade may measure this many columns off.
+
+
+@dataclass
+class Layer:
+    rows: list  # its true row in each column
+    fade: range = range(0)
+    strength: int = 50
+    is_marked: bool = True
+
+
+def straight(tilt, columns=200):
+    return [tilt * column for column in range(columns)]
+
+
+def wave(period, steepest):
+    phase = rng.uniform(0, math.tau)
+    return [steepest * period / math.tau * math.sin(math.tau * column / period + phase) for column in range(200)]
+
+
+def some_tilt():
+    return rng.choice([0, rng.uniform(-0.1, 0.1), rng.uniform(-1, 1)])
+
+
+def some_fade(earliest=50, latest=130, max_gap=40):
+    first = rng.randint(earliest, latest)
+    return range(first, first + rng.randint(max_gap - 20, max_gap - BLUR))
+
+
+def soft(row, center):
+    return math.exp(-(row - center) ** 2 / 4)
+
+
+def stepped(row, center):
+    return {0: 1, 1: 0.7}.get(abs(row - round(center)), 0)
+
+
+def trace(layers, noise, drill=10, options=""):
+    """Stacks the layers 18 rows apart, and traces them from one end of the route or the other.
+    Returns each marked layer with its source, and how many rows it's off, in each column."""
+    columns = len(layers[0].rows)
+    above = [0] * columns
+    for layer in layers:
+        shift = 18 + rng.random() + max(upper - row for upper, row in zip(above, layer.rows))
+        above = layer.rows = [row + shift for row in layer.rows]
+
+    levels = [[65] * columns for _ in range(int(max(above)) + 18)]
+    shape = soft if noise else rng.choice([soft, stepped])
+    for layer in layers:
+        for column, center in enumerate(layer.rows):
+            if column not in layer.fade:
+                for row in range(round(center) - 4, round(center) + 5):
+                    levels[row][column] += round(layer.strength * shape(row, center))
+
+    if noise:
+        levels = [[max(round(rng.gauss(level, noise)), 0) for level in line] for line in levels]
+
+    way = rng.choice([1, -1])
+    with open("profile.pgm", "wb") as file:
+        file.write(b"P5 %d %d 255\n" % (columns, len(levels)))
+        file.writelines(bytes(line[::way]) for line in levels)
+
+    marked = [layer for layer in layers if layer.is_marked]
+    with open("marks.csv", "w") as file:
+        file.write("layer,depth_m\n")
+        file.writelines(f"L{i},{round(layer.rows[drill])}\n" for i, layer in enumerate(marked))
+
+    site = f"--drill-column {range(columns)[::way][drill]} --row-height 1 --column-width 1"
+    arguments = f"trace profile.pgm marks.csv --out . {site} {options}".split()
+    subprocess.run([os.environ["PROGRAM"], *arguments], check=True, stdout=subprocess.DEVNULL)
+    lines = list(csv.DictReader(open("depths.csv")))[::way]
+    return [
+        (layer, [(line[f"L{i}_source"], abs(float(line[f"L{i}_depth_m"] or "nan") - row))
+                 for line, row in zip(lines, layer.rows)])
+        for i, layer in enumerate(marked)
+    ]
+
+
+def verdicts(layers, noise=0, **how):
+    bridged_within, blur = (4, 2 * BLUR) if noise else (2, BLUR)
+    for layer, depths in trace(layers, noise, **how):
+        if any(source == "traced" and off > 9 for source, off in depths):
+            yield "swapped"
+        elif not all(source for source, _ in depths):
+            yield "lost"
+        elif any(source == "bridged" and off > bridged_within for source, off in depths):
+            yield "astray"
+        elif any(depths[column][0] == "traced" for column in layer.fade[blur:-blur]):
+            yield "unlabeled"
+        else:
+            yield "right"
+
+
+def lone_layer():
+    return verdicts([Layer(straight(some_tilt()), some_fade())])
+
+
+def short_reach():
+    return verdicts([Layer(straight(some_tilt()), some_fade())], options="--reach 4")
+
+
+def long_allowed_gap():
+    layer = Layer(straight(some_tilt(), 320), some_fade(100, 170, max_gap=120))
+    return verdicts([layer], options="--max-gap 120")
+
+
+def dropout():
+    rows, fade = straight(some_tilt()), some_fade()
+    return verdicts([Layer(rows, fade) for _ in range(5)])
+
+
+def noisy_dropout():
+    rows, first = straight(rng.choice([0, 0.1, 0.3])), rng.randint(50, 130)
+    fade = range(first, first + rng.choice([30, 36]))
+    return verdicts([Layer(rows, fade) for _ in range(5)], noise=15)
+
+
+def neighbors_at_other_tilts():
+    fades = [some_fade(), some_fade(), range(0)]
+    rng.shuffle(fades)
+    return verdicts([Layer(straight(rng.uniform(-0.2, 0.2)), fade) for fade in fades])
+
+
+def neighbor_that_always_wavered():
+    return verdicts([Layer(straight(0), some_fade(earliest=110)), Layer(wave(120, 0.4))])
+
+
+def curving_with_neighbors(noise=0):
+    rows = wave(rng.uniform(150, 500), rng.uniform(0.1, 0.5))
+    neighbors = [Layer(rows, strength=rng.choice([30, 80]), is_marked=rng.random() < 0.5) for _ in range(2)]
+    layers = [Layer(rows, some_fade()), *neighbors[rng.randint(0, 1):]]
+    rng.shuffle(layers)
+    return verdicts(layers, noise=noise)
+
+
+def curving_in_noise():
+    return curving_with_neighbors(noise=15)
+
+
+def hump_within_the_fade():
+    height = rng.choice([-5, 5])
+    rows = [height * math.exp(-((column - 100) / 18) ** 2) for column in range(200)]
+    return verdicts([Layer(rows), Layer(rows, range(83, 118)), Layer(rows)])
+
+
+def check(kind, pictures, allowed_losses=0):
+    found = [verdict for _ in range(pictures) for verdict in kind()]
+    print(kind.__name__, {verdict: found.count(verdict) for verdict in sorted(set(found))})
+    return set(found) <= {"right", "lost"} and found.count("lost") <= allowed_losses * len(found)
+
+
+sys.exit(not all([
+    check(lone_layer, 150),
+    check(short_reach, 30),
+    check(long_allowed_gap, 30),
+    check(dropout, 40),
+    check(noisy_dropout, 120, allowed_losses=1 / 50),
+    check(neighbors_at_other_tilts, 60),
+    check(neighbor_that_always_wavered, 20),
+    check(curving_with_neighbors, 60),
+    check(curving_in_noise, 40),
+    check(hump_within_the_fade, 10),
+]))
