@@ -1,8 +1,8 @@
 // Follows the marked layers from band to band, on one side of the drill site.
 import ./bands { Band }
+import ./lines { fine }
 import ./tracks { Pick, Tracks, go_down, is_continued }
 
-const fine = 256  // Positions, tilts and averages are kept in 256ths.
 const tilt_memory = 4  // A layer's tilt is averaged over about this many columns,
 const brightness_memory = 64  // and its usual brightness over this many.
 const nearby_rows = 64  // A faded layer is steered by the bands within this many rows.
