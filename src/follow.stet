@@ -1,6 +1,7 @@
 // Follows the marked layers from band to band, on one side of the drill site.
 import ./bands { Band }
 import ./lines { fine }
+import ./strands { bands_near }
 import ./tracks { Pick, Tracks, go_down, is_continued }
 
 const tilt_memory = 4  // A layer's tilt is averaged over about this many columns,
@@ -250,12 +251,6 @@ fn nearby_tilt(column_bands: [Band], position: Int) -> Int? {
   weight = near.sum(band => Int(band.brightness))
   if weight == 0 { return none }
   near.sum(band => Int(band.brightness) * fine_tilt(band)) / weight
-}
-
-fn bands_near(column_bands: [Band], position: Int, rows: Int) -> [Band] {
-  reach = rows * fine
-  rest = column_bands[column_bands.partition_point(band => band.row * fine < position - reach)..]
-  rest[..rest.find_where(band => band.row * fine > position + reach) else rest.size]
 }
 
 fn fine_tilt(band: Band) -> Int { Int(band.tilt) * fine / bands.tilt_unit }
