@@ -12,6 +12,7 @@
 4. A layer has at most one depth in each column.
 5. The fast smoothing and the tracing give exactly what a plain version gives.
 6. Every bridge, and every place where a layer is lost, is on my list of places to look at.
+7. Where no real layer nearby shows otherwise, a faded layer keeps the course that it really had. So a straight layer in a clean picture comes back as itself from a fade within the gap I allow, and its bridge is within 2 rows of the truth.
 
 ## Other rules
 - A mark is trusted. It goes to the nearest row, and is never moved onto a band. It counts as a sure depth, so a fade across the drill site is two gaps.
@@ -20,6 +21,8 @@
 - A 16-bit profile is scaled to 8 bits before it's smoothed.
 - Bands within 4 rows of each other count as one, the brighter.
 - A layer's usual brightness is averaged over about 64 echoes, so it may dim slowly, but a sudden drop to under half is a fade.
+- With layers 50 levels bright in noise of 15, at most about 1 straight layer in 50 is lost in a short dropout.
+- A neighbor has to be over a quarter as bright as a faded layer to steer it.
 - A lost layer's depths stop at its last echo, and its line in the review runs from there to the end of the route.
 - A thickness is only given between layers that were marked next to each other, so losing a layer empties both of its thicknesses.
 - A layer's name that a spreadsheet would run as a formula gets a ' before it in the tables.

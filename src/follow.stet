@@ -1,12 +1,12 @@
 // Follows the marked layers from band to band, on one side of the drill site.
 import ./bands { Band }
+import ./course
 import ./lines { fine }
-import ./strands { bands_near }
+import ./strands { Lookout, bands_near }
 import ./tracks { Pick, Tracks, go_down, is_continued }
 
 const tilt_memory = 4  // A layer's tilt is averaged over about this many columns,
 const brightness_memory = 64  // and its usual brightness over this many.
-const nearby_rows = 64  // A faded layer is steered by the bands within this many rows.
 const widening = 16  // In a gap, the search takes in one more row after each this many columns.
 
 pub data Limits {
@@ -102,7 +102,9 @@ pub fn follow(
     invariant are_distinct(followers)
     invariant every follower in followers { follower.is_at(step, tracks) }
 
-    column_bands = found[drill_column + direction.sign * step]
+    column = drill_column + direction.sign * step
+    column_bands = found[column]
+    lookout = Lookout { found, column, sign: direction.sign }
     for edit follower in followers { follower.position += direction.sign * follower.tilt }
     choices = List.filled_by(followers.size, i => choose(followers, i, column_bands, limits.search))
 
@@ -118,7 +120,7 @@ pub fn follow(
       }
 
       if choice is some(band) {
-        losses[followers[i].layer] = followers[i].land(band, edit tracks, rows)
+        losses[followers[i].layer] = followers[i].land(band, lookout, edit tracks, rows)
       }
     }
 
@@ -133,7 +135,7 @@ pub fn follow(
       }
 
       if choice is none {
-        losses[followers[i].layer] = followers[i].coast(column_bands, tracks, step, rows, limits)
+        losses[followers[i].layer] = followers[i].coast(lookout, tracks, step, rows, limits)
       }
     }
 
@@ -175,7 +177,13 @@ fn choose(followers: [Follower], i: Size, column_bands: [Band], search: u8) -> B
 }
 
 // Takes the band as the layer's echo, and bridges any gap behind it.
-fn Follower.land(edit self, band: Band, edit tracks: Tracks, rows: Size) -> Loss? {
+fn Follower.land(
+  edit self,
+  band: Band,
+  lookout: Lookout,
+  edit tracks: Tracks,
+  rows: Size,
+) -> Loss? {
   require @layer < tracks.layers.size
   claim @layer == old @layer and tracks.max_gap == old tracks.max_gap
   claim tracks.layers.size == (old tracks).layers.size
@@ -193,8 +201,8 @@ fn Follower.land(edit self, band: Band, edit tracks: Tracks, rows: Size) -> Loss
       )
   }
 
-  // The bridge keeps the shape of the course, and shares out the miss so that it meets the echo.
-  miss = band.row * fine - @position
+  // The bridge keeps the shape of the course, and shares out the miss so that it meets the layer.
+  miss = if @course.is_empty() { 0 } else { course.returning_position(lookout, band) - @position }
   var bridge = List<Size>()
   for i, position in @course {
     row = nearest_row(position + miss * (i + 1) / (@course.size + 1))
@@ -214,7 +222,7 @@ fn Follower.land(edit self, band: Band, edit tracks: Tracks, rows: Size) -> Loss
 // Carries on through a column that has no echo of the layer.
 fn Follower.coast(
   edit self,
-  column_bands: [Band],
+  lookout: Lookout,
   tracks: Tracks,
   step: Size,
   rows: Size,
@@ -232,9 +240,20 @@ fn Follower.coast(
   if not is_clear { return :too_close }
   if @course.size == limits.max_gap { return :faded }
 
+  if @course.size % course.stride == 0 { @set_course(lookout, tracks) }
   @course.push(@position)
-  if nearby_tilt(column_bands, @position) is some(tilt) { @steer(tilt) }
   none
+}
+
+fn Follower.set_course(edit self, lookout: Lookout, tracks: Tracks) {
+  trail = tracks.layers[@layer].last_items(course.longest_span).map(pick => pick.row)
+  guided = course.guided_tilt(lookout, @position, trail, @course.size + 1, @usual_brightness)
+  if guided is some(tilt) {
+    @tilt = lookout.sign * tilt
+  } else if @course.is_empty() and course.own_course(trail, tracks.max_gap) is some(line) {
+    @position = line.start
+    @tilt = lookout.sign * line.tilt
+  }
 }
 
 fn Follower.learn_brightness(edit self, band: Band) {
@@ -247,7 +266,7 @@ fn Follower.steer(edit self, tilt: Int) { @tilt += (tilt - @tilt) / tilt_memory 
 
 // The average tilt of the bands around a position, in which brighter ones count for more.
 fn nearby_tilt(column_bands: [Band], position: Int) -> Int? {
-  near = bands_near(column_bands, position, nearby_rows)
+  near = bands_near(column_bands, position, course.nearby_rows)
   weight = near.sum(band => Int(band.brightness))
   if weight == 0 { return none }
   near.sum(band => Int(band.brightness) * fine_tilt(band)) / weight

@@ -32,15 +32,13 @@ pub fn fit(rows: [Size]) -> Line {
 pub fn bend(rows: [Size]) -> Int {
   if rows.size < steady_columns { return 0 }
 
-  line = fit(rows)
-  var sum = 0, furthest = 0
-  for i, row in rows {
-    sum += row * fine - line.at(i)
-    first = i + 1 - steady_columns
-    if first >= 0 {
-      furthest = max(furthest, sum.abs())
-      sum -= rows[first] * fine - line.at(first)
-    }
+  // The rows are magnified, or the rounding of the tilt would pass for a bend over a long stretch.
+  zoom = 16
+  line = fit(rows.map(row => Size(zoom * row)))
+  misses = List.filled_by(rows.size, i => rows[i] * fine - line.at(i) / zoom)
+  var furthest = 0
+  for end in steady_columns..=rows.size {
+    furthest = max(furthest, misses[end - steady_columns..end].sum().abs())
   }
 
   furthest / steady_columns

@@ -17,7 +17,15 @@ data Layer {
   loss: Text? = none,
 }
 
-data Walk { layers: List<Layer>, depths: List<List<Depth?>>, rows: Int, max_gap: Int, search: Int }
+data Walk {
+  found: [List<Band>],
+  sign: Int = 0,
+  layers: List<Layer>,
+  depths: List<List<Depth?>>,
+  rows: Int,
+  max_gap: Int,
+  search: Int,
+}
 
 pub fn plain_tracing(
   found: [List<Band>],
@@ -35,8 +43,9 @@ pub fn plain_tracing(
     })
   })
 
-  var walk = Walk { layers: [], depths, rows, max_gap, search }, losses = List<List<Text?>>()
+  var walk = Walk { found, layers: [], depths, rows, max_gap, search }, losses = List<List<Text?>>()
   for sign in [-1, 1] {
+    walk.sign = sign
     walk.layers =
       marks.map(row => Layer { at: row * 256, tilt: tilt_around(found[drill], row * 256) else 0 })
     for i in 0..marks.size {
@@ -45,7 +54,7 @@ pub fn plain_tracing(
 
     var column = drill + sign
     while 0 <= column < found.size {
-      walk.enter(column, found[column], sign)
+      walk.enter(column, found[column])
       column += sign
     }
 
@@ -61,16 +70,16 @@ fn Walk.live(self) -> List<Int> {
   List.filled_by(@layers.size, i => i).filter(i => @layers[i].loss is none)
 }
 
-fn Walk.enter(edit self, column: Int, here: [Band], sign: Int) {
+fn Walk.enter(edit self, column: Int, here: [Band]) {
   live = @live()
-  for i in live { @layers[i].at += sign * @layers[i].tilt }
+  for i in live { @layers[i].at += @sign * @layers[i].tilt }
   echoes = live.map(i => (i, @echo(i, here)))
   for (i, echo) in echoes {
     if echo is some(band) { @layers[i].loss = @reach_echo(i, column, band) }
   }
 
   for (i, echo) in echoes {
-    if echo is none { @layers[i].loss = @miss_echo(i, column, here) }
+    if echo is none { @layers[i].loss = @miss_echo(i, column) }
   }
 }
 
@@ -93,8 +102,14 @@ fn Walk.echo(self, i: Int, here: [Band]) -> Band? {
 fn Walk.reach_echo(edit self, i: Int, column: Int, band: Band) -> Text? {
   layer = @layers[i]
   var added = [(column, Depth { row: band.row, source: "traced" })].map(one => one)
+  next = @chain(column, band, @sign, 16).map(link => Int(link.row))
+  var target = band.row * 256
+  if next.size == 16 {
+    target = on_line(next, 0) + (target - on_line(next, 0)).clamp(-128, 128)
+  }
+
   for n, (gap_column, at) in layer.gap {
-    row = rounded(at + (band.row * 256 - layer.at) * (n + 1) / (layer.gap.size + 1))
+    row = rounded(at + (target - layer.at) * (n + 1) / (layer.gap.size + 1))
     added.push((gap_column, Depth { row, source: "bridged" }))
   }
 
@@ -107,14 +122,134 @@ fn Walk.reach_echo(edit self, i: Int, column: Int, band: Band) -> Text? {
   none
 }
 
-fn Walk.miss_echo(edit self, i: Int, column: Int, here: [Band]) -> Text? {
+fn Walk.miss_echo(edit self, i: Int, column: Int) -> Text? {
   row = rounded(@layers[i].at)
   if row < 0 or row >= @rows { return "left_profile" }
   if not @is_clear(i, column, row, @search) { return "too_close" }
+  if @layers[i].gap.size % 8 == 0 and @tilt_shown(i, column) is some(tilt) {
+    @layers[i].tilt = @sign * tilt
+  } else if @layers[i].gap.size == 0 {
+    @keep_course(i, column)
+  }
+
   edit layer = @layers[i]
   layer.gap.push((column, layer.at))
-  layer.tilt += ((tilt_around(here, layer.at) else layer.tilt) - layer.tilt) / 4
   if layer.gap.size > @max_gap { "faded" } else { none }
+}
+
+// The layer's rows in up to `count` columns that end with `last`, going no further back than the
+// mark.
+fn Walk.past(self, i: Int, last: Int, count: Int) -> List<Int> {
+  var rows = List<Int>()
+  for back in 0..count {
+    depth = @depths[i][last - @sign * back] else panic("a layer has no holes")
+    rows.insert(0, depth.row)
+    if depth.source == "marked" { break }
+  }
+
+  rows
+}
+
+fn Walk.keep_course(edit self, i: Int, column: Int) {
+  last = column - @sign
+  if @past(i, last, 16).size < 16 { return }
+  long = @past(i, last, @max_gap.clamp(48, 256))
+  recent = @past(i, last, 48)
+  @layers[i].at = on_line(@past(i, last, 16), 16)
+  @layers[i].tilt = @sign
+    * if bent_by(long) <= 160 {
+      slope(long)
+    } else if bent_by(recent) <= 160 {
+      slope(recent)
+    } else {
+      2 * slope(@past(i, last, 24)) - slope(recent)
+    }
+}
+
+fn Walk.tilt_shown(self, i: Int, column: Int) -> Int? {
+  layer = @layers[i]
+  guides = @real_layers(column + 8 * @sign, layer.at, min(49 + layer.gap.size, 256))
+    .filter(real => real.brightness * 1024 > layer.usual)
+  last = column - @sign * (layer.gap.size + 1)
+  past = @past(i, last, 96)
+  half = past.size / 2
+  earlier = @real_layers(last - @sign * half, past[past.size - 1 - half] * 256, 48)
+  is_new_bend = guides.any(real => bent_by(real.rows(-256, 256)) > 160)
+    and earlier.all(real => bent_by(real.rows(-half, half)) <= 320)
+  if bent_by(past) <= 160 and not is_new_bend { return none }
+  guides
+    .sum(real => real.brightness * slope(real.rows(-12, 4)))
+    .checked_div(guides.sum(real => real.brightness))
+}
+
+// Each band comes with how many steps it is past the column where the layer was looked for.
+data RealLayer { links: List<(Int, Band)>, brightness: Int }
+
+fn RealLayer.rows(self, first: Int, last: Int) -> List<Int> {
+  @links.filter(link => first <= link.0 <= last).map(link => Int(link.1.row))
+}
+
+fn Walk.real_layers(self, column: Int, at: Int, count: Int) -> List<RealLayer> {
+  here = @found.get(column) else return []
+  var reals = List<RealLayer>()
+  for band in here {
+    if (band.row * 256 - at).abs() > 64 * 256 { continue }
+    peaks = [-1, 1].map(way => {
+      side = @chain(column, band, way, 24)
+      (side.size, side.map(link => Int(link.brightness)).sorted()[side.size - 1])
+    })
+
+    full =
+      peaks.filter(peak => peak.0 == 24).map(peak => peak.1).min() else max(peaks[0].1, peaks[1].1)
+    var links = List<(Int, Band)>()
+    for way in [-1, 1] {
+      for n, link in @chain(column, band, way * @sign, count) {
+        if 5 * Int(link.brightness) < 2 * full { break }
+        if n > 0 or way == 1 { links.push((way * n, link)) }
+      }
+    }
+
+    if links.size < 24 { continue }
+    brightness = min(full, links.sum(link => Int(link.1.brightness)) / links.size)
+    reals.push(RealLayer { links: links.sorted_by(link => link.0), brightness })
+  }
+
+  reals
+}
+
+fn Walk.chain(self, column: Int, first: Band, way: Int, count: Int) -> List<Band> {
+  var links: List<Band> = [first], row = first.row
+  while links.size < count and @found.get(column + way * links.size) is some(here) {
+    next = here.sorted_by(band => ((band.row - row).abs(), band.row)).first() else break
+    if (next.row - row).abs() > 2 or Int(next.brightness) * 2 < first.brightness { break }
+    links.push(next)
+    row = next.row
+  }
+
+  links
+}
+
+// The textbook least-squares slope, to the nearest 256th.
+fn slope(rows: [Int]) -> Int {
+  xs = List.filled_by(rows.size, x => x)
+  above = rows.size * xs.sum(x => x * rows[x]) - xs.sum() * rows.sum()
+  below = rows.size * xs.sum(x => x * x) - xs.sum() * xs.sum()
+  (512 * above + below).floor_div(2 * below)
+}
+
+fn on_line(rows: [Int], x: Int) -> Int {
+  tilt = slope(rows)
+  256 * rows.sum() / rows.size - tilt * (rows.size - 1) / 2 + tilt * x
+}
+
+fn bent_by(rows: [Int]) -> Int {
+  if rows.size < 16 { return 0 }
+  sixteenths = rows.map(row => 16 * row)
+  (start, tilt) = (on_line(sixteenths, 0), slope(sixteenths))
+  misses = List.filled_by(rows.size, x => rows[x] * 256 - (start + tilt * x) / 16)
+  var worst = 0
+  for x in 16..=rows.size { worst = max(worst, misses[x - 16..x].sum().abs() / 16) }
+  worst
 }
 
 fn Walk.is_clear(self, i: Int, column: Int, row: Int, room: Int) -> Bool {

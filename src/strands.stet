@@ -5,9 +5,8 @@
 import ./bands { Band }
 import ./lines { fine }
 
-pub const span = 48    // A strand takes in this many columns each way, counting its own,
-const shortest = 24    // and has to last for this many in all.
-const largest_hop = 2  // rows from one column to the next
+const shortest = 24    // A strand lasts for at least this many columns,
+const largest_hop = 2  // and moves by at most this many rows from one to the next.
 
 // A column of the route, facing forward if `sign` is 1 and backward if it's -1.
 pub data Lookout { found: [List<Band>], column: Int, sign: Int }
@@ -25,12 +24,13 @@ pub fn Lookout.moved(self, steps: Int) -> Lookout {
   Lookout { ..self, column: @column + @sign * steps }
 }
 
-pub fn Lookout.strands_near(self, position: Int, rows: Int) -> List<Strand> {
+// Each strand is followed for up to `span` columns each way, counting this one.
+pub fn Lookout.strands_near(self, position: Int, rows: Int, span: Size) -> List<Strand> {
   column_bands = @found.get(@column) else return []
-  bands_near(column_bands, position, rows).filter_map(band => @strand_through(band))
+  bands_near(column_bands, position, rows).filter_map(band => @strand_through(band, span))
 }
 
-fn Lookout.strand_through(self, band: Band) -> Strand? {
+fn Lookout.strand_through(self, band: Band, span: Size) -> Strand? {
   var behind = Lookout { ..self, sign: -@sign }.chain(band, span), ahead = @chain(band, span)
 
   // Ghosts are up to about a third as bright as their layer.

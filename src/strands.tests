@@ -7,7 +7,7 @@ fn level_layer(strength: fn(Int) -> u8) -> List<List<Band>> {
 }
 
 fn strands_in(found: [List<Band>], column: Int, sign: Int = 1) -> List<Strand> {
-  Lookout { found, column, sign }.strands_near(0, 999)
+  Lookout { found, column, sign }.strands_near(0, 999, 48)
 }
 
 test "the ghosts in a fade aren't strands, or part of one" {

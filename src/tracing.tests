@@ -157,6 +157,37 @@ test "the unruly layers meet every kind of trouble" {
   expect issues.size == 1 + Loss.all.size
 }
 
+// Long layers that run straight, curve together or go their own ways, with blurred fades.
+fn lasting_tracing(seed: Int) {
+  var rng = random.new(seed)
+  drill = rng.below(160)
+  var found = List.filled(160, List<Band>()), marks = List<Size>()
+  for layer in 0..3 {
+    (height, tilt, strength) = (rng.below(3) * 3, rng.below(3) - 1, 1 + rng.below(6))
+    (middle, half) = (rng.below(160), rng.below(25))
+    for column in 0..160 {
+      wave = (F64(height) * (F64(column) / 30.0).sin()).to_int_clamped(-6, 6)
+      row = 20 + 36 * layer + wave + tilt * (column - 80) / 8 + rng.below(10) / 9
+      brightness = strength * min((column - middle).abs() - half + 6, 20)
+      if brightness > 0 {
+        found[column].push(Band { row, brightness: u16(brightness), tilt: i8(tilt) })
+      }
+
+      if column == drill { marks.push(row) }
+    }
+  }
+
+  _ = checked_tracing(found, 112, drill, marks, Limits {
+    max_gap: 20 + rng.below(60),
+    search: u8(1 + rng.below(5)),
+  })
+}
+
+test "long layers with fades are traced as the plain version traces them" (seed: u32) {
+  set_time_limit(120s)
+  lasting_tracing(seed)
+}
+
 // The second layer has a short fade in columns 377 to 402, and the fourth a long one from 281.
 test "a noisy survey is traced close to its true layers" {
   set_time_limit(120s)

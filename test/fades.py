@@ -82,8 +82,8 @@ def trace(layers, noise, drill=10, options=""):
     ]
 
 
-def verdicts(layers, noise=0, **how):
-    bridged_within, blur = (4, 2 * BLUR) if noise else (2, BLUR)
+def verdicts(layers, noise=0, clean_within=2, **how):
+    bridged_within, blur = (4, 2 * BLUR) if noise else (clean_within, BLUR)
     for layer, depths in trace(layers, noise, **how):
         if any(source == "traced" and off > 9 for source, off in depths):
             yield "swapped"
@@ -144,9 +144,10 @@ def curving_in_noise():
 
 
 def hump_within_the_fade():
+    # Smoothing flattens the hump by over a row, even in the layers that show it.
     height = rng.choice([-5, 5])
     rows = [height * math.exp(-((column - 100) / 18) ** 2) for column in range(200)]
-    return verdicts([Layer(rows), Layer(rows, range(83, 118)), Layer(rows)])
+    return verdicts([Layer(rows), Layer(rows, range(83, 118)), Layer(rows)], clean_within=3)
 
 
 def check(kind, pictures, allowed_losses=0):

@@ -1,0 +1,74 @@
+// Guesses where a faded layer goes. It keeps the course that it had before the fade, unless real
+// layers nearby show otherwise. A tilt here is per step away from the drill site.
+import ./bands { Band }
+import ./lines { Line, bend, fine, fit, is_straight, slight_bend, steady_columns }
+import ./strands { Lookout, Strand }
+
+pub const stride = 8          // A faded layer is steered once in this many columns,
+pub const nearby_rows = 64    // by the strands within this many rows.
+const span = 48               // A course is judged over this many columns,
+pub const longest_span = 256  // or up to this many in a long gap, which tells a tilt to a 256th.
+
+// The line on which a layer enters a fade, from the first faded column. A trail is the layer's rows
+// up to its last echo.
+pub fn own_course(trail: [Size], max_gap: Size) -> Line? {
+  if trail.size < steady_columns { return none }
+  start = fit(trail.last_items(steady_columns)).at(steady_columns)
+  Line { start, tilt: final_tilt(trail, max_gap) }
+}
+
+fn final_tilt(trail: [Size], max_gap: Size) -> Int {
+  // A long gap needs a finer aim, which only a long trail can give.
+  for columns in [max(max_gap, span), span] {
+    rows = trail.last_items(columns)
+    if is_straight(rows) { return fit(rows).tilt }
+  }
+
+  // On a curve, a line has the tilt of its middle. Two lines tell how that changes up to the end.
+  2 * fit(trail.last_items(span / 2)).tilt - fit(trail.last_items(span)).tilt
+}
+
+// The tilt that real layers show for the next stride, if there's reason to leave the course.
+// The layer is at `position` in the lookout's column, which is `gap` columns past its trail.
+pub fn guided_tilt(
+  lookout: Lookout,
+  position: Int,
+  trail: [Size],
+  gap: Size,
+  usual_brightness: Int,
+) -> Int? {
+  // Looking a stride ahead leaves out the neighbors that are fading along with this layer.
+  // The longer the gap, the gentler the curve that matters, and the more it takes to see one.
+  guides = lookout.moved(stride)
+    .strands_near(position, nearby_rows, min(span + gap, longest_span))
+    .filter(strand => 4 * fine * strand.brightness > usual_brightness)
+  if guides.is_empty() { return none }
+
+  // A neighbor that merely has another tilt, or that always went its own way, shows nothing.
+  if is_straight(trail.last_items(2 * span)) {
+    if guides.all(guide => is_straight(guide.rows)) { return none }
+    if neighbor_was_bending(lookout.moved(-gap), trail) { return none }
+  }
+
+  guides.sum(guide => guide.brightness * stride_tilt(guide)) / guides.sum(guide => guide.brightness)
+}
+
+// A guide's tilt in the stride that ends at its lookout, steadied by half a stride on either side.
+fn stride_tilt(guide: Strand) -> Int { fit(guide.stretch(stride + stride / 2, stride / 2)).tilt }
+
+// Whether a layer plainly bent beside the last of the trail, which ends in the lookout's column.
+fn neighbor_was_bending(lookout: Lookout, trail: [Size]) -> Bool {
+  half = min(trail.size / 2, span)
+  neighbors =
+    lookout.moved(-half).strands_near(trail[trail.size - 1 - half] * fine, nearby_rows, span)
+  neighbors.any(neighbor => bend(neighbor.stretch(half, half)) > 2 * slight_bend)
+}
+
+// Where a layer is as it comes out of a fade. Its first echo is blurred, so that's held to within
+// half a row of the line through the next ones.
+pub fn returning_position(lookout: Lookout, echo: Band) -> Int {
+  rows = lookout.chain(echo, steady_columns).map(link => link.row)
+  if rows.size < steady_columns { return echo.row * fine }
+  start = fit(rows).start
+  (echo.row * fine).clamp(start - fine / 2, start + fine / 2)
+}
