@@ -176,6 +176,13 @@ test "a short fade is bridged going backward" with scenarios {
   })
 }
 
+test "a sloping layer is bridged both ways from a mark in its fade" with scenarios {
+  with_survey(clean_profile(130, 85, 62, 91, eighths: 4), "L1,2.40", () => {
+    expect trace_survey("--drill-column 76")
+      == summary_of("L1     2.4      0       258   2        -")
+  })
+}
+
 test "a level layer doesn't leave the profile in a long fade" with scenarios {
   with_survey(clean_profile(160, 20, 66, 125), "L1,0.50", () => {
     expect trace_survey("--drill-column 10")

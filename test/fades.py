@@ -115,6 +115,12 @@ def dropout():
     return verdicts([Layer(rows, fade) for _ in range(5)])
 
 
+def dropout_by_the_drill_site():
+    rows, fade = straight(some_tilt()), some_fade(earliest=12, latest=60)
+    drill = rng.randint(max(fade.start - 30, 0), fade.stop + 30)
+    return verdicts([Layer(rows, fade) for _ in range(3)], drill=drill)
+
+
 def noisy_dropout():
     rows, first = straight(rng.choice([0, 0.1, 0.3])), rng.randint(50, 130)
     fade = range(first, first + rng.choice([30, 36]))
@@ -161,6 +167,7 @@ sys.exit(not all([
     check(short_reach, 30),
     check(long_allowed_gap, 30),
     check(dropout, 40),
+    check(dropout_by_the_drill_site, 100),
     check(noisy_dropout, 120, allowed_losses=1 / 50),
     check(neighbors_at_other_tilts, 60),
     check(neighbor_that_always_wavered, 20),
