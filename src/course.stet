@@ -2,19 +2,59 @@
 // layers nearby show otherwise. A tilt here is per step away from the drill site.
 import ./bands { Band }
 import ./lines { Line, bend, fine, fit, is_straight, slight_bend, steady_columns }
-import ./strands { Lookout, Strand }
+import ./strands { Lookout, Strand, largest_hop }
 
-pub const stride = 8          // A faded layer is steered once in this many columns,
-pub const nearby_rows = 64    // by the strands within this many rows.
-const span = 48               // A course is judged over this many columns,
+const widening = 16  // In a gap, the search takes in one more row after each this many columns.
+pub const stride = 8  // A faded layer is steered once in this many columns,
+pub const nearby_rows = 64  // by the strands within this many rows.
+const span = 48  // A course is judged over this many columns,
 pub const longest_span = 256  // or up to this many in a long gap, which tells a tilt to a 256th.
 
+// A layer that fades by the drill site has too little past of its own. Until it has this many
+// columns, it goes by its opening: the strand that shows it nearest to its mark.
+pub const opening_columns = 32
+
+pub data Opening { tilt: Int, brightness: Int }
+
+// How many rows a band may be from where its layer is expected, after a gap of this many columns.
+// The course drifts as a gap goes on. The search at most doubles, or it could reach any layer.
+pub fn search_rows(search: u8, gap: Size) -> Int { search + min(gap / widening, search) }
+
+// Looks ever further to both sides of the drill site, for a strand that points at the layer's mark
+// and at no other.
+pub fn opening(site: Lookout, marks: [Size], layer: Size, max_gap: Size, search: u8) -> Opening? {
+  mark = marks[layer] * fine
+  for distance in 0..=min(max_gap, longest_span) + stride by stride {
+    rows = search_rows(search, distance)
+    var nearest: Opening? = none, nearest_miss = rows * fine + 1
+    for steps in [-distance, distance] {
+      for strand in site.moved(steps).strands_near(mark, rows + largest_hop * distance, span) {
+        tilt = fit(strand.rows).tilt
+        target = strand.rows[strand.here] * fine - tilt * steps
+        miss = (target - mark).abs()
+        if miss < nearest_miss and marks.count(row => (target - row * fine).abs() <= miss) == 1 {
+          (nearest, nearest_miss) = (Opening { tilt, brightness: strand.brightness }, miss)
+        }
+      }
+    }
+
+    if nearest is not none { return nearest }
+  }
+
+  none
+}
+
 // The line on which a layer enters a fade, from the first faded column. A trail is the layer's rows
-// up to its last echo.
-pub fn own_course(trail: [Size], max_gap: Size) -> Line? {
-  if trail.size < steady_columns { return none }
-  start = fit(trail.last_items(steady_columns)).at(steady_columns)
-  Line { start, tilt: final_tilt(trail, max_gap) }
+// up to its last echo, and `expected` is where just the last few echoes lead.
+pub fn own_course(expected: Line, trail: [Size], first: Opening?, max_gap: Size) -> Line {
+  var line = expected
+  if trail.size >= steady_columns {
+    start = fit(trail.last_items(steady_columns)).at(steady_columns)
+    line = Line { start, tilt: final_tilt(trail, max_gap) }
+  }
+
+  if trail.size < opening_columns and first is some(seen) { line.tilt = seen.tilt }
+  line
 }
 
 fn final_tilt(trail: [Size], max_gap: Size) -> Int {

@@ -1,13 +1,12 @@
 // Follows the marked layers from band to band, on one side of the drill site.
 import ./bands { Band }
-import ./course
-import ./lines { fine }
+import ./course { Opening }
+import ./lines { Line, fine }
 import ./strands { Lookout, bands_near }
 import ./tracks { Pick, Tracks, go_down, is_continued }
 
-const tilt_memory = 4  // A layer's tilt is averaged over about this many columns,
+const tilt_memory = 4         // A layer's tilt is averaged over about this many columns,
 const brightness_memory = 64  // and its usual brightness over this many.
-const widening = 16  // In a gap, the search takes in one more row after each this many columns.
 
 pub data Limits {
   max_gap: Size = 40,  // the most columns in a row that may be bridged
@@ -30,6 +29,7 @@ data Follower {
   layer: Size,
   position: Int,
   tilt: Int,
+  opening: Opening?,
   usual_brightness: Int = 0,
   echoes: Size = 0,
   course: List<Int> = [],  // its position in each column since its last echo
@@ -86,9 +86,13 @@ pub fn follow(
   claim has_honest_labels(result.tracks.layers, found, drill_column, marks, direction)
 
   var tracks = Tracks.new(marks, limits.max_gap), losses = List<Loss?>.filled(marks.size, none)
+  site = Lookout { found, column: drill_column, sign: direction.sign }
   var followers = List.filled_by(marks.size, layer => {
     position = marks[layer] * fine
-    Follower { layer, position, tilt: nearby_tilt(found[drill_column], position) else 0 }
+    opening = course.opening(site, marks, layer, limits.max_gap, limits.search)
+    tilt = opening.map(seen => direction.sign * seen.tilt)
+      else nearby_tilt(found[drill_column], position)
+    Follower { layer, position, tilt: tilt else 0, opening }
   })
 
   for i in 0..followers.size {
@@ -155,13 +159,11 @@ fn choose(followers: [Follower], i: Size, column_bands: [Band], search: u8) -> B
   claim if result is some(chosen) { column_bands.any(band => band.row == chosen.row) }
 
   follower = followers[i]
-
-  // The course drifts as a gap goes on. The search at most doubles, or it could reach any layer.
-  rows = search + min(follower.course.size / widening, search)
+  rows = course.search_rows(search, follower.course.size)
   var nearest: Band? = none, nearest_distance = Int.max_value()
   for band in bands_near(column_bands, follower.position, rows) {
     position = band.row * fine
-    if 2 * fine * Int(band.brightness) < follower.usual_brightness { continue }
+    if 2 * fine * Int(band.brightness) < follower.brightness() { continue }
 
     // A band that's halfway to a neighbor or further isn't this layer's to take.
     if i > 0 and 2 * position <= followers[i - 1].position + follower.position { continue }
@@ -247,12 +249,23 @@ fn Follower.coast(
 
 fn Follower.set_course(edit self, lookout: Lookout, tracks: Tracks) {
   trail = tracks.layers[@layer].last_items(course.longest_span).map(pick => pick.row)
-  guided = course.guided_tilt(lookout, @position, trail, @course.size + 1, @usual_brightness)
+  guided = course.guided_tilt(lookout, @position, trail, @course.size + 1, @brightness())
   if guided is some(tilt) {
     @tilt = lookout.sign * tilt
-  } else if @course.is_empty() and course.own_course(trail, tracks.max_gap) is some(line) {
+  } else if @course.is_empty() {
+    expected = Line { start: @position, tilt: lookout.sign * @tilt }
+    line = course.own_course(expected, trail, @opening, tracks.max_gap)
     @position = line.start
     @tilt = lookout.sign * line.tilt
+  }
+}
+
+// How bright the layer is when it shows. Its first echoes may all be in the blur of a fade.
+fn Follower.brightness(self) -> Int {
+  if @echoes < course.opening_columns and @opening is some(opening) {
+    max(@usual_brightness, fine * opening.brightness)
+  } else {
+    @usual_brightness
   }
 }
 

@@ -12,6 +12,8 @@ data Layer {
   at: Int,
   tilt: Int,
   usual: Int = 0,
+  first_tilt: Int? = none,
+  first_brightness: Int = 0,
   echoes: Int = 0,
   gap: List<(Int, Int)> = [],
   loss: Text? = none,
@@ -49,6 +51,7 @@ pub fn plain_tracing(
     walk.layers =
       marks.map(row => Layer { at: row * 256, tilt: tilt_around(found[drill], row * 256) else 0 })
     for i in 0..marks.size {
+      walk.open(i, drill)
       if walk.echo(i, found[drill]) is some(band) { walk.layers[i].hear(band) }
     }
 
@@ -64,6 +67,28 @@ pub fn plain_tracing(
   }
 
   Answer { depths: walk.depths, losses }
+}
+
+// Every layer is still at its mark.
+fn Walk.open(edit self, i: Int, drill: Int) {
+  mark = @layers[i].at
+  for away in 0..=min(@max_gap + 8, 264) by 8 {
+    rows = min(@search + away / 16, 2 * @search)
+    var pointing = List<(Int, RealLayer)>()
+    for way in [-1, 1] {
+      for real in @real_layers(drill + way * @sign * away, mark, 48, rows + 2 * away) {
+        at = real.rows(0, 0)[0] * 256 - way * away * slope(real.rows(-48, 48))
+        miss = (at - mark).abs()
+        is_mine = @live().all(other => other == i or (at - @layers[other].at).abs() > miss)
+        if miss <= rows * 256 and is_mine { pointing.push((miss, real)) }
+      }
+    }
+
+    (_, real) = pointing.sorted_by(one => one.0).first() else continue
+    tilt = @sign * slope(real.rows(-48, 48))
+    @layers[i] = Layer { at: mark, tilt, first_tilt: tilt, first_brightness: real.brightness }
+    return
+  }
 }
 
 fn Walk.live(self) -> List<Int> {
@@ -91,7 +116,7 @@ fn Walk.echo(self, i: Int, here: [Band]) -> Band? {
   allowed = here.filter(band => {
     at = band.row * 256
     (at - layer.at).abs() <= rows * 256
-      and Int(band.brightness) * 512 >= layer.usual
+      and Int(band.brightness) * 512 >= layer.standard()
       and (upper.map(other => at - @layers[other].at > layer.at - at) else true)
       and (lower.map(other => @layers[other].at - at > at - layer.at) else true)
   })
@@ -130,6 +155,9 @@ fn Walk.miss_echo(edit self, i: Int, column: Int) -> Text? {
     @layers[i].tilt = @sign * tilt
   } else if @layers[i].gap.size == 0 {
     @keep_course(i, column)
+    if @past(i, column - @sign, 32).size < 32 and @layers[i].first_tilt is some(tilt) {
+      @layers[i].tilt = tilt
+    }
   }
 
   edit layer = @layers[i]
@@ -169,7 +197,7 @@ fn Walk.keep_course(edit self, i: Int, column: Int) {
 fn Walk.tilt_shown(self, i: Int, column: Int) -> Int? {
   layer = @layers[i]
   guides = @real_layers(column + 8 * @sign, layer.at, min(49 + layer.gap.size, 256))
-    .filter(real => real.brightness * 1024 > layer.usual)
+    .filter(real => real.brightness * 1024 > layer.standard())
   last = column - @sign * (layer.gap.size + 1)
   past = @past(i, last, 96)
   half = past.size / 2
@@ -189,11 +217,11 @@ fn RealLayer.rows(self, first: Int, last: Int) -> List<Int> {
   @links.filter(link => first <= link.0 <= last).map(link => Int(link.1.row))
 }
 
-fn Walk.real_layers(self, column: Int, at: Int, count: Int) -> List<RealLayer> {
+fn Walk.real_layers(self, column: Int, at: Int, count: Int, rows: Int = 64) -> List<RealLayer> {
   here = @found.get(column) else return []
   var reals = List<RealLayer>()
   for band in here {
-    if (band.row * 256 - at).abs() > 64 * 256 { continue }
+    if (band.row * 256 - at).abs() > rows * 256 { continue }
     peaks = [-1, 1].map(way => {
       side = @chain(column, band, way, 24)
       (side.size, side.map(link => Int(link.brightness)).sorted()[side.size - 1])
@@ -260,6 +288,10 @@ fn Walk.is_clear(self, i: Int, column: Int, row: Int, room: Int) -> Bool {
   }
 
   true
+}
+
+fn Layer.standard(self) -> Int {
+  if @echoes < 32 { max(@usual, @first_brightness * 256) } else { @usual }
 }
 
 fn Layer.hear(edit self, band: Band) {

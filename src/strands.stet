@@ -5,8 +5,8 @@
 import ./bands { Band }
 import ./lines { fine }
 
-const shortest = 24    // A strand lasts for at least this many columns,
-const largest_hop = 2  // and moves by at most this many rows from one to the next.
+const shortest = 24        // A strand lasts for at least this many columns,
+pub const largest_hop = 2  // and moves by at most this many rows from one to the next.
 
 // A column of the route, facing forward if `sign` is 1 and backward if it's -1.
 pub data Lookout { found: [List<Band>], column: Int, sign: Int }
