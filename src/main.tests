@@ -189,3 +189,27 @@ test "a level layer doesn't leave the profile in a long fade" with scenarios {
       == summary_of("L1     0.5      0       132   0        faded")
   })
 }
+
+test "an allowed gap that the smoothing would hide is refused" with scenarios {
+  max_gap = each(0, 5, 12)
+  with_survey(clean_profile(80, 20, 40, 52), "L1,0.50", () => {
+    result = trace_survey("--drill-column 10 --max-gap {max_gap}")
+    expect (result.exit_code, result.stdout) == (2, "")
+    expect result.stderr.contains("raise --max-gap or lower --reach")
+    expect read_file("out/depths.csv") is none
+  })
+}
+
+test "an allowed gap just over the reach is accepted" with scenarios {
+  with_survey(clean_profile(80, 20, 80, 80), "L1,0.50", () => {
+    expect trace_survey("--drill-column 10 --max-gap 13")
+      == summary_of("L1     0.5      0       158   0        -")
+  })
+}
+
+test "a small allowed gap ends a layer if the reach is smaller still" with scenarios {
+  with_survey(clean_profile(80, 20, 40, 52), "L1,0.50", () => {
+    expect trace_survey("--drill-column 10 --max-gap 5 --reach 3 --max-tilt 0")
+      == summary_of("L1     0.5      0       78    0        faded")
+  })
+}
