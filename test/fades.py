@@ -73,7 +73,7 @@ def trace(layers, noise, drill=10, options=""):
 
     site = f"--drill-column {range(columns)[::way][drill]} --row-height 1 --column-width 1"
     arguments = f"trace profile.pgm marks.csv --out . {site} {options}".split()
-    subprocess.run([os.environ["PROGRAM"], *arguments], check=True, stdout=subprocess.DEVNULL)
+    subprocess.run([os.environ["PROGRAM"], *arguments], check=True, capture_output=True)
     lines = list(csv.DictReader(open("depths.csv")))[::way]
     return [
         (layer, [(line[f"L{i}_source"], abs(float(line[f"L{i}_depth_m"] or "nan") - row))
@@ -156,6 +156,19 @@ def hump_within_the_fade():
     return verdicts([Layer(rows), Layer(rows, range(83, 118)), Layer(rows)], clean_within=3)
 
 
+def fade_that_is_too_long():
+    reach, max_gap = rng.randint(1, 24), rng.randint(0, 45)
+    fade = range(70, 70 + max_gap + 2 + reach * 2 // 3)  # A longer reach blurs the edges more.
+    try:
+        [(_, depths)] = trace([Layer(straight(0), fade)], noise=0, options=f"--reach {reach} --max-gap {max_gap}")
+    except subprocess.CalledProcessError as refusal:
+        return ["right" if refusal.returncode == 2 and max_gap <= reach else "refused"]
+
+    issues = [line["issue"] for line in csv.DictReader(open("review.csv"))]
+    is_ended = issues == ["faded"] and not any(source for source, _ in depths[fade.stop:])
+    return ["right" if is_ended else "not ended"]
+
+
 def check(kind, pictures, allowed_losses=0):
     found = [verdict for _ in range(pictures) for verdict in kind()]
     print(kind.__name__, {verdict: found.count(verdict) for verdict in sorted(set(found))})
@@ -174,4 +187,5 @@ sys.exit(not all([
     check(curving_with_neighbors, 60),
     check(curving_in_noise, 40),
     check(hump_within_the_fade, 10),
+    check(fade_that_is_too_long, 200),
 ]))
