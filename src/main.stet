@@ -23,7 +23,7 @@ data TraceOptions {
   drill_column: Size,                       // the column of the drill site, counting from 0
   row_height: Step,                         // meters of depth in each row
   column_width: Step,                       // meters of route in each column
-  max_gap: Size = Limits {}.max_gap,        // the longest fade to bridge
+  max_gap: Size = Limits {}.max_gap,        // the longest fade to bridge, greater than --reach
   search: u8 = Limits {}.search,            // how far a band may be from where it's expected
   reach: bands.Reach = Smoothing {}.reach,  // how far to smooth on each side
   // the steepest tilt, in eighths of a row per column
@@ -31,6 +31,8 @@ data TraceOptions {
   min_consistency: bands.Percent = Smoothing {}.min_consistency,  // a band below this is noise
   plain: Bool,  // smooth with the slow, plain version, which gives the same results
 }
+  where max_gap > reach,
+    "--max-gap must be greater than --reach, since smoothing hides shorter fades: raise --max-gap or lower --reach"
 
 data SampleOptions {
   out: cli.File,  // the folder for profile.pgm and marks.csv
