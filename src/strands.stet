@@ -65,17 +65,28 @@ fn brightest(links: [Band]) -> Int {
 // A band in this column, and those that carry it on for up to `columns` in all. Each is the nearest
 // to the one before, and the chain stops where that is under half as bright as the first.
 pub fn Lookout.chain(self, first: Band, columns: Size) -> List<Band> {
-  var links: List<Band> = [first]
+  var links: List<Band> = [first], index: Size = 0
   for step in 1..columns {
     column_bands = @found.get(@column + @sign * step) else break
     row = links[step - 1].row
-    near = bands_near(column_bands, row * fine, largest_hop)
-    next = near.min_by(band => (band.row - row).abs()) else break
-    if 2 * Int(next.brightness) < first.brightness { break }
+    index = nearest_band(column_bands, row, index) else break
+    next = column_bands[index]
+    if (next.row - row).abs() > largest_hop or 2 * Int(next.brightness) < first.brightness { break }
     links.push(next)
   }
 
   links
+}
+
+// The index of the band that's nearest to a row, or the upper of two. A layer has much the same
+// index in every column, so it's quicker to walk from a guess than to search.
+fn nearest_band(column_bands: [Band], row: Size, guess: Size) -> Size? {
+  if column_bands.is_empty() { return none }
+  last = column_bands.size - 1
+  var i = min(guess, last)
+  while i > 0 and column_bands[i - 1].row + column_bands[i].row >= 2 * row { i -= 1 }
+  while i < last and column_bands[i].row + column_bands[i + 1].row < 2 * row { i += 1 }
+  i
 }
 
 pub fn bands_near(column_bands: [Band], position: Int, rows: Int) -> [Band] {
