@@ -10,7 +10,7 @@ None.
 4. A layer has at most one depth in each column.
 5. The fast smoothing and the tracing give exactly what a plain version gives.
 6. Every bridge, and every place where a layer is lost, is on my list of places to look at.
-7. Where no real layer nearby shows otherwise, a faded layer keeps the course that it really had. So a straight layer in a clean picture comes back as itself from a fade within the gap I allow, and its bridge is within 2 rows of the truth.
+7. Where no real layer nearby shows otherwise, a faded layer keeps the course that it really had. So a straight layer in a clean picture comes back as itself from a fade that measures within the gap I allow, and its bridge is within 2 rows of the truth.
 
 ## Other rules
 - A mark is trusted. It goes to the nearest row, and is never moved onto a band. It counts as a sure depth, so a fade across the drill site is two gaps.
