@@ -74,6 +74,13 @@ test "the fast version matches the plain one where its sums are largest" {
   expect find(bright, widest) == find_plainly(bright, widest)
 }
 
+test "the fast version matches the plain one across lanes, and down many tiles" {
+  (columns, rows) = each((270, 5), (2, 560))
+  noisy = textured(:noise, columns, rows, 1)
+  every_peak = Smoothing { reach: 1, max_tilt: 2, min_consistency: 0 }
+  expect find(noisy, every_peak) == find_plainly(noisy, every_peak)
+}
+
 test "a product is compared by its halves" (a: u16, b: u16, c: u16, d: u16) {
   expect is_greater_product(a, b, c, d) == (Int(a) * b > Int(c) * d)
 }

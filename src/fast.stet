@@ -1,37 +1,60 @@
-// The fast version of the smoothing. Each core takes a strip of columns, and turns it so that a
-// column's rows are side by side in a vector. Each tilt keeps a running sum for each of its lines,
-// so moving on by a column adds one pixel and takes one away, whatever the reach.
+// The fast version of the smoothing. A strip of columns is cut into 32 stretches, one for each lane
+// of a vector, and goes through the cache a tile of 16 rows at a time.
+//
+// Each tilt keeps a running sum for each of its lines, so moving on by a column adds one pixel and
+// takes one away, whatever the reach. A tile is swept to the right for the tilts that go deeper,
+// and back to the left for the others. Either way the lines sink, so one that enters the tile has
+// just left the tile above, and brings its sum with it.
 //
 // The vector loops use wrapping operators, which need no guard. No sum wraps: a contrast is at most
 // 223 either way, and the largest sum has 5 lines of 49 such pixels.
 part of bands
 
-const strip_columns = 256
 const lanes = 32
+const lane_columns = 128  // Any wider, and a tile's window wouldn't stay in a 2 MB cache.
+pub const strip_columns = lanes * lane_columns
+const tile_rows = 16
 const line_count = 2 * side_lines + 1
+const tile_lines = tile_rows + 2 * side_lines
+const steepest_drop = 2  // The most rows that a line sinks in one column.
+
+// A tile's lines are followed by copies of those that may sink into the next tile.
+const line_slots = tile_lines + steepest_drop
 
 // Tests use narrow strips, to have many seams in a small picture.
-type StripSize = Int where 1 <= it <= strip_columns
+pub type StripSize = Int where 1 <= it <= strip_columns
 
-// For each row of a column, its contrast, and the size of the contrasts in the 5 rows around it.
-// For each line of a tilt, the sums of those along the line.
-data Sums { contrast: List<i16>, total: List<u16> }
+type Signed = [i16; lanes]
+type Unsigned = [u16; lanes]
 
-// `top` is the index of the line that's `margin` rows above the surface in the current column.
-data Tilt { tilt: i8, lines: Sums, top: Size = 0 }
+// The columns from `first` up to `end`, of a profile that has `columns` and `rows`.
+pub data Strip { first: Size, end: Size, columns: Size, rows: Size }
+  where first < end <= columns, end - first <= strip_columns, rows >= 1
 
-// The most consistent tilt at each row of a column. Row 0 is at index `peak_rows`.
-data Best { sum: List<i16>, tilt: List<i16>, surviving: List<u16>, total: List<u16> }
+// Lanes are a whole number of tilt units apart, so that their lines all sink at the same steps.
+fn Strip.lane_width(self) -> Size { (@end - @first).ceil_div(lanes).round_up(tilt_unit) }
 
-fn Sums.new(size: Size) -> Sums {
-  Sums { contrast: List.filled(size, i16(0)), total: List.filled(size, u16(0)) }
+// At each step of a sweep, every lane is that many columns into its stretch.
+fn Strip.steps(self) -> Size { min(@lane_width(), @end - @first) }
+
+// How many whole rows a line of this tilt has dropped between column 0 and a step.
+fn Strip.dropped(self, tilt: Int, step: Int) -> Int {
+  (tilt * (@first + step)).floor_div(tilt_unit)
 }
 
-fn Best.new(size: Size) -> Best {
-  signed = List.filled(size, i16(0))
-  unsigned = List.filled(size, u16(0))
-  Best { sum: signed, tilt: signed, surviving: unsigned, total: unsigned }
-}
+// One tilt's work at one step: where the pixels to add and remove are in the window, and where the
+// tile's lines are among the running sums.
+data Move { added: u32, removed: u32, top: u32, tilt: i16 }
+
+// `moves` has a list for each step, with its tilts from the flattest to the steepest.
+data Sweep { steps: List<Size>, moves: List<List<Move>>, lines: Sliding }
+
+// The most consistent tilt so far at one row.
+data Best { sum: Signed, tilt: Signed, surviving: Unsigned, total: Unsigned }
+
+type BestTile = [Best; tile_rows]
+
+const no_best = Best { sum: [0; lanes], tilt: [0; lanes], surviving: [0; lanes], total: [1; lanes] }
 
 fn find_in_strips(
   profile: Profile,
@@ -40,9 +63,13 @@ fn find_in_strips(
 ) -> List<List<Band>> {
   tested claim same as find_plainly
 
-  strips = parallel.filled_by(profile.columns.ceil_div(strip_size), strip => {
-    first = strip * strip_size
-    find_in_strip(profile, smoothing, first, min(first + strip_size, profile.columns))
+  strips = parallel.filled_by(profile.columns.ceil_div(strip_size), i => {
+    first = i * strip_size
+    end = min(first + strip_size, profile.columns)
+    strip = Strip { first, end, columns: profile.columns, rows: profile.rows }
+    find_in_strip(strip, smoothing, (at, edit levels) => {
+      levels.copy_from(profile.levels[at..at + levels.size])
+    })
   })
 
   var found = List<List<Band>>()
@@ -50,185 +77,170 @@ fn find_in_strips(
   found
 }
 
-fn find_in_strip(
-  profile: Profile,
+// `read_levels` fills a slice with the profile's levels from an index on, counting row by row.
+pub fn find_in_strip<E>(
+  strip: Strip,
   smoothing: Smoothing,
-  first: Size,
-  end: Size,
+  read_levels: fn(Size, edit [u8]) fails E,
 ) -> List<List<Band>> {
-  reach = smoothing.reach
-  first_read = max(first - reach, 0)
-  end_read = min(end + reach, profile.columns)
-  height = profile.rows.round_up(lanes)
-  stride = height + 2 * background_rows
-  levels = turned(profile, first_read, end_read, stride)
+  var window = Window(strip, smoothing), peaks = Peaks(strip, smoothing)
+  var deeper = Sweep(window, 0, smoothing.max_tilt, 1)
+  var shallower = Sweep(window, 1, smoothing.max_tilt, -1)
+  var best = List.filled(strip.steps(), [no_best; tile_rows]), other = [no_best; tile_rows]
+  for top in 0..strip.rows + peak_rows by tile_rows {
+    window.move_to(top, read_levels)
+    deeper.begin_tile(window, top)
+    for step in 0..best.size { deeper.advance(step, window, edit best[step]) }
 
-  // A line can touch the profile while it's up to `margin` rows outside it, and it moves by up to
-  // `drift` rows across the strip.
-  margin = ((reach + 1) * smoothing.max_tilt).ceil_div(tilt_unit) + side_lines
-  drift = ((end - first + 2 * reach) * smoothing.max_tilt).ceil_div(tilt_unit)
-  live_lines = (height + 2 * margin).round_up(lanes)
-  var window = List.filled(2 * reach + 2, Sums(live_lines + 2 * margin + lanes))
-  var best = Best(height + 2 * peak_rows)
-
-  // The tilts are in the order that wins a tie: 0, 1, -1, 2, -2 and so on.
-  var tilts = List.filled_by(2 * smoothing.max_tilt + 1, i => {
-    Tilt {
-      tilt: i8(if i % 2 == 1 { (i + 1) / 2 } else { -i / 2 }),
-      lines: Sums(live_lines + 2 * drift),
-    }
-  })
-
-  // The columns before `first` only fill the running sums.
-  var found = List<List<Band>>()
-  for column in first - 2 * reach..end {
-    entering = column + reach
-    leaving = column - reach - 1
-    edit pixels = window[entering.floor_mod(window.size)]
-    if first_read <= entering < end_read {
-      measure(
-        levels[(entering - first_read) * stride..][..stride],
-        profile.rows,
-        edit pixels,
-        2 * margin,
-      )
-    } else {
-      pixels.contrast.fill(0)
-      pixels.total.fill(0)
-    }
-
-    added = window[entering.floor_mod(window.size)]
-    removed = window[leaving.floor_mod(window.size)]
-    for edit each in tilts {
-      here = rows_dropped(each.tilt, column)
-      each.top = drift + rows_dropped(each.tilt, first) - here
-      added_top = margin + rows_dropped(each.tilt, entering) - here
-      removed_top = margin + rows_dropped(each.tilt, leaving) - here
-      slide(edit each.lines, each.top, live_lines, added, added_top, removed, removed_top)
-    }
-
-    if column >= first {
-      line_size = min(entering + 1, profile.columns) - max(leaving + 1, 0)
-      keep_best(tilts, margin, height, u16(line_count * line_size), edit best)
-      best.sum[peak_rows + profile.rows..].fill(0)
-      found.push(peaks(best, height, line_size, smoothing.min_consistency))
+    shallower.begin_tile(window, top)
+    for step in reverse 0..best.size {
+      shallower.advance(best.size - 1 - step, window, edit other)
+      peaks.add(step, top, best[step], other)
     }
   }
 
-  found
+  take peaks.found
 }
 
-fn rows_dropped(tilt: Int, column: Int) -> Int { (tilt * column).floor_div(tilt_unit) }
+// The tilts from `flattest` to `steepest`, times `sign`, which is also the way that the sweep goes.
+fn Sweep.new(window: Window, flattest: Size, steepest: Size, sign: Int) -> Sweep {
+  strip = window.strip
+  last = strip.steps() - 1
+  steps = List<Size>.filled_by(last + 1, i => if sign > 0 { i } else { last - i })
+  var moves = List.filled(steps.size, List<Move>()), size = 0
+  for steepness in flattest..steepest + 1 {
+    tilt = sign * steepness
+    lowest = size + steepest_drop + strip.dropped(tilt, steps[last])
+    for i, step in steps {
+      // At the first step the sums are fresh, so its move leaves them as they are.
+      added = window.on_line(tilt, step, sign * window.reach)
+      removed = if i == 0 { added } else { window.on_line(tilt, step, -sign * (window.reach + 1)) }
+      top = lowest - strip.dropped(tilt, step)
+      moves[i].push(Move {
+        added: u32(added),
+        removed: u32(removed),
+        top: u32(top),
+        tilt: i16(tilt),
+      })
 
-// Returns the levels a column at a time, with the top and bottom rows repeated to fill the stride.
-fn turned(profile: Profile, first: Size, end: Size, stride: Size) -> List<u8> {
-  var levels = List.filled((end - first) * stride, u8(0))
-  for at in 0..stride by 8 {
-    var starts = [0; 8]
-    for i in 0..8 {
-      starts[i] = (at + i - background_rows).clamp(0, profile.rows - 1) * profile.columns
+      size = max(size, top + line_slots)
     }
+  }
 
-    for column in first..end {
-      var word: u64 = 0
-      for i in 0..8 { word |= u64(profile.levels[starts[i] + column]) << (8 * i) }
-      levels.store_le64((column - first) * stride + at, word)
+  Sweep { steps, moves, lines: Sliding(size, line_slots, strip.rows) }
+}
+
+// Adds up the lines that have no running sum yet: those at the first step, and in the top tile,
+// those that will sink into it.
+fn Sweep.begin_tile(edit self, window: Window, top: Size) {
+  if top > 0 { @lines.slide() }
+  edit lines = @lines.items[@lines.start..]
+
+  // Half a tile's pixels stay in the fastest cache from one tilt to the next.
+  for half in [0, tile_lines / 2] {
+    for move in @moves[0] {
+      add_up<10>(window, move.tilt, @steps[0], half, edit lines[Int(move.top) + half..])
     }
   }
 
-  levels
-}
-
-// Works out the contrasts of a turned column, and stores row 0 at `top`.
-simd fn measure(levels: [u8], rows: Size, edit pixels: Sums, top: Size) {
-  height = levels.size - 2 * background_rows
-  for start in 0..height by lanes {
-    around = levels[start..][..lanes + 2 * background_rows]
-    var sum = [i16(8); lanes]
-    for i in 0..=2 * background_rows {
-      weight: i16 = match (i - background_rows).abs() {
-        0 => 8
-        1 => 3
-        else => -1
-      }
-
-      for k in 0..lanes { sum[k] = sum[k] +% weight *% i16(around[i + k]) }
+  if top > 0 { return }
+  for i in 1..@steps.size {
+    for t, move in @moves[i - 1] {
+      if @moves[i][t].top == move.top { continue }
+      edit above = lines[Int(move.top) - steepest_drop..]
+      add_up<steepest_drop>(window, move.tilt, @steps[i - 1], -steepest_drop, edit above)
     }
-
-    edit contrasts = pixels.contrast[top + start..][..lanes]
-    for k in 0..lanes { contrasts[k] = sum[k] >> 4 }
-  }
-
-  pixels.contrast[top + rows..top + height].fill(0)
-  for start in top - side_lines..top + rows + side_lines by lanes {
-    sizes = sizes_around(pixels.contrast[start - side_lines..][..lanes + 2 * side_lines])
-    store(edit pixels.total, start, sizes)
   }
 }
 
-// With `copy_from`, the vector would have to live in memory.
-inline fn store<T: Plain>(edit items: [T], at: Size, vector: [T; lanes]) {
-  edit place = items[at..][..lanes]
-  for k in 0..lanes { place[k] = vector[k] }
-}
-
-inline fn sizes_around(values: [i16]) -> [u16; lanes] {
-  require values.size == lanes + 2 * side_lines
-
-  var sizes = [u16(0); lanes]
-  for line in 0..line_count {
-    for k in 0..lanes { sizes[k] = sizes[k] +% values[line + k].abs() }
+// Adds up `count` lines from scratch, starting with the tile's line number `first`.
+simd fn add_up<count>(window: Window, tilt: Int, step: Size, first: Int, edit lines: [Sums]) {
+  var contrasts = [[i16(0); lanes]; count], totals = [[u16(0); lanes]; count]
+  for along in -window.reach..=window.reach {
+    pixels = window.pixels.current()[window.on_line(tilt, step, along) + first..][..count]
+    for i in 0..count {
+      for k in 0..lanes { contrasts[i][k] = contrasts[i][k] +% pixels[i].contrast[k] }
+      for k in 0..lanes { totals[i][k] = totals[i][k] +% pixels[i].total[k] }
+    }
   }
 
-  sizes
-}
-
-// Moves `count` of a tilt's lines on by one column.
-simd fn slide(
-  edit lines: Sums,
-  top: Size,
-  count: Size,
-  added: Sums,
-  added_top: Size,
-  removed: Sums,
-  removed_top: Size,
-) {
-  edit contrasts = lines.contrast[top..][..count]
-  edit totals = lines.total[top..][..count]
-  added_contrasts = added.contrast[added_top..][..count]
-  added_totals = added.total[added_top..][..count]
-  removed_contrasts = removed.contrast[removed_top..][..count]
-  removed_totals = removed.total[removed_top..][..count]
+  edit sums = lines[..count]
   for i in 0..count {
-    contrasts[i] = contrasts[i] +% added_contrasts[i] -% removed_contrasts[i]
-    totals[i] = totals[i] +% added_totals[i] -% removed_totals[i]
+    for k in 0..lanes { sums[i].contrast[k] = contrasts[i][k] }
+    for k in 0..lanes { sums[i].total[k] = totals[i][k] }
   }
 }
 
-// The best so far stays in registers while a vector of rows goes through every tilt.
-simd fn keep_best(tilts: [Tilt], margin: Size, height: Size, least_total: u16, edit best: Best) {
-  for start in 0..height by lanes {
-    var best_sum = [i16(0); lanes], best_tilt = [i16(0); lanes]
-    var best_surviving = [u16(0); lanes], best_total = [u16(1); lanes]
-    for each in tilts {
-      at = each.top + margin + start
-      sums = each.lines.contrast[at - side_lines..][..lanes + 2 * side_lines]
-      totals = each.lines.total[at..][..lanes]
-      surviving = sizes_around(sums)
-      for k in 0..lanes {
-        total = totals[k] +% least_total
-        is_better = is_greater_product(surviving[k], best_total[k], best_surviving[k], total)
-        best_sum[k] = if is_better { sums[side_lines + k] } else { best_sum[k] }
-        best_tilt[k] = if is_better { i16(each.tilt) } else { best_tilt[k] }
-        best_surviving[k] = if is_better { surviving[k] } else { best_surviving[k] }
-        best_total[k] = if is_better { total } else { best_total[k] }
-      }
+// Takes the sweep's step number `i`, and finds the best of its tilts there.
+simd fn Sweep.advance(edit self, i: Size, window: Window, edit best: BestTile) {
+  pixels = window.pixels.current()
+  edit all_lines = @lines.items[@lines.start..]
+  for t, move in @moves[i] {
+    edit lines = all_lines[move.top..]
+    if t == 0 {
+      try_first_tilt(pixels, move, edit lines, edit best)
+    } else {
+      try_next_tilt(pixels, move, edit lines, edit best)
+    }
+  }
+}
+
+// Inlined in a loop, these two would try to hold all of `best` in registers, and spill it.
+simd fn try_first_tilt(pixels: [Sums], move: Move, edit lines: [Sums], edit best: BestTile) {
+  hint.no_inline()
+  try_tilt(pixels, move, edit lines, edit best, is_first: true)
+}
+
+simd fn try_next_tilt(pixels: [Sums], move: Move, edit lines: [Sums], edit best: BestTile) {
+  hint.no_inline()
+  try_tilt(pixels, move, edit lines, edit best, is_first: false)
+}
+
+// Moves a tilt's lines on by one column, and keeps the tilt where it's the most consistent so far.
+inline fn try_tilt(
+  pixels: [Sums],
+  move: Move,
+  edit from_top: [Sums],
+  edit best: BestTile,
+  is_first: Bool,
+) {
+  added = pixels[move.added..Int(move.added) + tile_lines]
+  removed = pixels[move.removed..Int(move.removed) + tile_lines]
+  edit lines = from_top[..line_slots]
+  tilt = move.tilt
+  var sums = [[i16(0); lanes]; tile_lines], sizes = [[u16(0); lanes]; tile_lines]
+  var surviving = [u16(0); lanes]
+  for i in 0..tile_lines {
+    for k in 0..lanes {
+      sums[i][k] = lines[i].contrast[k] +% added[i].contrast[k] -% removed[i].contrast[k]
+      lines[i].contrast[k] = sums[i][k]
+      sizes[i][k] = sums[i][k].abs()
+      surviving[k] = surviving[k] +% sizes[i][k]
     }
 
-    store(edit best.sum, peak_rows + start, best_sum)
-    store(edit best.tilt, peak_rows + start, best_tilt)
-    store(edit best.surviving, peak_rows + start, best_surviving)
-    store(edit best.total, peak_rows + start, best_total)
+    // This line is the last of a row's five.
+    if i >= 2 * side_lines {
+      row = i - 2 * side_lines
+      for k in 0..lanes {
+        total = lines[row].total[k] +% added[row].total[k] -% removed[row].total[k]
+        lines[row].total[k] = total
+        is_better = is_first
+          | is_greater_product(surviving[k], best[row].total[k], best[row].surviving[k], total)
+        best[row].sum[k] = if is_better { sums[row + side_lines][k] } else { best[row].sum[k] }
+        best[row].tilt[k] = if is_better { tilt } else { best[row].tilt[k] }
+        best[row].surviving[k] = if is_better { surviving[k] } else { best[row].surviving[k] }
+        best[row].total[k] = if is_better { total } else { best[row].total[k] }
+        surviving[k] = surviving[k] -% sizes[row][k]
+      }
+    }
+  }
+
+  for i in 0..steepest_drop {
+    sinking = tile_rows - steepest_drop + i
+    var totals = [u16(0); lanes]
+    for k in 0..lanes { totals[k] = lines[sinking].total[k] }
+    for k in 0..lanes { lines[tile_lines + i].contrast[k] = sums[sinking][k] }
+    for k in 0..lanes { lines[tile_lines + i].total[k] = totals[k] }
   }
 }
 
@@ -237,35 +249,4 @@ inline fn is_greater_product(a: u16, b: u16, c: u16, d: u16) -> Bool {
   high = u16.wrap((u32(a) * u32(b)) >> 16)
   other_high = u16.wrap((u32(c) * u32(d)) >> 16)
   high +% u16(a *% b > c *% d) > other_high
-}
-
-simd fn peaks(best: Best, height: Size, line_size: Int, min_consistency: Percent) -> List<Band> {
-  var found = List<Band>()
-  for start in 0..height by lanes {
-    sums = best.sum[start..][..lanes + 2 * peak_rows]
-    surviving = best.surviving[start + peak_rows..][..lanes]
-    total = best.total[start + peak_rows..][..lanes]
-    var above = [i16(0); lanes], below = [i16(0); lanes]
-    for i in 0..peak_rows {
-      for k in 0..lanes {
-        above[k] = max(above[k], sums[i + k])
-        below[k] = max(below[k], sums[peak_rows + 1 + i + k])
-      }
-    }
-
-    var mask: u64 = masks.bitmask_x32(k => {
-      sum = sums[k + peak_rows]
-      is_noise = is_greater_product(u16(min_consistency), total[k], 100, surviving[k])
-      (sum > above[k]) & (sum >= below[k]) & (not is_noise)
-    })
-
-    while mask != 0 {
-      row = start + masks.first_set_bit(mask)
-      mask = masks.clear_first_set_bit(mask)
-      brightness = u16(Int(best.sum[row + peak_rows]) * brightness_unit / line_size)
-      found.push(Band { row, brightness, tilt: i8(best.tilt[row + peak_rows]) })
-    }
-  }
-
-  found
 }
