@@ -33,7 +33,19 @@ pub data Smoothing {
   min_consistency: Percent = 55,
 }
 
-pub data Band { row: Size, brightness: u16, tilt: i8 }
+// A route has millions of bands, so each is packed into one word. That leaves 40 bits for its row,
+// and no machine has the memory to trace a profile that's taller.
+pub type Band { bits: u64 }
+
+pub fn Band.new(row: Size, brightness: u16, tilt: i8) -> Band {
+  Band { bits: (u64(row) << 24) | (u64(u8.wrap(tilt)) << 16) | u64(brightness) }
+}
+
+pub fn Band.row(self) -> Size { Size(@bits >> 24) }
+
+pub fn Band.brightness(self) -> Size { u16.wrap(@bits) }
+
+pub fn Band.tilt(self) -> Int { i8.wrap(@bits >> 16) }
 
 // Returns each column's bands, from the top down.
 pub fn find(profile: Profile, smoothing: Smoothing) -> List<List<Band>> {

@@ -6,6 +6,11 @@ fn picture(columns: Size, rows: Size, level: fn(Int, Int) -> u8) -> Profile {
   Profile { columns, rows, levels }
 }
 
+test "a band gives back what was packed into it" (row: u32, brightness: u16, tilt: i8) {
+  band = Band(Int(row) * 255, brightness, tilt)
+  expect band.row() == Int(row) * 255 and band.brightness() == brightness and band.tilt() == tilt
+}
+
 // It takes 8 columns to tell two neighboring tilts apart.
 const short_reach = Smoothing { reach: 8, max_tilt: 8 }
 
@@ -14,7 +19,7 @@ test "a clean line is one band in every column, with its own tilt" {
   line = picture(12, 40, (column, row) => if row == 20 + tilt / 8 * column { 140 } else { 100 })
   for column, found in find(line, short_reach) {
     // Half of the line's 40 levels are left as contrast, even at the ends of the route.
-    expect found == [Band { row: 20 + tilt / 8 * column, brightness: 20 * 16, tilt: i8(tilt) }]
+    expect found == [Band(row: 20 + tilt / 8 * column, brightness: 20 * 16, tilt: i8(tilt))]
   }
 }
 
@@ -28,15 +33,16 @@ test "a line that flickers between bright and dark isn't consistent" {
     picture(13, 20, (column, row) => if row != 10 { 100 } else { u8(190 - column % 2 * 150) })
   flat = Smoothing { reach: 4, max_tilt: 0 }
   expect find(flicker, flat)[6] == []
-  expect find(flicker, Smoothing { ..flat, min_consistency: 0 })[6].any(band => band.row == 10)
+  expect find(flicker, Smoothing { ..flat, min_consistency: 0 })[6].any(band => band.row() == 10)
 }
 
 test "a layer is found in noise" {
   survey = Survey { columns: 25, rows: 70, seed: 1 }
   for column, found in find(survey.profile(), Smoothing { max_tilt: 2 }) {
     // The layer is 50 levels bright. Noise can make a band too, but only a dim one.
-    [band] = found.filter(band => band.brightness > 10 * 16) else panic("expected one bright band")
-    expect (F64(band.row) - survey.true_row(0, column)).abs() <= 1.5
+    [band] =
+      found.filter(band => band.brightness() > 10 * 16) else panic("expected one bright band")
+    expect (F64(band.row()) - survey.true_row(0, column)).abs() <= 1.5
   }
 }
 
@@ -89,6 +95,6 @@ test "where two lines cross, the tie goes to the one that goes deeper" {
   cross =
     picture(17, 21, (column, row) => if (row - 10).abs() == (column - 8).abs() { 140 } else { 100 })
   found = find(cross, short_reach)
-  expect found[8].map(band => (band.row, band.tilt)) == [(10, 8)]
+  expect found[8].map(band => (band.row(), band.tilt())) == [(10, 8)]
   expect found == find_plainly(cross, short_reach)
 }

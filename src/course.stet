@@ -107,8 +107,8 @@ fn neighbor_was_bending(lookout: Lookout, trail: [Size]) -> Bool {
 // Where a layer is as it comes out of a fade. Its first echo is blurred, so that's held to within
 // half a row of the line through the next ones.
 pub fn returning_position(lookout: Lookout, echo: Band) -> Int {
-  rows = lookout.chain(echo, steady_columns).map(link => link.row)
-  if rows.size < steady_columns { return echo.row * fine }
+  rows = lookout.chain(echo, steady_columns).map(link => link.row())
+  if rows.size < steady_columns { return echo.row() * fine }
   start = fit(rows).start
-  (echo.row * fine).clamp(start - fine / 2, start + fine / 2)
+  (echo.row() * fine).clamp(start - fine / 2, start + fine / 2)
 }

@@ -65,7 +65,7 @@ pub spec fn has_honest_labels(
       column = if direction is :forward { drill_column + step } else { drill_column - step }
       match pick.source {
         :marked => step == 0 and pick.row == marks[layer]
-        :traced => 0 <= column < found.size and found[column].any(band => band.row == pick.row)
+        :traced => 0 <= column < found.size and found[column].any(band => band.row() == pick.row)
         :bridged => true
       }
     }
@@ -156,14 +156,14 @@ pub fn follow(
 // Returns the nearest band that can be this layer's echo, or the upper of two that are as near.
 // Smoothing blurs the edge of a fade, and half the usual brightness is where that edge really is.
 fn choose(followers: [Follower], i: Size, column_bands: [Band], search: u8) -> Band? {
-  claim if result is some(chosen) { column_bands.any(band => band.row == chosen.row) }
+  claim if result is some(chosen) { column_bands.any(band => band.row() == chosen.row()) }
 
   follower = followers[i]
   rows = course.search_rows(search, follower.course.size)
   var nearest: Band? = none, nearest_distance = Int.max_value()
   for band in bands_near(column_bands, follower.position, rows) {
-    position = band.row * fine
-    if 2 * fine * Int(band.brightness) < follower.brightness() { continue }
+    position = band.row() * fine
+    if 2 * fine * band.brightness() < follower.brightness() { continue }
 
     // A band that's halfway to a neighbor or further isn't this layer's to take.
     if i > 0 and 2 * position <= followers[i - 1].position + follower.position { continue }
@@ -199,7 +199,7 @@ fn Follower.land(
         (old tracks).layers[@layer],
         tracks.layers[@layer],
         (old @course).size,
-        band.row,
+        band.row(),
       )
   }
 
@@ -212,10 +212,10 @@ fn Follower.land(
     bridge.push(row)
   }
 
-  if not tracks.extend(@layer, bridge, band.row) { return :too_close }
+  if not tracks.extend(@layer, bridge, band.row()) { return :too_close }
 
   @course.clear()
-  @position = band.row * fine
+  @position = band.row() * fine
   @steer(fine_tilt(band))
   @learn_brightness(band)
   none
@@ -271,7 +271,7 @@ fn Follower.brightness(self) -> Int {
 
 fn Follower.learn_brightness(edit self, band: Band) {
   @echoes += 1
-  change = fine * Int(band.brightness) - @usual_brightness
+  change = fine * band.brightness() - @usual_brightness
   @usual_brightness += change / min(@echoes, brightness_memory)
 }
 
@@ -280,11 +280,11 @@ fn Follower.steer(edit self, tilt: Int) { @tilt += (tilt - @tilt) / tilt_memory 
 // The average tilt of the bands around a position, in which brighter ones count for more.
 fn nearby_tilt(column_bands: [Band], position: Int) -> Int? {
   near = bands_near(column_bands, position, course.nearby_rows)
-  weight = near.sum(band => Int(band.brightness))
+  weight = near.sum(band => band.brightness())
   if weight == 0 { return none }
-  near.sum(band => Int(band.brightness) * fine_tilt(band)) / weight
+  near.sum(band => band.brightness() * fine_tilt(band)) / weight
 }
 
-fn fine_tilt(band: Band) -> Int { Int(band.tilt) * fine / bands.tilt_unit }
+fn fine_tilt(band: Band) -> Int { band.tilt() * fine / bands.tilt_unit }
 
 fn nearest_row(position: Int) -> Int { (position + fine / 2).floor_div(fine) }

@@ -14,7 +14,7 @@ fn drawn_bands(lines: [Str]) -> List<List<Band>> {
         else => 0
       }
 
-      column_bands.push(Band { row, brightness, tilt })
+      column_bands.push(Band(row, brightness, tilt))
     }
 
     column_bands
@@ -64,7 +64,7 @@ test "a bridge bends to meet the echo" {
 
 fn is_found_again(gap: Size, rows_away: Size) -> Bool {
   var found = List.filled(gap + 2, List<Band>())
-  found[gap + 1].push(Band { row: rows_away, brightness: 100, tilt: 0 })
+  found[gap + 1].push(Band(row: rows_away, brightness: 100, tilt: 0))
   follow(found, 9, 0, [0], :forward, Limits { max_gap: 99, search: 1 }).losses[0] is none
 }
 

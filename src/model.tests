@@ -114,21 +114,21 @@ fn Walk.echo(self, i: Int, here: [Band]) -> Band? {
   lower = @live().filter(other => other > i).min()
   rows = min(@search + layer.gap.size / 16, 2 * @search)
   allowed = here.filter(band => {
-    at = band.row * 256
+    at = band.row() * 256
     (at - layer.at).abs() <= rows * 256
-      and Int(band.brightness) * 512 >= layer.standard()
+      and band.brightness() * 512 >= layer.standard()
       and (upper.map(other => at - @layers[other].at > layer.at - at) else true)
       and (lower.map(other => @layers[other].at - at > at - layer.at) else true)
   })
 
-  allowed.sorted_by(band => ((band.row * 256 - layer.at).abs(), band.row)).first()
+  allowed.sorted_by(band => ((band.row() * 256 - layer.at).abs(), band.row())).first()
 }
 
 fn Walk.reach_echo(edit self, i: Int, column: Int, band: Band) -> Text? {
   layer = @layers[i]
-  var added = [(column, Depth { row: band.row, source: "traced" })].map(one => one)
-  next = @chain(column, band, @sign, 16).map(link => Int(link.row))
-  var target = band.row * 256
+  var added = [(column, Depth { row: band.row(), source: "traced" })].map(one => one)
+  next = @chain(column, band, @sign, 16).map(link => Int(link.row()))
+  var target = band.row() * 256
   if next.size == 16 {
     target = on_line(next, 0) + (target - on_line(next, 0)).clamp(-128, 128)
   }
@@ -141,8 +141,8 @@ fn Walk.reach_echo(edit self, i: Int, column: Int, band: Band) -> Text? {
   if added.any(((_, depth)) => depth.row < 0 or depth.row >= @rows) { return "left_profile" }
   if added.any(((place, depth)) => not @is_clear(i, place, depth.row, 0)) { return "too_close" }
   for (place, depth) in added { @depths[i][place] = depth }
-  tilt = layer.tilt + (Int(band.tilt) * 32 - layer.tilt) / 4
-  @layers[i] = Layer { ..layer, at: band.row * 256, tilt, gap: [] }
+  tilt = layer.tilt + (band.tilt() * 32 - layer.tilt) / 4
+  @layers[i] = Layer { ..layer, at: band.row() * 256, tilt, gap: [] }
   @layers[i].hear(band)
   none
 }
@@ -214,17 +214,17 @@ fn Walk.tilt_shown(self, i: Int, column: Int) -> Int? {
 data RealLayer { links: List<(Int, Band)>, brightness: Int }
 
 fn RealLayer.rows(self, first: Int, last: Int) -> List<Int> {
-  @links.filter(link => first <= link.0 <= last).map(link => Int(link.1.row))
+  @links.filter(link => first <= link.0 <= last).map(link => Int(link.1.row()))
 }
 
 fn Walk.real_layers(self, column: Int, at: Int, count: Int, rows: Int = 64) -> List<RealLayer> {
   here = @found.get(column) else return []
   var reals = List<RealLayer>()
   for band in here {
-    if (band.row * 256 - at).abs() > rows * 256 { continue }
+    if (band.row() * 256 - at).abs() > rows * 256 { continue }
     peaks = [-1, 1].map(way => {
       side = @chain(column, band, way, 24)
-      (side.size, side.map(link => Int(link.brightness)).sorted()[side.size - 1])
+      (side.size, side.map(link => link.brightness()).sorted()[side.size - 1])
     })
 
     full =
@@ -232,13 +232,13 @@ fn Walk.real_layers(self, column: Int, at: Int, count: Int, rows: Int = 64) -> L
     var links = List<(Int, Band)>()
     for way in [-1, 1] {
       for n, link in @chain(column, band, way * @sign, count) {
-        if 5 * Int(link.brightness) < 2 * full { break }
+        if 5 * link.brightness() < 2 * full { break }
         if n > 0 or way == 1 { links.push((way * n, link)) }
       }
     }
 
     if links.size < 24 { continue }
-    brightness = min(full, links.sum(link => Int(link.1.brightness)) / links.size)
+    brightness = min(full, links.sum(link => link.1.brightness()) / links.size)
     reals.push(RealLayer { links: links.sorted_by(link => link.0), brightness })
   }
 
@@ -246,12 +246,12 @@ fn Walk.real_layers(self, column: Int, at: Int, count: Int, rows: Int = 64) -> L
 }
 
 fn Walk.chain(self, column: Int, first: Band, way: Int, count: Int) -> List<Band> {
-  var links: List<Band> = [first], row = first.row
+  var links: List<Band> = [first], row = first.row()
   while links.size < count and @found.get(column + way * links.size) is some(here) {
-    next = here.sorted_by(band => ((band.row - row).abs(), band.row)).first() else break
-    if (next.row - row).abs() > 2 or Int(next.brightness) * 2 < first.brightness { break }
+    next = here.sorted_by(band => ((band.row() - row).abs(), band.row())).first() else break
+    if (next.row() - row).abs() > 2 or next.brightness() * 2 < first.brightness() { break }
     links.push(next)
-    row = next.row
+    row = next.row()
   }
 
   links
@@ -296,15 +296,15 @@ fn Layer.standard(self) -> Int {
 
 fn Layer.hear(edit self, band: Band) {
   @echoes += 1
-  @usual += (Int(band.brightness) * 256 - @usual) / min(@echoes, 64)
+  @usual += (band.brightness() * 256 - @usual) / min(@echoes, 64)
 }
 
 fn tilt_around(here: [Band], at: Int) -> Int? {
   var weight = 0, sum = 0
   for band in here {
-    if (band.row * 256 - at).abs() > 64 * 256 { continue }
-    weight += band.brightness
-    sum += Int(band.brightness) * band.tilt * 32
+    if (band.row() * 256 - at).abs() > 64 * 256 { continue }
+    weight += band.brightness()
+    sum += band.brightness() * band.tilt() * 32
   }
 
   sum.checked_div(weight)

@@ -1,6 +1,8 @@
 // Picks the bands out of a strip's smoothed tiles.
 part of bands
 
+const usual_spacing = 26  // Each column starts with room for a band in this many rows.
+
 // A label is a tilt plus `flat_label`, or 0 where the best tilt isn't consistent enough.
 const flat_label = 32
 const label_count = 64
@@ -29,15 +31,18 @@ fn Peaks.new(strip: Strip, smoothing: Smoothing) -> Peaks {
     u8(min(column + smoothing.reach + 1, strip.columns) - max(column - smoothing.reach, 0))
   })
 
+  var found = List.filled(line_sizes.size, List<Band>())
+  for edit column_bands in found { column_bands.reserve_exact(strip.rows / usual_spacing) }
+
   blank = Waiting { sums: [[0; lanes]; 2 * peak_rows], labels: [[0; lanes]; peak_rows] }
   Peaks {
     rows: strip.rows,
     lane_width: strip.lane_width(),
     min_consistency: u16(smoothing.min_consistency),
-    found: List.filled(line_sizes.size, List<Band>()),
     line_sizes,
     waiting: List.filled(strip.steps(), blank),
     groups: Groups { sums: [0; group_lanes], labels: [0; group_lanes] },
+    found,
   }
 }
 
@@ -55,11 +60,13 @@ simd fn Peaks.add(edit self, step: Size, top: Size, deeper: BestTile, shallower:
       if column >= @found.size { continue }  // The last lanes may be past the end of the strip.
 
       label = u16(labels[k])
-      @found[column].push(Band {
-        row: top - peak_rows + label / label_count,
-        brightness: u16(u32(sums[k]) * brightness_unit / @line_sizes[column]),
-        tilt: i8(Int(label % label_count) - flat_label),
-      })
+      @found[column].push(
+        Band(
+          row: top - peak_rows + label / label_count,
+          brightness: u16(u32(sums[k]) * brightness_unit / @line_sizes[column]),
+          tilt: i8(Int(label % label_count) - flat_label),
+        )
+      )
     }
   }
 }

@@ -4,7 +4,7 @@ import ./follow { Limits }
 test "each kind of depth has its own ink, and a cross may run off the edge" {
   shown = "..............##########..####......"
   found = List<List<Band>>.filled_by(shown.size, column => {
-    if shown[column] == '#' { [Band { row: 0, brightness: 100, tilt: 0 }] } else { [] }
+    if shown[column] == '#' { [Band(row: 0, brightness: 100, tilt: 0)] } else { [] }
   })
 
   radar = Profile { columns: shown.size, rows: 1, levels: List.filled(shown.size, u8(255)) }

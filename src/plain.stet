@@ -20,7 +20,7 @@ pub fn find_plainly(profile: Profile, smoothing: Smoothing) -> List<List<Band>> 
         and below.all(other => other.sum <= pixel.sum)
       if is_peak and 100 * pixel.surviving >= smoothing.min_consistency * pixel.total {
         brightness = u16(pixel.sum * brightness_unit / line_size)
-        found.push(Band { row, brightness, tilt: i8(pixel.tilt) })
+        found.push(Band(row, brightness, tilt: i8(pixel.tilt)))
       }
     }
 

@@ -36,15 +36,15 @@ fn Lookout.strand_through(self, band: Band, span: Size) -> Strand? {
   // Ghosts are up to about a third as bright as their layer.
   full = full_brightness(behind, ahead)
   dimmest = (2 * full).ceil_div(5)
-  if band.brightness < dimmest { return none }
-  if behind.find_where(link => link.brightness < dimmest) is some(end) { behind.truncate(end) }
-  if ahead.find_where(link => link.brightness < dimmest) is some(end) { ahead.truncate(end) }
+  if band.brightness() < dimmest { return none }
+  if behind.find_where(link => link.brightness() < dimmest) is some(end) { behind.truncate(end) }
+  if ahead.find_where(link => link.brightness() < dimmest) is some(end) { ahead.truncate(end) }
 
   links = behind[1..].reversed() + ahead
   if links.size < shortest { return none }
-  average = links.sum(link => Int(link.brightness)) / links.size
+  average = links.sum(link => link.brightness()) / links.size
   Strand {
-    rows: links.map(link => link.row),
+    rows: links.map(link => link.row()),
     here: behind.size - 1,
     brightness: min(average, full),
   }
@@ -59,7 +59,7 @@ fn full_brightness(behind: [Band], ahead: [Band]) -> Int {
 }
 
 fn brightest(links: [Band]) -> Int {
-  links.max_by(link => link.brightness)?.brightness else panic("a chain has its first band")
+  links.max_by(link => link.brightness())?.brightness() else panic("a chain has its first band")
 }
 
 // A band in this column, and those that carry it on for up to `columns` in all. Each is the nearest
@@ -68,10 +68,13 @@ pub fn Lookout.chain(self, first: Band, columns: Size) -> List<Band> {
   var links: List<Band> = [first], index: Size = 0
   for step in 1..columns {
     column_bands = @found.get(@column + @sign * step) else break
-    row = links[step - 1].row
+    row = links[step - 1].row()
     index = nearest_band(column_bands, row, index) else break
     next = column_bands[index]
-    if (next.row - row).abs() > largest_hop or 2 * Int(next.brightness) < first.brightness { break }
+    if (next.row() - row).abs() > largest_hop or 2 * next.brightness() < first.brightness() {
+      break
+    }
+
     links.push(next)
   }
 
@@ -84,13 +87,13 @@ fn nearest_band(column_bands: [Band], row: Size, guess: Size) -> Size? {
   if column_bands.is_empty() { return none }
   last = column_bands.size - 1
   var i = min(guess, last)
-  while i > 0 and column_bands[i - 1].row + column_bands[i].row >= 2 * row { i -= 1 }
-  while i < last and column_bands[i].row + column_bands[i + 1].row < 2 * row { i += 1 }
+  while i > 0 and column_bands[i - 1].row() + column_bands[i].row() >= 2 * row { i -= 1 }
+  while i < last and column_bands[i].row() + column_bands[i + 1].row() < 2 * row { i += 1 }
   i
 }
 
 pub fn bands_near(column_bands: [Band], position: Int, rows: Int) -> [Band] {
   reach = rows * fine
-  rest = column_bands[column_bands.partition_point(band => band.row * fine < position - reach)..]
-  rest[..rest.find_where(band => band.row * fine > position + reach) else rest.size]
+  rest = column_bands[column_bands.partition_point(band => band.row() * fine < position - reach)..]
+  rest[..rest.find_where(band => band.row() * fine > position + reach) else rest.size]
 }

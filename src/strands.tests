@@ -12,7 +12,7 @@ fn strands_in(found: [List<Band>], column: Int, sign: Int = 1) -> List<Strand> {
 
 test "the ghosts in a fade aren't strands, or part of one" {
   found = level_layer(column => if 45 <= column < 75 { 0 } else { 80 })
-  expect found[48..72].any(column_bands => column_bands.any(band => band.row != 14))
+  expect found[48..72].any(column_bands => column_bands.any(band => band.row() != 14))
   for column in 0..120 {
     seen = strands_in(found, column)
     expect seen.all(strand => strand.rows.all(row => row == 14))
@@ -27,7 +27,7 @@ test "a layer that stays dim is a strand, even beside a bright stretch" {
 }
 
 fn sinking(columns: Size) -> List<List<Band>> {
-  List<List<Band>>.filled_by(columns, row => [Band { row, brightness: 100, tilt: 8 }])
+  List<List<Band>>.filled_by(columns, row => [Band(row, brightness: 100, tilt: 8)])
 }
 
 test "a strand has to last, and runs the way that its lookout faces" {

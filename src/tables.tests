@@ -4,7 +4,7 @@ import ./follow { Limits }
 // The upper layer is bridged in column 2, and the lower one is lost after column 3.
 fn report() -> Report {
   rows: List<List<Size>> = [[2, 20], [2, 20], [21], [2, 22], [3], [3]]
-  found = rows.map(column => column.map(row => Band { row, brightness: 100, tilt: 0 }))
+  found = rows.map(column => column.map(row => Band(row, brightness: 100, tilt: 0)))
   Report {
     tracing: tracing.trace_layers(found, 30, 1, [2, 20], Limits { max_gap: 1 }),
     marks: [Mark { name: "2012", row: 2 }, Mark { name: "=a,b", row: 20 }],

@@ -25,7 +25,7 @@ pub fn trace_layers(
       if result.pick(layer, column) is some(pick) {
         match pick.source {
           :marked => column == drill_column and pick.row == marks[layer]
-          :traced => found[column].any(band => band.row == pick.row)
+          :traced => found[column].any(band => band.row() == pick.row)
           :bridged => true
         }
       }

@@ -8,7 +8,7 @@ fn level_bands(layers: [(Size, Str)]) -> List<List<Band>> {
   List.filled_by(layers[0].1.size, column => {
     layers
       .filter(layer => layer.1[column] == '#')
-      .map(layer => Band { row: layer.0, brightness: 100, tilt: 0 })
+      .map(layer => Band(row: layer.0, brightness: 100, tilt: 0))
   })
 }
 
@@ -102,7 +102,7 @@ fn checked_tracing(
 
       depth = pick else continue
       expect depth.row < rows
-      if depth.source is :traced { expect found[column].any(band => band.row == depth.row) }
+      if depth.source is :traced { expect found[column].any(band => band.row() == depth.row) }
       for upper in 0..layer {
         expect (tracing.pick(upper, column)?.row else -1) < depth.row
       }
@@ -129,7 +129,7 @@ fn wandering_bands(
     }
 
     List.filled_by(rows, row => row).filter(row => shown.has(row)).map(row => {
-      Band { row, brightness: u16(rng.below(5) * 20), tilt: i8(rng.below(9) - 4) }
+      Band(row, brightness: u16(rng.below(5) * 20), tilt: i8(rng.below(9) - 4))
     })
   })
 }
@@ -170,7 +170,7 @@ fn lasting_tracing(seed: Int) {
       row = 20 + 36 * layer + wave + tilt * (column - 80) / 8 + rng.below(10) / 9
       brightness = strength * min((column - middle).abs() - half + 6, 20)
       if brightness > 0 {
-        found[column].push(Band { row, brightness: u16(brightness), tilt: i8(tilt) })
+        found[column].push(Band(row, brightness: u16(brightness), tilt: i8(tilt)))
       }
 
       if column == drill { marks.push(row) }
