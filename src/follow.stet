@@ -3,7 +3,8 @@ import ./bands { Band }
 import ./course { Opening }
 import ./lines { Line, fine }
 import ./strands { Lookout, bands_near }
-import ./tracks { Pick, Tracks, go_down, is_continued }
+import ./track { Track }
+import ./tracks { Tracks, go_down, is_continued }
 
 const tilt_memory = 4         // A layer's tilt is averaged over about this many columns,
 const brightness_memory = 64  // and its usual brightness over this many.
@@ -53,7 +54,7 @@ spec fn are_distinct(followers: [Follower]) -> Bool {
 
 // Whether each depth that isn't labeled as bridged is its layer's mark, or a band in its column.
 pub spec fn has_honest_labels(
-  layers: [[Pick]],
+  layers: [Track],
   found: [[Band]],
   drill_column: Int,
   marks: [Size],
@@ -61,7 +62,7 @@ pub spec fn has_honest_labels(
 ) -> Bool {
   layers.size == marks.size and every layer in 0..layers.size {
     every step in 0..layers[layer].size {
-      pick = layers[layer][step]
+      pick = layers[layer].at(step)
       column = if direction is :forward { drill_column + step } else { drill_column - step }
       match pick.source {
         :marked => step == 0 and pick.row == marks[layer]
@@ -82,8 +83,8 @@ pub fn follow(
   limits: Limits,
 ) -> Side {
   require drill_column < found.size, go_down(marks)
-  claim result.tracks.max_gap == limits.max_gap
-  claim has_honest_labels(result.tracks.layers, found, drill_column, marks, direction)
+  tested claim result.tracks.max_gap == limits.max_gap
+  tested claim has_honest_labels(result.tracks.layers, found, drill_column, marks, direction)
 
   var tracks = Tracks.new(marks, limits.max_gap), losses = List<Loss?>.filled(marks.size, none)
   site = Lookout { found, column: drill_column, sign: direction.sign }
@@ -156,7 +157,7 @@ pub fn follow(
 // Returns the nearest band that can be this layer's echo, or the upper of two that are as near.
 // Smoothing blurs the edge of a fade, and half the usual brightness is where that edge really is.
 fn choose(followers: [Follower], i: Size, column_bands: [Band], search: u8) -> Band? {
-  claim if result is some(chosen) { column_bands.any(band => band.row() == chosen.row()) }
+  tested claim if result is some(chosen) { column_bands.any(band => band.row() == chosen.row()) }
 
   follower = followers[i]
   rows = course.search_rows(search, follower.course.size)
@@ -187,13 +188,13 @@ fn Follower.land(
   rows: Size,
 ) -> Loss? {
   require @layer < tracks.layers.size
-  claim @layer == old @layer and tracks.max_gap == old tracks.max_gap
-  claim tracks.layers.size == (old tracks).layers.size
-  claim every other in 0..tracks.layers.size {
+  tested claim @layer == old @layer and tracks.max_gap == old tracks.max_gap
+  tested claim tracks.layers.size == (old tracks).layers.size
+  tested claim every other in 0..tracks.layers.size {
     if other != @layer or result is not none { tracks.layers[other] == (old tracks).layers[other] }
   }
 
-  claim if result is none {
+  tested claim if result is none {
     @course.is_empty()
       and is_continued(
         (old tracks).layers[@layer],
@@ -230,8 +231,8 @@ fn Follower.coast(
   rows: Size,
   limits: Limits,
 ) -> Loss? {
-  claim @layer == old @layer
-  claim result is not none or @course.size == (old @course).size + 1
+  tested claim @layer == old @layer
+  tested claim result is not none or @course.size == (old @course).size + 1
 
   row = nearest_row(@position)
   if not 0 <= row < rows { return :left_profile }
@@ -248,7 +249,7 @@ fn Follower.coast(
 }
 
 fn Follower.set_course(edit self, lookout: Lookout, tracks: Tracks) {
-  trail = tracks.layers[@layer].last_items(course.longest_span).map(pick => pick.row)
+  trail = tracks.layers[@layer].last_rows(course.longest_span)
   guided = course.guided_tilt(lookout, @position, trail, @course.size + 1, @brightness())
   if guided is some(tilt) {
     @tilt = lookout.sign * tilt

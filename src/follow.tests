@@ -1,4 +1,4 @@
-import ./tracks { Pick }
+import ./track { Pick }
 
 // Reads a drawing, with a line for each row. # is a level band, and + is one that's under half as
 // bright. \ and / are bands that tilt by a row in each column.
@@ -26,11 +26,15 @@ fn pick_text(pick: Pick) -> Text {
   "{Char(u8(pick.row) + if pick.source is :bridged { 'a' } else { '0' })}"
 }
 
+fn pick_texts(picks: Track) -> Text {
+  List.filled_by(picks.size, step => pick_text(picks.at(step))).join("")
+}
+
 // Follows the marks forward from column 0, and describes each layer.
 fn followed(lines: [Str], marks: [Size], max_gap: Size = 3, search: u8 = 1) -> List<Text> {
   side = follow(drawn_bands(lines), lines.size, 0, marks, :forward, Limits { max_gap, search })
   List.filled_by(marks.size, layer => {
-    rows = side.tracks.layers[layer].map(pick_text).join("")
+    rows = pick_texts(side.tracks.layers[layer])
     if side.losses[layer] is some(loss) { "{rows} {loss.name}" } else { rows }
   })
 }
@@ -96,5 +100,5 @@ test "a band that's halfway between two layers goes to neither" {
 test "going backward, a tilt runs the other way" {
   found = drawn_bands([`\..`, `.\.`, `..\`])
   side = follow(found, 3, 2, [2], :backward, Limits { search: 0 })
-  expect side.tracks.layers[0].map(pick_text) == ["2", "1", "0"]
+  expect pick_texts(side.tracks.layers[0]) == "210"
 }

@@ -2,7 +2,8 @@
 import parallel
 import ./bands { Band }
 import ./follow { Direction, Limits, Loss, Side }
-import ./tracks { Pick, Source, go_down }
+import ./track { Pick, Source }
+import ./tracks { go_down }
 
 pub data Tracing { columns: Size, drill_column: Size, backward: Side, forward: Side }
   where drill_column < columns, backward.tracks.layers.size == forward.tracks.layers.size
@@ -15,12 +16,12 @@ pub fn trace_layers(
   limits: Limits,
 ) -> Tracing {
   require drill_column < found.size, go_down(marks)
-  claim result.drill_column == drill_column and result.layer_count() == marks.size
-  claim result.backward.tracks.max_gap == limits.max_gap
+  tested claim result.drill_column == drill_column and result.layer_count() == marks.size
+  tested claim result.backward.tracks.max_gap == limits.max_gap
     and result.forward.tracks.max_gap == limits.max_gap
 
   // Only the drill site's marks, and bands in their own column, pass for more than a guess.
-  claim every layer in 0..marks.size {
+  tested claim every layer in 0..marks.size {
     every column in 0..found.size {
       if result.pick(layer, column) is some(pick) {
         match pick.source {
@@ -64,7 +65,7 @@ pub proof fn layers_never_cross(tracing: Tracing, upper: Size, lower: Size, colu
 // The first and last columns in which a layer has a depth.
 pub fn Tracing.extent(self, layer: Size) -> (Size, Size) {
   require layer < @layer_count()
-  claim every column: Size {
+  tested claim every column: Size {
     (@pick(layer, column) is not none) == (result.0 <= column <= result.1)
   }
 
@@ -79,7 +80,7 @@ pub data Thickness { rows: Int, source: Source }
 // How far it is from a layer down to the next one, where both have a depth.
 pub fn Tracing.thickness(self, layer: Size, column: Size) -> Thickness? {
   require layer + 1 < @layer_count()
-  claim if result is some(thickness) { thickness.rows > 0 }
+  tested claim if result is some(thickness) { thickness.rows > 0 }
 
   upper = try @pick(layer, column)
   lower = try @pick(layer + 1, column)
@@ -104,32 +105,21 @@ fn Tracing.side_places(self, side: Side, direction: Direction) -> List<Place> {
   last_step = if direction is :forward { @columns - 1 - @drill_column } else { @drill_column }
   var places = List<Place>()
   for layer, picks in side.tracks.layers {
-    var sure = 0  // The last step that has a mark or an echo.
-    for step, pick in picks {
-      if pick.source is :bridged { continue }
-      if step > sure + 1 {
-        (first_column, last_column) = @columns_of(direction, sure + 1, step - 1)
-        places.push(Place {
-          layer,
-          issue: :bridged,
-          first_column,
-          last_column,
-          row: picks[sure].row,
-        })
+    var gap_start: Size? = none
+    for run in picks.runs {
+      if run.source is :bridged {
+        gap_start = gap_start else run.first_step
+      } else if gap_start.take() is some(start) {
+        (first_column, last_column) = @columns_of(direction, start, run.first_step - 1)
+        row = picks.at(start - 1).row
+        places.push(Place { layer, issue: :bridged, first_column, last_column, row })
       }
-
-      sure = step
     }
 
     if side.losses[layer] is some(loss) {
-      (first_column, last_column) = @columns_of(direction, sure + 1, last_step)
-      places.push(Place {
-        layer,
-        issue: :lost(loss),
-        first_column,
-        last_column,
-        row: picks[sure].row,
-      })
+      (first_column, last_column) = @columns_of(direction, picks.size, last_step)
+      row = picks.last.row
+      places.push(Place { layer, issue: :lost(loss), first_column, last_column, row })
     }
   }
 

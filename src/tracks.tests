@@ -1,7 +1,9 @@
+fn listed(picks: Track) -> List<Pick> { List.filled_by(picks.size, step => picks.at(step)) }
+
 test "a bridge is labeled, and ends at an echo" {
   var tracks = Tracks.new([5], 2)
   expect tracks.extend(0, [6, 7], 8)
-  expect tracks.layers[0].map(pick => (pick.row, pick.source.name))
+  expect listed(tracks.layers[0]).map(pick => (pick.row, pick.source.name))
     == [(5, "marked"), (6, "bridged"), (7, "bridged"), (8, "traced")]
 }
 
@@ -38,6 +40,6 @@ test "a proposal is refused exactly when it would break the order" (
 
     expect tracks.extend(layer, bridge, row) == is_ordered
     if is_ordered { rows = proposed }
-    expect tracks.layers.map(picks => picks.map(pick => Int(pick.row))) == rows
+    expect tracks.layers.map(picks => listed(picks).map(pick => Int(pick.row))) == rows
   }
 }

@@ -1,0 +1,124 @@
+// One layer's depths on one side of the drill site, at about two bits for each column.
+
+// Where a depth came from: the drill site's mark, an echo, or a guess across a gap.
+pub type Source = marked | traced | bridged
+
+pub data Pick { row: Size, source: Source }
+
+// Picks from one source, each within a row of the one before. `row` is that of the first.
+pub data Run { first_step: Size, row: Size, source: Source }
+
+// A run starts at each multiple of this, so that no pick is far from the start of its run.
+pub const longest_run = 256
+const hops_in_word = 32
+
+// A step is a number of columns from the drill site, and there's a pick for each one below `size`.
+// A step's hop is 0, 1 or 2 if it's a row above, level with or a row below the step before.
+pub type Track {
+  pub readonly size: Size,
+  pub readonly last: Pick,
+  pub readonly runs: List<Run>,
+  hops: List<u64>,
+}
+  tested claim @hops.size == @size.ceil_div(hops_in_word)
+    and @runs.size > 0
+    and @runs[0].first_step == 0
+    and @runs[@runs.size - 1].first_step < @size
+    and (every i in 1..@runs.size { @runs[i - 1].first_step < @runs[i].first_step })
+    and (every step in @size..@hops.size * hops_in_word { hop_at(@hops, step) == 0 })
+    and (@last.row, @last.source) == unpacked(@runs, @hops, @size - 1)
+
+spec fn hop_at(hops: [u64], step: Int) -> Int {
+  Int((hops[step / hops_in_word] >> (2 * (step % hops_in_word))) & 3)
+}
+
+// A step's row and source.
+spec fn unpacked(runs: [Run], hops: [u64], step: Size) -> (Int, Source) {
+  run = runs[runs.count(each => each.first_step <= step) - 1]
+  (run.row + range_list(run.first_step + 1, step + 1).sum(i => hop_at(hops, i) - 1), run.source)
+}
+
+pub fn Track.new(mark: Size) -> Track {
+  Track {
+    size: 1,
+    last: Pick { row: mark, source: :marked },
+    runs: [Run { first_step: 0, row: mark, source: :marked }],
+    hops: [0],
+  }
+}
+
+pub inline fn Track.push(edit self, pick: Pick) {
+  step = @size
+  hop = pick.row - @last.row + 1
+  if step % hops_in_word == 0 { @hops.push(0) }
+  if 0 <= hop <= 2 and pick.source == @last.source and step % longest_run != 0 {
+    @hops[step / hops_in_word] |= u64(hop) << (2 * (step % hops_in_word))
+  } else {
+    @runs.push(Run { first_step: step, row: pick.row, source: pick.source })
+  }
+
+  @last = pick
+  @size = step + 1
+}
+
+pub fn Track.get(self, step: Size) -> Pick? {
+  if step < @size { @at(step) } else { none }
+}
+
+pub fn Track.at(self, step: Size) -> Pick {
+  require step < @size
+  tested claim (result.row, result.source) == unpacked(@runs, @hops, step)
+
+  if step == @size - 1 { return @last }
+  run = @runs[@run_at(step)]
+  var row: Int = run.row, next = run.first_step + 1
+  while next <= step {
+    skipped = next % hops_in_word
+    count = min(hops_in_word - skipped, step + 1 - next)
+    word = (@hops[next / hops_in_word] >> (2 * skipped)) <<% (64 - 2 * count)
+    row += word.count_ones() + (word & 0xaaaa_aaaa_aaaa_aaaa).count_ones() - count
+    next += count
+  }
+
+  Pick { row, source: run.source }
+}
+
+fn Track.run_at(self, step: Size) -> Size {
+  @runs.partition_point(run => run.first_step <= step) - 1
+}
+
+// The step after the last of a run.
+pub fn Track.run_end(self, index: Size) -> Size { @runs.get(index + 1)?.first_step else @size }
+
+// Visits each step from `first` up to `end` that has a pick, with its row and its source.
+pub inline fn Track.visit(self, first: Size, end: Size, f: fn(Size, Int, Source)) {
+  if first >= min(end, @size) { return }
+  for index in @run_at(first)..@runs.size {
+    run = @runs[index]
+    if run.first_step >= end { break }
+    start = max(run.first_step, first)
+    var row: Int = if start == run.first_step { run.row } else { @at(start).row }
+    f(start, row, run.source)
+
+    var next = start + 1
+    stop = min(@run_end(index), end)
+    while next < stop {
+      var word = @hops[next / hops_in_word] >> (2 * (next % hops_in_word))
+      word_end = min((next + 1).round_up(hops_in_word), stop)
+      for step in next..word_end {
+        row += Int(word & 3) - 1
+        word >>= 2
+        f(step, row, run.source)
+      }
+
+      next = word_end
+    }
+  }
+}
+
+pub fn Track.last_rows(self, count: Size) -> List<Size> {
+  first = max(@size - count, 0)
+  var rows = List<Size>.filled(@size - first, 0)
+  @visit(first, @size, (step, row, _) => { rows[step - first] = row })
+  rows
+}
