@@ -1,5 +1,6 @@
 // The command: it reads the arguments and files, and writes the results.
 import cli
+import file_changes
 import io
 import system
 import ./bands { Smoothing }
@@ -9,6 +10,7 @@ import ./picture
 import ./profile { Profile }
 import ./sample { Survey }
 import ./scale { Scale, Step }
+import ./sheets { Sheets }
 import ./tables { Report }
 import ./tracing
 
@@ -82,12 +84,36 @@ fn refuse_to_overwrite(input: cli.File, options: TraceOptions) {
   }
 }
 
+fn write_sheets(
+  report: Report,
+  rows: Size,
+  edit depths: file_changes.Writer,
+  edit thicknesses: file_changes.Writer,
+) {
+  traced = report.tracing
+  drill = traced.drill_column
+  depths.add(sheets.header(:depths, report.marks))
+  thicknesses.add(sheets.header(:thicknesses, report.marks))
+  var lines = Sheets(report.scale, rows, drill)
+  lines.write(traced.backward.tracks.layers, 0, drill, (sheet, bytes) => {
+    if sheet is :depths { depths.add(bytes) } else { thicknesses.add(bytes) }
+  })
+
+  lines.write(traced.forward.tracks.layers, drill, traced.columns, (sheet, bytes) => {
+    if sheet is :depths { depths.add(bytes) } else { thicknesses.add(bytes) }
+  })
+}
+
 fn write_results(report: Report, radar: Profile, options: TraceOptions) {
   places = report.tracing.places()
   folder = options.out.path()
   io.make_folders(folder)
-  io.save_with("{folder}/depths.csv", add => report.write_depths(add))
-  io.save_with("{folder}/thickness.csv", add => report.write_thicknesses(add))
+  file_changes.save_by_writer("{folder}/depths.csv", depths => {
+    file_changes.save_by_writer("{folder}/thickness.csv", thicknesses => {
+      write_sheets(report, radar.rows, edit depths, edit thicknesses)
+    })
+  })
+
   io.save("{folder}/review.csv", report.review(places))
   if options.picture is some(file) {
     io.save_with(file.path(), add => picture.write(radar, report.tracing, add))
@@ -122,7 +148,7 @@ fn run_trace(profile_file: cli.File, marks_file: cli.File, options: TraceOptions
   limits = Limits { max_gap: options.max_gap, search: options.search }
   mark_rows = layers.map(mark => mark.row)
   traced = tracing.trace_layers(found, radar.rows, options.drill_column, mark_rows, limits)
-  report = Report { tracing: traced, marks: layers, scale: units, rows: radar.rows }
+  report = Report { tracing: traced, marks: layers, scale: units }
   write_results(report, radar, options) catch e {
     fail Failure.write_failed("the results are incomplete: {e}")
   }

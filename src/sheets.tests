@@ -1,0 +1,97 @@
+import random
+import ./bands { Band }
+import ./follow { Limits }
+import ./tracing { Tracing }
+
+fn written(sheet: Sheet, traced: Tracing, scale: Scale, rows: Size) -> Text {
+  var sheets = Sheets(scale, rows, traced.drill_column), text = List<u8>()
+  sheets.write(traced.backward.tracks.layers, 0, traced.drill_column, (each, bytes) => {
+    if each == sheet { text.extend(bytes) }
+  })
+
+  sheets.write(traced.forward.tracks.layers, traced.drill_column, traced.columns, (each, bytes) => {
+    if each == sheet { text.extend(bytes) }
+  })
+
+  text.utf8_lossy()
+}
+
+fn plainly_written(sheet: Sheet, traced: Tracing, scale: Scale) -> Text {
+  var text = ""
+  for column in 0..traced.columns {
+    text.add("{column},{scale.distance(column)}")
+    for layer in 0..traced.layer_count() - Int(sheet is :thicknesses) {
+      shown = match sheet {
+        :depths => traced.pick(layer, column).map(pick => (Int(pick.row), pick.source))
+        :thicknesses => traced.thickness(layer, column).map(gap => (gap.rows, gap.source))
+      }
+
+      text.add(shown.map(((rows, source)) => ",{scale.depth(rows)},{source.name}") else ",,")
+    }
+
+    text.push('\n')
+  }
+
+  text
+}
+
+// The upper layer is bridged in column 2, and the lower one is lost after column 3.
+fn small_table(sheet: Sheet) -> Text {
+  rows: List<List<Size>> = [[2, 20], [2, 20], [21], [2, 22], [3], [3]]
+  found = rows.map(column => column.map(row => Band(row, brightness: 100, tilt: 0)))
+  traced = tracing.trace_layers(found, 30, 1, [2, 20], Limits { max_gap: 1 })
+  header(sheet, [Mark { name: "2012", row: 2 }, Mark { name: "=a,b", row: 20 }])
+    + written(sheet, traced, Scale { row_height: 0.05, column_width: 2.5 }, 30)
+}
+
+test "depths have a line for each column" {
+  expect small_table(:depths) == """
+    column,distance_m,2012_depth_m,2012_source,"'=a,b_depth_m","'=a,b_source"
+    0,0.0000,0.1000,traced,1.0000,traced
+    1,2.5000,0.1000,marked,1.0000,marked
+    2,5.0000,0.1000,bridged,1.0500,traced
+    3,7.5000,0.1000,traced,1.1000,traced
+    4,10.0000,0.1500,traced,,
+    5,12.5000,0.1500,traced,,
+
+    """
+}
+
+test "thicknesses have a line for each column" {
+  expect small_table(:thicknesses) == """
+    column,distance_m,"2012_to_=a,b_m","2012_to_=a,b_source"
+    0,0.0000,0.9000,traced
+    1,2.5000,0.9000,marked
+    2,5.0000,0.9500,bridged
+    3,7.5000,1.0000,traced
+    4,10.0000,,
+    5,12.5000,,
+
+    """
+}
+
+// Layers that jitter and flicker, and are lost now and then.
+fn check_against_plain(seed: Int, layers: Size, columns: Size, drill: Size, scale: Scale) {
+  var rng = random.new(seed)
+  marks = List<Size>.filled_by(layers, layer => 10 * layer + 4)
+  found = List.filled_by(columns, _ => {
+    marks.filter(_ => rng.chance(0.9)).map(row => Band(row + rng.below(3), 100, 0))
+  })
+
+  traced = tracing.trace_layers(found, 10 * layers, drill, marks, Limits { max_gap: 1 })
+  for sheet in Sheet.all {
+    expect written(sheet, traced, scale, 10 * layers) == plainly_written(sheet, traced, scale)
+  }
+}
+
+test "the tables match plainly written ones" (seed: u16, scale: Scale) {
+  columns = 1 + Int(seed) % 41
+  check_against_plain(seed, 1 + seed % 3, columns, Int(seed) / 3 % columns, scale)
+}
+
+test "no column is lost or repeated between pieces" {
+  set_time_limit(120s)
+  layers = 64
+  side = piece_cells / layers + 3
+  check_against_plain(1, layers, 2 * side, side, Scale { row_height: 10_000, column_width: 10_000 })
+}
