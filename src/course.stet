@@ -14,6 +14,20 @@ pub const longest_span = 256  // or up to this many in a long gap, which tells a
 // columns, it goes by its opening: the strand that shows it nearest to its mark.
 pub const opening_columns = 32
 
+// No rule looks further than this from the drill site, a layer's column or the start of its gap.
+pub const sight = longest_span + stride + span
+
+// A layer's rows up to its last echo, and what has been learned from them during its gap.
+pub type Trail {
+  pub readonly rows: List<Size>,
+  is_straight: Bool,
+  had_bending_neighbor: Bool? = none,
+}
+
+pub fn Trail.new(take rows: List<Size>) -> Trail {
+  Trail { is_straight: is_straight(rows.last_items(2 * span)), rows }
+}
+
 pub data Opening { tilt: Int, brightness: Int }
 
 // How many rows a band may be from where its layer is expected, after a gap of this many columns.
@@ -73,21 +87,25 @@ fn final_tilt(trail: [Size], max_gap: Size) -> Int {
 pub fn guided_tilt(
   lookout: Lookout,
   position: Int,
-  trail: [Size],
+  edit trail: Trail,
   gap: Size,
   usual_brightness: Int,
 ) -> Int? {
+  if trail.had_bending_neighbor == true { return none }
+
   // Looking a stride ahead leaves out the neighbors that are fading along with this layer.
   // The longer the gap, the gentler the curve that matters, and the more it takes to see one.
   guides = lookout.moved(stride)
     .strands_near(position, nearby_rows, min(span + gap, longest_span))
-    .filter(strand => 4 * fine * strand.brightness > usual_brightness)
+    .into_filtered(strand => 4 * fine * strand.brightness > usual_brightness)
   if guides.is_empty() { return none }
 
   // A neighbor that merely has another tilt, or that always went its own way, shows nothing.
-  if is_straight(trail.last_items(2 * span)) {
+  if trail.is_straight {
     if guides.all(guide => is_straight(guide.rows)) { return none }
-    if neighbor_was_bending(lookout.moved(-gap), trail) { return none }
+    trail.had_bending_neighbor =
+      trail.had_bending_neighbor else neighbor_was_bending(lookout.moved(-gap), trail.rows)
+    if trail.had_bending_neighbor == true { return none }
   }
 
   guides.sum(guide => guide.brightness * stride_tilt(guide)) / guides.sum(guide => guide.brightness)

@@ -1,13 +1,15 @@
 // Follows the marked layers from band to band, on one side of the drill site.
+import hint
 import ./bands { Band }
-import ./course { Opening }
+import ./course { Opening, Trail }
 import ./lines { Line, fine }
 import ./strands { Lookout, bands_near }
-import ./track { Track }
 import ./tracks { Tracks, go_down, is_continued }
 
 const tilt_memory = 4         // A layer's tilt is averaged over about this many columns,
 const brightness_memory = 64  // and its usual brightness over this many.
+
+const nowhere = 1 << 60  // The position of a neighbor that isn't there.
 
 pub data Limits {
   max_gap: Size = 40,  // the most columns in a row that may be bridged
@@ -28,151 +30,261 @@ pub data Side { tracks: Tracks, losses: List<Loss?> } where losses.size == track
 // A layer that hasn't been lost yet.
 data Follower {
   layer: Size,
-  position: Int,
+  position: Int,  // where it's expected in the next column
   tilt: Int,
   opening: Opening?,
   usual_brightness: Int = 0,
   echoes: Size = 0,
-  course: List<Int> = [],  // its position in each column since its last echo
+  course: List<Int> = [],    // its position in each column since its last echo
+  trail: Trail = Trail([]),  // what led up to that gap
+  loss: Loss? = none,
 }
 
-// A follower's picks and its open gap cover every step so far, so its next echo lands in the right
-// column.
-spec fn Follower.is_at(self, step: Int, tracks: Tracks) -> Bool {
-  @layer < tracks.layers.size and tracks.layers[@layer].size + @course.size == step
+pub data Route { columns: Size, rows: Size, drill_column: Size } where drill_column < columns
+
+// The columns that a walk has to see before it sets out.
+pub fn Route.site(self) -> (Size, Size) {
+  (max(@drill_column - course.sight, 0), min(@drill_column + course.sight + 1, @columns))
 }
 
-spec fn Follower.has_passed(self, step: Int, tracks: Tracks, losses: [Loss?]) -> Bool {
-  @layer < losses.size and (losses[@layer] is not none or @is_at(step + 1, tracks))
-}
-
-spec fn are_distinct(followers: [Follower]) -> Bool {
-  every j in 0..followers.size {
-    every i in 0..j { followers[i].layer < followers[j].layer }
-  }
-}
-
-// Whether each depth that isn't labeled as bridged is its layer's mark, or a band in its column.
-pub spec fn has_honest_labels(
-  layers: [Track],
-  found: [[Band]],
-  drill_column: Int,
-  marks: [Size],
+// Follows the layers as the bands come in, and keeps only those that it may still look at.
+// `found` has the bands of the columns from `first_column`, and `step` is the last one taken.
+pub type Walk {
+  route: Route,
   direction: Direction,
-) -> Bool {
-  layers.size == marks.size and every layer in 0..layers.size {
-    every step in 0..layers[layer].size {
-      pick = layers[layer].at(step)
-      column = if direction is :forward { drill_column + step } else { drill_column - step }
-      match pick.source {
-        :marked => step == 0 and pick.row == marks[layer]
-        :traced => 0 <= column < found.size and found[column].any(band => band.row() == pick.row)
-        :bridged => true
-      }
-    }
-  }
+  limits: Limits,
+  pub readonly tracks: Tracks,
+  losses: List<Loss?>,
+  followers: List<Follower>,
+  found: List<List<Band>>,
+  first_column: Size,
+  step: Size = 0,
 }
 
-// `found` has each column's bands, and `marks` has each layer's row at the drill site.
-pub fn follow(
-  found: [List<Band>],
-  rows: Size,
-  drill_column: Size,
+// `found` has the bands of the route's site, and `marks` has each layer's row at the drill site.
+pub fn Walk.new(
+  take found: List<List<Band>>,
+  route: Route,
   marks: [Size],
   direction: Direction,
   limits: Limits,
-) -> Side {
-  require drill_column < found.size, go_down(marks)
-  tested claim result.tracks.max_gap == limits.max_gap
-  tested claim has_honest_labels(result.tracks.layers, found, drill_column, marks, direction)
+) -> Walk {
+  require go_down(marks)
 
-  var tracks = Tracks.new(marks, limits.max_gap), losses = List<Loss?>.filled(marks.size, none)
-  site = Lookout { found, column: drill_column, sign: direction.sign }
+  first_column = route.site().0
+  site = Lookout { found, column: route.drill_column - first_column, sign: direction.sign }
+  column_bands = found[site.column]
   var followers = List.filled_by(marks.size, layer => {
     position = marks[layer] * fine
     opening = course.opening(site, marks, layer, limits.max_gap, limits.search)
-    tilt = opening.map(seen => direction.sign * seen.tilt)
-      else nearby_tilt(found[drill_column], position)
+    tilt = opening.map(seen => direction.sign * seen.tilt) else nearby_tilt(column_bands, position)
     Follower { layer, position, tilt: tilt else 0, opening }
   })
 
-  for i in 0..followers.size {
-    if choose(followers, i, found[drill_column], limits.search) is some(band) {
-      followers[i].learn_brightness(band)
+  var cursor: Size = 0
+  for i, edit follower in followers {
+    upper = marks.get(i - 1).map(row => row * fine) else -nowhere
+    lower = marks.get(i + 1).map(row => row * fine) else nowhere
+    if follower.choose(upper, lower, column_bands, edit cursor, limits.search) is some(band) {
+      follower.learn_brightness(band)
     }
+
+    follower.position += direction.sign * follower.tilt
   }
 
-  last_step = if direction is :forward { found.size - 1 - drill_column } else { drill_column }
-  for step in 1..last_step + 1 {
-    invariant are_distinct(followers)
-    invariant every follower in followers { follower.is_at(step, tracks) }
+  tracks = Tracks.new(marks, limits.max_gap)
+  losses = List<Loss?>.filled(marks.size, none)
+  var walk = Walk { route, direction, limits, tracks, losses, followers, found, first_column }
+  walk.advance()
+  walk
+}
 
-    column = drill_column + direction.sign * step
-    column_bands = found[column]
-    lookout = Lookout { found, column, sign: direction.sign }
-    for edit follower in followers { follower.position += direction.sign * follower.tilt }
-    choices = List.filled_by(followers.size, i => choose(followers, i, column_bands, limits.search))
+// Takes the bands of the next columns outward, which are in the order of the route.
+pub fn Walk.add(edit self, take strip: List<List<Band>>) {
+  if @direction is :backward {
+    @first_column -= strip.size
+    swap(edit @found, edit strip)
+  }
+
+  @found.append(strip)
+  @advance()
+}
+
+fn Walk.last_step(self) -> Size {
+  if @direction is :forward {
+    @route.columns - 1 - @route.drill_column
+  } else {
+    @route.drill_column
+  }
+}
+
+pub fn Walk.is_done(self) -> Bool { @step == @last_step() }
+
+// How many steps have all the picks that they'll ever have. An open gap may yet be bridged.
+pub fn Walk.settled_steps(self) -> Size {
+  @followers.map(follower => @tracks.layers[follower.layer].size).min() else @step + 1
+}
+
+pub fn Walk.into_side(take self) -> Side { Side { tracks: take @tracks, losses: take @losses } }
+
+// Takes each step from which all that's in sight has been found.
+fn Walk.advance(edit self) {
+  sign = @direction.sign
+  drill = @route.drill_column - @first_column
+  last_found = if @direction is :forward { @found.size - 1 - drill } else { drill }
+  last = if last_found == @last_step() { last_found } else { last_found - course.sight }
+  var faded = List<Size>()
+  for step in @step + 1..last + 1 {
+    lookout = Lookout { found: @found, column: drill + sign * step, sign }
 
     // Echoes are placed first, so that a faded layer gives way to one that can be seen.
-    for i, choice in choices {
-      invariant has_honest_labels(tracks.layers, found, drill_column, marks, direction)
-      invariant every j in 0..followers.size {
-        if j < i and choices[j] is not none {
-          followers[j].has_passed(step, tracks, losses)
-        } else {
-          followers[j].is_at(step, tracks)
-        }
-      }
+    faded.clear()
+    var has_loss =
+      place_echoes(edit @followers, lookout, edit @tracks, @route.rows, @limits.search, edit faded)
 
-      if choice is some(band) {
-        losses[followers[i].layer] = followers[i].land(band, lookout, edit tracks, rows)
-      }
+    for i in faded {
+      edit follower = @followers[i]
+      follower.loss = follower.coast(lookout, @tracks, step, @route.rows, @limits)
+      follower.position += sign * follower.tilt
+      if follower.loss is not none { has_loss = true }
     }
 
-    for i, choice in choices {
-      invariant are_distinct(followers) and followers.size == choices.size
-      invariant every j in 0..followers.size {
-        if j < i or choices[j] is not none {
-          followers[j].has_passed(step, tracks, losses)
-        } else {
-          followers[j].is_at(step, tracks)
-        }
-      }
-
-      if choice is none {
-        losses[followers[i].layer] = followers[i].coast(lookout, tracks, step, rows, limits)
-      }
+    if has_loss {
+      for follower in @followers { @losses[follower.layer] = follower.loss }
+      @followers.retain(follower => follower.loss is none)
     }
 
-    followers.retain(follower => losses[follower.layer] is none)
+    @step = step
   }
 
-  for follower in followers {
-    if not follower.course.is_empty() { losses[follower.layer] = :unconfirmed }
+  if @is_done() {
+    for follower in @followers.take() {
+      if not follower.course.is_empty() { @losses[follower.layer] = :unconfirmed }
+    }
+
+    @found = []
+    return
   }
 
-  Side { tracks, losses }
+  // A faded layer looks around from where its gap began, too.
+  oldest = drill + sign * (@settled_steps() - 1 - course.sight)
+  if @direction is :backward {
+    @found.truncate(oldest + 1)
+  } else if oldest > 0 {
+    @found.remove_range(0, oldest)
+    @first_column += oldest
+  }
+}
+
+// Lands each layer that has an echo in the lookout's column, and lists the others in `faded`.
+// Returns whether any was lost.
+fn place_echoes(
+  edit followers: [Follower],
+  lookout: Lookout,
+  edit tracks: Tracks,
+  rows: Size,
+  search: u8,
+  edit faded: List<Size>,
+) -> Bool {
+  column_bands = lookout.found[lookout.column][..]
+  var scan = Scan {}, has_loss = false
+  loop {
+    cruise(edit followers, column_bands, lookout.sign, search, edit tracks, edit scan)
+    i = scan.follower
+    if i == followers.size { return has_loss }
+
+    lower = followers.get(i + 1)?.position else nowhere
+    edit follower = followers[i]
+    echo = follower.choose(scan.upper, lower, column_bands, edit scan.band, search)
+    (scan.follower, scan.upper) = (i + 1, follower.position)
+    if echo is some(band) {
+      if follower.land(band, lookout, edit tracks, rows) is some(loss) {
+        (follower.loss, has_loss) = (loss, true)
+      }
+
+      follower.position += lookout.sign * follower.tilt
+    } else {
+      faded.push(i)
+    }
+  }
+}
+
+// How far down a column the work has got, and where the last layer was expected.
+data Scan { follower: Size = 0, band: Size = 0, upper: Int = -nowhere }
+
+// Does what `choose` and `land` would, up to the first layer that isn't an easy case. An easy one
+// is in no gap, is well clear of its neighbors, and has just one band within its search.
+fn cruise(
+  edit followers: [Follower],
+  column_bands: [Band],
+  sign: Int,
+  search: u8,
+  edit tracks: Tracks,
+  edit scan: Scan,
+) {
+  hint.no_inline()
+  reach = fine * Int(search)
+  var i = scan.follower, cursor = scan.band, upper = scan.upper
+  if cursor > 0 and column_bands[cursor - 1].row() * fine > upper + reach { return }
+
+  while i < followers.size and cursor < column_bands.size {
+    position = followers[i].position
+    band = column_bands[cursor]
+    miss = band.row() * fine - position
+    if miss < -reach {
+      cursor += 1
+      continue
+    }
+
+    if miss > reach or position - upper <= 2 * reach { break }
+    if i + 1 < followers.size and followers[i + 1].position - position <= 2 * reach { break }
+    if cursor + 1 < column_bands.size
+        and column_bands[cursor + 1].row() * fine - reach <= position {
+      break
+    }
+
+    edit follower = followers[i]
+    if follower.echoes < brightness_memory or not follower.course.is_empty() { break }
+    if 2 * fine * band.brightness() < follower.usual_brightness { break }
+    if not tracks.try_hop(follower.layer, band.row()) { break }
+
+    follower.take_echo(band)
+    follower.position += sign * follower.tilt
+    (i, cursor, upper) = (i + 1, cursor + 1, position)
+  }
+
+  scan = Scan { follower: i, band: cursor, upper }
 }
 
 // Returns the nearest band that can be this layer's echo, or the upper of two that are as near.
 // Smoothing blurs the edge of a fade, and half the usual brightness is where that edge really is.
-fn choose(followers: [Follower], i: Size, column_bands: [Band], search: u8) -> Band? {
+// `upper` and `lower` are where its neighbors are expected, and the search starts from `cursor`.
+fn Follower.choose(
+  self,
+  upper: Int,
+  lower: Int,
+  column_bands: [Band],
+  edit cursor: Size,
+  search: u8,
+) -> Band? {
+  require cursor <= column_bands.size
   tested claim if result is some(chosen) { column_bands.any(band => band.row() == chosen.row()) }
 
-  follower = followers[i]
-  rows = course.search_rows(search, follower.course.size)
+  // A band that's halfway to a neighbor or further isn't this layer's to take.
+  reach = fine * course.search_rows(search, @course.size)
+  highest = max(@position - reach, (upper + @position).floor_div(2) + 1)
+  lowest = min(@position + reach, (@position + lower - 1).floor_div(2))
+  while cursor > 0 and column_bands[cursor - 1].row() * fine >= highest { cursor -= 1 }
+
   var nearest: Band? = none, nearest_distance = Int.max_value()
-  for band in bands_near(column_bands, follower.position, rows) {
+  while cursor < column_bands.size {
+    band = column_bands[cursor]
     position = band.row() * fine
-    if 2 * fine * band.brightness() < follower.brightness() { continue }
+    if position > lowest { break }
 
-    // A band that's halfway to a neighbor or further isn't this layer's to take.
-    if i > 0 and 2 * position <= followers[i - 1].position + follower.position { continue }
-    if followers.get(i + 1) is some(lower) and 2 * position >= follower.position + lower.position {
-      continue
-    }
-
-    distance = (position - follower.position).abs()
+    cursor += 1
+    if position < highest or 2 * fine * band.brightness() < @brightness() { continue }
+    distance = (position - @position).abs()
     if distance < nearest_distance { (nearest, nearest_distance) = (band, distance) }
   }
 
@@ -216,10 +328,14 @@ fn Follower.land(
   if not tracks.extend(@layer, bridge, band.row()) { return :too_close }
 
   @course.clear()
-  @position = band.row() * fine
-  @steer(fine_tilt(band))
-  @learn_brightness(band)
+  @take_echo(band)
   none
+}
+
+inline fn Follower.take_echo(edit self, band: Band) {
+  @position = band.row() * fine
+  @tilt += (fine_tilt(band) - @tilt) / tilt_memory
+  @learn_brightness(band)
 }
 
 // Carries on through a column that has no echo of the layer.
@@ -249,13 +365,17 @@ fn Follower.coast(
 }
 
 fn Follower.set_course(edit self, lookout: Lookout, tracks: Tracks) {
-  trail = tracks.layers[@layer].last_rows(course.longest_span)
-  guided = course.guided_tilt(lookout, @position, trail, @course.size + 1, @brightness())
+  if @course.is_empty() {
+    @trail = Trail(tracks.layers[@layer].last_rows(course.longest_span))
+  }
+
+  brightness = @brightness()
+  guided = course.guided_tilt(lookout, @position, edit @trail, @course.size + 1, brightness)
   if guided is some(tilt) {
     @tilt = lookout.sign * tilt
   } else if @course.is_empty() {
     expected = Line { start: @position, tilt: lookout.sign * @tilt }
-    line = course.own_course(expected, trail, @opening, tracks.max_gap)
+    line = course.own_course(expected, @trail.rows, @opening, tracks.max_gap)
     @position = line.start
     @tilt = lookout.sign * line.tilt
   }
@@ -273,10 +393,13 @@ fn Follower.brightness(self) -> Int {
 fn Follower.learn_brightness(edit self, band: Band) {
   @echoes += 1
   change = fine * band.brightness() - @usual_brightness
-  @usual_brightness += change / min(@echoes, brightness_memory)
+  @usual_brightness += if @echoes < brightness_memory {
+    hint.cold_path()
+    change / @echoes
+  } else {
+    change / brightness_memory
+  }
 }
-
-fn Follower.steer(edit self, tilt: Int) { @tilt += (tilt - @tilt) / tilt_memory }
 
 // The average tilt of the bands around a position, in which brighter ones count for more.
 fn nearby_tilt(column_bands: [Band], position: Int) -> Int? {
@@ -286,6 +409,6 @@ fn nearby_tilt(column_bands: [Band], position: Int) -> Int? {
   near.sum(band => band.brightness() * fine_tilt(band)) / weight
 }
 
-fn fine_tilt(band: Band) -> Int { band.tilt() * fine / bands.tilt_unit }
+fn fine_tilt(band: Band) -> Int { band.tilt() * (fine / bands.tilt_unit) }
 
 fn nearest_row(position: Int) -> Int { (position + fine / 2).floor_div(fine) }

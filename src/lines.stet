@@ -12,8 +12,8 @@ pub data Line { start: Int, tilt: Int }
 
 pub fn Line.at(self, step: Int) -> Int { @start + @tilt * step }
 
-// The least-squares line, which starts in the column of the first row.
-pub fn fit(rows: [Size]) -> Line {
+// The least-squares line, which starts in the column of the first row. Rows are times `zoom`.
+pub fn fit(rows: [Size], zoom: Int = 1) -> Line {
   require rows.size >= 2
 
   n = rows.size
@@ -24,8 +24,8 @@ pub fn fit(rows: [Size]) -> Line {
   }
 
   spread = n * (n * n - 1) / 6
-  tilt = (2 * fine * moment + spread).floor_div(2 * spread)
-  Line { start: fine * sum / n - tilt * (n - 1) / 2, tilt }
+  tilt = (2 * fine * zoom * moment + spread).floor_div(2 * spread)
+  Line { start: fine * zoom * sum / n - tilt * (n - 1) / 2, tilt }
 }
 
 // The furthest that a steady average of the rows gets from their line.
@@ -34,11 +34,12 @@ pub fn bend(rows: [Size]) -> Int {
 
   // The rows are magnified, or the rounding of the tilt would pass for a bend over a long stretch.
   zoom = 16
-  line = fit(rows.map(row => Size(zoom * row)))
-  misses = List.filled_by(rows.size, i => rows[i] * fine - line.at(i) / zoom)
-  var furthest = 0
-  for end in steady_columns..=rows.size {
-    furthest = max(furthest, misses[end - steady_columns..end].sum().abs())
+  line = fit(rows, zoom)
+  var misses = [0; steady_columns], sum = 0, furthest = 0
+  for i, row in rows {
+    miss = row * fine - line.at(i) / zoom
+    sum += miss - replace(edit misses[i % steady_columns], miss)
+    if i + 1 >= steady_columns { furthest = max(furthest, sum.abs()) }
   }
 
   furthest / steady_columns

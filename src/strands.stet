@@ -27,58 +27,87 @@ pub fn Lookout.moved(self, steps: Int) -> Lookout {
 // Each strand is followed for up to `span` columns each way, counting this one.
 pub fn Lookout.strands_near(self, position: Int, rows: Int, span: Size) -> List<Strand> {
   column_bands = @found.get(@column) else return []
-  bands_near(column_bands, position, rows).filter_map(band => @strand_through(band, span))
+  (first, end) = indexes_near(column_bands, position, rows)
+  var strands = List<Strand>()
+  var behind = List.filled(span, Band(0, 0, 0)), ahead = List.filled(span, Band(0, 0, 0))
+  for index in first..end {
+    behind_size =
+      Lookout { ..self, sign: -@sign }.fill_chain(column_bands[index], index, edit behind)
+    ahead_size = @fill_chain(column_bands[index], index, edit ahead)
+    if strand_of(behind[..behind_size], ahead[..ahead_size]) is some(strand) {
+      strands.push(strand)
+    }
+  }
+
+  strands
 }
 
-fn Lookout.strand_through(self, band: Band, span: Size) -> Strand? {
-  var behind = Lookout { ..self, sign: -@sign }.chain(band, span), ahead = @chain(band, span)
-
+// Both chains start from the same band.
+simd fn strand_of(chain_behind: [Band], chain_ahead: [Band]) -> Strand? {
   // Ghosts are up to about a third as bright as their layer.
-  full = full_brightness(behind, ahead)
+  full = full_brightness(chain_behind, chain_ahead)
   dimmest = (2 * full).ceil_div(5)
-  if band.brightness() < dimmest { return none }
-  if behind.find_where(link => link.brightness() < dimmest) is some(end) { behind.truncate(end) }
-  if ahead.find_where(link => link.brightness() < dimmest) is some(end) { ahead.truncate(end) }
+  behind = until_dimmer(chain_behind, dimmest)
+  ahead = until_dimmer(chain_ahead, dimmest)
+  size = behind.size + ahead.size - 1
+  if size < shortest { return none }
 
-  links = behind[1..].reversed() + ahead
-  if links.size < shortest { return none }
-  average = links.sum(link => link.brightness()) / links.size
-  Strand {
-    rows: links.map(link => link.row()),
-    here: behind.size - 1,
-    brightness: min(average, full),
-  }
+  here = behind.size - 1
+  var rows = List<Size>.filled(size, 0)
+  for i, link in behind { rows[here - i] = link.row() }
+  for i, link in ahead { rows[here + i] = link.row() }
+  sum = behind[1..].sum(link => Int(link.brightness())) + ahead.sum(link => Int(link.brightness()))
+  Strand { rows, here, brightness: min(sum / size, full) }
+}
+
+inline fn until_dimmer(links: [Band], dimmest: Int) -> [Band] {
+  links[..links.find_where(link => link.brightness() < dimmest) else links.size]
 }
 
 // How bright a layer is around the band that both chains start from. If it stays dim for long on
 // either side then it really is dim, and that isn't the blur of a fade.
 fn full_brightness(behind: [Band], ahead: [Band]) -> Int {
-  sides = [behind.first_items(shortest), ahead.first_items(shortest)]
-  lasting = sides.filter(side => side.size == shortest)
-  lasting.map(side => brightest(side)).min() else max(brightest(sides[0]), brightest(sides[1]))
+  (back, on) = (brightest(behind.first_items(shortest)), brightest(ahead.first_items(shortest)))
+  match (behind.size >= shortest, ahead.size >= shortest) {
+    (true, true) => min(back, on)
+    (true, false) => back
+    (false, true) => on
+    (false, false) => max(back, on)
+  }
 }
 
 fn brightest(links: [Band]) -> Int {
-  links.max_by(link => link.brightness())?.brightness() else panic("a chain has its first band")
+  var most = 0
+  for link in links { most = max(most, link.brightness()) }
+  most
 }
 
 // A band in this column, and those that carry it on for up to `columns` in all. Each is the nearest
 // to the one before, and the chain stops where that is under half as bright as the first.
 pub fn Lookout.chain(self, first: Band, columns: Size) -> List<Band> {
-  var links: List<Band> = [first], index: Size = 0
-  for step in 1..columns {
-    column_bands = @found.get(@column + @sign * step) else break
-    row = links[step - 1].row()
-    index = nearest_band(column_bands, row, index) else break
+  var links = List.filled(columns, first)
+  links.truncate(@fill_chain(first, 0, edit links))
+  links
+}
+
+// Returns how many of `links` the chain fills. `guess` is about where `first` is in its column.
+fn Lookout.fill_chain(self, first: Band, guess: Size, edit links: [Band]) -> Size {
+  links[0] = first
+  dimmest = first.brightness().ceil_div(2)
+  var row = first.row(), index = guess, column = @column
+  for step in 1..links.size {
+    column += @sign
+    column_bands = @found.get(column) else return step
+    index = nearest_band(column_bands, row, index) else return step
     next = column_bands[index]
-    if (next.row() - row).abs() > largest_hop or 2 * next.brightness() < first.brightness() {
-      break
+    if not -largest_hop <= next.row() - row <= largest_hop or next.brightness() < dimmest {
+      return step
     }
 
-    links.push(next)
+    (links[step], row) = (next, next.row())
   }
 
-  links
+  links.size
 }
 
 // The index of the band that's nearest to a row, or the upper of two. A layer has much the same
@@ -93,7 +122,13 @@ fn nearest_band(column_bands: [Band], row: Size, guess: Size) -> Size? {
 }
 
 pub fn bands_near(column_bands: [Band], position: Int, rows: Int) -> [Band] {
+  (first, end) = indexes_near(column_bands, position, rows)
+  column_bands[first..end]
+}
+
+fn indexes_near(column_bands: [Band], position: Int, rows: Int) -> (Size, Size) {
   reach = rows * fine
-  rest = column_bands[column_bands.partition_point(band => band.row() * fine < position - reach)..]
-  rest[..rest.find_where(band => band.row() * fine > position + reach) else rest.size]
+  first = column_bands.partition_point(band => band.row() * fine < position - reach)
+  rest = column_bands[first..]
+  (first, first + (rest.find_where(band => band.row() * fine > position + reach) else rest.size))
 }

@@ -1,19 +1,70 @@
 // The layers along the whole route, followed both ways from the drill site.
-import parallel
 import ./bands { Band }
-import ./follow { Direction, Limits, Loss, Side }
+import ./follow { Direction, Limits, Loss, Route, Side, Walk }
 import ./track { Pick, Source }
 import ./tracks { go_down }
 
 pub data Tracing { columns: Size, drill_column: Size, backward: Side, forward: Side }
   where drill_column < columns, backward.tracks.layers.size == forward.tracks.layers.size
 
+// The first and end columns of each strip, in the order that a Tracer takes them: the drill site,
+// then back to the start of the route, and then on to its end.
+pub fn strips(route: Route, size: bands.StripSize) -> List<(Size, Size)> {
+  (site_first, site_end) = route.site()
+  var listed: List<(Size, Size)> = [(site_first, site_end)]
+  for back in 0..site_first by size {
+    listed.push((max(site_first - back - size, 0), site_first - back))
+  }
+
+  for first in site_end..route.columns by size {
+    listed.push((first, min(first + size, route.columns)))
+  }
+
+  listed
+}
+
+// A tracing that's under way.
+pub type Tracer { route: Route, pub readonly backward: Walk, pub readonly forward: Walk }
+
+pub fn Tracer.new(
+  take site: List<List<Band>>,
+  route: Route,
+  marks: [Size],
+  limits: Limits,
+) -> Tracer {
+  backward = Walk(site, route, marks, :backward, limits)
+  Tracer { route, backward, forward: Walk(site, route, marks, :forward, limits) }
+}
+
+pub fn Tracer.add(edit self, take strip: List<List<Band>>) {
+  if @backward.is_done() { @forward.add(strip) } else { @backward.add(strip) }
+}
+
+// How many columns, from the start of the route, have all the picks that they'll ever have.
+pub fn Tracer.settled_columns(self) -> Size {
+  if @backward.is_done() { @route.drill_column + @forward.settled_steps() } else { 0 }
+}
+
+pub fn Tracer.finish(take self) -> Tracing {
+  require @backward.is_done(), @forward.is_done()
+
+  Tracer { route, backward, forward } = take self
+  Tracing {
+    columns: route.columns,
+    drill_column: route.drill_column,
+    backward: backward.into_side(),
+    forward: forward.into_side(),
+  }
+}
+
+// Traces bands that have all been found, by giving them to a Tracer a strip at a time.
 pub fn trace_layers(
   found: [List<Band>],
   rows: Size,
   drill_column: Size,
   marks: [Size],
   limits: Limits,
+  strip_size: bands.StripSize = bands.strip_columns,
 ) -> Tracing {
   require drill_column < found.size, go_down(marks)
   tested claim result.drill_column == drill_column and result.layer_count() == marks.size
@@ -33,12 +84,11 @@ pub fn trace_layers(
     }
   }
 
-  (backward, forward) = parallel.both_complete(
-    () => follow.follow(found, rows, drill_column, marks, :backward, limits),
-    () => follow.follow(found, rows, drill_column, marks, :forward, limits),
-  )
-
-  Tracing { columns: found.size, drill_column, backward, forward }
+  route = Route { columns: found.size, rows, drill_column }
+  (site_first, site_end) = route.site()
+  var tracer = Tracer(found[site_first..site_end].list(), route, marks, limits)
+  for (first, end) in strips(route, strip_size)[1..] { tracer.add(found[first..end].list()) }
+  tracer.finish()
 }
 
 pub fn Tracing.layer_count(self) -> Size { @forward.tracks.layers.size }

@@ -81,7 +81,7 @@ fn checked_tracing(
   marks: [Size],
   limits: Limits,
 ) -> Tracing {
-  tracing = trace_layers(found, rows, drill, marks, limits)
+  tracing = trace_layers(found, rows, drill, marks, limits, strip_size: 7)
   expect tracing.answer()
     == model.plain_tracing(found, rows, drill, marks, limits.max_gap, limits.search)
 
@@ -157,6 +157,29 @@ test "the unruly layers meet every kind of trouble" {
   expect issues.size == 1 + Loss.all.size
 }
 
+// Layers that last long enough to be cruised along, while they wander into each other and past
+// strays.
+test "steady layers are traced as the plain version traces them" (seed: u32) {
+  set_time_limit(120s)
+  var rng = random.new(seed)
+  marks: List<Size> = [20, 27, 36]
+  var layers = marks.map(row => Int(row))
+  found = List.filled_by(130, column => {
+    for edit row in layers {
+      if column > 60 and rng.chance(0.4) { row += rng.below(3) - 1 }
+    }
+
+    var shown = layers.filter(_ => rng.chance(0.98)) + [rng.below(60)]
+    shown.sort()
+    shown.dedup()
+    shown.filter(row => 0 <= row < 60).map(row => {
+      Band(row, if rng.chance(0.05) { u16(45 + rng.below(9)) } else { 100 }, i8(rng.below(5) - 2))
+    })
+  })
+
+  _ = checked_tracing(found, 60, 0, marks, Limits { search: u8(1 + rng.below(4)) })
+}
+
 // Long layers that run straight, curve together or go their own ways, with blurred fades.
 fn lasting_tracing(seed: Int) {
   var rng = random.new(seed)
@@ -186,6 +209,24 @@ fn lasting_tracing(seed: Int) {
 test "long layers with fades are traced as the plain version traces them" (seed: u32) {
   set_time_limit(120s)
   lasting_tracing(seed)
+}
+
+// The faded layer is steered by as much of its curving neighbor as any rule ever looks at.
+test "a route that comes a column at a time is traced as if it came whole" {
+  set_time_limit(120s)
+  (drill, fade_start) = each((0, 330), (1000, 430), (500, 245))
+  found = List.filled_by(1001, column => {
+    wave = (8.0 * (F64(column) / 90.0).sin()).to_int_clamped(-8, 8)
+    var column_bands: List<Band> = [Band(20 + wave, u16(100 + column / 8), 0)]
+    if not fade_start <= column < fade_start + 280 { column_bands.push(Band(50 + wave, 100, 0)) }
+    column_bands.push(Band(80 + wave, u16(300 - column / 7), 0))
+    column_bands
+  })
+
+  limits = Limits { max_gap: 300, search: 9 }
+  trickled = trace_layers(found, 100, drill, [50], limits, strip_size: 1)
+  expect trickled.answer() == model.plain_tracing(found, 100, drill, [50], 300, limits.search)
+  expect trickled.places().all(place => place.issue == :bridged)
 }
 
 // The second layer has a short fade in columns 377 to 402, and the fourth a long one from 281.

@@ -18,24 +18,27 @@ pub type Track {
   pub readonly size: Size,
   pub readonly last: Pick,
   pub readonly runs: List<Run>,
-  hops: List<u64>,
+  words: List<u64>,
+  open_word: u64,  // the hops that don't fill a word yet
 }
-  tested claim @hops.size == @size.ceil_div(hops_in_word)
+  tested claim @words.size + 1 == @size.ceil_div(hops_in_word)
     and @runs.size > 0
     and @runs[0].first_step == 0
     and @runs[@runs.size - 1].first_step < @size
     and (every i in 1..@runs.size { @runs[i - 1].first_step < @runs[i].first_step })
-    and (every step in @size..@hops.size * hops_in_word { hop_at(@hops, step) == 0 })
-    and (@last.row, @last.source) == unpacked(@runs, @hops, @size - 1)
+    and (every step in @size..@size.round_up(hops_in_word) {
+      hop_at(@words + [@open_word], step) == 0
+    })
+    and (@last.row, @last.source) == unpacked(@runs, @words + [@open_word], @size - 1)
 
-spec fn hop_at(hops: [u64], step: Int) -> Int {
-  Int((hops[step / hops_in_word] >> (2 * (step % hops_in_word))) & 3)
+spec fn hop_at(words: [u64], step: Int) -> Int {
+  Int((words[step / hops_in_word] >> (2 * (step % hops_in_word))) & 3)
 }
 
 // A step's row and source.
-spec fn unpacked(runs: [Run], hops: [u64], step: Size) -> (Int, Source) {
+spec fn unpacked(runs: [Run], words: [u64], step: Size) -> (Int, Source) {
   run = runs[runs.count(each => each.first_step <= step) - 1]
-  (run.row + range_list(run.first_step + 1, step + 1).sum(i => hop_at(hops, i) - 1), run.source)
+  (run.row + range_list(run.first_step + 1, step + 1).sum(i => hop_at(words, i) - 1), run.source)
 }
 
 pub fn Track.new(mark: Size) -> Track {
@@ -43,22 +46,34 @@ pub fn Track.new(mark: Size) -> Track {
     size: 1,
     last: Pick { row: mark, source: :marked },
     runs: [Run { first_step: 0, row: mark, source: :marked }],
-    hops: [0],
+    words: [],
+    open_word: 0,
   }
 }
 
-pub inline fn Track.push(edit self, pick: Pick) {
-  step = @size
-  hop = pick.row - @last.row + 1
-  if step % hops_in_word == 0 { @hops.push(0) }
-  if 0 <= hop <= 2 and pick.source == @last.source and step % longest_run != 0 {
-    @hops[step / hops_in_word] |= u64(hop) << (2 * (step % hops_in_word))
+pub fn Track.push(edit self, pick: Pick) {
+  if @size % hops_in_word == 0 { @words.push(replace(edit @open_word, 0)) }
+  if @size % longest_run != 0 and hop_between(@last, pick) is some(hop) {
+    @open_word |= hop << (2 * (@size % hops_in_word))
   } else {
-    @runs.push(Run { first_step: step, row: pick.row, source: pick.source })
+    @runs.push(Run { first_step: @size, row: pick.row, source: pick.source })
   }
 
-  @last = pick
-  @size = step + 1
+  (@last, @size) = (pick, @size + 1)
+}
+
+// Pushes the pick and returns true, if that takes no new word or run.
+pub inline fn Track.try_hop(edit self, pick: Pick) -> Bool {
+  if @size % hops_in_word == 0 { return false }
+  hop = hop_between(@last, pick) else return false
+  @open_word |= hop << (2 * (@size % hops_in_word))
+  (@last.row, @size) = (pick.row, @size + 1)
+  true
+}
+
+inline fn hop_between(before: Pick, pick: Pick) -> u64? {
+  hop = pick.row - before.row + 1
+  if 0 <= hop <= 2 and pick.source == before.source { u64(hop) } else { none }
 }
 
 pub fn Track.get(self, step: Size) -> Pick? {
@@ -67,15 +82,14 @@ pub fn Track.get(self, step: Size) -> Pick? {
 
 pub fn Track.at(self, step: Size) -> Pick {
   require step < @size
-  tested claim (result.row, result.source) == unpacked(@runs, @hops, step)
+  tested claim (result.row, result.source) == unpacked(@runs, @words + [@open_word], step)
 
   if step == @size - 1 { return @last }
   run = @runs[@run_at(step)]
   var row: Int = run.row, next = run.first_step + 1
   while next <= step {
-    skipped = next % hops_in_word
-    count = min(hops_in_word - skipped, step + 1 - next)
-    word = (@hops[next / hops_in_word] >> (2 * skipped)) <<% (64 - 2 * count)
+    count = min(hops_in_word - next % hops_in_word, step + 1 - next)
+    word = @hops_from(next) <<% (64 - 2 * count)
     row += word.count_ones() + (word & 0xaaaa_aaaa_aaaa_aaaa).count_ones() - count
     next += count
   }
@@ -83,7 +97,17 @@ pub fn Track.at(self, step: Size) -> Pick {
   Pick { row, source: run.source }
 }
 
+// The hops from a step to the end of its word.
+fn Track.hops_from(self, step: Size) -> u64 {
+  (@words.get(step / hops_in_word) else @open_word) >> (2 * (step % hops_in_word))
+}
+
 fn Track.run_at(self, step: Size) -> Size {
+  // Most looks are at a recent step.
+  for index in reverse max(@runs.size - 4, 0)..@runs.size {
+    if @runs[index].first_step <= step { return index }
+  }
+
   @runs.partition_point(run => run.first_step <= step) - 1
 }
 
@@ -103,7 +127,7 @@ pub inline fn Track.visit(self, first: Size, end: Size, f: fn(Size, Int, Source)
     var next = start + 1
     stop = min(@run_end(index), end)
     while next < stop {
-      var word = @hops[next / hops_in_word] >> (2 * (next % hops_in_word))
+      var word = @hops_from(next)
       word_end = min((next + 1).round_up(hops_in_word), stop)
       for step in next..word_end {
         row += Int(word & 3) - 1

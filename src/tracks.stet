@@ -5,6 +5,11 @@ import ./track { Pick, Track }
 // The furthest step that any layer has got to, and the deepest layer there.
 data Front { step: Size, layer: Size, row: Size }
 
+// Echoes mostly come a step at a time and from the top down. Then no other layer can be in the way.
+inline fn Front.is_passed_by(self, step: Size, layer: Size, row: Size) -> Bool {
+  if step == @step { layer > @layer and row > @row } else { step > @step }
+}
+
 // Layers are numbered from the top. A layer's track has no holes, and stops where the layer does.
 pub type Tracks { pub readonly max_gap: Size, pub readonly layers: List<Track>, front: Front }
   tested claim are_in_order(@layers)
@@ -98,7 +103,7 @@ pub spec fn is_continued(before: Track, after: Track, gap: Int, row: Int) -> Boo
 
 // Continues a layer with the guessed rows in `bridge`, and then an echo at `row`. Returns false,
 // and adds nothing, if any of them would touch or cross another layer.
-pub inline fn Tracks.extend(edit self, layer: Size, bridge: [Size], row: Size) -> Bool {
+pub fn Tracks.extend(edit self, layer: Size, bridge: [Size], row: Size) -> Bool {
   require layer < @layers.size, bridge.size <= @max_gap
   tested claim @max_gap == old @max_gap and @layers.size == (old @layers).size
   tested claim every other in 0..@layers.size {
@@ -114,10 +119,8 @@ pub inline fn Tracks.extend(edit self, layer: Size, bridge: [Size], row: Size) -
     if not @has_room(layer, start + i, guess) { return false }
   }
 
-  // Echoes mostly come a step at a time and from the top down, when only the front can be in the
-  // way.
   step = start + bridge.size
-  if step > @front.step or (step == @front.step and layer > @front.layer and row > @front.row) {
+  if @front.is_passed_by(step, layer, row) {
     @front = Front { step, layer, row }
   } else if not @has_room(layer, step, row) {
     return false
@@ -126,5 +129,21 @@ pub inline fn Tracks.extend(edit self, layer: Size, bridge: [Size], row: Size) -
   edit picks = @layers[layer]
   for guess in bridge { picks.push(Pick { row: guess, source: :bridged }) }
   picks.push(Pick { row, source: :traced })
+  true
+}
+
+// A quick `extend` for an echo with no bridge, which returns false unless it's the usual case.
+pub inline fn Tracks.try_hop(edit self, layer: Size, row: Size) -> Bool {
+  require layer < @layers.size
+  tested claim every other in 0..@layers.size {
+    if other != layer or not result { @layers[other] == (old @layers)[other] }
+  }
+
+  tested claim if result { is_continued((old @layers)[layer], @layers[layer], 0, row) }
+
+  step = @layers[layer].size
+  if not @front.is_passed_by(step, layer, row) { return false }
+  if not @layers[layer].try_hop(Pick { row, source: :traced }) { return false }
+  @front = Front { step, layer, row }
   true
 }
