@@ -4,15 +4,17 @@ import file_changes
 import io
 import system
 import ./bands { Smoothing }
-import ./follow { Limits }
+import ./follow { Limits, Route }
+import ./input { Input, InputError }
 import ./marks { Mark }
 import ./picture
-import ./profile { Profile }
+import ./pipeline { Job }
 import ./sample { Survey }
 import ./scale { Scale, Step }
-import ./sheets { Sheets }
 import ./tables { Report }
-import ./tracing
+import ./tracing { Tracing }
+
+const most_held = 1 << 16  // A larger profile is read as it's needed.
 
 // Follows buried snowfall layers through a radar profile, and marks where it loses them.
 type Command =
@@ -62,11 +64,6 @@ TraceOptions is cli.Cli {
 // Each case holds the message for the user.
 type Failure = bad_input(Text) | write_failed(Text)
 
-fn read_profile(file: cli.File) -> Profile {
-  bytes = io.read(file.path()) catch e { fail Failure.bad_input("{e}") }
-  profile.from_pgm(bytes) catch e { fail Failure.bad_input("{file}: {e.message}") }
-}
-
 fn read_marks(file: cli.File, units: Scale, rows: Size) -> List<Mark> {
   text = io.read_text(file.path()) catch e { fail Failure.bad_input("{e}") }
   marks.from_csv(text, units, rows) catch e { fail Failure.bad_input("{file}: {e.message()}") }
@@ -84,74 +81,78 @@ fn refuse_to_overwrite(input: cli.File, options: TraceOptions) {
   }
 }
 
-fn write_sheets(
-  report: Report,
-  rows: Size,
-  edit depths: file_changes.Writer,
-  edit thicknesses: file_changes.Writer,
-) {
-  traced = report.tracing
-  drill = traced.drill_column
-  depths.add(sheets.header(:depths, report.marks))
-  thicknesses.add(sheets.header(:thicknesses, report.marks))
-  var lines = Sheets(report.scale, rows, drill)
-  lines.write(traced.backward.tracks.layers, 0, drill, (sheet, bytes) => {
-    if sheet is :depths { depths.add(bytes) } else { thicknesses.add(bytes) }
-  })
-
-  lines.write(traced.forward.tracks.layers, drill, traced.columns, (sheet, bytes) => {
-    if sheet is :depths { depths.add(bytes) } else { thicknesses.add(bytes) }
-  })
-}
-
-fn write_results(report: Report, radar: Profile, options: TraceOptions) {
-  places = report.tracing.places()
+fn write_results(radar: Input, job: Job, options: TraceOptions) {
   folder = options.out.path()
   io.make_folders(folder)
+  var finished: Tracing? = none
   file_changes.save_by_writer("{folder}/depths.csv", depths => {
     file_changes.save_by_writer("{folder}/thickness.csv", thicknesses => {
-      write_sheets(report, radar.rows, edit depths, edit thicknesses)
+      finished = pipeline.trace(radar, job, options.plain, edit depths, edit thicknesses)
     })
   })
 
+  traced = take finished else panic("the tables were saved, so the layers were traced")
+  report = Report { tracing: traced, marks: job.marks, scale: job.scale }
+  places = report.tracing.places()
   io.save("{folder}/review.csv", report.review(places))
   if options.picture is some(file) {
-    io.save_with(file.path(), add => picture.write(radar, report.tracing, add))
+    io.save_with(file.path(), add => {
+      picture.write(radar.whole(), report.tracing, add)
+      radar.check_unchanged()
+    })
   }
 
   io.with_stdout(add => add(report.summary(places)))
 }
 
-fn run_trace(profile_file: cli.File, marks_file: cli.File, options: TraceOptions) {
-  radar = read_profile(profile_file)
-  if options.drill_column >= radar.columns {
-    fail Failure.bad_input("--drill-column is past the profile's last column, {radar.columns - 1}")
+fn trace_input(radar: Input, profile_file: cli.File, marks_file: cli.File, options: TraceOptions) {
+  (columns, rows) = (radar.header.columns, radar.header.rows)
+  if options.drill_column >= columns {
+    fail Failure.bad_input("--drill-column is past the profile's last column, {columns - 1}")
   }
 
   units = Scale { row_height: options.row_height, column_width: options.column_width }
-  layers = read_marks(marks_file, units, radar.rows)
+  layers = read_marks(marks_file, units, rows)
   refuse_to_overwrite(profile_file, options)
   refuse_to_overwrite(marks_file, options)
 
-  smoothing = Smoothing {
-    reach: options.reach,
-    max_tilt: options.max_tilt,
-    min_consistency: options.min_consistency,
+  job = Job {
+    route: Route { columns, rows, drill_column: options.drill_column },
+    marks: layers,
+    scale: units,
+    smoothing: Smoothing {
+      reach: options.reach,
+      max_tilt: options.max_tilt,
+      min_consistency: options.min_consistency,
+    },
+    limits: Limits { max_gap: options.max_gap, search: options.search },
   }
 
-  found = if options.plain {
-    bands.find_plainly(radar, smoothing)
-  } else {
-    bands.find(radar, smoothing)
-  }
-
-  limits = Limits { max_gap: options.max_gap, search: options.search }
-  mark_rows = layers.map(mark => mark.row)
-  traced = tracing.trace_layers(found, radar.rows, options.drill_column, mark_rows, limits)
-  report = Report { tracing: traced, marks: layers, scale: units }
-  write_results(report, radar, options) catch e {
+  write_results(radar, job, options) catch io.Error(e) {
     fail Failure.write_failed("the results are incomplete: {e}")
   }
+}
+
+fn run_trace(profile_file: cli.File, marks_file: cli.File, options: TraceOptions) {
+  // A profile that changes while it's being traced is read again, whole.
+  for held in [most_held, Int.max_value()] {
+    trace_input(
+      input.open(profile_file.path(), held),
+      profile_file,
+      marks_file,
+      options,
+    ) catch InputError(e) {
+      match e {
+        :unreadable(reason) => fail Failure.bad_input("{reason}")
+        :damaged(damage) => fail Failure.bad_input("{profile_file}: {damage.message}")
+        :changed => continue
+      }
+    }
+
+    return
+  }
+
+  panic("a profile that's held in memory can't change")
 }
 
 fn write_sample(options: SampleOptions) {

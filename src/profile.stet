@@ -17,8 +17,20 @@ pub table PgmError | message: Str {
   above_white      | "a pixel is brighter than the header's white level"
 }
 
-// Levels are scaled so that white is 255.
-pub fn from_pgm(take file: List<u8>) -> Profile {
+pub type White = Int where 1 <= it <= 65_535
+
+// `start` is where the pixels are in the file.
+pub data Header { columns: Size, rows: Size, white: White, start: Size }
+  where columns >= 1, rows >= 1
+
+pub fn Header.pixel_size(self) -> Size {
+  if @white > 255 { 2 } else { 1 }
+}
+
+pub fn Header.can_exceed_white(self) -> Bool { @white != 255 and @white != 65_535 }
+
+// `file` is as much of a file of `file_size` bytes as has been read.
+pub fn read_header(file: [u8], file_size: Int) -> Header {
   if not file.starts_with("P5") { fail PgmError.not_pgm }
   var at: Size = 2
   columns = read_header_number(file, edit at)
@@ -26,23 +38,55 @@ pub fn from_pgm(take file: List<u8>) -> Profile {
   white = read_header_number(file, edit at)
   if white > 65_535 or at == file.size or not file[at].is_space() { fail PgmError.bad_header }
 
-  start = at + 1
-  pixel_size = if white > 255 { 2 } else { 1 }
+  header = Header { columns, rows, white, start: at + 1 }
   pixel_count = columns.checked_mul(rows) else fail PgmError.wrong_size
-  if pixel_count.checked_mul(pixel_size) != file.size - start { fail PgmError.wrong_size }
-
-  if white == 255 {
-    file.remove_range(0, start)
-    return Profile { columns, rows, levels: file }
+  if pixel_count.checked_mul(header.pixel_size()) != file_size - header.start {
+    fail PgmError.wrong_size
   }
 
-  scaled = List.filled_by(white + 1, level => u8((level * 255 + white / 2) / white))
-  levels = List.filled_by(pixel_count, i => {
-    level = if pixel_size == 2 { Int(file.load_be16(start + 2 * i)) } else { Int(file[start + i]) }
-    scaled.get(level) else fail PgmError.above_white
-  })
+  header
+}
 
-  Profile { columns, rows, levels }
+// Turns a file's pixels into the nearest levels on a scale where white is 255.
+pub fn scale(pixels: [u8], white: White, edit levels: [u8]) {
+  if white == 65_535 { return scale_full_range(pixels, edit levels) }
+
+  brightest = if white > 255 {
+    scale_by<2>(pixels, white, edit levels)
+  } else {
+    scale_by<1>(pixels, white, edit levels)
+  }
+
+  if brightest > white { fail PgmError.above_white }
+}
+
+// A level is 257 of these pixels, and a pixel is 257 times its high byte, plus low minus high.
+simd fn scale_full_range(pixels: [u8], edit levels: [u8]) {
+  require pixels.size == 2 * levels.size
+
+  for i in 0..levels.size {
+    pair = pixels.load_le16(2 * i)
+    (high, low) = (pair & 255, pair >> 8)
+    levels[i] = u8(high + u16(low > high + 128) - u16(high > low + 128))
+  }
+}
+
+// Divides by estimating a level, which may be up to 2 short, and correcting it. Returns the
+// brightest pixel. The levels mean nothing if that's above white.
+simd fn scale_by<size>(pixels: [u8], white: White, edit levels: [u8]) -> u32 {
+  require pixels.size == size * levels.size
+
+  (divisor, factor) = (u32(white), u32((255 << 16) / white))
+  var brightest: u32 = 0
+  for i in 0..levels.size {
+    pixel = if size == 2 { u32(pixels.load_be16(2 * i)) } else { u32(pixels[i]) }
+    brightest = max(brightest, pixel)
+    estimate = (pixel *% factor) >> 16
+    rest = pixel * 255 + divisor / 2 -% estimate * divisor
+    levels[i] = u8.wrap(estimate + u32(rest >= divisor) + u32(rest >= 2 * divisor))
+  }
+
+  brightest
 }
 
 const digits = ascii_set("0123456789")

@@ -1,5 +1,31 @@
 fn pgm(header: Str, pixels: [u8]) -> List<u8> { concat([header, pixels]) }
 
+fn from_pgm(file: [u8]) -> Profile {
+  header = read_header(file, file.size)
+  var levels = List.filled(header.columns * header.rows, u8(0))
+  scale(file[header.start..], header.white, edit levels)
+  Profile { columns: header.columns, rows: header.rows, levels }
+}
+
+// It tries the pixels on both sides of each step from one level to the next.
+fn check_scaling(white: White) {
+  edges =
+    List.filled_by(257 * 3, i => ((2 * (i / 3) - 1) * white / 510 + i % 3 - 1).clamp(0, white))
+  var pixels = List<u8>()
+  for edge in edges {
+    if white > 255 { pixels.put_be16(u16(edge)) } else { pixels.push(u8(edge)) }
+  }
+
+  expect from_pgm(pgm("P5 {edges.size} 1 {white}\n", pixels)).levels
+    == edges.map(edge => u8((edge * 255 + white / 2) / white))
+}
+
+test "scaling matches a plain division" (white: White) { check_scaling(white) }
+
+test "scaling matches a plain division at the usual white levels, and beside them" {
+  check_scaling(each(1, 254, 255, 256, 1023, 4095, 65_281, 65_534, 65_535))
+}
+
 test "pixels are read row by row" {
   profile = from_pgm(pgm("P5 3 2 255\n", [1, 2, 3, 4, 5, 6]))
   expect (profile.columns, profile.rows) == (3, 2)

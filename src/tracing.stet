@@ -40,11 +40,6 @@ pub fn Tracer.add(edit self, take strip: List<List<Band>>) {
   if @backward.is_done() { @forward.add(strip) } else { @backward.add(strip) }
 }
 
-// How many columns, from the start of the route, have all the picks that they'll ever have.
-pub fn Tracer.settled_columns(self) -> Size {
-  if @backward.is_done() { @route.drill_column + @forward.settled_steps() } else { 0 }
-}
-
 pub fn Tracer.finish(take self) -> Tracing {
   require @backward.is_done(), @forward.is_done()
 

@@ -1,0 +1,102 @@
+// Takes a profile to its tracing and its two long tables. Every core smooths strips, and they take
+// turns at following the layers through them and writing the lines that have settled.
+import cores
+import file_changes { Writer }
+import ./bands { Band, Smoothing, Strip }
+import ./follow { Limits, Route }
+import ./input { Input }
+import ./marks { Mark }
+import ./scale { Scale }
+import ./sheets { Sheets }
+import ./track { Track }
+import ./tracing { Tracer, Tracing }
+
+pub data Job { route: Route, marks: List<Mark>, scale: Scale, smoothing: Smoothing, limits: Limits }
+
+fn Job.mark_rows(self) -> List<Size> { @marks.map(mark => mark.row) }
+
+type Output { sheets: Sheets, depths: Writer, thicknesses: Writer, columns_written: Size = 0 }
+
+// There's no tracer until the drill site's strip has come.
+type Progress { output: Output, tracer: Tracer? = none }
+
+pub fn trace(
+  radar: Input,
+  job: Job,
+  is_plain: Bool,
+  edit depths: Writer,
+  edit thicknesses: Writer,
+) -> Tracing {
+  depths.add(sheets.header(:depths, job.marks))
+  thicknesses.add(sheets.header(:thicknesses, job.marks))
+  blank = Output {
+    sheets: Sheets(job.scale, job.route.rows, job.route.drill_column),
+    depths: depths.take(),
+    thicknesses: thicknesses.take(),
+  }
+
+  (traced, output) = if is_plain {
+    trace_plainly(radar, job, blank)
+  } else {
+    trace_in_strips(radar, job, blank)
+  }
+
+  depths = take output.depths
+  thicknesses = take output.thicknesses
+  radar.check_unchanged()
+  traced
+}
+
+fn trace_plainly(radar: Input, job: Job, take output: Output) -> (Tracing, Output) {
+  route = job.route
+  found = bands.find_plainly(radar.whole(), job.smoothing)
+  traced = tracing.trace_layers(found, route.rows, route.drill_column, job.mark_rows(), job.limits)
+  output.write_up_to(route.drill_column, traced.backward.tracks.layers)
+  output.write_up_to(route.columns, traced.forward.tracks.layers)
+  (traced, output)
+}
+
+fn trace_in_strips(radar: Input, job: Job, take blank: Output) -> (Tracing, Output) {
+  Progress { output, tracer } = cores.fold(
+    tracing.strips(job.route, bands.strip_columns),
+    :in_order,
+    Progress { output: blank },
+    ((first, end)) => {
+      var scratch = List<u8>()
+      strip = Strip { first, end, columns: job.route.columns, rows: job.route.rows }
+      bands.find_in_strip(strip, job.smoothing, (at, edit levels) => {
+        radar.read_levels(at, edit levels, edit scratch)
+      })
+    },
+    (edit progress, take found) => progress.add(found, job),
+  )
+
+  finished = take tracer else panic("every route has a drill site")
+  (finished.finish(), output)
+}
+
+fn Progress.add(edit self, take found: List<List<Band>>, job: Job) {
+  if edit @tracer is some(started) {
+    started.add(found)
+  } else {
+    @tracer = Tracer(found, job.route, job.mark_rows(), job.limits)
+  }
+
+  if @tracer is some(tracer) and tracer.backward.is_done() {
+    drill = job.route.drill_column
+    @output.write_up_to(drill, tracer.backward.tracks.layers)
+    @output.write_up_to(drill + tracer.forward.settled_steps(), tracer.forward.tracks.layers)
+  }
+}
+
+fn Output.write_up_to(edit self, end: Size, layers: [Track]) {
+  if end <= @columns_written { return }
+  @sheets.write(layers, @columns_written, end, (sheet, lines) => {
+    match sheet {
+      :depths => @depths.add(lines)
+      :thicknesses => @thicknesses.add(lines)
+    }
+  })
+
+  @columns_written = end
+}
