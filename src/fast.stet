@@ -11,7 +11,7 @@
 part of bands
 
 const lanes = 32
-const lane_columns = 128  // Any wider, and a tile's window wouldn't stay in a 2 MB cache.
+const lane_columns = 64  // Wider lanes have fewer seams, but their window falls out of the cache.
 pub const strip_columns = lanes * lane_columns
 const tile_rows = 16
 const line_count = 2 * side_lines + 1
@@ -86,7 +86,10 @@ pub fn find_in_strip<E>(
   var window = Window(strip, smoothing), peaks = Peaks(strip, smoothing)
   var deeper = Sweep(window, 0, smoothing.max_tilt, 1)
   var shallower = Sweep(window, 1, smoothing.max_tilt, -1)
-  var best = List.filled(strip.steps(), [no_best; tile_rows]), other = [no_best; tile_rows]
+  var best = List.filled(strip.steps(), [no_best; tile_rows])
+
+  // On the stack, its vectors wouldn't be aligned.
+  var other = List.filled(1, [no_best; tile_rows])
   for top in 0..strip.rows + peak_rows by tile_rows {
     window.move_to(top, read_levels)
     deeper.begin_tile(window, top)
@@ -94,8 +97,8 @@ pub fn find_in_strip<E>(
 
     shallower.begin_tile(window, top)
     for step in reverse 0..best.size {
-      shallower.advance(best.size - 1 - step, window, edit other)
-      peaks.add(step, top, best[step], other)
+      shallower.advance(best.size - 1 - step, window, edit other[0])
+      peaks.add(step, top, best[step], other[0])
     }
   }
 
@@ -174,73 +177,90 @@ simd fn add_up<count>(window: Window, tilt: Int, step: Size, first: Int, edit li
 // Takes the sweep's step number `i`, and finds the best of its tilts there.
 simd fn Sweep.advance(edit self, i: Size, window: Window, edit best: BestTile) {
   pixels = window.pixels.current()
-  edit all_lines = @lines.items[@lines.start..]
-  for t, move in @moves[i] {
-    edit lines = all_lines[move.top..]
-    if t == 0 {
-      try_first_tilt(pixels, move, edit lines, edit best)
-    } else {
-      try_next_tilt(pixels, move, edit lines, edit best)
-    }
-  }
+  moves = @moves[i][..]
+  edit lines = @lines.items[@lines.start..]
+  judge<0>(pixels, moves, edit lines, edit best)
+  judge<4>(pixels, moves, edit lines, edit best)
+  judge<8>(pixels, moves, edit lines, edit best)
+  judge<12>(pixels, moves, edit lines, edit best)
 }
 
-// Inlined in a loop, these two would try to hold all of `best` in registers, and spill it.
-simd fn try_first_tilt(pixels: [Sums], move: Move, edit lines: [Sums], edit best: BestTile) {
+const block_rows = 4
+
+// Moves every tilt on by one column, for the rows of the tile from `first`. Their best so far stays
+// in registers. The block above has already moved the first four lines that they need.
+simd fn judge<first>(pixels: [Sums], moves: [Move], edit all_lines: [Sums], edit best: BestTile) {
   hint.no_inline()
-  try_tilt(pixels, move, edit lines, edit best, is_first: true)
-}
+  var best_sums = [[i16(0); lanes]; block_rows], best_tilts = [[i16(0); lanes]; block_rows]
+  var best_surviving = [[u16(0); lanes]; block_rows], best_totals = [[u16(1); lanes]; block_rows]
+  for move in moves {
+    added = pixels[move.added..Int(move.added) + tile_lines]
+    removed = pixels[move.removed..Int(move.removed) + tile_lines]
+    edit lines = all_lines[move.top..Int(move.top) + line_slots]
+    tilt = move.tilt
+    var sums = [[i16(0); lanes]; 2 * block_rows]
+    for i in 0..block_rows {
+      for k in 0..lanes { sums[i][k] = lines[first + i].contrast[k] }
+      if first == 0 {
+        for k in 0..lanes {
+          sums[i][k] = sums[i][k] +% added[i].contrast[k] -% removed[i].contrast[k]
+        }
 
-simd fn try_next_tilt(pixels: [Sums], move: Move, edit lines: [Sums], edit best: BestTile) {
-  hint.no_inline()
-  try_tilt(pixels, move, edit lines, edit best, is_first: false)
-}
-
-// Moves a tilt's lines on by one column, and keeps the tilt where it's the most consistent so far.
-inline fn try_tilt(
-  pixels: [Sums],
-  move: Move,
-  edit from_top: [Sums],
-  edit best: BestTile,
-  is_first: Bool,
-) {
-  added = pixels[move.added..Int(move.added) + tile_lines]
-  removed = pixels[move.removed..Int(move.removed) + tile_lines]
-  edit lines = from_top[..line_slots]
-  tilt = move.tilt
-  var sums = [[i16(0); lanes]; tile_lines], sizes = [[u16(0); lanes]; tile_lines]
-  var surviving = [u16(0); lanes]
-  for i in 0..tile_lines {
-    for k in 0..lanes {
-      sums[i][k] = lines[i].contrast[k] +% added[i].contrast[k] -% removed[i].contrast[k]
-      lines[i].contrast[k] = sums[i][k]
-      sizes[i][k] = sums[i][k].abs()
-      surviving[k] = surviving[k] +% sizes[i][k]
+        for k in 0..lanes { lines[i].contrast[k] = sums[i][k] }
+      }
     }
 
-    // This line is the last of a row's five.
-    if i >= 2 * side_lines {
-      row = i - 2 * side_lines
+    // A row's five lines are the last few of those four, and the first few of the next four.
+    var upper_sizes = [[u16(0); lanes]; block_rows + 1], lower_sizes = [u16(0); lanes]
+    for i in 0..block_rows {
       for k in 0..lanes {
-        total = lines[row].total[k] +% added[row].total[k] -% removed[row].total[k]
-        lines[row].total[k] = total
-        is_better = is_first
-          | is_greater_product(surviving[k], best[row].total[k], best[row].surviving[k], total)
-        best[row].sum[k] = if is_better { sums[row + side_lines][k] } else { best[row].sum[k] }
-        best[row].tilt[k] = if is_better { tilt } else { best[row].tilt[k] }
-        best[row].surviving[k] = if is_better { surviving[k] } else { best[row].surviving[k] }
-        best[row].total[k] = if is_better { total } else { best[row].total[k] }
-        surviving[k] = surviving[k] -% sizes[row][k]
+        upper_sizes[i + 1][k] = upper_sizes[i][k] +% sums[block_rows - 1 - i][k].abs()
+      }
+    }
+
+    for i in 0..block_rows {
+      row = first + i
+      last = row + block_rows
+      var totals = [u16(0); lanes]
+      for k in 0..lanes {
+        sums[block_rows + i][k] =
+          lines[last].contrast[k] +% added[last].contrast[k] -% removed[last].contrast[k]
+      }
+
+      for k in 0..lanes { lines[last].contrast[k] = sums[block_rows + i][k] }
+      for k in 0..lanes {
+        totals[k] = lines[row].total[k] +% added[row].total[k] -% removed[row].total[k]
+      }
+
+      for k in 0..lanes { lines[row].total[k] = totals[k] }
+      if row >= tile_rows - steepest_drop {
+        for k in 0..lanes { lines[row + line_slots - tile_rows].contrast[k] = sums[i][k] }
+        for k in 0..lanes { lines[row + line_slots - tile_rows].total[k] = totals[k] }
+      }
+
+      for k in 0..lanes {
+        lower_sizes[k] = lower_sizes[k] +% sums[block_rows + i][k].abs()
+      }
+
+      for k in 0..lanes {
+        surviving = upper_sizes[block_rows - i][k] +% lower_sizes[k]
+        is_better =
+          is_greater_product(surviving, best_totals[i][k], best_surviving[i][k], totals[k])
+        best_sums[i][k] = if is_better { sums[i + side_lines][k] } else { best_sums[i][k] }
+        best_tilts[i][k] = if is_better { tilt } else { best_tilts[i][k] }
+        best_surviving[i][k] = if is_better { surviving } else { best_surviving[i][k] }
+        best_totals[i][k] = if is_better { totals[k] } else { best_totals[i][k] }
       }
     }
   }
 
-  for i in 0..steepest_drop {
-    sinking = tile_rows - steepest_drop + i
-    var totals = [u16(0); lanes]
-    for k in 0..lanes { totals[k] = lines[sinking].total[k] }
-    for k in 0..lanes { lines[tile_lines + i].contrast[k] = sums[sinking][k] }
-    for k in 0..lanes { lines[tile_lines + i].total[k] = totals[k] }
+  for i in 0..block_rows {
+    for k in 0..lanes {
+      best[first + i].sum[k] = best_sums[i][k]
+      best[first + i].tilt[k] = best_tilts[i][k]
+      best[first + i].surviving[k] = best_surviving[i][k]
+      best[first + i].total[k] = best_totals[i][k]
+    }
   }
 }
 

@@ -4,6 +4,7 @@ import file_changes
 import io
 import system
 import ./bands { Smoothing }
+import ./drafts
 import ./follow { Limits, Route }
 import ./input { Input, InputError }
 import ./marks { Mark }
@@ -87,7 +88,9 @@ fn write_results(radar: Input, job: Job, options: TraceOptions) {
   var finished: Tracing? = none
   file_changes.save_by_writer("{folder}/depths.csv", depths => {
     file_changes.save_by_writer("{folder}/thickness.csv", thicknesses => {
-      finished = pipeline.trace(radar, job, options.plain, edit depths, edit thicknesses)
+      finished = drafts.syncing_meanwhile(folder, () => {
+        pipeline.trace(radar, job, options.plain, edit depths, edit thicknesses)
+      })
     })
   })
 

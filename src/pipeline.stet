@@ -83,9 +83,12 @@ fn Progress.add(edit self, take found: List<List<Band>>, job: Job) {
   }
 
   if @tracer is some(tracer) and tracer.backward.is_done() {
-    drill = job.route.drill_column
-    @output.write_up_to(drill, tracer.backward.tracks.layers)
-    @output.write_up_to(drill + tracer.forward.settled_steps(), tracer.forward.tracks.layers)
+    // The lines before the drill site are caught up on evenly, or the other cores would be held up.
+    (drill, columns) = (job.route.drill_column, job.route.columns)
+    settled = tracer.forward.settled_steps()
+    end = settled.mul_div(columns, columns - drill, :floor) else panic("it's at most the columns")
+    @output.write_up_to(min(end, drill), tracer.backward.tracks.layers)
+    @output.write_up_to(end, tracer.forward.tracks.layers)
   }
 }
 
