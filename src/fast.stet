@@ -14,6 +14,7 @@ const lanes = 32
 const lane_columns = 64  // Wider lanes have fewer seams, but their window falls out of the cache.
 pub const strip_columns = lanes * lane_columns
 const tile_rows = 16
+const block_rows = 4  // The best tilts of this many rows fit in the registers.
 const line_count = 2 * side_lines + 1
 const tile_lines = tile_rows + 2 * side_lines
 const steepest_drop = 2  // The most rows that a line sinks in one column.
@@ -102,7 +103,7 @@ pub fn find_in_strip<E>(
     }
   }
 
-  take peaks.found
+  peaks.into_bands()
 }
 
 // The tilts from `flattest` to `steepest`, times `sign`, which is also the way that the sweep goes.
@@ -185,82 +186,95 @@ simd fn Sweep.advance(edit self, i: Size, window: Window, edit best: BestTile) {
   judge<12>(pixels, moves, edit lines, edit best)
 }
 
-const block_rows = 4
-
-// Moves every tilt on by one column, for the rows of the tile from `first`. Their best so far stays
-// in registers. The block above has already moved the first four lines that they need.
-simd fn judge<first>(pixels: [Sums], moves: [Move], edit all_lines: [Sums], edit best: BestTile) {
+// Moves every tilt on by one column, for the block of rows from `first`, and keeps their best.
+simd fn judge<first>(pixels: [Sums], moves: [Move], edit lines: [Sums], edit best: BestTile) {
   hint.no_inline()
-  var best_sums = [[i16(0); lanes]; block_rows], best_tilts = [[i16(0); lanes]; block_rows]
-  var best_surviving = [[u16(0); lanes]; block_rows], best_totals = [[u16(1); lanes]; block_rows]
-  for move in moves {
-    added = pixels[move.added..Int(move.added) + tile_lines]
-    removed = pixels[move.removed..Int(move.removed) + tile_lines]
-    edit lines = all_lines[move.top..Int(move.top) + line_slots]
+  flattest = moves.first() else return
+  var sums = [[i16(0); lanes]; block_rows], tilts = [[i16(0); lanes]; block_rows]
+  var surviving = [[u16(0); lanes]; block_rows], totals = [[u16(0); lanes]; block_rows]
+  slide<first>(pixels, flattest, edit lines, (i, sum, size, total) => {
+    tilt = flattest.tilt
+    for k in 0..lanes {
+      sums[i][k] = sum[k]
+      tilts[i][k] = tilt
+      surviving[i][k] = size[k]
+      totals[i][k] = total[k]
+    }
+  })
+
+  for move in moves[1..] {
     tilt = move.tilt
-    var sums = [[i16(0); lanes]; 2 * block_rows]
-    for i in 0..block_rows {
-      for k in 0..lanes { sums[i][k] = lines[first + i].contrast[k] }
-      if first == 0 {
-        for k in 0..lanes {
-          sums[i][k] = sums[i][k] +% added[i].contrast[k] -% removed[i].contrast[k]
-        }
-
-        for k in 0..lanes { lines[i].contrast[k] = sums[i][k] }
-      }
-    }
-
-    // A row's five lines are the last few of those four, and the first few of the next four.
-    var upper_sizes = [[u16(0); lanes]; block_rows + 1], lower_sizes = [u16(0); lanes]
-    for i in 0..block_rows {
+    slide<first>(pixels, move, edit lines, (i, sum, size, total) => {
       for k in 0..lanes {
-        upper_sizes[i + 1][k] = upper_sizes[i][k] +% sums[block_rows - 1 - i][k].abs()
+        is_better = is_greater_product(size[k], totals[i][k], surviving[i][k], total[k])
+        sums[i][k] = if is_better { sum[k] } else { sums[i][k] }
+        tilts[i][k] = if is_better { tilt } else { tilts[i][k] }
+        surviving[i][k] = if is_better { size[k] } else { surviving[i][k] }
+        totals[i][k] = if is_better { total[k] } else { totals[i][k] }
       }
-    }
-
-    for i in 0..block_rows {
-      row = first + i
-      last = row + block_rows
-      var totals = [u16(0); lanes]
-      for k in 0..lanes {
-        sums[block_rows + i][k] =
-          lines[last].contrast[k] +% added[last].contrast[k] -% removed[last].contrast[k]
-      }
-
-      for k in 0..lanes { lines[last].contrast[k] = sums[block_rows + i][k] }
-      for k in 0..lanes {
-        totals[k] = lines[row].total[k] +% added[row].total[k] -% removed[row].total[k]
-      }
-
-      for k in 0..lanes { lines[row].total[k] = totals[k] }
-      if row >= tile_rows - steepest_drop {
-        for k in 0..lanes { lines[row + line_slots - tile_rows].contrast[k] = sums[i][k] }
-        for k in 0..lanes { lines[row + line_slots - tile_rows].total[k] = totals[k] }
-      }
-
-      for k in 0..lanes {
-        lower_sizes[k] = lower_sizes[k] +% sums[block_rows + i][k].abs()
-      }
-
-      for k in 0..lanes {
-        surviving = upper_sizes[block_rows - i][k] +% lower_sizes[k]
-        is_better =
-          is_greater_product(surviving, best_totals[i][k], best_surviving[i][k], totals[k])
-        best_sums[i][k] = if is_better { sums[i + side_lines][k] } else { best_sums[i][k] }
-        best_tilts[i][k] = if is_better { tilt } else { best_tilts[i][k] }
-        best_surviving[i][k] = if is_better { surviving } else { best_surviving[i][k] }
-        best_totals[i][k] = if is_better { totals[k] } else { best_totals[i][k] }
-      }
-    }
+    })
   }
 
   for i in 0..block_rows {
     for k in 0..lanes {
-      best[first + i].sum[k] = best_sums[i][k]
-      best[first + i].tilt[k] = best_tilts[i][k]
-      best[first + i].surviving[k] = best_surviving[i][k]
-      best[first + i].total[k] = best_totals[i][k]
+      best[first + i].sum[k] = sums[i][k]
+      best[first + i].tilt[k] = tilts[i][k]
+      best[first + i].surviving[k] = surviving[i][k]
+      best[first + i].total[k] = totals[i][k]
     }
+  }
+}
+
+// Moves one tilt's lines on, and shows each row of the block its sum, what survives and its total.
+// A block has eight lines, and the block above has already moved the first four.
+inline fn slide<first>(
+  pixels: [Sums],
+  move: Move,
+  edit all_lines: [Sums],
+  show: fn(Int, Signed, Unsigned, Unsigned),
+) {
+  added = pixels[move.added..Int(move.added) + tile_lines]
+  removed = pixels[move.removed..Int(move.removed) + tile_lines]
+  edit lines = all_lines[move.top..Int(move.top) + line_slots]
+  var sums = [[i16(0); lanes]; 2 * block_rows]
+  for i in 0..block_rows {
+    for k in 0..lanes { sums[i][k] = lines[first + i].contrast[k] }
+    if first == 0 {
+      for k in 0..lanes {
+        sums[i][k] = sums[i][k] +% added[i].contrast[k] -% removed[i].contrast[k]
+      }
+
+      for k in 0..lanes { lines[i].contrast[k] = sums[i][k] }
+    }
+  }
+
+  // A row's five lines are the last few of the upper four, and the first few of the lower four.
+  var upper_sizes = [[u16(0); lanes]; block_rows + 1], lower_sizes = [u16(0); lanes]
+  for i in 0..block_rows {
+    for k in 0..lanes {
+      upper_sizes[i + 1][k] = upper_sizes[i][k] +% sums[block_rows - 1 - i][k].abs()
+    }
+  }
+
+  for i in 0..block_rows {
+    (row, last) = (first + i, first + i + block_rows)
+    var total = [u16(0); lanes], surviving = [u16(0); lanes]
+    for k in 0..lanes {
+      sums[block_rows + i][k] =
+        lines[last].contrast[k] +% added[last].contrast[k] -% removed[last].contrast[k]
+      total[k] = lines[row].total[k] +% added[row].total[k] -% removed[row].total[k]
+      lower_sizes[k] = lower_sizes[k] +% sums[block_rows + i][k].abs()
+      surviving[k] = upper_sizes[block_rows - i][k] +% lower_sizes[k]
+    }
+
+    for k in 0..lanes { lines[last].contrast[k] = sums[block_rows + i][k] }
+    for k in 0..lanes { lines[row].total[k] = total[k] }
+    if row >= tile_rows - steepest_drop {
+      for k in 0..lanes { lines[row + line_slots - tile_rows].contrast[k] = sums[i][k] }
+      for k in 0..lanes { lines[row + line_slots - tile_rows].total[k] = total[k] }
+    }
+
+    show(i, sums[i + side_lines], surviving, total)
   }
 }
 

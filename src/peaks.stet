@@ -13,60 +13,74 @@ data Waiting { sums: [Signed; 2 * peak_rows], labels: [Signed; peak_rows] }
 // There's at most one peak in each group of `peak_rows` rows. This has its sum, and its label plus
 // `label_count` times its row, for each lane of each group.
 const group_lanes = tile_rows / peak_rows * lanes
-data Groups { sums: [i16; group_lanes], labels: [i16; group_lanes] }
+data Groups { sums: [u16; group_lanes], labels: [u16; group_lanes] }
 
+// A column's bands, and how many pixels its lines have. That's 0 for a lane past the strip's end.
+data Column { bands: List<Band>, line_size: u32 }
+
+// `columns` has each step's lanes side by side, so that they share a few lines of the cache.
 data Peaks {
-  rows: Size,
-  lane_width: Size,
+  strip: Strip,
   min_consistency: u16,
-  line_sizes: List<u8>,
   waiting: List<Waiting>,
-  groups: Groups,
-  found: List<List<Band>>,
+  groups: Box<Groups>,
+  columns: List<Column>,
 }
 
 fn Peaks.new(strip: Strip, smoothing: Smoothing) -> Peaks {
-  line_sizes = List.filled_by(strip.end - strip.first, i => {
-    column = strip.first + i
-    u8(min(column + smoothing.reach + 1, strip.columns) - max(column - smoothing.reach, 0))
-  })
+  columns = List.filled_by(strip.steps() * lanes, i => {
+    column = strip.first + i % lanes * strip.lane_width() + i / lanes
+    if column >= strip.end { return Column { bands: [], line_size: 0 } }
 
-  var found = List.filled(line_sizes.size, List<Band>())
-  for edit column_bands in found { column_bands.reserve_exact(strip.rows / usual_spacing) }
+    var found = List<Band>()
+    found.reserve_exact(strip.rows / usual_spacing)
+    line_size = min(column + smoothing.reach + 1, strip.columns) - max(column - smoothing.reach, 0)
+    Column { bands: found, line_size: u32(line_size) }
+  })
 
   blank = Waiting { sums: [[0; lanes]; 2 * peak_rows], labels: [[0; lanes]; peak_rows] }
   Peaks {
-    rows: strip.rows,
-    lane_width: strip.lane_width(),
+    strip,
     min_consistency: u16(smoothing.min_consistency),
-    line_sizes,
     waiting: List.filled(strip.steps(), blank),
-    groups: Groups { sums: [0; group_lanes], labels: [0; group_lanes] },
-    found,
+    groups: Box.of(Groups { sums: [0; group_lanes], labels: [0; group_lanes] }),
+    columns,
   }
+}
+
+fn Peaks.into_bands(take self) -> List<List<Band>> {
+  width = @strip.lane_width()
+  List.filled_by(
+    @strip.end - @strip.first,
+    i => @columns[i % width * lanes + i / width].bands.take(),
+  )
 }
 
 // Adds the bands at one step of the tile that starts at the row `top`, from each sweep's best.
 simd fn Peaks.add(edit self, step: Size, top: Size, deeper: BestTile, shallower: BestTile) {
-  group_peaks(deeper, shallower, @rows - top, @min_consistency, edit @waiting[step], edit @groups)
+  edit columns = @columns[step * lanes..][..lanes]
+  for lane in 0..lanes by 2 { columns.prefetch(lane) }
+  group_peaks(
+    deeper,
+    shallower,
+    @strip.rows - top,
+    @min_consistency,
+    edit @waiting[step],
+    edit @groups,
+  )
   for start in 0..group_lanes by 64 {
     labels = @groups.labels[start..][..64]
     sums = @groups.sums[start..][..64]
-    var mask = masks.bitmask_x64(k => labels[k] & (label_count - 1) != 0)
+    var mask = masks.bitmask_x64(k => labels[k] % label_count != 0)
     while mask != 0 {
       k = masks.first_set_bit(mask)
       mask = masks.clear_first_set_bit(mask)
-      column = k % lanes * @lane_width + step
-      if column >= @found.size { continue }  // The last lanes may be past the end of the strip.
+      edit column = columns[k % lanes]
+      if column.line_size == 0 { continue }
 
-      label = u16(labels[k])
-      @found[column].push(
-        Band(
-          row: top - peak_rows + label / label_count,
-          brightness: u16(u32(sums[k]) * brightness_unit / @line_sizes[column]),
-          tilt: i8(Int(label % label_count) - flat_label),
-        )
-      )
+      row = top - peak_rows + labels[k] / label_count
+      brightness = u16(u32(sums[k]) * brightness_unit / column.line_size)
+      column.bands.push(Band(row, brightness, i8(labels[k] % label_count) - flat_label))
     }
   }
 }
@@ -125,8 +139,14 @@ simd fn group_peaks(
     }
 
     if row % peak_rows == peak_rows - 1 {
-      for k in 0..lanes { groups.sums[row / peak_rows * lanes + k] = peak_sums[k] }
-      for k in 0..lanes { groups.labels[row / peak_rows * lanes + k] = peak_labels[k] }
+      for k in 0..lanes {
+        groups.sums[row / peak_rows * lanes + k] = u16.wrap(peak_sums[k])
+      }
+
+      for k in 0..lanes {
+        groups.labels[row / peak_rows * lanes + k] = u16.wrap(peak_labels[k])
+      }
+
       for k in 0..lanes { peak_labels[k] = 0 }
     }
   }

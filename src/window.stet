@@ -3,7 +3,12 @@ part of bands
 
 const turn_size = 16  // Levels are turned into lanes this many columns at a time.
 const widest_span = lane_columns + 2 * 24  // A lane's columns, and the longest reach on each side.
+const longest_row = (lanes - 1) * lane_columns + widest_span
 const spare_slides = 32
+
+type LaneWidth = Int where 0 <= it <= lane_columns
+type Blocks = Int where 0 <= it <= widest_span / turn_size
+type SpanColumn = Int where 0 <= it < widest_span
 
 // For a pixel, its contrast, and the size of the contrasts in the 5 rows from it down, plus one
 // level for each. For a line, the sums of those along it.
@@ -32,6 +37,7 @@ fn Sliding.slide(edit self) {
 
 // One row's levels, with a vector for each column of the span.
 type Turned = [[u8; lanes]; widest_span]
+type TurnedTile = [Turned; tile_rows]
 
 // `pixels` has a run for each column of the span, which is a sweep's steps and the reach on either
 // side. A run goes from `above` rows over the tile's top row to `below` rows under that.
@@ -42,9 +48,9 @@ data Window {
   below: Size,
   pixels: Sliding,
   least_totals: List<Unsigned>,  // 5 levels in a column of the profile, and none outside it
-  row_levels: List<u8>,
-  upper: List<Turned>,
-  lower: List<Turned>,
+  row_levels: [u8; longest_row],
+  turned: List<TurnedTile>,  // two of them, which take turns at being the lower
+  lower: Size = 0,
 }
 
 fn Window.new(strip: Strip, smoothing: Smoothing) -> Window {
@@ -70,9 +76,8 @@ fn Window.new(strip: Strip, smoothing: Smoothing) -> Window {
     below,
     pixels: Sliding(span * (above + below), tile_rows, strip.rows),
     least_totals,
-    row_levels: List.filled((lanes - 1) * width + span.round_up(turn_size), u8(0)),
-    upper: List.filled(tile_rows, [[u8(0); lanes]; widest_span]),
-    lower: List.filled(tile_rows, [[u8(0); lanes]; widest_span]),
+    row_levels: [0; longest_row],
+    turned: List.filled(2, [[[u8(0); lanes]; widest_span]; tile_rows]),
   }
 }
 
@@ -91,42 +96,53 @@ fn Window.move_to<E>(edit self, top: Size, read_levels: fn(Size, edit [u8]) fail
     }
 
     // There's no contrast above or below the profile.
-    var inside = [[i16(0); lanes]; tile_rows]
+    var inside = [i16(0); tile_rows]
     for i in 0..tile_rows {
-      if 0 <= first_row + i < @strip.rows { inside[i] = [-1; lanes] }
+      if 0 <= first_row + i < @strip.rows { inside[i] = -1 }
     }
 
     @pixels.slide()
     for x, least in @least_totals {
       end = @pixels.start + (x + 1) * (@above + @below)
-      measure(@upper, @lower, x, inside, least, edit @pixels.items[end - tile_lines..end])
+      edit newest = @pixels.items[end - tile_lines..]
+      measure(@turned[1 - @lower], @turned[@lower], x, inside, least, edit newest)
     }
   }
 }
 
 // The top and bottom rows are repeated where the background runs off the profile.
 fn Window.read_rows<E>(edit self, first_row: Int, read_levels: fn(Size, edit [u8]) fails E) {
-  swap(edit @upper, edit @lower)
+  @lower = 1 - @lower
   left = @strip.first - @reach
   first = max(left, 0)
   end = min(@strip.end + @reach, @strip.columns)
   for i in 0..tile_rows {
     row = (first_row + i).clamp(0, @strip.rows - 1)
     read_levels(row * @strip.columns + first, edit @row_levels[first - left..end - left])
-    turn(@row_levels, @strip.lane_width(), @least_totals.size, edit @lower[i])
+    turn(
+      @row_levels,
+      @strip.lane_width(),
+      @least_totals.size.ceil_div(turn_size),
+      edit @turned[@lower][i],
+    )
   }
 }
 
 // Gathers the levels that are `lane_width` apart into vectors. Each half of a vector is a row of a
 // 16 by 16 square, which four rounds of interleaving transpose.
-simd fn turn(levels: [u8], lane_width: Size, span: Size, edit turned: Turned) {
-  require lane_width <= lane_columns
-
-  for start in 0..span by turn_size {
+simd fn turn(
+  levels: [u8; longest_row],
+  lane_width: LaneWidth,
+  blocks: Blocks,
+  edit turned: Turned,
+) {
+  for block in 0..blocks {
+    start = block * turn_size
     var square = [[u8(0); lanes]; turn_size]
     for i in 0..turn_size {
-      low = levels[start + i * lane_width..][..turn_size]
-      high = levels[start + (i + turn_size) * lane_width..][..turn_size]
+      (at, other) = (start + i * lane_width, start + (i + turn_size) * lane_width)
+      low = levels[at..at + turn_size]
+      high = levels[other..other + turn_size]
       for k in 0..lanes {
         square[i][k] = if k < turn_size { low[k % turn_size] } else { high[k % turn_size] }
       }
@@ -155,16 +171,14 @@ inline fn interleaved(square: [[u8; lanes]; turn_size]) -> [[u8; lanes]; turn_si
 // Works out the contrasts of the middle 16 of 32 rows, in column `x` of the span. They go at the
 // end of `pixels`, and complete the totals of the four rows before them.
 simd fn measure(
-  upper: [Turned],
-  lower: [Turned],
-  x: Size,
-  inside: [Signed; tile_rows],
+  upper: TurnedTile,
+  lower: TurnedTile,
+  x: SpanColumn,
+  inside: [i16; tile_rows],
   least: Unsigned,
-  edit pixels: [Sums],
+  edit newest: [Sums],
 ) {
-  require upper.size == tile_rows, lower.size == tile_rows, x < widest_span
-  require pixels.size == tile_lines
-
+  edit pixels = newest[..tile_lines]
   var levels = [[i16(0); lanes]; 2 * tile_rows]
   var around = [i16(-8); lanes]  // Starting half of 16 lower rounds a contrast to the nearest.
   for i in 0..tile_rows {
@@ -180,12 +194,13 @@ simd fn measure(
 
   for i in 0..tile_rows {
     for k in 0..lanes { levels[tile_rows + i][k] = i16(lower[i][x][k]) }
+    keep = inside[i]
     var contrast = [i16(0); lanes]
     for k in 0..lanes {
       around[k] = around[k] +% levels[tile_rows + i][k]
       beside = levels[i + background_rows - 1][k] +% levels[i + background_rows + 1][k]
       weighted = 9 *% levels[i + background_rows][k] +% 4 *% beside -% around[k]
-      contrast[k] = (weighted >> 4) & inside[i][k]
+      contrast[k] = (weighted >> 4) & keep
       around[k] = around[k] -% levels[i][k]
       sizes[i + 2 * side_lines][k] = contrast[k].abs()
       total[k] = total[k] +% sizes[i + 2 * side_lines][k]
