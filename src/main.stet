@@ -99,10 +99,7 @@ fn write_results(radar: Input, job: Job, options: TraceOptions) {
   places = report.tracing.places()
   io.save("{folder}/review.csv", report.review(places))
   if options.picture is some(file) {
-    io.save_with(file.path(), add => {
-      picture.write(radar.whole(), report.tracing, add)
-      radar.check_unchanged()
-    })
+    io.save_with(file.path(), add => picture.write(radar, report.tracing, places, add))
   }
 
   io.with_stdout(add => add(report.summary(places)))

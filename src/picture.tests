@@ -1,5 +1,74 @@
+import random
 import ./bands { Band }
 import ./follow { Limits }
+import ./profile { Profile }
+
+fn plainly_drawn(radar: Profile, tracing: Tracing) -> List<u8> {
+  var pixels = radar.levels.map(level => u8(Int(level) * (grays - 1) / 255))
+  for layer in 0..tracing.layer_count() {
+    for column in 0..radar.columns {
+      pick = tracing.pick(layer, column) else continue
+      match pick.source {
+        :traced => dot(edit pixels, radar, column, pick.row, :traced)
+        :bridged => dot(edit pixels, radar, column, pick.row, :bridged)
+        :marked => plain_cross(edit pixels, radar, column, pick.row, :marked)
+      }
+    }
+  }
+
+  for place in tracing.places() {
+    if place.issue is :lost(_) {
+      is_backward = place.first_column < tracing.drill_column
+      column = if is_backward { place.last_column } else { place.first_column }
+      plain_cross(edit pixels, radar, column, place.row, :lost)
+    }
+  }
+
+  pixels
+}
+
+fn plain_cross(edit pixels: [u8], radar: Profile, column: Int, row: Int, ink: Ink) {
+  for along in -cross_arm..=cross_arm {
+    for stroke in 0..2 {
+      dot(edit pixels, radar, column + along + stroke, row + along, ink)
+      dot(edit pixels, radar, column + along + stroke, row - along, ink)
+    }
+  }
+}
+
+// A dot may be off the picture, as part of a cross near its edge.
+fn dot(edit pixels: [u8], radar: Profile, column: Int, row: Int, ink: Ink) {
+  if 0 <= column < radar.columns and 0 <= row < radar.rows {
+    pixels[row * radar.columns + column] = u8(grays + Int(ink))
+  }
+}
+
+// The pixels of a picture that fits in one block.
+fn drawn(radar: Profile, traced: Tracing) -> List<u8> {
+  var piece = Piece(Layout { width: radar.columns, height: radar.rows }, 0, (at, edit pixels) => {
+    pixels.copy_from(radar.levels[at..at + pixels.size])
+    shade(edit pixels)
+  })
+
+  var overlay = Overlay(traced, traced.places())
+  overlay.prepare(traced, 0, radar.rows)
+  overlay.draw(edit piece, 0, radar.rows)
+  (bytes, _) = piece.finish()
+  bytes[13..bytes.size - 4].chunks(radar.columns + 1).list().flat_map(row => row[1..].list())
+}
+
+test "a picture matches a plainly drawn one" (seed: u32) {
+  var rng = random.new(seed)
+  columns = 1 + rng.below(80)
+  marks: List<Size> = [2, 9, 16]
+  found = List.filled_by(columns, _ => {
+    marks.filter(_ => rng.chance(0.8)).map(row => Band(row + rng.below(2), 100, 0))
+  })
+
+  radar = Profile { columns, rows: 20, levels: List.filled_by(columns * 20, i => u8.wrap(i)) }
+  traced = tracing.trace_layers(found, 20, rng.below(columns), marks, Limits { max_gap: 2 })
+  expect drawn(radar, traced) == plainly_drawn(radar, traced)
+}
 
 test "each kind of depth has its own ink, and a cross may run off the edge" {
   shown = "..............##########..####......"

@@ -60,14 +60,14 @@ pub fn scale(pixels: [u8], white: White, edit levels: [u8]) {
   if brightest > white { fail PgmError.above_white }
 }
 
-// A level is 257 of these pixels, and a pixel is 257 times its high byte, plus low minus high.
+// A level is 257 of these pixels, and taking away a 256th makes it 256 of them. The brightest 128
+// pixels all round to white, so they may as well saturate.
 simd fn scale_full_range(pixels: [u8], edit levels: [u8]) {
   require pixels.size == 2 * levels.size
 
   for i in 0..levels.size {
-    pair = pixels.load_le16(2 * i)
-    (high, low) = (pair & 255, pair >> 8)
-    levels[i] = u8(high + u16(low > high + 128) - u16(high > low + 128))
+    raised = pixels.load_be16(2 * i).saturating_add(128)
+    levels[i] = u8((raised - (raised >> 8)) >> 8)
   }
 }
 

@@ -6,7 +6,8 @@ import ./track { Source, Track }
 
 pub type Sheet = depths | thicknesses
 
-const piece_cells = 16_384  // Lines are made and written about this many cells at a time.
+// Lines are made about this many cells at a time, which is enough to be written without a copy.
+const piece_cells = 24_576
 
 // A cell is its text, such as ",1.4500,traced", with the size of that in its last byte.
 const cell_size = 32

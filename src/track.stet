@@ -1,4 +1,5 @@
 // One layer's depths on one side of the drill site, at about two bits for each column.
+import masks
 
 // Where a depth came from: the drill site's mark, an echo, or a guess across a gap.
 pub type Source = marked | traced | bridged
@@ -137,6 +138,30 @@ pub inline fn Track.visit(self, first: Size, end: Size, f: fn(Size, Int, Source)
 
       next = word_end
     }
+  }
+}
+
+// Visits the whole track in stretches that keep to one row, with each one's first and end steps.
+pub inline fn Track.visit_stretches(self, f: fn(Size, Size, Int, Source)) {
+  for index, run in @runs {
+    stop = @run_end(index)
+    var first = run.first_step, row: Int = run.row, next = first + 1
+    while next < stop {
+      word = @hops_from(next)
+      count = min(hops_in_word - next % hops_in_word, stop - next)
+      var changes = ~word & (u64(0x5555_5555_5555_5555) >> (64 - 2 * count))
+      while changes != 0 {
+        bit = masks.first_set_bit(changes)
+        changes = masks.clear_first_set_bit(changes)
+        f(first, next + bit / 2, row, run.source)
+        first = next + bit / 2
+        row += Int((word >> bit) & 3) - 1
+      }
+
+      next += count
+    }
+
+    f(first, stop, row, run.source)
   }
 }
 

@@ -19,5 +19,11 @@ test "a track gives back the picks that were pushed" (seed: u32) {
   track.visit(first, end, (step, row, source) => visited.push((step, Pick { row, source })))
   numbered = List<(Int, Pick)>.filled_by(picks.size, step => (step, picks[step]))
   expect visited == numbered.filter(((step, _)) => first <= step < end)
+  visited.clear()
+  track.visit_stretches((from, to, row, source) => {
+    for step in from..to { visited.push((step, Pick { row, source })) }
+  })
+
+  expect visited == numbered
   expect track.last_rows(first) == picks.last_items(first).map(pick => pick.row)
 }

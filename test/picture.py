@@ -2,12 +2,14 @@
 """Reads the picture back with Python's zlib, and checks that it shows what depths.csv says."""
 import csv, os, struct, subprocess, zlib
 
+COLUMNS, ROWS = 40_000, 300  # enough for several batches of pieces
+
 
 def icetrace(arguments):
     subprocess.run([os.environ["PROGRAM"], *arguments.split()], check=True, stdout=subprocess.DEVNULL)
 
 
-icetrace("sample --out . --columns 700 --rows 200")
+icetrace(f"sample --out . --columns {COLUMNS} --rows {ROWS}")
 icetrace("trace profile.pgm marks.csv --out . --picture layers.png"
          " --drill-column 175 --row-height 0.05 --column-width 2")
 
@@ -21,17 +23,36 @@ while at < len(png):
     chunks[kind] = chunks.get(kind, b"") + png[at + 8:end]
     at = end + 4
 
-assert chunks[b"IHDR"] == struct.pack(">II5B", 700, 200, 8, 3, 0, 0, 0)
+assert chunks[b"IHDR"] == struct.pack(">II5B", COLUMNS, ROWS, 8, 3, 0, 0, 0)
 lines = zlib.decompress(chunks[b"IDAT"])
-assert len(lines) == 701 * 200
+assert len(lines) == (COLUMNS + 1) * ROWS
+
+ends = [[] for _ in range(9)]
+for place in csv.DictReader(open("review.csv")):
+    if place["issue"] != "bridged":
+        ends[int(place["layer"][1:])].append(int(place["first_column"]) or int(place["last_column"]))
 
 colors = {"traced": (0, 230, 255), "marked": (120, 255, 60), "bridged": (255, 170, 0)}
-sources = set()
+sources, inked = set(), set()
 for line in csv.DictReader(open("depths.csv")):
-    column, row = int(line["column"]), round(float(line["L2_depth_m"]) / 0.05)
-    ink = lines[row * 701 + 1 + column]
-    under_cross = 0 < abs(column - 175) <= 6
-    assert under_cross or tuple(chunks[b"PLTE"][3 * ink:3 * ink + 3]) == colors[line["L2_source"]]
-    sources.add(line["L2_source"])
+    column = int(line["column"])
+    for layer in range(1, 9):
+        source = line[f"L{layer}_source"]
+        if source:
+            at = round(float(line[f"L{layer}_depth_m"]) / 0.05) * (COLUMNS + 1) + 1 + column
+            color = tuple(chunks[b"PLTE"][3 * lines[at]:3 * lines[at] + 3])
+            under_cross = 0 < abs(column - 175) <= 6 or any(abs(column - end) <= 6 for end in ends[layer])
+            assert under_cross or color == colors[source]
+            sources.add(source)
+            inked.add(at)
 
 assert sources == set(colors)
+
+# Away from the crosses, every other pixel is the profile's own gray.
+crossed = {column + along for column in [175, *sum(ends, [])] for along in range(-5, 7)}
+grays = open("profile.pgm", "rb").read()[-COLUMNS * ROWS:].translate(bytes(i * 251 // 255 for i in range(256)))
+expected = bytearray().join(b"\0" + grays[row * COLUMNS:(row + 1) * COLUMNS] for row in range(ROWS))
+for at in inked | {row * (COLUMNS + 1) + 1 + x for row in range(ROWS) for x in crossed if 0 <= x < COLUMNS}:
+    expected[at] = lines[at]
+
+assert lines == expected
