@@ -47,6 +47,10 @@ pub fn Route.site(self) -> (Size, Size) {
   (max(@drill_column - course.sight, 0), min(@drill_column + course.sight + 1, @columns))
 }
 
+fn Route.last_step(self, direction: Direction) -> Size {
+  if direction is :forward { @columns - 1 - @drill_column } else { @drill_column }
+}
+
 // Follows the layers as the bands come in, and keeps only those that it may still look at.
 // `found` has the bands of the columns from `first_column`, and `step` is the last one taken.
 pub type Walk {
@@ -92,7 +96,7 @@ pub fn Walk.new(
     follower.position += direction.sign * follower.tilt
   }
 
-  tracks = Tracks.new(marks, limits.max_gap)
+  tracks = Tracks.new(marks, limits.max_gap, route.last_step(direction))
   losses = List<Loss?>.filled(marks.size, none)
   var walk = Walk { route, direction, limits, tracks, losses, followers, found, first_column }
   walk.advance()
@@ -110,13 +114,7 @@ pub fn Walk.add(edit self, take strip: List<List<Band>>) {
   @advance()
 }
 
-fn Walk.last_step(self) -> Size {
-  if @direction is :forward {
-    @route.columns - 1 - @route.drill_column
-  } else {
-    @route.drill_column
-  }
-}
+fn Walk.last_step(self) -> Size { @route.last_step(@direction) }
 
 pub fn Walk.is_done(self) -> Bool { @step == @last_step() }
 
@@ -187,6 +185,10 @@ fn place_echoes(
   edit faded: List<Size>,
 ) -> Bool {
   column_bands = lookout.found[lookout.column][..]
+  if lookout.found.get(lookout.column + 2 * lookout.sign) is some(coming) {
+    for i in 0..coming.size by 8 { coming.prefetch(i) }
+  }
+
   var scan = Scan {}, has_loss = false
   loop {
     cruise(edit followers, column_bands, lookout.sign, search, edit tracks, edit scan)
@@ -214,7 +216,7 @@ data Scan { follower: Size = 0, band: Size = 0, upper: Int = -nowhere }
 
 // Does what `choose` and `land` would, up to the first layer that isn't an easy case. An easy one
 // is in no gap, is well clear of its neighbors, and has just one band within its search.
-fn cruise(
+simd fn cruise(
   edit followers: [Follower],
   column_bands: [Band],
   sign: Int,

@@ -17,7 +17,7 @@ table Ink | color: [u8; 3] {
 
 const grays = 252  // The rest of the palette is for the inks.
 const cross_arm = 5
-const pieces_per_core = 2  // This many are made before they're written.
+const pieces_per_core = 4  // This many are made before they're written.
 
 data Stroke { left: Size, size: u16, ink: Ink }
 

@@ -42,12 +42,15 @@ spec fn unpacked(runs: [Run], words: [u64], step: Size) -> (Int, Source) {
   (run.row + range_list(run.first_step + 1, step + 1).sum(i => hop_at(words, i) - 1), run.source)
 }
 
-pub fn Track.new(mark: Size) -> Track {
+// It starts with room for `steps`, since many lists that grow together leave holes in memory.
+pub fn Track.new(mark: Size, steps: Size = 0) -> Track {
+  var words = List<u64>()
+  words.reserve_exact(steps / hops_in_word)
   Track {
     size: 1,
     last: Pick { row: mark, source: :marked },
     runs: [Run { first_step: 0, row: mark, source: :marked }],
-    words: [],
+    words,
     open_word: 0,
   }
 }

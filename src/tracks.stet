@@ -51,13 +51,13 @@ pub fn go_down(marks: [Size]) -> Bool {
   }
 }
 
-pub fn Tracks.new(marks: [Size], max_gap: Size) -> Tracks {
+pub fn Tracks.new(marks: [Size], max_gap: Size, steps: Size = 0) -> Tracks {
   require every lower in 0..marks.size {
     every upper in 0..lower { marks[upper] < marks[lower] }
   }
 
   front = Front { step: 0, layer: max(marks.size - 1, 0), row: marks.last() else 0 }
-  Tracks { max_gap, layers: marks.map(row => Track(row)), front }
+  Tracks { max_gap, layers: marks.map(row => Track(row, steps)), front }
 }
 
 // Whether a layer at this row would be below all the upper layers, and above all the lower ones.
