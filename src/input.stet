@@ -6,6 +6,8 @@ import ./profile { Header, PgmError, Profile }
 
 const first_look = 4096     // A header is usually within this many bytes.
 const check_size = 1 << 18  // A file's pixels are checked this many at a time.
+const probes = 16
+const slow_read = 25us
 
 type Contents = open(io.File, system.Stat) | held(List<u8>)
 
@@ -22,7 +24,7 @@ pub fn open(path: Path, most_held: Int) -> Input {
     }
   }
 
-  if opened.header.can_exceed_white() { opened.read_through() }
+  if opened.header.can_exceed_white() or opened.is_slow_to_seek() { opened.read_through() }
   opened
 }
 
@@ -38,6 +40,16 @@ fn open_unchecked(path: Path, most_held: Int) -> Input {
   // A header that's very long, or damaged, is judged on the whole file.
   bytes = file.read_all()
   Input { header: profile.read_header(bytes, bytes.size), contents: :held(bytes) }
+}
+
+// A strip takes a little of every row. That's quick from the system's cache but slow from a disk,
+// so a file that doesn't seem to be cached is read through first. It only affects the speed.
+fn Input.is_slow_to_seek(self) -> Bool {
+  :open(_, stat) = @contents else return false
+  start = Clock.monotonic()
+  var byte = [u8(0); 1]
+  for i in 1..=probes { @read_bytes((stat.size - 1) / probes * i, edit byte) }
+  Clock.monotonic() - start > slow_read * probes
 }
 
 // Reads the pixels in order, and fails if one is damaged.

@@ -15,7 +15,7 @@ import ./scale { Scale, Step }
 import ./tables { Report }
 import ./tracing { Tracing }
 
-const most_held = 1 << 16  // A larger profile is read as it's needed.
+const most_held = 1 << 20  // A larger profile is read as it's needed.
 
 // Follows buried snowfall layers through a radar profile, and marks where it loses them.
 type Command =

@@ -3,7 +3,7 @@
 import os, pathlib, struct, subprocess
 
 PROGRAM = os.environ["PROGRAM"]
-SIZE = b"9000 100"
+SIZE = b"9000 130"  # over the megabyte that is read whole
 
 
 def start(profile, out, **options):
@@ -28,10 +28,10 @@ def wide(white):
     return b"P5 %s %d\n" % (SIZE, white) + b"".join(pairs[level] for level in levels)
 
 
-subprocess.run([PROGRAM, *"sample --out . --columns 9000 --rows 100".split()], check=True,
+subprocess.run([PROGRAM, *"sample --out . --columns 9000 --rows 130".split()], check=True,
                stdout=subprocess.DEVNULL)
 original = pathlib.Path("profile.pgm").read_bytes()
-levels = original[-9000 * 100:]
+levels = original[-9000 * 130:]
 
 os.mkfifo("pipe")
 reader = start("pipe", "whole")
