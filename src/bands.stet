@@ -47,7 +47,8 @@ pub fn Band.brightness(self) -> Size { u16.wrap(@bits) }
 
 pub fn Band.tilt(self) -> Int { i8.wrap(@bits >> 16) }
 
-// Returns each column's bands, from the top down.
+// Returns each column's bands, from the top down. The command takes the strips one at a time, and
+// this joins them so that tests can compare them with the plain version.
 pub fn find(profile: Profile, smoothing: Smoothing) -> List<List<Band>> {
   find_in_strips(profile, smoothing, strip_columns)
 }

@@ -190,10 +190,10 @@ fn place_echoes(
   }
 
   var scan = Scan {}, has_loss = false
-  loop {
+  while scan.follower < followers.size {
     cruise(edit followers, column_bands, lookout.sign, search, edit tracks, edit scan)
     i = scan.follower
-    if i == followers.size { return has_loss }
+    if i == followers.size { break }
 
     lower = followers.get(i + 1)?.position else nowhere
     edit follower = followers[i]
@@ -209,6 +209,8 @@ fn place_echoes(
       faded.push(i)
     }
   }
+
+  has_loss
 }
 
 // How far down a column the work has got, and where the last layer was expected.
@@ -270,7 +272,7 @@ fn Follower.choose(
   search: u8,
 ) -> Band? {
   require cursor <= column_bands.size
-  tested claim if result is some(chosen) { column_bands.any(band => band.row() == chosen.row()) }
+  claim if result is some(chosen) { column_bands.any(band => band.row() == chosen.row()) }
 
   // A band that's halfway to a neighbor or further isn't this layer's to take.
   reach = fine * course.search_rows(search, @course.size)
@@ -302,9 +304,9 @@ fn Follower.land(
   rows: Size,
 ) -> Loss? {
   require @layer < tracks.layers.size
-  tested claim @layer == old @layer and tracks.max_gap == old tracks.max_gap
-  tested claim tracks.layers.size == (old tracks).layers.size
-  tested claim every other in 0..tracks.layers.size {
+  claim @layer == old @layer and tracks.max_gap == old tracks.max_gap
+  claim tracks.layers.size == (old tracks).layers.size
+  claim every other in 0..tracks.layers.size {
     if other != @layer or result is not none { tracks.layers[other] == (old tracks).layers[other] }
   }
 
@@ -349,8 +351,8 @@ fn Follower.coast(
   rows: Size,
   limits: Limits,
 ) -> Loss? {
-  tested claim @layer == old @layer
-  tested claim result is not none or @course.size == (old @course).size + 1
+  claim @layer == old @layer
+  claim result is not none or @course.size == (old @course).size + 1
 
   row = nearest_row(@position)
   if not 0 <= row < rows { return :left_profile }

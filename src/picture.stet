@@ -22,7 +22,7 @@ const pieces_per_core = 4  // This many are made before they're written.
 data Stroke { left: Size, size: u16, ink: Ink }
 
 // A track as it's drawn, on the rows from `top` down to `bottom`. It only has its strokes while
-// those rows are being drawn. They're sorted by row, and `row_ends` says where each row's end.
+// those rows are being drawn. They're sorted by row, and `row_ends` says where each row's stop.
 data Line { top: Size, bottom: Size, row_ends: List<Size> = [], strokes: List<Stroke> = [] }
 
 fn Line.new(picks: Track) -> Line {

@@ -62,9 +62,20 @@ pub fn trace_layers(
   strip_size: bands.StripSize = bands.strip_columns,
 ) -> Tracing {
   require drill_column < found.size, go_down(marks)
-  tested claim result.drill_column == drill_column and result.layer_count() == marks.size
-  tested claim result.backward.tracks.max_gap == limits.max_gap
+  claim result.drill_column == drill_column and result.layer_count() == marks.size
+  claim result.backward.tracks.max_gap == limits.max_gap
     and result.forward.tracks.max_gap == limits.max_gap
+
+  // Layers never cross.
+  tested claim every lower in 0..marks.size {
+    every upper in 0..lower {
+      every column in 0..found.size {
+        if result.pick(upper, column) is some(above) and result.pick(lower, column) is some(below) {
+          above.row < below.row
+        }
+      }
+    }
+  }
 
   // Only the drill site's marks, and bands in their own column, pass for more than a guess.
   tested claim every layer in 0..marks.size {
@@ -99,14 +110,6 @@ pub fn Tracing.pick(self, layer: Size, column: Size) -> Pick? {
   }
 }
 
-pub proof fn layers_never_cross(tracing: Tracing, upper: Size, lower: Size, column: Size) {
-  require upper < lower < tracing.layer_count()
-  claim if tracing.pick(upper, column) is some(above)
-      and tracing.pick(lower, column) is some(below) {
-    above.row < below.row
-  }
-}
-
 // The first and last columns in which a layer has a depth.
 pub fn Tracing.extent(self, layer: Size) -> (Size, Size) {
   require layer < @layer_count()
@@ -122,7 +125,8 @@ pub fn Tracing.extent(self, layer: Size) -> (Size, Size) {
 
 pub data Thickness { rows: Int, source: Source }
 
-// How far it is from a layer down to the next one, where both have a depth.
+// How far it is from a layer down to the next one, where both have a depth. The table works out
+// many at once, and is tested against this.
 pub fn Tracing.thickness(self, layer: Size, column: Size) -> Thickness? {
   require layer + 1 < @layer_count()
   tested claim if result is some(thickness) { thickness.rows > 0 }

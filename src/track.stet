@@ -22,6 +22,7 @@ pub type Track {
   words: List<u64>,
   open_word: u64,  // the hops that don't fill a word yet
 }
+  claim @size > 0
   tested claim @words.size + 1 == @size.ceil_div(hops_in_word)
     and @runs.size > 0
     and @runs[0].first_step == 0

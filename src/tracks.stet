@@ -105,8 +105,8 @@ pub spec fn is_continued(before: Track, after: Track, gap: Int, row: Int) -> Boo
 // and adds nothing, if any of them would touch or cross another layer.
 pub fn Tracks.extend(edit self, layer: Size, bridge: [Size], row: Size) -> Bool {
   require layer < @layers.size, bridge.size <= @max_gap
-  tested claim @max_gap == old @max_gap and @layers.size == (old @layers).size
-  tested claim every other in 0..@layers.size {
+  claim @max_gap == old @max_gap and @layers.size == (old @layers).size
+  claim every other in 0..@layers.size {
     if other != layer or not result { @layers[other] == (old @layers)[other] }
   }
 
@@ -135,7 +135,7 @@ pub fn Tracks.extend(edit self, layer: Size, bridge: [Size], row: Size) -> Bool 
 // A quick `extend` for an echo with no bridge, which returns false unless it's the usual case.
 pub inline fn Tracks.try_hop(edit self, layer: Size, row: Size) -> Bool {
   require layer < @layers.size
-  tested claim every other in 0..@layers.size {
+  claim every other in 0..@layers.size {
     if other != layer or not result { @layers[other] == (old @layers)[other] }
   }
 
