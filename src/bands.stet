@@ -8,7 +8,6 @@
 // 5. A band is a smoothed pixel that is consistent enough, and a peak in its column.
 part plain, fast, window, peaks
 
-import hint
 import masks
 import parallel
 import ./profile { Profile }

@@ -188,7 +188,6 @@ simd fn Sweep.advance(edit self, i: Size, window: Window, edit best: BestTile) {
 
 // Moves every tilt on by one column, for the block of rows from `first`, and keeps their best.
 simd fn judge<first>(pixels: [Sums], moves: [Move], edit lines: [Sums], edit best: BestTile) {
-  hint.no_inline()
   flattest = moves.first() else return
   var sums = [[i16(0); lanes]; block_rows], tilts = [[i16(0); lanes]; block_rows]
   var surviving = [[u16(0); lanes]; block_rows], totals = [[u16(0); lanes]; block_rows]

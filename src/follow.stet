@@ -1,5 +1,4 @@
 // Follows the marked layers from band to band, on one side of the drill site.
-import hint
 import ./bands { Band }
 import ./course { Opening, Trail }
 import ./lines { Line, fine }
@@ -226,7 +225,6 @@ simd fn cruise(
   edit tracks: Tracks,
   edit scan: Scan,
 ) {
-  hint.no_inline()
   reach = fine * Int(search)
   var i = scan.follower, cursor = scan.band, upper = scan.upper
   if cursor > 0 and column_bands[cursor - 1].row() * fine > upper + reach { return }
@@ -398,7 +396,6 @@ fn Follower.learn_brightness(edit self, band: Band) {
   @echoes += 1
   change = fine * band.brightness() - @usual_brightness
   @usual_brightness += if @echoes < brightness_memory {
-    hint.cold_path()
     change / @echoes
   } else {
     change / brightness_memory

@@ -93,7 +93,6 @@ simd fn group_peaks(
   edit waiting: Waiting,
   edit groups: Groups,
 ) {
-  hint.no_inline()
   var sums = [[i16(0); lanes]; tile_rows + 2 * peak_rows]
   var labels = [[i16(0); lanes]; tile_rows + peak_rows]
   for i in 0..2 * peak_rows {
