@@ -17,6 +17,7 @@ None.
 - Marks may come in any order. Two with the same name or in the same row are refused, as is one outside the profile.
 - Meters have at most four decimal places, and a row's height or a column's width is at most 10,000.
 - A 16-bit profile is scaled to 8 bits before it's smoothed.
+- A profile that changes while it's being traced is read again, whole, and traced afresh. No saved file mixes two versions of it.
 - Bands within 4 rows of each other count as one, the brighter.
 - A layer's usual brightness is averaged over about 64 echoes, so it may dim slowly, but a sudden drop to under half is a fade.
 - With layers 50 levels bright in noise of 15, at most about 1 straight layer in 50 is lost in a short dropout.
