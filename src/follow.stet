@@ -305,14 +305,16 @@ fn Follower.land(
   claim @layer == old @layer and tracks.max_gap == old tracks.max_gap
   claim tracks.layers.size == (old tracks).layers.size
   claim every other in 0..tracks.layers.size {
-    if other != @layer or result is not none { tracks.layers[other] == (old tracks).layers[other] }
+    if other != @layer or result is not none {
+      identical(tracks.layers[other], (old tracks).layers[other])
+    }
   }
 
-  tested claim if result is none {
+  claim if result is none {
     @course.is_empty()
       and is_continued(
-        (old tracks).layers[@layer],
-        tracks.layers[@layer],
+        (old tracks).layers[@layer].picks,
+        tracks.layers[@layer].picks,
         (old @course).size,
         band.row(),
       )

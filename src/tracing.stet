@@ -66,17 +66,6 @@ pub fn trace_layers(
   claim result.backward.tracks.max_gap == limits.max_gap
     and result.forward.tracks.max_gap == limits.max_gap
 
-  // Layers never cross.
-  tested claim every lower in 0..marks.size {
-    every upper in 0..lower {
-      every column in 0..found.size {
-        if result.pick(upper, column) is some(above) and result.pick(lower, column) is some(below) {
-          above.row < below.row
-        }
-      }
-    }
-  }
-
   // Only the drill site's marks, and bands in their own column, pass for more than a guess.
   tested claim every layer in 0..marks.size {
     every column in 0..found.size {
@@ -110,10 +99,50 @@ pub fn Tracing.pick(self, layer: Size, column: Size) -> Pick? {
   }
 }
 
+pub proof fn layers_never_cross(tracing: Tracing, upper: Size, lower: Size, column: Size) {
+  require upper < lower < tracing.layer_count()
+  claim if tracing.pick(upper, column) is some(above)
+      and tracing.pick(lower, column) is some(below) {
+    above.row < below.row
+  }
+}
+
+// A stretch of bridged depths is within the allowed gap, and has a depth on either side. So the
+// whole of a bridge has a sure depth at both ends.
+pub proof fn bridges_are_short(tracing: Tracing, layer: Size, first: Size, last: Size) {
+  require layer < tracing.layer_count(), first <= last < tracing.columns
+  require every column in first..=last { tracing.pick(layer, column)?.source == :bridged }
+  claim last + 1 - first <= max(tracing.backward.tracks.max_gap, tracing.forward.tracks.max_gap)
+  claim first == 0 or tracing.pick(layer, first - 1) is not none
+  claim tracing.pick(layer, last + 1) is not none
+
+  drill = tracing.drill_column
+  (backward, forward) = (tracing.backward.tracks, tracing.forward.tracks)
+  prove tracing.pick(layer, drill)?.source == :marked
+  prove last < drill or drill < first
+  if last < drill {
+    prove every step in drill - last..drill - first + 1 {
+      backward.layers[layer].picks.get(step)?.source == :bridged
+    } by {
+      prove tracing.pick(layer, drill - step)?.source == :bridged
+    }
+
+    tracks.gap_is_short(backward.layers[layer].picks, backward.max_gap, drill - last, drill - first)
+  } else {
+    prove every step in first - drill..last - drill + 1 {
+      forward.layers[layer].picks.get(step)?.source == :bridged
+    } by {
+      prove tracing.pick(layer, drill + step)?.source == :bridged
+    }
+
+    tracks.gap_is_short(forward.layers[layer].picks, forward.max_gap, first - drill, last - drill)
+  }
+}
+
 // The first and last columns in which a layer has a depth.
 pub fn Tracing.extent(self, layer: Size) -> (Size, Size) {
   require layer < @layer_count()
-  tested claim every column: Size {
+  claim every column: Size {
     (@pick(layer, column) is not none) == (result.0 <= column <= result.1)
   }
 
@@ -129,7 +158,7 @@ pub data Thickness { rows: Int, source: Source }
 // many at once, and is tested against this.
 pub fn Tracing.thickness(self, layer: Size, column: Size) -> Thickness? {
   require layer + 1 < @layer_count()
-  tested claim if result is some(thickness) { thickness.rows > 0 }
+  claim if result is some(thickness) { thickness.rows > 0 }
 
   upper = try @pick(layer, column)
   lower = try @pick(layer + 1, column)

@@ -20,31 +20,56 @@ pub type Track {
   pub readonly last: Pick,
   pub readonly runs: List<Run>,
   words: List<u64>,
-  open_word: u64,  // the hops that don't fill a word yet
+  open_word: u64,                             // the hops that don't fill a word yet
+  pub readonly picks: ProofOnly<List<Pick>>,  // all that was pushed, which the other fields pack
 }
-  claim @size > 0
-  tested claim @words.size + 1 == @size.ceil_div(hops_in_word)
-    and @runs.size > 0
-    and @runs[0].first_step == 0
-    and @runs[@runs.size - 1].first_step < @size
-    and (every i in 1..@runs.size { @runs[i - 1].first_step < @runs[i].first_step })
-    and (every step in @size..@size.round_up(hops_in_word) {
-      hop_at(@words + [@open_word], step) == 0
+  claim @size > 0 and @picks.size == @size and @last == @picks[@size - 1]
+  claim are_runs_of(@runs, @picks)
+  claim @words.size == (@size - 1) / hops_in_word
+  claim @size % hops_in_word == 0 or @open_word >> (2 * (@size % hops_in_word)) == 0
+  claim every index in 0..@runs.size {
+    every step in @runs[index].first_step + 1..end_of_run(@runs, index, @size) {
+      is_hop(@picks[step - 1], @picks[step], hop_at(@words, @open_word, step))
+    }
+  }
+
+// The runs are in order, and share out all the picks.
+pub spec fn are_runs_of(runs: [Run], picks: [Pick]) -> Bool {
+  runs.size > 0
+    and runs[0].first_step == 0
+    and (every later in 0..runs.size {
+      every earlier in 0..later { runs[earlier].first_step < runs[later].first_step }
     })
-    and (@last.row, @last.source) == unpacked(@runs, @words + [@open_word], @size - 1)
-
-spec fn hop_at(words: [u64], step: Int) -> Int {
-  Int((words[step / hops_in_word] >> (2 * (step % hops_in_word))) & 3)
+    and (every run in runs {
+      run.first_step < picks.size and picks[run.first_step].row == run.row
+    })
+    and every index in 0..runs.size {
+      every step in runs[index].first_step..end_of_run(runs, index, picks.size) {
+        picks[step].source == runs[index].source
+      }
+    }
 }
 
-// A step's row and source.
-spec fn unpacked(runs: [Run], words: [u64], step: Size) -> (Int, Source) {
-  run = runs[runs.count(each => each.first_step <= step) - 1]
-  (run.row + range_list(run.first_step + 1, step + 1).sum(i => hop_at(words, i) - 1), run.source)
+pub spec fn end_of_run(runs: [Run], index: Int, size: Int) -> Int {
+  if 0 <= index + 1 < runs.size { runs[index + 1].first_step } else { size }
+}
+
+spec fn is_hop(before: Pick, pick: Pick, hop: Int) -> Bool {
+  hop <= 2 and pick.row == before.row + hop - 1
+}
+
+spec fn hop_at(words: [u64], open_word: u64, step: Int) -> Int {
+  hop_in(words.get(step / hops_in_word) else open_word, step % hops_in_word)
+}
+
+spec fn hop_in(word: u64, index: Int) -> Int {
+  if 0 <= index < hops_in_word { Int((word >> (2 * index)) & 3) } else { 0 }
 }
 
 // It starts with room for `steps`, since many lists that grow together leave holes in memory.
 pub fn Track.new(mark: Size, steps: Size = 0) -> Track {
+  claim result.picks == [Pick { row: mark, source: :marked }]
+
   var words = List<u64>()
   words.reserve_exact(steps / hops_in_word)
   Track {
@@ -53,26 +78,33 @@ pub fn Track.new(mark: Size, steps: Size = 0) -> Track {
     runs: [Run { first_step: 0, row: mark, source: :marked }],
     words,
     open_word: 0,
+    picks: proof_only([Pick { row: mark, source: :marked }]),
   }
 }
 
 pub fn Track.push(edit self, pick: Pick) {
+  claim @picks == old @picks + [pick]
+
   if @size % hops_in_word == 0 { @words.push(replace(edit @open_word, 0)) }
   if @size % longest_run != 0 and hop_between(@last, pick) is some(hop) {
-    @open_word |= hop << (2 * (@size % hops_in_word))
+    @open_word = with_hop(@open_word, @size % hops_in_word, hop)
   } else {
     @runs.push(Run { first_step: @size, row: pick.row, source: pick.source })
   }
 
   (@last, @size) = (pick, @size + 1)
+  @picks = proof_only(@picks + [pick])
 }
 
 // Pushes the pick and returns true, if that takes no new word or run.
 pub inline fn Track.try_hop(edit self, pick: Pick) -> Bool {
+  claim if result { @picks == old @picks + [pick] } else { self == old self }
+
   if @size % hops_in_word == 0 { return false }
   hop = hop_between(@last, pick) else return false
-  @open_word |= hop << (2 * (@size % hops_in_word))
+  @open_word = with_hop(@open_word, @size % hops_in_word, hop)
   (@last.row, @size) = (pick.row, @size + 1)
+  @picks = proof_only(@picks + [pick])
   true
 }
 
@@ -81,33 +113,97 @@ inline fn hop_between(before: Pick, pick: Pick) -> u64? {
   if 0 <= hop <= 2 and pick.source == before.source { u64(hop) } else { none }
 }
 
+inline fn with_hop(word: u64, index: Size, hop: u64) -> u64 {
+  proved require index < hops_in_word and hop <= 2 and word >> (2 * index) == 0
+  claim hop_in(result, index) == hop
+  claim every other in 0..32 {
+    other == index or hop_in(result, other) == hop_in(word, other)
+  }
+
+  claim index + 1 == hops_in_word or result >> (2 * index + 2) == 0
+
+  word | (hop << (2 * index))
+}
+
 pub fn Track.get(self, step: Size) -> Pick? {
+  claim result == @picks.get(step)
+
   if step < @size { @at(step) } else { none }
 }
 
 pub fn Track.at(self, step: Size) -> Pick {
   require step < @size
-  tested claim (result.row, result.source) == unpacked(@runs, @words + [@open_word], step)
+  claim result == @picks[step]
 
   if step == @size - 1 { return @last }
   run = @runs[@run_at(step)]
   var row: Int = run.row, next = run.first_step + 1
   while next <= step {
+    invariant run.first_step < next <= step + 1 and row == @picks[next - 1].row
+
     count = min(hops_in_word - next % hops_in_word, step + 1 - next)
-    word = @hops_from(next) <<% (64 - 2 * count)
-    row += word.count_ones() + (word & 0xaaaa_aaaa_aaaa_aaaa).count_ones() - count
+    word = @hops_from(next)
+    prove every i in 0..count {
+      is_hop(@picks[next + i - 1], @picks[next + i], hop_in(word, i))
+    }
+
+    prove every i in 0..count + 1 { @picks[next + i - 1].row == row + hop_total(word, i) - i }
+    row += add_hops(word, count) - count
     next += count
   }
 
   Pick { row, source: run.source }
 }
 
+spec fn hop_total(word: u64, count: Int) -> Int {
+  if count <= 0 { 0 } else { hop_total(word, count - 1) + hop_in(word, count - 1) }
+}
+
+// Adds up a word's first hops, by counting each upper bit twice.
+inline fn add_hops(word: u64, count: Size) -> Int {
+  proved require 1 <= count <= hops_in_word
+  claim result == hop_total(word, count) by { counting_adds_hops(word, count) }
+
+  kept = word <<% (64 - 2 * count)
+  kept.count_ones() + (kept & 0xaaaa_aaaa_aaaa_aaaa).count_ones()
+}
+
+spec fn counted(word: u64) -> Int {
+  word.count_ones() + (word & 0xaaaa_aaaa_aaaa_aaaa).count_ones()
+}
+
+proof fn counting_one_hop(word: u64) {
+  claim counted(word) == counted(word <<% 2) + Int(word >> 62) by bits
+}
+
+proof fn counting_adds_hops(word: u64, count: Int) {
+  require 1 <= count <= hops_in_word
+  claim counted(word <<% (64 - 2 * count)) == hop_total(word, count)
+
+  kept = word <<% (64 - 2 * count)
+  counting_one_hop(kept)
+  prove Int(kept >> 62) == hop_in(word, count - 1) by bits
+  if count > 1 {
+    counting_adds_hops(word, count - 1)
+    prove kept <<% 2 == word <<% (64 - 2 * (count - 1)) by bits
+  } else {
+    prove counted(kept <<% 2) == 0 by bits
+  }
+}
+
 // The hops from a step to the end of its word.
 fn Track.hops_from(self, step: Size) -> u64 {
+  claim every i in 0..hops_in_word - step % hops_in_word {
+    hop_in(result, i) == hop_at(@words, @open_word, step + i)
+  }
+
   (@words.get(step / hops_in_word) else @open_word) >> (2 * (step % hops_in_word))
 }
 
 fn Track.run_at(self, step: Size) -> Size {
+  proved require step < @size
+  claim result < @runs.size and @runs[result].first_step <= step < end_of_run(@runs, result, @size)
+
   // Most looks are at a recent step.
   for index in reverse max(@runs.size - 4, 0)..@runs.size {
     if @runs[index].first_step <= step { return index }

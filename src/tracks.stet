@@ -12,9 +12,9 @@ inline fn Front.is_passed_by(self, step: Size, layer: Size, row: Size) -> Bool {
 
 // Layers are numbered from the top. A layer's track has no holes, and stops where the layer does.
 pub type Tracks { pub readonly max_gap: Size, pub readonly layers: List<Track>, front: Front }
-  tested claim are_in_order(@layers)
-  tested claim every picks in @layers { has_only_short_gaps(picks, @max_gap) }
-  tested claim @layers.is_empty() or is_front(@layers, @front)
+  claim are_in_order(@layers)
+  claim every track in @layers { has_only_short_gaps(track.picks, @max_gap) }
+  claim @layers.is_empty() or is_front(@layers, @front)
 
 spec fn is_front(layers: [Track], front: Front) -> Bool {
   front.layer < layers.size
@@ -29,20 +29,32 @@ pub spec fn are_in_order(layers: [Track]) -> Bool {
   every lower in 0..layers.size {
     every upper in 0..lower {
       every step in 0..min(layers[upper].size, layers[lower].size) {
-        layers[upper].at(step).row < layers[lower].at(step).row
+        layers[upper].picks[step].row < layers[lower].picks[step].row
       }
     }
   }
 }
 
 // Each run of guesses has a mark or an echo at both ends, and is at most `max_gap` long.
-pub spec fn has_only_short_gaps(picks: Track, max_gap: Int) -> Bool {
+pub spec fn has_only_short_gaps(picks: [Pick], max_gap: Int) -> Bool {
   picks.size > 0
-    and picks.at(0).source == :marked
-    and picks.at(picks.size - 1).source != :bridged
+    and picks[0].source == :marked
+    and picks[picks.size - 1].source != :bridged
     and every start in 0..picks.size - max_gap {
-      any step in start..=start + max_gap { picks.at(step).source != :bridged }
+      any step in start..=start + max_gap { picks[step].source != :bridged }
     }
+}
+
+pub proof fn gap_is_short(picks: [Pick], max_gap: Size, first: Int, last: Int) {
+  require has_only_short_gaps(picks, max_gap), 0 <= first <= last
+  require every step in first..last + 1 { picks.get(step)?.source == :bridged }
+  claim last + 1 - first <= max_gap and last + 1 < picks.size
+
+  prove picks.get(last)?.source == :bridged
+
+  if last + 1 - first > max_gap {
+    prove any step in first..=first + max_gap { picks[step].source != :bridged }
+  }
 }
 
 pub fn go_down(marks: [Size]) -> Bool {
@@ -56,23 +68,28 @@ pub fn Tracks.new(marks: [Size], max_gap: Size, steps: Size = 0) -> Tracks {
     every upper in 0..lower { marks[upper] < marks[lower] }
   }
 
+  claim result.max_gap == max_gap and result.layers.size == marks.size
+  claim every layer, track in result.layers {
+    track.picks == [Pick { row: marks[layer], source: :marked }]
+  }
+
   front = Front { step: 0, layer: max(marks.size - 1, 0), row: marks.last() else 0 }
   Tracks { max_gap, layers: marks.map(row => Track(row, steps)), front }
 }
 
 // Whether a layer at this row would be below all the upper layers, and above all the lower ones.
-spec fn fits(layers: [Track], layer: Int, step: Size, row: Int) -> Bool {
+pub spec fn fits(layers: [Track], layer: Int, step: Int, row: Int) -> Bool {
   every other in 0..layers.size {
-    if step < layers[other].size {
-      (other >= layer or layers[other].at(step).row < row)
-        and (other <= layer or row < layers[other].at(step).row)
+    if 0 <= step < layers[other].size {
+      (other >= layer or layers[other].picks[step].row < row)
+        and (other <= layer or row < layers[other].picks[step].row)
     }
   }
 }
 
 pub fn Tracks.has_room(self, layer: Size, step: Size, row: Int) -> Bool {
   require layer < @layers.size
-  tested claim result == fits(@layers, layer, step, row)
+  claim result == fits(@layers, layer, step, row)
 
   // The layers are in order, so only the nearest on each side that has got this far needs a look.
   for upper in reverse 0..layer {
@@ -89,16 +106,23 @@ pub fn Tracks.has_room(self, layer: Size, step: Size, row: Int) -> Bool {
 }
 
 // Whether `after` is `before`, then `gap` bridged picks, and then an echo at `row`.
-pub spec fn is_continued(before: Track, after: Track, gap: Int, row: Int) -> Bool {
+pub spec fn is_continued(before: [Pick], after: [Pick], gap: Int, row: Int) -> Bool {
   after.size == before.size + gap + 1 and every step in 0..after.size {
     if step < before.size {
-      after.at(step) == before.at(step)
+      after[step] == before[step]
     } else if step < before.size + gap {
-      after.at(step).source == :bridged
+      after[step].source == :bridged
     } else {
-      after.at(step).source == :traced and after.at(step).row == row
+      after[step].source == :traced and after[step].row == row
     }
   }
+}
+
+// Whether the guessed rows in `bridge`, and then an echo at `row`, keep clear of the other layers.
+pub spec fn can_continue(layers: [Track], layer: Size, bridge: [Size], row: Int) -> Bool {
+  layer < layers.size
+    and (every i, guess in bridge { fits(layers, layer, layers[layer].size + i, guess) })
+    and fits(layers, layer, layers[layer].size + bridge.size, row)
 }
 
 // Continues a layer with the guessed rows in `bridge`, and then an echo at `row`. Returns false,
@@ -107,15 +131,19 @@ pub fn Tracks.extend(edit self, layer: Size, bridge: [Size], row: Size) -> Bool 
   require layer < @layers.size, bridge.size <= @max_gap
   claim @max_gap == old @max_gap and @layers.size == (old @layers).size
   claim every other in 0..@layers.size {
-    if other != layer or not result { @layers[other] == (old @layers)[other] }
+    if other != layer or not result { identical(@layers[other], (old @layers)[other]) }
   }
 
-  tested claim if result {
-    is_continued((old @layers)[layer], @layers[layer], bridge.size, row)
+  claim if result {
+    is_continued((old @layers)[layer].picks, @layers[layer].picks, bridge.size, row)
   }
+
+  claim result == can_continue(old @layers, layer, bridge, row)
 
   start = @layers[layer].size
   for i, guess in bridge {
+    invariant every done in 0..i { fits(@layers, layer, start + done, bridge[done]) }
+
     if not @has_room(layer, start + i, guess) { return false }
   }
 
@@ -126,24 +154,56 @@ pub fn Tracks.extend(edit self, layer: Size, bridge: [Size], row: Size) -> Bool 
     return false
   }
 
-  edit picks = @layers[layer]
-  for guess in bridge { picks.push(Pick { row: guess, source: :bridged }) }
-  picks.push(Pick { row, source: :traced })
+  append(edit @layers[layer], bridge, row, proof_only(@max_gap))
   true
+}
+
+inline fn append(edit track: Track, bridge: [Size], row: Size, max_gap: ProofOnly<Size>) {
+  proved require has_only_short_gaps(track.picks, max_gap) and bridge.size <= max_gap
+  claim is_continued(old track.picks, track.picks, bridge.size, row)
+  claim every i, guess in bridge { track.picks[old track.size + i].row == guess }
+  claim has_only_short_gaps(track.picks, max_gap) by {
+    keeps_gaps_short(old track.picks, track.picks, bridge.size, row, max_gap)
+  }
+
+  for i, guess in bridge {
+    invariant track.size == old track.size + i
+    invariant every step in 0..old track.size { track.picks[step] == (old track.picks)[step] }
+    invariant every done in 0..i {
+      track.picks[old track.size + done] == Pick { row: bridge[done], source: :bridged }
+    }
+
+    track.push(Pick { row: guess, source: :bridged })
+  }
+
+  track.push(Pick { row, source: :traced })
+}
+
+proof fn keeps_gaps_short(before: [Pick], after: [Pick], gap: Int, row: Int, max_gap: Int) {
+  require 0 <= gap <= max_gap,
+    has_only_short_gaps(before, max_gap),
+    is_continued(before, after, gap, row)
+  claim has_only_short_gaps(after, max_gap)
+
+  prove after[before.size - 1].source != :bridged and after[after.size - 1].source != :bridged
 }
 
 // A quick `extend` for an echo with no bridge, which returns false unless it's the usual case.
 pub inline fn Tracks.try_hop(edit self, layer: Size, row: Size) -> Bool {
   require layer < @layers.size
+  claim @max_gap == old @max_gap and @layers.size == (old @layers).size
   claim every other in 0..@layers.size {
-    if other != layer or not result { @layers[other] == (old @layers)[other] }
+    if other != layer or not result { identical(@layers[other], (old @layers)[other]) }
   }
 
-  tested claim if result { is_continued((old @layers)[layer], @layers[layer], 0, row) }
+  claim if result {
+    is_continued((old @layers)[layer].picks, @layers[layer].picks, 0, row)
+  }
 
   step = @layers[layer].size
   if not @front.is_passed_by(step, layer, row) { return false }
   if not @layers[layer].try_hop(Pick { row, source: :traced }) { return false }
+  proof keeps_gaps_short((old @layers)[layer].picks, @layers[layer].picks, 0, row, @max_gap)
   @front = Front { step, layer, row }
   true
 }

@@ -13,7 +13,7 @@ test "a layer can't touch another, even past one that has ended" {
   before = tracks
   expect not tracks.extend(0, [], 5)
   expect not tracks.extend(0, [3, 6], 3)
-  expect tracks == before
+  expect tracks.layers.map(listed) == before.layers.map(listed) and tracks.front == before.front
   expect tracks.extend(0, [4, 4], 4)
   expect not tracks.extend(1, [], 4)
 }
