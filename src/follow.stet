@@ -1,9 +1,12 @@
 // Follows the marked layers from band to band, on one side of the drill site.
+part follow_rules
+
 import ./bands { Band }
 import ./course { Opening, Trail }
 import ./lines { Line, fine }
 import ./strands { Lookout, bands_near }
-import ./tracks { Tracks, go_down, is_continued }
+import ./track { Track }
+import ./tracks { Tracks, go_down, has_band, is_continued }
 
 const tilt_memory = 4         // A layer's tilt is averaged over about this many columns,
 const brightness_memory = 64  // and its usual brightness over this many.
@@ -23,8 +26,22 @@ pub table Direction | sign: Int {
 // Why a layer stops before the route does.
 pub type Loss = faded | too_close | left_profile | unconfirmed
 
-// `losses` has none for a layer that reaches the end of the route.
-pub data Side { tracks: Tracks, losses: List<Loss?> } where losses.size == tracks.layers.size
+// A finished walk. `losses` has none for a layer that reaches the end of the route.
+pub type Side { pub readonly tracks: Tracks, pub readonly losses: List<Loss?> }
+  claim @losses.size == @tracks.layers.size
+  claim every layer, track in @tracks.layers {
+    explains(@losses[layer], @tracks.found.size - track.size, @tracks.max_gap)
+  }
+
+// Whether a loss, or the lack of one, goes with a layer that has no depth for its last steps.
+pub spec fn explains(loss: Loss?, missing: Int, max_gap: Int) -> Bool {
+  match loss {
+    none => missing == 0
+    some(:faded) => missing > max_gap
+    some(:unconfirmed) => 0 < missing <= max_gap
+    some(:too_close | :left_profile) => missing > 0
+  }
+}
 
 // A layer that hasn't been lost yet.
 data Follower {
@@ -46,15 +63,15 @@ pub fn Route.site(self) -> (Size, Size) {
   (max(@drill_column - course.sight, 0), min(@drill_column + course.sight + 1, @columns))
 }
 
-fn Route.last_step(self, direction: Direction) -> Size {
+pub fn Route.last_step(self, direction: Direction) -> Size {
   if direction is :forward { @columns - 1 - @drill_column } else { @drill_column }
 }
 
 // Follows the layers as the bands come in, and keeps only those that it may still look at.
 // `found` has the bands of the columns from `first_column`, and `step` is the last one taken.
 pub type Walk {
-  route: Route,
-  direction: Direction,
+  pub readonly route: Route,
+  pub readonly direction: Direction,
   limits: Limits,
   pub readonly tracks: Tracks,
   losses: List<Loss?>,
@@ -63,6 +80,15 @@ pub type Walk {
   first_column: Size,
   step: Size = 0,
 }
+  claim @tracks.max_gap == @limits.max_gap and @losses.size == @tracks.layers.size
+  claim @step < @tracks.found.size <= @route.last_step(@direction) + 1
+  claim is_window(@found, @route.drill_column - @first_column, @direction, @tracks.found)
+  claim are_in_step(@followers, @tracks, @step) and are_accounted_for(@followers, @losses)
+  claim every layer, track in @tracks.layers {
+    @losses[layer] is none
+      or @losses[layer] != :unconfirmed
+        and explains(@losses[layer], @step + 1 - track.size, @limits.max_gap)
+  }
 
 // `found` has the bands of the route's site, and `marks` has each layer's row at the drill site.
 pub fn Walk.new(
@@ -72,7 +98,10 @@ pub fn Walk.new(
   direction: Direction,
   limits: Limits,
 ) -> Walk {
-  require go_down(marks)
+  require go_down(marks), found.size == route.site().1 - route.site().0
+  claim result.route == route and result.direction == direction
+  claim result.tracks.marks == marks and result.tracks.max_gap == limits.max_gap
+  claim result.tracks.found == outward(found, route.drill_column - route.site().0, direction)
 
   first_column = route.site().0
   site = Lookout { found, column: route.drill_column - first_column, sign: direction.sign }
@@ -86,6 +115,10 @@ pub fn Walk.new(
 
   var cursor: Size = 0
   for i, edit follower in followers {
+    invariant followers.size == marks.size and every layer, each in followers {
+      each.layer == layer and each.course.is_empty() and each.loss is none
+    }
+
     upper = marks.get(i - 1).map(row => row * fine) else -nowhere
     lower = marks.get(i + 1).map(row => row * fine) else nowhere
     if follower.choose(upper, lower, column_bands, edit cursor, limits.search) is some(band) {
@@ -95,15 +128,33 @@ pub fn Walk.new(
     follower.position += direction.sign * follower.tilt
   }
 
-  tracks = Tracks.new(marks, limits.max_gap, route.last_step(direction))
+  var tracks = Tracks.new(marks, limits.max_gap, route.last_step(direction))
+  tracks.note_bands(proof_only(outward(found, route.drill_column - first_column, direction)))
   losses = List<Loss?>.filled(marks.size, none)
   var walk = Walk { route, direction, limits, tracks, losses, followers, found, first_column }
   walk.advance()
   walk
 }
 
-// Takes the bands of the next columns outward, which are in the order of the route.
-pub fn Walk.add(edit self, take strip: List<List<Band>>) {
+// Takes the bands of the columns from `first`, which have to be the next ones outward.
+pub fn Walk.add(edit self, first: Size, take strip: List<List<Band>>) {
+  require first + strip.size <= @route.columns
+  require if @direction is :forward {
+    first == @first_column + @found.size
+  } else {
+    first + strip.size == @first_column
+  }
+
+  claim @is_like(old self)
+  claim @tracks.found == old @tracks.found + in_order_of(@direction, old strip)
+  claim old @tracks.found.size
+    == if @direction is :forward {
+      first - @route.drill_column
+    } else {
+      @route.drill_column + 1 - first - (old strip).size
+    }
+
+  @tracks.note_bands(proof_only(in_order_of(@direction, strip)))
   if @direction is :backward {
     @first_column -= strip.size
     swap(edit @found, edit strip)
@@ -113,64 +164,136 @@ pub fn Walk.add(edit self, take strip: List<List<Band>>) {
   @advance()
 }
 
+// Whether it's the same walk, however far it has got.
+pub spec fn Walk.is_like(self, before: Walk) -> Bool {
+  @route == before.route
+    and @direction == before.direction
+    and @tracks.marks == before.tracks.marks
+    and @tracks.max_gap == before.tracks.max_gap
+}
+
 fn Walk.last_step(self) -> Size { @route.last_step(@direction) }
 
 pub fn Walk.is_done(self) -> Bool { @step == @last_step() }
 
 // How many steps have all the picks that they'll ever have. An open gap may yet be bridged.
 pub fn Walk.settled_steps(self) -> Size {
+  if @is_done() { return @step + 1 }
   @followers.map(follower => @tracks.layers[follower.layer].size).min() else @step + 1
 }
 
-pub fn Walk.into_side(take self) -> Side { Side { tracks: take @tracks, losses: take @losses } }
+// A layer that's still in a gap at the end of the route is lost.
+pub fn Walk.into_side(take self) -> Side {
+  require @is_done()
+  claim identical(result.tracks, old @tracks)
+  claim result.tracks.found.size == (old @route).last_step(old @direction) + 1
+
+  Walk { tracks, followers, losses, .. } = take self
+  spec before = losses
+  var ends = losses
+  for i, follower in followers {
+    invariant ends.size == before.size and every layer in 0..ends.size {
+      ends[layer]
+        == if any f in followers[..i] { f.layer == layer and not f.course.is_empty() } {
+          some(Loss.unconfirmed)
+        } else {
+          before[layer]
+        }
+    }
+
+    if not follower.course.is_empty() { ends[follower.layer] = :unconfirmed }
+  }
+
+  Side { tracks, losses: ends }
+}
 
 // Takes each step from which all that's in sight has been found.
 fn Walk.advance(edit self) {
-  sign = @direction.sign
+  claim @is_like(old self) and @tracks.found == old @tracks.found
+
   drill = @route.drill_column - @first_column
   last_found = if @direction is :forward { @found.size - 1 - drill } else { drill }
   last = if last_found == @last_step() { last_found } else { last_found - course.sight }
   var faded = List<Size>()
-  for step in @step + 1..last + 1 {
-    lookout = Lookout { found: @found, column: drill + sign * step, sign }
+  while @step < last {
+    invariant @is_like(old self) and @tracks.found == old @tracks.found
 
-    // Echoes are placed first, so that a faded layer gives way to one that can be seen.
-    faded.clear()
-    var has_loss =
-      place_echoes(edit @followers, lookout, edit @tracks, @route.rows, @limits.search, edit faded)
-
-    for i in faded {
-      edit follower = @followers[i]
-      follower.loss = follower.coast(lookout, @tracks, step, @route.rows, @limits)
-      follower.position += sign * follower.tilt
-      if follower.loss is not none { has_loss = true }
-    }
-
-    if has_loss {
-      for follower in @followers { @losses[follower.layer] = follower.loss }
-      @followers.retain(follower => follower.loss is none)
-    }
-
-    @step = step
-  }
-
-  if @is_done() {
-    for follower in @followers.take() {
-      if not follower.course.is_empty() { @losses[follower.layer] = :unconfirmed }
-    }
-
-    @found = []
-    return
+    @take_step(edit faded)
   }
 
   // A faded layer looks around from where its gap began, too.
-  oldest = drill + sign * (@settled_steps() - 1 - course.sight)
+  oldest = drill + @direction.sign * (@settled_steps() - 1 - course.sight)
   if @direction is :backward {
-    @found.truncate(oldest + 1)
+    @found.truncate(if @is_done() { 0 } else { oldest + 1 })
   } else if oldest > 0 {
     @found.remove_range(0, oldest)
     @first_column += oldest
   }
+}
+
+// Moves every layer on by one column. `faded` is only scratch space.
+fn Walk.take_step(edit self, edit faded: List<Size>) {
+  proved require @step + 1 < @tracks.found.size
+  claim @is_like(old self) and @tracks.found == old @tracks.found and @step == old @step + 1
+
+  (step, sign) = (@step + 1, @direction.sign)
+  column = @route.drill_column - @first_column + sign * step
+  lookout = Lookout { found: @found, column, sign }
+
+  // Echoes are placed first, so that a faded layer gives way to one that can be seen.
+  faded.clear()
+  var has_loss = place_echoes(
+    edit @followers,
+    lookout,
+    edit @tracks,
+    proof_only(step),
+    @route.rows,
+    @limits.search,
+    edit faded,
+  )
+
+  spec placed = @followers
+  for done, i in faded {
+    invariant @followers.size == placed.size and every k, follower in @followers {
+      follower.layer == placed[k].layer
+        and (has_loss or follower.loss is none)
+        and if faded[done..].has(k) {
+          identical(follower, placed[k])
+        } else {
+          follower.has_moved(@tracks, step)
+        }
+    }
+
+    edit follower = @followers[i]
+    follower.loss = follower.coast(lookout, @tracks, step, @route.rows, @limits)
+    follower.position += sign * follower.tilt
+    if follower.loss is not none { has_loss = true }
+  }
+
+  prove every follower in @followers { follower.has_moved(@tracks, step) }
+  if has_loss { drop_lost(edit @followers, edit @losses) }
+  @step = step
+}
+
+fn drop_lost(edit followers: List<Follower>, edit losses: [Loss?]) {
+  proved require are_top_down(followers, losses.size)
+  claim losses.size == old losses.size and are_top_down(followers, losses.size)
+  claim identical(followers, (old followers).filter(follower => follower.loss is none))
+  claim every follower in old followers { losses[follower.layer] == follower.loss }
+  claim every layer, loss in losses {
+    loss == (old losses)[layer] or any follower in old followers { follower.layer == layer }
+  }
+
+  for i, follower in followers {
+    invariant every done in 0..i { losses[followers[done].layer] == followers[done].loss }
+    invariant every layer, loss in losses {
+      loss == (old losses)[layer] or any each in followers { each.layer == layer }
+    }
+
+    losses[follower.layer] = follower.loss
+  }
+
+  followers.retain(follower => follower.loss is none)
 }
 
 // Lands each layer that has an echo in the lookout's column, and lists the others in `faded`.
@@ -179,10 +302,18 @@ fn place_echoes(
   edit followers: [Follower],
   lookout: Lookout,
   edit tracks: Tracks,
+  step: ProofOnly<Size>,
   rows: Size,
   search: u8,
   edit faded: List<Size>,
 ) -> Bool {
+  proved require faded.is_empty() and are_in_step(followers, tracks, step - 1)
+  proved require step < tracks.found.size
+  proved require if lookout.found.get(lookout.column) is some(here) { here == tracks.found[step] }
+  claim changes_only(old followers, old tracks, followers, tracks, 0, followers.size)
+  claim lists_faded(old followers, followers, tracks, step, faded, followers.size)
+  claim result or every follower in followers { follower.loss is none }
+
   column_bands = lookout.found[lookout.column][..]
   if lookout.found.get(lookout.column + 2 * lookout.sign) is some(coming) {
     for i in 0..coming.size by 8 { coming.prefetch(i) }
@@ -190,7 +321,11 @@ fn place_echoes(
 
   var scan = Scan {}, has_loss = false
   while scan.follower < followers.size {
-    cruise(edit followers, column_bands, lookout.sign, search, edit tracks, edit scan)
+    invariant changes_only(old followers, old tracks, followers, tracks, 0, scan.follower)
+    invariant lists_faded(old followers, followers, tracks, step, faded, scan.follower)
+    invariant has_loss or every follower in followers { follower.loss is none }
+
+    cruise(edit followers, column_bands, lookout.sign, search, edit tracks, step, edit scan)
     i = scan.follower
     if i == followers.size { break }
 
@@ -223,13 +358,31 @@ simd fn cruise(
   sign: Int,
   search: u8,
   edit tracks: Tracks,
+  step: ProofOnly<Size>,
   edit scan: Scan,
 ) {
+  proved require are_top_down(followers, tracks.layers.size) and scan.follower <= followers.size
+  proved require every k in scan.follower..followers.size { followers[k].is_at(tracks, step - 1) }
+  proved require step < tracks.found.size and column_bands == tracks.found[step]
+  claim old scan.follower <= scan.follower
+  claim has_cruised(
+    old followers,
+    old tracks,
+    followers,
+    tracks,
+    step,
+    old scan.follower,
+    scan.follower,
+  )
+
   reach = fine * Int(search)
   var i = scan.follower, cursor = scan.band, upper = scan.upper
   if cursor > 0 and column_bands[cursor - 1].row() * fine > upper + reach { return }
 
   while i < followers.size and cursor < column_bands.size {
+    invariant scan.follower <= i
+    invariant has_cruised(old followers, old tracks, followers, tracks, step, scan.follower, i)
+
     position = followers[i].position
     band = column_bands[cursor]
     miss = band.row() * fine - position
@@ -302,8 +455,9 @@ fn Follower.land(
   rows: Size,
 ) -> Loss? {
   require @layer < tracks.layers.size
-  claim @layer == old @layer and tracks.max_gap == old tracks.max_gap
-  claim tracks.layers.size == (old tracks).layers.size
+  proved require has_band(tracks.found, tracks.layers[@layer].size + @course.size, band.row())
+  claim @layer == old @layer and @loss == old @loss and tracks.is_like(old tracks)
+  claim result is none | some(:too_close | :left_profile)
   claim every other in 0..tracks.layers.size {
     if other != @layer or result is not none {
       identical(tracks.layers[other], (old tracks).layers[other])
@@ -353,6 +507,9 @@ fn Follower.coast(
 ) -> Loss? {
   claim @layer == old @layer
   claim result is not none or @course.size == (old @course).size + 1
+  claim result != :unconfirmed
+  claim if result == :faded { (old @course).size == limits.max_gap }
+  claim if result is none { (old @course).size != limits.max_gap }
 
   row = nearest_row(@position)
   if not 0 <= row < rows { return :left_profile }

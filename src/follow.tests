@@ -1,25 +1,4 @@
-import ./track { Pick, Track }
-
-// Whether each depth that isn't labeled as bridged is its layer's mark, or a band in its column.
-spec fn has_honest_labels(
-  layers: [Track],
-  found: [[Band]],
-  drill_column: Int,
-  marks: [Size],
-  direction: Direction,
-) -> Bool {
-  layers.size == marks.size and every layer in 0..layers.size {
-    every step in 0..layers[layer].size {
-      pick = layers[layer].at(step)
-      column = if direction is :forward { drill_column + step } else { drill_column - step }
-      match pick.source {
-        :marked => step == 0 and pick.row == marks[layer]
-        :traced => 0 <= column < found.size and found[column].any(band => band.row() == pick.row)
-        :bridged => true
-      }
-    }
-  }
-}
+import ./track { Pick }
 
 // These routes are so short that all of one is its site.
 fn follow(
@@ -31,8 +10,6 @@ fn follow(
   limits: Limits,
 ) -> Side {
   require drill_column < found.size <= course.sight, go_down(marks)
-  tested claim result.tracks.max_gap == limits.max_gap
-  tested claim has_honest_labels(result.tracks.layers, found, drill_column, marks, direction)
 
   route = Route { columns: found.size, rows, drill_column }
   Walk(found.list(), route, marks, direction, limits).into_side()

@@ -64,22 +64,24 @@ fn trace_in_strips(radar: Input, job: Job, take blank: Output) -> (Tracing, Outp
     ((first, end)) => {
       var scratch = List<u8>()
       strip = Strip { first, end, columns: job.route.columns, rows: job.route.rows }
-      bands.find_in_strip(strip, job.smoothing, (at, edit levels) => {
+      found = bands.find_in_strip(strip, job.smoothing, (at, edit levels) => {
         radar.read_levels(at, edit levels, edit scratch)
       })
+
+      (first, found)
     },
-    (edit progress, take found) => progress.add(found, job),
+    (edit progress, take found) => progress.add(found.0, take found.1, job),
   )
 
   finished = take tracer else panic("every route has a drill site")
   (finished.finish(), output)
 }
 
-fn Progress.add(edit self, take found: List<List<Band>>, job: Job) {
+fn Progress.add(edit self, first: Size, take found: List<List<Band>>, job: Job) {
   if edit @tracer is some(started) {
-    started.add(found)
+    started.add(first, found)
   } else {
-    @tracer = Tracer(found, job.route, job.mark_rows(), job.limits)
+    @tracer = Tracer(first, found, job.route, job.mark_rows(), job.limits)
   }
 
   if @tracer is some(tracer) and tracer.backward.is_done() {

@@ -2,10 +2,38 @@
 import ./bands { Band }
 import ./follow { Direction, Limits, Loss, Route, Side, Walk }
 import ./track { Pick, Source }
-import ./tracks { go_down }
+import ./tracks { Tracks, go_down }
 
-pub data Tracing { columns: Size, drill_column: Size, backward: Side, forward: Side }
-  where drill_column < columns, backward.tracks.layers.size == forward.tracks.layers.size
+pub type Tracing {
+  pub readonly columns: Size,
+  pub readonly drill_column: Size,
+  pub readonly backward: Side,
+  pub readonly forward: Side,
+}
+  claim @backward.tracks.found.size == @drill_column + 1
+  claim @forward.tracks.found.size == @columns - @drill_column and @drill_column < @columns
+  claim @backward.tracks.marks == @forward.tracks.marks
+  claim @backward.tracks.max_gap == @forward.tracks.max_gap
+
+// Whether it's a tracing of this route, from these marks and with this allowed gap.
+pub spec fn Tracing.is_of(self, route: Route, marks: [Size], max_gap: Int) -> Bool {
+  (@columns, @drill_column) == (route.columns, route.drill_column)
+    and @forward.tracks.marks == marks
+    and @forward.tracks.max_gap == max_gap
+}
+
+// The bands that the tracer was given for a column.
+pub spec fn Tracing.bands_in(self, column: Int) -> [Band] {
+  given(@backward.tracks, @forward.tracks, @drill_column, column) else []
+}
+
+spec fn given(backward: Tracks, forward: Tracks, drill: Int, column: Int) -> [Band]? {
+  if column < drill {
+    backward.found.get(drill - column)
+  } else {
+    forward.found.get(column - drill)
+  }
+}
 
 // The first and end columns of each strip, in the order that a Tracer takes them: the drill site,
 // then back to the start of the route, and then on to its end.
@@ -24,26 +52,56 @@ pub fn strips(route: Route, size: bands.StripSize) -> List<(Size, Size)> {
 }
 
 // A tracing that's under way.
-pub type Tracer { route: Route, pub readonly backward: Walk, pub readonly forward: Walk }
+pub type Tracer { pub readonly backward: Walk, pub readonly forward: Walk }
+  claim @backward.direction == :backward and @forward.direction == :forward
+  claim @backward.route == @forward.route
+  claim @backward.tracks.marks == @forward.tracks.marks
+  claim @backward.tracks.max_gap == @forward.tracks.max_gap
 
+pub spec fn Tracer.is_of(self, route: Route, marks: [Size], max_gap: Int) -> Bool {
+  @forward.route == route and @forward.tracks.marks == marks and @forward.tracks.max_gap == max_gap
+}
+
+// The bands that it was given for a column, if it has been given that column.
+pub spec fn Tracer.bands_in(self, column: Int) -> [Band]? {
+  given(@backward.tracks, @forward.tracks, @forward.route.drill_column, column)
+}
+
+// `site` has the bands of the columns from `first`, which have to be the route's site.
 pub fn Tracer.new(
+  first: Size,
   take site: List<List<Band>>,
   route: Route,
   marks: [Size],
   limits: Limits,
 ) -> Tracer {
+  require (first, first + site.size) == route.site()
+  claim result.is_of(route, marks, limits.max_gap)
+  claim every column in 0..route.columns { result.bands_in(column) == site.get(column - first) }
+
   backward = Walk(site, route, marks, :backward, limits)
-  Tracer { route, backward, forward: Walk(site, route, marks, :forward, limits) }
+  Tracer { backward, forward: Walk(site, route, marks, :forward, limits) }
 }
 
-pub fn Tracer.add(edit self, take strip: List<List<Band>>) {
-  if @backward.is_done() { @forward.add(strip) } else { @backward.add(strip) }
+// `strip` has the bands of the columns from `first`. It panics if they aren't the next ones.
+pub fn Tracer.add(edit self, first: Size, take strip: List<List<Band>>) {
+  claim @is_of(old @forward.route, old @forward.tracks.marks, old @forward.tracks.max_gap)
+  claim every column in 0..@forward.route.columns {
+    @bands_in(column) == ((old strip).get(column - first) else (old self).bands_in(column))
+  }
+
+  if @backward.is_done() { @forward.add(first, strip) } else { @backward.add(first, strip) }
 }
 
 pub fn Tracer.finish(take self) -> Tracing {
   require @backward.is_done(), @forward.is_done()
+  claim result.is_of(old @forward.route, old @forward.tracks.marks, old @forward.tracks.max_gap)
+  claim every column in 0..result.columns {
+    (old self).bands_in(column) == some(result.bands_in(column))
+  }
 
-  Tracer { route, backward, forward } = take self
+  Tracer { backward, forward } = take self
+  route = forward.route
   Tracing {
     columns: route.columns,
     drill_column: route.drill_column,
@@ -62,27 +120,21 @@ pub fn trace_layers(
   strip_size: bands.StripSize = bands.strip_columns,
 ) -> Tracing {
   require drill_column < found.size, go_down(marks)
-  claim result.drill_column == drill_column and result.layer_count() == marks.size
-  claim result.backward.tracks.max_gap == limits.max_gap
-    and result.forward.tracks.max_gap == limits.max_gap
-
-  // Only the drill site's marks, and bands in their own column, pass for more than a guess.
-  tested claim every layer in 0..marks.size {
-    every column in 0..found.size {
-      if result.pick(layer, column) is some(pick) {
-        match pick.source {
-          :marked => column == drill_column and pick.row == marks[layer]
-          :traced => found[column].any(band => band.row() == pick.row)
-          :bridged => true
-        }
-      }
-    }
-  }
+  claim result.is_of(Route { columns: found.size, rows, drill_column }, marks, limits.max_gap)
+  claim every column in 0..found.size { result.bands_in(column) == found[column] }
 
   route = Route { columns: found.size, rows, drill_column }
   (site_first, site_end) = route.site()
-  var tracer = Tracer(found[site_first..site_end].list(), route, marks, limits)
-  for (first, end) in strips(route, strip_size)[1..] { tracer.add(found[first..end].list()) }
+  var tracer = Tracer(site_first, found[site_first..site_end].list(), route, marks, limits)
+  for (first, end) in strips(route, strip_size)[1..] {
+    invariant tracer.is_of(route, marks, limits.max_gap)
+    invariant every column in 0..found.size {
+      if tracer.bands_in(column) is some(column_bands) { column_bands == found[column] }
+    }
+
+    tracer.add(first, found[first..end].list())
+  }
+
   tracer.finish()
 }
 
@@ -107,13 +159,25 @@ pub proof fn layers_never_cross(tracing: Tracing, upper: Size, lower: Size, colu
   }
 }
 
+// Only the drill site's marks, and bands in their own column, pass for more than a guess.
+pub proof fn labels_are_honest(tracing: Tracing, layer: Size, column: Size) {
+  require layer < tracing.layer_count()
+  claim if tracing.pick(layer, column) is some(pick) {
+    match pick.source {
+      :marked => column == tracing.drill_column and pick.row == tracing.forward.tracks.marks[layer]
+      :traced => tracing.bands_in(column).any(band => band.row() == pick.row)
+      :bridged => true
+    }
+  }
+}
+
 // A stretch of bridged depths is within the allowed gap, and has a depth on either side. So the
 // whole of a bridge has a sure depth at both ends.
 pub proof fn bridges_are_short(tracing: Tracing, layer: Size, first: Size, last: Size) {
   require layer < tracing.layer_count(), first <= last < tracing.columns
   require every column in first..=last { tracing.pick(layer, column)?.source == :bridged }
-  claim last + 1 - first <= max(tracing.backward.tracks.max_gap, tracing.forward.tracks.max_gap)
-  claim first == 0 or tracing.pick(layer, first - 1) is not none
+  claim last + 1 - first <= tracing.forward.tracks.max_gap
+  claim first > 0 and tracing.pick(layer, first - 1) is not none
   claim tracing.pick(layer, last + 1) is not none
 
   drill = tracing.drill_column
@@ -142,6 +206,7 @@ pub proof fn bridges_are_short(tracing: Tracing, layer: Size, first: Size, last:
 // The first and last columns in which a layer has a depth.
 pub fn Tracing.extent(self, layer: Size) -> (Size, Size) {
   require layer < @layer_count()
+  claim result.0 <= @drill_column <= result.1 < @columns
   claim every column: Size {
     (@pick(layer, column) is not none) == (result.0 <= column <= result.1)
   }

@@ -1,5 +1,6 @@
 // The depths of the layers on one side of the drill site. Nothing else can add a depth, so the
 // rules here hold whatever the follower proposes.
+import ./bands { Band }
 import ./track { Pick, Track }
 
 // The furthest step that any layer has got to, and the deepest layer there.
@@ -11,10 +12,42 @@ inline fn Front.is_passed_by(self, step: Size, layer: Size, row: Size) -> Bool {
 }
 
 // Layers are numbered from the top. A layer's track has no holes, and stops where the layer does.
-pub type Tracks { pub readonly max_gap: Size, pub readonly layers: List<Track>, front: Front }
+pub type Tracks {
+  pub readonly max_gap: Size,
+  pub readonly layers: List<Track>,
+  front: Front,
+  pub readonly marks: ProofOnly<List<Size>>,
+  // the bands at each step, as far as they've come
+  pub readonly found: ProofOnly<List<List<Band>>>,
+}
   claim are_in_order(@layers)
   claim every track in @layers { has_only_short_gaps(track.picks, @max_gap) }
   claim @layers.is_empty() or is_front(@layers, @front)
+  claim @marks.size == @layers.size
+    and every layer, track in @layers { has_honest_labels(track.picks, @marks[layer], @found) }
+
+// Only the mark, and a band at its own step, pass for more than a guess.
+pub spec fn has_honest_labels(picks: [Pick], mark: Int, found: [[Band]]) -> Bool {
+  every step, pick in picks {
+    match pick.source {
+      :marked => step == 0 and pick.row == mark
+      :traced => has_band(found, step, pick.row)
+      :bridged => true
+    }
+  }
+}
+
+pub spec fn has_band(found: [[Band]], step: Int, row: Int) -> Bool {
+  0 <= step < found.size and any band in found[step] { band.row() == row }
+}
+
+// Whether nothing but the depths has changed.
+pub spec fn Tracks.is_like(self, before: Tracks) -> Bool {
+  @max_gap == before.max_gap
+    and @layers.size == before.layers.size
+    and @marks == before.marks
+    and @found == before.found
+}
 
 spec fn is_front(layers: [Track], front: Front) -> Bool {
   front.layer < layers.size
@@ -68,13 +101,22 @@ pub fn Tracks.new(marks: [Size], max_gap: Size, steps: Size = 0) -> Tracks {
     every upper in 0..lower { marks[upper] < marks[lower] }
   }
 
-  claim result.max_gap == max_gap and result.layers.size == marks.size
+  claim result.max_gap == max_gap and result.marks == marks and result.found.is_empty()
   claim every layer, track in result.layers {
     track.picks == [Pick { row: marks[layer], source: :marked }]
   }
 
   front = Front { step: 0, layer: max(marks.size - 1, 0), row: marks.last() else 0 }
-  Tracks { max_gap, layers: marks.map(row => Track(row, steps)), front }
+  layers = marks.map(row => Track(row, steps))
+  Tracks { max_gap, layers, front, marks: proof_only(marks), found: proof_only([]) }
+}
+
+// Notes the bands at the next steps, for proofs alone.
+pub fn Tracks.note_bands(edit self, more: ProofOnly<List<List<Band>>>) {
+  claim @found == old @found + more
+  claim @max_gap == old @max_gap and @marks == old @marks and identical(@layers, old @layers)
+
+  @found = proof_only(@found + more)
 }
 
 // Whether a layer at this row would be below all the upper layers, and above all the lower ones.
@@ -129,7 +171,8 @@ pub spec fn can_continue(layers: [Track], layer: Size, bridge: [Size], row: Int)
 // and adds nothing, if any of them would touch or cross another layer.
 pub fn Tracks.extend(edit self, layer: Size, bridge: [Size], row: Size) -> Bool {
   require layer < @layers.size, bridge.size <= @max_gap
-  claim @max_gap == old @max_gap and @layers.size == (old @layers).size
+  proved require has_band(@found, @layers[layer].size + bridge.size, row)
+  claim @is_like(old self)
   claim every other in 0..@layers.size {
     if other != layer or not result { identical(@layers[other], (old @layers)[other]) }
   }
@@ -191,7 +234,8 @@ proof fn keeps_gaps_short(before: [Pick], after: [Pick], gap: Int, row: Int, max
 // A quick `extend` for an echo with no bridge, which returns false unless it's the usual case.
 pub inline fn Tracks.try_hop(edit self, layer: Size, row: Size) -> Bool {
   require layer < @layers.size
-  claim @max_gap == old @max_gap and @layers.size == (old @layers).size
+  proved require has_band(@found, @layers[layer].size, row)
+  claim @is_like(old self)
   claim every other in 0..@layers.size {
     if other != layer or not result { identical(@layers[other], (old @layers)[other]) }
   }
