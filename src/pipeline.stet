@@ -15,6 +15,17 @@ pub data Job { route: Route, marks: List<Mark>, scale: Scale, smoothing: Smoothi
 
 fn Job.mark_rows(self) -> List<Size> { @marks.map(mark => mark.row) }
 
+// Whether the tracing is of this job's route and marks, and keeps to its allowed gap.
+pub spec fn Job.is_done_by(self, traced: Tracing) -> Bool {
+  traced.is_of(@route, @marks.map(mark => mark.row), @limits.max_gap)
+}
+
+spec fn Job.is_under_way(self, tracer: Tracer?) -> Bool {
+  if tracer is some(started) {
+    started.is_of(@route, @marks.map(mark => mark.row), @limits.max_gap)
+  }
+}
+
 type Output { sheets: Sheets, depths: Writer, thicknesses: Writer, columns_written: Size = 0 }
 
 // There's no tracer until the drill site's strip has come.
@@ -27,6 +38,9 @@ pub fn trace(
   edit depths: Writer,
   edit thicknesses: Writer,
 ) -> Tracing {
+  require job.route.columns == radar.header.columns, job.route.rows == radar.header.rows
+  claim if succeeds { job.is_done_by(result) }
+
   depths.add(sheets.header(:depths, job.marks))
   thicknesses.add(sheets.header(:thicknesses, job.marks))
   blank = Output {
@@ -48,6 +62,9 @@ pub fn trace(
 }
 
 fn trace_plainly(radar: Input, job: Job, take output: Output) -> (Tracing, Output) {
+  proved require job.route.columns == radar.header.columns
+  claim if succeeds { job.is_done_by(result.0) }
+
   route = job.route
   found = bands.find_plainly(radar.whole(), job.smoothing)
   traced = tracing.trace_layers(found, route.rows, route.drill_column, job.mark_rows(), job.limits)
@@ -57,6 +74,8 @@ fn trace_plainly(radar: Input, job: Job, take output: Output) -> (Tracing, Outpu
 }
 
 fn trace_in_strips(radar: Input, job: Job, take blank: Output) -> (Tracing, Output) {
+  claim if succeeds { job.is_done_by(result.0) }
+
   Progress { output, tracer } = cores.fold(
     tracing.strips(job.route, bands.strip_columns),
     :in_order,
@@ -78,6 +97,8 @@ fn trace_in_strips(radar: Input, job: Job, take blank: Output) -> (Tracing, Outp
 }
 
 fn Progress.add(edit self, first: Size, take found: List<List<Band>>, job: Job) {
+  claim @tracer is some(tracer) and if job.is_under_way(old @tracer) { job.is_under_way(tracer) }
+
   if edit @tracer is some(started) {
     started.add(first, found)
   } else {
