@@ -83,6 +83,18 @@ fn refuse_to_overwrite(input: cli.File, options: TraceOptions) {
 }
 
 fn write_results(radar: Input, job: Job, options: TraceOptions) {
+  // The review that's saved has all of the tracing's places.
+  claim if succeeds { io.save returned _ }
+  claim before io.save(_, contents, _) {
+    last Report.review returned text and contents == text.bytes
+  }
+
+  claim before Report.review(report, places) {
+    any Tracing.places(traced) returned listed {
+      identical(traced, report.tracing) and places == listed
+    }
+  }
+
   folder = options.out.path()
   io.make_folders(folder)
   var finished: Tracing? = none

@@ -10,6 +10,11 @@ pub data Report { tracing: Tracing, marks: List<Mark>, scale: Scale }
 
 // A line for each place that needs a human look.
 pub fn Report.review(self, places: [Place]) -> Text {
+  claim csv.Writer.write_row.calls.size == 1 + places.size
+  claim every place in places {
+    any csv.Writer.write_row(_, cells) returned _ { @names(cells, place) }
+  }
+
   var writer = csv.Writer.for_people(',', line_ending: :lf)
   writer.write_row(["layer", "issue", "first_column", "last_column", "from_m", "to_m", "depth_m"])
   for place in places {
@@ -25,6 +30,14 @@ pub fn Report.review(self, places: [Place]) -> Text {
   }
 
   writer.take_text()
+}
+
+spec fn Report.names(self, cells: [Text], place: Place) -> Bool {
+  cells.size == 7
+    and @marks.get(place.layer)?.name == cells[0]
+    and cells[1] == issue_name(place.issue)
+    and cells[2] == signed_decimal(place.first_column)
+    and cells[3] == signed_decimal(place.last_column)
 }
 
 fn issue_name(issue: Issue) -> Str {

@@ -1,7 +1,7 @@
 // The layers along the whole route, followed both ways from the drill site.
 import ./bands { Band }
 import ./follow { Direction, Limits, Loss, Route, Side, Walk }
-import ./track { Pick, Source }
+import ./track { Pick, Source, Track }
 import ./tracks { Tracks, go_down }
 
 pub type Tracing {
@@ -140,9 +140,18 @@ pub fn trace_layers(
 
 pub fn Tracing.layer_count(self) -> Size { @forward.tracks.layers.size }
 
+pub spec fn Tracing.pick_at(self, layer: Int, column: Int) -> Pick? {
+  if column < @drill_column {
+    (try @backward.tracks.layers.get(layer)).picks.get(@drill_column - column)
+  } else {
+    (try @forward.tracks.layers.get(layer)).picks.get(column - @drill_column)
+  }
+}
+
 // A layer's one depth in a column, or none if it was lost before it got there.
 pub fn Tracing.pick(self, layer: Size, column: Size) -> Pick? {
   require layer < @layer_count()
+  claim result == @pick_at(layer, column)
 
   if column < @drill_column {
     @backward.tracks.layers[layer].get(@drill_column - column)
@@ -237,41 +246,177 @@ pub type Issue = bridged | lost(Loss)
 // layer's last sure depth before them, coming from the drill site.
 pub data Place { layer: Size, issue: Issue, first_column: Size, last_column: Size, row: Size }
 
+pub spec fn Tracing.needs_look(self, layer: Int, column: Int) -> Bool {
+  @pick_at(layer, column)?.source is none | some(:bridged)
+}
+
+pub spec fn is_listed(places: [Place], layer: Int, column: Int) -> Bool {
+  any place in places {
+    place.layer == layer and place.first_column <= column <= place.last_column
+  }
+}
+
+// Whether a place is on the route, and each of its columns has the issue that it names.
+pub spec fn Tracing.has_issue(self, place: Place) -> Bool {
+  place.layer < @forward.losses.size
+    and place.first_column <= place.last_column < @columns
+    and every column in place.first_column..place.last_column + 1 {
+      side = if column < @drill_column { @backward } else { @forward }
+      match place.issue {
+        :bridged => @pick_at(place.layer, column)?.source == :bridged
+        :lost(loss) =>
+          @pick_at(place.layer, column)?.source is none and side.losses[place.layer] == loss
+      }
+    }
+}
+
 // Lists the places in the order of the route, and from the top down where they start together.
 pub fn Tracing.places(self) -> List<Place> {
-  var places = @side_places(@backward, :backward) + @side_places(@forward, :forward)
+  // Every depth that's guessed or missing is listed, and nothing else is.
+  claim every layer in 0..@layer_count() {
+    every column in 0..@columns {
+      if @needs_look(layer, column) { is_listed(result, layer, column) }
+    }
+  }
+
+  claim every place in result { @has_issue(place) }
+
+  drill = @drill_column
+  backward = side_places(@backward, drill, :backward, drill)
+  forward = side_places(@forward, drill, :forward, @columns - 1 - drill)
+  spec both = backward + forward
+  prove every place in backward { @has_issue(place) } by { true_of_route(self, place, :backward) }
+  prove every place in forward { @has_issue(place) } by { true_of_route(self, place, :forward) }
+  prove every layer in 0..@layer_count() {
+    every column in 0..@columns {
+      if @needs_look(layer, column) { is_listed(both, layer, column) }
+    }
+  } by {
+    if column < drill {
+      prove needs_look(@backward.tracks.layers[layer], drill - column)
+      prove is_listed(backward, layer, column)
+    } else {
+      prove needs_look(@forward.tracks.layers[layer], column - drill)
+      prove is_listed(forward, layer, column)
+    }
+  }
+
+  var places = backward + forward
   places.sort_by(place => (place.first_column, place.layer))
   places
 }
 
-fn Tracing.side_places(self, side: Side, direction: Direction) -> List<Place> {
-  last_step = if direction is :forward { @columns - 1 - @drill_column } else { @drill_column }
-  var places = List<Place>()
-  for layer, picks in side.tracks.layers {
-    var gap_start: Size? = none
-    for run in picks.runs {
-      if run.source is :bridged {
-        gap_start = gap_start else run.first_step
-      } else if gap_start.take() is some(start) {
-        (first_column, last_column) = @columns_of(direction, start, run.first_step - 1)
-        row = picks.at(start - 1).row
-        places.push(Place { layer, issue: :bridged, first_column, last_column, row })
+proof fn true_of_route(tracing: Tracing, place: Place, direction: Direction) {
+  require is_true(
+    place,
+    if direction is :forward { tracing.forward } else { tracing.backward },
+    tracing.drill_column,
+    direction,
+  )
+  claim tracing.has_issue(place)
+}
+
+// Whether a layer's pick at this step is guessed or missing.
+spec fn needs_look(track: Track, step: Int) -> Bool {
+  step >= 0 and track.picks.get(step)?.source is none | some(:bridged)
+}
+
+spec fn step_of(column: Int, drill: Int, direction: Direction) -> Int {
+  if direction is :forward { column - drill } else { drill - column }
+}
+
+// Whether all of a place is on this side, and has the issue that it names.
+spec fn is_true(place: Place, side: Side, drill: Int, direction: Direction) -> Bool {
+  place.layer < side.losses.size
+    and place.first_column <= place.last_column
+    and every column in place.first_column..place.last_column + 1 {
+      step = step_of(column, drill, direction)
+      source = side.tracks.layers[place.layer].picks.get(step)?.source
+      0 < step < side.tracks.found.size and match place.issue {
+        :bridged => source == :bridged
+        :lost(loss) => source is none and side.losses[place.layer] == loss
       }
     }
+}
 
-    if side.losses[layer] is some(loss) {
-      (first_column, last_column) = @columns_of(direction, picks.size, last_step)
-      row = picks.last.row
-      places.push(Place { layer, issue: :lost(loss), first_column, last_column, row })
+// Whether the places have each of a layer's steps up to `end` that needs a look.
+spec fn lists(
+  places: [Place],
+  track: Track,
+  layer: Int,
+  end: Int,
+  drill: Int,
+  direction: Direction,
+) -> Bool {
+  every step in 0..end {
+    if needs_look(track, step) {
+      is_listed(places, layer, if direction is :forward { drill + step } else { drill - step })
     }
+  }
+}
+
+fn side_places(side: Side, drill: Size, direction: Direction, last_step: Size) -> List<Place> {
+  proved require last_step + 1 == side.tracks.found.size
+  claim every place in result { is_true(place, side, drill, direction) }
+  claim every layer, track in side.tracks.layers {
+    lists(result, track, layer, last_step + 1, drill, direction)
+  }
+
+  var places = List<Place>()
+  for layer in 0..side.losses.size {
+    invariant every place in places { is_true(place, side, drill, direction) }
+    invariant every done in 0..layer {
+      lists(places, side.tracks.layers[done], done, last_step + 1, drill, direction)
+    }
+
+    places.append(layer_places(side, layer, drill, direction, last_step))
   }
 
   places
 }
 
-fn Tracing.columns_of(self, direction: Direction, first_step: Int, last_step: Int) -> (Size, Size) {
+fn layer_places(
+  side: Side,
+  layer: Size,
+  drill: Size,
+  direction: Direction,
+  last_step: Size,
+) -> List<Place> {
+  proved require last_step + 1 == side.tracks.found.size and layer < side.losses.size
+  claim every place in result { is_true(place, side, drill, direction) }
+  claim lists(result, side.tracks.layers[layer], layer, last_step + 1, drill, direction)
+
+  picks = side.tracks.layers[layer]
+  var places = List<Place>(), gap_start: Size? = none
+  for i, run in picks.runs {
+    spec reached = track.end_of_run(picks.runs, i - 1, picks.size)
+
+    invariant every place in places { is_true(place, side, drill, direction) }
+    invariant lists(places, picks, layer, gap_start else reached, drill, direction)
+    invariant if gap_start is some(start) {
+      0 < start < reached and every step in start..reached { picks.picks[step].source == :bridged }
+    }
+
+    if run.source is :bridged {
+      gap_start = gap_start else run.first_step
+    } else if gap_start.take() is some(start) {
+      (first_column, last_column) = columns_of(drill, direction, start, run.first_step - 1)
+      row = picks.at(start - 1).row
+      places.push(Place { layer, issue: :bridged, first_column, last_column, row })
+    }
+  }
+
+  if side.losses[layer] is some(loss) {
+    (first_column, last_column) = columns_of(drill, direction, picks.size, last_step)
+    places.push(Place { layer, issue: :lost(loss), first_column, last_column, row: picks.last.row })
+  }
+
+  places
+}
+
+fn columns_of(drill: Size, direction: Direction, first_step: Int, last_step: Int) -> (Size, Size) {
   match direction {
-    :backward => (@drill_column - last_step, @drill_column - first_step)
-    :forward => (@drill_column + first_step, @drill_column + last_step)
+    :backward => (drill - last_step, drill - first_step)
+    :forward => (drill + first_step, drill + last_step)
   }
 }
