@@ -46,6 +46,13 @@ pub fn Band.brightness(self) -> Size { u16.wrap(@bits) }
 
 pub fn Band.tilt(self) -> Int { i8.wrap(@bits >> 16) }
 
+// Whether a column's bands are listed from the top down.
+pub spec fn are_sorted(column_bands: [Band]) -> Bool {
+  every lower in 0..column_bands.size {
+    every upper in 0..lower { column_bands[upper].row() <= column_bands[lower].row() }
+  }
+}
+
 // Returns each column's bands, from the top down. The command takes the strips one at a time, and
 // this joins them so that tests can compare them with the plain version.
 pub fn find(profile: Profile, smoothing: Smoothing) -> List<List<Band>> {

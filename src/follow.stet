@@ -1,12 +1,12 @@
 // Follows the marked layers from band to band, on one side of the drill site.
 part follow_rules
 
-import ./bands { Band }
+import ./bands { Band, are_sorted }
 import ./course { Opening, Trail }
 import ./lines { Line, fine }
 import ./strands { Lookout, bands_near }
 import ./track { Track }
-import ./tracks { Tracks, go_down, has_band, is_continued }
+import ./tracks { Tracks, can_continue, fits, go_down, grows, has_band, is_continued }
 
 const tilt_memory = 4         // A layer's tilt is averaged over about this many columns,
 const brightness_memory = 64  // and its usual brightness over this many.
@@ -235,6 +235,12 @@ fn Walk.advance(edit self) {
 fn Walk.take_step(edit self, edit faded: List<Size>) {
   proved require @step + 1 < @tracks.found.size
   claim @is_like(old self) and @tracks.found == old @tracks.found and @step == old @step + 1
+  claim grows(old @tracks.layers, @tracks.layers)
+
+  // No layer is given up without its reason, and none passes over an echo.
+  claim if are_sorted(@tracks.found[@step]) {
+    every k in 0..(old @followers).size { @follows_the_rules(old self, k) }
+  }
 
   (step, sign) = (@step + 1, @direction.sign)
   column = @route.drill_column - @first_column + sign * step
@@ -253,6 +259,7 @@ fn Walk.take_step(edit self, edit faded: List<Size>) {
   )
 
   spec placed = @followers
+  spec before = old @followers
   for done, i in faded {
     invariant @followers.size == placed.size and every k, follower in @followers {
       follower.layer == placed[k].layer
@@ -264,6 +271,15 @@ fn Walk.take_step(edit self, edit faded: List<Size>) {
         }
     }
 
+    invariant every k, follower in @followers {
+      follower.loss
+        == if faded[..done].has(k) {
+          placed[k].reason_to_end(@tracks.layers, step, @route.rows, @limits)
+        } else {
+          placed[k].loss
+        }
+    }
+
     edit follower = @followers[i]
     follower.loss = follower.coast(lookout, @tracks, step, @route.rows, @limits)
     follower.position += sign * follower.tilt
@@ -271,7 +287,9 @@ fn Walk.take_step(edit self, edit faded: List<Size>) {
   }
 
   prove every follower in @followers { follower.has_moved(@tracks, step) }
+  spec moved = @followers
   if has_loss { drop_lost(edit @followers, edit @losses) }
+  prove every k in 0..before.size { @losses[before[k].layer] == moved[k].loss }
   @step = step
 }
 
@@ -313,6 +331,23 @@ fn place_echoes(
   claim changes_only(old followers, old tracks, followers, tracks, 0, followers.size)
   claim lists_faded(old followers, followers, tracks, step, faded, followers.size)
   claim result or every follower in followers { follower.loss is none }
+  spec arrival = Arrival {
+    followers: old followers,
+    layers: old tracks.layers,
+    lookout,
+    rows,
+    search,
+  }
+
+  claim if are_sorted(tracks.found[step]) {
+    every k in 0..followers.size {
+      if faded.has(k) {
+        arrival.has_no_echo(k)
+      } else {
+        arrival.took_echo(k, followers[k].loss, tracks.layers)
+      }
+    }
+  }
 
   column_bands = lookout.found[lookout.column][..]
   if lookout.found.get(lookout.column + 2 * lookout.sign) is some(coming) {
@@ -324,10 +359,52 @@ fn place_echoes(
     invariant changes_only(old followers, old tracks, followers, tracks, 0, scan.follower)
     invariant lists_faded(old followers, followers, tracks, step, faded, scan.follower)
     invariant has_loss or every follower in followers { follower.loss is none }
+    invariant scan.upper == position_of(old followers, scan.follower - 1)
+    invariant if are_sorted(column_bands) {
+      every k in 0..scan.follower {
+        if faded.has(k) {
+          arrival.has_no_echo(k)
+        } else {
+          arrival.took_echo(k, followers[k].loss, tracks.layers)
+        }
+      }
+    }
 
+    spec first = scan.follower
+    spec waiting = followers
+    spec layers_before = tracks.layers
     cruise(edit followers, column_bands, lookout.sign, search, edit tracks, step, edit scan)
     i = scan.follower
+    prove every k in 0..i {
+      if are_sorted(column_bands) and not faded.has(k) {
+        arrival.took_echo(k, followers[k].loss, tracks.layers)
+      }
+    } by {
+      if k < first {
+        if not faded.has(k) {
+          prove identical(layers_before[waiting[k].layer], tracks.layers[waiting[k].layer])
+          stays_taken(arrival, k, followers[k].loss, layers_before, tracks.layers)
+        }
+      } else {
+        prove identical(waiting[k], (old followers)[k])
+        prove identical(layers_before[waiting[k].layer], (old tracks.layers)[waiting[k].layer])
+        prove k == first or identical(waiting[k - 1], (old followers)[k - 1])
+        prove position_of(waiting, k + 1) == position_of(old followers, k + 1)
+        prove hopped(
+          old followers,
+          k,
+          position_of(old followers, k - 1),
+          column_bands,
+          search,
+          old tracks.layers,
+          tracks.layers,
+        )
+      }
+    }
+
     if i == followers.size { break }
+    spec cruised = tracks.layers
+    spec unlanded = followers
 
     lower = followers.get(i + 1)?.position else nowhere
     edit follower = followers[i]
@@ -341,6 +418,17 @@ fn place_echoes(
       follower.position += lookout.sign * follower.tilt
     } else {
       faded.push(i)
+    }
+
+    prove every k in 0..i {
+      if are_sorted(column_bands) and not faded.has(k) {
+        arrival.took_echo(k, followers[k].loss, tracks.layers)
+      }
+    } by {
+      if not faded.has(k) {
+        prove identical(cruised[unlanded[k].layer], tracks.layers[unlanded[k].layer])
+        stays_taken(arrival, k, followers[k].loss, cruised, tracks.layers)
+      }
     }
   }
 
@@ -375,6 +463,25 @@ simd fn cruise(
     scan.follower,
   )
 
+  claim scan.upper
+    == if scan.follower == old scan.follower {
+      old scan.upper
+    } else {
+      position_of(old followers, scan.follower - 1)
+    }
+
+  claim if are_sorted(column_bands) {
+    every k in old scan.follower..scan.follower {
+      above = if k == old scan.follower {
+        old scan.upper
+      } else {
+        position_of(old followers, k - 1)
+      }
+
+      hopped(old followers, k, above, column_bands, search, old tracks.layers, tracks.layers)
+    }
+  }
+
   reach = fine * Int(search)
   var i = scan.follower, cursor = scan.band, upper = scan.upper
   if cursor > 0 and column_bands[cursor - 1].row() * fine > upper + reach { return }
@@ -382,6 +489,18 @@ simd fn cruise(
   while i < followers.size and cursor < column_bands.size {
     invariant scan.follower <= i
     invariant has_cruised(old followers, old tracks, followers, tracks, step, scan.follower, i)
+
+    invariant upper
+      == if i == scan.follower { scan.upper } else { position_of(old followers, i - 1) }
+    invariant cursor == 0
+      or column_bands[cursor - 1].row() * fine <= upper + reach
+      or column_bands[cursor - 1].row() * fine < position_of(old followers, i) - reach
+    invariant if are_sorted(column_bands) {
+      every k in scan.follower..i {
+        above = if k == scan.follower { scan.upper } else { position_of(old followers, k - 1) }
+        hopped(old followers, k, above, column_bands, search, old tracks.layers, tracks.layers)
+      }
+    }
 
     position = followers[i].position
     band = column_bands[cursor]
@@ -401,6 +520,16 @@ simd fn cruise(
     edit follower = followers[i]
     if follower.echoes < brightness_memory or not follower.course.is_empty() { break }
     if 2 * fine * band.brightness() < follower.usual_brightness { break }
+    prove if are_sorted(column_bands) {
+      (old followers)[i].is_nearest_echo(
+        band,
+        column_bands,
+        upper,
+        position_of(old followers, i + 1),
+        search,
+      )
+    }
+
     if not tracks.try_hop(follower.layer, band.row()) { break }
 
     follower.take_echo(band)
@@ -424,6 +553,12 @@ fn Follower.choose(
 ) -> Band? {
   require cursor <= column_bands.size
   claim if result is some(chosen) { column_bands.any(band => band.row() == chosen.row()) }
+  claim if are_sorted(column_bands) {
+    match result {
+      some(chosen) => @is_nearest_echo(chosen, column_bands, upper, lower, search)
+      none => not column_bands.any(band => @is_echo(band, upper, lower, search))
+    }
+  }
 
   // A band that's halfway to a neighbor or further isn't this layer's to take.
   reach = fine * course.search_rows(search, @course.size)
@@ -433,6 +568,22 @@ fn Follower.choose(
 
   var nearest: Band? = none, nearest_distance = Int.max_value()
   while cursor < column_bands.size {
+    invariant if nearest is some(chosen) {
+      column_bands.has(chosen)
+        and @is_echo(chosen, upper, lower, search)
+        and nearest_distance == @distance_to(chosen)
+    } else {
+      nearest_distance == Int.max_value()
+    }
+
+    invariant if are_sorted(column_bands) {
+      every seen in 0..cursor {
+        if @is_echo(column_bands[seen], upper, lower, search) {
+          nearest is not none and nearest_distance <= @distance_to(column_bands[seen])
+        }
+      }
+    }
+
     band = column_bands[cursor]
     position = band.row() * fine
     if position > lowest { break }
@@ -474,20 +625,38 @@ fn Follower.land(
       )
   }
 
-  // The bridge keeps the shape of the course, and shares out the miss so that it meets the layer.
-  miss = if @course.is_empty() { 0 } else { course.returning_position(lookout, band) - @position }
-  var bridge = List<Size>()
-  for i, position in @course {
-    row = nearest_row(position + miss * (i + 1) / (@course.size + 1))
-    if not 0 <= row < rows { return :left_profile }
-    bridge.push(row)
-  }
+  claim grows(old tracks.layers, tracks.layers)
+  claim (old self).lands_on(band, result, lookout, rows, old tracks.layers, tracks.layers)
 
+  bridge = @bridge_to(band, lookout, rows) else return :left_profile
   if not tracks.extend(@layer, bridge, band.row()) { return :too_close }
 
   @course.clear()
   @take_echo(band)
   none
+}
+
+// The rows across the gap, or none if one is outside the profile. The bridge keeps the shape of the
+// course, and shares out the miss so that it meets the layer.
+inline fn Follower.bridge_to(self, band: Band, lookout: Lookout, rows: Size) -> List<Size>? {
+  claim if @course.is_empty() { result == some([]) }
+  claim if result is some(bridge) { bridge.size == @course.size }
+  claim if not @course.is_empty() {
+    miss = course.returning_position(lookout, band) - @position
+    (result is not none) == every i in 0..@course.size { 0 <= @bent_row(i, miss) < rows }
+  }
+
+  miss = if @course.is_empty() { 0 } else { course.returning_position(lookout, band) - @position }
+  var bridge = List<Size>()
+  for i, position in @course {
+    invariant bridge.size == i and every done in 0..i { 0 <= @bent_row(done, miss) < rows }
+
+    row = nearest_row(position + miss * (i + 1) / (@course.size + 1))
+    if not 0 <= row < rows { return none }
+    bridge.push(row)
+  }
+
+  bridge
 }
 
 inline fn Follower.take_echo(edit self, band: Band) {
@@ -507,9 +676,7 @@ fn Follower.coast(
 ) -> Loss? {
   claim @layer == old @layer
   claim result is not none or @course.size == (old @course).size + 1
-  claim result != :unconfirmed
-  claim if result == :faded { (old @course).size == limits.max_gap }
-  claim if result is none { (old @course).size != limits.max_gap }
+  claim result == (old self).reason_to_end(tracks.layers, step, rows, limits)
 
   row = nearest_row(@position)
   if not 0 <= row < rows { return :left_profile }

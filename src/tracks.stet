@@ -41,6 +41,14 @@ pub spec fn has_band(found: [[Band]], step: Int, row: Int) -> Bool {
   0 <= step < found.size and any band in found[step] { band.row() == row }
 }
 
+// Whether every layer still has the picks that it had.
+pub spec fn grows(before: [Track], after: [Track]) -> Bool {
+  after.size == before.size and every layer, track in before {
+    track.size <= after[layer].size
+      and every step, pick in track.picks { after[layer].picks[step] == pick }
+  }
+}
+
 // Whether nothing but the depths has changed.
 pub spec fn Tracks.is_like(self, before: Tracks) -> Bool {
   @max_gap == before.max_gap
@@ -172,7 +180,7 @@ pub spec fn can_continue(layers: [Track], layer: Size, bridge: [Size], row: Int)
 pub fn Tracks.extend(edit self, layer: Size, bridge: [Size], row: Size) -> Bool {
   require layer < @layers.size, bridge.size <= @max_gap
   proved require has_band(@found, @layers[layer].size + bridge.size, row)
-  claim @is_like(old self)
+  claim @is_like(old self) and grows(old @layers, @layers)
   claim every other in 0..@layers.size {
     if other != layer or not result { identical(@layers[other], (old @layers)[other]) }
   }
@@ -235,7 +243,7 @@ proof fn keeps_gaps_short(before: [Pick], after: [Pick], gap: Int, row: Int, max
 pub inline fn Tracks.try_hop(edit self, layer: Size, row: Size) -> Bool {
   require layer < @layers.size
   proved require has_band(@found, @layers[layer].size, row)
-  claim @is_like(old self)
+  claim @is_like(old self) and grows(old @layers, @layers)
   claim every other in 0..@layers.size {
     if other != layer or not result { identical(@layers[other], (old @layers)[other]) }
   }
