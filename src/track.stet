@@ -217,28 +217,49 @@ pub fn Track.run_end(self, index: Size) -> Size { @runs.get(index + 1)?.first_st
 
 // Visits each step from `first` up to `end` that has a pick, with its row and its source.
 pub inline fn Track.visit(self, first: Size, end: Size, f: fn(Size, Int, Source)) {
-  if first >= min(end, @size) { return }
-  for index in @run_at(first)..@runs.size {
-    run = @runs[index]
-    if run.first_step >= end { break }
-    start = max(run.first_step, first)
-    var row: Int = if start == run.first_step { run.row } else { @at(start).row }
-    f(start, row, run.source)
+  stop = min(end, @size)
+  if first >= stop { return }
+  var next = first, index = @run_at(first)
+  while next < stop {
+    invariant first <= next <= stop
+    invariant next == stop
+      or index < @runs.size and @runs[index].first_step <= next < end_of_run(@runs, index, @size)
 
-    var next = start + 1
-    stop = min(@run_end(index), end)
-    while next < stop {
+    run = @runs[index]
+    var row: Int = if next == run.first_step { run.row } else { @at(next).row }
+    prove @picks[next] == Pick { row, source: run.source }
+    f(next, row, run.source)
+
+    next += 1
+    run_stop = min(@run_end(index), end)
+    while next < run_stop {
+      invariant first < next and run.first_step < next <= run_stop and row == @picks[next - 1].row
+
       var word = @hops_from(next)
-      word_end = min((next + 1).round_up(hops_in_word), stop)
+      word_end = min((next + 1).round_up(hops_in_word), run_stop)
       for step in next..word_end {
+        invariant row == @picks[step - 1].row
+        invariant every i in 0..word_end - step {
+          hop_in(word, i) == hop_at(@words, @open_word, step + i)
+        }
+
+        prove hop_in(word, 0) == hop_at(@words, @open_word, step)
+        proof shift_drops_a_hop(word)
         row += Int(word & 3) - 1
         word >>= 2
+        prove @picks[step] == Pick { row, source: run.source }
         f(step, row, run.source)
       }
 
       next = word_end
     }
+
+    index += 1
   }
+}
+
+proof fn shift_drops_a_hop(word: u64) {
+  claim every i in 0..31 { hop_in(word >> 2, i) == hop_in(word, i + 1) } by bits
 }
 
 // Visits the whole track in stretches that keep to one row, with each one's first and end steps.
@@ -266,8 +287,25 @@ pub inline fn Track.visit_stretches(self, f: fn(Size, Size, Int, Source)) {
 }
 
 pub fn Track.last_rows(self, count: Size) -> List<Size> {
+  claim result.size == min(count, @size)
+  claim every i, row in result { row == @picks[@size - result.size + i].row }
+
   first = max(@size - count, 0)
   var rows = List<Size>.filled(@size - first, 0)
-  @visit(first, @size, (step, row, _) => { rows[step - first] = row })
+  spec var done = first
+  @visit(first, @size, (step, row, _) => {
+    invariant rows.size == @size - first and first <= done <= @size
+    invariant every k in first..done { rows[k - first] == @picks[k].row }
+
+    prove step == done
+    rows[step - first] = row
+    spec done += 1
+  })
+
+  prove done == @size
+  prove every i in 0..rows.size { rows[i] == @picks[first + i].row } by {
+    prove rows[first + i - first] == @picks[first + i].row
+  }
+
   rows
 }
