@@ -2,7 +2,8 @@
 import csv
 import ./marks { Mark }
 import ./scale { Scale }
-import ./track { Source, Track }
+import ./tracing { between }
+import ./track { Pick, Source, Track }
 
 pub type Sheet = depths | thicknesses
 
@@ -19,9 +20,81 @@ const bridged_kind = Int(Source.bridged) + 1
 
 const longest_start = 48  // A line's column and distance, and its newline, fit in this.
 
-pub type Sheets {
+// What a table has to say of a column, whose `picks` go from the top layer down: the rows and the
+// source of each depth, or of each thickness.
+pub spec fn entries(sheet: Sheet, picks: [Pick?]) -> [(Int, Source)?] {
+  match sheet {
+    :depths => picks.map(pick => pick.map(shown => (Int(shown.row), shown.source)))
+    :thicknesses => range_list(0, picks.size - 1).map(layer => {
+      between(picks.get(layer) else none, picks.get(layer + 1) else none)
+        .map(gap => (gap.rows, gap.source))
+    })
+  }
+}
+
+// The lines from the column `first` up to `end`.
+pub spec fn table_text(
+  sheet: Sheet,
   scale: Scale,
-  drill_column: Size,
+  layers: [Track],
+  drill: Int,
+  first: Int,
+  end: Int,
+) -> [u8] {
+  decreases end - first
+
+  if end <= first { return [] }
+  table_text(sheet, scale, layers, drill, first, end - 1)
+    + start_text(scale, end - 1)
+    + entries(sheet, picks_in(layers, drill, end - 1)).flat_map(entry => cell_text(scale, entry))
+    + ['\n']
+}
+
+spec fn start_text(scale: Scale, column: Int) -> [u8] {
+  if 0 <= column <= Size.largest() { (known_line_start(scale, column) else "").bytes } else { [] }
+}
+
+spec fn cell_text(scale: Scale, entry: (Int, Source)?) -> [u8] {
+  (rows, source) = entry else return ",,".bytes
+  if 0 <= rows <= Size.largest() {
+    (known_cell_start(scale, rows) else "").bytes + source.name.bytes
+  } else {
+    []
+  }
+}
+
+fn line_start(scale: Scale, column: Int) -> Text { "{column},{scale.distance(column)}" }
+
+fn cell_start(scale: Scale, rows: Int) -> Text { ",{scale.depth(rows)}," }
+
+// To a proof, these are none if the meters overflow.
+fn known_line_start(scale: Scale, column: Int) -> Text? { line_start(scale, column) }
+
+fn known_cell_start(scale: Scale, rows: Int) -> Text? { cell_start(scale, rows) }
+
+spec fn code_of(entry: (Int, Source)?) -> Int {
+  (rows, source) = entry else return 0
+  rows * kinds + Int(source) + 1
+}
+
+spec fn text_of(bytes: Cell) -> [u8] { bytes[..min(bytes[cell_size - 1], cell_size - 1)] }
+
+// Whether each code's cell has its text.
+spec fn are_cells_of(cells: [Cell], scale: Scale, rows: Int) -> Bool {
+  (every each in cells { each[cell_size - 1] < cell_size })
+    and cells.size >= rows * kinds
+    and (cells.is_empty() or text_of(cells[0]) == cell_text(scale, none))
+    and every row in 0..rows {
+      every source: Source {
+        text_of(cells[row * kinds + Int(source) + 1]) == cell_text(scale, (row, source))
+      }
+    }
+}
+
+// The other fields after `cells` have the piece that's being written.
+pub type Sheets {
+  pub readonly scale: Scale,
+  pub readonly drill_column: Size,
   cells: List<Cell>,
   depths: List<Int> = [],
   thicknesses: List<Int> = [],
@@ -29,11 +102,16 @@ pub type Sheets {
   start_ends: List<Size> = [],
   text: List<u8> = [],
 }
+  claim @cells.size % kinds == 0 and are_cells_of(@cells, @scale, @cells.size / kinds)
 
 pub fn Sheets.new(scale: Scale, rows: Size, drill_column: Size) -> Sheets {
+  claim result.scale == scale and result.drill_column == drill_column
+
   var cells = List.filled(rows * kinds, cell(",", ","))
   for row in 0..rows {
-    depth = ",{scale.depth(row)},"
+    invariant cells.size == rows * kinds and are_cells_of(cells, scale, row)
+
+    depth = cell_start(scale, row)
     for source in Source.all { cells[code(row, source)] = cell(depth, source.name) }
   }
 
@@ -41,6 +119,8 @@ pub fn Sheets.new(scale: Scale, rows: Size, drill_column: Size) -> Sheets {
 }
 
 fn cell(depth: Str, source: Str) -> Cell {
+  claim result[cell_size - 1] < cell_size and text_of(result) == depth.bytes + source.bytes
+
   var bytes = [u8(0); cell_size]
   edit text = bytes[..cell_size - 1]
   text[..depth.size].copy_from(depth.bytes)
@@ -85,59 +165,209 @@ pub fn Sheets.write<E>(
   for start in first..end by piece_columns {
     @fill_piece(layers, start, min(start + piece_columns, end))
     for sheet in Sheet.all {
-      codes = if sheet is :depths { @depths[..] } else { @thicknesses[..] }
-      count = if sheet is :depths { layers.size } else { layers.size - 1 }
-      var size: Size = 0, from: Size = 0
-      for i, to in @start_ends {
-        @text[size..][..to - from].copy_from(@starts.bytes[from..to])
-        size += to - from
-        size += copy_cells(@cells, codes[i * layers.size..][..count], edit @text[size..])
-        @text[size] = '\n'
-        (size, from) = (size + 1, to)
-      }
-
+      size = @spell_piece(sheet, layers.size, proof_only(layers), proof_only(start))
       add(sheet, @text[..size])
     }
   }
 }
 
+// Whether the piece is that of these layers, from the column `first` up to `end`.
+spec fn Sheets.has_piece(self, layers: [Track], first: Int, end: Int) -> Bool {
+  @start_ends.size == end - first
+    and are_starts(@starts.bytes, @start_ends, @scale, first)
+    and every line in 0..end - first {
+      every layer in 0..layers.size {
+        at = line * layers.size + layer
+        @depths.get(at) == depth_code(layers[layer], @drill_column, first + line)
+          and (layer + 1 == layers.size
+            or @thicknesses.get(at) == thickness_code(
+              depth_code(layers[layer], @drill_column, first + line),
+              depth_code(layers[layer + 1], @drill_column, first + line),
+            ))
+      }
+    }
+}
+
+spec fn are_starts(starts: [u8], ends: [Size], scale: Scale, first: Int) -> Bool {
+  every line, to in ends {
+    from = ends.get(line - 1) else 0
+    from <= to <= starts.size and starts[from..to] == start_text(scale, first + line)
+  }
+}
+
 fn Sheets.fill_piece(edit self, layers: [Track], first: Size, end: Size) {
+  proved require layers.size > 0
+    and first < end
+    and (end <= @drill_column or @drill_column <= first)
+  claim @has_piece(layers, first, end)
+    and @scale == old @scale
+    and @drill_column == old @drill_column
+
   count = (end - first) * layers.size
   @depths.clear()
   @depths.grow_to(count, 0)
   @thicknesses.grow_to(count, 0)
   @text.grow_to(count * cell_size + (end - first) * longest_start, 0)
-  for layer, picks in layers {
-    fill_depths(picks, @drill_column, first, end, layers.size, edit @depths[layer..])
+  for layer in 0..layers.size {
+    invariant @depths.size == count
+    invariant every line in 0..end - first {
+      every other in 0..layers.size {
+        @depths.get(line * layers.size + other)
+          == if other < layer { depth_code(layers[other], @drill_column, first + line) } else { 0 }
+      }
+    }
+
+    fill_depths(layers, layer, @drill_column, first, end, edit @depths)
   }
 
   subtract(@depths, edit @thicknesses)
   @starts.clear()
   @start_ends.clear()
   for column in first..end {
-    @starts.add("{column},{@scale.distance(column)}")
+    invariant @start_ends.size == column - first and (@start_ends.last() else 0) == @starts.size
+    invariant are_starts(@starts.bytes, @start_ends, @scale, first)
+
+    @starts.add(line_start(@scale, column))
     @start_ends.push(@starts.size)
   }
 }
 
-fn fill_depths(picks: Track, drill: Size, first: Size, end: Size, stride: Size, edit codes: [Int]) {
+// Puts one table's lines for the piece in `text`, and returns their size.
+fn Sheets.spell_piece(
+  edit self,
+  sheet: Sheet,
+  layer_count: Size,
+  layers: ProofOnly<List<Track>>,
+  first: ProofOnly<Size>,
+) -> Size {
+  proved require layer_count == layers.size > 0
+    and @has_piece(layers, first, first + @start_ends.size)
+  claim identical(self, Sheets { ..old self, text: @text })
+  claim result <= @text.size
+    and @text[..result]
+      == table_text(sheet, @scale, layers, @drill_column, first, first + @start_ends.size)
+
+  codes = if sheet is :depths { @depths[..] } else { @thicknesses[..] }
+  count = if sheet is :depths { layer_count } else { layer_count - 1 }
+  var size: Size = 0, from: Size = 0
+  for i, to in @start_ends {
+    invariant from == (@start_ends.get(i - 1) else 0)
+    invariant size <= @text.size
+      and @text[..size] == table_text(sheet, @scale, layers, @drill_column, first, first + i)
+
+    spec before = @text[..size]
+    spec wanted = entries(sheet, picks_in(layers, @drill_column, first + i))
+    line = codes[i * layer_count..][..count]
+    prove every k in 0..count { line[k] == code_of(wanted[k]) }
+    @text[size..][..to - from].copy_from(@starts.bytes[from..to])
+    size += to - from
+    prove @text[..size] == before + start_text(@scale, first + i)
+    size += copy_cells(@cells, line, edit @text[size..])
+    proof cells_spell_entries(@cells, @scale, line, wanted)
+    prove @text[..size] == before + start_text(@scale, first + i) + spelled(@cells, line)
+    @text[size] = '\n'
+    (size, from) = (size + 1, to)
+  }
+
+  size
+}
+
+proof fn cells_spell_entries(cells: [Cell], scale: Scale, codes: [Int], wanted: [(Int, Source)?]) {
+  require cells.size % kinds == 0,
+    are_cells_of(cells, scale, cells.size / kinds),
+    codes.size == wanted.size
+  require every k in 0..codes.size {
+    codes[k] == code_of(wanted[k]) and 0 <= codes[k] < cells.size
+  }
+
+  claim spelled(cells, codes) == wanted.flat_map(entry => cell_text(scale, entry))
+
+  if codes.size > 0 {
+    last = codes.size - 1
+    cells_spell_entries(cells, scale, codes[..last], wanted[..last])
+    prove text_of(cells[codes[last]]) == cell_text(scale, wanted[last])
+  }
+}
+
+// Each layer's pick in a column, on the side of the drill site that the layers are.
+pub spec fn picks_in(layers: [Track], drill: Int, column: Int) -> [Pick?] {
+  layers.map(track => track.picks.get((column - drill).abs()))
+}
+
+spec fn depth_code(track: Track, drill: Int, column: Int) -> Int {
+  code_of(track.picks.get((column - drill).abs()).map(pick => (Int(pick.row), pick.source)))
+}
+
+// Writes one layer's code in each line that it has a depth in.
+fn fill_depths(
+  layers: [Track],
+  layer: Size,
+  drill: Size,
+  first: Size,
+  end: Size,
+  edit codes: [Int],
+) {
+  proved require layer < layers.size and first < end and (end <= drill or drill <= first)
+  proved require every line in 0..end - first { codes.get(line * layers.size + layer) == 0 }
+  claim every line in 0..end - first {
+    codes[line * layers.size + layer] == depth_code(layers[layer], drill, first + line)
+  }
+
+  claim every at in 0..codes.size { at % layers.size == layer or codes[at] == (old codes)[at] }
+
   is_backward = first < drill
   first_step = if is_backward { drill + 1 - end } else { first - drill }
-  var at = if is_backward { (end - 1 - first) * stride } else { 0 }
-  move = if is_backward { -stride } else { stride }
-  picks.visit(first_step, first_step + end - first, (_, row, source) => {
+  var at = layer + if is_backward { (end - 1 - first) * layers.size } else { 0 }
+  move = if is_backward { -layers.size } else { layers.size }
+  spec var due = first_step
+  layers[layer].visit(first_step, first_step + end - first, (step, row, source) => {
+    invariant first_step <= due <= first_step + end - first
+    invariant at
+      == layer + layers.size * (if is_backward { drill - due - first } else { drill + due - first })
+    invariant every line in 0..end - first {
+      codes[line * layers.size + layer]
+        == if (first + line - drill).abs() < due {
+          depth_code(layers[layer], drill, first + line)
+        } else {
+          0
+        }
+    }
+
+    invariant every other in 0..codes.size {
+      other % layers.size == layer or codes[other] == (old codes)[other]
+    }
+
+    prove step == due
     codes[at] = code(row, source)
     at += move
+    spec due += 1
   })
+}
+
+spec fn thickness_code(upper: Int, lower: Int) -> Int {
+  kind = if upper.floor_mod(kinds) == bridged_kind { bridged_kind } else { lower.floor_mod(kinds) }
+  if upper == 0 or lower == 0 {
+    0
+  } else {
+    (lower.floor_div(kinds) - upper.floor_div(kinds)) * kinds + kind
+  }
 }
 
 // A thickness is bridged if the upper depth is, and otherwise has the lower one's source.
 // A line's last is left unused, since it runs from the bottom of one column to the top of the next.
 simd fn subtract(depths: [Int], edit thicknesses: [Int]) {
+  claim every i in 0..depths.size - 1 {
+    thicknesses.get(i) == thickness_code(depths[i], depths[i + 1])
+  }
+
   lowers = depths[1..]
   uppers = depths[..lowers.size]
   edit codes = thicknesses[..lowers.size]
   for i in 0..lowers.size {
+    invariant every done in 0..i {
+      codes[done] == thickness_code(depths[done], depths[done + 1])
+    }
+
     (upper, lower) = (uppers[i], lowers[i])
     kind = if upper & 3 == bridged_kind { bridged_kind } else { lower & 3 }
     rows = (lower >> 2) - (upper >> 2)
@@ -145,13 +375,27 @@ simd fn subtract(depths: [Int], edit thicknesses: [Int]) {
   }
 }
 
+spec fn spelled(cells: [Cell], codes: [Int]) -> [u8] {
+  codes.flat_map(each => if cells.get(each) is some(bytes) { text_of(bytes) } else { [] })
+}
+
 // Each cell is copied whole, and the next one overwrites its padding. Returns the size of the text.
 simd fn copy_cells(cells: [Cell], codes: [Int], edit text: [u8]) -> Size {
+  proved require every each in cells { each[cell_size - 1] < cell_size }
+  claim result <= text.size and text[..result] == spelled(cells, codes)
+  claim every each in codes { 0 <= each < cells.size }
+
   var size: Size = 0
-  for each in codes {
+  for i, each in codes {
+    invariant size <= text.size and text[..size] == spelled(cells, codes[..i])
+    invariant every done in 0..i { 0 <= codes[done] < cells.size }
+
+    spec before = text[..size]
     bytes = cells[each]
     edit place = text[size..size + cell_size]
     for k in 0..cell_size { place[k] = bytes[k] }
+    prove text[..size] == before
+    prove text[size..size + bytes[cell_size - 1]] == text_of(bytes)
     size += bytes[cell_size - 1]
   }
 

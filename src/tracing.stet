@@ -228,10 +228,18 @@ pub fn Tracing.extent(self, layer: Size) -> (Size, Size) {
 
 pub data Thickness { rows: Int, source: Source }
 
+// A thickness is bridged if either depth is.
+pub spec fn between(upper: Pick?, lower: Pick?) -> Thickness? {
+  (above, below) = (try upper, try lower)
+  source = if above.source is :bridged { above.source } else { below.source }
+  Thickness { rows: below.row - above.row, source }
+}
+
 // How far it is from a layer down to the next one, where both have a depth. The table works out
-// many at once, and is tested against this.
+// many at once, and has the same `between` in its claims.
 pub fn Tracing.thickness(self, layer: Size, column: Size) -> Thickness? {
   require layer + 1 < @layer_count()
+  claim result == between(@pick_at(layer, column), @pick_at(layer + 1, column))
   claim if result is some(thickness) { thickness.rows > 0 }
 
   upper = try @pick(layer, column)
