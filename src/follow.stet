@@ -6,7 +6,9 @@ import ./course { Opening, Trail }
 import ./lines { Line, fine }
 import ./strands { Lookout, bands_near }
 import ./track { Track }
-import ./tracks { Tracks, can_continue, fits, go_down, grows, has_band, is_continued }
+import ./tracks {
+  Tracks, can_continue, fits, go_down, grows, has_band, have_same_picks, is_continued,
+}
 
 const tilt_memory = 4         // A layer's tilt is averaged over about this many columns,
 const brightness_memory = 64  // and its usual brightness over this many.
@@ -164,20 +166,40 @@ pub fn Walk.add(edit self, first: Size, take strip: List<List<Band>>) {
   @advance()
 }
 
-// Whether it's the same walk, however far it has got.
+// Whether every layer has the pick at this step that it will always have, or never will have one.
+pub spec fn Walk.is_settled(self, step: Int) -> Bool {
+  0 <= step <= @step
+    and (@step == @route.last_step(@direction)
+      or every layer, track in @tracks.layers { step < track.size or @losses[layer] is not none })
+}
+
+// Whether it's the same walk, however far it has got, and nothing that had settled has changed.
 pub spec fn Walk.is_like(self, before: Walk) -> Bool {
   @route == before.route
     and @direction == before.direction
     and @tracks.marks == before.tracks.marks
     and @tracks.max_gap == before.tracks.max_gap
+    and every step in 0..before.step + 1 {
+      if before.is_settled(step) {
+        @is_settled(step) and have_same_picks(before.tracks.layers, @tracks.layers, step)
+      }
+    }
 }
 
 fn Walk.last_step(self) -> Size { @route.last_step(@direction) }
 
-pub fn Walk.is_done(self) -> Bool { @step == @last_step() }
+pub fn Walk.is_done(self) -> Bool {
+  claim if result {
+    every step in 0..@route.last_step(@direction) + 1 { @is_settled(step) }
+  }
+
+  @step == @last_step()
+}
 
 // How many steps have all the picks that they'll ever have. An open gap may yet be bridged.
 pub fn Walk.settled_steps(self) -> Size {
+  claim every step in 0..result { @is_settled(step) }
+
   if @is_done() { return @step + 1 }
   @followers.map(follower => @tracks.layers[follower.layer].size).min() else @step + 1
 }
@@ -289,6 +311,12 @@ fn Walk.take_step(edit self, edit faded: List<Size>) {
   prove every follower in @followers { follower.has_moved(@tracks, step) }
   spec moved = @followers
   if has_loss { drop_lost(edit @followers, edit @losses) }
+  prove every layer, loss in old @losses {
+    if loss is not none {
+      @losses[layer] == loss and identical(@tracks.layers[layer], (old @tracks.layers)[layer])
+    }
+  }
+
   prove every k in 0..before.size { @losses[before[k].layer] == moved[k].loss }
   @step = step
 }

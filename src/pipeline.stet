@@ -7,7 +7,7 @@ import ./follow { Limits, Route }
 import ./input { Input }
 import ./marks { Mark }
 import ./scale { Scale }
-import ./sheets { Sheets }
+import ./sheets { Sheet, Sheets, settled_lines_stay }
 import ./track { Track }
 import ./tracing { Tracer, Tracing }
 
@@ -20,16 +20,50 @@ pub spec fn Job.is_done_by(self, traced: Tracing) -> Bool {
   traced.is_of(@route, @marks.map(mark => mark.row), @limits.max_gap)
 }
 
+// Whether each table has been given a line for every column, which shows this tracing.
+spec fn Job.is_shown_by(self, traced: Tracing, written: Sheets) -> Bool {
+  @is_set_up(written)
+    and written.columns_written == @route.columns
+    and written.shows(traced.backward.tracks.layers, traced.forward.tracks.layers)
+}
+
+spec fn Job.is_set_up(self, written: Sheets) -> Bool {
+  written.scale == @scale and written.drill_column == @route.drill_column
+}
+
 spec fn Job.is_under_way(self, tracer: Tracer?) -> Bool {
   if tracer is some(started) {
     started.is_of(@route, @marks.map(mark => mark.row), @limits.max_gap)
   }
 }
 
-type Output { sheets: Sheets, depths: Writer, thicknesses: Writer, columns_written: Size = 0 }
+type Output { sheets: Sheets, depths: Writer, thicknesses: Writer }
 
 // There's no tracer until the drill site's strip has come.
-type Progress { output: Output, tracer: Tracer? = none }
+type Progress { job: Job, output: Output, tracer: Tracer? = none }
+  claim @job.is_under_way(@tracer) and @job.is_set_up(@output.sheets)
+  claim match @tracer {
+    none => is_blank(@output.sheets)
+    some(tracer) => has_settled_lines(@output.sheets, tracer)
+  }
+
+spec fn is_blank(written: Sheets) -> Bool {
+  written.columns_written == 0 and every sheet: Sheet { written.text_sent(sheet).is_empty() }
+}
+
+// Whether the lines so far show the tracer's layers, and none of them can change.
+spec fn has_settled_lines(written: Sheets, tracer: Tracer) -> Bool {
+  drill = written.drill_column
+  written.shows(tracer.backward.tracks.layers, tracer.forward.tracks.layers)
+    and written.columns_written <= tracer.forward.route.columns
+    and every column in 0..written.columns_written {
+      if column < drill {
+        tracer.backward.is_settled(drill - column)
+      } else {
+        tracer.forward.is_settled(column - drill)
+      }
+    }
+}
 
 pub fn trace(
   radar: Input,
@@ -63,23 +97,28 @@ pub fn trace(
 
 fn trace_plainly(radar: Input, job: Job, take output: Output) -> (Tracing, Output) {
   proved require job.route.columns == radar.header.columns
-  claim if succeeds { job.is_done_by(result.0) }
+  proved require job.is_set_up(output.sheets) and is_blank(output.sheets)
+  claim if succeeds {
+    job.is_done_by(result.0) and job.is_shown_by(result.0, result.1.sheets)
+  }
 
   route = job.route
   found = bands.find_plainly(radar.whole(), job.smoothing)
   traced = tracing.trace_layers(found, route.rows, route.drill_column, job.mark_rows(), job.limits)
-  output.write_up_to(route.drill_column, traced.backward.tracks.layers)
-  output.write_up_to(route.columns, traced.forward.tracks.layers)
+  output.write_up_to(route.columns, traced.backward.tracks.layers, traced.forward.tracks.layers)
   (traced, output)
 }
 
 fn trace_in_strips(radar: Input, job: Job, take blank: Output) -> (Tracing, Output) {
-  claim if succeeds { job.is_done_by(result.0) }
+  proved require job.is_set_up(blank.sheets) and is_blank(blank.sheets)
+  claim if succeeds {
+    job.is_done_by(result.0) and job.is_shown_by(result.0, result.1.sheets)
+  }
 
-  Progress { output, tracer } = cores.fold(
+  done = cores.fold(
     tracing.strips(job.route, bands.strip_columns),
     :in_order,
-    Progress { output: blank },
+    Progress { job, output: blank },
     ((first, end)) => {
       var scratch = List<u8>()
       strip = Strip { first, end, columns: job.route.columns, rows: job.route.rows }
@@ -89,40 +128,85 @@ fn trace_in_strips(radar: Input, job: Job, take blank: Output) -> (Tracing, Outp
 
       (first, found)
     },
-    (edit progress, take found) => progress.add(found.0, take found.1, job),
+    (edit progress, take found) => progress.add(found.0, take found.1),
   )
 
-  finished = take tracer else panic("every route has a drill site")
-  (finished.finish(), output)
+  done.finish()
 }
 
-fn Progress.add(edit self, first: Size, take found: List<List<Band>>, job: Job) {
-  claim @tracer is some(tracer) and if job.is_under_way(old @tracer) { job.is_under_way(tracer) }
+fn Progress.finish(take self) -> (Tracing, Output) {
+  claim if succeeds {
+    (old @job).is_done_by(result.0) and (old @job).is_shown_by(result.0, result.1.sheets)
+  }
+
+  Progress { output, tracer, .. } = take self
+  traced = (take tracer else panic("every route has a drill site")).finish()
+  if output.sheets.columns_written < traced.columns { panic("the last strip settles every line") }
+  (traced, output)
+}
+
+fn Progress.add(edit self, first: Size, take found: List<List<Band>>) {
+  claim @job == old @job
 
   if edit @tracer is some(started) {
+    spec before = started
     started.add(first, found)
+    proof lines_stay(@output.sheets, before, started)
   } else {
-    @tracer = Tracer(first, found, job.route, job.mark_rows(), job.limits)
+    @tracer = Tracer(first, found, @job.route, @job.mark_rows(), @job.limits)
   }
 
   if @tracer is some(tracer) and tracer.backward.is_done() {
     // The lines before the drill site are caught up on evenly, or the other cores would be held up.
-    (drill, columns) = (job.route.drill_column, job.route.columns)
+    (drill, columns) = (@job.route.drill_column, @job.route.columns)
     settled = tracer.forward.settled_steps()
     end = settled.mul_div(columns, columns - drill, :floor) else panic("it's at most the columns")
-    @output.write_up_to(min(end, drill), tracer.backward.tracks.layers)
-    @output.write_up_to(end, tracer.forward.tracks.layers)
+    prove settled == 0 or tracer.forward.is_settled(settled - 1)
+    prove end <= drill + settled <= columns
+    @output.write_up_to(end, tracer.backward.tracks.layers, tracer.forward.tracks.layers)
   }
 }
 
-fn Output.write_up_to(edit self, end: Size, layers: [Track]) {
-  if end <= @columns_written { return }
-  @sheets.write(layers, @columns_written, end, (sheet, lines) => {
+proof fn lines_stay(written: Sheets, before: Tracer, after: Tracer) {
+  require has_settled_lines(written, before)
+  require after.backward.is_like(before.backward), after.forward.is_like(before.forward)
+  claim has_settled_lines(written, after)
+
+  (drill, end) = (written.drill_column, written.columns_written)
+  prove every sheet: Sheet {
+    written.text_sent(sheet)
+      == sheets.table_text(
+        sheet,
+        written.scale,
+        after.backward.tracks.layers,
+        drill,
+        0,
+        min(end, drill),
+      ) + sheets.table_text(sheet, written.scale, after.forward.tracks.layers, drill, drill, end)
+  } by {
+    settled_lines_stay(
+      sheet,
+      written.scale,
+      before.backward.tracks.layers,
+      after.backward.tracks.layers,
+      drill,
+      0,
+      min(end, drill),
+    )
+    settled_lines_stay(
+      sheet, written.scale, before.forward.tracks.layers, after.forward.tracks.layers, drill, drill,
+      end,
+    )
+  }
+}
+
+inline fn Output.write_up_to(edit self, end: Size, backward: [Track], forward: [Track]) {
+  proved require @sheets.shows(backward, forward)
+
+  @sheets.write_up_to(end, backward, forward, (sheet, lines) => {
     match sheet {
       :depths => @depths.add(lines)
       :thicknesses => @thicknesses.add(lines)
     }
   })
-
-  @columns_written = end
 }

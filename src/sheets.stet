@@ -3,6 +3,7 @@ import csv
 import ./marks { Mark }
 import ./scale { Scale }
 import ./tracing { between }
+import ./tracks { have_same_picks }
 import ./track { Pick, Source, Track }
 
 pub type Sheet = depths | thicknesses
@@ -91,10 +92,26 @@ spec fn are_cells_of(cells: [Cell], scale: Scale, rows: Int) -> Bool {
     }
 }
 
-// The other fields after `cells` have the piece that's being written.
+spec data Sent { depths: List<u8>, thicknesses: List<u8> }
+
+spec fn Sent.of(self, sheet: Sheet) -> [u8] {
+  if sheet is :depths { @depths } else { @thicknesses }
+}
+
+spec fn Sent.plus(self, sheet: Sheet, text: [u8]) -> Sent {
+  if sheet is :depths {
+    Sent { ..self, depths: @depths + text }
+  } else {
+    Sent { ..self, thicknesses: @thicknesses + text }
+  }
+}
+
+// The fields after `cells` have the piece that's being written.
 pub type Sheets {
   pub readonly scale: Scale,
   pub readonly drill_column: Size,
+  pub readonly columns_written: Size = 0,
+  sent: ProofOnly<Sent> = proof_only(Sent { depths: [], thicknesses: [] }),
   cells: List<Cell>,
   depths: List<Int> = [],
   thicknesses: List<Int> = [],
@@ -104,8 +121,21 @@ pub type Sheets {
 }
   claim @cells.size % kinds == 0 and are_cells_of(@cells, @scale, @cells.size / kinds)
 
+// All the lines that a table has been given.
+pub spec fn Sheets.text_sent(self, sheet: Sheet) -> [u8] { @sent.of(sheet) }
+
+// Whether the lines so far are those of these layers, on the two sides of the drill site.
+pub spec fn Sheets.shows(self, backward: [Track], forward: [Track]) -> Bool {
+  every sheet: Sheet {
+    @text_sent(sheet)
+      == table_text(sheet, @scale, backward, @drill_column, 0, min(@columns_written, @drill_column))
+        + table_text(sheet, @scale, forward, @drill_column, @drill_column, @columns_written)
+  }
+}
+
 pub fn Sheets.new(scale: Scale, rows: Size, drill_column: Size) -> Sheets {
   claim result.scale == scale and result.drill_column == drill_column
+  claim result.columns_written == 0 and every sheet: Sheet { result.text_sent(sheet).is_empty() }
 
   var cells = List.filled(rows * kinds, cell(",", ","))
   for row in 0..rows {
@@ -150,24 +180,87 @@ pub fn header(sheet: Sheet, marks: [Mark]) -> Text {
   writer.take_text()
 }
 
-// Writes the lines from the column `first` up to `end`, which are on the side of the drill site
-// that `layers` are.
-pub fn Sheets.write<E>(
+// Writes the lines that are still to come before the column `end`.
+pub fn Sheets.write_up_to<E>(
   edit self,
-  layers: [Track],
-  first: Size,
   end: Size,
+  backward: [Track],
+  forward: [Track],
   add: fn(Sheet, [u8]) fails E,
 ) {
-  require layers.size > 0, end <= @drill_column or @drill_column <= first
+  require backward.size > 0, forward.size > 0
+  proved require @shows(backward, forward)
+  claim @shows(backward, forward) and @scale == old @scale and @drill_column == old @drill_column
+  claim @columns_written <= max(old @columns_written, end)
+  claim if succeeds { @columns_written >= end }
 
-  piece_columns = piece_cells.ceil_div(layers.size)
-  for start in first..end by piece_columns {
-    @fill_piece(layers, start, min(start + piece_columns, end))
+  while @columns_written < end {
+    invariant @shows(backward, forward)
+      and @scale == old @scale
+      and @drill_column == old @drill_column
+    invariant @columns_written <= max(old @columns_written, end)
+
+    first = @columns_written
+    is_backward = first < @drill_column
+    layers = if is_backward { backward } else { forward }
+    side_end = if is_backward { min(end, @drill_column) } else { end }
+    piece_end = min(first + piece_cells.ceil_div(layers.size), side_end)
+    @fill_piece(layers, first, piece_end)
+
+    spec var sent = @sent
     for sheet in Sheet.all {
-      size = @spell_piece(sheet, layers.size, proof_only(layers), proof_only(start))
+      size = @spell_piece(sheet, layers.size, proof_only(layers), proof_only(first))
       add(sheet, @text[..size])
+      spec sent = sent.plus(sheet, @text[..size])
     }
+
+    spec start = if is_backward { 0 } else { @drill_column }
+    proof texts_join(:depths, @scale, layers, @drill_column, start, first, piece_end)
+    proof texts_join(:thicknesses, @scale, layers, @drill_column, start, first, piece_end)
+    @sent = proof_only(sent)
+    @columns_written = piece_end
+  }
+}
+
+proof fn texts_join(
+  sheet: Sheet,
+  scale: Scale,
+  layers: [Track],
+  drill: Int,
+  first: Int,
+  middle: Int,
+  end: Int,
+) {
+  require first <= middle <= end
+  claim table_text(sheet, scale, layers, drill, first, end)
+    == table_text(sheet, scale, layers, drill, first, middle)
+      + table_text(sheet, scale, layers, drill, middle, end)
+  decreases end - middle
+
+  if middle < end {
+    texts_join(sheet, scale, layers, drill, first, middle, end - 1)
+  }
+}
+
+// Layers that have grown have the same lines where they had settled.
+pub proof fn settled_lines_stay(
+  sheet: Sheet,
+  scale: Scale,
+  before: [Track],
+  after: [Track],
+  drill: Int,
+  first: Int,
+  end: Int,
+) {
+  require every column in first..end { have_same_picks(before, after, (column - drill).abs()) }
+  claim table_text(sheet, scale, after, drill, first, end)
+    == table_text(sheet, scale, before, drill, first, end)
+  decreases end - first
+
+  if first < end {
+    settled_lines_stay(sheet, scale, before, after, drill, first, end - 1)
+    prove have_same_picks(before, after, (end - 1 - drill).abs())
+    prove picks_in(after, drill, end - 1) == picks_in(before, drill, end - 1)
   }
 }
 
@@ -202,6 +295,7 @@ fn Sheets.fill_piece(edit self, layers: [Track], first: Size, end: Size) {
   claim @has_piece(layers, first, end)
     and @scale == old @scale
     and @drill_column == old @drill_column
+  claim @columns_written == old @columns_written and @sent == old @sent
 
   count = (end - first) * layers.size
   @depths.clear()

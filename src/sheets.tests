@@ -5,11 +5,8 @@ import ./tracing { Tracing }
 
 fn written(sheet: Sheet, traced: Tracing, scale: Scale, rows: Size) -> Text {
   var sheets = Sheets(scale, rows, traced.drill_column), text = List<u8>()
-  sheets.write(traced.backward.tracks.layers, 0, traced.drill_column, (each, bytes) => {
-    if each == sheet { text.extend(bytes) }
-  })
-
-  sheets.write(traced.forward.tracks.layers, traced.drill_column, traced.columns, (each, bytes) => {
+  (backward, forward) = (traced.backward.tracks.layers, traced.forward.tracks.layers)
+  sheets.write_up_to(traced.columns, backward, forward, (each, bytes) => {
     if each == sheet { text.extend(bytes) }
   })
 

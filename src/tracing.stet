@@ -85,7 +85,7 @@ pub fn Tracer.new(
 
 // `strip` has the bands of the columns from `first`. It panics if they aren't the next ones.
 pub fn Tracer.add(edit self, first: Size, take strip: List<List<Band>>) {
-  claim @is_of(old @forward.route, old @forward.tracks.marks, old @forward.tracks.max_gap)
+  claim @backward.is_like(old @backward) and @forward.is_like(old @forward)
   claim every column in 0..@forward.route.columns {
     @bands_in(column) == ((old strip).get(column - first) else (old self).bands_in(column))
   }
@@ -96,6 +96,8 @@ pub fn Tracer.add(edit self, first: Size, take strip: List<List<Band>>) {
 pub fn Tracer.finish(take self) -> Tracing {
   require @backward.is_done(), @forward.is_done()
   claim result.is_of(old @forward.route, old @forward.tracks.marks, old @forward.tracks.max_gap)
+  claim identical(result.backward.tracks, old @backward.tracks)
+  claim identical(result.forward.tracks, old @forward.tracks)
   claim every column in 0..result.columns {
     (old self).bands_in(column) == some(result.bands_in(column))
   }

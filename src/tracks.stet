@@ -49,6 +49,11 @@ pub spec fn grows(before: [Track], after: [Track]) -> Bool {
   }
 }
 
+pub spec fn have_same_picks(before: [Track], after: [Track], step: Int) -> Bool {
+  after.size == before.size
+    and every layer, track in before { after[layer].picks.get(step) == track.picks.get(step) }
+}
+
 // Whether nothing but the depths has changed.
 pub spec fn Tracks.is_like(self, before: Tracks) -> Bool {
   @max_gap == before.max_gap
