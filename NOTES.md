@@ -17,7 +17,7 @@ None.
 - Marks may come in any order. Two with the same name or in the same row are refused, as is one outside the profile.
 - Meters have at most four decimal places, and a row's height or a column's width is at most 10,000.
 - A 16-bit profile is scaled to 8 bits before it's smoothed.
-- A profile that changes while it's being traced is read again, whole, and traced afresh. No saved file mixes two versions of it.
+- A profile that changes while it's being traced is read again, whole, and traced afresh. No saved file mixes two versions of it. A change is told by the file's size and times, even if its modified time is put back. A profile that keeps changing through three whole readings is refused.
 - Bands within 4 rows of each other count as one, the brighter.
 - A layer's usual brightness is averaged over about 64 echoes, so it may dim slowly, but a sudden drop to under half is a fade.
 - With layers 50 levels bright in noise of 15, at most about 1 straight layer in 50 is lost in a short dropout.
@@ -25,5 +25,5 @@ None.
 - A lost layer's depths stop at its last echo, and its line in the review runs from there to the end of the route.
 - A thickness is only given between layers that were marked next to each other, so losing a layer empties both of its thicknesses.
 - A layer's name that a spreadsheet would run as a formula gets a ' before it in the tables.
-- Results replace those of an earlier run, each file whole, but never an input. After exit code 3, the folder may have files from both runs.
+- Results replace those of an earlier run, each file whole, but never an input. After exit code 3, or if a profile changes into a bad one once the tables are saved, the folder may have files from both runs.
 - A sample has 70 to 4,000 rows, and at most a million columns. A real profile is only limited by memory.

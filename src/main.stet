@@ -15,7 +15,7 @@ import ./scale { Scale, Step }
 import ./tables { Report }
 import ./tracing { Tracing }
 
-const most_held = 1 << 20  // A larger profile is read as it's needed.
+const largest_held = 1 << 20  // A larger profile is read as it's needed.
 
 // Follows buried snowfall layers through a radar profile, and marks where it loses them.
 type Command =
@@ -65,11 +65,6 @@ TraceOptions is cli.Cli {
 // Each case holds the message for the user.
 type Failure = bad_input(Text) | write_failed(Text)
 
-fn read_marks(file: cli.File, units: Scale, rows: Size) -> List<Mark> {
-  text = io.read_text(file.path()) catch e { fail Failure.bad_input("{e}") }
-  marks.from_csv(text, units, rows) catch e { fail Failure.bad_input("{file}: {e.message()}") }
-}
-
 fn refuse_to_overwrite(input: cli.File, options: TraceOptions) {
   folder = options.out.path()
   var outputs: List<Path> = ["{folder}/depths.csv", "{folder}/thickness.csv", "{folder}/review.csv"]
@@ -117,14 +112,23 @@ fn write_results(radar: Input, job: Job, options: TraceOptions) {
   io.with_stdout(add => add(report.summary(places)))
 }
 
-fn trace_input(radar: Input, profile_file: cli.File, marks_file: cli.File, options: TraceOptions) {
+fn trace_input(
+  radar: Input,
+  profile_file: cli.File,
+  marks_file: cli.File,
+  marks_text: Str,
+  options: TraceOptions,
+) {
   (columns, rows) = (radar.header.columns, radar.header.rows)
   if options.drill_column >= columns {
     fail Failure.bad_input("--drill-column is past the profile's last column, {columns - 1}")
   }
 
   units = Scale { row_height: options.row_height, column_width: options.column_width }
-  layers = read_marks(marks_file, units, rows)
+  layers = marks.from_csv(marks_text, units, rows) catch e {
+    fail Failure.bad_input("{marks_file}: {e.message()}")
+  }
+
   refuse_to_overwrite(profile_file, options)
   refuse_to_overwrite(marks_file, options)
 
@@ -145,26 +149,22 @@ fn trace_input(radar: Input, profile_file: cli.File, marks_file: cli.File, optio
   }
 }
 
-fn run_trace(profile_file: cli.File, marks_file: cli.File, options: TraceOptions) {
-  // A profile that changes while it's being traced is read again, whole.
-  for held in [most_held, Int.max_value()] {
-    trace_input(
-      input.open(profile_file.path(), held),
-      profile_file,
-      marks_file,
-      options,
-    ) catch InputError(e) {
-      match e {
-        :unreadable(reason) => fail Failure.bad_input("{reason}")
-        :damaged(damage) => fail Failure.bad_input("{profile_file}: {damage.message}")
-        :changed => continue
-      }
+fn run_trace(profile_file: cli.File, marks_file: cli.File, options: TraceOptions, most_held: Int) {
+  {
+    radar = input.open(profile_file.path(), most_held)
+    marks_text = io.read_text(marks_file.path()) catch e { fail Failure.bad_input("{e}") }
+
+    // A profile that changes while it's being traced is read again, whole.
+    trace_input(radar, profile_file, marks_file, marks_text, options) catch InputError(:changed) {
+      trace_input(radar.read_again(), profile_file, marks_file, marks_text, options)
     }
-
-    return
+  } catch InputError(e) {
+    match e {
+      :unreadable(reason) => fail Failure.bad_input("{reason}")
+      :damaged(damage) => fail Failure.bad_input("{profile_file}: {damage.message}")
+      :changed => panic("a profile that's held in memory can't change")
+    }
   }
-
-  panic("a profile that's held in memory can't change")
 }
 
 fn write_sample(options: SampleOptions) {
@@ -182,9 +182,10 @@ fn write_sample(options: SampleOptions) {
   Console.print("trace it with --drill-column {survey.drill_column()} {steps}")
 }
 
-fn run(command: Command) {
+fn run(command: Command, most_held: Int) {
   match command {
-    :trace(profile_file, marks_file, options) => run_trace(profile_file, marks_file, options)
+    :trace(profile_file, marks_file, options) =>
+      run_trace(profile_file, marks_file, options, most_held)
     :sample(options) => write_sample(options) catch e {
       fail Failure.write_failed("the sample is incomplete: {e}")
     }
@@ -195,9 +196,12 @@ fn report_error(exit_code: u8, message: Str) -> u8 {
   io.report(exit_code, "icetrace: {system.unquoted_line(message)}")
 }
 
-fn main() -> u8 {
+fn main() -> u8 { run_arguments(largest_held) }
+
+// Tests hold nothing, so that a small profile is read as a large one is.
+fn run_arguments(most_held: Int) -> u8 {
   command = cli.read<Command>("icetrace") catch e { return cli.report(e) }
-  run(command) catch failure {
+  run(command, most_held) catch failure {
     return match failure {
       :bad_input(message) => report_error(2, message)
       :write_failed(message) => report_error(3, message)

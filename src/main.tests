@@ -1,5 +1,8 @@
 // These tests run the real main on a simulated machine.
-import server/scenarios { CommandResult, read_file, run_command }
+import file_details
+import sim
+import tasks
+import server/scenarios { CommandResult, read_file, read_file_bytes, run_command }
 
 // Two level layers. The upper has a gap of 3 columns, and the lower stops after column 5.
 fn small_profile() -> List<u8> {
@@ -211,5 +214,69 @@ test "a small allowed gap ends a layer if the reach is smaller still" with scena
   with_survey(clean_profile(80, 20, 40, 52), "L1,0.50", () => {
     expect trace_survey("--drill-column 10 --max-gap 5 --reach 3 --max-tilt 0")
       == summary_of("L1     0.5      0       78    0        faded")
+  })
+}
+
+fn main_in_pieces() -> u8 { run_arguments(most_held: 0) }
+
+// Two level layers, `sunk` rows below their marks. Its size doesn't depend on the arguments.
+fn version(sunk: Size, white: u8) -> List<u8> {
+  levels =
+    List<u8>.filled_by(4 * 12, i => if i / 4 - sunk is 2 | 8 { white } else { 10 + u8(sunk) })
+  concat(["P5 4 12 {white}\n", levels])
+}
+
+fn trace_into(folder: Str, profile: Str) -> (CommandResult, List<List<u8>?>) {
+  printed =
+    trace_with("{profile} marks.csv -o {folder} --picture {folder}/layers.png --drill-column 1")
+  names: List<Text> = ["depths.csv", "thickness.csv", "review.csv", "layers.png"]
+  (printed, names.map(name => read_file_bytes("{folder}/{name}")))
+}
+
+// `cp -p` puts a file's time back. A whiter version looks damaged under the first one's header.
+type Change = same_size | time_put_back | whiter | moved_away
+
+fn change_profile(change: Change, later: [u8]) {
+  if change is :moved_away { return io.rename("in.pgm", "elsewhere.pgm") }
+
+  before = file_details.metadata("in.pgm", true) else panic("it was just written")
+  io.open_to_write("in.pgm").write_at(0, later)
+  if change is :time_put_back {
+    file_details.set_times("in.pgm", before.modified, before.accessed)
+  }
+}
+
+// That includes the moments between the tables and the picture.
+test "whenever a profile changes, all the results are of one version" with scenarios {
+  set_time_limit(120s)
+  change = each(Change.all)
+  (earlier, later) = (version(0, 200), version(1, if change is :whiter { 250 } else { 200 }))
+  marks_file = "layer,depth_m\nnew,0.2\nold,0.8\n"
+  files = [("earlier.pgm", earlier[..]), ("later.pgm", later[..]), ("marks.csv", marks_file.bytes)]
+  scenarios.run(main_in_pieces, autostart: false, files: files, () => {
+    (of_earlier, of_later) =
+      (trace_into("earlier", "earlier.pgm"), trace_into("later", "later.pgm"))
+    expect of_earlier.0.exit_code == 0 and of_later.0.exit_code == 0
+    expect of_earlier.1[0] != of_later.1[0] and of_earlier.1[3] != of_later.1[3]
+
+    // The first operation opens the profile.
+    var operation = 2, later_runs = 0
+    loop {
+      io.save("in.pgm", earlier)
+      _ = tasks.sleep(1s)
+      (results, changed) = sim.pause_at_file_operation(
+        operation,
+        1m,
+        () => trace_into("out{operation}", "in.pgm"),
+        _ => change_profile(change, later),
+      )
+
+      expect results == of_earlier or results == of_later
+      if results == of_later { later_runs += 1 }
+      if changed is none { break }
+      operation += 1
+    }
+
+    expect (later_runs > 0) == (change is not :moved_away)
   })
 }

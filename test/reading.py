@@ -50,14 +50,28 @@ assert traced("bright", wide(4095)[:-2] + b"\x10\x00") == (2, (b"", message), {}
 assert not os.path.exists("bright")
 
 # The marks are read after the profile is opened, so a pipe can hold the program up at that point.
+# src/main.tests tries a change at every later point.
 marks = pathlib.Path("marks.csv").read_bytes()
 os.replace("pipe", "marks.csv")
-pathlib.Path("again.csv").write_bytes(marks)
-pathlib.Path("changing.pgm").write_bytes(original)
-reader = start("changing.pgm", "changing")
-with open("marks.csv", "wb") as pipe:
-    pathlib.Path("changing.pgm").write_bytes(wide(65535))
-    os.replace("again.csv", "marks.csv")
-    pipe.write(marks)
 
-assert results(reader, "changing") == expected
+
+def changed(name, before, after, put_time_back=False):
+    profile = pathlib.Path(f"{name}.pgm")
+    profile.write_bytes(before)
+    times = profile.stat()
+    reader = start(profile, name)
+    with open("marks.csv", "wb") as pipe:
+        profile.write_bytes(after)
+        if put_time_back:
+            os.utime(profile, ns=(times.st_atime_ns, times.st_mtime_ns))
+        pipe.write(marks)
+
+    return results(reader, name)
+
+
+# Each earlier header would misread the pixels that replace it.
+turned = original.replace(SIZE, b"4500 260", 1)
+assert changed("resized", original, wide(65535)) == expected
+assert changed("same_size", turned, original) == expected
+assert changed("time_put_back", turned, original, put_time_back=True) == expected
+assert changed("whiter", wide(1023), wide(4095)) == expected
