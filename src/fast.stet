@@ -279,6 +279,8 @@ inline fn slide<first>(
 
 // Whether a * b > c * d. It compares the products by halves, to keep to 16-bit lanes.
 inline fn is_greater_product(a: u16, b: u16, c: u16, d: u16) -> Bool {
+  claim result == (a * b > c * d)
+
   high = u16.wrap((u32(a) * u32(b)) >> 16)
   other_high = u16.wrap((u32(c) * u32(d)) >> 16)
   high +% u16(a *% b > c *% d) > other_high

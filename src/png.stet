@@ -117,29 +117,119 @@ fn Sums.adler32(self) -> u32 {
   u32(all.high * 65_536 + all.low)
 }
 
+// The sum of the first bytes, and the sum of their running sums.
+spec fn low_sum(bytes: [u8], count: Int) -> Int {
+  claim result >= 0
+
+  if count <= 0 { 0 } else { low_sum(bytes, count - 1) + (bytes.get(count - 1) else 0) }
+}
+
+spec fn high_sum(bytes: [u8], count: Int) -> Int {
+  claim result >= 0
+
+  if count <= 0 { 0 } else { high_sum(bytes, count - 1) + low_sum(bytes, count) }
+}
+
 // Each of 32 lanes adds up every 32nd byte. None wraps, since it has at most 2,047 of them.
 simd fn block_sums(bytes: [u8]) -> Sums {
   require bytes.size <= block_size
+  claim result.size == bytes.size % adler_base
+  claim result.low == low_sum(bytes, bytes.size) % adler_base
+  claim result.high == high_sum(bytes, bytes.size) % adler_base
 
   var lows = [u32(0); 32], highs = [u32(0); 32]
   for i in 0..bytes.size / 32 {
+    invariant every k in 0..32 {
+      lows[k] == lane_low(bytes, k, i) and highs[k] == lane_high(bytes, k, i)
+    }
+
     row = bytes[32 * i..32 * i + 32]
     for k in 0..32 { lows[k] = lows[k] +% u32(row[k]) }
     for k in 0..32 { highs[k] = highs[k] +% lows[k] }
   }
 
+  spec rows = bytes.size / 32
   var low = 0, high = 0
   for k in 0..32 {
+    invariant low == lanes_low(bytes, k, rows) and high == lanes_high(bytes, k, rows)
+
     low += lows[k]
     high += 32 * Int(highs[k]) - k * Int(lows[k])
   }
 
-  for byte in bytes[bytes.size.round_down(32)..] {
+  proof lanes_add_up(bytes, rows)
+  for i, byte in bytes[bytes.size.round_down(32)..] {
+    invariant low == low_sum(bytes, 32 * rows + i) and high == high_sum(bytes, 32 * rows + i)
+
     low += byte
     high += low
   }
 
   Sums {}.followed_by(Sums { size: bytes.size, low, high })
+}
+
+// The same two sums for one lane, over the first rows of 32 bytes.
+spec fn lane_low(bytes: [u8], k: Int, rows: Int) -> Int {
+  claim 0 <= result <= 255 * max(rows, 0)
+
+  if rows <= 0 {
+    0
+  } else {
+    lane_low(bytes, k, rows - 1) + (bytes.get(32 * (rows - 1) + k) else 0)
+  }
+}
+
+spec fn lane_high(bytes: [u8], k: Int, rows: Int) -> Int {
+  claim if rows <= 2047 { 0 <= result <= 255 * 2047 * max(rows, 0) }
+
+  if rows <= 0 { 0 } else { lane_high(bytes, k, rows - 1) + lane_low(bytes, k, rows) }
+}
+
+// What the first lanes add to the two sums of all the bytes.
+spec fn lanes_low(bytes: [u8], count: Int, rows: Int) -> Int {
+  if count <= 0 {
+    0
+  } else {
+    lanes_low(bytes, count - 1, rows) + lane_low(bytes, count - 1, rows)
+  }
+}
+
+spec fn lanes_high(bytes: [u8], count: Int, rows: Int) -> Int {
+  if count <= 0 { return 0 }
+  k = count - 1
+  lanes_high(bytes, k, rows) + 32 * lane_high(bytes, k, rows) - k * lane_low(bytes, k, rows)
+}
+
+proof fn lanes_add_up(bytes: [u8], rows: Int) {
+  require rows >= 0
+  claim lanes_low(bytes, 32, rows) == low_sum(bytes, 32 * rows)
+  claim lanes_high(bytes, 32, rows) == high_sum(bytes, 32 * rows)
+
+  if rows == 0 {
+    prove every count in 0..33 {
+      lanes_low(bytes, count, 0) == 0 and lanes_high(bytes, count, 0) == 0
+    }
+  } else {
+    lanes_add_up(bytes, rows - 1)
+    lanes_gain_a_row(bytes, 32, rows - 1)
+  }
+}
+
+proof fn lanes_gain_a_row(bytes: [u8], count: Int, rows: Int) {
+  require count >= 0, rows >= 0
+
+  spec at = 32 * rows
+  spec gained = low_sum(bytes, at + count) - low_sum(bytes, at)
+  claim lanes_low(bytes, count, rows + 1) == lanes_low(bytes, count, rows) + gained
+  claim lanes_high(bytes, count, rows + 1)
+    == lanes_high(bytes, count, rows)
+      + 32 * lanes_low(bytes, count, rows)
+      + high_sum(bytes, at + count)
+      - high_sum(bytes, at)
+      - count * low_sum(bytes, at)
+      + (32 - count) * gained
+
+  if count > 0 { lanes_gain_a_row(bytes, count - 1, rows) }
 }
 
 expect block_sums("Wikipedia").adler32() == 0x11e6_0398

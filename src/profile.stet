@@ -47,8 +47,24 @@ pub fn read_header(file: [u8], file_size: Int) -> Header {
   header
 }
 
+spec fn pixel_at(pixels: [u8], size: Int, i: Int) -> Int {
+  if size == 2 {
+    256 * Int(pixels.get(2 * i) else 0) + (pixels.get(2 * i + 1) else 0)
+  } else {
+    pixels.get(i) else 0
+  }
+}
+
+spec fn nearest_level(pixel: Int, white: White) -> Int { (255 * pixel + white / 2) / white }
+
 // Turns a file's pixels into the nearest levels on a scale where white is 255.
 pub fn scale(pixels: [u8], white: White, edit levels: [u8]) {
+  spec size = if white > 255 { 2 } else { 1 }
+  claim succeeds == every i in 0..levels.size { pixel_at(pixels, size, i) <= white }
+  claim if succeeds {
+    every i, level in levels { level == nearest_level(pixel_at(pixels, size, i), white) }
+  }
+
   if white == 65_535 { return scale_full_range(pixels, edit levels) }
 
   brightest = if white > 255 {
@@ -64,8 +80,13 @@ pub fn scale(pixels: [u8], white: White, edit levels: [u8]) {
 // pixels all round to white, so they may as well saturate.
 simd fn scale_full_range(pixels: [u8], edit levels: [u8]) {
   require pixels.size == 2 * levels.size
+  claim every i, level in levels { level == nearest_level(pixel_at(pixels, 2, i), 65_535) }
 
   for i in 0..levels.size {
+    invariant every done in 0..i {
+      levels[done] == nearest_level(pixel_at(pixels, 2, done), 65_535)
+    }
+
     raised = pixels.load_be16(2 * i).saturating_add(128)
     levels[i] = u8((raised - (raised >> 8)) >> 8)
   }
@@ -75,18 +96,54 @@ simd fn scale_full_range(pixels: [u8], edit levels: [u8]) {
 // brightest pixel. The levels mean nothing if that's above white.
 simd fn scale_by<size>(pixels: [u8], white: White, edit levels: [u8]) -> u32 {
   require pixels.size == size * levels.size
+  proved require size == 1 or size == 2
+  claim (result <= white) == every i in 0..levels.size { pixel_at(pixels, size, i) <= white }
+  claim if result <= white {
+    every i, level in levels { level == nearest_level(pixel_at(pixels, size, i), white) }
+  }
 
   (divisor, factor) = (u32(white), u32((255 << 16) / white))
   var brightest: u32 = 0
   for i in 0..levels.size {
+    invariant (brightest <= white) == every done in 0..i { pixel_at(pixels, size, done) <= white }
+    invariant if brightest <= white {
+      every done in 0..i {
+        levels[done] == nearest_level(pixel_at(pixels, size, done), white)
+      }
+    }
+
     pixel = if size == 2 { u32(pixels.load_be16(2 * i)) } else { u32(pixels[i]) }
     brightest = max(brightest, pixel)
-    estimate = (pixel *% factor) >> 16
-    rest = pixel * 255 + divisor / 2 -% estimate * divisor
-    levels[i] = u8.wrap(estimate + u32(rest >= divisor) + u32(rest >= 2 * divisor))
+    prove pixel == pixel_at(pixels, size, i)
+    levels[i] = divided(pixel, divisor, factor)
   }
 
   brightest
+}
+
+inline fn divided(pixel: u32, divisor: u32, factor: u32) -> u8 {
+  proved require 1 <= divisor <= 65_535 and factor == (255 << 16) / divisor
+  claim if pixel <= divisor { result == nearest_level(pixel, divisor) }
+
+  estimate = (pixel *% factor) >> 16
+  proof if pixel <= divisor { estimate_is_close(pixel, divisor, factor) }
+  prove if pixel <= divisor { estimate == pixel * factor / 65_536 }
+  rest = pixel * 255 + divisor / 2 -% estimate * divisor
+  u8.wrap(estimate + u32(rest >= divisor) + u32(rest >= 2 * divisor))
+}
+
+proof fn estimate_is_close(pixel: Int, divisor: Int, factor: Int) {
+  require 0 <= pixel <= divisor, 1 <= divisor <= 65_535, factor == (255 << 16) / divisor
+  claim 0 <= pixel * factor <= 255 << 16
+  claim 0 <= 255 * pixel - pixel * factor / 65_536 * divisor < 2 * divisor
+
+  estimate = pixel * factor / 65_536
+  prove factor * divisor <= 255 << 16 < factor * divisor + divisor
+  prove pixel * (factor * divisor)
+    <= pixel * (255 << 16)
+    <= pixel * (factor * divisor) + pixel * divisor
+  prove estimate * 65_536 * divisor <= pixel * factor * divisor < (estimate + 1) * 65_536 * divisor
+  prove pixel * divisor <= 65_536 * divisor
 }
 
 const digits = ascii_set("0123456789")
