@@ -6,7 +6,7 @@
 //    the share that survives the adding, on the pixel's line and the two on either side of it.
 // 4. The most consistent tilt is kept, and its sum is the smoothed pixel.
 // 5. A band is a smoothed pixel that is consistent enough, and a peak in its column.
-part plain, fast, window, peaks
+part definitions, plain, fast, window, peaks
 
 import masks
 import parallel
@@ -37,6 +37,8 @@ pub data Smoothing {
 pub type Band { bits: u64 }
 
 pub fn Band.new(row: Size, brightness: u16, tilt: i8) -> Band {
+  claim result == packed(row, brightness, tilt)
+
   Band { bits: (u64(row) << 24) | (u64(u8.wrap(tilt)) << 16) | u64(brightness) }
 }
 
