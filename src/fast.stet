@@ -25,9 +25,6 @@ const line_slots = tile_lines + steepest_drop
 // Tests use narrow strips, to have many seams in a small picture.
 pub type StripSize = Int where 1 <= it <= strip_columns
 
-type Signed = [i16; lanes]
-type Unsigned = [u16; lanes]
-
 // The columns from `first` up to `end`, of a profile that has `columns` and `rows`.
 pub data Strip { first: Size, end: Size, columns: Size, rows: Size }
   where first < end <= columns, end - first <= strip_columns, rows >= 1

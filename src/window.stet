@@ -136,10 +136,24 @@ simd fn turn(
   blocks: Blocks,
   edit turned: Turned,
 ) {
+  claim every x in 0..blocks * turn_size {
+    every k in 0..lanes { turned[x][k] == levels[k * lane_width + x] }
+  }
+
   for block in 0..blocks {
+    invariant every x in 0..block * turn_size {
+      every k in 0..lanes { turned[x][k] == levels[k * lane_width + x] }
+    }
+
     start = block * turn_size
     var square = [[u8(0); lanes]; turn_size]
     for i in 0..turn_size {
+      invariant every row in 0..i {
+        every k in 0..lanes {
+          square[row][k] == levels[start + (row + k / 16 * 16) * lane_width + k % 16]
+        }
+      }
+
       (at, other) = (start + i * lane_width, start + (i + turn_size) * lane_width)
       low = levels[at..at + turn_size]
       high = levels[other..other + turn_size]
@@ -148,7 +162,13 @@ simd fn turn(
       }
     }
 
-    done = interleaved(interleaved(interleaved(interleaved(square))))
+    done = transposed(square)
+    prove every i in 0..turn_size {
+      every k in 0..lanes { done[i][k] == levels[k * lane_width + start + i] }
+    } by {
+      prove k % 16 + (k / 16 * 16 + i) / 16 * 16 == k
+    }
+
     edit columns = turned[start..][..turn_size]
     for i in 0..turn_size {
       for k in 0..lanes { columns[i][k] = done[i][k] }
@@ -156,7 +176,38 @@ simd fn turn(
   }
 }
 
-inline fn interleaved(square: [[u8; lanes]; turn_size]) -> [[u8; lanes]; turn_size] {
+type Square = [[u8; lanes]; turn_size]
+
+inline fn transposed(square: Square) -> Square {
+  claim every i in 0..16 {
+    every k in 0..32 { result[i][k] == square[k % 16][k / 16 * 16 + i] }
+  }
+
+  once = interleaved(square)
+  twice = interleaved(once)
+  prove every i in 0..16 {
+    every k in 0..32 {
+      twice[i][k] == square[k % 4 * 4 + i / 4][k / 16 * 16 + i % 4 * 4 + k % 16 / 4]
+    }
+  }
+
+  thrice = interleaved(twice)
+  prove every i in 0..16 {
+    every k in 0..32 {
+      thrice[i][k] == square[k % 8 * 2 + i / 8][k / 16 * 16 + i % 8 * 2 + k % 16 / 8]
+    }
+  }
+
+  interleaved(thrice)
+}
+
+inline fn interleaved(square: Square) -> Square {
+  claim every i in 0..16 {
+    every k in 0..32 {
+      result[i][k] == square[k % 2 * 8 + i / 2][k / 16 * 16 + i % 2 * 8 + k % 16 / 2]
+    }
+  }
+
   var mixed = [[u8(0); lanes]; turn_size]
   for i in 0..turn_size {
     for k in 0..lanes {
@@ -166,6 +217,41 @@ inline fn interleaved(square: [[u8; lanes]; turn_size]) -> [[u8; lanes]; turn_si
   }
 
   mixed
+}
+
+// One lane's level in row `i` of two tiles that are stacked.
+spec fn stacked(upper: TurnedTile, lower: TurnedTile, x: SpanColumn, k: Int, i: Int) -> Int {
+  claim 0 <= result <= 255
+
+  if not (0 <= k < lanes and 0 <= i < 2 * tile_rows) { return 0 }
+  if i < tile_rows { upper[i][x][k] } else { lower[i - tile_rows][x][k] }
+}
+
+spec fn stacked_sum(upper: TurnedTile, lower: TurnedTile, x: SpanColumn, k: Int, end: Int) -> Int {
+  claim 0 <= result <= 255 * max(end, 0)
+
+  if end <= 0 {
+    0
+  } else {
+    stacked_sum(upper, lower, x, k, end - 1) + stacked(upper, lower, x, k, end - 1)
+  }
+}
+
+// The contrast in the middle of the 17 rows from `i`.
+spec fn stacked_contrast(
+  upper: TurnedTile,
+  lower: TurnedTile,
+  x: SpanColumn,
+  k: Int,
+  i: Int,
+) -> Int {
+  beside = stacked(upper, lower, x, k, i + 7) + stacked(upper, lower, x, k, i + 9)
+  around = stacked_sum(upper, lower, x, k, i + 17) - stacked_sum(upper, lower, x, k, i)
+  (9 * stacked(upper, lower, x, k, i + 8) + 4 * beside - around + 8).floor_div(16)
+}
+
+spec fn size_at(pixels: [Sums], i: Int, k: Int) -> Int {
+  if 0 <= i < pixels.size and 0 <= k < lanes { Int(pixels[i].contrast[k]).abs() } else { 0 }
 }
 
 // Works out the contrasts of the middle 16 of 32 rows, in column `x` of the span. They go at the
@@ -178,36 +264,173 @@ simd fn measure(
   least: Unsigned,
   edit newest: [Sums],
 ) {
+  proved require every keep in inside { keep == 0 or keep == -1 }
+  claim newest.size >= tile_lines and newest[tile_lines..] == (old newest)[tile_lines..]
+  claim every i in 0..4 { newest[i].contrast == (old newest)[i].contrast }
+  claim every i in 0..tile_rows {
+    every k in 0..lanes {
+      newest[i + 4].contrast[k]
+          == (if inside[i] == 0 { 0 } else { stacked_contrast(upper, lower, x, k, i) })
+        and newest[i].total[k]
+          == (
+            least[k] + size_at(newest, i, k) + size_at(newest, i + 1, k) + size_at(newest, i + 2, k)
+              + size_at(newest, i + 3, k) + size_at(newest, i + 4, k)
+          ) % 65_536
+    }
+  }
+
   edit pixels = newest[..tile_lines]
   var levels = [[i16(0); lanes]; 2 * tile_rows]
   var around = [i16(-8); lanes]  // Starting half of 16 lower rounds a contrast to the nearest.
   for i in 0..tile_rows {
-    for k in 0..lanes { levels[i][k] = i16(upper[i][x][k]) }
-    for k in 0..lanes { around[k] = around[k] +% levels[i][k] }
+    invariant every k in 0..lanes { around[k] == stacked_sum(upper, lower, x, k, i) - 8 }
+    invariant every row in 0..i {
+      every k in 0..lanes { levels[row][k] == stacked(upper, lower, x, k, row) }
+    }
+
+    store(edit levels[i], widened(upper[i][x]))
+    around = plus(around, levels[i])
   }
 
   var sizes = [[u16(0); lanes]; tile_lines], total = least
   for i in 0..2 * side_lines {
-    for k in 0..lanes { sizes[i][k] = pixels[i].contrast[k].abs() }
-    for k in 0..lanes { total[k] = total[k] +% sizes[i][k] }
+    invariant every row in 0..i {
+      every k in 0..lanes { sizes[row][k] == Int(pixels[row].contrast[k]).abs() }
+    }
+
+    invariant every row in i..4 {
+      every k in 0..lanes { sizes[row][k] == 0 }
+    }
+
+    invariant every k in 0..lanes {
+      total[k] == (least[k] + sizes[0][k] + sizes[1][k] + sizes[2][k] + sizes[3][k]) % 65_536
+    }
+
+    store(edit sizes[i], sizes_of(pixels[i].contrast))
+    total = plus_sizes(total, sizes[i])
   }
 
   for i in 0..tile_rows {
-    for k in 0..lanes { levels[tile_rows + i][k] = i16(lower[i][x][k]) }
-    keep = inside[i]
-    var contrast = [i16(0); lanes]
-    for k in 0..lanes {
-      around[k] = around[k] +% levels[tile_rows + i][k]
-      beside = levels[i + background_rows - 1][k] +% levels[i + background_rows + 1][k]
-      weighted = 9 *% levels[i + background_rows][k] +% 4 *% beside -% around[k]
-      contrast[k] = (weighted >> 4) & keep
-      around[k] = around[k] -% levels[i][k]
-      sizes[i + 2 * side_lines][k] = contrast[k].abs()
-      total[k] = total[k] +% sizes[i + 2 * side_lines][k]
+    invariant every k in 0..lanes {
+      around[k] == stacked_sum(upper, lower, x, k, i + 16) - stacked_sum(upper, lower, x, k, i) - 8
+        and total[k]
+          == (least[k] + sizes[i][k] + sizes[i + 1][k] + sizes[i + 2][k] + sizes[i + 3][k]) % 65_536
     }
 
-    for k in 0..lanes { pixels[i + 2 * side_lines].contrast[k] = contrast[k] }
-    for k in 0..lanes { pixels[i].total[k] = total[k] }
-    for k in 0..lanes { total[k] = total[k] -% sizes[i][k] }
+    invariant every row in 0..tile_rows + i {
+      every k in 0..lanes { levels[row][k] == stacked(upper, lower, x, k, row) }
+    }
+
+    invariant every row in 0..4 + i {
+      every k in 0..lanes { sizes[row][k] == Int(pixels[row].contrast[k]).abs() }
+    }
+
+    invariant every row in 0..4 { pixels[row].contrast == (old newest)[row].contrast }
+    invariant every row in 0..i {
+      every k in 0..lanes {
+        pixels[row + 4].contrast[k]
+            == (if inside[row] == 0 { 0 } else { stacked_contrast(upper, lower, x, k, row) })
+          and pixels[row].total[k]
+            == (
+              least[k] + sizes[row][k] + sizes[row + 1][k] + sizes[row + 2][k] + sizes[row + 3][k]
+                + sizes[row + 4][k]
+            ) % 65_536
+      }
+    }
+
+    store(edit levels[tile_rows + i], widened(lower[i][x]))
+    prove every row in 0..tile_rows + i + 1 {
+      every k in 0..lanes { levels[row][k] == stacked(upper, lower, x, k, row) }
+    }
+
+    keep = inside[i]
+    around = plus(around, levels[tile_rows + i])
+    prove every k in 0..lanes {
+      around[k] == stacked_sum(upper, lower, x, k, i + 17) - stacked_sum(upper, lower, x, k, i) - 8
+        and -8 <= around[k] <= 17 * 255
+    } by {
+      sum_is_small(upper, lower, x, k, i, i + 17)
+      prove stacked_sum(upper, lower, x, k, i + 17)
+        == stacked_sum(upper, lower, x, k, i + 16) + levels[16 + i][k]
+    }
+
+    middle = i + background_rows
+    contrast = contrasts_of(levels[middle - 1], levels[middle], levels[middle + 1], around, keep)
+    prove every k in 0..lanes {
+      contrast[k] == if keep == 0 { 0 } else { stacked_contrast(upper, lower, x, k, i) }
+    } by {
+      prove levels[i + 7][k] == stacked(upper, lower, x, k, i + 7)
+        and levels[i + 8][k] == stacked(upper, lower, x, k, i + 8)
+        and levels[i + 9][k] == stacked(upper, lower, x, k, i + 9)
+    }
+
+    around = minus(around, levels[i])
+    prove every k in 0..lanes {
+      around[k]
+        == stacked_sum(upper, lower, x, k, i + 17) - stacked_sum(upper, lower, x, k, i + 1) - 8
+    }
+
+    store(edit sizes[i + 2 * side_lines], sizes_of(contrast))
+    total = plus_sizes(total, sizes[i + 2 * side_lines])
+    prove every k in 0..lanes {
+      total[k]
+        == (
+          least[k] + sizes[i][k] + sizes[i + 1][k] + sizes[i + 2][k] + sizes[i + 3][k]
+            + sizes[i + 4][k]
+        ) % 65_536
+    }
+
+    store(edit pixels[i + 2 * side_lines].contrast, contrast)
+    store(edit pixels[i].total, total)
+    total = minus_sizes(total, sizes[i])
   }
+}
+
+// `around` is the sum of the 17 rows less 8, and `keep` has all its bits set or none.
+inline fn contrasts_of(
+  above: Signed,
+  center: Signed,
+  below: Signed,
+  around: Signed,
+  keep: i16,
+) -> Signed {
+  proved require keep == 0 or keep == -1
+  proved require every k in 0..lanes {
+    0 <= above[k] <= 255
+      and 0 <= center[k] <= 255
+      and 0 <= below[k] <= 255
+      and -8 <= around[k] <= 17 * 255
+  }
+
+  claim every k in 0..lanes {
+    result[k]
+      == if keep == 0 {
+        0
+      } else {
+        (9 * center[k] + 4 * (above[k] + below[k]) - around[k]).floor_div(16)
+      }
+  }
+
+  var contrasts = [i16(0); lanes]
+  for k in 0..lanes {
+    weighted = 9 *% center[k] +% 4 *% (above[k] +% below[k]) -% around[k]
+    prove weighted == 9 * center[k] + 4 * (above[k] + below[k]) - around[k]
+    contrasts[k] = (weighted >> 4) & keep
+  }
+
+  contrasts
+}
+
+proof fn sum_is_small(
+  upper: TurnedTile,
+  lower: TurnedTile,
+  x: SpanColumn,
+  k: Int,
+  first: Int,
+  end: Int,
+) {
+  require 0 <= first <= end
+  claim 0
+    <= stacked_sum(upper, lower, x, k, end) - stacked_sum(upper, lower, x, k, first)
+    <= 255 * (end - first)
 }
