@@ -37,6 +37,8 @@ fn Strip.steps(self) -> Size { min(@lane_width(), @end - @first) }
 
 // How many whole rows a line of this tilt has dropped between column 0 and a step.
 fn Strip.dropped(self, tilt: Int, step: Int) -> Int {
+  claim result == fall(tilt, @first + step)
+
   (tilt * (@first + step)).floor_div(tilt_unit)
 }
 
@@ -65,9 +67,7 @@ fn find_in_strips(
     first = i * strip_size
     end = min(first + strip_size, profile.columns)
     strip = Strip { first, end, columns: profile.columns, rows: profile.rows }
-    find_in_strip(strip, smoothing, (at, edit levels) => {
-      levels.copy_from(profile.levels[at..at + levels.size])
-    })
+    find_in_held_strip(profile, strip, smoothing)
   })
 
   var found = List<List<Band>>()
@@ -75,13 +75,25 @@ fn find_in_strips(
   found
 }
 
+fn find_in_held_strip(profile: Profile, strip: Strip, smoothing: Smoothing) -> List<List<Band>> {
+  claim before note_read(at, levels) { appears_at(profile.levels, levels, at) }
+
+  find_in_strip(strip, smoothing, proof_only(profile.levels), (at, edit levels) => {
+    levels.copy_from(profile.levels[at..at + levels.size])
+  })
+}
+
 // `read_levels` fills a slice with the profile's levels from an index on, counting row by row.
 pub fn find_in_strip<E>(
   strip: Strip,
   smoothing: Smoothing,
+  levels: ProofOnly<List<u8>>,
   read_levels: fn(Size, edit [u8]) fails E,
 ) -> List<List<Band>> {
-  var window = Window(strip, smoothing), peaks = Peaks(strip, smoothing)
+  claim if succeeds { result.size == strip.end - strip.first }
+
+  spec scene = Scene { levels, columns: strip.columns, rows: strip.rows, smoothing }
+  var window = Window(strip, smoothing, proof_only(scene)), peaks = Peaks(strip, smoothing)
   var deeper = Sweep(window, 0, smoothing.max_tilt, 1)
   var shallower = Sweep(window, 1, smoothing.max_tilt, -1)
   var best = List.filled(strip.steps(), [no_best; tile_rows])
@@ -89,6 +101,9 @@ pub fn find_in_strip<E>(
   // On the stack, its vectors wouldn't be aligned.
   var other = List.filled(1, [no_best; tile_rows])
   for top in 0..strip.rows + peak_rows by tile_rows {
+    invariant window.is_laid_out() and window.strip == strip and window.scene == scene
+    invariant if reads_are_of(levels) { window.is_ready_for(top) }
+
     window.move_to(top, read_levels)
     deeper.begin_tile(window, top)
     for step in 0..best.size { deeper.advance(step, window, edit best[step]) }

@@ -119,19 +119,19 @@ fn trace_in_strips(radar: Input, job: Job, take blank: Output) -> (Tracing, Outp
     tracing.strips(job.route, bands.strip_columns),
     :in_order,
     Progress { job, output: blank },
-    ((first, end)) => {
-      var scratch = List<u8>()
-      strip = Strip { first, end, columns: job.route.columns, rows: job.route.rows }
-      found = bands.find_in_strip(strip, job.smoothing, (at, edit levels) => {
-        radar.read_levels(at, edit levels, edit scratch)
-      })
-
-      (first, found)
-    },
+    ((first, end)) => (first, smooth_strip(radar, job, first, end)),
     (edit progress, take found) => progress.add(found.0, take found.1),
   )
 
   done.finish()
+}
+
+fn smooth_strip(radar: Input, job: Job, first: Size, end: Size) -> List<List<Band>> {
+  var scratch = List<u8>()
+  strip = Strip { first, end, columns: job.route.columns, rows: job.route.rows }
+  bands.find_in_strip(strip, job.smoothing, proof_only([]), (at, edit levels) => {
+    radar.read_levels(at, edit levels, edit scratch)
+  })
 }
 
 fn Progress.finish(take self) -> (Tracing, Output) {

@@ -18,7 +18,17 @@ data Sums { contrast: Signed, total: Unsigned }
 // that each run gains the room that the next one gives up, and nothing has to be copied.
 data Sliding { items: List<Sums>, size: Size, distance: Size, start: Size = 0 }
 
+spec fn Sliding.has_shape(self, size: Int, distance: Int) -> Bool {
+  @size == size and @distance == distance and max(@start, distance) + size <= @items.size
+}
+
 fn Sliding.new(size: Size, distance: Size, rows: Size) -> Sliding {
+  proved require rows >= 1
+  claim result.has_shape(size, distance)
+  claim every item in result.items {
+    every k in 0..lanes { item.contrast[k] == 0 }
+  }
+
   spare = distance * min(rows.ceil_div(tile_rows), spare_slides)
   zero = Sums { contrast: [0; lanes], total: [0; lanes] }
   Sliding { items: List.filled(size + spare, zero), size, distance }
@@ -27,6 +37,12 @@ fn Sliding.new(size: Size, distance: Size, rows: Size) -> Sliding {
 fn Sliding.current(self) -> [Sums] { @items[@start..] }
 
 fn Sliding.slide(edit self) {
+  require max(@start, @distance) + @size <= @items.size
+  claim @has_shape(old @size, old @distance)
+  claim every i in 0..@size - @distance {
+    @items[@start + i] == (old @items)[old @start + @distance + i]
+  }
+
   if @start + @distance + @size > @items.size {
     @items.copy_items(@start, 0, @size)
     @start = 0
@@ -51,9 +67,15 @@ data Window {
   row_levels: [u8; longest_row],
   turned: List<TurnedTile>,  // two of them, which take turns at being the lower
   lower: Size = 0,
+  scene: ProofOnly<Scene>,
 }
 
-fn Window.new(strip: Strip, smoothing: Smoothing) -> Window {
+fn Window.new(strip: Strip, smoothing: Smoothing, scene: ProofOnly<Scene>) -> Window {
+  proved require (scene.columns, scene.rows, scene.smoothing)
+    == (strip.columns, strip.rows, smoothing)
+  claim result.strip == strip and result.scene == scene and result.is_laid_out()
+  claim result.is_ready_for(0)
+
   reach = smoothing.reach
   span = strip.steps() + 2 * reach
   width = strip.lane_width()
@@ -69,6 +91,12 @@ fn Window.new(strip: Strip, smoothing: Smoothing) -> Window {
     least
   })
 
+  prove every x, least in least_totals {
+    every k in 0..lanes {
+      least[k] == 5 * Int(0 <= strip.column(k, x - reach) < strip.columns)
+    }
+  }
+
   Window {
     strip,
     reach,
@@ -78,54 +106,164 @@ fn Window.new(strip: Strip, smoothing: Smoothing) -> Window {
     least_totals,
     row_levels: [0; longest_row],
     turned: List.filled(2, [[[u8(0); lanes]; widest_span]; tile_rows]),
+    scene,
   }
 }
 
 // The index of the pixel that's `along` columns from a step, on the tile's top line.
 fn Window.on_line(self, tilt: Int, step: Size, along: Int) -> Int {
+  claim result == @index_on_line(tilt, step, along)
+
   sunk = @strip.dropped(tilt, step + along) - @strip.dropped(tilt, step)
   (@reach + step + along) * (@above + @below) + @above - side_lines + sunk
 }
 
 // Moves on to the next tile, which starts at the row `top`.
 fn Window.move_to<E>(edit self, top: Size, read_levels: fn(Size, edit [u8]) fails E) {
-  start = if top == 0 { -@above.round_up(tile_rows) } else { top + @below - tile_rows }
-  for first_row in start..top + @below by tile_rows {
+  proved require @is_laid_out() and top % tile_rows == 0
+  spec was_ready = (old self).is_ready_for(top)
+  claim @is_like(old self)
+  claim if succeeds { @is_laid_out() }
+  claim if succeeds and was_ready and reads_are_of(@scene.levels) { @is_ready_for(top + tile_rows) }
+
+  var first_row = if top == 0 { -@above.round_up(tile_rows) } else { top + @below - tile_rows }
+  while first_row < top + @below {
+    invariant @is_like(old self) and @is_laid_out()
+    invariant first_row % tile_rows == 0 and first_row <= top + @below
+    invariant if was_ready and reads_are_of(@scene.levels) {
+      @has_pixels(first_row) and @has_levels(first_row)
+    }
+
     if -tile_rows <= first_row < @strip.rows {
       @read_rows(first_row + background_rows, read_levels)
     }
 
-    // There's no contrast above or below the profile.
-    var inside = [i16(0); tile_rows]
-    for i in 0..tile_rows {
-      if 0 <= first_row + i < @strip.rows { inside[i] = -1 }
+    @add_rows(first_row)
+    first_row += tile_rows
+  }
+}
+
+// Measures the 16 rows from `first_row`, and drops the top 16.
+fn Window.add_rows(edit self, first_row: Int) {
+  proved require @is_laid_out() and first_row % tile_rows == 0
+  spec was_ready = (old self).has_pixels(first_row) and (old self).can_measure(first_row)
+  claim identical(self, Window { ..old self, pixels: @pixels }) and @is_laid_out()
+  claim if was_ready { @has_pixels(first_row + tile_rows) }
+
+  // There's no contrast above or below the profile.
+  var inside = [i16(0); tile_rows]
+  for i in 0..tile_rows {
+    if 0 <= first_row + i < @strip.rows { inside[i] = -1 }
+  }
+
+  prove every i, keep in inside { keep == -Int(0 <= first_row + i < @strip.rows) }
+  spec before = self
+  spec height = @height()
+  @pixels.slide()
+  spec slid = @pixels
+  for x, least in @least_totals {
+    invariant @pixels.start == slid.start and @pixels.has_shape(slid.size, tile_rows)
+    invariant every at in slid.start + x * height..slid.start + slid.size {
+      @pixels.items[at] == slid.items[at]
     }
 
-    @pixels.slide()
-    for x, least in @least_totals {
-      end = @pixels.start + (x + 1) * (@above + @below)
-      edit newest = @pixels.items[end - tile_lines..]
-      measure(@turned[1 - @lower], @turned[@lower], x, inside, least, edit newest)
+    invariant if was_ready {
+      every done in 0..x { before.has_run(@pixels, done, first_row + tile_rows) }
+    }
+
+    spec earlier = @pixels
+    end = @pixels.start + (x + 1) * (@above + @below)
+    prove (x + 1) * height <= slid.size
+    edit newest = @pixels.items[end - tile_lines..]
+    measure(@turned[1 - @lower], @turned[@lower], x, inside, least, edit newest)
+    prove @pixels.items.size == earlier.items.size
+    prove every at in 0..@pixels.items.size {
+      end - tile_lines <= at < end or @pixels.items[at] == earlier.items[at]
+    }
+
+    proof if was_ready {
+      prove every j in 0..height - tile_rows {
+        earlier.item(x * height + j) == before.pixels.item(x * height + j + tile_rows)
+      }
+
+      prove is_measured(
+        @turned[1 - @lower],
+        @turned[@lower],
+        x,
+        inside,
+        least,
+        earlier.items[end - tile_lines..end],
+        @pixels.items[end - tile_lines..end],
+      )
+      run_is_extended(before, earlier, @pixels, x, first_row, inside)
+      prove every done in 0..x { before.has_run(@pixels, done, first_row + tile_rows) } by {
+        prove (done + 1) * height <= x * height
+        prove every j in 0..height {
+          @pixels.item(done * height + j) == earlier.item(done * height + j)
+        }
+      }
     }
   }
 }
 
 // The top and bottom rows are repeated where the background runs off the profile.
 fn Window.read_rows<E>(edit self, first_row: Int, read_levels: fn(Size, edit [u8]) fails E) {
+  proved require @is_laid_out()
+  claim @is_like(old self) and identical(@pixels, old @pixels)
+  claim if succeeds {
+    @is_laid_out() and @turned[1 - @lower] == (old @turned)[old @lower]
+  }
+
+  claim if succeeds and reads_are_of(@scene.levels) { @has_tile(@turned[@lower], first_row) }
+
   @lower = 1 - @lower
   left = @strip.first - @reach
   first = max(left, 0)
-  end = min(@strip.end + @reach, @strip.columns)
+  end = min(left + (lanes - 1) * @strip.lane_width() + @least_totals.size, @strip.columns)
   for i in 0..tile_rows {
+    invariant @is_like(old self) and identical(@pixels, old @pixels)
+
+    invariant @is_laid_out()
+      and @lower == 1 - old @lower
+      and @turned[1 - @lower] == (old @turned)[old @lower]
+    invariant if reads_are_of(@scene.levels) {
+      every done in 0..i { (old self).has_row(@turned[@lower][done], first_row + done) }
+    }
+
     row = (first_row + i).clamp(0, @strip.rows - 1)
-    read_levels(row * @strip.columns + first, edit @row_levels[first - left..end - left])
+    at = row * @strip.columns + first
+    read_levels(at, edit @row_levels[first - left..end - left])
+    note_read(at, @row_levels[first - left..end - left])
+    prove every x in 0..(lanes - 1) * @strip.lane_width() + @least_totals.size {
+      if reads_are_of(@scene.levels) { @row_levels[x] == @scene.level(left + x, first_row + i) }
+    } by {
+      unfold @scene.level(left + x, first_row + i) 1
+    }
+
     turn(
       @row_levels,
       @strip.lane_width(),
       @least_totals.size.ceil_div(turn_size),
       edit @turned[@lower][i],
     )
+    prove every x in 0..@least_totals.size {
+      every k in 0..lanes {
+        if reads_are_of(@scene.levels) {
+          @turned[@lower][i][x][k] == @scene.level(@strip.column(k, x - @reach), first_row + i)
+        }
+      }
+    } by {
+      prove 0 <= k * @strip.lane_width() <= (lanes - 1) * @strip.lane_width()
+    }
   }
+}
+
+// It does nothing, but lets claims say what has been read.
+inline fn note_read(_at: Size, _levels: [u8]) {}
+
+// Whether every read so far gave the levels that this profile has there.
+pub spec fn reads_are_of(profile_levels: [u8]) -> Bool {
+  every note_read(at, levels) returned _ { appears_at(profile_levels, levels, at) }
 }
 
 // Gathers the levels that are `lane_width` apart into vectors. Each half of a vector is a row of a
@@ -219,41 +357,6 @@ inline fn interleaved(square: Square) -> Square {
   mixed
 }
 
-// One lane's level in row `i` of two tiles that are stacked.
-spec fn stacked(upper: TurnedTile, lower: TurnedTile, x: SpanColumn, k: Int, i: Int) -> Int {
-  claim 0 <= result <= 255
-
-  if not (0 <= k < lanes and 0 <= i < 2 * tile_rows) { return 0 }
-  if i < tile_rows { upper[i][x][k] } else { lower[i - tile_rows][x][k] }
-}
-
-spec fn stacked_sum(upper: TurnedTile, lower: TurnedTile, x: SpanColumn, k: Int, end: Int) -> Int {
-  claim 0 <= result <= 255 * max(end, 0)
-
-  if end <= 0 {
-    0
-  } else {
-    stacked_sum(upper, lower, x, k, end - 1) + stacked(upper, lower, x, k, end - 1)
-  }
-}
-
-// The contrast in the middle of the 17 rows from `i`.
-spec fn stacked_contrast(
-  upper: TurnedTile,
-  lower: TurnedTile,
-  x: SpanColumn,
-  k: Int,
-  i: Int,
-) -> Int {
-  beside = stacked(upper, lower, x, k, i + 7) + stacked(upper, lower, x, k, i + 9)
-  around = stacked_sum(upper, lower, x, k, i + 17) - stacked_sum(upper, lower, x, k, i)
-  (9 * stacked(upper, lower, x, k, i + 8) + 4 * beside - around + 8).floor_div(16)
-}
-
-spec fn size_at(pixels: [Sums], i: Int, k: Int) -> Int {
-  if 0 <= i < pixels.size and 0 <= k < lanes { Int(pixels[i].contrast[k]).abs() } else { 0 }
-}
-
 // Works out the contrasts of the middle 16 of 32 rows, in column `x` of the span. They go at the
 // end of `pixels`, and complete the totals of the four rows before them.
 simd fn measure(
@@ -266,18 +369,15 @@ simd fn measure(
 ) {
   proved require every keep in inside { keep == 0 or keep == -1 }
   claim newest.size >= tile_lines and newest[tile_lines..] == (old newest)[tile_lines..]
-  claim every i in 0..4 { newest[i].contrast == (old newest)[i].contrast }
-  claim every i in 0..tile_rows {
-    every k in 0..lanes {
-      newest[i + 4].contrast[k]
-          == (if inside[i] == 0 { 0 } else { stacked_contrast(upper, lower, x, k, i) })
-        and newest[i].total[k]
-          == (
-            least[k] + size_at(newest, i, k) + size_at(newest, i + 1, k) + size_at(newest, i + 2, k)
-              + size_at(newest, i + 3, k) + size_at(newest, i + 4, k)
-          ) % 65_536
-    }
-  }
+  claim is_measured(
+    upper,
+    lower,
+    x,
+    inside,
+    least,
+    (old newest)[..tile_lines],
+    newest[..tile_lines],
+  )
 
   edit pixels = newest[..tile_lines]
   var levels = [[i16(0); lanes]; 2 * tile_rows]
@@ -419,18 +519,4 @@ inline fn contrasts_of(
   }
 
   contrasts
-}
-
-proof fn sum_is_small(
-  upper: TurnedTile,
-  lower: TurnedTile,
-  x: SpanColumn,
-  k: Int,
-  first: Int,
-  end: Int,
-) {
-  require 0 <= first <= end
-  claim 0
-    <= stacked_sum(upper, lower, x, k, end) - stacked_sum(upper, lower, x, k, first)
-    <= 255 * (end - first)
 }
