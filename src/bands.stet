@@ -6,7 +6,16 @@
 //    the share that survives the adding, on the pixel's line and the two on either side of it.
 // 4. The most consistent tilt is kept, and its sum is the smoothed pixel.
 // 5. A band is a smoothed pixel that is consistent enough, and a peak in its column.
-part definitions, plain, fast, vectors, window, peaks, proofs/window, proofs/moves
+part definitions
+part plain
+part fast
+part vectors
+part window
+part peaks
+part proofs/window
+part proofs/moves
+part proofs/lines
+part proofs/sweep
 
 import masks
 import parallel

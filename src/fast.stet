@@ -47,7 +47,7 @@ fn Strip.dropped(self, tilt: Int, step: Int) -> Int {
 data Move { added: u32, removed: u32, top: u32, tilt: i16 }
 
 // `moves` has a list for each step, with its tilts from the flattest to the steepest.
-data Sweep { steps: List<Size>, moves: List<List<Move>>, lines: Sliding }
+data Sweep { steps: List<Size>, moves: List<List<Move>>, lines: Sliding, plan: ProofOnly<Plan> }
 
 // The most consistent tilt so far at one row.
 data Best { sum: Signed, tilt: Signed, surviving: Unsigned, total: Unsigned }
@@ -102,15 +102,22 @@ pub fn find_in_strip<E>(
   var other = List.filled(1, [no_best; tile_rows])
   for top in 0..strip.rows + peak_rows by tile_rows {
     invariant window.is_laid_out() and window.strip == strip and window.scene == scene
+    invariant deeper.fits(window) and shallower.fits(window) and best.size == strip.steps()
     invariant if reads_are_of(levels) { window.is_ready_for(top) }
 
     window.move_to(top, read_levels)
     deeper.begin_tile(window, top)
-    for step in 0..best.size { deeper.advance(step, window, edit best[step]) }
+    for step in 0..best.size {
+      invariant deeper.fits(window) and deeper.plan.steps == best.size
+
+      deeper.advance(step, window, edit best[step], proof_only(top))
+    }
 
     shallower.begin_tile(window, top)
     for step in reverse 0..best.size {
-      shallower.advance(best.size - 1 - step, window, edit other[0])
+      invariant shallower.fits(window) and shallower.plan.steps == best.size
+
+      shallower.advance(best.size - 1 - step, window, edit other[0], proof_only(top))
       peaks.add(step, top, best[step], other[0])
     }
   }
@@ -120,79 +127,256 @@ pub fn find_in_strip<E>(
 
 // The tilts from `flattest` to `steepest`, times `sign`, which is also the way that the sweep goes.
 fn Sweep.new(window: Window, flattest: Size, steepest: Size, sign: Int) -> Sweep {
+  proved require window.is_laid_out() and sign is 1 | -1
+  proved require flattest <= steepest + 1 and steepest <= window.scene.smoothing.max_tilt
+  spec plan = Plan { flattest, count: steepest + 1 - flattest, sign, steps: window.strip.steps() }
+  claim result.plan == plan and result.fits(window)
+
   strip = window.strip
   last = strip.steps() - 1
   steps = List<Size>.filled_by(last + 1, i => if sign > 0 { i } else { last - i })
-  var moves = List.filled(steps.size, List<Move>()), size = 0
+  var moves = List.filled(steps.size, List<Move>()), size: Size = 0
   for steepness in flattest..steepest + 1 {
-    tilt = sign * steepness
-    lowest = size + steepest_drop + strip.dropped(tilt, steps[last])
-    for i, step in steps {
-      // At the first step the sums are fresh, so its move leaves them as they are.
-      added = window.on_line(tilt, step, sign * window.reach)
-      removed = if i == 0 { added } else { window.on_line(tilt, step, -sign * (window.reach + 1)) }
-      top = lowest - strip.dropped(tilt, step)
-      moves[i].push(Move {
-        added: u32(added),
-        removed: u32(removed),
-        top: u32(top),
-        tilt: i16(tilt),
-      })
+    invariant plan.is_listed(moves, steepness - flattest, size, window)
 
-      size = max(size, top + line_slots)
+    added = tilt_moves(window, sign * steepness, sign, steps, size, proof_only(plan))
+    spec before = moves
+    for i, edit listed in moves {
+      invariant moves.size == before.size and every step in 0..moves.size {
+        moves[step] == if step < i { before[step] + [added[step]] } else { before[step] }
+      }
+
+      listed.push(added[i])
     }
+
+    proof tilt_is_listed(plan, window, before, moves, added, steepness - flattest, size)
+    size = added[0].top + line_slots
   }
 
-  Sweep { steps, moves, lines: Sliding(size, line_slots, strip.rows) }
+  Sweep { steps, moves, lines: Sliding(size, line_slots, strip.rows), plan: proof_only(plan) }
+}
+
+// One tilt's move at each step. Its running sums are in the slots from `first_slot` on.
+fn tilt_moves(
+  window: Window,
+  tilt: Int,
+  sign: Int,
+  steps: [Size],
+  first_slot: Size,
+  plan: ProofOnly<Plan>,
+) -> List<Move> {
+  proved require sign == plan.sign and plan.has_steps(steps) and plan.allows(tilt)
+  claim result.size == steps.size and every i, move in result {
+    plan.is_move(move, result[0], i, tilt, window) and move.top >= first_slot + steepest_drop
+  }
+
+  strip = window.strip
+  lowest = first_slot + steepest_drop + strip.dropped(tilt, steps[steps.size - 1])
+  var moves = List<Move>()
+  for i, step in steps {
+    invariant moves.size == i and every done, move in moves {
+      move.top == lowest - fall(tilt, strip.first + plan.step(done))
+        and plan.is_move(move, moves[0], done, tilt, window)
+        and move.top >= first_slot + steepest_drop
+    }
+
+    // At the first step the sums are fresh, so its move leaves them as they are.
+    added = window.on_line(tilt, step, sign * window.reach)
+    removed = if i == 0 { added } else { window.on_line(tilt, step, -sign * (window.reach + 1)) }
+    top = lowest - strip.dropped(tilt, step)
+    proof lines_sink(plan, tilt, strip.first, i, steps.size - 1)
+    moves.push(Move { added: u32(added), removed: u32(removed), top: u32(top), tilt: i16(tilt) })
+  }
+
+  moves
 }
 
 // Adds up the lines that have no running sum yet: those at the first step, and in the top tile,
 // those that will sink into it.
 fn Sweep.begin_tile(edit self, window: Window, top: Size) {
-  if top > 0 { @lines.slide() }
-  edit lines = @lines.items[@lines.start..]
+  proved require @fits(window)
+  spec was_ready = window.is_at(top)
+    and (top == 0 or (old self).is_after(window, top - tile_rows, window.strip.steps()))
+  claim @is_like(old self) and @fits(window)
+  claim if was_ready { @is_after(window, top, 0) }
 
-  // Half a tile's pixels stay in the fastest cache from one tilt to the next.
-  for half in [0, tile_lines / 2] {
-    for move in @moves[0] {
-      add_up<10>(window, move.tilt, @steps[0], half, edit lines[Int(move.top) + half..])
-    }
+  if top > 0 { @lines.slide() } else { @add_up_sinking(window) }
+  prove every t in 0..@plan.count {
+    if was_ready { @has_coming(window, top, t, 0) }
+  } by {
+    if top > 0 { spills_come_next(old self, self, window, top, t) }
   }
 
-  if top > 0 { return }
+  // Half a tile's pixels stay in the fastest cache from one tilt to the next.
+  @add_up_half(window, 0, proof_only(top))
+  @add_up_half(window, tile_lines / 2, proof_only(top))
+}
+
+inline fn Sweep.add_up_half(edit self, window: Window, first: Size, top: ProofOnly<Size>) {
+  proved require @fits(window) and first is 0 | 10
+  spec was_ready = window.is_at(top) and (old self).has_begun(window, top, first)
+  claim @is_like(old self) and @fits(window)
+  claim if was_ready { @has_begun(window, top, first + 10) }
+
+  for t, move in @moves[0] {
+    invariant @is_like(old self) and @fits(window)
+    invariant if was_ready {
+      every other in 0..@plan.count {
+        @has_coming(window, top, other, 0)
+          and @has_lines(window, top, other, 0, if other < t { first + 10 } else { first })
+      }
+    }
+
+    spec before = self
+    at = Int(move.top) + first
+    add_up<10>(window, move.tilt, @steps[0], first, edit @lines.items[@lines.start + at..], top)
+    prove @changes_only(before, at, at + 10)
+    prove every n in first..first + 10 {
+      if was_ready {
+        window.is_line(@lines.item(move.top + n), move.tilt, @steps[0], top, n)
+      }
+    }
+
+    prove every other in 0..@plan.count {
+      if was_ready {
+        @has_coming(window, top, other, 0)
+          and @has_lines(window, top, other, 0, if other <= t { first + 10 } else { first })
+      }
+    }
+  }
+}
+
+fn Sweep.add_up_sinking(edit self, window: Window) {
+  proved require @fits(window)
+  claim @is_like(old self) and @fits(window)
+  claim if window.is_at(0) {
+    every t in 0..@plan.count { @has_coming(window, 0, t, 0) }
+  }
+
   for i in 1..@steps.size {
+    invariant @is_like(old self) and @fits(window)
+    invariant if window.is_at(0) {
+      every t in 0..@plan.count {
+        every done in 0..i - 1 { @has_entering(window, 0, t, done, 0) }
+      }
+    }
+
     for t, move in @moves[i - 1] {
+      invariant @is_like(old self) and @fits(window)
+      invariant if window.is_at(0) {
+        every other in 0..@plan.count {
+          every done in 0..i - 1 + Int(other < t) { @has_entering(window, 0, other, done, 0) }
+        }
+      }
+
       if @moves[i][t].top == move.top { continue }
-      edit above = lines[Int(move.top) - steepest_drop..]
-      add_up<steepest_drop>(window, move.tilt, @steps[i - 1], -steepest_drop, edit above)
+      spec before = self
+      at = Int(move.top) - steepest_drop
+      add_up<steepest_drop>(
+        window,
+        move.tilt,
+        @steps[i - 1],
+        -steepest_drop,
+        edit @lines.items[@lines.start + at..],
+        proof_only(0),
+      )
+      prove @changes_only(before, at, at + 2)
+      prove every n in -2..0 {
+        if window.is_at(0) {
+          window.is_line(@lines.item(move.top + n), move.tilt, @steps[i - 1], 0, n)
+        }
+      }
+
+      prove if window.is_at(0) { @has_entering(window, 0, t, i - 1, 0) }
+      prove every other in 0..@plan.count {
+        every done in 0..i - 1 + Int(other < t) {
+          if window.is_at(0) { @has_entering(window, 0, other, done, 0) }
+        }
+      } by {
+        prove before.has_entering(window, 0, other, done, 0)
+        prove at + 2 <= @top(done + 1, other) or @top(done, other) <= at
+      }
     }
   }
 }
 
 // Adds up `count` lines from scratch, starting with the tile's line number `first`.
-simd fn add_up<count>(window: Window, tilt: Int, step: Size, first: Int, edit lines: [Sums]) {
-  var contrasts = [[i16(0); lanes]; count], totals = [[u16(0); lanes]; count]
-  for along in -window.reach..=window.reach {
-    pixels = window.pixels.current()[window.on_line(tilt, step, along) + first..][..count]
+simd fn add_up<count>(
+  window: Window,
+  tilt: Int,
+  step: Size,
+  first: Int,
+  edit lines: [Sums],
+  top: ProofOnly<Size>,
+) {
+  proved require count >= 0 and -steepest_drop <= first and first + count <= tile_lines
+  proved require tilt.abs() <= window.scene.smoothing.max_tilt and step < window.strip.steps()
+  claim count <= lines.size and every at in count..lines.size { lines[at] == (old lines)[at] }
+  claim if window.is_at(top) {
+    every i in 0..count { window.is_line(lines[i], tilt, step, top, first + i) }
+  }
+
+  var sums = [no_sums; count]
+  for along in -window.reach..window.reach + 1 {
+    invariant if window.is_at(top) {
+      every i in 0..count { window.is_begun(sums[i], tilt, step, top, first + i, along) }
+    }
+
+    index = window.on_line(tilt, step, along)
+    pixels = window.pixels.current()[index + first..][..count]
+    spec before = sums
     for i in 0..count {
-      for k in 0..lanes { contrasts[i][k] = contrasts[i][k] +% pixels[i].contrast[k] }
-      for k in 0..lanes { totals[i][k] = totals[i][k] +% pixels[i].total[k] }
+      invariant every n in i..count { sums[n] == before[n] }
+      invariant if window.is_at(top) {
+        every n in 0..i {
+          window.is_begun(sums[n], tilt, step, top, first + n, along + 1)
+        }
+      }
+
+      store(edit sums[i].contrast, plus(sums[i].contrast, pixels[i].contrast))
+      store(edit sums[i].total, plus_sizes(sums[i].total, pixels[i].total))
+      proof if window.is_at(top) {
+        line_gains_a_pixel(window, before[i], pixels[i], sums[i], tilt, step, top, first + i, along)
+      }
     }
   }
 
-  edit sums = lines[..count]
+  edit added = lines[..count]
   for i in 0..count {
-    for k in 0..lanes { sums[i].contrast[k] = contrasts[i][k] }
-    for k in 0..lanes { sums[i].total[k] = totals[i][k] }
+    invariant every n in 0..i { added[n] == sums[n] }
+
+    store(edit added[i].contrast, sums[i].contrast)
+    store(edit added[i].total, sums[i].total)
+  }
+
+  prove every i in 0..count {
+    if window.is_at(top) { window.is_line(sums[i], tilt, step, top, first + i) }
+  } by {
+    line_is_whole(window, sums[i], tilt, step, top, first + i)
   }
 }
 
 // Takes the sweep's step number `i`, and finds the best of its tilts there.
-simd fn Sweep.advance(edit self, i: Size, window: Window, edit best: BestTile) {
+simd fn Sweep.advance(
+  edit self,
+  i: Size,
+  window: Window,
+  edit best: BestTile,
+  top: ProofOnly<Size>,
+) {
+  proved require @fits(window) and i < @plan.steps
+  spec was_ready = window.is_at(top) and (old self).is_after(window, top, i)
+  claim @is_like(old self) and @fits(window)
+  claim if @plan.count == 0 { best == old best }
+  claim if was_ready {
+    @is_after(window, top, i + 1) and window.has_best(best, @plan, @plan.step(i), top)
+  }
+
   pixels = window.pixels.current()
   moves = @moves[i][..]
-  edit lines = @lines.items[@lines.start..]
-  take_moves(pixels, moves, edit lines, edit best)
+  prove are_apart(moves, @lines.current().size)
+  take_moves(pixels, moves, edit @lines.items[@lines.start..], edit best)
+  proof if was_ready { step_is_taken(old self, self, window, top, i, best) }
 }
 
 inline fn take_moves(pixels: [Sums], moves: [Move], edit lines: [Sums], edit best: BestTile) {

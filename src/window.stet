@@ -14,6 +14,8 @@ type SpanColumn = Int where 0 <= it < widest_span
 // level for each. For a line, the sums of those along it.
 data Sums { contrast: Signed, total: Unsigned }
 
+const no_sums = Sums { contrast: [0; lanes], total: [0; lanes] }
+
 // Several runs of sums, end to end from `start`. For each tile they all slide on by `distance`, so
 // that each run gains the room that the next one gives up, and nothing has to be copied.
 data Sliding { items: List<Sums>, size: Size, distance: Size, start: Size = 0 }
@@ -30,8 +32,7 @@ fn Sliding.new(size: Size, distance: Size, rows: Size) -> Sliding {
   }
 
   spare = distance * min(rows.ceil_div(tile_rows), spare_slides)
-  zero = Sums { contrast: [0; lanes], total: [0; lanes] }
-  Sliding { items: List.filled(size + spare, zero), size, distance }
+  Sliding { items: List.filled(size + spare, no_sums), size, distance }
 }
 
 fn Sliding.current(self) -> [Sums] { @items[@start..] }

@@ -6,8 +6,6 @@ spec fn Strip.column(self, k: Int, step: Int) -> Int { @first + k * @lane_width(
 
 spec fn Sliding.item(self, index: Int) -> Sums { @items.get(@start + index) else no_sums }
 
-const no_sums = Sums { contrast: [0; lanes], total: [0; lanes] }
-
 spec fn Window.height(self) -> Int { @above + @below }
 
 // The furthest that a line can sink or rise within one column more than the reach.
