@@ -15,7 +15,7 @@ part peaks
 part proofs/window
 part proofs/moves
 part proofs/lines
-part proofs/sweep
+part proofs/sweep, proofs/peaks
 
 import masks
 import parallel

@@ -84,45 +84,136 @@ fn find_in_held_strip(profile: Profile, strip: Strip, smoothing: Smoothing) -> L
 }
 
 // `read_levels` fills a slice with the profile's levels from an index on, counting row by row.
+// `levels` only gives the claim a name for those, so the claim holds whichever a caller passes.
 pub fn find_in_strip<E>(
   strip: Strip,
   smoothing: Smoothing,
   levels: ProofOnly<List<u8>>,
   read_levels: fn(Size, edit [u8]) fails E,
 ) -> List<List<Band>> {
-  claim if succeeds { result.size == strip.end - strip.first }
-
   spec scene = Scene { levels, columns: strip.columns, rows: strip.rows, smoothing }
-  var window = Window(strip, smoothing, proof_only(scene)), peaks = Peaks(strip, smoothing)
+  claim if succeeds and reads_are_of(levels) { scene.has_bands(result, strip.first, strip.end) }
+
+  var window = Window(strip, smoothing, proof_only(scene))
+  var peaks = Peaks(strip, smoothing, proof_only(scene))
   var deeper = Sweep(window, 0, smoothing.max_tilt, 1)
   var shallower = Sweep(window, 1, smoothing.max_tilt, -1)
   var best = List.filled(strip.steps(), [no_best; tile_rows])
 
   // On the stack, its vectors wouldn't be aligned.
   var other = List.filled(1, [no_best; tile_rows])
-  for top in 0..strip.rows + peak_rows by tile_rows {
-    invariant window.is_laid_out() and window.strip == strip and window.scene == scene
-    invariant deeper.fits(window) and shallower.fits(window) and best.size == strip.steps()
-    invariant if reads_are_of(levels) { window.is_ready_for(top) }
+  var top: Size = 0
+  while top < strip.rows + peak_rows {
+    invariant window.strip == strip and window.scene == scene and top % tile_rows == 0
+    invariant are_set_up(window, deeper, shallower, peaks, best, other)
+    invariant if reads_are_of(levels) {
+      window.is_ready_for(top) and have_reached(window, deeper, shallower, peaks, top)
+    }
 
+    spec before = window
     window.move_to(top, read_levels)
-    deeper.begin_tile(window, top)
-    for step in 0..best.size {
-      invariant deeper.fits(window) and deeper.plan.steps == best.size
-
-      deeper.advance(step, window, edit best[step], proof_only(top))
+    prove are_set_up(window, deeper, shallower, peaks, best, other)
+    prove if reads_are_of(levels) {
+      window.is_at(top) and have_reached(window, deeper, shallower, peaks, top)
     }
 
-    shallower.begin_tile(window, top)
-    for step in reverse 0..best.size {
-      invariant shallower.fits(window) and shallower.plan.steps == best.size
-
-      shallower.advance(best.size - 1 - step, window, edit other[0], proof_only(top))
-      peaks.add(step, top, best[step], other[0])
-    }
+    smooth_tile(window, top, edit deeper, edit shallower, edit peaks, edit best, edit other)
+    top += tile_rows
   }
 
-  peaks.into_bands()
+  peaks.into_bands(proof_only(top))
+}
+
+// Sweeps the window's tile both ways, and adds its bands. `best` and `other` are scratch space.
+fn smooth_tile(
+  window: Window,
+  top: Size,
+  edit deeper: Sweep,
+  edit shallower: Sweep,
+  edit peaks: Peaks,
+  edit best: [BestTile],
+  edit other: [BestTile],
+) {
+  proved require are_set_up(window, deeper, shallower, peaks, best, other)
+  spec was_ready =
+    window.is_at(top) and have_reached(window, old deeper, old shallower, old peaks, top)
+  claim are_set_up(window, deeper, shallower, peaks, best, other)
+  claim if was_ready {
+    have_reached(window, deeper, shallower, peaks, top + tile_rows)
+  }
+
+  deeper.begin_tile(window, top)
+  for step in 0..best.size {
+    invariant deeper.fits(window) and deeper.plan == old deeper.plan
+    invariant if was_ready {
+      deeper.is_after(window, top, step)
+        and every done in 0..step { window.has_best(best[done], deeper.plan, done, top) }
+    }
+
+    deeper.advance(step, window, edit best[step], proof_only(top))
+  }
+
+  shallower.begin_tile(window, top)
+  for i in 0..best.size {
+    invariant are_set_up(window, deeper, shallower, peaks, best, other)
+    invariant if was_ready {
+      shallower.is_after(window, top, i) and every step in 0..best.size {
+        peaks.is_at(step, if step < best.size - i { top } else { top + tile_rows })
+      }
+    }
+
+    step = best.size - 1 - i
+    shallower.advance(i, window, edit other[0], proof_only(top))
+    proof if was_ready {
+      sweeps_have_best(
+        window,
+        peaks.spot(step, top),
+        best[step],
+        other[0],
+        deeper.plan,
+        shallower.plan,
+      )
+    }
+
+    peaks.add(step, top, best[step], other[0])
+  }
+}
+
+spec fn are_set_up(
+  window: Window,
+  deeper: Sweep,
+  shallower: Sweep,
+  peaks: Peaks,
+  best: [BestTile],
+  other: [BestTile],
+) -> Bool {
+  (steps, max_tilt) = (window.strip.steps(), window.scene.smoothing.max_tilt)
+  window.is_laid_out()
+    and deeper.fits(window)
+    and deeper.plan == Plan { flattest: 0, count: max_tilt + 1, sign: 1, steps }
+    and shallower.fits(window)
+    and shallower.plan == Plan { flattest: 1, count: max_tilt, sign: -1, steps }
+    and peaks.is_laid_out()
+    and peaks.strip == window.strip
+    and peaks.scene == window.scene
+    and best.size == steps
+    and other.size == 1
+    and (max_tilt > 0 or other[0] == [no_best; tile_rows])
+}
+
+// Whether all the tiles above the row `top` are done.
+spec fn have_reached(
+  window: Window,
+  deeper: Sweep,
+  shallower: Sweep,
+  peaks: Peaks,
+  top: Int,
+) -> Bool {
+  steps = window.strip.steps()
+  (top == 0
+      or deeper.is_after(window, top - tile_rows, steps)
+        and shallower.is_after(window, top - tile_rows, steps))
+    and every step in 0..steps { peaks.is_at(step, top) }
 }
 
 // The tilts from `flattest` to `steepest`, times `sign`, which is also the way that the sweep goes.
