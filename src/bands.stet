@@ -47,6 +47,7 @@ pub type Band { bits: u64 }
 
 pub fn Band.new(row: Size, brightness: u16, tilt: i8) -> Band {
   claim result == packed(row, brightness, tilt)
+  claim result.row() == row and result.brightness() == brightness and result.tilt() == tilt
 
   Band { bits: (u64(row) << 24) | (u64(u8.wrap(tilt)) << 16) | u64(brightness) }
 }

@@ -184,3 +184,17 @@ pub spec fn Scene.has_bands(self, found: [[Band]], first: Int, end: Int) -> Bool
   found.size == end - first
     and every i, column_bands in found { column_bands == @bands_above(first + i, @rows) }
 }
+
+// The follower's claims need a column's bands in order, and a Band has 40 bits for its row.
+pub proof fn bands_are_sorted(scene: Scene, column: Int, end: Int) {
+  require end <= 1 << 40
+  claim are_sorted(scene.bands_above(column, end))
+  claim every band in scene.bands_above(column, end) {
+    band.row() < end and scene.is_band(column, band.row())
+  }
+
+  if end > 0 {
+    bands_are_sorted(scene, column, end - 1)
+    prove scene.band(column, end - 1).row() == end - 1
+  }
+}

@@ -76,7 +76,13 @@ fn find_in_strips(
 }
 
 fn find_in_held_strip(profile: Profile, strip: Strip, smoothing: Smoothing) -> List<List<Band>> {
+  proved require (strip.columns, strip.rows) == (profile.columns, profile.rows)
+
+  // Every read gives the profile's levels, and then the bands are those of the plain version.
   claim before note_read(at, levels) { appears_at(profile.levels, levels, at) }
+  claim if reads_are_of(profile.levels) and find_plainly(profile, smoothing) returns plain {
+    result == plain[strip.first..strip.end]
+  }
 
   find_in_strip(strip, smoothing, proof_only(profile.levels), (at, edit levels) => {
     levels.copy_from(profile.levels[at..at + levels.size])
