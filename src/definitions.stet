@@ -193,8 +193,5 @@ pub proof fn bands_are_sorted(scene: Scene, column: Int, end: Int) {
     band.row() < end and scene.is_band(column, band.row())
   }
 
-  if end > 0 {
-    bands_are_sorted(scene, column, end - 1)
-    prove scene.band(column, end - 1).row() == end - 1
-  }
+  if end > 0 { bands_are_sorted(scene, column, end - 1) }
 }

@@ -111,14 +111,11 @@ pub fn find_in_strip<E>(
   var top: Size = 0
   while top < strip.rows + peak_rows {
     invariant window.strip == strip and window.scene == scene and top % tile_rows == 0
-    invariant are_set_up(window, deeper, shallower, peaks, best, other)
     invariant if reads_are_of(levels) {
       window.is_ready_for(top) and have_reached(window, deeper, shallower, peaks, top)
     }
 
-    spec before = window
     window.move_to(top, read_levels)
-    prove are_set_up(window, deeper, shallower, peaks, best, other)
     prove if reads_are_of(levels) {
       window.is_at(top) and have_reached(window, deeper, shallower, peaks, top)
     }
@@ -150,7 +147,6 @@ fn smooth_tile(
 
   deeper.begin_tile(window, top)
   for step in 0..best.size {
-    invariant deeper.fits(window) and deeper.plan == old deeper.plan
     invariant if was_ready {
       deeper.is_after(window, top, step)
         and every done in 0..step { window.has_best(best[done], deeper.plan, done, top) }
@@ -161,7 +157,6 @@ fn smooth_tile(
 
   shallower.begin_tile(window, top)
   for i in 0..best.size {
-    invariant are_set_up(window, deeper, shallower, peaks, best, other)
     invariant if was_ready {
       shallower.is_after(window, top, i) and every step in 0..best.size {
         peaks.is_at(step, if step < best.size - i { top } else { top + tile_rows })
@@ -234,6 +229,7 @@ fn Sweep.new(window: Window, flattest: Size, steepest: Size, sign: Int) -> Sweep
   steps = List<Size>.filled_by(last + 1, i => if sign > 0 { i } else { last - i })
   var moves = List.filled(steps.size, List<Move>()), size: Size = 0
   for steepness in flattest..steepest + 1 {
+    // Each tilt so far has its own slots, which are all below `size`.
     invariant plan.is_listed(moves, steepness - flattest, size, window)
 
     added = tilt_moves(window, sign * steepness, sign, steps, size, proof_only(plan))
@@ -281,7 +277,6 @@ fn tilt_moves(
     added = window.on_line(tilt, step, sign * window.reach)
     removed = if i == 0 { added } else { window.on_line(tilt, step, -sign * (window.reach + 1)) }
     top = lowest - strip.dropped(tilt, step)
-    proof lines_sink(plan, tilt, strip.first, i, steps.size - 1)
     moves.push(Move { added: u32(added), removed: u32(removed), top: u32(top), tilt: i16(tilt) })
   }
 
@@ -328,11 +323,6 @@ inline fn Sweep.add_up_half(edit self, window: Window, first: Size, top: ProofOn
     at = Int(move.top) + first
     add_up<10>(window, move.tilt, @steps[0], first, edit @lines.items[@lines.start + at..], top)
     prove @changes_only(before, at, at + 10)
-    prove every n in first..first + 10 {
-      if was_ready {
-        window.is_line(@lines.item(move.top + n), move.tilt, @steps[0], top, n)
-      }
-    }
 
     prove every other in 0..@plan.count {
       if was_ready {
@@ -359,7 +349,6 @@ fn Sweep.add_up_sinking(edit self, window: Window) {
     }
 
     for t, move in @moves[i - 1] {
-      invariant @is_like(old self) and @fits(window)
       invariant if window.is_at(0) {
         every other in 0..@plan.count {
           every done in 0..i - 1 + Int(other < t) { @has_entering(window, 0, other, done, 0) }
@@ -367,7 +356,6 @@ fn Sweep.add_up_sinking(edit self, window: Window) {
       }
 
       if @moves[i][t].top == move.top { continue }
-      spec before = self
       at = Int(move.top) - steepest_drop
       add_up<steepest_drop>(
         window,
@@ -377,12 +365,6 @@ fn Sweep.add_up_sinking(edit self, window: Window) {
         edit @lines.items[@lines.start + at..],
         proof_only(0),
       )
-      prove @changes_only(before, at, at + 2)
-      prove every n in -2..0 {
-        if window.is_at(0) {
-          window.is_line(@lines.item(move.top + n), move.tilt, @steps[i - 1], 0, n)
-        }
-      }
 
       prove if window.is_at(0) { @has_entering(window, 0, t, i - 1, 0) }
       prove every other in 0..@plan.count {
@@ -390,7 +372,6 @@ fn Sweep.add_up_sinking(edit self, window: Window) {
           if window.is_at(0) { @has_entering(window, 0, other, done, 0) }
         }
       } by {
-        prove before.has_entering(window, 0, other, done, 0)
         prove at + 2 <= @top(done + 1, other) or @top(done, other) <= at
       }
     }
@@ -423,7 +404,6 @@ simd fn add_up<count>(
     pixels = window.pixels.current()[index + first..][..count]
     spec before = sums
     for i in 0..count {
-      invariant every n in i..count { sums[n] == before[n] }
       invariant if window.is_at(top) {
         every n in 0..i {
           window.is_begun(sums[n], tilt, step, top, first + n, along + 1)
@@ -440,8 +420,6 @@ simd fn add_up<count>(
 
   edit added = lines[..count]
   for i in 0..count {
-    invariant every n in 0..i { added[n] == sums[n] }
-
     store(edit added[i].contrast, sums[i].contrast)
     store(edit added[i].total, sums[i].total)
   }
@@ -523,15 +501,7 @@ simd fn judge<first>(
         }
     }
 
-    spec before = lines
     slide<first>(pixels, moves[m], false, edit lines, edit block, start)
-    prove every other, move in moves {
-      if is_ready and other != m {
-        start.is_at(lines, move, if other < m { first + block_rows } else { first })
-      }
-    } by {
-      prove every n in 0..line_slots { lines[move.top + n] == before[move.top + n] }
-    }
   }
 
   for i in 0..block_rows {
@@ -539,11 +509,6 @@ simd fn judge<first>(
     store(edit best[first + i].tilt, block[i].tilt)
     store(edit best[first + i].surviving, block[i].surviving)
     store(edit best[first + i].total, block[i].total)
-  }
-
-  prove every row in 0..tile_rows {
-    best[row]
-      == if first <= row < first + block_rows { block[row - first] } else { (old best)[row] }
   }
 }
 
@@ -577,15 +542,8 @@ inline fn slide<first>(
   added = pixels[move.added..Int(move.added) + tile_lines]
   removed = pixels[move.removed..Int(move.removed) + tile_lines]
   edit lines = all_lines[move.top..Int(move.top) + line_slots]
-  spec unmoved = lines
-  prove if is_ready { start.lines_are_at(lines, move, first) }
   var sums = [[i16(0); lanes]; 2 * block_rows]
   for i in 0..block_rows {
-    invariant every n, line in lines {
-      line.total == unmoved[n].total
-        and (first == 0 and n < i or line.contrast == unmoved[n].contrast)
-    }
-
     invariant if is_ready {
       every n in 0..i {
         start.is_sum(sums[n], move, first + n) and lines[first + n].contrast == sums[n]
@@ -613,8 +571,6 @@ inline fn slide<first>(
 
   spec upper = sums
   for i in 0..block_rows {
-    invariant every n in 0..4 { sums[n] == upper[n] }
-    invariant every n in i..4 { block[n] == (old block)[n] }
     invariant if is_ready {
       start.is_partly_at(lines, move, first + 4 + i, first + i)
         and (every n in 0..4 + i { start.is_sum(sums[n], move, first + n) })
@@ -646,7 +602,6 @@ inline fn slide<first>(
     prove every k in 0..lanes {
       if is_ready { surviving[k] == start.sizes(move, row, row + 5, k) % 65_536 }
     } by {
-      prove every n in 0..4 { upper[n][k] == start.sum(move, first + n, k) }
       prove lower_sizes[k] == start.sizes(move, first + 4, first + 5 + i, k) % 65_536
       sizes_join(start, move, upper, first, i, k)
     }
@@ -658,11 +613,8 @@ inline fn slide<first>(
       store(edit lines[row + line_slots - tile_rows].total, total)
     }
 
-    prove if is_ready { start.is_sum(sums[i + side_lines], move, row + 2) }
     keep_better(edit block[i], is_flattest, sums[i + side_lines], move.tilt, surviving, total)
   }
-
-  prove if is_ready { start.lines_are_at(lines, move, first + block_rows) }
 }
 
 inline fn moved_sum(sum: Signed, added: Sums, removed: Sums) -> Signed {
@@ -695,18 +647,6 @@ inline fn keep_better(
   }
 
   for k in 0..lanes {
-    invariant every other in 0..lanes {
-      tried = Trial { sum: sum[other], tilt, surviving: surviving[other], total: total[other] }
-      best.trial(other)
-        == if other >= k {
-          (old best).trial(other)
-        } else if is_flattest {
-          tried
-        } else {
-          (old best).trial(other).or_better(tried)
-        }
-    }
-
     is_better =
       is_flattest | is_greater_product(surviving[k], best.total[k], best.surviving[k], total[k])
     best.sum[k] = if is_better { sum[k] } else { best.sum[k] }

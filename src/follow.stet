@@ -117,10 +117,6 @@ pub fn Walk.new(
 
   var cursor: Size = 0
   for i, edit follower in followers {
-    invariant followers.size == marks.size and every layer, each in followers {
-      each.layer == layer and each.course.is_empty() and each.loss is none
-    }
-
     upper = marks.get(i - 1).map(row => row * fine) else -nowhere
     lower = marks.get(i + 1).map(row => row * fine) else nowhere
     if follower.choose(upper, lower, column_bands, edit cursor, limits.search) is some(band) {
@@ -237,11 +233,7 @@ fn Walk.advance(edit self) {
   last_found = if @direction is :forward { @found.size - 1 - drill } else { drill }
   last = if last_found == @last_step() { last_found } else { last_found - course.sight }
   var faded = List<Size>()
-  while @step < last {
-    invariant @is_like(old self) and @tracks.found == old @tracks.found
-
-    @take_step(edit faded)
-  }
+  while @step < last { @take_step(edit faded) }
 
   // A faded layer looks around from where its gap began, too.
   oldest = drill + @direction.sign * (@settled_steps() - 1 - course.sight)
@@ -330,14 +322,7 @@ fn drop_lost(edit followers: List<Follower>, edit losses: [Loss?]) {
     loss == (old losses)[layer] or any follower in old followers { follower.layer == layer }
   }
 
-  for i, follower in followers {
-    invariant every done in 0..i { losses[followers[done].layer] == followers[done].loss }
-    invariant every layer, loss in losses {
-      loss == (old losses)[layer] or any each in followers { each.layer == layer }
-    }
-
-    losses[follower.layer] = follower.loss
-  }
+  for follower in followers { losses[follower.layer] = follower.loss }
 
   followers.retain(follower => follower.loss is none)
 }

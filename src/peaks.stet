@@ -47,17 +47,6 @@ fn Peaks.new(strip: Strip, smoothing: Smoothing, scene: ProofOnly<Scene>) -> Pea
     Column { bands: found, line_size: u32(line_size) }
   })
 
-  prove every step in 0..strip.steps() {
-    every k in 0..lanes {
-      column = strip.column(k, step)
-      columns[step * lanes + k].bands.is_empty()
-        and columns[step * lanes + k].line_size
-          == if column < strip.end { scene.line_width(column) } else { 0 }
-    }
-  } by {
-    prove (step * lanes + k) % lanes == k and (step * lanes + k) / lanes == step
-  }
-
   blank = Waiting { sums: [[0; lanes]; 2 * peak_rows], labels: [[0; lanes]; peak_rows] }
   Peaks {
     strip,
@@ -79,7 +68,6 @@ fn Peaks.into_bands(take self, top: ProofOnly<Size>) -> List<List<Band>> {
   var found = List<List<Band>>()
   found.reserve_exact(@strip.end - @strip.first)
   for i in 0..@strip.end - @strip.first {
-    invariant found.size == i and @columns.size == all.columns.size
     invariant if is_whole {
       all.scene.has_bands(found, all.strip.first, all.strip.first + i)
     }
@@ -92,13 +80,7 @@ fn Peaks.into_bands(take self, top: ProofOnly<Size>) -> List<List<Band>> {
     prove k * width + step == i and k < lanes and step < all.strip.steps()
     prove if is_whole { all.is_at(step, top) }
     proof no_bands_below(all.scene, all.strip.first + i, top - peak_rows)
-    prove all.strip.column(k, step) == all.strip.first + i
-    prove (step * lanes + k) % lanes == k and (step * lanes + k) / lanes == step
-    prove @columns[step * lanes + k] == all.columns[step * lanes + k]
     column_bands = @columns[step * lanes + k].bands.take()
-    prove if is_whole {
-      column_bands == all.scene.bands_above(all.strip.first + i, all.scene.rows)
-    }
 
     found.push(column_bands)
   }
@@ -141,7 +123,6 @@ inline fn push_bands(groups: Groups, top: Size, edit columns: [Column], spot: Pr
   claim if was_ready { spot.has_pushed(columns, group_lanes) }
 
   for half in 0..group_lanes / 64 {
-    invariant spot.has_widths(columns)
     invariant if was_ready { spot.has_pushed(columns, 64 * half) }
 
     start = 64 * half
@@ -158,8 +139,6 @@ inline fn push_bands(groups: Groups, top: Size, edit columns: [Column], spot: Pr
       invariant if was_ready { spot.has_pushed(columns, start + next) }
 
       k = masks.first_set_bit(mask)
-      prove next <= k
-        and every skipped in start + next..start + k { groups.labels[skipped] % label_count == 0 }
       proof if was_ready {
         none_is_skipped(spot, groups, columns, start + next, start + k)
       }
@@ -175,11 +154,6 @@ inline fn push_bands(groups: Groups, top: Size, edit columns: [Column], spot: Pr
       }
 
       proof if was_ready { one_is_pushed(spot, groups, before, columns, start + k) }
-    }
-
-    prove every k in next..64 { not has_bit(mask, k) }
-    proof if was_ready {
-      none_is_skipped(spot, groups, columns, start + next, start + 64)
     }
   }
 }
@@ -203,17 +177,9 @@ simd fn group_peaks(
 
   var sums = [[i16(0); lanes]; tile_rows + 2 * peak_rows]
   var labels = [[i16(0); lanes]; tile_rows + peak_rows]
-  for i in 0..2 * peak_rows {
-    invariant every done in 0..i { sums[done] == waiting.sums[done] }
+  for i in 0..2 * peak_rows { store(edit sums[i], waiting.sums[i]) }
 
-    store(edit sums[i], waiting.sums[i])
-  }
-
-  for i in 0..peak_rows {
-    invariant every done in 0..i { labels[done] == waiting.labels[done] }
-
-    store(edit labels[i], waiting.labels[i])
-  }
+  for i in 0..peak_rows { store(edit labels[i], waiting.labels[i]) }
 
   var peak_sums = [i16(0); lanes], peak_labels = [i16(0); lanes]
   for row in 0..tile_rows {
@@ -238,10 +204,6 @@ simd fn group_peaks(
         and spot.is_labeled(labels[4 + row], spot.top + row)
     }
 
-    prove if was_ready {
-      every i in 0..9 + row { spot.is_smoothed(sums[i], spot.top - 8 + i) }
-    }
-
     spec old_sums = peak_sums
     spec old_labels = peak_labels
     keep_peaks(sums, labels[row], row, edit peak_sums, edit peak_labels)
@@ -250,28 +212,16 @@ simd fn group_peaks(
     }
 
     if row % peak_rows == peak_rows - 1 {
-      spec before = groups
       store_group(edit groups.sums, row / peak_rows, peak_sums)
       store_group(edit groups.labels, row / peak_rows, peak_labels)
-      proof if was_ready {
-        group_is_stored(spot, before, groups, row / peak_rows, peak_sums, peak_labels)
-      }
 
       store(edit peak_labels, [0; lanes])
     }
   }
 
-  for i in 0..2 * peak_rows {
-    invariant every done in 0..i { waiting.sums[done] == sums[tile_rows + done] }
+  for i in 0..2 * peak_rows { store(edit waiting.sums[i], sums[tile_rows + i]) }
 
-    store(edit waiting.sums[i], sums[tile_rows + i])
-  }
-
-  for i in 0..peak_rows {
-    invariant every done in 0..i { waiting.labels[done] == labels[tile_rows + done] }
-
-    store(edit waiting.labels[i], labels[tile_rows + i])
-  }
+  for i in 0..peak_rows { store(edit waiting.labels[i], labels[tile_rows + i]) }
 }
 
 // Gives one row the sum and the label of the better sweep. `inside` has all its bits set, or none.
@@ -289,17 +239,6 @@ inline fn merge(
   }
 
   for k in 0..lanes {
-    invariant every done in 0..k {
-      is_merged(
-        deeper.trial(done),
-        shallower.trial(done),
-        inside,
-        min_consistency,
-        sums[done],
-        labels[done],
-      )
-    }
-
     (surviving, total) = (deeper.surviving[k], deeper.total[k])
     (other_surviving, other_total) = (shallower.surviving[k], shallower.total[k])
     (tilt, other_tilt) = (deeper.tilt[k], shallower.tilt[k])
@@ -318,8 +257,6 @@ inline fn merge(
     label = (if is_other { other_tilt } else { tilt }) +% flat_label
     labels[k] = if is_noise { 0 } else { label }
     sums[k] = (if is_other { other_sum } else { sum }) & inside
-    prove merged(deeper.trial(k), shallower.trial(k))
-      == if is_other { shallower.trial(k) } else { deeper.trial(k) }
   }
 }
 
@@ -337,23 +274,6 @@ inline fn keep_peaks(
   }
 
   for k in 0..lanes {
-    invariant every done in 0..k {
-      is_kept(
-        sums,
-        labels,
-        row,
-        done,
-        old peak_sums,
-        old peak_labels,
-        peak_sums[done],
-        peak_labels[done],
-      )
-    }
-
-    invariant every later in k..lanes {
-      peak_sums[later] == (old peak_sums)[later] and peak_labels[later] == (old peak_labels)[later]
-    }
-
     sum = sums[row + peak_rows][k]
     above = max(max(sums[row][k], sums[row + 1][k]), max(sums[row + 2][k], sums[row + 3][k]))
     below = max(max(sums[row + 5][k], sums[row + 6][k]), max(sums[row + 7][k], sums[row + 8][k]))
@@ -370,12 +290,5 @@ inline fn store_group(edit all: [u16; group_lanes], group: Size, vector: Signed)
     all[at] == if at / lanes == group { u16.wrap(vector[at % lanes]) } else { (old all)[at] }
   }
 
-  for k in 0..lanes {
-    invariant every at in 0..group_lanes {
-      all[at]
-        == if 0 <= at - group * lanes < k { u16.wrap(vector[at % lanes]) } else { (old all)[at] }
-    }
-
-    all[group * lanes + k] = u16.wrap(vector[k])
-  }
+  for k in 0..lanes { all[group * lanes + k] = u16.wrap(vector[k]) }
 }

@@ -23,7 +23,6 @@ pub fn find_plainly(profile: Profile, smoothing: Smoothing) -> List<List<Band>> 
   })
 
   List.filled_by(profile.columns, column => {
-    prove scene.has_contrasts(contrasts, column)
     pixels = List.filled_by(profile.rows, row => smoothed(contrasts, column, row, smoothing))
     line_size = line_columns(column, smoothing.reach, profile.columns).size
     prove every row, pixel in pixels { pixel.trial() == scene.best(column, row) }
@@ -52,12 +51,6 @@ pub fn find_plainly(profile: Profile, smoothing: Smoothing) -> List<List<Band>> 
 fn contrast(profile: Profile, column: Int, row: Int) -> Int {
   claim every smoothing: Smoothing {
     if 0 <= row < profile.rows { result == scene_of(profile, smoothing).contrast(column, row) }
-  } by {
-    scene = scene_of(profile, smoothing)
-    prove every i in 0..17 {
-      profile.level(column, (row - 8 + i).clamp(0, profile.rows - 1))
-        == scene.level(column, row - 8 + i)
-    }
   }
 
   levels = List.filled_by(2 * background_rows + 1, i => {
@@ -66,12 +59,6 @@ fn contrast(profile: Profile, column: Int, row: Int) -> Int {
 
   prove every smoothing: Smoothing {
     levels.sum() == scene_of(profile, smoothing).level_sum(column, row - 8, 17)
-  } by {
-    scene = scene_of(profile, smoothing)
-    prove every i, level in levels { level == scene.level(column, row - 8 + i) }
-    prove every count in 0..18 {
-      levels[..count].sum() == scene.level_sum(column, row - 8, count)
-    }
   }
 
   center = levels[background_rows]

@@ -205,11 +205,7 @@ proof fn lanes_add_up(bytes: [u8], rows: Int) {
   claim lanes_low(bytes, 32, rows) == low_sum(bytes, 32 * rows)
   claim lanes_high(bytes, 32, rows) == high_sum(bytes, 32 * rows)
 
-  if rows == 0 {
-    prove every count in 0..33 {
-      lanes_low(bytes, count, 0) == 0 and lanes_high(bytes, count, 0) == 0
-    }
-  } else {
+  if rows == 0 {} else {
     lanes_add_up(bytes, rows - 1)
     lanes_gain_a_row(bytes, 32, rows - 1)
   }

@@ -83,10 +83,6 @@ simd fn scale_full_range(pixels: [u8], edit levels: [u8]) {
   claim every i, level in levels { level == nearest_level(pixel_at(pixels, 2, i), 65_535) }
 
   for i in 0..levels.size {
-    invariant every done in 0..i {
-      levels[done] == nearest_level(pixel_at(pixels, 2, done), 65_535)
-    }
-
     raised = pixels.load_be16(2 * i).saturating_add(128)
     levels[i] = u8((raised - (raised >> 8)) >> 8)
   }
@@ -105,16 +101,8 @@ simd fn scale_by<size>(pixels: [u8], white: White, edit levels: [u8]) -> u32 {
   (divisor, factor) = (u32(white), u32((255 << 16) / white))
   var brightest: u32 = 0
   for i in 0..levels.size {
-    invariant (brightest <= white) == every done in 0..i { pixel_at(pixels, size, done) <= white }
-    invariant if brightest <= white {
-      every done in 0..i {
-        levels[done] == nearest_level(pixel_at(pixels, size, done), white)
-      }
-    }
-
     pixel = if size == 2 { u32(pixels.load_be16(2 * i)) } else { u32(pixels[i]) }
     brightest = max(brightest, pixel)
-    prove pixel == pixel_at(pixels, size, i)
     levels[i] = divided(pixel, divisor, factor)
   }
 
@@ -127,7 +115,6 @@ inline fn divided(pixel: u32, divisor: u32, factor: u32) -> u8 {
 
   estimate = (pixel *% factor) >> 16
   proof if pixel <= divisor { estimate_is_close(pixel, divisor, factor) }
-  prove if pixel <= divisor { estimate == pixel * factor / 65_536 }
   rest = pixel * 255 + divisor / 2 -% estimate * divisor
   u8.wrap(estimate + u32(rest >= divisor) + u32(rest >= 2 * divisor))
 }
@@ -137,13 +124,9 @@ proof fn estimate_is_close(pixel: Int, divisor: Int, factor: Int) {
   claim 0 <= pixel * factor <= 255 << 16
   claim 0 <= 255 * pixel - pixel * factor / 65_536 * divisor < 2 * divisor
 
-  estimate = pixel * factor / 65_536
-  prove factor * divisor <= 255 << 16 < factor * divisor + divisor
   prove pixel * (factor * divisor)
     <= pixel * (255 << 16)
     <= pixel * (factor * divisor) + pixel * divisor
-  prove estimate * 65_536 * divisor <= pixel * factor * divisor < (estimate + 1) * 65_536 * divisor
-  prove pixel * divisor <= 65_536 * divisor
 }
 
 const digits = ascii_set("0123456789")

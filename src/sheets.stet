@@ -259,8 +259,6 @@ pub proof fn settled_lines_stay(
 
   if first < end {
     settled_lines_stay(sheet, scale, before, after, drill, first, end - 1)
-    prove have_same_picks(before, after, (end - 1 - drill).abs())
-    prove picks_in(after, drill, end - 1) == picks_in(before, drill, end - 1)
   }
 }
 
@@ -303,7 +301,6 @@ fn Sheets.fill_piece(edit self, layers: [Track], first: Size, end: Size) {
   @thicknesses.grow_to(count, 0)
   @text.grow_to(count * cell_size + (end - first) * longest_start, 0)
   for layer in 0..layers.size {
-    invariant @depths.size == count
     invariant every line in 0..end - first {
       every other in 0..layers.size {
         @depths.get(line * layers.size + other)
@@ -349,16 +346,13 @@ fn Sheets.spell_piece(
     invariant size <= @text.size
       and @text[..size] == table_text(sheet, @scale, layers, @drill_column, first, first + i)
 
-    spec before = @text[..size]
     spec wanted = entries(sheet, picks_in(layers, @drill_column, first + i))
     line = codes[i * layer_count..][..count]
     prove every k in 0..count { line[k] == code_of(wanted[k]) }
     @text[size..][..to - from].copy_from(@starts.bytes[from..to])
     size += to - from
-    prove @text[..size] == before + start_text(@scale, first + i)
     size += copy_cells(@cells, line, edit @text[size..])
     proof cells_spell_entries(@cells, @scale, line, wanted)
-    prove @text[..size] == before + start_text(@scale, first + i) + spelled(@cells, line)
     @text[size] = '\n'
     (size, from) = (size + 1, to)
   }
@@ -379,7 +373,6 @@ proof fn cells_spell_entries(cells: [Cell], scale: Scale, codes: [Int], wanted: 
   if codes.size > 0 {
     last = codes.size - 1
     cells_spell_entries(cells, scale, codes[..last], wanted[..last])
-    prove text_of(cells[codes[last]]) == cell_text(scale, wanted[last])
   }
 }
 
@@ -458,10 +451,6 @@ simd fn subtract(depths: [Int], edit thicknesses: [Int]) {
   uppers = depths[..lowers.size]
   edit codes = thicknesses[..lowers.size]
   for i in 0..lowers.size {
-    invariant every done in 0..i {
-      codes[done] == thickness_code(depths[done], depths[done + 1])
-    }
-
     (upper, lower) = (uppers[i], lowers[i])
     kind = if upper & 3 == bridged_kind { bridged_kind } else { lower & 3 }
     rows = (lower >> 2) - (upper >> 2)
@@ -481,15 +470,12 @@ simd fn copy_cells(cells: [Cell], codes: [Int], edit text: [u8]) -> Size {
 
   var size: Size = 0
   for i, each in codes {
+    // The padding of the last cell is past `size`, so it's no part of the text.
     invariant size <= text.size and text[..size] == spelled(cells, codes[..i])
-    invariant every done in 0..i { 0 <= codes[done] < cells.size }
 
-    spec before = text[..size]
     bytes = cells[each]
     edit place = text[size..size + cell_size]
     for k in 0..cell_size { place[k] = bytes[k] }
-    prove text[..size] == before
-    prove text[size..size + bytes[cell_size - 1]] == text_of(bytes)
     size += bytes[cell_size - 1]
   }
 

@@ -129,7 +129,6 @@ pub fn trace_layers(
   (site_first, site_end) = route.site()
   var tracer = Tracer(site_first, found[site_first..site_end].list(), route, marks, limits)
   for (first, end) in strips(route, strip_size)[1..] {
-    invariant tracer.is_of(route, marks, limits.max_gap)
     invariant every column in 0..found.size {
       if tracer.bands_in(column) is some(column_bands) { column_bands == found[column] }
     }
@@ -194,7 +193,6 @@ pub proof fn bridges_are_short(tracing: Tracing, layer: Size, first: Size, last:
   drill = tracing.drill_column
   (backward, forward) = (tracing.backward.tracks, tracing.forward.tracks)
   prove tracing.pick(layer, drill)?.source == :marked
-  prove last < drill or drill < first
   if last < drill {
     prove every step in drill - last..drill - first + 1 {
       backward.layers[layer].picks.get(step)?.source == :bridged
@@ -304,10 +302,8 @@ pub fn Tracing.places(self) -> List<Place> {
   } by {
     if column < drill {
       prove needs_look(@backward.tracks.layers[layer], drill - column)
-      prove is_listed(backward, layer, column)
     } else {
       prove needs_look(@forward.tracks.layers[layer], column - drill)
-      prove is_listed(forward, layer, column)
     }
   }
 
@@ -374,11 +370,6 @@ fn side_places(side: Side, drill: Size, direction: Direction, last_step: Size) -
 
   var places = List<Place>()
   for layer in 0..side.losses.size {
-    invariant every place in places { is_true(place, side, drill, direction) }
-    invariant every done in 0..layer {
-      lists(places, side.tracks.layers[done], done, last_step + 1, drill, direction)
-    }
-
     places.append(layer_places(side, layer, drill, direction, last_step))
   }
 
@@ -401,7 +392,6 @@ fn layer_places(
   for i, run in picks.runs {
     spec reached = track.end_of_run(picks.runs, i - 1, picks.size)
 
-    invariant every place in places { is_true(place, side, drill, direction) }
     invariant lists(places, picks, layer, gap_start else reached, drill, direction)
     invariant if gap_start is some(start) {
       0 < start < reached and every step in start..reached { picks.picks[step].source == :bridged }

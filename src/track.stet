@@ -143,9 +143,6 @@ pub fn Track.at(self, step: Size) -> Pick {
 
     count = min(hops_in_word - next % hops_in_word, step + 1 - next)
     word = @hops_from(next)
-    prove every i in 0..count {
-      is_hop(@picks[next + i - 1], @picks[next + i], hop_in(word, i))
-    }
 
     prove every i in 0..count + 1 { @picks[next + i - 1].row == row + hop_total(word, i) - i }
     row += add_hops(word, count) - count
@@ -185,7 +182,6 @@ proof fn counting_adds_hops(word: u64, count: Int) {
   prove Int(kept >> 62) == hop_in(word, count - 1) by bits
   if count > 1 {
     counting_adds_hops(word, count - 1)
-    prove kept <<% 2 == word <<% (64 - 2 * (count - 1)) by bits
   } else {
     prove counted(kept <<% 2) == 0 by bits
   }
@@ -294,18 +290,12 @@ pub fn Track.last_rows(self, count: Size) -> List<Size> {
   var rows = List<Size>.filled(@size - first, 0)
   spec var done = first
   @visit(first, @size, (step, row, _) => {
-    invariant rows.size == @size - first and first <= done <= @size
     invariant every k in first..done { rows[k - first] == @picks[k].row }
 
     prove step == done
     rows[step - first] = row
     spec done += 1
   })
-
-  prove done == @size
-  prove every i in 0..rows.size { rows[i] == @picks[first + i].row } by {
-    prove rows[first + i - first] == @picks[first + i].row
-  }
 
   rows
 }

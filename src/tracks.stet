@@ -95,12 +95,6 @@ pub proof fn gap_is_short(picks: [Pick], max_gap: Size, first: Int, last: Int) {
   require has_only_short_gaps(picks, max_gap), 0 <= first <= last
   require every step in first..last + 1 { picks.get(step)?.source == :bridged }
   claim last + 1 - first <= max_gap and last + 1 < picks.size
-
-  prove picks.get(last)?.source == :bridged
-
-  if last + 1 - first > max_gap {
-    prove any step in first..=first + max_gap { picks[step].source != :bridged }
-  }
 }
 
 pub fn go_down(marks: [Size]) -> Bool {
@@ -218,19 +212,9 @@ inline fn append(edit track: Track, bridge: [Size], row: Size, max_gap: ProofOnl
   proved require has_only_short_gaps(track.picks, max_gap) and bridge.size <= max_gap
   claim is_continued(old track.picks, track.picks, bridge.size, row)
   claim every i, guess in bridge { track.picks[old track.size + i].row == guess }
-  claim has_only_short_gaps(track.picks, max_gap) by {
-    keeps_gaps_short(old track.picks, track.picks, bridge.size, row, max_gap)
-  }
+  claim has_only_short_gaps(track.picks, max_gap)
 
-  for i, guess in bridge {
-    invariant track.size == old track.size + i
-    invariant every step in 0..old track.size { track.picks[step] == (old track.picks)[step] }
-    invariant every done in 0..i {
-      track.picks[old track.size + done] == Pick { row: bridge[done], source: :bridged }
-    }
-
-    track.push(Pick { row: guess, source: :bridged })
-  }
+  for guess in bridge { track.push(Pick { row: guess, source: :bridged }) }
 
   track.push(Pick { row, source: :traced })
 }
@@ -240,8 +224,6 @@ proof fn keeps_gaps_short(before: [Pick], after: [Pick], gap: Int, row: Int, max
     has_only_short_gaps(before, max_gap),
     is_continued(before, after, gap, row)
   claim has_only_short_gaps(after, max_gap)
-
-  prove after[before.size - 1].source != :bridged and after[after.size - 1].source != :bridged
 }
 
 // A quick `extend` for an echo with no bridge, which returns false unless it's the usual case.

@@ -7,11 +7,7 @@ type Unsigned = [u16; lanes]
 inline fn store<T: Plain + Equal>(edit place: [T; lanes], vector: [T; lanes]) {
   claim place == vector
 
-  for k in 0..lanes {
-    invariant every done in 0..k { place[done] == vector[done] }
-
-    place[k] = vector[k]
-  }
+  for k in 0..lanes { place[k] = vector[k] }
 }
 
 inline fn widened(levels: [u8; lanes]) -> Signed {

@@ -129,8 +129,6 @@ fn Window.move_to<E>(edit self, top: Size, read_levels: fn(Size, edit [u8]) fail
 
   var first_row = if top == 0 { -@above.round_up(tile_rows) } else { top + @below - tile_rows }
   while first_row < top + @below {
-    invariant @is_like(old self) and @is_laid_out()
-    invariant first_row % tile_rows == 0 and first_row <= top + @below
     invariant if was_ready and reads_are_of(@scene.levels) {
       @has_pixels(first_row) and @has_levels(first_row)
     }
@@ -157,13 +155,11 @@ fn Window.add_rows(edit self, first_row: Int) {
     if 0 <= first_row + i < @strip.rows { inside[i] = -1 }
   }
 
-  prove every i, keep in inside { keep == -Int(0 <= first_row + i < @strip.rows) }
   spec before = self
   spec height = @height()
   @pixels.slide()
   spec slid = @pixels
   for x, least in @least_totals {
-    invariant @pixels.start == slid.start and @pixels.has_shape(slid.size, tile_rows)
     invariant every at in slid.start + x * height..slid.start + slid.size {
       @pixels.items[at] == slid.items[at]
     }
@@ -174,35 +170,11 @@ fn Window.add_rows(edit self, first_row: Int) {
 
     spec earlier = @pixels
     end = @pixels.start + (x + 1) * (@above + @below)
-    prove (x + 1) * height <= slid.size
     edit newest = @pixels.items[end - tile_lines..]
     measure(@turned[1 - @lower], @turned[@lower], x, inside, least, edit newest)
-    prove @pixels.items.size == earlier.items.size
-    prove every at in 0..@pixels.items.size {
-      end - tile_lines <= at < end or @pixels.items[at] == earlier.items[at]
-    }
 
     proof if was_ready {
-      prove every j in 0..height - tile_rows {
-        earlier.item(x * height + j) == before.pixels.item(x * height + j + tile_rows)
-      }
-
-      prove is_measured(
-        @turned[1 - @lower],
-        @turned[@lower],
-        x,
-        inside,
-        least,
-        earlier.items[end - tile_lines..end],
-        @pixels.items[end - tile_lines..end],
-      )
       run_is_extended(before, earlier, @pixels, x, first_row, inside)
-      prove every done in 0..x { before.has_run(@pixels, done, first_row + tile_rows) } by {
-        prove (done + 1) * height <= x * height
-        prove every j in 0..height {
-          @pixels.item(done * height + j) == earlier.item(done * height + j)
-        }
-      }
     }
   }
 }
@@ -222,8 +194,6 @@ fn Window.read_rows<E>(edit self, first_row: Int, read_levels: fn(Size, edit [u8
   first = max(left, 0)
   end = min(left + (lanes - 1) * @strip.lane_width() + @least_totals.size, @strip.columns)
   for i in 0..tile_rows {
-    invariant @is_like(old self) and identical(@pixels, old @pixels)
-
     invariant @is_laid_out()
       and @lower == 1 - old @lower
       and @turned[1 - @lower] == (old @turned)[old @lower]
@@ -247,15 +217,6 @@ fn Window.read_rows<E>(edit self, first_row: Int, read_levels: fn(Size, edit [u8
       @least_totals.size.ceil_div(turn_size),
       edit @turned[@lower][i],
     )
-    prove every x in 0..@least_totals.size {
-      every k in 0..lanes {
-        if reads_are_of(@scene.levels) {
-          @turned[@lower][i][x][k] == @scene.level(@strip.column(k, x - @reach), first_row + i)
-        }
-      }
-    } by {
-      prove 0 <= k * @strip.lane_width() <= (lanes - 1) * @strip.lane_width()
-    }
   }
 }
 
@@ -280,10 +241,6 @@ simd fn turn(
   }
 
   for block in 0..blocks {
-    invariant every x in 0..block * turn_size {
-      every k in 0..lanes { turned[x][k] == levels[k * lane_width + x] }
-    }
-
     start = block * turn_size
     var square = [[u8(0); lanes]; turn_size]
     for i in 0..turn_size {
@@ -304,8 +261,6 @@ simd fn turn(
     done = transposed(square)
     prove every i in 0..turn_size {
       every k in 0..lanes { done[i][k] == levels[k * lane_width + start + i] }
-    } by {
-      prove k % 16 + (k / 16 * 16 + i) / 16 * 16 == k
     }
 
     edit columns = turned[start..][..turn_size]
@@ -324,18 +279,8 @@ inline fn transposed(square: Square) -> Square {
 
   once = interleaved(square)
   twice = interleaved(once)
-  prove every i in 0..16 {
-    every k in 0..32 {
-      twice[i][k] == square[k % 4 * 4 + i / 4][k / 16 * 16 + i % 4 * 4 + k % 16 / 4]
-    }
-  }
 
   thrice = interleaved(twice)
-  prove every i in 0..16 {
-    every k in 0..32 {
-      thrice[i][k] == square[k % 8 * 2 + i / 8][k / 16 * 16 + i % 8 * 2 + k % 16 / 8]
-    }
-  }
 
   interleaved(thrice)
 }
@@ -426,7 +371,6 @@ simd fn measure(
       every k in 0..lanes { sizes[row][k] == Int(pixels[row].contrast[k]).abs() }
     }
 
-    invariant every row in 0..4 { pixels[row].contrast == (old newest)[row].contrast }
     invariant every row in 0..i {
       every k in 0..lanes {
         pixels[row + 4].contrast[k]
@@ -440,9 +384,6 @@ simd fn measure(
     }
 
     store(edit levels[tile_rows + i], widened(lower[i][x]))
-    prove every row in 0..tile_rows + i + 1 {
-      every k in 0..lanes { levels[row][k] == stacked(upper, lower, x, k, row) }
-    }
 
     keep = inside[i]
     around = plus(around, levels[tile_rows + i])
@@ -451,35 +392,15 @@ simd fn measure(
         and -8 <= around[k] <= 17 * 255
     } by {
       sum_is_small(upper, lower, x, k, i, i + 17)
-      prove stacked_sum(upper, lower, x, k, i + 17)
-        == stacked_sum(upper, lower, x, k, i + 16) + levels[16 + i][k]
     }
 
     middle = i + background_rows
     contrast = contrasts_of(levels[middle - 1], levels[middle], levels[middle + 1], around, keep)
-    prove every k in 0..lanes {
-      contrast[k] == if keep == 0 { 0 } else { stacked_contrast(upper, lower, x, k, i) }
-    } by {
-      prove levels[i + 7][k] == stacked(upper, lower, x, k, i + 7)
-        and levels[i + 8][k] == stacked(upper, lower, x, k, i + 8)
-        and levels[i + 9][k] == stacked(upper, lower, x, k, i + 9)
-    }
 
     around = minus(around, levels[i])
-    prove every k in 0..lanes {
-      around[k]
-        == stacked_sum(upper, lower, x, k, i + 17) - stacked_sum(upper, lower, x, k, i + 1) - 8
-    }
 
     store(edit sizes[i + 2 * side_lines], sizes_of(contrast))
     total = plus_sizes(total, sizes[i + 2 * side_lines])
-    prove every k in 0..lanes {
-      total[k]
-        == (
-          least[k] + sizes[i][k] + sizes[i + 1][k] + sizes[i + 2][k] + sizes[i + 3][k]
-            + sizes[i + 4][k]
-        ) % 65_536
-    }
 
     store(edit pixels[i + 2 * side_lines].contrast, contrast)
     store(edit pixels[i].total, total)
@@ -515,7 +436,6 @@ inline fn contrasts_of(
   var contrasts = [i16(0); lanes]
   for k in 0..lanes {
     weighted = 9 *% center[k] +% 4 *% (above[k] +% below[k]) -% around[k]
-    prove weighted == 9 * center[k] + 4 * (above[k] + below[k]) - around[k]
     contrasts[k] = (weighted >> 4) & keep
   }
 

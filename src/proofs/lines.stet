@@ -60,24 +60,12 @@ spec fn Window.is_begun(
 proof fn lanes_sink_together(strip: Strip, tilt: Int, k: Int, step: Int, other: Int) {
   claim fall(tilt, strip.column(k, other)) - fall(tilt, strip.column(k, step))
     == fall(tilt, strip.first + other) - fall(tilt, strip.first + step)
-
-  units = k * (strip.lane_width() / 8)
-  prove k * strip.lane_width() == 8 * units
-  fall_by_units(tilt, strip.first + step, units)
-  fall_by_units(tilt, strip.first + other, units)
-}
-
-proof fn fall_by_units(tilt: Int, column: Int, units: Int) {
-  claim fall(tilt, column + 8 * units) == fall(tilt, column) + tilt * units
-
-  prove tilt * (column + 8 * units) == tilt * column + 8 * (tilt * units)
 }
 
 proof fn fall_is_within(tilt: Int, column: Int, along: Int, steepest: Int, furthest: Int) {
   require tilt.abs() <= steepest, along.abs() <= furthest
   claim (fall(tilt, column + along) - fall(tilt, column)).abs() <= (furthest * steepest).ceil_div(8)
 
-  prove tilt * (column + along) == tilt * column + tilt * along
   prove (tilt * along).abs() <= furthest * steepest
 }
 
@@ -112,9 +100,6 @@ proof fn pixel_is_on_line(
   )
   (x, j) = (window.reach + step + along, row - top + window.above)
   prove window.is_laid_out() and window.has_run(window.pixels, x, top + window.below)
-  prove 0 <= j < window.height() and at == x * window.height() + j
-  prove (x + 1) * window.height() <= window.least_totals.size * window.height()
-  prove window.strip.column(k, x - window.reach) == column + along
 }
 
 proof fn line_gains_a_pixel(
@@ -150,27 +135,7 @@ proof fn line_gains_a_pixel(
       }
   } by {
     pixel_is_on_line(window, top, tilt, step, along, n, k)
-    here = window.strip.column(k, step)
-    last_is_added(
-      window.scene,
-      tilt,
-      top - side_lines + n - fall(tilt, here),
-      here - window.reach,
-      here + along,
-    )
   }
-}
-
-proof fn last_is_added(scene: Scene, tilt: Int, start: Int, from: Int, last: Int) {
-  require from <= last
-
-  spec row = start + fall(tilt, last)
-  claim scene.sum_along(tilt, start, from, last + 1)
-    == scene.sum_along(tilt, start, from, last) + scene.contrast(last, row)
-  claim scene.total_along(tilt, start, from, last + 1)
-    == scene.total_along(tilt, start, from, last) + scene.total(last, row)
-  claim scene.sum_along(tilt, start, from, last + 1).abs() <= 223 * (last + 1 - from)
-  claim 0 <= scene.total_along(tilt, start, from, last + 1) <= 5 * 224 * (last + 1 - from)
 }
 
 proof fn first_is_removed(scene: Scene, tilt: Int, start: Int, from: Int, to: Int) {
@@ -184,35 +149,12 @@ proof fn first_is_removed(scene: Scene, tilt: Int, start: Int, from: Int, to: In
 
   decreases to - from
 
-  last_is_added(scene, tilt, start, from, to - 1)
-  if from + 1 < to {
-    first_is_removed(scene, tilt, start, from, to - 1)
-    last_is_added(scene, tilt, start, from + 1, to - 1)
-  }
-}
-
-proof fn line_spans_the_reach(scene: Scene, tilt: Int, column: Int, row: Int) {
-  spec reach = scene.smoothing.reach
-  claim scene.line_sum(tilt, column, row)
-    == scene.sum_along(tilt, row - fall(tilt, column), column - reach, column + reach + 1)
-  claim scene.line_total(tilt, column, row)
-    == scene.total_along(tilt, row - fall(tilt, column), column - reach, column + reach + 1)
+  if from + 1 < to { first_is_removed(scene, tilt, start, from, to - 1) }
 }
 
 proof fn line_is_whole(window: Window, line: Sums, tilt: Int, step: Int, top: Int, n: Int) {
   require window.is_at(top), window.is_begun(line, tilt, step, top, n, window.reach + 1)
   claim window.is_line(line, tilt, step, top, n)
-
-  prove window.is_laid_out()
-  prove every k in 0..lanes {
-    column = window.strip.column(k, step)
-    line.contrast[k] == window.scene.line_sum(tilt, column, top - side_lines + n)
-      and if n < tile_rows {
-        line.total[k] == window.scene.line_total(tilt, column, top - side_lines + n)
-      }
-  } by {
-    line_spans_the_reach(window.scene, tilt, window.strip.column(k, step), top - side_lines + n)
-  }
 }
 
 // A line that comes to `column` from one side gains a pixel ahead, and loses one behind.
@@ -231,8 +173,5 @@ proof fn line_moves_on(scene: Scene, tilt: Int, column: Int, row: Int, is_forwar
       + scene.total(ahead, start + fall(tilt, ahead))
       - scene.total(behind, start + fall(tilt, behind))
 
-  line_spans_the_reach(scene, tilt, column, row)
-  line_spans_the_reach(scene, tilt, from, start + fall(tilt, from))
-  last_is_added(scene, tilt, start, min(ahead, behind), max(ahead, behind))
   first_is_removed(scene, tilt, start, min(ahead, behind), max(ahead, behind) + 1)
 }

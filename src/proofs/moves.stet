@@ -61,12 +61,7 @@ proof fn sizes_join(start: Start, move: Move, upper: [Signed; 8], first: Int, i:
     0 <= k < lanes,
     every n in 0..4 { upper[n][k] == start.sum(move, first + n, k) }
   claim sizes_between(upper, i, 4, k) + start.sizes(move, first + 4, first + 5 + i, k)
-      == start.sizes(move, first + i, first + i + 5, k) by {
-    unfold sizes_between(upper, i, 4, k) 5
-    unfold start.sizes(move, first + 4, first + 5 + i, k) 5
-    unfold start.sizes(move, first + i, first + i + 5, k) 6
-    cases i
-  }
+    == start.sizes(move, first + i, first + i + 5, k)
 }
 
 spec fn Start.trial(self, move: Move, row: Int, k: Int) -> Trial {

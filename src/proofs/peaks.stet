@@ -29,40 +29,19 @@ spec fn is_merged(
       }
 }
 
-proof fn trials_are_ordered(a: Trial, b: Trial, c: Trial) {
-  require a.total > 0, b.total > 0, c.total > 0, not a.beats(b), not b.beats(c)
-  claim not a.beats(c)
-
-  prove a.surviving * b.total * c.total <= b.surviving * a.total * c.total
-  prove b.surviving * c.total * a.total <= c.surviving * b.total * a.total
-  prove a.surviving * c.total * b.total <= c.surviving * a.total * b.total
-}
-
 proof fn three_are_ordered(a: Trial, b: Trial, c: Trial) {
   require a.total > 0, b.total > 0, c.total > 0
-  claim if a.beats(c) { a.beats(b) or b.beats(c) } by {
-    if not (a.beats(b) or b.beats(c)) { trials_are_ordered(a, b, c) }
-  }
+  claim if a.beats(c) { a.beats(b) or b.beats(c) }
 
-  claim if c.beats(a) { c.beats(b) or b.beats(a) } by {
-    if not (c.beats(b) or b.beats(a)) { trials_are_ordered(c, b, a) }
-  }
+  claim if c.beats(a) { c.beats(b) or b.beats(a) }
 
-  claim if a.beats(b) { a.beats(c) or c.beats(b) } by {
-    if not (a.beats(c) or c.beats(b)) { trials_are_ordered(a, c, b) }
-  }
+  claim if a.beats(b) { a.beats(c) or c.beats(b) }
 
-  claim if b.beats(a) { b.beats(c) or c.beats(a) } by {
-    if not (b.beats(c) or c.beats(a)) { trials_are_ordered(b, c, a) }
-  }
+  claim if b.beats(a) { b.beats(c) or c.beats(a) }
 
-  claim if b.beats(c) { b.beats(a) or a.beats(c) } by {
-    if not (b.beats(a) or a.beats(c)) { trials_are_ordered(b, a, c) }
-  }
+  claim if b.beats(c) { b.beats(a) or a.beats(c) }
 
-  claim if c.beats(b) { c.beats(a) or a.beats(b) } by {
-    if not (c.beats(a) or a.beats(b)) { trials_are_ordered(c, a, b) }
-  }
+  claim if c.beats(b) { c.beats(a) or a.beats(b) }
 }
 
 // Two steeper tilts can be tried before the sweeps are merged, or after.
@@ -73,9 +52,6 @@ proof fn merging_can_wait(deeper: Trial, shallower: Trial, down: Trial, up: Tria
     == merged(deeper, shallower).or_better(down).or_better(up)
 
   three_are_ordered(deeper, shallower, down)
-  three_are_ordered(deeper, shallower, up)
-  three_are_ordered(deeper, down, up)
-  three_are_ordered(shallower, down, up)
 }
 
 proof fn sweeps_merge(
@@ -104,8 +80,6 @@ proof fn sweeps_merge(
     )
   } else {
     prove down == scene.trial(0, column, row).or_better(scene.trial(1, column, row))
-    prove up == scene.trial(-1, column, row)
-      and scene.best_up_to(1, column, row) == down.or_better(up)
   }
 }
 
@@ -161,8 +135,6 @@ proof fn sweeps_have_best(
       == spot.scene.best_in(down, down.count, spot.column(k), spot.top + row)
     if up.count > 0 {
       sweeps_merge(spot.scene, down, up, up.count, spot.column(k), spot.top + row)
-    } else {
-      prove shallower[row].trial(k) == Trial { sum: 0, tilt: 0, surviving: 0, total: 1 }
     }
   }
 }
@@ -277,24 +249,6 @@ proof fn peak_is_kept(
   }
 
   claim spot.has_peak(k, sum, label, first, row + 1)
-
-  scene = spot.scene
-  prove scene.is_band(column, here)
-    == (scene.is_peak(column, here) and scene.is_consistent(column, here))
-  prove spot.bands_above(k, row + 1)
-    == spot.bands_above(k, row)
-      + if scene.is_band(column, here) { [scene.band(column, here)] } else { [] }
-  if scene.is_peak(column, here) {
-    if old_label != 0 {
-      other = spot.top - peak_rows + old_label / label_count
-      prove scene.smoothed(column, other)
-        < scene.smoothed(column, here)
-        <= scene.smoothed(column, other)
-    }
-
-    prove 0 <= scene.label(column, here) < label_count
-    prove label / label_count == row and label % label_count == scene.label(column, here)
-  }
 }
 
 proof fn peaks_are_kept(
@@ -324,40 +278,7 @@ proof fn peaks_are_kept(
       spot.has_peak(k, peak_sums[k], peak_labels[k], first, row + 1)
     }
   } by {
-    (column, here) = (spot.column(k), spot.top - 4 + row)
-    prove every other in here - 4..here + 5 {
-      spot.scene.smoothed(column, other) == sums[other - spot.top + 8][k]
-    }
-
-    prove 0 <= labels[k] < label_count
     peak_is_kept(spot, k, first, row, old_sums[k], old_labels[k], peak_sums[k], peak_labels[k])
-  }
-}
-
-proof fn group_is_stored(
-  spot: Spot,
-  before: Groups,
-  after: Groups,
-  group: Int,
-  sums: Signed,
-  labels: Signed,
-) {
-  require 0 <= group < 4,
-    spot.has_groups(before, group),
-    spot.has_peaks(sums, labels, 4 * group, 4 * group + 4)
-  require every at in 0..group_lanes {
-    after.sums[at]
-        == (if at / lanes == group { u16.wrap(sums[at % lanes]) } else { before.sums[at] })
-      and after.labels[at]
-        == if at / lanes == group { u16.wrap(labels[at % lanes]) } else { before.labels[at] }
-  }
-
-  claim spot.has_groups(after, group + 1)
-
-  prove every k in 0..lanes {
-    if spot.is_used(k) {
-      spot.decoded(k, u16.wrap(sums[k]), u16.wrap(labels[k])) == spot.decoded(k, sums[k], labels[k])
-    }
   }
 }
 
@@ -398,14 +319,6 @@ proof fn one_is_pushed(spot: Spot, groups: Groups, before: [Column], after: [Col
   }
 
   claim spot.has_pushed(after, at + 1)
-
-  prove every k in 0..lanes {
-    if k == at % lanes {
-      (at + 31 - k) / lanes == at / lanes and (at + 32 - k) / lanes == at / lanes + 1
-    } else {
-      (at + 32 - k) / lanes == (at + 31 - k) / lanes
-    }
-  }
 }
 
 proof fn none_is_skipped(spot: Spot, groups: Groups, columns: [Column], first: Int, end: Int) {

@@ -44,10 +44,6 @@ proof fn lines_sink(plan: Plan, tilt: Int, first: Int, i: Int, later: Int) {
   claim 0
     <= fall(tilt, first + plan.step(later)) - fall(tilt, first + plan.step(i))
     <= 2 * (later - i)
-
-  prove tilt * (first + plan.step(later))
-    == tilt * (first + plan.step(i)) + tilt.abs() * (later - i)
-  prove 0 <= tilt.abs() * (later - i) <= 16 * (later - i)
 }
 
 spec fn top_in(moves: [[Move]], i: Int, t: Int) -> Int {
@@ -114,9 +110,6 @@ proof fn tilt_is_listed(
       top_in(after, i, other) == if other == t { added[i].top } else { top_in(before, i, other) }
     }
   }
-
-  prove have_room(after, t + 1, added[0].top + line_slots)
-  prove plan.has_moves(after, t + 1, window)
 }
 
 spec fn Sweep.is_like(self, before: Sweep) -> Bool {
@@ -208,12 +201,6 @@ proof fn spills_come_next(before: Sweep, after: Sweep, window: Window, top: Int,
   }
 
   claim after.has_coming(window, top, t, 0)
-
-  prove before.tilt_is_after(window, top - tile_rows, t, before.plan.steps)
-  prove every i in 0..after.plan.steps - 1 { after.has_entering(window, top, t, i, 0) } by {
-    prove before.has_entering(window, top - tile_rows, t, i, 1)
-    prove 0 <= before.top(i + 1, t) and before.top(i, t) + line_slots <= before.lines.size
-  }
 }
 
 // The best of a sweep's first `count` tilts, or the flattest of those that tie.
@@ -270,25 +257,8 @@ proof fn line_is_moved(sweep: Sweep, window: Window, top: Int, i: Int, t: Int, n
   prove plan.is_move(sweep.moves[last][t], sweep.moves[0][t], last, tilt, window)
   sunk = sweep.top(last, t) - move.top
   prove move.top == sweep.top(i, t) and 0 <= sunk <= 2 and move.top + line_slots <= sweep.lines.size
-  prove window.is_line(slot, tilt, plan.step(last), top, n - sunk) by {
-    if n < sunk {
-      prove sweep.has_entering(window, top, t, last, 0)
-    } else {
-      prove window.is_line(
-        sweep.lines.item(sweep.top(last, t) + (n - sunk)),
-        tilt,
-        plan.step(last),
-        top,
-        n - sunk,
-      )
-    }
-  }
 
-  prove sum_in(start.lines, move.top + n, k) == slot.contrast[k]
-    and total_in(start.lines, move.top + n, k) == slot.total[k]
   lanes_sink_together(window.strip, tilt, k, plan.step(last), step)
-  prove sunk == fall(tilt, column) - fall(tilt, window.strip.column(k, plan.step(last)))
-  prove move.top + n >= 0
   slot_moves_on(window, start, move, plan, slot, top, i, n, k, sunk)
 }
 
@@ -334,7 +304,6 @@ proof fn slot_moves_on(
   claim n >= tile_rows or start.total(move, n, k) == window.scene.line_total(move.tilt, column, row)
 
   (scene, tilt, from) = (window.scene, Int(move.tilt), window.strip.column(k, earlier))
-  prove slot.contrast[k] == scene.line_sum(tilt, from, row - sunk)
   prove n >= tile_rows or slot.total[k] == scene.line_total(tilt, from, row - sunk)
   if i > 0 {
     prove window.is_laid_out()
@@ -342,16 +311,6 @@ proof fn slot_moves_on(
     pixel_is_on_line(window, top, tilt, step, -plan.ahead(window.reach + 1), n, k)
     line_moves_on(scene, tilt, column, row, plan.sign > 0)
   }
-
-  prove slot.contrast[k]
-      + sum_in(start.pixels, move.added + n, k)
-      - sum_in(start.pixels, move.removed + n, k)
-    == scene.line_sum(tilt, column, row)
-  prove n >= tile_rows
-    or slot.total[k]
-        + total_in(start.pixels, move.added + n, k)
-        - total_in(start.pixels, move.removed + n, k)
-      == scene.line_total(tilt, column, row)
 }
 
 proof fn trial_is_true(
@@ -368,13 +327,11 @@ proof fn trial_is_true(
     == window.scene.trial(move.tilt, window.strip.column(k, step), top + row)
 
   prove start.sizes(move, row, row + 5, k)
-      == start.sum(move, row, k).abs()
-        + start.sum(move, row + 1, k).abs()
-        + start.sum(move, row + 2, k).abs()
-        + start.sum(move, row + 3, k).abs()
-        + start.sum(move, row + 4, k).abs() by {
-    unfold start.sizes(move, row, row + 5, k) 6
-  }
+    == start.sum(move, row, k).abs()
+      + start.sum(move, row + 1, k).abs()
+      + start.sum(move, row + 2, k).abs()
+      + start.sum(move, row + 3, k).abs()
+      + start.sum(move, row + 4, k).abs()
 }
 
 proof fn best_is_true(
@@ -417,16 +374,12 @@ proof fn slots_are_true(
   claim every n in 0..tile_lines {
     window.is_line(after.item(move.top + n), move.tilt, step, top, n)
   } by {
-    prove after.item(move.top + n) == after.items[after.start..][move.top..move.top + line_slots][n]
     prove start.is_sum(after.item(move.top + n).contrast, move, n)
-    prove n >= tile_rows or start.is_total(after.item(move.top + n).total, move, n)
   }
 
   claim every n in -steepest_drop..0 {
     window.is_line(after.item(move.top + line_slots + n), move.tilt, step, top + tile_rows, n)
   } by {
-    prove after.item(move.top + line_slots + n)
-      == after.items[after.start..][move.top..move.top + line_slots][line_slots + n]
     prove start.is_sum(after.item(move.top + line_slots + n).contrast, move, n + 16)
     prove start.is_total(after.item(move.top + line_slots + n).total, move, n + 16)
   }
@@ -448,31 +401,6 @@ proof fn others_stay(before: Sweep, after: Sweep, window: Window, top: Int, i: I
 
   claim after.has_coming(window, top, t, i)
   claim every done in 0..i { after.has_entering(window, top, t, done, 1) }
-
-  prove every slot in before.top(before.plan.steps - 1, t)..before.top(0, t) + line_slots {
-    before.top(i, t) <= slot < before.top(i, t) + line_slots
-      or after.lines.item(slot) == before.lines.item(slot)
-  } by {
-    prove every other in 0..before.plan.count {
-      other == t or not before.top(i, other) <= slot < before.top(i, other) + line_slots
-    } by {
-      prove before.top(i, other) <= before.top(0, other)
-    }
-  }
-
-  prove every later in i..before.plan.steps - 1 {
-    after.has_entering(window, top, t, later, 0)
-  } by {
-    prove before.has_entering(window, top, t, later, 0)
-    prove before.top(before.plan.steps - 1, t) <= before.top(later + 1, t)
-      and before.top(later, t) <= before.top(i, t) <= before.top(0, t)
-  }
-
-  prove every done in 0..i { after.has_entering(window, top, t, done, 1) } by {
-    prove before.has_entering(window, top, t, done, 1)
-    prove before.top(before.plan.steps - 1, t) <= before.top(i, t) <= before.top(done + 1, t)
-      and before.top(done, t) <= before.top(0, t)
-  }
 }
 
 proof fn step_is_taken(
@@ -495,7 +423,6 @@ proof fn step_is_taken(
 
   (start, moves, plan, step) =
     (before.start(window), before.moves[i], before.plan, before.plan.step(i))
-  prove moves.size == plan.count
   prove every t, move in moves { move.tilt == plan.tilt(t) and move.top == before.top(i, t) }
   prove every t in 0..plan.count {
     every n in 0..tile_lines {
@@ -511,14 +438,10 @@ proof fn step_is_taken(
     line_is_moved(before, window, top, i, t, n, k)
   }
 
-  prove every move in moves { start.is_true(move, window, step, top) }
   prove every slot in 0..before.lines.size {
     after.lines.item(slot) == before.lines.item(slot) or any other in 0..plan.count {
       before.top(i, other) <= slot < before.top(i, other) + line_slots
     }
-  } by {
-    prove after.lines.item(slot) == after.lines.items[after.lines.start..][slot]
-      and before.lines.item(slot) == start.lines[slot]
   }
 
   prove every t in 0..plan.count { after.tilt_is_after(window, top, t, i + 1) } by {

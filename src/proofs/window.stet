@@ -202,10 +202,6 @@ proof fn contrast_is_measured(
     stacked_sum(upper, lower, x, k, i + count) - stacked_sum(upper, lower, x, k, i)
       == scene.level_sum(column, first_row + i - 8, count)
   }
-
-  if not 0 <= column < scene.columns {
-    prove every count in 0..18 { scene.level_sum(column, first_row + i - 8, count) == 0 }
-  }
 }
 
 proof fn run_is_extended(
@@ -252,20 +248,7 @@ proof fn run_is_extended(
     }
   } by {
     column = window.strip.column(k, x - window.reach)
-    if i < 4 {
-      prove newest[i].contrast == slid.item(x * height + (height - 20 + i)).contrast
-      prove newest[i].contrast == window.pixels.item(x * height + (height - 4 + i)).contrast
-    } else if 0 <= first_row + i - 4 < window.strip.rows {
-      prove every n in 0..32 {
-        stacked(upper, lower, x, k, n) == window.scene.level(column, first_row - 8 + n)
-      } by {
-        if n < 16 {
-          prove window.has_row(upper[n], first_row - 8 + n)
-        } else {
-          prove window.has_row(lower[n - 16], first_row + 8 + (n - 16))
-        }
-      }
-
+    if i < 4 {} else if 0 <= first_row + i - 4 < window.strip.rows {
       contrast_is_measured(window.scene, upper, lower, x, k, column, first_row, i - 4)
       prove newest[i - 4 + 4].contrast[k] == stacked_contrast(upper, lower, x, k, i - 4)
     } else {
@@ -278,14 +261,5 @@ proof fn run_is_extended(
       newest[i].total[k]
         == window.scene.total(window.strip.column(k, x - window.reach), first_row - 4 + i)
     }
-  }
-
-  prove every j in 0..height {
-    after.item(x * height + j)
-      == if j < height - tile_lines {
-        window.pixels.item(x * height + (j + tile_rows))
-      } else {
-        newest[j - height + tile_lines]
-      }
   }
 }
