@@ -11,11 +11,13 @@ part plain
 part fast
 part vectors
 part window
+part moves
 part peaks
 part proofs/window
 part proofs/moves
 part proofs/lines
-part proofs/sweep, proofs/peaks
+part proofs/sweep
+part proofs/peaks
 
 import masks
 import parallel

@@ -1,5 +1,5 @@
 // Follows the marked layers from band to band, on one side of the drill site.
-part follow_rules
+part follow_rules, proofs/follow
 
 import ./bands { Band, are_sorted }
 import ./course { Opening, Trail }

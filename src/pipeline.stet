@@ -1,5 +1,7 @@
 // Takes a profile to its tracing and its two long tables. Every core smooths strips, and they take
 // turns at following the layers through them and writing the lines that have settled.
+part proofs/pipeline
+
 import cores
 import file_changes { Writer }
 import ./bands { Band, Smoothing, Strip }
@@ -27,16 +29,6 @@ spec fn Job.is_shown_by(self, traced: Tracing, written: Sheets) -> Bool {
     and written.shows(traced.backward.tracks.layers, traced.forward.tracks.layers)
 }
 
-spec fn Job.is_set_up(self, written: Sheets) -> Bool {
-  written.scale == @scale and written.drill_column == @route.drill_column
-}
-
-spec fn Job.is_under_way(self, tracer: Tracer?) -> Bool {
-  if tracer is some(started) {
-    started.is_of(@route, @marks.map(mark => mark.row), @limits.max_gap)
-  }
-}
-
 type Output { sheets: Sheets, depths: Writer, thicknesses: Writer }
 
 // There's no tracer until the drill site's strip has come.
@@ -46,24 +38,6 @@ type Progress { job: Job, output: Output, tracer: Tracer? = none }
     none => is_blank(@output.sheets)
     some(tracer) => has_settled_lines(@output.sheets, tracer)
   }
-
-spec fn is_blank(written: Sheets) -> Bool {
-  written.columns_written == 0 and every sheet: Sheet { written.text_sent(sheet).is_empty() }
-}
-
-// Whether the lines so far show the tracer's layers, and none of them can change.
-spec fn has_settled_lines(written: Sheets, tracer: Tracer) -> Bool {
-  drill = written.drill_column
-  written.shows(tracer.backward.tracks.layers, tracer.forward.tracks.layers)
-    and written.columns_written <= tracer.forward.route.columns
-    and every column in 0..written.columns_written {
-      if column < drill {
-        tracer.backward.is_settled(drill - column)
-      } else {
-        tracer.forward.is_settled(column - drill)
-      }
-    }
-}
 
 pub fn trace(
   radar: Input,
@@ -164,39 +138,6 @@ fn Progress.add(edit self, first: Size, take found: List<List<Band>>) {
     prove settled == 0 or tracer.forward.is_settled(settled - 1)
     prove end <= drill + settled <= columns
     @output.write_up_to(end, tracer.backward.tracks.layers, tracer.forward.tracks.layers)
-  }
-}
-
-proof fn lines_stay(written: Sheets, before: Tracer, after: Tracer) {
-  require has_settled_lines(written, before)
-  require after.backward.is_like(before.backward), after.forward.is_like(before.forward)
-  claim has_settled_lines(written, after)
-
-  (drill, end) = (written.drill_column, written.columns_written)
-  prove every sheet: Sheet {
-    written.text_sent(sheet)
-      == sheets.table_text(
-        sheet,
-        written.scale,
-        after.backward.tracks.layers,
-        drill,
-        0,
-        min(end, drill),
-      ) + sheets.table_text(sheet, written.scale, after.forward.tracks.layers, drill, drill, end)
-  } by {
-    settled_lines_stay(
-      sheet,
-      written.scale,
-      before.backward.tracks.layers,
-      after.backward.tracks.layers,
-      drill,
-      0,
-      min(end, drill),
-    )
-    settled_lines_stay(
-      sheet, written.scale, before.forward.tracks.layers, after.forward.tracks.layers, drill, drill,
-      end,
-    )
   }
 }
 

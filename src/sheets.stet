@@ -1,4 +1,6 @@
 // The two long tables, of depths and of thicknesses, which have a line for each column.
+part proofs/sheets
+
 import csv
 import ./marks { Mark }
 import ./scale { Scale }
@@ -72,39 +74,6 @@ fn cell_start(scale: Scale, rows: Int) -> Text { ",{scale.depth(rows)}," }
 fn known_line_start(scale: Scale, column: Int) -> Text? { line_start(scale, column) }
 
 fn known_cell_start(scale: Scale, rows: Int) -> Text? { cell_start(scale, rows) }
-
-spec fn code_of(entry: (Int, Source)?) -> Int {
-  (rows, source) = entry else return 0
-  rows * kinds + Int(source) + 1
-}
-
-spec fn text_of(bytes: Cell) -> [u8] { bytes[..min(bytes[cell_size - 1], cell_size - 1)] }
-
-// Whether each code's cell has its text.
-spec fn are_cells_of(cells: [Cell], scale: Scale, rows: Int) -> Bool {
-  (every each in cells { each[cell_size - 1] < cell_size })
-    and cells.size >= rows * kinds
-    and (cells.is_empty() or text_of(cells[0]) == cell_text(scale, none))
-    and every row in 0..rows {
-      every source: Source {
-        text_of(cells[row * kinds + Int(source) + 1]) == cell_text(scale, (row, source))
-      }
-    }
-}
-
-spec data Sent { depths: List<u8>, thicknesses: List<u8> }
-
-spec fn Sent.of(self, sheet: Sheet) -> [u8] {
-  if sheet is :depths { @depths } else { @thicknesses }
-}
-
-spec fn Sent.plus(self, sheet: Sheet, text: [u8]) -> Sent {
-  if sheet is :depths {
-    Sent { ..self, depths: @depths + text }
-  } else {
-    Sent { ..self, thicknesses: @thicknesses + text }
-  }
-}
 
 // The fields after `cells` have the piece that's being written.
 pub type Sheets {
@@ -222,70 +191,6 @@ pub fn Sheets.write_up_to<E>(
   }
 }
 
-proof fn texts_join(
-  sheet: Sheet,
-  scale: Scale,
-  layers: [Track],
-  drill: Int,
-  first: Int,
-  middle: Int,
-  end: Int,
-) {
-  require first <= middle <= end
-  claim table_text(sheet, scale, layers, drill, first, end)
-    == table_text(sheet, scale, layers, drill, first, middle)
-      + table_text(sheet, scale, layers, drill, middle, end)
-  decreases end - middle
-
-  if middle < end {
-    texts_join(sheet, scale, layers, drill, first, middle, end - 1)
-  }
-}
-
-// Layers that have grown have the same lines where they had settled.
-pub proof fn settled_lines_stay(
-  sheet: Sheet,
-  scale: Scale,
-  before: [Track],
-  after: [Track],
-  drill: Int,
-  first: Int,
-  end: Int,
-) {
-  require every column in first..end { have_same_picks(before, after, (column - drill).abs()) }
-  claim table_text(sheet, scale, after, drill, first, end)
-    == table_text(sheet, scale, before, drill, first, end)
-  decreases end - first
-
-  if first < end {
-    settled_lines_stay(sheet, scale, before, after, drill, first, end - 1)
-  }
-}
-
-// Whether the piece is that of these layers, from the column `first` up to `end`.
-spec fn Sheets.has_piece(self, layers: [Track], first: Int, end: Int) -> Bool {
-  @start_ends.size == end - first
-    and are_starts(@starts.bytes, @start_ends, @scale, first)
-    and every line in 0..end - first {
-      every layer in 0..layers.size {
-        at = line * layers.size + layer
-        @depths.get(at) == depth_code(layers[layer], @drill_column, first + line)
-          and (layer + 1 == layers.size
-            or @thicknesses.get(at) == thickness_code(
-              depth_code(layers[layer], @drill_column, first + line),
-              depth_code(layers[layer + 1], @drill_column, first + line),
-            ))
-      }
-    }
-}
-
-spec fn are_starts(starts: [u8], ends: [Size], scale: Scale, first: Int) -> Bool {
-  every line, to in ends {
-    from = ends.get(line - 1) else 0
-    from <= to <= starts.size and starts[from..to] == start_text(scale, first + line)
-  }
-}
-
 fn Sheets.fill_piece(edit self, layers: [Track], first: Size, end: Size) {
   proved require layers.size > 0
     and first < end
@@ -360,29 +265,9 @@ fn Sheets.spell_piece(
   size
 }
 
-proof fn cells_spell_entries(cells: [Cell], scale: Scale, codes: [Int], wanted: [(Int, Source)?]) {
-  require cells.size % kinds == 0,
-    are_cells_of(cells, scale, cells.size / kinds),
-    codes.size == wanted.size
-  require every k in 0..codes.size {
-    codes[k] == code_of(wanted[k]) and 0 <= codes[k] < cells.size
-  }
-
-  claim spelled(cells, codes) == wanted.flat_map(entry => cell_text(scale, entry))
-
-  if codes.size > 0 {
-    last = codes.size - 1
-    cells_spell_entries(cells, scale, codes[..last], wanted[..last])
-  }
-}
-
 // Each layer's pick in a column, on the side of the drill site that the layers are.
 pub spec fn picks_in(layers: [Track], drill: Int, column: Int) -> [Pick?] {
   layers.map(track => track.picks.get((column - drill).abs()))
-}
-
-spec fn depth_code(track: Track, drill: Int, column: Int) -> Int {
-  code_of(track.picks.get((column - drill).abs()).map(pick => (Int(pick.row), pick.source)))
 }
 
 // Writes one layer's code in each line that it has a depth in.
@@ -431,15 +316,6 @@ fn fill_depths(
   })
 }
 
-spec fn thickness_code(upper: Int, lower: Int) -> Int {
-  kind = if upper.floor_mod(kinds) == bridged_kind { bridged_kind } else { lower.floor_mod(kinds) }
-  if upper == 0 or lower == 0 {
-    0
-  } else {
-    (lower.floor_div(kinds) - upper.floor_div(kinds)) * kinds + kind
-  }
-}
-
 // A thickness is bridged if the upper depth is, and otherwise has the lower one's source.
 // A line's last is left unused, since it runs from the bottom of one column to the top of the next.
 simd fn subtract(depths: [Int], edit thicknesses: [Int]) {
@@ -456,10 +332,6 @@ simd fn subtract(depths: [Int], edit thicknesses: [Int]) {
     rows = (lower >> 2) - (upper >> 2)
     codes[i] = if (upper == 0) | (lower == 0) { 0 } else { rows * kinds + kind }
   }
-}
-
-spec fn spelled(cells: [Cell], codes: [Int]) -> [u8] {
-  codes.flat_map(each => if cells.get(each) is some(bytes) { text_of(bytes) } else { [] })
 }
 
 // Each cell is copied whole, and the next one overwrites its padding. Returns the size of the text.

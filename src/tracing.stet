@@ -1,4 +1,6 @@
 // The layers along the whole route, followed both ways from the drill site.
+part proofs/tracing
+
 import ./bands { Band }
 import ./follow { Direction, Limits, Loss, Route, Side, Walk }
 import ./track { Pick, Source, Track }
@@ -310,55 +312,6 @@ pub fn Tracing.places(self) -> List<Place> {
   var places = backward + forward
   places.sort_by(place => (place.first_column, place.layer))
   places
-}
-
-proof fn true_of_route(tracing: Tracing, place: Place, direction: Direction) {
-  require is_true(
-    place,
-    if direction is :forward { tracing.forward } else { tracing.backward },
-    tracing.drill_column,
-    direction,
-  )
-  claim tracing.has_issue(place)
-}
-
-// Whether a layer's pick at this step is guessed or missing.
-spec fn needs_look(track: Track, step: Int) -> Bool {
-  step >= 0 and track.picks.get(step)?.source is none | some(:bridged)
-}
-
-spec fn step_of(column: Int, drill: Int, direction: Direction) -> Int {
-  if direction is :forward { column - drill } else { drill - column }
-}
-
-// Whether all of a place is on this side, and has the issue that it names.
-spec fn is_true(place: Place, side: Side, drill: Int, direction: Direction) -> Bool {
-  place.layer < side.losses.size
-    and place.first_column <= place.last_column
-    and every column in place.first_column..place.last_column + 1 {
-      step = step_of(column, drill, direction)
-      source = side.tracks.layers[place.layer].picks.get(step)?.source
-      0 < step < side.tracks.found.size and match place.issue {
-        :bridged => source == :bridged
-        :lost(loss) => source is none and side.losses[place.layer] == loss
-      }
-    }
-}
-
-// Whether the places have each of a layer's steps up to `end` that needs a look.
-spec fn lists(
-  places: [Place],
-  track: Track,
-  layer: Int,
-  end: Int,
-  drill: Int,
-  direction: Direction,
-) -> Bool {
-  every step in 0..end {
-    if needs_look(track, step) {
-      is_listed(places, layer, if direction is :forward { drill + step } else { drill - step })
-    }
-  }
 }
 
 fn side_places(side: Side, drill: Size, direction: Direction, last_step: Size) -> List<Place> {

@@ -1,4 +1,6 @@
 // One layer's depths on one side of the drill site, at about two bits for each column.
+part proofs/track
+
 import masks
 
 // Where a depth came from: the drill site's mark, an echo, or a guess across a gap.
@@ -152,10 +154,6 @@ pub fn Track.at(self, step: Size) -> Pick {
   Pick { row, source: run.source }
 }
 
-spec fn hop_total(word: u64, count: Int) -> Int {
-  if count <= 0 { 0 } else { hop_total(word, count - 1) + hop_in(word, count - 1) }
-}
-
 // Adds up a word's first hops, by counting each upper bit twice.
 inline fn add_hops(word: u64, count: Size) -> Int {
   proved require 1 <= count <= hops_in_word
@@ -163,28 +161,6 @@ inline fn add_hops(word: u64, count: Size) -> Int {
 
   kept = word <<% (64 - 2 * count)
   kept.count_ones() + (kept & 0xaaaa_aaaa_aaaa_aaaa).count_ones()
-}
-
-spec fn counted(word: u64) -> Int {
-  word.count_ones() + (word & 0xaaaa_aaaa_aaaa_aaaa).count_ones()
-}
-
-proof fn counting_one_hop(word: u64) {
-  claim counted(word) == counted(word <<% 2) + Int(word >> 62) by bits
-}
-
-proof fn counting_adds_hops(word: u64, count: Int) {
-  require 1 <= count <= hops_in_word
-  claim counted(word <<% (64 - 2 * count)) == hop_total(word, count)
-
-  kept = word <<% (64 - 2 * count)
-  counting_one_hop(kept)
-  prove Int(kept >> 62) == hop_in(word, count - 1) by bits
-  if count > 1 {
-    counting_adds_hops(word, count - 1)
-  } else {
-    prove counted(kept <<% 2) == 0 by bits
-  }
 }
 
 // The hops from a step to the end of its word.
@@ -252,10 +228,6 @@ pub inline fn Track.visit(self, first: Size, end: Size, f: fn(Size, Int, Source)
 
     index += 1
   }
-}
-
-proof fn shift_drops_a_hop(word: u64) {
-  claim every i in 0..31 { hop_in(word >> 2, i) == hop_in(word, i + 1) } by bits
 }
 
 // Visits the whole track in stretches that keep to one row, with each one's first and end steps.

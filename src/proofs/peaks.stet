@@ -370,3 +370,40 @@ proof fn no_bands_below(scene: Scene, column: Int, end: Int) {
 
   if end > scene.rows { no_bands_below(scene, column, end - 1) }
 }
+
+spec fn are_set_up(
+  window: Window,
+  deeper: Sweep,
+  shallower: Sweep,
+  peaks: Peaks,
+  best: [BestTile],
+  other: [BestTile],
+) -> Bool {
+  (steps, max_tilt) = (window.strip.steps(), window.scene.smoothing.max_tilt)
+  window.is_laid_out()
+    and deeper.fits(window)
+    and deeper.plan == Plan { flattest: 0, count: max_tilt + 1, sign: 1, steps }
+    and shallower.fits(window)
+    and shallower.plan == Plan { flattest: 1, count: max_tilt, sign: -1, steps }
+    and peaks.is_laid_out()
+    and peaks.strip == window.strip
+    and peaks.scene == window.scene
+    and best.size == steps
+    and other.size == 1
+    and (max_tilt > 0 or other[0] == [no_best; tile_rows])
+}
+
+// Whether all the tiles above the row `top` are done.
+spec fn have_reached(
+  window: Window,
+  deeper: Sweep,
+  shallower: Sweep,
+  peaks: Peaks,
+  top: Int,
+) -> Bool {
+  steps = window.strip.steps()
+  (top == 0
+      or deeper.is_after(window, top - tile_rows, steps)
+        and shallower.is_after(window, top - tile_rows, steps))
+    and every step in 0..steps { peaks.is_at(step, top) }
+}

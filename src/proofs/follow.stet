@@ -1,0 +1,138 @@
+// How a walk's followers and tracks keep in step.
+part of follow
+
+// What `cruise` does with a layer that's in no gap.
+spec fn hopped(
+  followers: [Follower],
+  k: Int,
+  upper: Int,
+  column_bands: [Band],
+  search: u8,
+  before: [Track],
+  after: [Track],
+) -> Bool {
+  followers.get(k) is some(follower)
+    and follower.course.is_empty()
+    and follower.layer < before.size
+    and follower.layer < after.size
+    and any band in column_bands {
+      follower.is_nearest_echo(band, column_bands, upper, position_of(followers, k + 1), search)
+        and is_continued(before[follower.layer].picks, after[follower.layer].picks, 0, band.row())
+    }
+}
+
+// A layer that was in the way stays in the way.
+proof fn stays_taken(arrival: Arrival, k: Int, loss: Loss?, after: [Track], later: [Track]) {
+  require arrival.took_echo(k, loss, after), grows(after, later)
+  require identical(after[arrival.followers[k].layer], later[arrival.followers[k].layer])
+  claim arrival.took_echo(k, loss, later)
+
+  follower = arrival.followers[k]
+  prove every band in arrival.bands() {
+    if follower.lands_on(band, loss, arrival.lookout, arrival.rows, arrival.layers, after) {
+      follower.lands_on(band, loss, arrival.lookout, arrival.rows, arrival.layers, later)
+    }
+  }
+}
+
+// Whether the columns that a walk still holds are the last that came. `drill` is where the drill
+// site would be among them.
+spec fn is_window(held: [[Band]], drill: Int, direction: Direction, by_step: [[Band]]) -> Bool {
+  by_step.size == (if direction is :forward { held.size - drill } else { drill + 1 })
+    and every i, column_bands in held {
+      step = if direction is :forward { i - drill } else { drill - i }
+      step < 0 or column_bands == by_step[step]
+    }
+}
+
+spec fn are_top_down(followers: [Follower], layer_count: Int) -> Bool {
+  every lower in 0..followers.size {
+    followers[lower].layer < layer_count
+      and every upper in 0..lower { followers[upper].layer < followers[lower].layer }
+  }
+}
+
+// Whether its depths, and then its course through any gap, run up to this step.
+spec fn Follower.is_at(self, tracks: Tracks, step: Int) -> Bool {
+  @layer < tracks.layers.size
+    and @loss is none
+    and tracks.layers[@layer].size + @course.size == step + 1
+    and @course.size <= tracks.max_gap
+}
+
+// Whether it has taken this step, or been lost at it.
+spec fn Follower.has_moved(self, tracks: Tracks, step: Int) -> Bool {
+  @is_at(tracks, step)
+    or @layer < tracks.layers.size
+      and @loss is some(:faded | :too_close | :left_profile)
+      and explains(@loss, step + 1 - tracks.layers[@layer].size, tracks.max_gap)
+}
+
+spec fn are_in_step(followers: [Follower], tracks: Tracks, step: Int) -> Bool {
+  are_top_down(followers, tracks.layers.size)
+    and every follower in followers { follower.is_at(tracks, step) }
+}
+
+// Each layer is either followed or lost.
+spec fn are_accounted_for(followers: [Follower], losses: [Loss?]) -> Bool {
+  every layer, loss in losses {
+    (loss is none) == any follower in followers { follower.layer == layer }
+  }
+}
+
+// Whether only the followers from `first` up to `end` have changed, and only their tracks.
+spec fn changes_only(
+  before: [Follower],
+  old_tracks: Tracks,
+  after: [Follower],
+  tracks: Tracks,
+  first: Int,
+  end: Int,
+) -> Bool {
+  0 <= first <= end <= after.size
+    and after.size == before.size
+    and tracks.is_like(old_tracks)
+    and grows(old_tracks.layers, tracks.layers)
+    and (every k in 0..after.size {
+      after[k].layer == before[k].layer and (first <= k < end or identical(after[k], before[k]))
+    })
+    and every layer, track in tracks.layers {
+      identical(track, old_tracks.layers[layer]) or any k in first..end { before[k].layer == layer }
+    }
+}
+
+spec fn has_cruised(
+  before: [Follower],
+  old_tracks: Tracks,
+  after: [Follower],
+  tracks: Tracks,
+  step: Int,
+  first: Int,
+  end: Int,
+) -> Bool {
+  changes_only(before, old_tracks, after, tracks, first, end)
+    and every k in first..end { after[k].is_at(tracks, step) }
+}
+
+// Whether each follower up to `end` has either moved, or is listed once in `faded` and hasn't.
+spec fn lists_faded(
+  before: [Follower],
+  after: [Follower],
+  tracks: Tracks,
+  step: Int,
+  faded: [Size],
+  end: Int,
+) -> Bool {
+  end <= after.size
+    and after.size == before.size
+    and (every later in 0..faded.size {
+      faded[later] < end and every earlier in 0..later { faded[earlier] < faded[later] }
+    })
+    and every k in 0..end {
+      if faded.has(k) {
+        identical(after[k], before[k]) and after[k].is_at(tracks, step - 1)
+      } else {
+        after[k].has_moved(tracks, step)
+      }
+    }
+}

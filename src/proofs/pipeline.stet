@@ -1,0 +1,63 @@
+// What holds between one strip and the next.
+part of pipeline
+
+spec fn Job.is_set_up(self, written: Sheets) -> Bool {
+  written.scale == @scale and written.drill_column == @route.drill_column
+}
+
+spec fn Job.is_under_way(self, tracer: Tracer?) -> Bool {
+  if tracer is some(started) {
+    started.is_of(@route, @marks.map(mark => mark.row), @limits.max_gap)
+  }
+}
+
+spec fn is_blank(written: Sheets) -> Bool {
+  written.columns_written == 0 and every sheet: Sheet { written.text_sent(sheet).is_empty() }
+}
+
+// Whether the lines so far show the tracer's layers, and none of them can change.
+spec fn has_settled_lines(written: Sheets, tracer: Tracer) -> Bool {
+  drill = written.drill_column
+  written.shows(tracer.backward.tracks.layers, tracer.forward.tracks.layers)
+    and written.columns_written <= tracer.forward.route.columns
+    and every column in 0..written.columns_written {
+      if column < drill {
+        tracer.backward.is_settled(drill - column)
+      } else {
+        tracer.forward.is_settled(column - drill)
+      }
+    }
+}
+
+proof fn lines_stay(written: Sheets, before: Tracer, after: Tracer) {
+  require has_settled_lines(written, before)
+  require after.backward.is_like(before.backward), after.forward.is_like(before.forward)
+  claim has_settled_lines(written, after)
+
+  (drill, end) = (written.drill_column, written.columns_written)
+  prove every sheet: Sheet {
+    written.text_sent(sheet)
+      == sheets.table_text(
+        sheet,
+        written.scale,
+        after.backward.tracks.layers,
+        drill,
+        0,
+        min(end, drill),
+      ) + sheets.table_text(sheet, written.scale, after.forward.tracks.layers, drill, drill, end)
+  } by {
+    settled_lines_stay(
+      sheet,
+      written.scale,
+      before.backward.tracks.layers,
+      after.backward.tracks.layers,
+      drill,
+      0,
+      min(end, drill),
+    )
+    settled_lines_stay(
+      sheet, written.scale, before.forward.tracks.layers, after.forward.tracks.layers, drill, drill,
+      end,
+    )
+  }
+}
