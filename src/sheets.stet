@@ -4,7 +4,7 @@ part proofs/sheets
 import csv
 import ./marks { Mark }
 import ./scale { Scale }
-import ./tracing { between }
+import ./tracing { Tracing, between }
 import ./tracks { have_same_picks }
 import ./track { Pick, Source, Track }
 
@@ -32,6 +32,17 @@ pub spec fn entries(sheet: Sheet, picks: [Pick?]) -> [(Int, Source)?] {
       between(picks.get(layer) else none, picks.get(layer + 1) else none)
         .map(gap => (gap.rows, gap.source))
     })
+  }
+}
+
+// A column's line has each layer's own depth, and no thickness in it is zero or less.
+pub proof fn lines_keep_the_rules(traced: Tracing, column: Size) {
+  spec side = if column < traced.drill_column { traced.backward } else { traced.forward }
+  spec picks = picks_in(side.tracks.layers, traced.drill_column, column)
+  claim picks.size == traced.layer_count()
+  claim every layer, pick in picks { pick == traced.pick_at(layer, column) }
+  claim every entry in entries(:thicknesses, picks) {
+    if entry is some((rows, _)) { rows > 0 }
   }
 }
 
