@@ -193,6 +193,20 @@ test "a level layer doesn't leave the profile in a long fade" with scenarios {
   })
 }
 
+// The marked layer stops for good in column 40, and the one 5 rows below it never fades.
+test "a layer that's gone isn't picked up again on an unmarked neighbor" with scenarios {
+  levels = List<u8>.filled_by(100 * 26, i => {
+    (row, column) = (i / 100, i % 100)
+    distance = min((row - 15).abs(), if column < 40 { (row - 10).abs() } else { 2 })
+    [u8(115), 100, 65][min(distance, 2)]
+  })
+
+  with_survey(concat(["P5 100 26 255\n", levels]), "L1,0.50", () => {
+    expect trace_survey("--drill-column 10").stdout.ends_with("0        faded\n")
+    expect read_file("out/depths.csv")?.contains("0.7500") == false
+  })
+}
+
 test "an allowed gap that the smoothing would hide is refused" with scenarios {
   max_gap = each(0, 5, 12)
   with_survey(clean_profile(80, 20, 40, 52), "L1,0.50", () => {
