@@ -13,6 +13,7 @@ class Layer:
     fade: range = range(0)
     strength: int = 50
     is_marked: bool = True
+    spacing: float = 18  # how far it is below the layer above, where that's least
 
 
 def straight(tilt, columns=200):
@@ -42,12 +43,12 @@ def stepped(row, center):
 
 
 def trace(layers, noise, drill=10, options=""):
-    """Stacks the layers 18 rows apart, and traces them from one end of the route or the other.
+    """Stacks the layers, and traces them from one end of the route or the other.
     Returns each marked layer with its source, and how many rows it's off, in each column."""
     columns = len(layers[0].rows)
     above = [0] * columns
     for layer in layers:
-        shift = 18 + rng.random() + max(upper - row for upper, row in zip(above, layer.rows))
+        shift = layer.spacing + rng.random() + max(upper - row for upper, row in zip(above, layer.rows))
         above = layer.rows = [row + shift for row in layer.rows]
 
     levels = [[65] * columns for _ in range(int(max(above)) + 18)]
@@ -169,6 +170,37 @@ def fade_that_is_too_long():
     return ["right" if is_ended else "not ended"]
 
 
+def stranger(rows, spacing):
+    """A neighbor that isn't being followed: it has no mark, or was lost by the drill site."""
+    is_marked = rng.random() < 0.3
+    return Layer(rows, range(12, 100) if is_marked else range(0), is_marked=is_marked, spacing=spacing)
+
+
+def stays_gone(gone, neighbor, noise, options):
+    _, depths = trace([gone, neighbor], noise, options=options)[0]
+    is_ended = not any(source for source, _ in depths[gone.fade.start + 2 * BLUR:])
+    return ["right" if is_ended else "picked up"]
+
+
+def gone_beside_a_stranger():
+    rows, search = straight(some_tilt(), 260), rng.randint(3, 9)
+    neighbor = stranger(rows, spacing=rng.randint(6, 2 * search))
+    return stays_gone(Layer(rows, range(160, 260)), neighbor, 0, f"--search {search} --max-gap 70")
+
+
+def gone_as_a_stranger_closes_in():
+    tilt, closing = some_tilt() / 2, rng.uniform(0.3, 0.5)
+    neighbor = stranger(straight(tilt - closing), spacing=0)
+    return stays_gone(Layer(straight(tilt), range(165, 200)), neighbor, rng.choice([0, 15]), "")
+
+
+def short_fade_beside_a_stranger():
+    rows, search = straight(some_tilt(), 320), rng.randint(8, 14)
+    neighbor = Layer(rows, is_marked=False, spacing=rng.randint(11, 13))
+    layers = [Layer(rows, some_fade(100, 170, max_gap=100)), neighbor]
+    return verdicts(layers, options=f"--search {search} --max-gap 100")
+
+
 def check(kind, pictures, allowed_losses=0):
     found = [verdict for _ in range(pictures) for verdict in kind()]
     print(kind.__name__, {verdict: found.count(verdict) for verdict in sorted(set(found))})
@@ -188,4 +220,7 @@ sys.exit(not all([
     check(curving_in_noise, 40),
     check(hump_within_the_fade, 10),
     check(fade_that_is_too_long, 200),
+    check(gone_beside_a_stranger, 100),
+    check(gone_as_a_stranger_closes_in, 100),
+    check(short_fade_beside_a_stranger, 50),
 ]))
