@@ -5,7 +5,7 @@ None.
 
 ## Rules that must always hold
 1. My layers never cross, touch or swap order, so every thickness is above zero.
-2. A layer that fades for longer than the gap I allow is ended, and never picked up again further out. An allowed gap that is too short for the smoothing to see is refused.
+2. A layer that fades for longer than the gap I allow is ended, and never picked up again further out, even on a neighbor that I didn't mark. An allowed gap that is too short for the smoothing to see is refused.
 3. A gap of up to exactly that length is bridged, and every depth in it is labeled: a guess never looks like an echo.
 4. A layer has at most one depth in each column.
 5. The fast smoothing and the tracing give exactly what a plain version gives.
@@ -13,7 +13,7 @@ None.
 7. Where no real layer nearby shows otherwise, a faded layer keeps the course that it really had. So a straight layer in a clean picture comes back as itself from a fade that measures within the gap I allow, and its bridge is within 2 rows of the truth.
 
 ## Other rules
-- A mark is trusted. It goes to the nearest row, and is never moved onto a band. It counts as a sure depth, so a fade across the drill site is two gaps.
+- A mark is trusted. It goes to the nearest row, and is never moved onto a band. It counts as a sure depth, so a fade across the drill site is two gaps. A real layer that passes it by more than both `--search` and 4 rows is taken for another layer.
 - Marks may come in any order. Two with the same name or in the same row are refused, as is one outside the profile.
 - Meters have at most four decimal places, and a row's height or a column's width is at most 10,000.
 - A 16-bit profile is scaled to 8 bits before it's smoothed.

@@ -30,7 +30,7 @@ const side_lines = 2  // Consistency takes in this many lines on either side.
 
 // A band has to outshine this many rows on either side. Otherwise a line that only grazes a bright
 // layer would make a ghost beside it.
-const peak_rows = 4
+pub const peak_rows = 4
 
 // These ranges keep every sum within 16 bits.
 pub type Reach = Int where 1 <= it <= 24

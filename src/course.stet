@@ -122,6 +122,21 @@ fn neighbor_was_bending(lookout: Lookout, trail: [Size]) -> Bool {
   neighbors.any(neighbor => bend(neighbor.stretch(half, half)) > 2 * slight_bend)
 }
 
+// Whether a band in the lookout's column carries on a real layer other than the one whose last sure
+// depth was in `row`, before a gap of this many columns. It does if it was already running beside
+// that depth, or has run for too much of the gap to be followed back to it.
+pub fn is_another_layer(lookout: Lookout, band: Band, row: Size, gap: Size) -> Bool {
+  claim if gap == 0 and (band.row() - row).abs() <= 1 { not result }
+
+  if (band.row() - row).abs() + largest_hop * (gap + 1) <= bands.peak_rows { return false }
+
+  columns = (gap + 2).clamp(strands.shortest, longest_span)
+  links = lookout.turned().chain(band, columns)
+  if links.size < columns { return false }
+  beside = links.get(gap + 1) else return true
+  (beside.row() - row).abs() > bands.peak_rows
+}
+
 // Where a layer is as it comes out of a fade. Its first echo is blurred, so that's held to within
 // half a row of the line through the next ones.
 pub fn returning_position(lookout: Lookout, echo: Band) -> Int {

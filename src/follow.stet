@@ -48,7 +48,8 @@ pub spec fn explains(loss: Loss?, missing: Int, max_gap: Int) -> Bool {
 // A layer that hasn't been lost yet.
 data Follower {
   layer: Size,
-  position: Int,  // where it's expected in the next column
+  position: Int,   // where it's expected in the next column
+  last_row: Size,  // that of its last echo, or of its mark
   tilt: Int,
   opening: Opening?,
   usual_brightness: Int = 0,
@@ -112,14 +113,17 @@ pub fn Walk.new(
     position = marks[layer] * fine
     opening = course.opening(site, marks, layer, limits.max_gap, limits.search)
     tilt = opening.map(seen => direction.sign * seen.tilt) else nearby_tilt(column_bands, position)
-    Follower { layer, position, tilt: tilt else 0, opening }
+    Follower { layer, position, last_row: marks[layer], tilt: tilt else 0, opening }
   })
 
+  // A mark may be off by the whole search, so its echo is chosen from this column alone.
+  at_marks = Lookout { ..site, found: found[site.column..site.column + 1], column: 0 }
   var cursor: Size = 0
   for i, edit follower in followers {
     upper = marks.get(i - 1).map(row => row * fine) else -nowhere
     lower = marks.get(i + 1).map(row => row * fine) else nowhere
-    if follower.choose(upper, lower, column_bands, edit cursor, limits.search) is some(band) {
+    if follower.choose(upper, lower, at_marks, edit cursor, limits.search) is some(band) {
+      follower.last_row = band.row()
       follower.learn_brightness(band)
     }
 
@@ -386,7 +390,7 @@ fn place_echoes(
     spec first = scan.follower
     spec waiting = followers
     spec layers_before = tracks.layers
-    cruise(edit followers, column_bands, lookout.sign, search, edit tracks, step, edit scan)
+    cruise(edit followers, lookout, search, edit tracks, step, edit scan)
     i = scan.follower
     prove every k in 0..i {
       if are_sorted(column_bands) and not faded.has(k) {
@@ -407,7 +411,7 @@ fn place_echoes(
           old followers,
           k,
           position_of(old followers, k - 1),
-          column_bands,
+          lookout,
           search,
           old tracks.layers,
           tracks.layers,
@@ -418,10 +422,13 @@ fn place_echoes(
     if i == followers.size { break }
     spec cruised = tracks.layers
     spec unlanded = followers
+    prove identical(followers[i], (old followers)[i])
+    prove identical(cruised[followers[i].layer], (old tracks.layers)[followers[i].layer])
+    prove position_of(followers, i + 1) == position_of(old followers, i + 1)
 
     lower = followers.get(i + 1)?.position else nowhere
     edit follower = followers[i]
-    echo = follower.choose(scan.upper, lower, column_bands, edit scan.band, search)
+    echo = follower.choose(scan.upper, lower, lookout, edit scan.band, search)
     (scan.follower, scan.upper) = (i + 1, follower.position)
     if echo is some(band) {
       if follower.land(band, lookout, edit tracks, rows) is some(loss) {
@@ -431,6 +438,11 @@ fn place_echoes(
       follower.position += lookout.sign * follower.tilt
     } else {
       faded.push(i)
+    }
+
+    prove if are_sorted(column_bands) and echo is none { arrival.has_no_echo(i) }
+    prove if are_sorted(column_bands) and echo is not none {
+      arrival.took_echo(i, followers[i].loss, tracks.layers)
     }
 
     prove every k in 0..i {
@@ -452,11 +464,11 @@ fn place_echoes(
 data Scan { follower: Size = 0, band: Size = 0, upper: Int = -nowhere }
 
 // Does what `choose` and `land` would, up to the first layer that isn't an easy case. An easy one
-// is in no gap, is well clear of its neighbors, and has just one band within its search.
+// is in no gap, is well clear of its neighbors, and has just one band within its search, which is
+// at most a row from its last echo.
 simd fn cruise(
   edit followers: [Follower],
-  column_bands: [Band],
-  sign: Int,
+  lookout: Lookout,
   search: u8,
   edit tracks: Tracks,
   step: ProofOnly<Size>,
@@ -464,7 +476,7 @@ simd fn cruise(
 ) {
   proved require are_top_down(followers, tracks.layers.size) and scan.follower <= followers.size
   proved require every k in scan.follower..followers.size { followers[k].is_at(tracks, step - 1) }
-  proved require step < tracks.found.size and column_bands == tracks.found[step]
+  proved require step < tracks.found.size and bands_at(lookout) == tracks.found[step]
   claim old scan.follower <= scan.follower
   claim has_cruised(
     old followers,
@@ -483,7 +495,7 @@ simd fn cruise(
       position_of(old followers, scan.follower - 1)
     }
 
-  claim if are_sorted(column_bands) {
+  claim if are_sorted(bands_at(lookout)) {
     every k in old scan.follower..scan.follower {
       above = if k == old scan.follower {
         old scan.upper
@@ -491,11 +503,12 @@ simd fn cruise(
         position_of(old followers, k - 1)
       }
 
-      hopped(old followers, k, above, column_bands, search, old tracks.layers, tracks.layers)
+      hopped(old followers, k, above, lookout, search, old tracks.layers, tracks.layers)
     }
   }
 
-  reach = fine * Int(search)
+  column_bands = lookout.found[lookout.column][..]
+  (sign, reach) = (lookout.sign, fine * Int(search))
   var i = scan.follower, cursor = scan.band, upper = scan.upper
   if cursor > 0 and column_bands[cursor - 1].row() * fine > upper + reach { return }
 
@@ -511,7 +524,7 @@ simd fn cruise(
     invariant if are_sorted(column_bands) {
       every k in scan.follower..i {
         above = if k == scan.follower { scan.upper } else { position_of(old followers, k - 1) }
-        hopped(old followers, k, above, column_bands, search, old tracks.layers, tracks.layers)
+        hopped(old followers, k, above, lookout, search, old tracks.layers, tracks.layers)
       }
     }
 
@@ -533,10 +546,11 @@ simd fn cruise(
     edit follower = followers[i]
     if follower.echoes < brightness_memory or not follower.course.is_empty() { break }
     if 2 * fine * band.brightness() < follower.usual_brightness { break }
+    if not -1 <= band.row() - follower.last_row <= 1 { break }
     prove if are_sorted(column_bands) {
       (old followers)[i].is_nearest_echo(
         band,
-        column_bands,
+        lookout,
         upper,
         position_of(old followers, i + 1),
         search,
@@ -560,18 +574,20 @@ fn Follower.choose(
   self,
   upper: Int,
   lower: Int,
-  column_bands: [Band],
+  lookout: Lookout,
   edit cursor: Size,
   search: u8,
 ) -> Band? {
-  require cursor <= column_bands.size
-  claim if result is some(chosen) { column_bands.any(band => band.row() == chosen.row()) }
-  claim if are_sorted(column_bands) {
+  require cursor <= lookout.found[lookout.column].size
+  claim if result is some(chosen) { bands_at(lookout).any(band => band.row() == chosen.row()) }
+  claim if are_sorted(bands_at(lookout)) {
     match result {
-      some(chosen) => @is_nearest_echo(chosen, column_bands, upper, lower, search)
-      none => not column_bands.any(band => @is_echo(band, upper, lower, search))
+      some(chosen) => @is_nearest_echo(chosen, lookout, upper, lower, search)
+      none => not bands_at(lookout).any(band => @is_echo(band, lookout, upper, lower, search))
     }
   }
+
+  column_bands = lookout.found[lookout.column][..]
 
   // A band that's halfway to a neighbor or further isn't this layer's to take.
   reach = fine * course.search_rows(search, @course.size)
@@ -583,7 +599,7 @@ fn Follower.choose(
   while cursor < column_bands.size {
     invariant if nearest is some(chosen) {
       column_bands.has(chosen)
-        and @is_echo(chosen, upper, lower, search)
+        and @is_echo(chosen, lookout, upper, lower, search)
         and nearest_distance == @distance_to(chosen)
     } else {
       nearest_distance == Int.max_value()
@@ -591,7 +607,7 @@ fn Follower.choose(
 
     invariant if are_sorted(column_bands) {
       every seen in 0..cursor {
-        if @is_echo(column_bands[seen], upper, lower, search) {
+        if @is_echo(column_bands[seen], lookout, upper, lower, search) {
           nearest is not none and nearest_distance <= @distance_to(column_bands[seen])
         }
       }
@@ -603,6 +619,7 @@ fn Follower.choose(
 
     cursor += 1
     if position < highest or 2 * fine * band.brightness() < @brightness() { continue }
+    if course.is_another_layer(lookout, band, @last_row, @course.size) { continue }
     distance = (position - @position).abs()
     if distance < nearest_distance { (nearest, nearest_distance) = (band, distance) }
   }
@@ -673,7 +690,7 @@ inline fn Follower.bridge_to(self, band: Band, lookout: Lookout, rows: Size) -> 
 }
 
 inline fn Follower.take_echo(edit self, band: Band) {
-  @position = band.row() * fine
+  (@last_row, @position) = (band.row(), band.row() * fine)
   @tilt += (fine_tilt(band) - @tilt) / tilt_memory
   @learn_brightness(band)
 }

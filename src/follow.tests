@@ -117,3 +117,10 @@ test "going backward, a tilt runs the other way" {
   side = follow(found, 3, 2, [2], :backward, Limits { search: 0 })
   expect pick_texts(side.tracks.layers[0]) == "210"
 }
+
+test "a mark that's off by no more than the search still finds its layer" {
+  found = List<List<Band>>.filled(80, [Band(row: 7, brightness: 100, tilt: 0)])
+  side = follow(found, 9, 40, [1], each(Direction.all), Limits { search: 6 })
+  expect side.losses[0] is none
+  expect pick_texts(side.tracks.layers[0]).starts_with("1777")
+}

@@ -32,8 +32,15 @@ spec fn position_of(followers: [Follower], k: Int) -> Int {
 spec fn Follower.distance_to(self, band: Band) -> Int { (band.row() * fine - @position).abs() }
 
 // An echo is within the search, less than halfway to either neighbor, and at least half as bright
-// as the layer.
-spec fn Follower.is_echo(self, band: Band, upper: Int, lower: Int, search: u8) -> Bool {
+// as the layer. And it's no part of another real layer, whether or not that's being followed.
+spec fn Follower.is_echo(
+  self,
+  band: Band,
+  lookout: Lookout,
+  upper: Int,
+  lower: Int,
+  search: u8,
+) -> Bool {
   brightness = if @echoes < course.opening_columns and @opening is some(opening) {
     max(@usual_brightness, fine * opening.brightness)
   } else {
@@ -43,20 +50,23 @@ spec fn Follower.is_echo(self, band: Band, upper: Int, lower: Int, search: u8) -
   @distance_to(band) <= fine * (search + min(@course.size / 16, search))
     and upper + @position < 2 * band.row() * fine < @position + lower
     and 2 * fine * band.brightness() >= brightness
+    and not course.is_another_layer(lookout, band, @last_row, @course.size)
 }
 
 spec fn Follower.is_nearest_echo(
   self,
   chosen: Band,
-  column_bands: [Band],
+  lookout: Lookout,
   upper: Int,
   lower: Int,
   search: u8,
 ) -> Bool {
-  column_bands.has(chosen)
-    and @is_echo(chosen, upper, lower, search)
-    and every band in column_bands {
-      if @is_echo(band, upper, lower, search) { @distance_to(chosen) <= @distance_to(band) }
+  bands_at(lookout).has(chosen)
+    and @is_echo(chosen, lookout, upper, lower, search)
+    and every band in bands_at(lookout) {
+      if @is_echo(band, lookout, upper, lower, search) {
+        @distance_to(chosen) <= @distance_to(band)
+      }
     }
 }
 
@@ -69,18 +79,19 @@ spec data Arrival {
   search: u8,
 }
 
-spec fn Arrival.bands(self) -> [Band] { @lookout.found.get(@lookout.column) else [] }
+spec fn bands_at(lookout: Lookout) -> [Band] { lookout.found.get(lookout.column) else [] }
 
 spec fn Arrival.has_no_echo(self, k: Int) -> Bool {
   (upper, lower) = (position_of(@followers, k - 1), position_of(@followers, k + 1))
-  @followers.get(k) is some(follower)
-    and every band in @bands() { not follower.is_echo(band, upper, lower, @search) }
+  @followers.get(k) is some(follower) and every band in bands_at(@lookout) {
+    not follower.is_echo(band, @lookout, upper, lower, @search)
+  }
 }
 
 spec fn Arrival.took_echo(self, k: Int, loss: Loss?, after: [Track]) -> Bool {
   (upper, lower) = (position_of(@followers, k - 1), position_of(@followers, k + 1))
-  @followers.get(k) is some(follower) and any band in @bands() {
-    follower.is_nearest_echo(band, @bands(), upper, lower, @search)
+  @followers.get(k) is some(follower) and any band in bands_at(@lookout) {
+    follower.is_nearest_echo(band, @lookout, upper, lower, @search)
       and follower.lands_on(band, loss, @lookout, @rows, @layers, after)
   }
 }

@@ -15,6 +15,7 @@ data Layer {
   first_tilt: Int? = none,
   first_brightness: Int = 0,
   echoes: Int = 0,
+  heard_at: Int? = none,
   gap: List<(Int, Int)> = [],
   loss: Text? = none,
 }
@@ -52,12 +53,12 @@ pub fn plain_tracing(
       marks.map(row => Layer { at: row * 256, tilt: tilt_around(found[drill], row * 256) else 0 })
     for i in 0..marks.size {
       walk.open(i, drill)
-      if walk.echo(i, found[drill]) is some(band) { walk.layers[i].hear(band) }
+      if walk.echo(i, drill) is some(band) { walk.layers[i].hear(band) }
     }
 
     var column = drill + sign
     while 0 <= column < found.size {
-      walk.enter(column, found[column])
+      walk.enter(column)
       column += sign
     }
 
@@ -95,10 +96,10 @@ fn Walk.live(self) -> List<Int> {
   List.filled_by(@layers.size, i => i).filter(i => @layers[i].loss is none)
 }
 
-fn Walk.enter(edit self, column: Int, here: [Band]) {
+fn Walk.enter(edit self, column: Int) {
   live = @live()
   for i in live { @layers[i].at += @sign * @layers[i].tilt }
-  echoes = live.map(i => (i, @echo(i, here)))
+  echoes = live.map(i => (i, @echo(i, column)))
   for (i, echo) in echoes {
     if echo is some(band) { @layers[i].loss = @reach_echo(i, column, band) }
   }
@@ -108,20 +109,31 @@ fn Walk.enter(edit self, column: Int, here: [Band]) {
   }
 }
 
-fn Walk.echo(self, i: Int, here: [Band]) -> Band? {
+fn Walk.echo(self, i: Int, column: Int) -> Band? {
   layer = @layers[i]
   upper = @live().filter(other => other < i).max()
   lower = @live().filter(other => other > i).min()
   rows = min(@search + layer.gap.size / 16, 2 * @search)
-  allowed = here.filter(band => {
+  allowed = @found[column].filter(band => {
     at = band.row() * 256
     (at - layer.at).abs() <= rows * 256
       and band.brightness() * 512 >= layer.standard()
       and (upper.map(other => at - @layers[other].at > layer.at - at) else true)
       and (lower.map(other => @layers[other].at - at > at - layer.at) else true)
+      and not @is_taken(i, column, band)
   })
 
   allowed.sorted_by(band => ((band.row() * 256 - layer.at).abs(), band.row())).first()
+}
+
+// Whether the band leads back to a layer that ran beside this one.
+fn Walk.is_taken(self, i: Int, column: Int, band: Band) -> Bool {
+  back = @layers[i].gap.size + 1
+  if @depths[i][column]?.source == "marked" { return false }
+  sure = @layers[i].heard_at else @past(i, column - @sign * back, 1)[0]
+  links = @chain(column, band, -@sign, 256)
+  if back >= 256 { return links.size == 256 }
+  links.size >= 24 and links.size > back and (links[back].row() - sure).abs() >= 5
 }
 
 fn Walk.reach_echo(edit self, i: Int, column: Int, band: Band) -> Text? {
@@ -296,6 +308,7 @@ fn Layer.standard(self) -> Int {
 
 fn Layer.hear(edit self, band: Band) {
   @echoes += 1
+  @heard_at = band.row()
   @usual += (band.brightness() * 256 - @usual) / min(@echoes, 64)
 }
 

@@ -5,7 +5,7 @@
 import ./bands { Band }
 import ./lines { fine }
 
-const shortest = 24        // A strand lasts for at least this many columns,
+pub const shortest = 24    // A strand lasts for at least this many columns,
 pub const largest_hop = 2  // and moves by at most this many rows from one to the next.
 
 // A column of the route, facing forward if `sign` is 1 and backward if it's -1.
@@ -24,6 +24,8 @@ pub fn Lookout.moved(self, steps: Int) -> Lookout {
   Lookout { ..self, column: @column + @sign * steps }
 }
 
+pub fn Lookout.turned(self) -> Lookout { Lookout { ..self, sign: -@sign } }
+
 // Each strand is followed for up to `span` columns each way, counting this one.
 pub fn Lookout.strands_near(self, position: Int, rows: Int, span: Size) -> List<Strand> {
   column_bands = @found.get(@column) else return []
@@ -31,8 +33,7 @@ pub fn Lookout.strands_near(self, position: Int, rows: Int, span: Size) -> List<
   var strands = List<Strand>()
   var behind = List.filled(span, Band(0, 0, 0)), ahead = List.filled(span, Band(0, 0, 0))
   for index in first..end {
-    behind_size =
-      Lookout { ..self, sign: -@sign }.fill_chain(column_bands[index], index, edit behind)
+    behind_size = @turned().fill_chain(column_bands[index], index, edit behind)
     ahead_size = @fill_chain(column_bands[index], index, edit ahead)
     if strand_of(behind[..behind_size], ahead[..ahead_size]) is some(strand) {
       strands.push(strand)

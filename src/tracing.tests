@@ -229,6 +229,17 @@ test "a route that comes a column at a time is traced as if it came whole" {
   expect trickled.places().all(place => place.issue == :bridged)
 }
 
+// That includes a fade that's too long to follow the neighbor back through.
+test "a faded layer waits for its own band, however long its neighbor is within the search" {
+  set_time_limit(120s)
+  gap = each(1, 30, 270)
+  own = "#".repeat(30) + ".".repeat(gap) + "#"
+  found = level_bands([(10, own[..]), (15, "#".repeat(own.size)[..])])
+  tracing = checked_tracing(found, 20, 0, [10], Limits { max_gap: 300, search: 5 })
+  expect tracing.places()
+    == [Place { layer: 0, issue: :bridged, first_column: 30, last_column: 29 + gap, row: 10 }]
+}
+
 // The second layer has a short fade in columns 377 to 402, and the fourth a long one from 281.
 test "a noisy survey is traced close to its true layers" {
   set_time_limit(120s)

@@ -6,7 +6,7 @@ spec fn hopped(
   followers: [Follower],
   k: Int,
   upper: Int,
-  column_bands: [Band],
+  lookout: Lookout,
   search: u8,
   before: [Track],
   after: [Track],
@@ -15,8 +15,8 @@ spec fn hopped(
     and follower.course.is_empty()
     and follower.layer < before.size
     and follower.layer < after.size
-    and any band in column_bands {
-      follower.is_nearest_echo(band, column_bands, upper, position_of(followers, k + 1), search)
+    and any band in bands_at(lookout) {
+      follower.is_nearest_echo(band, lookout, upper, position_of(followers, k + 1), search)
         and is_continued(before[follower.layer].picks, after[follower.layer].picks, 0, band.row())
     }
 }
@@ -28,7 +28,7 @@ proof fn stays_taken(arrival: Arrival, k: Int, loss: Loss?, after: [Track], late
   claim arrival.took_echo(k, loss, later)
 
   follower = arrival.followers[k]
-  prove every band in arrival.bands() {
+  prove every band in bands_at(arrival.lookout) {
     if follower.lands_on(band, loss, arrival.lookout, arrival.rows, arrival.layers, after) {
       follower.lands_on(band, loss, arrival.lookout, arrival.rows, arrival.layers, later)
     }
