@@ -101,6 +101,21 @@ test "the results never overwrite an input" with scenarios {
   })
 }
 
+test "the picture can't replace a table" with scenarios {
+  with_tool(() => {
+    expect trace_with("in.pgm marks.csv -o out --picture out/depths.csv --drill-column 1")
+      == refusal("out/depths.csv: another result would overwrite it")
+  })
+}
+
+test "the picture can't reach the profile through a folder that's yet to be made" with scenarios {
+  with_tool(() => {
+    printed = trace_with("in.pgm marks.csv -o out --picture out/../in.pgm --drill-column 1")
+    expect printed == refusal("in.pgm: the results would overwrite it")
+    expect read_file_bytes("in.pgm") == small_profile()
+  })
+}
+
 test "results that can't be written end the command with 3" with scenarios {
   with_tool(() => {
     result = trace_with("in.pgm marks.csv -o marks.csv --drill-column 1")
