@@ -8,6 +8,7 @@ import ./drafts
 import ./follow { Limits, Route }
 import ./input { Input, InputError }
 import ./marks { Mark }
+import ./outputs { Clash, Outputs }
 import ./picture
 import ./pipeline { Job }
 import ./sample { Survey }
@@ -65,19 +66,7 @@ TraceOptions is cli.Cli {
 // Each case holds the message for the user.
 type Failure = bad_input(Text) | write_failed(Text)
 
-fn refuse_to_overwrite(input: cli.File, options: TraceOptions) {
-  folder = options.out.path()
-  var outputs: List<Path> = ["{folder}/depths.csv", "{folder}/thickness.csv", "{folder}/review.csv"]
-  if options.picture is some(file) { outputs.push(file.path()) }
-  for output in outputs {
-    is_input = io.is_same_file(input.path(), output) catch e { fail Failure.write_failed("{e}") }
-    if is_input {
-      fail Failure.bad_input("{input}: the results would overwrite it")
-    }
-  }
-}
-
-fn write_results(radar: Input, job: Job, options: TraceOptions) {
+fn write_results(radar: Input, job: Job, is_plain: Bool, files: Outputs) {
   // The review that's saved has all of the tracing's places.
   claim if succeeds { io.save returned _ }
   claim before io.save(_, contents, _) {
@@ -90,13 +79,11 @@ fn write_results(radar: Input, job: Job, options: TraceOptions) {
     }
   }
 
-  folder = options.out.path()
-  io.make_folders(folder)
   var finished: Tracing? = none
-  file_changes.save_by_writer("{folder}/depths.csv", depths => {
-    file_changes.save_by_writer("{folder}/thickness.csv", thicknesses => {
-      finished = drafts.syncing_meanwhile(folder, () => {
-        pipeline.trace(radar, job, options.plain, edit depths, edit thicknesses)
+  file_changes.save_by_writer(files.depths, depths => {
+    file_changes.save_by_writer(files.thicknesses, thicknesses => {
+      finished = drafts.syncing_meanwhile(files.folder, () => {
+        pipeline.trace(radar, job, is_plain, edit depths, edit thicknesses)
       })
     })
   })
@@ -104,9 +91,9 @@ fn write_results(radar: Input, job: Job, options: TraceOptions) {
   traced = take finished else panic("the tables were saved, so the layers were traced")
   report = Report { tracing: traced, marks: job.marks, scale: job.scale }
   places = report.tracing.places()
-  io.save("{folder}/review.csv", report.review(places))
-  if options.picture is some(file) {
-    io.save_with(file.path(), add => picture.write(radar, report.tracing, places, add))
+  io.save(files.review, report.review(places))
+  if files.picture is some(path) {
+    io.save_with(path, add => picture.write(radar, report.tracing, places, add))
   }
 
   io.with_stdout(add => add(report.summary(places)))
@@ -129,9 +116,6 @@ fn trace_input(
     fail Failure.bad_input("{marks_file}: {e.message()}")
   }
 
-  refuse_to_overwrite(profile_file, options)
-  refuse_to_overwrite(marks_file, options)
-
   job = Job {
     route: Route { columns, rows, drill_column: options.drill_column },
     marks: layers,
@@ -144,7 +128,14 @@ fn trace_input(
     limits: Limits { max_gap: options.max_gap, search: options.search },
   }
 
-  write_results(radar, job, options) catch io.Error(e) {
+  {
+    inputs = [profile_file.path(), marks_file.path()]
+    files = outputs.prepare(options.out.path(), options.picture?.path(), inputs) catch Clash(e) {
+      fail Failure.bad_input(e.message)
+    }
+
+    write_results(radar, job, options.plain, files)
+  } catch io.Error(e) {
     fail Failure.write_failed("the results are incomplete: {e}")
   }
 }
