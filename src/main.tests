@@ -309,3 +309,27 @@ test "whenever a profile changes, all the results are of one version" with scena
     expect (later_runs > 0) == (change is not :moved_away)
   })
 }
+
+// The upper layer's gap is bridged in the earlier run, and ends it in the later one.
+const earlier_run = "in.pgm --max-gap 3"
+const later_run = "in.pgm --max-gap 2"
+
+test "new depths never stand beside an earlier run's review" with scenarios {
+  set_time_limit(120s)
+  with_tool(() => {
+    var operation = 1
+    loop {
+      (_, earlier) = trace_into("out", earlier_run)
+      (_, seen) = sim.pause_at_file_operation(
+        operation,
+        1m,
+        () => trace_into("out", later_run),
+        _ => (read_file_bytes("out/depths.csv"), read_file_bytes("out/review.csv")),
+      )
+
+      (depths, review) = seen else break
+      expect depths == earlier[0] or review != earlier[2]
+      operation += 1
+    }
+  })
+}
