@@ -333,3 +333,45 @@ test "new depths never stand beside an earlier run's review" with scenarios {
     }
   })
 }
+
+type Mishap = kill | power_loss | disk_error
+
+test "however a run is cut short, the results that are left are of one run" with scenarios {
+  set_time_limit(120s)
+  mishap = each(Mishap.all)
+  with_tool(() => {
+    (_, later) = trace_into("later", later_run)
+    var operation = 1
+    loop {
+      (printed, earlier) = trace_into("out", earlier_run)
+      expect printed.exit_code == 0
+      ((ended, left), struck) = sim.pause_at_file_operation(
+        operation,
+        1m,
+        () => trace_into("out", later_run),
+        caller => match mishap {
+          :kill => sim.kill(caller)
+          :power_loss => scenarios.power_loss()
+          :disk_error => scenarios.set_disk_fault(:error, optional: true)
+        },
+      )
+
+      if ended.exit_code == 0 { expect left == later }
+      expect [earlier, later].any(whole => every i, file in left {
+        file == whole[i] or file?.size == 0
+      })
+
+      if struck is none { break }
+      scenarios.set_disk_fault(:ok)
+      operation += 1
+    }
+  })
+}
+
+test "two runs into one folder take turns" with scenarios {
+  set_time_limit(120s)
+  rest = "marks.csv -o out --picture out/layers.png --drill-column 1 {site}"
+  with_tool(() => {
+    scenarios.check_concurrent("trace {earlier_run} {rest}", "trace {later_run} {rest}")
+  })
+}
