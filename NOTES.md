@@ -25,5 +25,7 @@ None.
 - A lost layer's depths stop at its last echo, and its line in the review runs from there to the end of the route.
 - A thickness is only given between layers that were marked next to each other, so losing a layer empties both of its thicknesses.
 - A layer's name that a spreadsheet would run as a formula gets a ' before it in the tables.
-- Results replace those of an earlier run, each file whole, but never an input or each other. A run that's refused for that may leave a new, empty folder. After exit code 3, or if a profile changes into a bad one once the tables are saved, the folder may have files from both runs.
+- Results replace those of an earlier run, each file whole, but never an input or each other. A run that's refused for that may leave a new, empty folder.
+- A run's files never stand beside an earlier run's. Those are kept until the tracing is done, and then emptied, so a run that fails or is stopped after that leaves empty files. A picture that the run wasn't asked for is left alone.
+- A run waits for any other that's writing to the same folder.
 - A sample has 70 to 4,000 rows, and at most a million columns. A real profile is only limited by memory.

@@ -85,6 +85,8 @@ fn write_results(radar: Input, job: Job, is_plain: Bool, files: Outputs) {
       finished = drafts.syncing_meanwhile(files.folder, () => {
         pipeline.trace(radar, job, is_plain, edit depths, edit thicknesses)
       })
+
+      files.empty()
     })
   })
 

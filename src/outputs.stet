@@ -2,13 +2,14 @@
 import file_details
 import io
 
-// No two of these are the same file, and none is an input.
+// No two of these are the same file, and none is an input. Other runs wait while this one has them.
 pub type Outputs {
   pub readonly folder: Path,
   pub readonly depths: Path,
   pub readonly thicknesses: Path,
   pub readonly review: Path,
   pub readonly picture: Path?,
+  _lock: io.Lock,
 }
 
 pub data Clash { message: Text }
@@ -22,6 +23,7 @@ pub fn prepare(folder: Path, picture: Path?, inputs: [Path]) -> Outputs {
     thicknesses: "{folder}/thickness.csv",
     review: "{folder}/review.csv",
     picture,
+    _lock: io.lock("{folder}/"),
   }
 
   paths = outputs.paths()
@@ -41,6 +43,15 @@ pub fn prepare(folder: Path, picture: Path?, inputs: [Path]) -> Outputs {
   }
 
   outputs
+}
+
+// The files are replaced one at a time. If this comes first, then a run that's cut short can't
+// leave its results beside an earlier run's. Removing the files would lose their links and modes.
+pub fn Outputs.empty(self) {
+  // The last to be saved goes first, so that a review never outlasts its tables.
+  for path in reverse @paths() {
+    if io.stat(path)?.kind == :file { io.save(path, []) }
+  }
 }
 
 fn Outputs.paths(self) -> List<Path> {
