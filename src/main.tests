@@ -134,6 +134,16 @@ test "a sample can be traced with the options that it prints" with scenarios {
   })
 }
 
+test "a sample doesn't replace a real survey" with scenarios {
+  with_tool(() => {
+    scenarios.write_file("profile.pgm", small_profile())
+    expect run_command("sample -o . --columns 8 --rows 70")
+      == refusal("./profile.pgm: the sample would overwrite it")
+    expect read_file_bytes("profile.pgm") == small_profile()
+    expect read_file("marks.csv") == "layer,depth_m\nnew,0.5\nold,1.8\n"
+  })
+}
+
 // One straight layer with no noise, which starts in row 10 and is missing from `first` to `last`.
 fn clean_profile(columns: Size, rows: Size, first: Int, last: Int, eighths: Int = 0) -> List<u8> {
   levels = List<u8>.filled_by(columns * rows, i => {
