@@ -144,6 +144,30 @@ test "a sample doesn't replace a real survey" with scenarios {
   })
 }
 
+type Origin = nobody | sample | user
+
+test "a sample is written exactly if it replaces nothing, or an earlier sample" with scenarios {
+  origins = [each(Origin.all), each(Origin.all)]
+  names: List<Text> = ["demo/profile.pgm", "demo/marks.csv"]
+  own = [small_profile(), copy "layer,depth_m\nmelt,1.5\n".bytes]
+  with_tool(() => {
+    expect run_command("sample -o demo --columns 40 --rows 100").exit_code == 0
+    for i, name in names {
+      match origins[i] {
+        :nobody => scenarios.remove_file(name)
+        :sample => {}
+        :user => scenarios.write_file(name, own[i])
+      }
+    }
+
+    before = names.map(name => read_file_bytes(name))
+    is_free = origins == [:nobody, :nobody] or origins == [:sample, :sample]
+    expect run_command("sample -o demo --columns 8 --rows 70").exit_code
+      == if is_free { 0 } else { 2 }
+    for i, name in names { expect (read_file_bytes(name) != before[i]) == is_free }
+  })
+}
+
 // One straight layer with no noise, which starts in row 10 and is missing from `first` to `last`.
 fn clean_profile(columns: Size, rows: Size, first: Int, last: Int, eighths: Int = 0) -> List<u8> {
   levels = List<u8>.filled_by(columns * rows, i => {
