@@ -28,4 +28,5 @@ None.
 - Results replace those of an earlier run, each file whole, but never an input or each other. A run that's refused for that may leave a new, empty folder.
 - A run's files never stand beside an earlier run's. Those are kept until the tracing is done, and then emptied, so a run that fails or is stopped after that leaves empty files. A picture that the run wasn't asked for is left alone.
 - A run waits for any other that's writing to the same folder.
+- A sample replaces an earlier sample, but is refused if its folder has any other profile.pgm or marks.csv.
 - A sample has 70 to 4,000 rows, and at most a million columns. A real profile is only limited by memory.

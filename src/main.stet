@@ -160,17 +160,36 @@ fn run_trace(profile_file: cli.File, marks_file: cli.File, options: TraceOptions
   }
 }
 
+// A sample is told by its marks, which follow from the size of its profile.
+fn is_sample(profile_path: Path, marks_path: Path) -> Bool {
+  if not (io.exists(profile_path) and io.exists(marks_path)) { return false }
+  radar = input.open(profile_path, largest_held) catch InputError(_) { return false }
+  columns = sample.Columns.of(radar.header.columns) else return false
+  rows = sample.Rows.of(radar.header.rows) else return false
+  io.read(marks_path) == marks.to_csv(Survey { columns, rows, seed: 0 }.marks(), sample.units).bytes
+}
+
 fn write_sample(options: SampleOptions) {
+  folder = options.out.path()
+  profile_path: Path = "{folder}/profile.pgm"
+  marks_path: Path = "{folder}/marks.csv"
+  io.make_folders(folder)
+  if not is_sample(profile_path, marks_path) {
+    for path in [profile_path, marks_path] {
+      if io.exists(path) {
+        fail Failure.bad_input("{path}: the sample would overwrite it")
+      }
+    }
+  }
+
   survey = Survey { columns: options.columns, rows: options.rows, seed: options.seed }
   radar = survey.profile()
-  folder = options.out.path()
-  io.make_folders(folder)
-  io.save_with("{folder}/profile.pgm", add => {
+  io.save_with(profile_path, add => {
     add(radar.pgm_header())
     add(radar.levels)
   })
 
-  io.save("{folder}/marks.csv", marks.to_csv(survey.marks(), sample.units))
+  io.save(marks_path, marks.to_csv(survey.marks(), sample.units))
   steps = "--row-height {sample.units.row_height} --column-width {sample.units.column_width}"
   Console.print("trace it with --drill-column {survey.drill_column()} {steps}")
 }
@@ -179,7 +198,7 @@ fn run(command: Command, most_held: Int) {
   match command {
     :trace(profile_file, marks_file, options) =>
       run_trace(profile_file, marks_file, options, most_held)
-    :sample(options) => write_sample(options) catch e {
+    :sample(options) => write_sample(options) catch io.Error(e) {
       fail Failure.write_failed("the sample is incomplete: {e}")
     }
   }
