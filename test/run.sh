@@ -29,3 +29,9 @@ expect_text err 'no such file or folder'
 
 expect_exit 0 "$PROGRAM" --help
 expect_text out usage
+
+# Either command ends with 3 if what it prints is lost.
+for command in "trace tiny.pgm marks.csv $site" 'sample --columns 8'; do
+  expect_exit 3 sh -c '"$0" "$@" > /dev/full' "$PROGRAM" $command --out results
+  expect_text err 'the disk is full'
+done
