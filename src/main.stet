@@ -191,7 +191,7 @@ fn write_sample(options: SampleOptions) {
 
   io.save(marks_path, marks.to_csv(survey.marks(), sample.units))
   steps = "--row-height {sample.units.row_height} --column-width {sample.units.column_width}"
-  Console.print("trace it with --drill-column {survey.drill_column()} {steps}")
+  io.with_stdout(add => add("trace it with --drill-column {survey.drill_column()} {steps}\n"))
 }
 
 fn run(command: Command, most_held: Int) {
