@@ -1,8 +1,11 @@
 // These tests run the real main on a simulated machine.
 import file_details
+import random
 import sim
 import tasks
 import server/scenarios { CommandResult, read_file, read_file_bytes, run_command }
+import ./model
+import ./profile { Profile }
 
 // Two level layers. The upper has a gap of 3 columns, and the lower stops after column 5.
 fn small_profile() -> List<u8> {
@@ -70,6 +73,30 @@ test "a profile is traced into three tables and a summary" with scenarios {
 
     expect read_file("out/thickness.csv")?.contains("\n5,10.0000,1.3000,bridged\n6,12.0000,,\n")
       == true
+  })
+}
+
+// No claim says that the tracer is given the options that the user chose.
+test "with any options, depths.csv has the plain versions' depths" (seed: u32) with scenarios {
+  set_time_limit(120s)
+  var rng = random.new(seed)
+  radar = Profile { columns: 16, rows: 16, levels: List.filled_by(256, _ => u8(rng.below(256))) }
+  (reach, max_tilt, min_consistency) = (1 + rng.below(3), rng.below(3), rng.below(80))
+  (drill, max_gap, search) = (rng.below(16), reach + 1 + rng.below(3), rng.below(5))
+  found = bands.find_plainly(radar, Smoothing { reach, max_tilt, min_consistency })
+  answer = model.plain_tracing(found, 16, drill, [3, 12], max_gap, search)
+  expected = List.filled_by(16, column => {
+    cells =
+      answer.depths.map(layer => layer[column].map(at => "{at.row}.0000,{at.source}") else ",")
+    "{column},{2 * column}.0000,{cells.join(",")}"
+  })
+
+  options = "--drill-column {drill} --max-gap {max_gap} --search {search} --reach {reach}"
+    + " --max-tilt {max_tilt} --min-consistency {min_consistency} --row-height 1 --column-width 2"
+  with_survey(concat([radar.pgm_header(), radar.levels]), "b,12\na,3", () => {
+    expect run_command("trace in.pgm marks.csv -o out {options}").exit_code == 0
+    depths = read_file("out/depths.csv") else panic("no depths")
+    expect depths.lines()[1..].join("\n") == expected.join("\n")
   })
 }
 
@@ -289,9 +316,9 @@ fn version(sunk: Size, white: u8) -> List<u8> {
   concat(["P5 4 12 {white}\n", levels])
 }
 
-fn trace_into(folder: Str, profile: Str) -> (CommandResult, List<List<u8>?>) {
+fn trace_into(folder: Str, radar: Str) -> (CommandResult, List<List<u8>?>) {
   printed =
-    trace_with("{profile} marks.csv -o {folder} --picture {folder}/layers.png --drill-column 1")
+    trace_with("{radar} marks.csv -o {folder} --picture {folder}/layers.png --drill-column 1")
   names: List<Text> = ["depths.csv", "thickness.csv", "review.csv", "layers.png"]
   (printed, names.map(name => read_file_bytes("{folder}/{name}")))
 }

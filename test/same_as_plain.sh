@@ -27,5 +27,7 @@ compare --reach 5 --max-tilt 0 --max-gap 10
 # Wide enough for a full strip and a seam, and tall enough for the running sums to be moved back.
 sample 6100 70
 compare
+drill=5000  # Now the seams are met going backward.
+compare
 sample 70 1100
 compare
