@@ -68,9 +68,14 @@ type Failure = bad_input(Text) | write_failed(Text)
 
 fn write_results(radar: Input, job: Job, is_plain: Bool, files: Outputs) {
   // The review that's saved has all of the tracing's places.
-  claim if succeeds { io.save returned _ }
+  claim if succeeds {
+    last Report.review returned text and any io.save(path, contents, _) returned _ {
+      identical(path, files.review) and contents == text.bytes
+    }
+  }
+
   claim before io.save(_, contents, _) {
-    last Report.review returned text and contents == text.bytes
+    if last Report.review returned text { contents == text.bytes } else { contents.is_empty() }
   }
 
   claim before Report.review(report, places) {
