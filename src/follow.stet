@@ -75,7 +75,7 @@ pub fn Route.last_step(self, direction: Direction) -> Size {
 pub type Walk {
   pub readonly route: Route,
   pub readonly direction: Direction,
-  limits: Limits,
+  pub readonly limits: Limits,
   pub readonly tracks: Tracks,
   losses: List<Loss?>,
   followers: List<Follower>,
@@ -102,7 +102,7 @@ pub fn Walk.new(
   limits: Limits,
 ) -> Walk {
   require go_down(marks), found.size == route.site().1 - route.site().0
-  claim result.route == route and result.direction == direction
+  claim result.route == route and result.direction == direction and result.limits == limits
   claim result.tracks.marks == marks and result.tracks.max_gap == limits.max_gap
   claim result.tracks.found == outward(found, route.drill_column - route.site().0, direction)
 
@@ -177,6 +177,7 @@ pub spec fn Walk.is_settled(self, step: Int) -> Bool {
 pub spec fn Walk.is_like(self, before: Walk) -> Bool {
   @route == before.route
     and @direction == before.direction
+    and @limits == before.limits
     and @tracks.marks == before.tracks.marks
     and @tracks.max_gap == before.tracks.max_gap
     and every step in 0..before.step + 1 {

@@ -41,6 +41,10 @@ spec fn Report.names(self, cells: [Text], place: Place) -> Bool {
 }
 
 fn issue_name(issue: Issue) -> Str {
+  // A loss never passes for a bridge, or for another kind of loss.
+  claim (result == "bridged") == (issue is :bridged)
+  claim if issue is :lost(loss) { result == loss.name }
+
   match issue {
     :bridged => "bridged"
     :lost(loss) => loss.name

@@ -79,6 +79,7 @@ pub fn Tracer.new(
 ) -> Tracer {
   require (first, first + site.size) == route.site()
   claim result.is_of(route, marks, limits.max_gap)
+  claim result.backward.limits == limits and result.forward.limits == limits
   claim every column in 0..route.columns { result.bands_in(column) == site.get(column - first) }
 
   backward = Walk(site, route, marks, :backward, limits)
