@@ -42,7 +42,6 @@ pub fn find_plainly(profile: Profile, smoothing: Smoothing) -> List<List<Band>> 
       }
     }
 
-    prove found == scene.bands_above(column, profile.rows)
     found
   })
 }

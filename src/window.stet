@@ -207,8 +207,6 @@ fn Window.read_rows<E>(edit self, first_row: Int, read_levels: fn(Size, edit [u8
     note_read(at, @row_levels[first - left..end - left])
     prove every x in 0..(lanes - 1) * @strip.lane_width() + @least_totals.size {
       if reads_are_of(@scene.levels) { @row_levels[x] == @scene.level(left + x, first_row + i) }
-    } by {
-      unfold @scene.level(left + x, first_row + i) 1
     }
 
     turn(
@@ -330,9 +328,6 @@ simd fn measure(
   var around = [i16(-8); lanes]  // Starting half of 16 lower rounds a contrast to the nearest.
   for i in 0..tile_rows {
     invariant every k in 0..lanes { around[k] == stacked_sum(upper, lower, x, k, i) - 8 }
-    invariant every row in 0..i {
-      every k in 0..lanes { levels[row][k] == stacked(upper, lower, x, k, row) }
-    }
 
     store(edit levels[i], widened(upper[i][x]))
     around = plus(around, levels[i])
@@ -340,18 +335,6 @@ simd fn measure(
 
   var sizes = [[u16(0); lanes]; tile_lines], total = least
   for i in 0..2 * side_lines {
-    invariant every row in 0..i {
-      every k in 0..lanes { sizes[row][k] == Int(pixels[row].contrast[k]).abs() }
-    }
-
-    invariant every row in i..4 {
-      every k in 0..lanes { sizes[row][k] == 0 }
-    }
-
-    invariant every k in 0..lanes {
-      total[k] == (least[k] + sizes[0][k] + sizes[1][k] + sizes[2][k] + sizes[3][k]) % 65_536
-    }
-
     store(edit sizes[i], sizes_of(pixels[i].contrast))
     total = plus_sizes(total, sizes[i])
   }

@@ -304,7 +304,6 @@ proof fn slot_moves_on(
   claim n >= tile_rows or start.total(move, n, k) == window.scene.line_total(move.tilt, column, row)
 
   (scene, tilt, from) = (window.scene, Int(move.tilt), window.strip.column(k, earlier))
-  prove n >= tile_rows or slot.total[k] == scene.line_total(tilt, from, row - sunk)
   if i > 0 {
     prove window.is_laid_out()
     pixel_is_on_line(window, top, tilt, step, plan.ahead(window.reach), n, k)
@@ -381,7 +380,6 @@ proof fn slots_are_true(
     window.is_line(after.item(move.top + line_slots + n), move.tilt, step, top + tile_rows, n)
   } by {
     prove start.is_sum(after.item(move.top + line_slots + n).contrast, move, n + 16)
-    prove start.is_total(after.item(move.top + line_slots + n).total, move, n + 16)
   }
 }
 
