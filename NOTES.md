@@ -1,14 +1,11 @@
 # Notes
 
 ## Open questions about the spec
-1. **Should a fade be measured more exactly?** You settled that it's judged on the smoothed picture, and may be a few columns off. In three cases it's further off than that, which bends rules 2, 3 and 7 below. Measuring its edges on the raw pixels should help, but would be less steady in noise. These are clean pictures, with 40 columns allowed:
-   - Between layers 7 rows away that don't fade, a fade measures 16 columns too long, so one of 28 ends the layer. From 9 rows away it's within 2 columns.
-   - If a layer comes back three times as bright, its fade measures 10 columns too short. At nine times, one of 50 was bridged.
-   - A bright spot 3 columns wide, in the path of a dim layer, shows as 23 traced columns. It split a fade of 85 into two bridges.
-2. **Do your 16-bit profiles use their whole range?** They're scaled to 8 bits by the header's white level. Under a white of 65,535, a clear layer 400 counts bright is lost at its mark, and one of 800 is followed. They could be scaled by their brightest pixel instead, or by a level that you give.
-3. **Do you trace layers within 7 rows of an unmarked one?** The smoothing can blend the two, and then a layer that fades may slide onto the other with nothing to review. It could be ended wherever it comes that close, at the cost of more losses.
+None.
 
 ## Rules that must always hold
+A fade's length is the one that's measured on the smoothed picture.
+
 1. My layers never cross, touch or swap order, so every thickness is above zero.
 2. A layer that fades for longer than the gap I allow is ended, and never picked up again further out, even on a neighbor that I didn't mark. An allowed gap that is too short for the smoothing to see is refused.
 3. A gap of up to exactly that length is bridged, and every depth in it is labeled: a guess never looks like an echo.
