@@ -307,6 +307,41 @@ test "a small allowed gap ends a layer if the reach is smaller still" with scena
   })
 }
 
+// Two layers 336 counts above a background of 16,416, under a surface echo of 32,382. The lower one
+// is missing in columns 50 to 74.
+fn faint_profile() -> List<u8> {
+  var file = copy "P5\n120 60\n65535\n".bytes
+  for row in 0..60 {
+    for column in 0..120 {
+      is_faded = row > 30 and 50 <= column <= 74
+      file.put_be16(match row {
+        0 | 1 => 32_382
+        20 | 40 if not is_faded => 16_752
+        19 | 21 | 39 | 41 if not is_faded => 16_672
+        58 | 59 => 8224
+        else => 16_416
+      })
+    }
+  }
+
+  file
+}
+
+test "faint 16-bit layers are followed once their range is given" with scenarios {
+  set_time_limit(120s)
+  with_survey(faint_profile(), "L1,1.00\nL2,2.00", () => {
+    expect trace_survey("--drill-column 10 --black 16000 --white 17500") == summary_of("""
+      L1     1        0       238   0        -
+      L2     2        0       238   1        -
+      """)
+
+    expect trace_survey("--drill-column 10") == summary_of("""
+      L1     1        20      20    0        unconfirmed, faded
+      L2     2        20      20    0        unconfirmed, faded
+      """)
+  })
+}
+
 fn main_in_pieces() -> u8 { run_arguments(most_held: 0) }
 
 // Two level layers, `sunk` rows below their marks. Its size doesn't depend on the arguments.
