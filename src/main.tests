@@ -358,6 +358,77 @@ fn trace_into(folder: Str, radar: Str) -> (CommandResult, List<List<u8>?>) {
   (printed, names.map(name => read_file_bytes("{folder}/{name}")))
 }
 
+fn pgm_of(columns: Size, rows: Size, header_white: Int, pixels: [Int]) -> List<u8> {
+  var file = copy "P5 {columns} {rows} {header_white}\n".bytes
+  for pixel in pixels {
+    if header_white > 255 { file.put_be16(u16(pixel)) } else { file.push(u8(pixel)) }
+  }
+
+  file
+}
+
+test "any range gives the results of a profile that was scaled beforehand" (seed: u32)
+    with scenarios {
+  set_time_limit(120s)
+  var rng = random.new(seed)
+  header_white = [255, 65_535, 1 + rng.below(255), 256 + rng.below(65_280)][rng.below(4)]
+  (has_black, has_white) = (rng.chance(0.7), rng.chance(0.7))
+  white = if has_white { 1 + rng.below(header_white) } else { header_white }
+  black = if has_black { rng.below(white) } else { 0 }
+  options = (if has_black { " --black {black}" } else { "" })
+    + (if has_white { " --white {white}" } else { "" })
+    + (if rng.chance(0.3) { " --plain" } else { "" })
+
+  // About a third of the pixels are outside the range, where the header leaves room for that.
+  margin = (white - black).ceil_div(4)
+  (darkest, brightest) = (max(black - margin, 0), min(white + margin, header_white))
+  pixels = List.filled_by(8 * 12, _ => darkest + rng.below(brightest + 1 - darkest))
+  levels = pixels.map(pixel => {
+    (F64(255 * (pixel - black)) / F64(white - black) + 0.5).floor().to_int_clamped(0, 255)
+  })
+
+  (raw, scaled) = (pgm_of(8, 12, header_white, pixels), pgm_of(8, 12, 255, levels))
+  marks_file = "layer,depth_m\nnew,0.2\nold,0.8\n"
+  files = [("raw.pgm", raw[..]), ("scaled.pgm", scaled[..]), ("marks.csv", marks_file.bytes)]
+  scenarios.run(main_in_pieces, autostart: false, files: files, () => {
+    expected = trace_into("scaled", "scaled.pgm")
+    expect expected.0.exit_code == 0
+    expect trace_into("raw", "raw.pgm{options}") == expected
+  })
+}
+
+test "a range is refused unless it rises, within the header's white level" with scenarios {
+  set_time_limit(120s)
+  (options, culprit) = each(
+    ("--black 120", "--black"),
+    ("--black 121 --white 120", "--black"),
+    ("--black -1", "--black"),
+    ("--black 0.5", "--black"),
+    ("--black 80 --white 80", "--black"),
+    ("--black 81 --white 80", "--white"),
+    ("--white 121", "--white"),
+    ("--black 10 --white 70000", "--white"),
+    ("--white 0", "--white"),
+    ("--white -1", "--white"),
+  )
+
+  with_survey(pgm_of(1, 2, 120, [65, 115]), "L1,0.05", () => {
+    result = trace_survey("--drill-column 0 {options}")
+    expect (result.exit_code, result.stdout) == (2, "")
+    expect result.stderr.contains(culprit) and not result.stderr.contains("unknown")
+    expect not io.exists("out")
+    expect trace_survey("--drill-column 0 --black 119 --white 120").exit_code == 0
+  })
+}
+
+test "a pixel above the header's white level is refused, whatever the range" with scenarios {
+  with_survey(pgm_of(1, 2, 100, [65, 115]), "L1,0.05", () => {
+    expect trace_survey("--drill-column 0 --white 80")
+      == refusal("in.pgm: a pixel is brighter than the header's white level")
+    expect not io.exists("out")
+  })
+}
+
 // `cp -p` puts a file's time back. A whiter version looks damaged under the first one's header.
 type Change = same_size | time_put_back | whiter | moved_away
 

@@ -4,11 +4,12 @@ import os, pathlib, struct, subprocess
 
 PROGRAM = os.environ["PROGRAM"]
 SIZE = b"9000 130"  # over the megabyte that is read whole
+RANGE = "--black 2500 --white 3520"
 
 
-def start(profile, out, **options):
+def start(profile, out, counts="", **options):
     arguments = (f"trace {profile} marks.csv --out {out} --picture {out}/layers.png"
-                 " --drill-column 2250 --row-height 0.05 --column-width 2")
+                 f" --drill-column 2250 --row-height 0.05 --column-width 2 {counts}")
     return subprocess.Popen([PROGRAM, *arguments.split()], stdin=subprocess.PIPE,
                             stdout=subprocess.PIPE, stderr=subprocess.PIPE, **options)
 
@@ -23,9 +24,14 @@ def traced(name, contents, **options):
     return results(start(f"{name}.pgm", name, **options), name)
 
 
-def wide(white):
-    pairs = [struct.pack(">H", level * white // 255) for level in range(256)]
+def wide(white, count=None):
+    pairs = [struct.pack(">H", count(level) if count else level * white // 255) for level in range(256)]
     return b"P5 %s %d\n" % (SIZE, white) + b"".join(pairs[level] for level in levels)
+
+
+def faint(white):
+    """The levels as the counts of RANGE, with the darkest and the brightest far outside it."""
+    return wide(white, lambda level: {0: 7, 255: white}.get(level, 2500 + 4 * level))
 
 
 subprocess.run([PROGRAM, *"sample --out . --columns 9000 --rows 130".split()], check=True,
@@ -45,6 +51,16 @@ assert traced("comment", b"P5 #%s\n%s 255\n" % (b"x" * 5000, SIZE) + levels) == 
 assert traced("full_range", wide(65535)) == expected
 assert traced("twelve_bits", wide(4095)) == expected
 
+assert traced("faint", faint(65535), counts=RANGE) == expected
+assert traced("faint_twelve_bits", faint(4095), counts=RANGE) == expected
+reader = start("pipe", "faint_whole", RANGE)
+pathlib.Path("pipe").write_bytes(faint(65535))
+assert results(reader, "faint_whole") == expected
+
+stretch = bytes(min(max(3 * (level - 90), 0), 255) for level in range(256))
+assert (traced("eight_bits", original, counts="--black 90 --white 175")
+        == traced("stretched", original[:-len(levels)] + levels.translate(stretch)))
+
 message = b"icetrace: bright.pgm: a pixel is brighter than the header's white level\n"
 assert traced("bright", wide(4095)[:-2] + b"\x10\x00") == (2, (b"", message), {})
 assert not os.path.exists("bright")
@@ -55,11 +71,11 @@ marks = pathlib.Path("marks.csv").read_bytes()
 os.replace("pipe", "marks.csv")
 
 
-def changed(name, before, after, put_time_back=False):
+def changed(name, before, after, put_time_back=False, counts=""):
     profile = pathlib.Path(f"{name}.pgm")
     profile.write_bytes(before)
     times = profile.stat()
-    reader = start(profile, name)
+    reader = start(profile, name, counts)
     with open("marks.csv", "wb") as pipe:
         profile.write_bytes(after)
         if put_time_back:
@@ -75,3 +91,9 @@ assert changed("resized", original, wide(65535)) == expected
 assert changed("same_size", turned, original) == expected
 assert changed("time_put_back", turned, original, put_time_back=True) == expected
 assert changed("whiter", wide(1023), wide(4095)) == expected
+
+# The range outlasts a second reading, and is judged by the new header.
+assert changed("faint_again", wide(4095), faint(65535), counts=RANGE) == expected
+assert changed("white_again", wide(1023), wide(4095, lambda level: 15 + 16 * level), counts="--black 15") == expected
+message = b"icetrace: --white must be from 1 to 255, the profile's white level\n"
+assert changed("darker", faint(4095), original, counts="--white 3520") == (2, (b"", message), {})
