@@ -13,13 +13,13 @@ A fade's length is the one that's measured on the smoothed picture.
 5. The fast smoothing and the tracing give exactly what a plain version gives.
 6. Every bridge, and every place where a layer is lost, is on my list of places to look at.
 7. Where no real layer nearby shows otherwise, a faded layer keeps the course that it really had. So a straight layer in a clean picture comes back as itself from a fade that measures within the gap I allow, and its bridge is within 2 rows of the truth.
+8. Tracing with `--black` and `--white` gives exactly the results, picture included, of tracing an 8-bit profile that was scaled that way beforehand.
 
 ## Other rules
 - A mark is trusted. It goes to the nearest row, and is never moved onto a band. It counts as a sure depth, so a fade across the drill site is two gaps. A real layer that passes it by more than both `--search` and 4 rows is taken for another layer.
 - Marks may come in any order. Two with the same name or in the same row are refused, as is one outside the profile.
 - Meters have at most four decimal places, and a row's height or a column's width is at most 10,000.
-- A 16-bit profile is scaled to 8 bits before it's smoothed.
-- A profile that changes while it's being traced is read again, whole, and traced afresh. No saved file mixes two versions of it. A change is told by the file's size and times, even if its modified time is put back. A profile that keeps changing through three whole readings is refused.
+- A profile that changes while it's being traced is read again, whole, and traced afresh, with `--black` and `--white` judged by its new header. No saved file mixes two versions of it. A change is told by the file's size and times, even if its modified time is put back. A profile that keeps changing through three whole readings is refused.
 - Bands within 4 rows of each other count as one, the brighter.
 - A layer's usual brightness is averaged over about 64 echoes, so it may dim slowly, but a sudden drop to under half is a fade.
 - With layers 50 levels bright in noise of 15, at most about 1 straight layer in 50 is lost in a short dropout.

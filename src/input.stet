@@ -4,7 +4,7 @@ import file_details
 import io
 import system { FileTime }
 import tasks
-import ./profile { Header, PgmError, Profile }
+import ./profile { Choice, Header, PgmError, Profile, Range, RangeError }
 
 const first_look = 4096     // A header is usually within this many bytes.
 const check_size = 1 << 18  // A file's pixels are checked this many at a time.
@@ -18,39 +18,45 @@ data Version { size: Int, modified: FileTime, changed: FileTime }
 
 type Contents = open(io.File, Version) | held(List<u8>)
 
-pub type Input { pub readonly header: Header, contents: Contents }
+// The choice is kept because a later version of the file may have another header.
+pub type Input { pub readonly header: Header, choice: Choice, range: Range, contents: Contents }
 
-pub type InputError = unreadable(io.Error) | damaged(PgmError) | changed
+fn Input.new(header: Header, choice: Choice, take contents: Contents) -> Input {
+  Input { header, choice, range: header.range(choice), contents }
+}
+
+pub type InputError = unreadable(io.Error) | damaged(PgmError) | bad_range(RangeError) | changed
 
 // A file of up to `most_held` bytes is read whole, and so is a pipe.
-pub fn open(path: Path, most_held: Int) -> Input {
+pub fn open(path: Path, most_held: Int, choice: Choice) -> Input {
   checked(() => {
     file = io.open(path)
-    if file.stat().kind is not :file { return held(file.read_all()) }
+    if file.stat().kind is not :file { return held(file.read_all(), choice) }
 
     version = settled_version(file)
     if version.size > most_held {
       start = file.read_exact(0, min(first_look, version.size)) else []
       found: Header? = profile.read_header(start, version.size) catch _ { none }
-      if found is some(header) { return Input { header, contents: :open(file, version) } }
+      if found is some(header) { return Input(header, choice, :open(file, version)) }
     }
 
     // A header that's very long, or damaged, is judged on the whole file.
-    held(read_one_version(file))
+    held(read_one_version(file), choice)
   })
 }
 
 // Reads the same file whole, even if it has been moved since it was opened.
 pub fn Input.read_again(self) -> Input {
   :open(file, _) = @contents else panic("a profile that's held in memory can't change")
-  checked(() => held(read_one_version(file)))
+  checked(() => held(read_one_version(file), @choice))
 }
 
-fn checked(read: fn() -> Input fails io.Error | PgmError) -> Input {
+fn checked(read: fn() -> Input fails io.Error | PgmError | RangeError) -> Input {
   opened = read() catch e {
     fail match e {
       io.Error(reason) => InputError.unreadable(reason)
       PgmError(damage) => InputError.damaged(damage)
+      RangeError(reason) => InputError.bad_range(reason)
     }
   }
 
@@ -63,8 +69,8 @@ fn checked(read: fn() -> Input fails io.Error | PgmError) -> Input {
   opened
 }
 
-fn held(take bytes: List<u8>) -> Input {
-  Input { header: profile.read_header(bytes, bytes.size), contents: :held(bytes) }
+fn held(take bytes: List<u8>, choice: Choice) -> Input {
+  Input(profile.read_header(bytes, bytes.size), choice, :held(bytes))
 }
 
 fn read_one_version(file: io.File) -> List<u8> {
@@ -113,12 +119,12 @@ fn Input.read_through(self) {
 // Fills `levels` from the pixel `at` on, counting row by row.
 pub fn Input.read_levels(self, at: Size, edit levels: [u8], edit scratch: List<u8>) {
   offset = @header.start + at * @header.pixel_size()
-  if @header.white == 255 { return @read_bytes(offset, edit levels) }
+  if @header.white == 255 and @range.is_up_to(255) { return @read_bytes(offset, edit levels) }
 
   size = levels.size * @header.pixel_size()
   scratch.grow_to(size, 0)
   @read_bytes(offset, edit scratch[..size])
-  profile.scale(scratch[..size], @header.white, edit levels) catch e {
+  profile.scale(scratch[..size], @header.white, @range, edit levels) catch e {
     @check_unchanged()  // A new version's pixels may be too bright for the old one's header.
     fail InputError.damaged(e)
   }

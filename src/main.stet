@@ -11,6 +11,7 @@ import ./marks { Mark }
 import ./outputs { Clash, Outputs }
 import ./picture
 import ./pipeline { Job }
+import ./profile { Choice }
 import ./sample { Survey }
 import ./scale { Scale, Step }
 import ./tables { Report }
@@ -29,6 +30,8 @@ data TraceOptions {
   drill_column: Size,                       // the column of the drill site, counting from 0
   row_height: Step,                         // meters of depth in each row
   column_width: Step,                       // meters of route in each column
+  black: Size = 0,                          // the count for level 0
+  white: Size?,                             // the count for level 255, if not the header's white
   max_gap: Size = Limits {}.max_gap,        // the longest fade to bridge, greater than --reach
   search: u8 = Limits {}.search,            // how far a band may be from where it's expected
   reach: bands.Reach = Smoothing {}.reach,  // how far to smooth on each side
@@ -56,6 +59,8 @@ TraceOptions is cli.Cli {
   drill_column as "--drill-column COLUMN",
   row_height as "--row-height METERS",
   column_width as "--column-width METERS",
+  black as "--black COUNT",
+  white as "--white COUNT",
   max_gap as "--max-gap COLUMNS",
   search as "--search ROWS",
   reach as "--reach COLUMNS",
@@ -149,7 +154,8 @@ fn trace_input(
 
 fn run_trace(profile_file: cli.File, marks_file: cli.File, options: TraceOptions, most_held: Int) {
   {
-    radar = input.open(profile_file.path(), most_held)
+    choice = Choice { black: options.black, white: options.white }
+    radar = input.open(profile_file.path(), most_held, choice)
     marks_text = io.read_text(marks_file.path()) catch e { fail Failure.bad_input("{e}") }
 
     // A profile that changes while it's being traced is read again, whole.
@@ -160,6 +166,7 @@ fn run_trace(profile_file: cli.File, marks_file: cli.File, options: TraceOptions
     match e {
       :unreadable(reason) => fail Failure.bad_input("{reason}")
       :damaged(damage) => fail Failure.bad_input("{profile_file}: {damage.message}")
+      :bad_range(reason) => fail Failure.bad_input(reason.message())
       :changed => panic("a profile that's held in memory can't change")
     }
   }
@@ -168,7 +175,7 @@ fn run_trace(profile_file: cli.File, marks_file: cli.File, options: TraceOptions
 // A sample is told by its marks, which follow from the size of its profile.
 fn is_sample(profile_path: Path, marks_path: Path) -> Bool {
   if not (io.exists(profile_path) and io.exists(marks_path)) { return false }
-  radar = input.open(profile_path, largest_held) catch InputError(_) { return false }
+  radar = input.open(profile_path, largest_held, Choice {}) catch InputError(_) { return false }
   columns = sample.Columns.of(radar.header.columns) else return false
   rows = sample.Rows.of(radar.header.rows) else return false
   io.read(marks_path) == marks.to_csv(Survey { columns, rows, seed: 0 }.marks(), sample.units).bytes

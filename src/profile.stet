@@ -29,6 +29,38 @@ pub fn Header.pixel_size(self) -> Size {
 
 pub fn Header.can_exceed_white(self) -> Bool { @white != 255 and @white != 65_535 }
 
+// The counts that become levels 0 and 255.
+pub data Range { black: Size, white: White } where black < white
+
+pub fn Range.is_up_to(self, white: White) -> Bool { @black == 0 and @white == white }
+
+// A range as the user gives it. With no white, it's the header's.
+pub data Choice { black: Size = 0, white: Size? = none }
+
+// Each case but the last holds the header's white level.
+pub type RangeError = bad_black(White) | bad_white(White) | not_rising
+
+pub fn RangeError.message(self) -> Text {
+  match self {
+    :bad_black(white) => "--black must be less than {white}, the profile's white level"
+    :bad_white(white) => "--white must be from 1 to {white}, the profile's white level"
+    :not_rising => "--black must be less than --white"
+  }
+}
+
+pub fn Header.range(self, choice: Choice) -> Range {
+  claim succeeds == (choice.black < (choice.white else @white) <= @white)
+  claim if succeeds {
+    result.black == choice.black and result.white == (choice.white else @white)
+  }
+
+  white = choice.white else @white
+  if not 1 <= white <= @white { fail RangeError.bad_white(@white) }
+  if choice.black >= @white { fail RangeError.bad_black(@white) }
+  if choice.black >= white { fail RangeError.not_rising }
+  Range { black: choice.black, white }
+}
+
 // `file` is as much of a file of `file_size` bytes as has been read.
 pub fn read_header(file: [u8], file_size: Int) -> Header {
   if not file.starts_with("P5") { fail PgmError.not_pgm }
@@ -55,22 +87,31 @@ spec fn pixel_at(pixels: [u8], size: Int, i: Int) -> Int {
   }
 }
 
-spec fn nearest_level(pixel: Int, white: White) -> Int { (255 * pixel + white / 2) / white }
+// A half goes up.
+spec fn nearest_level(count: Int, width: White) -> Int { (510 * count + width) / (2 * width) }
 
-// Turns a file's pixels into the nearest levels on a scale where white is 255.
-pub fn scale(pixels: [u8], white: White, edit levels: [u8]) {
+spec fn level_in(range: Range, pixel: Int) -> Int {
+  if pixel <= range.black {
+    0
+  } else if pixel >= range.white {
+    255
+  } else {
+    nearest_level(pixel - range.black, range.white - range.black)
+  }
+}
+
+// Turns a file's pixels into the nearest levels in the range. `white` is the header's.
+pub fn scale(pixels: [u8], white: White, range: Range, edit levels: [u8]) {
   spec size = if white > 255 { 2 } else { 1 }
   claim succeeds == every i in 0..levels.size { pixel_at(pixels, size, i) <= white }
-  claim if succeeds {
-    every i, level in levels { level == nearest_level(pixel_at(pixels, size, i), white) }
-  }
+  claim every i, level in levels { level == level_in(range, pixel_at(pixels, size, i)) }
 
-  if white == 65_535 { return scale_full_range(pixels, edit levels) }
+  if white == 65_535 and range.is_up_to(white) { return scale_full_range(pixels, edit levels) }
 
   brightest = if white > 255 {
-    scale_by<2>(pixels, white, edit levels)
+    scale_by<2>(pixels, range, edit levels)
   } else {
-    scale_by<1>(pixels, white, edit levels)
+    scale_by<1>(pixels, range, edit levels)
   }
 
   if brightest > white { fail PgmError.above_white }
@@ -89,21 +130,23 @@ simd fn scale_full_range(pixels: [u8], edit levels: [u8]) {
 }
 
 // Divides by estimating a level, which may be up to 2 short, and correcting it. Returns the
-// brightest pixel. The levels mean nothing if that's above white.
-simd fn scale_by<size>(pixels: [u8], white: White, edit levels: [u8]) -> u32 {
+// brightest pixel.
+simd fn scale_by<size>(pixels: [u8], range: Range, edit levels: [u8]) -> u32 {
   require pixels.size == size * levels.size
   proved require size == 1 or size == 2
-  claim (result <= white) == every i in 0..levels.size { pixel_at(pixels, size, i) <= white }
-  claim if result <= white {
-    every i, level in levels { level == nearest_level(pixel_at(pixels, size, i), white) }
+  claim every white: White {
+    (result <= white) == every i in 0..levels.size { pixel_at(pixels, size, i) <= white }
   }
 
-  (divisor, factor) = (u32(white), u32((255 << 16) / white))
+  claim every i, level in levels { level == level_in(range, pixel_at(pixels, size, i)) }
+
+  (black, divisor) = (u32(range.black), u32(range.white - range.black))
+  factor = (255 << 16) / divisor
   var brightest: u32 = 0
   for i in 0..levels.size {
     pixel = if size == 2 { u32(pixels.load_be16(2 * i)) } else { u32(pixels[i]) }
     brightest = max(brightest, pixel)
-    levels[i] = divided(pixel, divisor, factor)
+    levels[i] = divided(min(pixel.saturating_sub(black), divisor), divisor, factor)
   }
 
   brightest
@@ -111,10 +154,11 @@ simd fn scale_by<size>(pixels: [u8], white: White, edit levels: [u8]) -> u32 {
 
 inline fn divided(pixel: u32, divisor: u32, factor: u32) -> u8 {
   proved require 1 <= divisor <= 65_535 and factor == (255 << 16) / divisor
-  claim if pixel <= divisor { result == nearest_level(pixel, divisor) }
+  proved require pixel <= divisor
+  claim result == nearest_level(pixel, divisor)
 
   estimate = (pixel *% factor) >> 16
-  proof if pixel <= divisor { estimate_is_close(pixel, divisor, factor) }
+  proof estimate_is_close(pixel, divisor, factor)
   rest = pixel * 255 + divisor / 2 -% estimate * divisor
   u8.wrap(estimate + u32(rest >= divisor) + u32(rest >= 2 * divisor))
 }

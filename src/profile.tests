@@ -1,9 +1,9 @@
 fn pgm(header: Str, pixels: [u8]) -> List<u8> { concat([header, pixels]) }
 
-fn from_pgm(file: [u8]) -> Profile {
+fn from_pgm(file: [u8], choice: Choice = Choice {}) -> Profile {
   header = read_header(file, file.size)
   var levels = List.filled(header.columns * header.rows, u8(0))
-  scale(file[header.start..], header.white, edit levels)
+  scale(file[header.start..], header.white, header.range(choice), edit levels)
   Profile { columns: header.columns, rows: header.rows, levels }
 }
 
@@ -39,6 +39,11 @@ test "a header may have comments, and the first pixel may look like a space or a
 test "other white levels are scaled to 255" {
   expect from_pgm(pgm("P5 3 1 2\n", [0, 1, 2])).levels == [0, 128, 255]
   expect from_pgm(pgm("P5 3 1 65535\n", [0, 0, 128, 0, 255, 255])).levels == [0, 128, 255]
+}
+
+test "a range is stretched over the levels, and halves go up" {
+  file = pgm("P5 7 1 255\n", [0, 100, 101, 103, 105, 106, 255])
+  expect from_pgm(file, Choice { black: 100, white: 106 }).levels == [0, 0, 43, 128, 213, 255, 255]
 }
 
 test "damaged files are refused" {
