@@ -269,6 +269,52 @@ test "a level layer doesn't leave the profile in a long fade" with scenarios {
   })
 }
 
+// One straight layer with soft edges and no noise, which is missing from `first` to `last`.
+fn soft_profile(
+  rows: Size,
+  start: F64,
+  tilt: F64,
+  strength: F64,
+  first: Int,
+  last: Int,
+) -> List<u8> {
+  pgm_of(170, rows, 255, List.filled_by(170 * rows, i => {
+    distance = F64(i / 170) - start - tilt * F64(i % 170)
+    if first <= i % 170 <= last or distance.abs() > 5.0 { return 65 }
+    65 + (strength * (-distance * distance / 2.88).exp()).round().to_int_clamped(0, 190)
+  }))
+}
+
+test "a long reach doesn't end a level layer in a short fade" with scenarios {
+  set_time_limit(120s)
+  with_survey(soft_profile(38, 12.5, 0.08, 50.0, 80, 109), "L1,0.65", () => {
+    expect trace_survey("--drill-column 10 --reach 20")
+      == summary_of("L1     0.65     0       338   1        -")
+  })
+}
+
+test "a long reach doesn't end a rising layer in a short fade" with scenarios {
+  set_time_limit(120s)
+  with_survey(soft_profile(74, 61.75, -0.29, 30.0, 97, 131), "L1,2.95", () => {
+    expect trace_survey("--drill-column 10 --reach 24")
+      == summary_of("L1     2.95     0       338   1        -")
+  })
+}
+
+test "a long reach doesn't lead a bridge astray" with scenarios {
+  set_time_limit(120s)
+  with_survey(soft_profile(100, 87.6, -0.44, 50.0, 82, 117), "L1,4.15", () => {
+    expect trace_survey("--drill-column 10 --reach 24")
+      == summary_of("L1     4.15     0       338   1        -")
+    depths = read_file("out/depths.csv") else panic("no depths")
+    for column, line in depths.lines()[1..] {
+      [_, _, meters, "bridged"] = line.split(',').list() else continue
+      row = (meters.to_float() else panic("no depth")) / 0.05
+      expect (row - (87.6 - 0.44 * F64(column))).abs() <= 2.0
+    }
+  })
+}
+
 // The marked layer stops for good in column 40, and the one 5 rows below it never fades.
 test "a layer that's gone isn't picked up again on an unmarked neighbor" with scenarios {
   levels = List<u8>.filled_by(100 * 26, i => {
