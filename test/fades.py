@@ -1,101 +1,7 @@
 #!/usr/bin/env python3
 """Draws layers with fades of many kinds, and compares what is traced with what was drawn."""
-import csv, math, os, random, subprocess, sys
-from dataclasses import dataclass
-
-rng = random.Random(1)
-BLUR = 5  # In a clean picture, a fade may measure this many columns off.
-
-
-@dataclass
-class Layer:
-    rows: list  # its true row in each column
-    fade: range = range(0)
-    strength: int = 50
-    is_marked: bool = True
-    spacing: float = 18  # how far it is below the layer above, where that's least
-
-
-def straight(tilt, columns=200):
-    return [tilt * column for column in range(columns)]
-
-
-def wave(period, steepest):
-    phase = rng.uniform(0, math.tau)
-    return [steepest * period / math.tau * math.sin(math.tau * column / period + phase) for column in range(200)]
-
-
-def some_tilt():
-    return rng.choice([0, rng.uniform(-0.1, 0.1), rng.uniform(-1, 1)])
-
-
-def some_fade(earliest=50, latest=130, max_gap=40):
-    first = rng.randint(earliest, latest)
-    return range(first, first + rng.randint(max_gap - 20, max_gap - BLUR))
-
-
-def soft(row, center):
-    return math.exp(-(row - center) ** 2 / 4)
-
-
-def stepped(row, center):
-    return {0: 1, 1: 0.7}.get(abs(row - round(center)), 0)
-
-
-def trace(layers, noise, drill=10, options=""):
-    """Stacks the layers, and traces them from one end of the route or the other.
-    Returns each marked layer with its source, and how many rows it's off, in each column."""
-    columns = len(layers[0].rows)
-    above = [0] * columns
-    for layer in layers:
-        shift = layer.spacing + rng.random() + max(upper - row for upper, row in zip(above, layer.rows))
-        above = layer.rows = [row + shift for row in layer.rows]
-
-    levels = [[65] * columns for _ in range(int(max(above)) + 18)]
-    shape = soft if noise else rng.choice([soft, stepped])
-    for layer in layers:
-        for column, center in enumerate(layer.rows):
-            if column not in layer.fade:
-                for row in range(round(center) - 4, round(center) + 5):
-                    levels[row][column] += round(layer.strength * shape(row, center))
-
-    if noise:
-        levels = [[max(round(rng.gauss(level, noise)), 0) for level in line] for line in levels]
-
-    way = rng.choice([1, -1])
-    with open("profile.pgm", "wb") as file:
-        file.write(b"P5 %d %d 255\n" % (columns, len(levels)))
-        file.writelines(bytes(line[::way]) for line in levels)
-
-    marked = [layer for layer in layers if layer.is_marked]
-    with open("marks.csv", "w") as file:
-        file.write("layer,depth_m\n")
-        file.writelines(f"L{i},{round(layer.rows[drill])}\n" for i, layer in enumerate(marked))
-
-    site = f"--drill-column {range(columns)[::way][drill]} --row-height 1 --column-width 1"
-    arguments = f"trace profile.pgm marks.csv --out . {site} {options}".split()
-    subprocess.run([os.environ["PROGRAM"], *arguments], check=True, capture_output=True)
-    lines = list(csv.DictReader(open("depths.csv")))[::way]
-    return [
-        (layer, [(line[f"L{i}_source"], abs(float(line[f"L{i}_depth_m"] or "nan") - row))
-                 for line, row in zip(lines, layer.rows)])
-        for i, layer in enumerate(marked)
-    ]
-
-
-def verdicts(layers, noise=0, clean_within=2, **how):
-    bridged_within, blur = (4, 2 * BLUR) if noise else (clean_within, BLUR)
-    for layer, depths in trace(layers, noise, **how):
-        if any(source == "traced" and off > 9 for source, off in depths):
-            yield "swapped"
-        elif not all(source for source, _ in depths):
-            yield "lost"
-        elif any(source == "bridged" and off > bridged_within for source, off in depths):
-            yield "astray"
-        elif any(depths[column][0] == "traced" for column in layer.fade[blur:-blur]):
-            yield "unlabeled"
-        else:
-            yield "right"
+import csv, math, subprocess, sys
+from drawing import BLUR, Layer, check, rng, some_fade, some_tilt, straight, trace, verdicts, wave
 
 
 def lone_layer():
@@ -199,12 +105,6 @@ def short_fade_beside_a_stranger():
     neighbor = Layer(rows, is_marked=False, spacing=rng.randint(11, 13))
     layers = [Layer(rows, some_fade(100, 170, max_gap=100)), neighbor]
     return verdicts(layers, options=f"--search {search} --max-gap 100")
-
-
-def check(kind, pictures, allowed_losses=0):
-    found = [verdict for _ in range(pictures) for verdict in kind()]
-    print(kind.__name__, {verdict: found.count(verdict) for verdict in sorted(set(found))})
-    return set(found) <= {"right", "lost"} and found.count("lost") <= allowed_losses * len(found)
 
 
 sys.exit(not all([
