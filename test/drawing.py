@@ -82,8 +82,12 @@ def trace(layers, noise, drill=10, options=""):
     ]
 
 
-def verdicts(layers, noise=0, clean_within=2, **how):
+def verdicts(layers, noise=0, clean_within=2, reach=None, **how):
     bridged_within, blur = (4, 2 * BLUR) if noise else (clean_within, BLUR)
+    if reach:
+        how["options"] = f"--reach {reach} {how.get('options', '')}"
+        blur = max(blur, reach)  # A fade of up to about the reach is smoothed over.
+
     for layer, depths in trace(layers, noise, **how):
         if any(source == "traced" and off > 9 for source, off in depths):
             yield "swapped"
