@@ -1,7 +1,7 @@
 # Notes
 
 ## Open questions about the spec
-None.
+1. **Do you need rule 7 to hold in long fades at a long reach?** README.md lists three kinds of picture where it still fails now and then. The commonest is a fade of over 250 columns, where the tracer can't see the far side in time: 1 in 60 at `--reach 24`, and 1 in 1,200 at the default. It could look again as the gap goes on.
 
 ## Rules that must always hold
 A fade's length is the one that's measured on the smoothed picture.
@@ -12,7 +12,7 @@ A fade's length is the one that's measured on the smoothed picture.
 4. A layer has at most one depth in each column.
 5. The fast smoothing and the tracing give exactly what a plain version gives.
 6. Every bridge, and every place where a layer is lost, is on my list of places to look at.
-7. Where no real layer nearby shows otherwise, a faded layer keeps the course that it really had. So a straight layer in a clean picture comes back as itself from a fade that measures within the gap I allow, and its bridge is within 2 rows of the truth.
+7. Where no real layer nearby shows otherwise, a faded layer keeps the course that it really had. So at every reach that's accepted, a straight layer in a clean picture comes back as itself from a fade that measures within the gap I allow, and its bridge is within 2 rows of the truth.
 8. Tracing with `--black` and `--white` gives exactly the results, picture included, of tracing an 8-bit profile that was scaled that way beforehand.
 
 ## Other rules

@@ -1,14 +1,18 @@
-// Guesses where a faded layer goes. It keeps the course that it had before the fade, unless real
-// layers nearby show otherwise. A tilt here is per step away from the drill site.
+// Guesses where a faded layer goes. It goes straight to where it's seen again, or else keeps the
+// course that it had, unless real layers nearby show otherwise. A tilt here is per step away from
+// the drill site.
 import ./bands { Band }
 import ./lines { Line, bend, fine, fit, is_straight, slight_bend, steady_columns }
-import ./strands { Lookout, Strand, largest_hop }
+import ./strands { Lookout, Strand, bands_near, largest_hop }
 
 const widening = 16  // In a gap, the search takes in one more row after each this many columns.
 pub const stride = 8  // A faded layer is steered once in this many columns,
 pub const nearby_rows = 64  // by the strands within this many rows.
 const span = 48  // A course is judged over this many columns,
 pub const longest_span = 256  // or up to this many in a long gap, which tells a tilt to a 256th.
+
+// The blur of its own fade can bend a strand by this much.
+const blurred_bend = fine * 7 / 4
 
 // A layer that fades by the drill site has too little past of its own. Until it has this many
 // columns, it goes by its opening: the strand that shows it nearest to its mark.
@@ -17,9 +21,11 @@ pub const opening_columns = 32
 // No rule looks further than this from the drill site, a layer's column or the start of its gap.
 pub const sight = longest_span + stride + span
 
-// A layer's rows up to its last echo, and what has been learned from them during its gap.
+// A layer's rows up to its last echo, and what has been learned from them during its gap. `across`
+// is the line to the gap's far side, if it has one and hasn't been steered off it.
 pub type Trail {
   pub readonly rows: List<Size>,
+  pub across: Line? = none,
   is_straight: Bool,
   had_bending_neighbor: Bool? = none,
 }
@@ -56,6 +62,55 @@ pub fn opening(site: Lookout, marks: [Size], layer: Size, max_gap: Size, search:
   }
 
   none
+}
+
+// The straight line on which a layer enters a fade and comes out again, if there is one. The edges
+// of a fade are blurred, so a trail alone may seem to turn there, and more so at a long reach.
+pub fn straight_across(
+  lookout: Lookout,
+  aim: Line,
+  trail: [Size],
+  last_row: Size,
+  usual_brightness: Int,
+  max_gap: Size,
+  search: u8,
+) -> Line? {
+  before = trail.last_items(max(max_gap, span))
+
+  // It looks a little past the allowed gap, where a layer that only just returns is clearer.
+  for planned in stride..=min(max_gap + steady_columns, longest_span) + stride by stride {
+    gap = min(planned, lookout.columns_ahead())
+    far = lookout.moved(gap)
+
+    // A short trail gives a rough aim, which may be a row off over each length of it.
+    rows = search_rows(search, gap) + gap / max(before.size, steady_columns)
+    band = bands_near(far.found[far.column], aim.at(gap), rows)
+        .filter(near => 2 * fine * near.brightness() >= usual_brightness)
+        .filter(near => not is_another_layer(far, near, last_row, gap))
+        .min_by(near => (near.row() * fine - aim.at(gap)).abs())
+      else continue
+
+    after = far.chain(band, span).map(link => link.row())
+    does_last = after.size >= min(steady_columns, far.columns_ahead() + 1)
+    if does_last and before.size + after.size >= strands.shortest {
+      return lines.line_across(before, gap, after)
+    }
+  }
+
+  none
+}
+
+// Where a layer would go if it were straight. The arguments are those of `own_course`.
+pub fn straight_on(expected: Line, trail: [Size], first: Opening?, max_gap: Size) -> Line {
+  var line = expected
+  if trail.size >= stride {
+    rows = trail.last_items(max(max_gap, span))
+    line = fit(rows)
+    line.start = line.at(rows.size)
+  }
+
+  if trail.size < opening_columns and first is some(seen) { line.tilt = seen.tilt }
+  line
 }
 
 // The line on which a layer enters a fade, from the first faded column. A trail is the layer's rows
@@ -100,6 +155,9 @@ pub fn guided_tilt(
     .into_filtered(strand => 4 * fine * strand.brightness > usual_brightness)
   if guides.is_empty() { return none }
 
+  // A layer that's seen to come out straight isn't led off by the blur of a fade, even its own.
+  if trail.across is not none and not guides.any(really_bends) { return none }
+
   // A neighbor that merely has another tilt, or that always went its own way, shows nothing.
   if trail.is_straight {
     if guides.all(guide => is_straight(guide.rows)) { return none }
@@ -109,6 +167,10 @@ pub fn guided_tilt(
   }
 
   guides.sum(guide => guide.brightness * stride_tilt(guide)) / guides.sum(guide => guide.brightness)
+}
+
+fn really_bends(guide: Strand) -> Bool {
+  bend(guide.rows) > if guide.does_fade { blurred_bend } else { slight_bend }
 }
 
 // A guide's tilt in the stride that ends at its lookout, steadied by half a stride on either side.

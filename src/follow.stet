@@ -673,11 +673,11 @@ inline fn Follower.bridge_to(self, band: Band, lookout: Lookout, rows: Size) -> 
   claim if @course.is_empty() { result == some([]) }
   claim if result is some(bridge) { bridge.size == @course.size }
   claim if not @course.is_empty() {
-    miss = course.returning_position(lookout, band) - @position
+    miss = @miss(band, lookout)
     (result is not none) == every i in 0..@course.size { 0 <= @bent_row(i, miss) < rows }
   }
 
-  miss = if @course.is_empty() { 0 } else { course.returning_position(lookout, band) - @position }
+  miss = if @course.is_empty() { 0 } else { @miss(band, lookout) }
   var bridge = List<Size>()
   for i, position in @course {
     invariant bridge.size == i and every done in 0..i { 0 <= @bent_row(done, miss) < rows }
@@ -688,6 +688,11 @@ inline fn Follower.bridge_to(self, band: Band, lookout: Lookout, rows: Size) -> 
   }
 
   bridge
+}
+
+// How far a bridge has to bend. A line through both sides is surer than the first, blurred echoes.
+fn Follower.miss(self, band: Band, lookout: Lookout) -> Int {
+  if @trail.across is none { course.returning_position(lookout, band) - @position } else { 0 }
 }
 
 inline fn Follower.take_echo(edit self, band: Band) {
@@ -718,23 +723,27 @@ fn Follower.coast(
   if not is_clear { return :too_close }
   if @course.size == limits.max_gap { return :faded }
 
-  if @course.size % course.stride == 0 { @set_course(lookout, tracks) }
+  if @course.size % course.stride == 0 { @set_course(lookout, tracks, limits.search) }
   @course.push(@position)
   none
 }
 
-fn Follower.set_course(edit self, lookout: Lookout, tracks: Tracks) {
+fn Follower.set_course(edit self, lookout: Lookout, tracks: Tracks, search: u8) {
+  (brightness, max_gap) = (@brightness(), tracks.max_gap)
+  expected = Line { start: @position, tilt: lookout.sign * @tilt }
   if @course.is_empty() {
     @trail = Trail(tracks.layers[@layer].last_rows(course.longest_span))
+    aim = course.straight_on(expected, @trail.rows, @opening, max_gap)
+    @trail.across =
+      course.straight_across(lookout, aim, @trail.rows, @last_row, brightness, max_gap, search)
   }
 
-  brightness = @brightness()
   guided = course.guided_tilt(lookout, @position, edit @trail, @course.size + 1, brightness)
   if guided is some(tilt) {
     @tilt = lookout.sign * tilt
+    @trail.across = none
   } else if @course.is_empty() {
-    expected = Line { start: @position, tilt: lookout.sign * @tilt }
-    line = course.own_course(expected, @trail.rows, @opening, tracks.max_gap)
+    line = @trail.across else course.own_course(expected, @trail.rows, @opening, max_gap)
     @position = line.start
     @tilt = lookout.sign * line.tilt
   }

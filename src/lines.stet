@@ -8,6 +8,12 @@ pub const steady_columns = 16
 // Rounding and noise can bend a straight layer by this much.
 pub const slight_bend = fine * 5 / 8
 
+// At the edge of a fade, a long reach can move a steady average by this much.
+const blur = fine
+
+// A line is fitted to magnified rows, or over a long stretch its rounding would pass for a bend.
+const magnification = 16
+
 pub data Line { start: Int, tilt: Int }
 
 pub fn Line.at(self, step: Int) -> Int { @start + @tilt * step }
@@ -31,18 +37,46 @@ pub fn fit(rows: [Size], zoom: Int = 1) -> Line {
 // The furthest that a steady average of the rows gets from their line.
 pub fn bend(rows: [Size]) -> Int {
   if rows.size < steady_columns { return 0 }
+  furthest_from(fit(rows, magnification), rows)
+}
 
-  // The rows are magnified, or the rounding of the tilt would pass for a bend over a long stretch.
-  zoom = 16
-  line = fit(rows, zoom)
+// The line is magnified. If the rows are too few to be steady, they're all averaged.
+fn furthest_from(line: Line, rows: [Size]) -> Int {
+  count = min(rows.size, steady_columns)
   var misses = [0; steady_columns], sum = 0, furthest = 0
   for i, row in rows {
-    miss = row * fine - line.at(i) / zoom
+    miss = row * fine - line.at(i) / magnification
     sum += miss - replace(edit misses[i % steady_columns], miss)
-    if i + 1 >= steady_columns { furthest = max(furthest, sum.abs()) }
+    if i + 1 >= count { furthest = max(furthest, sum.abs()) }
   }
 
-  furthest / steady_columns
+  furthest / count
 }
 
 pub fn is_straight(rows: [Size]) -> Bool { bend(rows) <= slight_bend }
+
+// The least-squares line through both sides of a gap, if they're both on it but for blur. It starts
+// in the gap's first column.
+pub fn line_across(before: [Size], gap: Size, after: [Size]) -> Line? {
+  require before.size >= 1, after.size >= 1
+
+  sides = [(-before.size, before), (gap, after)]
+  var steps = 0, squares = 0, sum = 0, moment = 0
+  for (first, rows) in sides {
+    for i, row in rows {
+      steps += first + i
+      squares += (first + i) * (first + i)
+      sum += row
+      moment += (first + i) * row
+    }
+  }
+
+  (n, unit) = (before.size + after.size, fine * magnification)
+  tilt = (unit * (n * moment - steps * sum)).floor_div(n * squares - steps * steps)
+  start = (unit * sum - tilt * steps) / n
+  for (first, rows) in sides {
+    if furthest_from(Line { start: start + tilt * first, tilt }, rows) > blur { return none }
+  }
+
+  Line { start: start / magnification, tilt: (tilt + magnification / 2).floor_div(magnification) }
+}

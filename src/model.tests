@@ -17,6 +17,7 @@ data Layer {
   echoes: Int = 0,
   heard_at: Int? = none,
   gap: List<(Int, Int)> = [],
+  goes_straight_across: Bool = false,
   loss: Text? = none,
 }
 
@@ -120,15 +121,14 @@ fn Walk.echo(self, i: Int, column: Int) -> Band? {
       and band.brightness() * 512 >= layer.standard()
       and (upper.map(other => at - @layers[other].at > layer.at - at) else true)
       and (lower.map(other => @layers[other].at - at > at - layer.at) else true)
-      and not @is_taken(i, column, band)
+      and not @is_taken(i, column, band, layer.gap.size + 1)
   })
 
   allowed.sorted_by(band => ((band.row() * 256 - layer.at).abs(), band.row())).first()
 }
 
-// Whether the band leads back to a layer that ran beside this one.
-fn Walk.is_taken(self, i: Int, column: Int, band: Band) -> Bool {
-  back = @layers[i].gap.size + 1
+// Whether the band leads back to a layer that ran beside this one, `back` columns ago.
+fn Walk.is_taken(self, i: Int, column: Int, band: Band, back: Int) -> Bool {
   if @depths[i][column]?.source == "marked" { return false }
   sure = @layers[i].heard_at else @past(i, column - @sign * back, 1)[0]
   links = @chain(column, band, -@sign, 256)
@@ -145,6 +145,7 @@ fn Walk.reach_echo(edit self, i: Int, column: Int, band: Band) -> Text? {
     target = on_line(next, 0) + (target - on_line(next, 0)).clamp(-128, 128)
   }
 
+  if layer.goes_straight_across { target = layer.at }
   for n, (gap_column, at) in layer.gap {
     row = rounded(at + (target - layer.at) * (n + 1) / (layer.gap.size + 1))
     added.push((gap_column, Depth { row, source: "bridged" }))
@@ -163,7 +164,13 @@ fn Walk.miss_echo(edit self, i: Int, column: Int) -> Text? {
   row = rounded(@layers[i].at)
   if row < 0 or row >= @rows { return "left_profile" }
   if not @is_clear(i, column, row, @search) { return "too_close" }
+  across = if @layers[i].gap.size == 0 { @line_to_far_side(i, column) } else { none }
+  if @layers[i].gap.size == 0 { @layers[i].goes_straight_across = across is not none }
   if @layers[i].gap.size % 8 == 0 and @tilt_shown(i, column) is some(tilt) {
+    @layers[i].tilt = @sign * tilt
+    @layers[i].goes_straight_across = false
+  } else if across is some((at, tilt)) {
+    @layers[i].at = at
     @layers[i].tilt = @sign * tilt
   } else if @layers[i].gap.size == 0 {
     @keep_course(i, column)
@@ -190,6 +197,58 @@ fn Walk.past(self, i: Int, last: Int, count: Int) -> List<Int> {
   rows
 }
 
+// Where the line is in this column, and its tilt for each step.
+fn Walk.line_to_far_side(self, i: Int, column: Int) -> (Int, Int)? {
+  layer = @layers[i]
+  past = @past(i, column - @sign, @max_gap.clamp(48, 256))
+  var from = layer.at, tilt = @sign * layer.tilt
+  if past.size >= 8 { (from, tilt) = (on_line(past, past.size), slope(past)) }
+  if past.size < 32 and layer.first_tilt is some(first) { tilt = @sign * first }
+
+  for planned in 8..=min(@max_gap + 24, 264) by 8 {
+    there = (column + @sign * planned).clamp(0, @found.size - 1)
+    away = (there - column).abs()
+    aim = from + tilt * away
+    rows = min(@search + away / 16, 2 * @search) + away / max(past.size, 16)
+    echoes = @found[there].filter(band => {
+      (band.row() * 256 - aim).abs() <= 256 * rows
+        and band.brightness() * 512 >= layer.standard()
+        and not @is_taken(i, there, band, away + 1)
+    })
+
+    echo = echoes.sorted_by(band => (band.row() * 256 - aim).abs()).first() else continue
+    next = @chain(there, echo, @sign, 48).map(link => Int(link.row()))
+    ends_route = @found.get(there + @sign * next.size) is none
+    if past.size + next.size < 24 or (next.size < 16 and not ends_route) { continue }
+    return shared_line([
+      List.filled_by(past.size, n => (n - past.size, past[n])),
+      List.filled_by(next.size, n => (away + n, next[n])),
+    ])
+  }
+
+  none
+}
+
+// The line through two runs of points, if no 16 in a row are over a row off it on average. It's
+// worked out in 4096ths.
+fn shared_line(runs: [List<(Int, Int)>]) -> (Int, Int)? {
+  points = runs[0] + runs[1]
+  (xs, ys) = (points.sum(p => p.0), points.sum(p => p.1))
+  above = points.size * points.sum(p => p.0 * p.1) - xs * ys
+  below = points.size * points.sum(p => p.0 * p.0) - xs * xs
+  tilt = (4096 * above).floor_div(below)
+  start = (4096 * ys - tilt * xs) / points.size
+  for run in runs {
+    misses = run.map(p => p.1 * 256 - (start + tilt * p.0) / 16)
+    count = min(run.size, 16)
+    for x in count..=run.size {
+      if misses[x - count..x].sum().abs() / count > 256 { return none }
+    }
+  }
+
+  (start / 16, (tilt + 8).floor_div(16))
+}
+
 fn Walk.keep_course(edit self, i: Int, column: Int) {
   last = column - @sign
   if @past(i, last, 16).size < 16 { return }
@@ -210,6 +269,12 @@ fn Walk.tilt_shown(self, i: Int, column: Int) -> Int? {
   layer = @layers[i]
   guides = @real_layers(column + 8 * @sign, layer.at, min(49 + layer.gap.size, 256))
     .filter(real => real.brightness * 1024 > layer.standard())
+  is_sure_bend = guides.any(real => {
+    seen = real.links.map(link => link.1.brightness()).sorted()
+    bent_by(real.rows(-256, 256)) > if 2 * seen[0] < seen[seen.size - 1] { 448 } else { 160 }
+  })
+
+  if layer.goes_straight_across and not is_sure_bend { return none }
   last = column - @sign * (layer.gap.size + 1)
   past = @past(i, last, 96)
   half = past.size / 2

@@ -12,8 +12,9 @@ pub const largest_hop = 2  // and moves by at most this many rows from one to th
 pub data Lookout { found: [List<Band>], column: Int, sign: Int }
 
 // An unbroken stretch of a real layer, in the order that its lookout faces.
-// `rows[here]` is in the lookout's column.
-pub data Strand { rows: List<Size>, here: Size, brightness: Int } where here < rows.size
+// `rows[here]` is in the lookout's column. It fades if it's anywhere under half its brightest.
+pub data Strand { rows: List<Size>, here: Size, brightness: Int, does_fade: Bool }
+  where here < rows.size
 
 // As much as the strand has of the columns from `behind` before its lookout to `ahead` after it.
 pub fn Strand.stretch(self, behind: Size, ahead: Size) -> [Size] {
@@ -25,6 +26,11 @@ pub fn Lookout.moved(self, steps: Int) -> Lookout {
 }
 
 pub fn Lookout.turned(self) -> Lookout { Lookout { ..self, sign: -@sign } }
+
+// How many columns have been found beyond this one.
+pub fn Lookout.columns_ahead(self) -> Int {
+  if @sign > 0 { @found.size - 1 - @column } else { @column }
+}
 
 // Each strand is followed for up to `span` columns each way, counting this one.
 pub fn Lookout.strands_near(self, position: Int, rows: Int, span: Size) -> List<Strand> {
@@ -58,7 +64,8 @@ simd fn strand_of(chain_behind: [Band], chain_ahead: [Band]) -> Strand? {
   for i, link in behind { rows[here - i] = link.row() }
   for i, link in ahead { rows[here + i] = link.row() }
   sum = behind[1..].sum(link => Int(link.brightness())) + ahead.sum(link => Int(link.brightness()))
-  Strand { rows, here, brightness: min(sum / size, full) }
+  does_fade = 2 * min(faintest(behind), faintest(ahead)) < max(brightest(behind), brightest(ahead))
+  Strand { rows, here, brightness: min(sum / size, full), does_fade }
 }
 
 inline fn until_dimmer(links: [Band], dimmest: Int) -> [Band] {
@@ -81,6 +88,12 @@ fn brightest(links: [Band]) -> Int {
   var most = 0
   for link in links { most = max(most, link.brightness()) }
   most
+}
+
+fn faintest(links: [Band]) -> Int {
+  var least = Int.max_value()
+  for link in links { least = min(least, link.brightness()) }
+  least
 }
 
 // A band in this column, and those that carry it on for up to `columns` in all. Each is the nearest
