@@ -240,6 +240,13 @@ test "a faded layer waits for its own band, however long its neighbor is within 
     == [Place { layer: 0, issue: :bridged, first_column: 30, last_column: 29 + gap, row: 10 }]
 }
 
+test "a layer that fades by the start of the route isn't picked up on a neighbor" {
+  found = level_bands([(10, ("#".repeat(12) + ".".repeat(48))[..]), (15, "#".repeat(60)[..])])
+  tracing = checked_tracing(found, 20, 0, [10], Limits { search: 5 })
+  expect tracing.places()
+    == [Place { layer: 0, issue: :lost(:faded), first_column: 12, last_column: 59, row: 10 }]
+}
+
 // The second layer has a short fade in columns 377 to 402, and the fourth a long one from 281.
 test "a noisy survey is traced close to its true layers" {
   set_time_limit(120s)
