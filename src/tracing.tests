@@ -247,6 +247,21 @@ test "a layer that fades by the start of the route isn't picked up on a neighbor
     == [Place { layer: 0, issue: :lost(:faded), first_column: 12, last_column: 59, row: 10 }]
 }
 
+test "wherever a layer stops for good, it stays off its neighbor" (seed: u32) {
+  set_time_limit(120s)
+  var rng = random.new(seed)
+  (shown, apart, direction) = (1 + rng.below(40), 5 + rng.below(4), Direction.all[rng.below(2)])
+  own = "#".repeat(shown) + ".".repeat(60 - shown)
+  var found = level_bands([(10, own[..]), (10 + apart, "#".repeat(60)[..])])
+  var drill = rng.below(shown)
+  if direction is :backward { (found, drill) = (found.reversed(), 59 - drill) }
+  tracing = checked_tracing(found, 20, drill, [10], Limits { search: u8(3 + rng.below(8)) })
+  for column in 0..60 {
+    is_shown = found[column].any(band => band.row() == 10)
+    expect tracing.pick(0, column)?.row == if is_shown { some(10) } else { none }
+  }
+}
+
 // The second layer has a short fade in columns 377 to 402, and the fourth a long one from 281.
 test "a noisy survey is traced close to its true layers" {
   set_time_limit(120s)
