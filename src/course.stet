@@ -194,7 +194,12 @@ pub fn is_another_layer(lookout: Lookout, band: Band, row: Size, gap: Size) -> B
 
   columns = (gap + 2).clamp(strands.shortest, longest_span)
   links = lookout.turned().chain(band, columns)
-  if links.size < columns { return false }
+
+  // By the start of the route, the rest of a real layer's length is ahead.
+  does_last = links.size == columns
+    or links.size > lookout.turned().columns_ahead()
+      and links.size + lookout.chain(band, strands.shortest).size > strands.shortest
+  if not does_last { return false }
   beside = links.get(gap + 1) else return true
   (beside.row() - row).abs() > bands.peak_rows
 }

@@ -133,7 +133,9 @@ fn Walk.is_taken(self, i: Int, column: Int, band: Band, back: Int) -> Bool {
   sure = @layers[i].heard_at else @past(i, column - @sign * back, 1)[0]
   links = @chain(column, band, -@sign, 256)
   if back >= 256 { return links.size == 256 }
-  links.size >= 24 and links.size > back and (links[back].row() - sure).abs() >= 5
+  starts_route = @found.get(column - @sign * links.size) is none
+  ahead = if starts_route { @chain(column, band, @sign, 24).size - 1 } else { 0 }
+  links.size + ahead >= 24 and links.size > back and (links[back].row() - sure).abs() >= 5
 }
 
 fn Walk.reach_echo(edit self, i: Int, column: Int, band: Band) -> Text? {
