@@ -315,6 +315,32 @@ fn Walk.take_step(edit self, edit faded: List<Size>) {
   }
 
   prove every k in 0..before.size { @losses[before[k].layer] == moved[k].loss }
+  spec arrival = (old self).next_arrival()
+  prove every k in 0..before.size {
+    if are_sorted(@tracks.found[step]) and not faded.has(k) {
+      arrival.took_echo(k, placed[k].loss, @tracks.layers)
+        and not arrival.has_no_echo(k)
+        and identical(@losses[before[k].layer], placed[k].loss)
+        and arrival.took_echo(k, @losses[before[k].layer], @tracks.layers)
+    }
+  }
+
+  prove every k in 0..before.size {
+    if are_sorted(@tracks.found[step]) and faded.has(k) {
+      arrival.has_no_echo(k)
+        and @losses[before[k].layer]
+          == before[k].reason_to_end(@tracks.layers, step, @route.rows, @limits)
+    }
+  }
+
+  prove every k in 0..before.size {
+    if are_sorted(@tracks.found[step]) {
+      arrival.ends_in(k, @losses[before[k].layer], @tracks.layers, step, @limits)
+    }
+  } by {
+    cases faded.has(k)
+  }
+
   @step = step
 }
 

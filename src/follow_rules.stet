@@ -6,21 +6,36 @@ part of follow
 spec fn Walk.follows_the_rules(self, before: Walk, k: Int) -> Bool {
   require 0 <= k < before.followers.size
 
-  follower = before.followers[k]
-  loss = @losses.get(follower.layer) else return false
-  column = @route.drill_column - before.first_column + @direction.sign * @step
-  arrival = Arrival {
-    followers: before.followers,
-    layers: before.tracks.layers,
-    lookout: Lookout { found: before.found, column, sign: @direction.sign },
+  layer = before.followers[k].layer
+  layer < @losses.size
+    and before.next_arrival().ends_in(k, @losses[layer], @tracks.layers, @step, @limits)
+}
+
+spec fn Arrival.ends_in(
+  self,
+  k: Int,
+  loss: Loss?,
+  after: [Track],
+  step: Int,
+  limits: Limits,
+) -> Bool {
+  opaque
+  follower = @followers.get(k) else return false
+  if @has_no_echo(k) {
+    loss == follower.reason_to_end(after, step, @rows, limits)
+  } else {
+    @took_echo(k, loss, after)
+  }
+}
+
+spec fn Walk.next_arrival(self) -> Arrival {
+  column = @route.drill_column - @first_column + @direction.sign * (@step + 1)
+  Arrival {
+    followers: @followers,
+    layers: @tracks.layers,
+    lookout: Lookout { found: @found, column, sign: @direction.sign },
     rows: @route.rows,
     search: @limits.search,
-  }
-
-  if arrival.has_no_echo(k) {
-    loss == follower.reason_to_end(@tracks.layers, @step, @route.rows, @limits)
-  } else {
-    arrival.took_echo(k, loss, @tracks.layers)
   }
 }
 
