@@ -706,8 +706,6 @@ inline fn Follower.bridge_to(self, band: Band, lookout: Lookout, rows: Size) -> 
   miss = if @course.is_empty() { 0 } else { @miss(band, lookout) }
   var bridge = List<Size>()
   for i, position in @course {
-    invariant bridge.size == i and every done in 0..i { 0 <= @bent_row(done, miss) < rows }
-
     row = nearest_row(position + miss * (i + 1) / (@course.size + 1))
     if not 0 <= row < rows { return none }
     bridge.push(row)

@@ -250,8 +250,6 @@ proof fn run_is_extended(
     column = window.strip.column(k, x - window.reach)
     if i < 4 {} else if 0 <= first_row + i - 4 < window.strip.rows {
       contrast_is_measured(window.scene, upper, lower, x, k, column, first_row, i - 4)
-    } else {
-      prove newest[i - 4 + 4].contrast[k] == 0
     }
   }
 
