@@ -42,7 +42,7 @@ fn pick_text(pick: Pick) -> Text {
 }
 
 fn pick_texts(picks: Track) -> Text {
-  List.filled_by(picks.size, step => pick_text(picks.at(step))).join("")
+  picks.between(0, picks.size).map(pick => pick.map(shown => pick_text(shown)) else ".").join("")
 }
 
 // Follows the marks forward from column 0, and describes each layer.

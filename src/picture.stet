@@ -95,7 +95,9 @@ fn Overlay.new(tracing: Tracing, places: [Place]) -> Overlay {
 
   Overlay {
     drill: tracing.drill_column,
-    marks: tracing.forward.tracks.layers.map(picks => picks.at(0).row),
+    marks: tracing.forward.tracks.layers.map(
+      picks => picks.get(0)?.row else panic("a layer has a mark")
+    ),
     lines: parallel.filled_by(2 * tracing.layer_count(), i => Line(track_of(tracing, i))),
     losses,
   }

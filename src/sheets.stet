@@ -6,7 +6,7 @@ import ./marks { Mark }
 import ./scale { Scale }
 import ./tracing { Tracing, between }
 import ./tracks { have_same_picks }
-import ./track { Pick, Source, Track }
+import ./track { Pick, Source, Track, pick_at }
 
 pub type Sheet = depths | thicknesses
 
@@ -278,7 +278,7 @@ fn Sheets.spell_piece(
 
 // Each layer's pick in a column, on the side of the drill site that the layers are.
 pub spec fn picks_in(layers: [Track], drill: Int, column: Int) -> [Pick?] {
-  layers.map(track => track.picks.get((column - drill).abs()))
+  layers.map(track => pick_at(track.picks, (column - drill).abs()))
 }
 
 // Writes one layer's code in each line that it has a depth in.
@@ -303,7 +303,7 @@ fn fill_depths(
   var at = layer + if is_backward { (end - 1 - first) * layers.size } else { 0 }
   move = if is_backward { -layers.size } else { layers.size }
   spec var due = first_step
-  layers[layer].visit(first_step, first_step + end - first, (step, row, source) => {
+  layers[layer].visit(first_step, first_step + end - first, (step, pick) => {
     invariant first_step <= due <= first_step + end - first
     invariant at
       == layer + layers.size * (if is_backward { drill - due - first } else { drill + due - first })
@@ -321,7 +321,7 @@ fn fill_depths(
     }
 
     prove step == due
-    codes[at] = code(row, source)
+    if pick is some(shown) { codes[at] = code(shown.row, shown.source) }
     at += move
     spec due += 1
   })

@@ -3,7 +3,7 @@ part proofs/tracing
 
 import ./bands { Band }
 import ./follow { Direction, Limits, Loss, Route, Side, Walk }
-import ./track { Pick, Source, Track }
+import ./track { Pick, Source, Track, pick_at }
 import ./tracks { Tracks, go_down }
 
 pub type Tracing {
@@ -146,9 +146,9 @@ pub fn Tracing.layer_count(self) -> Size { @forward.tracks.layers.size }
 
 pub spec fn Tracing.pick_at(self, layer: Int, column: Int) -> Pick? {
   if column < @drill_column {
-    (try @backward.tracks.layers.get(layer)).picks.get(@drill_column - column)
+    pick_at((try @backward.tracks.layers.get(layer)).picks, @drill_column - column)
   } else {
-    (try @forward.tracks.layers.get(layer)).picks.get(column - @drill_column)
+    pick_at((try @forward.tracks.layers.get(layer)).picks, column - @drill_column)
   }
 }
 
@@ -198,7 +198,7 @@ pub proof fn bridges_are_short(tracing: Tracing, layer: Size, first: Size, last:
   prove tracing.pick(layer, drill)?.source == :marked
   if last < drill {
     prove every step in drill - last..drill - first + 1 {
-      backward.layers[layer].picks.get(step)?.source == :bridged
+      pick_at(backward.layers[layer].picks, step)?.source == :bridged
     } by {
       prove tracing.pick(layer, drill - step)?.source == :bridged
     }
@@ -206,7 +206,7 @@ pub proof fn bridges_are_short(tracing: Tracing, layer: Size, first: Size, last:
     tracks.gap_is_short(backward.layers[layer].picks, backward.max_gap, drill - last, drill - first)
   } else {
     prove every step in first - drill..last - drill + 1 {
-      forward.layers[layer].picks.get(step)?.source == :bridged
+      pick_at(forward.layers[layer].picks, step)?.source == :bridged
     } by {
       prove tracing.pick(layer, drill + step)?.source == :bridged
     }
@@ -348,24 +348,29 @@ fn layer_places(
 
     invariant lists(places, picks, layer, gap_start else reached, drill, direction)
     invariant if gap_start is some(start) {
-      0 < start < reached and every step in start..reached { picks.picks[step].source == :bridged }
+      0 < start < reached and every step in start..reached { picks.picks[step]?.source == :bridged }
     }
 
-    if run.source is :bridged {
+    if run.source == :bridged {
       gap_start = gap_start else run.first_step
     } else if gap_start.take() is some(start) {
       (first_column, last_column) = columns_of(drill, direction, start, run.first_step - 1)
-      row = picks.at(start - 1).row
+      row = row_before(picks, start)
       places.push(Place { layer, issue: :bridged, first_column, last_column, row })
     }
   }
 
   if side.losses[layer] is some(loss) {
     (first_column, last_column) = columns_of(drill, direction, picks.size, last_step)
-    places.push(Place { layer, issue: :lost(loss), first_column, last_column, row: picks.last.row })
+    row = row_before(picks, picks.size)
+    places.push(Place { layer, issue: :lost(loss), first_column, last_column, row })
   }
 
   places
+}
+
+fn row_before(picks: Track, step: Size) -> Size {
+  picks.get(step - 1)?.row else panic("a place starts just past a depth")
 }
 
 fn columns_of(drill: Size, direction: Direction, first_step: Int, last_step: Int) -> (Size, Size) {

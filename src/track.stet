@@ -3,27 +3,32 @@ part proofs/track
 
 import masks
 
-// Where a depth came from: the drill site's mark, an echo, or a guess across a gap.
+// Where a depth came from: a mark or a tie, an echo, or a guess across a gap.
 pub type Source = marked | traced | bridged
 
 pub data Pick { row: Size, source: Source }
 
-// Picks from one source, each within a row of the one before. `row` is that of the first.
-pub data Run { first_step: Size, row: Size, source: Source }
+// Picks from one source, each within a row of the one before. `row` is that of the first. A run
+// with no source is of steps that have no pick, which are packed as if they were in row 0.
+pub data Run { first_step: Size, row: Size, source: Source? }
+
+inline fn row_of(pick: Pick?) -> Size { pick?.row else 0 }
+
+inline fn Run.pick_in(self, row: Size) -> Pick? { @source.map(source => Pick { row, source }) }
 
 // A run starts at each multiple of this, so that no pick is far from the start of its run.
 pub const longest_run = 256
 const hops_in_word = 32
 
-// A step is a number of columns from the drill site, and there's a pick for each one below `size`.
+// A step is a number of columns from the drill site, and each one below `size` may have a pick.
 // A step's hop is 0, 1 or 2 if it's a row above, level with or a row below the step before.
 pub type Track {
   pub readonly size: Size,
-  pub readonly last: Pick,
+  pub readonly last: Pick?,
   pub readonly runs: List<Run>,
   words: List<u64>,
-  open_word: u64,                             // the hops that don't fill a word yet
-  pub readonly picks: ProofOnly<List<Pick>>,  // all that was pushed, which the other fields pack
+  open_word: u64,                              // the hops that don't fill a word yet
+  pub readonly picks: ProofOnly<List<Pick?>>,  // all that was pushed, which the other fields pack
 }
   claim @size > 0 and @picks.size == @size and @last == @picks[@size - 1]
   claim are_runs_of(@runs, @picks)
@@ -35,19 +40,21 @@ pub type Track {
     }
   }
 
+pub spec fn pick_at(picks: [Pick?], step: Int) -> Pick? { picks.get(step) else none }
+
 // The runs are in order, and share out all the picks.
-pub spec fn are_runs_of(runs: [Run], picks: [Pick]) -> Bool {
+pub spec fn are_runs_of(runs: [Run], picks: [Pick?]) -> Bool {
   runs.size > 0
     and runs[0].first_step == 0
     and (every later in 0..runs.size {
       every earlier in 0..later { runs[earlier].first_step < runs[later].first_step }
     })
     and (every run in runs {
-      run.first_step < picks.size and picks[run.first_step].row == run.row
+      run.first_step < picks.size and row_of(picks[run.first_step]) == run.row
     })
     and every index in 0..runs.size {
       every step in runs[index].first_step..end_of_run(runs, index, picks.size) {
-        picks[step].source == runs[index].source
+        picks[step]?.source == runs[index].source
       }
     }
 }
@@ -56,8 +63,8 @@ pub spec fn end_of_run(runs: [Run], index: Int, size: Int) -> Int {
   if 0 <= index + 1 < runs.size { runs[index + 1].first_step } else { size }
 }
 
-spec fn is_hop(before: Pick, pick: Pick, hop: Int) -> Bool {
-  hop <= 2 and pick.row == before.row + hop - 1
+spec fn is_hop(before: Pick?, pick: Pick?, hop: Int) -> Bool {
+  hop <= 2 and row_of(pick) == row_of(before) + hop - 1
 }
 
 spec fn hop_at(words: [u64], open_word: u64, step: Int) -> Int {
@@ -69,29 +76,29 @@ spec fn hop_in(word: u64, index: Int) -> Int {
 }
 
 // It starts with room for `steps`, since many lists that grow together leave holes in memory.
-pub fn Track.new(mark: Size, steps: Size = 0) -> Track {
-  claim result.picks == [Pick { row: mark, source: :marked }]
+pub fn Track.new(first: Pick?, steps: Size = 0) -> Track {
+  claim result.picks == [first]
 
   var words = List<u64>()
   words.reserve_exact(steps / hops_in_word)
   Track {
     size: 1,
-    last: Pick { row: mark, source: :marked },
-    runs: [Run { first_step: 0, row: mark, source: :marked }],
+    last: first,
+    runs: [Run { first_step: 0, row: row_of(first), source: first?.source }],
     words,
     open_word: 0,
-    picks: proof_only([Pick { row: mark, source: :marked }]),
+    picks: proof_only([first]),
   }
 }
 
-pub fn Track.push(edit self, pick: Pick) {
+pub fn Track.push(edit self, pick: Pick?) {
   claim @picks == old @picks + [pick]
 
   if @size % hops_in_word == 0 { @words.push(replace(edit @open_word, 0)) }
   if @size % longest_run != 0 and hop_between(@last, pick) is some(hop) {
     @open_word = with_hop(@open_word, @size % hops_in_word, hop)
   } else {
-    @runs.push(Run { first_step: @size, row: pick.row, source: pick.source })
+    @runs.push(Run { first_step: @size, row: row_of(pick), source: pick?.source })
   }
 
   (@last, @size) = (pick, @size + 1)
@@ -100,19 +107,19 @@ pub fn Track.push(edit self, pick: Pick) {
 
 // Pushes the pick and returns true, if that takes no new word or run.
 pub inline fn Track.try_hop(edit self, pick: Pick) -> Bool {
-  claim if result { @picks == old @picks + [pick] } else { self == old self }
+  claim if result { @picks == old @picks + [some(pick)] } else { self == old self }
 
   if @size % hops_in_word == 0 { return false }
   hop = hop_between(@last, pick) else return false
   @open_word = with_hop(@open_word, @size % hops_in_word, hop)
-  (@last.row, @size) = (pick.row, @size + 1)
-  @picks = proof_only(@picks + [pick])
+  (@last, @size) = (pick, @size + 1)
+  @picks = proof_only(@picks + [some(pick)])
   true
 }
 
-inline fn hop_between(before: Pick, pick: Pick) -> u64? {
-  hop = pick.row - before.row + 1
-  if 0 <= hop <= 2 and pick.source == before.source { u64(hop) } else { none }
+inline fn hop_between(before: Pick?, pick: Pick?) -> u64? {
+  hop = row_of(pick) - row_of(before) + 1
+  if 0 <= hop <= 2 and pick?.source == before?.source { u64(hop) } else { none }
 }
 
 inline fn with_hop(word: u64, index: Size, hop: u64) -> u64 {
@@ -128,30 +135,25 @@ inline fn with_hop(word: u64, index: Size, hop: u64) -> u64 {
 }
 
 pub fn Track.get(self, step: Size) -> Pick? {
-  claim result == @picks.get(step)
+  claim result == pick_at(@picks, step)
 
-  if step < @size { @at(step) } else { none }
-}
-
-pub fn Track.at(self, step: Size) -> Pick {
-  require step < @size
-  claim result == @picks[step]
-
+  if step >= @size { return none }
   if step == @size - 1 { return @last }
   run = @runs[@run_at(step)]
+  source = try run.source
   var row: Int = run.row, next = run.first_step + 1
   while next <= step {
-    invariant run.first_step < next <= step + 1 and row == @picks[next - 1].row
+    invariant run.first_step < next <= step + 1 and row == row_of(@picks[next - 1])
 
     count = min(hops_in_word - next % hops_in_word, step + 1 - next)
     word = @hops_from(next)
 
-    prove every i in 0..count + 1 { @picks[next + i - 1].row == row + hop_total(word, i) - i }
+    prove every i in 0..count + 1 { row_of(@picks[next + i - 1]) == row + hop_total(word, i) - i }
     row += add_hops(word, count) - count
     next += count
   }
 
-  Pick { row, source: run.source }
+  Pick { row, source }
 }
 
 // Adds up a word's first hops, by counting each upper bit twice.
@@ -187,8 +189,8 @@ fn Track.run_at(self, step: Size) -> Size {
 // The step after the last of a run.
 pub fn Track.run_end(self, index: Size) -> Size { @runs.get(index + 1)?.first_step else @size }
 
-// Visits each step from `first` up to `end` that has a pick, with its row and its source.
-pub inline fn Track.visit(self, first: Size, end: Size, f: fn(Size, Int, Source)) {
+// Visits each step from `first` up to `end` that's below `size`, with its pick if it has one.
+pub inline fn Track.visit(self, first: Size, end: Size, f: fn(Size, Pick?)) {
   stop = min(end, @size)
   if first >= stop { return }
   var next = first, index = @run_at(first)
@@ -198,19 +200,21 @@ pub inline fn Track.visit(self, first: Size, end: Size, f: fn(Size, Int, Source)
       or index < @runs.size and @runs[index].first_step <= next < end_of_run(@runs, index, @size)
 
     run = @runs[index]
-    var row: Int = if next == run.first_step { run.row } else { @at(next).row }
-    prove @picks[next] == Pick { row, source: run.source }
-    f(next, row, run.source)
+    var row: Int = if next == run.first_step { run.row } else { row_of(@get(next)) }
+    prove @picks[next] == run.pick_in(row)
+    f(next, run.pick_in(row))
 
     next += 1
     run_stop = min(@run_end(index), end)
     while next < run_stop {
-      invariant first < next and run.first_step < next <= run_stop and row == @picks[next - 1].row
+      invariant first < next
+        and run.first_step < next <= run_stop
+        and row == row_of(@picks[next - 1])
 
       var word = @hops_from(next)
       word_end = min((next + 1).round_up(hops_in_word), run_stop)
       for step in next..word_end {
-        invariant row == @picks[step - 1].row
+        invariant row == row_of(@picks[step - 1])
         invariant every i in 0..word_end - step {
           hop_in(word, i) == hop_at(@words, @open_word, step + i)
         }
@@ -219,8 +223,8 @@ pub inline fn Track.visit(self, first: Size, end: Size, f: fn(Size, Int, Source)
         proof shift_drops_a_hop(word)
         row += Int(word & 3) - 1
         word >>= 2
-        prove @picks[step] == Pick { row, source: run.source }
-        f(step, row, run.source)
+        prove @picks[step] == run.pick_in(row)
+        f(step, run.pick_in(row))
       }
 
       next = word_end
@@ -230,9 +234,10 @@ pub inline fn Track.visit(self, first: Size, end: Size, f: fn(Size, Int, Source)
   }
 }
 
-// Visits the whole track in stretches that keep to one row, with each one's first and end steps.
+// Visits all the picks in stretches that keep to one row, with each one's first and end steps.
 pub inline fn Track.visit_stretches(self, f: fn(Size, Size, Int, Source)) {
   for index, run in @runs {
+    source = run.source else continue
     stop = @run_end(index)
     var first = run.first_step, row: Int = run.row, next = first + 1
     while next < stop {
@@ -242,7 +247,7 @@ pub inline fn Track.visit_stretches(self, f: fn(Size, Size, Int, Source)) {
       while changes != 0 {
         bit = masks.first_set_bit(changes)
         changes = masks.clear_first_set_bit(changes)
-        f(first, next + bit / 2, row, run.source)
+        f(first, next + bit / 2, row, source)
         first = next + bit / 2
         row += Int((word >> bit) & 3) - 1
       }
@@ -250,22 +255,44 @@ pub inline fn Track.visit_stretches(self, f: fn(Size, Size, Int, Source)) {
       next += count
     }
 
-    f(first, stop, row, run.source)
+    f(first, stop, row, source)
   }
 }
 
+// The pick, or none, at each step from `first` up to `end`.
+pub fn Track.between(self, first: Size, end: Size) -> List<Pick?> {
+  require first <= end
+  claim result.size == end - first
+  claim every i, pick in result { pick == pick_at(@picks, first + i) }
+
+  var picks = List<Pick?>.filled(end - first, none)
+  spec var done = first
+  @visit(first, end, (step, pick) => {
+    invariant first <= done and picks.size == end - first and every k in first..end {
+      picks[k - first] == if k < done { pick_at(@picks, k) } else { none }
+    }
+
+    prove step == done
+    picks[step - first] = pick
+    spec done += 1
+  })
+
+  picks
+}
+
+// The rows of the last `count` steps, which all have to have a pick.
 pub fn Track.last_rows(self, count: Size) -> List<Size> {
   claim result.size == min(count, @size)
-  claim every i, row in result { row == @picks[@size - result.size + i].row }
+  claim every i, row in result { @picks[@size - result.size + i]?.row == row }
 
   first = max(@size - count, 0)
   var rows = List<Size>.filled(@size - first, 0)
   spec var done = first
-  @visit(first, @size, (step, row, _) => {
-    invariant every k in first..done { rows[k - first] == @picks[k].row }
+  @visit(first, @size, (step, pick) => {
+    invariant every k in first..done { @picks[k]?.row == rows[k - first] }
 
     prove step == done
-    rows[step - first] = row
+    rows[step - first] = pick?.row else panic("a trail has no holes")
     spec done += 1
   })
 

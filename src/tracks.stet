@@ -1,9 +1,9 @@
 // The depths of the layers on one side of the drill site. Nothing else can add a depth, so the
 // rules here hold whatever the follower proposes.
 import ./bands { Band }
-import ./track { Pick, Track }
+import ./track { Pick, Track, pick_at }
 
-// The furthest step that any layer has got to, and the deepest layer there.
+// No layer has got past this step. Those that are there are no lower than this layer and this row.
 data Front { step: Size, layer: Size, row: Size }
 
 // Echoes mostly come a step at a time and from the top down. Then no other layer can be in the way.
@@ -11,7 +11,7 @@ inline fn Front.is_passed_by(self, step: Size, layer: Size, row: Size) -> Bool {
   if step == @step { layer > @layer and row > @row } else { step > @step }
 }
 
-// Layers are numbered from the top. A layer's track has no holes, and stops where the layer does.
+// Layers are numbered from the top. A layer's track stops at its last depth.
 pub type Tracks {
   pub readonly max_gap: Size,
   pub readonly layers: List<Track>,
@@ -22,17 +22,17 @@ pub type Tracks {
 }
   claim are_in_order(@layers)
   claim every track in @layers { has_only_short_gaps(track.picks, @max_gap) }
-  claim @layers.is_empty() or is_front(@layers, @front)
+  claim is_front(@layers, @front)
   claim @marks.size == @layers.size
     and every layer, track in @layers { has_honest_labels(track.picks, @marks[layer], @found) }
 
 // Only the mark, and a band at its own step, pass for more than a guess.
-pub spec fn has_honest_labels(picks: [Pick], mark: Int, found: [[Band]]) -> Bool {
+pub spec fn has_honest_labels(picks: [Pick?], mark: Int, found: [[Band]]) -> Bool {
   every step, pick in picks {
-    match pick.source {
-      :marked => step == 0 and pick.row == mark
-      :traced => has_band(found, step, pick.row)
-      :bridged => true
+    match pick {
+      some(Pick { row, source: :marked }) => step == 0 and row == mark
+      some(Pick { row, source: :traced }) => has_band(found, step, row)
+      else => true
     }
   }
 }
@@ -50,8 +50,9 @@ pub spec fn grows(before: [Track], after: [Track]) -> Bool {
 }
 
 pub spec fn have_same_picks(before: [Track], after: [Track], step: Int) -> Bool {
-  after.size == before.size
-    and every layer, track in before { after[layer].picks.get(step) == track.picks.get(step) }
+  after.size == before.size and every layer, track in before {
+    pick_at(after[layer].picks, step) == pick_at(track.picks, step)
+  }
 }
 
 // Whether nothing but the depths has changed.
@@ -63,38 +64,43 @@ pub spec fn Tracks.is_like(self, before: Tracks) -> Bool {
 }
 
 spec fn is_front(layers: [Track], front: Front) -> Bool {
-  front.layer < layers.size
-    and layers[front.layer].size == front.step + 1
-    and layers[front.layer].last.row == front.row
-    and every other in 0..layers.size {
-      layers[other].size <= front.step + Int(other <= front.layer)
-    }
+  every layer, track in layers {
+    track.size <= front.step + Int(layer <= front.layer)
+      and (pick_at(track.picks, front.step)?.row else 0) <= front.row
+  }
 }
 
 pub spec fn are_in_order(layers: [Track]) -> Bool {
   every lower in 0..layers.size {
     every upper in 0..lower {
       every step in 0..min(layers[upper].size, layers[lower].size) {
-        layers[upper].picks[step].row < layers[lower].picks[step].row
+        if layers[upper].picks[step] is some(above) and layers[lower].picks[step] is some(below) {
+          above.row < below.row
+        }
       }
     }
   }
 }
 
+pub spec fn is_sure(pick: Pick?) -> Bool { pick?.source is some(:marked | :traced) }
+
 // Each run of guesses has a mark or an echo at both ends, and is at most `max_gap` long.
-pub spec fn has_only_short_gaps(picks: [Pick], max_gap: Int) -> Bool {
-  picks.size > 0
-    and picks[0].source == :marked
-    and picks[picks.size - 1].source != :bridged
-    and every start in 0..picks.size - max_gap {
-      any step in start..=start + max_gap { picks[step].source != :bridged }
+pub spec fn has_only_short_gaps(picks: [Pick?], max_gap: Int) -> Bool {
+  every step, pick in picks {
+    if pick?.source == :bridged {
+      pick_at(picks, step - 1) is not none
+        and pick_at(picks, step + 1) is not none
+        and (any before in step - max_gap..step { is_sure(pick_at(picks, before)) })
+        and any after in step + 1..step + max_gap + 1 { is_sure(pick_at(picks, after)) }
     }
+  }
 }
 
-pub proof fn gap_is_short(picks: [Pick], max_gap: Size, first: Int, last: Int) {
+pub proof fn gap_is_short(picks: [Pick?], max_gap: Size, first: Int, last: Int) {
   require has_only_short_gaps(picks, max_gap), 0 <= first <= last
-  require every step in first..last + 1 { picks.get(step)?.source == :bridged }
-  claim last + 1 - first <= max_gap and last + 1 < picks.size
+  require every step in first..last + 1 { pick_at(picks, step)?.source == :bridged }
+  claim last + 1 - first <= max_gap
+  claim pick_at(picks, first - 1) is not none and pick_at(picks, last + 1) is not none
 }
 
 pub fn go_down(marks: [Size]) -> Bool {
@@ -110,11 +116,11 @@ pub fn Tracks.new(marks: [Size], max_gap: Size, steps: Size = 0) -> Tracks {
 
   claim result.max_gap == max_gap and result.marks == marks and result.found.is_empty()
   claim every layer, track in result.layers {
-    track.picks == [Pick { row: marks[layer], source: :marked }]
+    track.picks == [some(Pick { row: marks[layer], source: :marked })]
   }
 
   front = Front { step: 0, layer: max(marks.size - 1, 0), row: marks.last() else 0 }
-  layers = marks.map(row => Track(row, steps))
+  layers = marks.map(row => Track(Pick { row, source: :marked }, steps))
   Tracks { max_gap, layers, front, marks: proof_only(marks), found: proof_only([]) }
 }
 
@@ -129,9 +135,8 @@ pub fn Tracks.note_bands(edit self, more: ProofOnly<List<List<Band>>>) {
 // Whether a layer at this row would be below all the upper layers, and above all the lower ones.
 pub spec fn fits(layers: [Track], layer: Int, step: Int, row: Int) -> Bool {
   every other in 0..layers.size {
-    if 0 <= step < layers[other].size {
-      (other >= layer or layers[other].picks[step].row < row)
-        and (other <= layer or row < layers[other].picks[step].row)
+    if pick_at(layers[other].picks, step) is some(pick) {
+      (other >= layer or pick.row < row) and (other <= layer or row < pick.row)
     }
   }
 }
@@ -140,29 +145,29 @@ pub fn Tracks.has_room(self, layer: Size, step: Size, row: Int) -> Bool {
   require layer < @layers.size
   claim result == fits(@layers, layer, step, row)
 
-  // The layers are in order, so only the nearest on each side that has got this far needs a look.
+  // The layers are in order, so only the nearest on each side that has a depth here needs a look.
   for upper in reverse 0..layer {
-    if step >= @layers[upper].size { continue }
-    if @layers[upper].at(step).row >= row { return false }
+    above = @layers[upper].get(step) else continue
+    if above.row >= row { return false }
     break
   }
 
   for lower in layer + 1..@layers.size {
-    if step < @layers[lower].size { return row < @layers[lower].at(step).row }
+    if @layers[lower].get(step) is some(below) { return row < below.row }
   }
 
   true
 }
 
 // Whether `after` is `before`, then `gap` bridged picks, and then an echo at `row`.
-pub spec fn is_continued(before: [Pick], after: [Pick], gap: Int, row: Int) -> Bool {
+pub spec fn is_continued(before: [Pick?], after: [Pick?], gap: Int, row: Int) -> Bool {
   after.size == before.size + gap + 1 and every step in 0..after.size {
     if step < before.size {
       after[step] == before[step]
     } else if step < before.size + gap {
-      after[step].source == :bridged
+      after[step]?.source == :bridged
     } else {
-      after[step].source == :traced and after[step].row == row
+      after[step]?.source == :traced and after[step]?.row == row
     }
   }
 }
@@ -177,7 +182,7 @@ pub spec fn can_continue(layers: [Track], layer: Size, bridge: [Size], row: Int)
 // Continues a layer with the guessed rows in `bridge`, and then an echo at `row`. Returns false,
 // and adds nothing, if any of them would touch or cross another layer.
 pub fn Tracks.extend(edit self, layer: Size, bridge: [Size], row: Size) -> Bool {
-  require layer < @layers.size, bridge.size <= @max_gap
+  require layer < @layers.size, bridge.size <= @max_gap, @layers[layer].last is not none
   proved require has_band(@found, @layers[layer].size + bridge.size, row)
   claim @is_like(old self) and grows(old @layers, @layers)
   claim every other in 0..@layers.size {
@@ -210,8 +215,9 @@ pub fn Tracks.extend(edit self, layer: Size, bridge: [Size], row: Size) -> Bool 
 
 inline fn append(edit track: Track, bridge: [Size], row: Size, max_gap: ProofOnly<Size>) {
   proved require has_only_short_gaps(track.picks, max_gap) and bridge.size <= max_gap
+  proved require track.last is not none
   claim is_continued(old track.picks, track.picks, bridge.size, row)
-  claim every i, guess in bridge { track.picks[old track.size + i].row == guess }
+  claim every i, guess in bridge { track.picks[old track.size + i]?.row == guess }
   claim has_only_short_gaps(track.picks, max_gap)
 
   for guess in bridge { track.push(Pick { row: guess, source: :bridged }) }
@@ -219,9 +225,10 @@ inline fn append(edit track: Track, bridge: [Size], row: Size, max_gap: ProofOnl
   track.push(Pick { row, source: :traced })
 }
 
-proof fn keeps_gaps_short(before: [Pick], after: [Pick], gap: Int, row: Int, max_gap: Int) {
+proof fn keeps_gaps_short(before: [Pick?], after: [Pick?], gap: Int, row: Int, max_gap: Int) {
   require 0 <= gap <= max_gap,
     has_only_short_gaps(before, max_gap),
+    pick_at(before, before.size - 1) is not none,
     is_continued(before, after, gap, row)
   claim has_only_short_gaps(after, max_gap)
 }

@@ -1,4 +1,4 @@
-fn listed(picks: Track) -> List<Pick> { List.filled_by(picks.size, step => picks.at(step)) }
+fn listed(picks: Track) -> List<Pick> { picks.between(0, picks.size).filter_map(pick => pick) }
 
 test "a bridge is labeled, and ends at an echo" {
   var tracks = Tracks.new([5], 2)

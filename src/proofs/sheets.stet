@@ -115,7 +115,7 @@ proof fn cells_spell_entries(cells: [Cell], scale: Scale, codes: [Int], wanted: 
 }
 
 spec fn depth_code(track: Track, drill: Int, column: Int) -> Int {
-  code_of(track.picks.get((column - drill).abs()).map(pick => (Int(pick.row), pick.source)))
+  code_of(pick_at(track.picks, (column - drill).abs()).map(pick => (Int(pick.row), pick.source)))
 }
 
 spec fn thickness_code(upper: Int, lower: Int) -> Int {

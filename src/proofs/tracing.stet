@@ -13,7 +13,7 @@ proof fn true_of_route(tracing: Tracing, place: Place, direction: Direction) {
 
 // Whether a layer's pick at this step is guessed or missing.
 spec fn needs_look(track: Track, step: Int) -> Bool {
-  step >= 0 and track.picks.get(step)?.source is none | some(:bridged)
+  step >= 0 and pick_at(track.picks, step)?.source is none | some(:bridged)
 }
 
 spec fn step_of(column: Int, drill: Int, direction: Direction) -> Int {
@@ -26,7 +26,7 @@ spec fn is_true(place: Place, side: Side, drill: Int, direction: Direction) -> B
     and place.first_column <= place.last_column
     and every column in place.first_column..place.last_column + 1 {
       step = step_of(column, drill, direction)
-      source = side.tracks.layers[place.layer].picks.get(step)?.source
+      source = pick_at(side.tracks.layers[place.layer].picks, step)?.source
       0 < step < side.tracks.found.size and match place.issue {
         :bridged => source == :bridged
         :lost(loss) => source is none and side.losses[place.layer] == loss
