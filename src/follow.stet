@@ -48,8 +48,9 @@ pub spec fn explains(loss: Loss?, missing: Int, max_gap: Int) -> Bool {
 // A layer that hasn't been lost yet.
 data Follower {
   layer: Size,
-  position: Int,   // where it's expected in the next column
-  last_row: Size,  // that of its last echo, or of its mark
+  first_step: Size,  // that of the mark that it set out from
+  position: Int,     // where it's expected in the next column
+  last_row: Size,    // that of its last echo, or of its mark
   tilt: Int,
   opening: Opening?,
   usual_brightness: Int = 0,
@@ -108,28 +109,7 @@ pub fn Walk.new(
 
   first_column = route.site().0
   site = Lookout { found, column: route.drill_column - first_column, sign: direction.sign }
-  column_bands = found[site.column]
-  var followers = List.filled_by(marks.size, layer => {
-    position = marks[layer] * fine
-    opening = course.opening(site, marks, layer, limits.max_gap, limits.search)
-    tilt = opening.map(seen => direction.sign * seen.tilt) else nearby_tilt(column_bands, position)
-    Follower { layer, position, last_row: marks[layer], tilt: tilt else 0, opening }
-  })
-
-  // A mark may be off by the whole search, so its echo is chosen from this column alone.
-  at_marks = Lookout { ..site, found: found[site.column..site.column + 1], column: 0 }
-  var cursor: Size = 0
-  for i, edit follower in followers {
-    upper = marks.get(i - 1).map(row => row * fine) else -nowhere
-    lower = marks.get(i + 1).map(row => row * fine) else nowhere
-    if follower.choose(upper, lower, at_marks, edit cursor, limits.search) is some(band) {
-      follower.last_row = band.row()
-      follower.learn_brightness(band)
-    }
-
-    follower.position += direction.sign * follower.tilt
-  }
-
+  followers = List.filled_by(marks.size, layer => Follower(layer, 0, site, marks, layer, limits))
   var tracks = Tracks.new(marks, limits.max_gap, route.last_step(direction))
   tracks.note_bands(proof_only(outward(found, route.drill_column - first_column, direction)))
   losses = List<Loss?>.filled(marks.size, none)
@@ -594,6 +574,44 @@ simd fn cruise(
   scan = Scan { follower: i, band: cursor, upper }
 }
 
+// A layer that sets out from `marks[own]`. Those are the sure rows in the site's column.
+fn Follower.new(
+  layer: Size,
+  step: Size,
+  site: Lookout,
+  marks: [Size],
+  own: Size,
+  limits: Limits,
+) -> Follower {
+  claim result.layer == layer and result.course.is_empty() and result.loss is none
+
+  position = marks[own] * fine
+  opening = course.opening(site, marks, own, limits.max_gap, limits.search)
+  tilt =
+    opening.map(seen => site.sign * seen.tilt) else nearby_tilt(site.found[site.column], position)
+  var follower = Follower {
+    layer,
+    first_step: step,
+    position,
+    last_row: marks[own],
+    tilt: tilt else 0,
+    opening,
+  }
+
+  // A mark may be off by the whole search, so its echo is chosen from this column alone.
+  at_marks = Lookout { ..site, found: site.found[site.column..site.column + 1], column: 0 }
+  upper = marks.get(own - 1).map(row => row * fine) else -nowhere
+  lower = marks.get(own + 1).map(row => row * fine) else nowhere
+  var cursor: Size = 0
+  if follower.choose(upper, lower, at_marks, edit cursor, limits.search) is some(band) {
+    follower.last_row = band.row()
+    follower.learn_brightness(band)
+  }
+
+  follower.position += site.sign * follower.tilt
+  follower
+}
+
 // Returns the nearest band that can be this layer's echo, or the upper of two that are as near.
 // Smoothing blurs the edge of a fade, and half the usual brightness is where that edge really is.
 // `upper` and `lower` are where its neighbors are expected, and the search starts from `cursor`.
@@ -703,7 +721,13 @@ inline fn Follower.bridge_to(self, band: Band, lookout: Lookout, rows: Size) -> 
     (result is not none) == every i in 0..@course.size { 0 <= @bent_row(i, miss) < rows }
   }
 
-  miss = if @course.is_empty() { 0 } else { @miss(band, lookout) }
+  @bent_course(if @course.is_empty() { 0 } else { @miss(band, lookout) }, rows)
+}
+
+inline fn Follower.bent_course(self, miss: Int, rows: Size) -> List<Size>? {
+  claim if result is some(bridge) { bridge.size == @course.size }
+  claim (result is not none) == every i in 0..@course.size { 0 <= @bent_row(i, miss) < rows }
+
   var bridge = List<Size>()
   for i, position in @course {
     row = nearest_row(position + miss * (i + 1) / (@course.size + 1))
@@ -756,7 +780,8 @@ fn Follower.set_course(edit self, lookout: Lookout, tracks: Tracks, search: u8) 
   (brightness, max_gap) = (@brightness(), tracks.max_gap)
   expected = Line { start: @position, tilt: lookout.sign * @tilt }
   if @course.is_empty() {
-    @trail = Trail(tracks.layers[@layer].last_rows(course.longest_span))
+    picks = tracks.layers[@layer]
+    @trail = Trail(picks.last_rows(min(picks.size - @first_step, course.longest_span)))
     aim = course.straight_on(expected, @trail.rows, @opening, max_gap)
     @trail.across =
       course.straight_across(lookout, aim, @trail.rows, @last_row, brightness, max_gap, search)
