@@ -19,7 +19,6 @@ type Cell = [u8; cell_size]
 
 // A cell's code is 4 times its rows, plus 1 to 3 for its source. 0 is the code of an empty one.
 const kinds = 4
-const bridged_kind = Int(Source.bridged) + 1
 
 const longest_start = 48  // A line's column and distance, and its newline, fit in this.
 
@@ -327,7 +326,7 @@ fn fill_depths(
   })
 }
 
-// A thickness is bridged if the upper depth is, and otherwise has the lower one's source.
+// A thickness has the less sure of its depths' sources, which is the one with the greater code.
 // A line's last is left unused, since it runs from the bottom of one column to the top of the next.
 simd fn subtract(depths: [Int], edit thicknesses: [Int]) {
   claim every i in 0..depths.size - 1 {
@@ -339,7 +338,7 @@ simd fn subtract(depths: [Int], edit thicknesses: [Int]) {
   edit codes = thicknesses[..lowers.size]
   for i in 0..lowers.size {
     (upper, lower) = (uppers[i], lowers[i])
-    kind = if upper & 3 == bridged_kind { bridged_kind } else { lower & 3 }
+    kind = max(upper & 3, lower & 3)
     rows = (lower >> 2) - (upper >> 2)
     codes[i] = if (upper == 0) | (lower == 0) { 0 } else { rows * kinds + kind }
   }

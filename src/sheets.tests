@@ -67,6 +67,20 @@ test "thicknesses have a line for each column" {
     """
 }
 
+test "a thickness is marked only if both depths are, and bridged if either is" {
+  (upper, lower, expected) = each(
+    (Source.marked, Source.marked, Source.marked),
+    (Source.marked, Source.traced, Source.traced),
+    (Source.traced, Source.marked, Source.traced),
+    (Source.marked, Source.bridged, Source.bridged),
+    (Source.bridged, Source.marked, Source.bridged),
+  )
+
+  var thicknesses = [0; 2]
+  subtract([code(2, upper), code(9, lower)], edit thicknesses)
+  expect thicknesses[0] == code(7, expected)
+}
+
 // Layers that jitter and flicker, and are lost now and then.
 fn check_against_plain(seed: Int, layers: Size, columns: Size, drill: Size, scale: Scale) {
   var rng = random.new(seed)

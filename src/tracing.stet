@@ -231,10 +231,15 @@ pub fn Tracing.extent(self, layer: Size) -> (Size, Size) {
 
 pub data Thickness { rows: Int, source: Source }
 
-// A thickness is bridged if either depth is.
+// A thickness is bridged if either depth is, and only marked if both are.
 pub spec fn between(upper: Pick?, lower: Pick?) -> Thickness? {
   (above, below) = (try upper, try lower)
-  source = if above.source is :bridged { above.source } else { below.source }
+  source: Source = match (above.source, below.source) {
+    (:bridged, _) | (_, :bridged) => :bridged
+    (:marked, :marked) => :marked
+    else => :traced
+  }
+
   Thickness { rows: below.row - above.row, source }
 }
 
@@ -247,7 +252,12 @@ pub fn Tracing.thickness(self, layer: Size, column: Size) -> Thickness? {
 
   upper = try @pick(layer, column)
   lower = try @pick(layer + 1, column)
-  source = if upper.source is :bridged { upper.source } else { lower.source }
+  source = if upper.source is :bridged or lower.source is :marked {
+    upper.source
+  } else {
+    lower.source
+  }
+
   Thickness { rows: lower.row - upper.row, source }
 }
 

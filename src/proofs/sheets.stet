@@ -119,7 +119,7 @@ spec fn depth_code(track: Track, drill: Int, column: Int) -> Int {
 }
 
 spec fn thickness_code(upper: Int, lower: Int) -> Int {
-  kind = if upper.floor_mod(kinds) == bridged_kind { bridged_kind } else { lower.floor_mod(kinds) }
+  kind = max(upper.floor_mod(kinds), lower.floor_mod(kinds))
   if upper == 0 or lower == 0 {
     0
   } else {
