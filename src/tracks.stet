@@ -1,7 +1,10 @@
 // The depths of the layers on one side of the drill site. Nothing else can add a depth, so the
 // rules here hold whatever the follower proposes.
 import ./bands { Band }
-import ./track { Pick, Track, pick_at }
+import ./track { Pick, Source, Track, pick_at }
+
+// A tie, as it's seen from the drill site.
+pub data Pin { layer: Size, step: Size, row: Size }
 
 // No layer has got past this step. Those that are there are no lower than this layer and this row.
 data Front { step: Size, layer: Size, row: Size }
@@ -11,28 +14,70 @@ inline fn Front.is_passed_by(self, step: Size, layer: Size, row: Size) -> Bool {
   if step == @step { layer > @layer and row > @row } else { step > @step }
 }
 
+fn Front.with_depth(self, step: Size, layer: Size, row: Size) -> Front {
+  if step > @step { return Front { step, layer, row } }
+  if step < @step {
+    self
+  } else {
+    Front { step, layer: max(layer, @layer), row: max(row, @row) }
+  }
+}
+
 // Layers are numbered from the top. A layer's track stops at its last depth.
 pub type Tracks {
   pub readonly max_gap: Size,
   pub readonly layers: List<Track>,
   front: Front,
   pub readonly marks: ProofOnly<List<Size>>,
+  pub readonly pins: ProofOnly<List<Pin>>,  // those that have been placed
   // the bands at each step, as far as they've come
   pub readonly found: ProofOnly<List<List<Band>>>,
 }
   claim are_in_order(@layers)
   claim every track in @layers { has_only_short_gaps(track.picks, @max_gap) }
   claim is_front(@layers, @front)
+  claim every track in @layers { is_anchored(track.picks) }
+  claim every track in @layers { track.size == 1 or track.last is not none }
   claim @marks.size == @layers.size
-    and every layer, track in @layers { has_honest_labels(track.picks, @marks[layer], @found) }
+    and every layer, row in @marks { has_pin(@layers, Pin { layer, step: 0, row }) }
+  claim every pin in @pins { has_pin(@layers, pin) }
+  claim every layer, track in @layers {
+    has_honest_labels(track.picks, layer, @marks, @pins, @found)
+  }
 
-// Only the mark, and a band at its own step, pass for more than a guess.
-pub spec fn has_honest_labels(picks: [Pick?], mark: Int, found: [[Band]]) -> Bool {
+pub spec fn has_pin(layers: [Track], pin: Pin) -> Bool {
+  pin.layer < layers.size
+    and pick_at(layers[pin.layer].picks, pin.step) == Pick { row: pin.row, source: :marked }
+}
+
+// Only the mark, a tie, and a band at its own step, pass for more than a guess.
+pub spec fn has_honest_labels(
+  picks: [Pick?],
+  layer: Int,
+  marks: [Size],
+  pins: [Pin],
+  found: [[Band]],
+) -> Bool {
   every step, pick in picks {
     match pick {
-      some(Pick { row, source: :marked }) => step == 0 and row == mark
+      some(Pick { row, source: :marked }) => step == 0 and marks.get(layer) == row
+        or any pin in pins { pin.layer == layer and pin.step == step and pin.row == row }
       some(Pick { row, source: :traced }) => has_band(found, step, row)
       else => true
+    }
+  }
+}
+
+// Whether each unbroken stretch of depths has a mark or a tie in it.
+pub spec fn is_anchored(picks: [Pick?]) -> Bool {
+  opaque
+  every before in -1..picks.size {
+    every after in before + 1..picks.size + 1 {
+      if pick_at(picks, before) is none
+          and pick_at(picks, after) is none
+          and any step in before + 1..after { picks[step] is not none } {
+        any step in before + 1..after { picks[step]?.source == :marked }
+      }
     }
   }
 }
@@ -60,6 +105,7 @@ pub spec fn Tracks.is_like(self, before: Tracks) -> Bool {
   @max_gap == before.max_gap
     and @layers.size == before.layers.size
     and @marks == before.marks
+    and @pins == before.pins
     and @found == before.found
 }
 
@@ -115,19 +161,28 @@ pub fn Tracks.new(marks: [Size], max_gap: Size, steps: Size = 0) -> Tracks {
   }
 
   claim result.max_gap == max_gap and result.marks == marks and result.found.is_empty()
+  claim result.pins.is_empty()
   claim every layer, track in result.layers {
     track.picks == [some(Pick { row: marks[layer], source: :marked })]
   }
 
   front = Front { step: 0, layer: max(marks.size - 1, 0), row: marks.last() else 0 }
   layers = marks.map(row => Track(Pick { row, source: :marked }, steps))
-  Tracks { max_gap, layers, front, marks: proof_only(marks), found: proof_only([]) }
+  Tracks {
+    max_gap,
+    layers,
+    front,
+    marks: proof_only(marks),
+    pins: proof_only([]),
+    found: proof_only([]),
+  }
 }
 
 // Notes the bands at the next steps, for proofs alone.
 pub fn Tracks.note_bands(edit self, more: ProofOnly<List<List<Band>>>) {
   claim @found == old @found + more
   claim @max_gap == old @max_gap and @marks == old @marks and identical(@layers, old @layers)
+  claim @pins == old @pins
 
   @found = proof_only(@found + more)
 }
@@ -195,6 +250,20 @@ pub fn Tracks.extend(edit self, layer: Size, bridge: [Size], row: Size) -> Bool 
 
   claim result == can_continue(old @layers, layer, bridge, row)
 
+  if not @has_room_for(layer, bridge) { return false }
+  step = @layers[layer].size + bridge.size
+  if not (@front.is_passed_by(step, layer, row) or @has_room(layer, step, row)) { return false }
+
+  @front = @front.with_depth(step, layer, row)
+  append(edit @layers[layer], bridge, Pick { row, source: :traced }, proof_only(@max_gap))
+  true
+}
+
+// Whether these rows, in the layer's next steps, would keep clear of the other layers.
+pub inline fn Tracks.has_room_for(self, layer: Size, bridge: [Size]) -> Bool {
+  require layer < @layers.size
+  claim result == every i, guess in bridge { fits(@layers, layer, @layers[layer].size + i, guess) }
+
   start = @layers[layer].size
   for i, guess in bridge {
     invariant every done in 0..i { fits(@layers, layer, start + done, bridge[done]) }
@@ -202,27 +271,52 @@ pub fn Tracks.extend(edit self, layer: Size, bridge: [Size], row: Size) -> Bool 
     if not @has_room(layer, start + i, guess) { return false }
   }
 
-  step = start + bridge.size
-  if @front.is_passed_by(step, layer, row) {
-    @front = Front { step, layer, row }
-  } else if not @has_room(layer, step, row) {
-    return false
-  }
-
-  append(edit @layers[layer], bridge, row, proof_only(@max_gap))
   true
 }
 
-inline fn append(edit track: Track, bridge: [Size], row: Size, max_gap: ProofOnly<Size>) {
+// Gives a layer a tie's depth. The steps before that get the guessed rows in `bridge`, or stay
+// empty if it has none.
+pub fn Tracks.tie(edit self, pin: Pin, bridge: [Size]) {
+  require pin.layer < @layers.size, @layers[pin.layer].size <= pin.step
+  require @has_room(pin.layer, pin.step, pin.row), @has_room_for(pin.layer, bridge)
+  require bridge.is_empty()
+    or bridge.size == pin.step - @layers[pin.layer].size
+      and bridge.size <= @max_gap
+      and @layers[pin.layer].last is not none
+  claim @pins == old @pins + [pin] and @layers[pin.layer].size == pin.step + 1
+  claim @max_gap == old @max_gap and @marks == old @marks and @found == old @found
+  claim grows(old @layers, @layers)
+  claim every other in 0..@layers.size {
+    other == pin.layer or identical(@layers[other], (old @layers)[other])
+  }
+
+  claim every step in (old @layers)[pin.layer].size..pin.step {
+    @layers[pin.layer].picks[step]?.source
+      == if bridge.is_empty() { none } else { some(Source.bridged) }
+  }
+
+  edit track = @layers[pin.layer]
+  while track.size + bridge.size < pin.step { track.push(none) }
+
+  append(edit track, bridge, Pick { row: pin.row, source: :marked }, proof_only(@max_gap))
+  @front = @front.with_depth(pin.step, pin.layer, pin.row)
+  @pins = proof_only(@pins + [pin])
+}
+
+inline fn append(edit track: Track, bridge: [Size], end: Pick, max_gap: ProofOnly<Size>) {
   proved require has_only_short_gaps(track.picks, max_gap) and bridge.size <= max_gap
-  proved require track.last is not none
-  claim is_continued(old track.picks, track.picks, bridge.size, row)
-  claim every i, guess in bridge { track.picks[old track.size + i]?.row == guess }
+  proved require end.source != :bridged and (bridge.is_empty() or track.last is not none)
+  claim track.size == old track.size + bridge.size + 1 and track.last == end
+  claim every step, pick in old track.picks { track.picks[step] == pick }
+  claim every i, row in bridge {
+    track.picks[old track.size + i] == Pick { row, source: :bridged }
+  }
+
   claim has_only_short_gaps(track.picks, max_gap)
 
   for guess in bridge { track.push(Pick { row: guess, source: :bridged }) }
 
-  track.push(Pick { row, source: :traced })
+  track.push(end)
 }
 
 proof fn keeps_gaps_short(before: [Pick?], after: [Pick?], gap: Int, row: Int, max_gap: Int) {

@@ -18,6 +18,18 @@ test "a layer can't touch another, even past one that has ended" {
   expect not tracks.extend(1, [], 4)
 }
 
+test "a tie comes after a bridge or a hole, and other layers can pass through the hole" {
+  var tracks = Tracks.new([2, 4], 2)
+  tracks.tie(Pin { layer: 0, step: 2, row: 2 }, [3])
+  tracks.tie(Pin { layer: 0, step: 5, row: 6 }, [])
+  expect tracks.layers[0].between(0, 6).map(pick => pick?.source.name else "-").join(" ")
+    == "marked bridged marked - - marked"
+  expect not tracks.has_room_for(1, [3])
+  expect tracks.extend(1, [4, 3], 1) and tracks.extend(1, [], 0)
+  expect not tracks.try_hop(1, 1) and not tracks.extend(1, [], 6)
+  expect tracks.extend(1, [], 7)
+}
+
 type Layer = Int where 0 <= it < 4
 type Row = Int where 0 <= it < 8
 
