@@ -1,5 +1,5 @@
 // Follows the marked layers from band to band, on one side of the drill site.
-part follow_rules, proofs/follow
+part follow_rules, follow_ties, proofs/follow
 
 import ./bands { Band, are_sorted }
 import ./course { Opening, Trail }
@@ -7,7 +7,7 @@ import ./lines { Line, fine }
 import ./strands { Lookout, bands_near }
 import ./track { Track }
 import ./tracks {
-  Tracks, can_continue, fits, go_down, grows, has_band, have_same_picks, is_continued,
+  Pin, Tracks, can_continue, fits, go_down, grows, has_band, have_same_picks, is_continued,
 }
 
 const tilt_memory = 4         // A layer's tilt is averaged over about this many columns,
@@ -28,9 +28,14 @@ pub table Direction | sign: Int {
 // Why a layer stops before the route does.
 pub type Loss = faded | too_close | left_profile | unconfirmed
 
-// A finished walk. `losses` has none for a layer that reaches the end of the route.
-pub type Side { pub readonly tracks: Tracks, pub readonly losses: List<Loss?> }
-  claim @losses.size == @tracks.layers.size
+// A finished walk. `losses` has none for a layer that reaches the end of the route, and `landings`
+// has each layer's ties, going outward.
+pub type Side {
+  pub readonly tracks: Tracks,
+  pub readonly losses: List<Loss?>,
+  pub readonly landings: List<List<Landing>>,
+}
+  claim @losses.size == @tracks.layers.size and @landings.size == @losses.size
   claim every layer, track in @tracks.layers {
     explains(@losses[layer], @tracks.found.size - track.size, @tracks.max_gap)
   }
@@ -48,7 +53,7 @@ pub spec fn explains(loss: Loss?, missing: Int, max_gap: Int) -> Bool {
 // A layer that hasn't been lost yet.
 data Follower {
   layer: Size,
-  first_step: Size,  // that of the mark that it set out from
+  first_step: Size,  // that of the mark or tie that it set out from
   position: Int,     // where it's expected in the next column
   last_row: Size,    // that of its last echo, or of its mark
   tilt: Int,
@@ -78,6 +83,9 @@ pub type Walk {
   pub readonly direction: Direction,
   pub readonly limits: Limits,
   pub readonly tracks: Tracks,
+  pub readonly pins: List<Pin>,
+  next_pin: Size = 0,
+  landings: List<List<Landing>>,
   losses: List<Loss?>,
   followers: List<Follower>,
   found: List<List<Band>>,
@@ -85,6 +93,8 @@ pub type Walk {
   step: Size = 0,
 }
   claim @tracks.max_gap == @limits.max_gap and @losses.size == @tracks.layers.size
+  claim @landings.size == @losses.size
+  claim @next_pin <= @pins.size and @tracks.pins == @pins[..@next_pin]
   claim @step < @tracks.found.size <= @route.last_step(@direction) + 1
   claim is_window(@found, @route.drill_column - @first_column, @direction, @tracks.found)
   claim are_in_step(@followers, @tracks, @step) and are_accounted_for(@followers, @losses)
@@ -95,15 +105,18 @@ pub type Walk {
   }
 
 // `found` has the bands of the route's site, and `marks` has each layer's row at the drill site.
+// `pins` go outward, and from the top down.
 pub fn Walk.new(
   take found: List<List<Band>>,
   route: Route,
   marks: [Size],
+  take pins: List<Pin>,
   direction: Direction,
   limits: Limits,
 ) -> Walk {
   require go_down(marks), found.size == route.site().1 - route.site().0
   claim result.route == route and result.direction == direction and result.limits == limits
+  claim result.pins == old pins
   claim result.tracks.marks == marks and result.tracks.max_gap == limits.max_gap
   claim result.tracks.found == outward(found, route.drill_column - route.site().0, direction)
 
@@ -113,7 +126,20 @@ pub fn Walk.new(
   var tracks = Tracks.new(marks, limits.max_gap, route.last_step(direction))
   tracks.note_bands(proof_only(outward(found, route.drill_column - first_column, direction)))
   losses = List<Loss?>.filled(marks.size, none)
-  var walk = Walk { route, direction, limits, tracks, losses, followers, found, first_column }
+  landings = List.filled(marks.size, List<Landing>())
+  var walk = Walk {
+    route,
+    direction,
+    limits,
+    tracks,
+    pins,
+    landings,
+    losses,
+    followers,
+    found,
+    first_column,
+  }
+
   walk.advance()
   walk
 }
@@ -146,7 +172,7 @@ pub fn Walk.add(edit self, first: Size, take strip: List<List<Band>>) {
   @advance()
 }
 
-// Whether every layer has the pick at this step that it will always have, or never will have one.
+// Whether every layer has the pick at this step that the walk will leave it with, or won't get one.
 pub spec fn Walk.is_settled(self, step: Int) -> Bool {
   0 <= step <= @step
     and (@step == @route.last_step(@direction)
@@ -158,6 +184,7 @@ pub spec fn Walk.is_like(self, before: Walk) -> Bool {
   @route == before.route
     and @direction == before.direction
     and @limits == before.limits
+    and @pins == before.pins
     and @tracks.marks == before.tracks.marks
     and @tracks.max_gap == before.tracks.max_gap
     and every step in 0..before.step + 1 {
@@ -187,11 +214,11 @@ pub fn Walk.settled_steps(self) -> Size {
 
 // A layer that's still in a gap at the end of the route is lost.
 pub fn Walk.into_side(take self) -> Side {
-  require @is_done()
-  claim identical(result.tracks, old @tracks)
+  require @is_done(), @next_pin == @pins.size
+  claim identical(result.tracks, old @tracks) and result.tracks.pins == old @pins
   claim result.tracks.found.size == (old @route).last_step(old @direction) + 1
 
-  Walk { tracks, followers, losses, .. } = take self
+  Walk { tracks, followers, losses, landings, .. } = take self
   spec before = losses
   var ends = losses
   for i, follower in followers {
@@ -207,7 +234,7 @@ pub fn Walk.into_side(take self) -> Side {
     if not follower.course.is_empty() { ends[follower.layer] = :unconfirmed }
   }
 
-  Side { tracks, losses: ends }
+  Side { tracks, losses: ends, landings }
 }
 
 // Takes each step from which all that's in sight has been found.
@@ -218,7 +245,9 @@ fn Walk.advance(edit self) {
   last_found = if @direction is :forward { @found.size - 1 - drill } else { drill }
   last = if last_found == @last_step() { last_found } else { last_found - course.sight }
   var faded = List<Size>()
-  while @step < last { @take_step(edit faded) }
+  while @step < last {
+    if @pins.get(@next_pin)?.step == @step + 1 { @take_tied_step() } else { @take_step(edit faded) }
+  }
 
   // A faded layer looks around from where its gap began, too.
   oldest = drill + @direction.sign * (@settled_steps() - 1 - course.sight)

@@ -12,7 +12,7 @@ fn follow(
   require drill_column < found.size <= course.sight, go_down(marks)
 
   route = Route { columns: found.size, rows, drill_column }
-  Walk(found.list(), route, marks, direction, limits).into_side()
+  Walk(found.list(), route, marks, [], direction, limits).into_side()
 }
 
 // Reads a drawing, with a line for each row. # is a level band, and + is one that's under half as

@@ -1,11 +1,15 @@
 // A plain version of the steps that README.md lists for following a layer. It keeps a grid of
 // depths, looks at every band and every layer each time, and calls none of the real code.
 import ./bands { Band }
+import ./ties { Tie }
 
 pub data Depth { row: Int, source: Text }
 
-// `depths[layer][column]`, and why each layer was lost going backward and going forward.
-pub data Answer { depths: List<List<Depth?>>, losses: List<List<Text?>> }
+pub data Line { layer: Int, issue: Text, first: Int, last: Int, row: Int }
+
+// `depths[layer][column]`, why each layer is lost at the route's start and at its end, and the
+// review.
+pub data Answer { depths: List<List<Depth?>>, losses: List<List<Text?>>, review: List<Line> }
 
 // Positions and tilts are in 256ths of a row.
 data Layer {
@@ -29,6 +33,8 @@ data Walk {
   rows: Int,
   max_gap: Int,
   search: Int,
+  // why a layer was lost in a column, going outward
+  why_empty: Map<(Int, Int), Text> = Map(),
 }
 
 pub fn plain_tracing(
@@ -38,6 +44,7 @@ pub fn plain_tracing(
   marks: [Size],
   max_gap: Int,
   search: Int,
+  ties: [Tie] = [],
 ) -> Answer {
   depths = marks.map(row => {
     List<Depth?>.filled_by(found.size, column => if column == drill {
@@ -50,28 +57,68 @@ pub fn plain_tracing(
   var walk = Walk { found, layers: [], depths, rows, max_gap, search }, losses = List<List<Text?>>()
   for sign in [-1, 1] {
     walk.sign = sign
-    walk.layers =
-      marks.map(row => Layer { at: row * 256, tilt: tilt_around(found[drill], row * 256) else 0 })
-    for i in 0..marks.size {
-      walk.open(i, drill)
-      if walk.echo(i, drill) is some(band) { walk.layers[i].hear(band) }
-    }
+    walk.layers = marks.map(_ => Layer { at: 0, tilt: 0 })
+    for i in 0..marks.size { walk.set_out(i, drill) }
 
     var column = drill + sign
     while 0 <= column < found.size {
-      walk.enter(column)
+      tied = ties.filter(tie => tie.column == column).sorted_by(tie => tie.layer)
+      walk.enter(column, tied)
+      for tie in tied { walk.set_out(tie.layer, column) }
       column += sign
     }
 
-    losses.push(walk.layers.map(layer => {
-      if layer.loss is none and layer.gap.size > 0 { "unconfirmed" } else { layer.loss }
-    }))
+    for edit layer in walk.layers {
+      if layer.loss is none and layer.gap.size > 0 { layer.loss = "unconfirmed" }
+    }
+
+    for i in 0..marks.size { walk.note_loss(i, column) }
+    losses.push(walk.layers.map(layer => layer.loss))
   }
 
-  Answer { depths: walk.depths, losses }
+  Answer { depths: walk.depths, losses, review: walk.review(drill) }
 }
 
-// Every layer is still at its mark.
+// Gives the layer's loss to the empty columns that come just before `end`.
+fn Walk.note_loss(edit self, i: Int, end: Int) {
+  loss = @layers[i].loss else return
+  var column = end - @sign
+  while @depths[i][column] is none {
+    @why_empty[(i, column)] = loss
+    column -= @sign
+  }
+}
+
+fn Walk.issue(self, i: Int, column: Int) -> Text? {
+  depth = try @depths[i].get(column)
+  source = depth?.source else return @why_empty.get((i, column))
+  if source == "bridged" { source } else { none }
+}
+
+fn Walk.review(self, drill: Int) -> List<Line> {
+  var lines = List<Line>()
+  for first in 0..@found.size {
+    for i in 0..@depths.size {
+      issue = @issue(i, first) else continue
+      if @issue(i, first - 1) == issue { continue }
+      var last = first
+      while @issue(i, last + 1) == issue { last += 1 }
+      sure = @depths[i][if first < drill { last + 1 } else { first - 1 }] else panic("no depth")
+      lines.push(Line { layer: i, issue, first, last, row: sure.row })
+    }
+  }
+
+  lines
+}
+
+// The layer starts afresh from its mark or its tie in this column.
+fn Walk.set_out(edit self, i: Int, column: Int) {
+  mark = 256 * (@depths[i][column]?.row else panic("no mark"))
+  @layers[i] = Layer { at: mark, tilt: tilt_around(@found[column], mark) else 0 }
+  @open(i, column)
+  if @echo(i, column) is some(band) { @layers[i].hear(band) }
+}
+
 fn Walk.open(edit self, i: Int, drill: Int) {
   mark = @layers[i].at
   for away in 0..=min(@max_gap + 8, 264) by 8 {
@@ -81,7 +128,9 @@ fn Walk.open(edit self, i: Int, drill: Int) {
       for real in @real_layers(drill + way * @sign * away, mark, 48, rows + 2 * away) {
         at = real.rows(0, 0)[0] * 256 - way * away * slope(real.rows(-48, 48))
         miss = (at - mark).abs()
-        is_mine = @live().all(other => other == i or (at - @layers[other].at).abs() > miss)
+        is_mine = @depths
+          .filter_map(depths => depths[drill]?.row)
+          .all(row => row * 256 == mark or (at - row * 256).abs() > miss)
         if miss <= rows * 256 and is_mine { pointing.push((miss, real)) }
       }
     }
@@ -97,9 +146,10 @@ fn Walk.live(self) -> List<Int> {
   List.filled_by(@layers.size, i => i).filter(i => @layers[i].loss is none)
 }
 
-fn Walk.enter(edit self, column: Int) {
-  live = @live()
-  for i in live { @layers[i].at += @sign * @layers[i].tilt }
+fn Walk.enter(edit self, column: Int, tied: [Tie]) {
+  for i in @live() { @layers[i].at += @sign * @layers[i].tilt }
+  for tie in tied { @reach_tie(tie) }
+  live = @live().filter(i => @depths[i][column] is none)
   echoes = live.map(i => (i, @echo(i, column)))
   for (i, echo) in echoes {
     if echo is some(band) { @layers[i].loss = @reach_echo(i, column, band) }
@@ -112,15 +162,21 @@ fn Walk.enter(edit self, column: Int) {
 
 fn Walk.echo(self, i: Int, column: Int) -> Band? {
   layer = @layers[i]
-  upper = @live().filter(other => other < i).max()
-  lower = @live().filter(other => other > i).min()
+  places = List<Int?>.filled_by(@layers.size, other => {
+    is_expected = @layers[other].loss is none and @depths[i][column] is none
+    @depths[other][column].map(depth => depth.row * 256)
+      else if is_expected { @layers[other].at } else { none }
+  })
+
+  upper = places[..i].filter_map(place => place).last()
+  lower = places[i + 1..].filter_map(place => place).first()
   rows = min(@search + layer.gap.size / 16, 2 * @search)
   allowed = @found[column].filter(band => {
     at = band.row() * 256
     (at - layer.at).abs() <= rows * 256
       and band.brightness() * 512 >= layer.standard()
-      and (upper.map(other => at - @layers[other].at > layer.at - at) else true)
-      and (lower.map(other => @layers[other].at - at > at - layer.at) else true)
+      and (upper.map(other => at - other > layer.at - at) else true)
+      and (lower.map(other => other - at > at - layer.at) else true)
       and not @is_taken(i, column, band, layer.gap.size + 1)
   })
 
@@ -129,7 +185,7 @@ fn Walk.echo(self, i: Int, column: Int) -> Band? {
 
 // Whether the band leads back to a layer that ran beside this one, `back` columns ago.
 fn Walk.is_taken(self, i: Int, column: Int, band: Band, back: Int) -> Bool {
-  if @depths[i][column]?.source == "marked" { return false }
+  if back == 1 and @depths[i][column]?.source == "marked" { return false }
   sure = @layers[i].heard_at else @past(i, column - @sign * back, 1)[0]
   links = @chain(column, band, -@sign, 256)
   if back >= 256 { return links.size == 256 }
@@ -138,16 +194,20 @@ fn Walk.is_taken(self, i: Int, column: Int, band: Band, back: Int) -> Bool {
   links.size + ahead >= 24 and links.size > back and (links[back].row() - sure).abs() >= 5
 }
 
-fn Walk.reach_echo(edit self, i: Int, column: Int, band: Band) -> Text? {
-  layer = @layers[i]
-  var added = [(column, Depth { row: band.row(), source: "traced" })].map(one => one)
-  next = @chain(column, band, @sign, 16).map(link => Int(link.row()))
-  var target = band.row() * 256
-  if next.size == 16 {
-    target = on_line(next, 0) + (target - on_line(next, 0)).clamp(-128, 128)
+fn Walk.reach_tie(edit self, tie: Tie) {
+  (i, depth) = (tie.layer, Depth { row: tie.row, source: "marked" })
+  if @layers[i].loss is none {
+    @layers[i].loss = @bridge(i, tie.column, depth, tie.row * 256)
   }
 
-  if layer.goes_straight_across { target = layer.at }
+  @note_loss(i, tie.column)
+  @depths[i][tie.column] = depth
+}
+
+// Adds the depth, and a bridge to it that's bent toward `target`, or else says why it can't.
+fn Walk.bridge(edit self, i: Int, column: Int, end: Depth, target: Int) -> Text? {
+  layer = @layers[i]
+  var added = [(column, end)].map(one => one)
   for n, (gap_column, at) in layer.gap {
     row = rounded(at + (target - layer.at) * (n + 1) / (layer.gap.size + 1))
     added.push((gap_column, Depth { row, source: "bridged" }))
@@ -156,6 +216,22 @@ fn Walk.reach_echo(edit self, i: Int, column: Int, band: Band) -> Text? {
   if added.any(((_, depth)) => depth.row < 0 or depth.row >= @rows) { return "left_profile" }
   if added.any(((place, depth)) => not @is_clear(i, place, depth.row, 0)) { return "too_close" }
   for (place, depth) in added { @depths[i][place] = depth }
+  none
+}
+
+fn Walk.reach_echo(edit self, i: Int, column: Int, band: Band) -> Text? {
+  layer = @layers[i]
+  next = @chain(column, band, @sign, 16).map(link => Int(link.row()))
+  var target = band.row() * 256
+  if next.size == 16 {
+    target = on_line(next, 0) + (target - on_line(next, 0)).clamp(-128, 128)
+  }
+
+  if layer.goes_straight_across { target = layer.at }
+  if @bridge(i, column, Depth { row: band.row(), source: "traced" }, target) is some(loss) {
+    return loss
+  }
+
   tilt = layer.tilt + (band.tilt() * 32 - layer.tilt) / 4
   @layers[i] = Layer { ..layer, at: band.row() * 256, tilt, gap: [] }
   @layers[i].hear(band)
@@ -187,11 +263,11 @@ fn Walk.miss_echo(edit self, i: Int, column: Int) -> Text? {
 }
 
 // The layer's rows in up to `count` columns that end with `last`, going no further back than the
-// mark.
+// mark or tie.
 fn Walk.past(self, i: Int, last: Int, count: Int) -> List<Int> {
   var rows = List<Int>()
   for back in 0..count {
-    depth = @depths[i][last - @sign * back] else panic("a layer has no holes")
+    depth = @depths[i][last - @sign * back] else panic("a trail has no holes")
     rows.insert(0, depth.row)
     if depth.source == "marked" { break }
   }

@@ -19,7 +19,7 @@ fn Job.mark_rows(self) -> List<Size> { @marks.map(mark => mark.row) }
 
 // Whether the tracing is of this job's route and marks, and keeps to its allowed gap.
 pub spec fn Job.is_done_by(self, traced: Tracing) -> Bool {
-  traced.is_of(@route, @marks.map(mark => mark.row), @limits.max_gap)
+  traced.is_of(@route, @marks.map(mark => mark.row), [], @limits.max_gap)
 }
 
 // Whether each table has been given a line for every column, which shows this tracing.
@@ -127,7 +127,7 @@ fn Progress.add(edit self, first: Size, take found: List<List<Band>>) {
     started.add(first, found)
     proof lines_stay(@output.sheets, before, started)
   } else {
-    @tracer = Tracer(first, found, @job.route, @job.mark_rows(), @job.limits)
+    @tracer = Tracer(first, found, @job.route, @job.mark_rows(), [], @job.limits)
   }
 
   if @tracer is some(tracer) and tracer.backward.is_done() {

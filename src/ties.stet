@@ -1,8 +1,9 @@
 // The depths that are known away from the drill site, and the CSV file that lists them.
 import csv
-import ./follow { Route }
+import ./follow { Direction, Route }
 import ./marks { Mark }
 import ./scale { Meters, Scale }
+import ./tracks { Pin }
 
 // Layers are numbered from the top, in the order of their marks.
 pub data Tie { layer: Size, column: Size, row: Size }
@@ -65,4 +66,28 @@ fn check_order(upper: Tie, lower: Tie, marks: [Mark]) {
   if upper.layer == lower.layer { fail TiesError.repeated(above, upper.column) }
   if upper.row == lower.row { fail TiesError.same_row(above, below, upper.column) }
   if upper.row > lower.row { fail TiesError.reversed(above, below, upper.column) }
+}
+
+// The ties on one side of the drill site, in the order that a walk comes to them.
+pub fn pins_on(direction: Direction, ties: [Tie], drill: Size) -> List<Pin> {
+  claim are_pins_of(result, direction, ties, drill)
+
+  var pins = ties.filter_map(tie => tie.pin_on(direction, drill))
+  pins.sort_by(pin => (pin.step, pin.layer))
+  pins
+}
+
+fn Tie.pin_on(self, direction: Direction, drill: Size) -> Pin? {
+  step = if direction is :forward { @column - drill } else { drill - @column }
+  if step > 0 { Pin { layer: @layer, step, row: @row } } else { none }
+}
+
+// Whether the pins are all the ties on that side, and nothing else.
+pub spec fn are_pins_of(pins: [Pin], direction: Direction, ties: [Tie], drill: Size) -> Bool {
+  (every tie in ties {
+    if tie.pin_on(direction, drill) is some(pin) { pins.has(pin) }
+  })
+    and every pin in pins {
+      any tie in ties { tie.pin_on(direction, drill) == pin }
+    }
 }

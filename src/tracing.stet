@@ -3,8 +3,9 @@ part proofs/tracing
 
 import ./bands { Band }
 import ./follow { Direction, Limits, Loss, Route, Side, Walk }
+import ./ties { Tie, are_pins_of, pins_on }
 import ./track { Pick, Source, Track, pick_at }
-import ./tracks { Tracks, go_down }
+import ./tracks { Tracks, go_down, is_sure }
 
 pub type Tracing {
   pub readonly columns: Size,
@@ -17,11 +18,13 @@ pub type Tracing {
   claim @backward.tracks.marks == @forward.tracks.marks
   claim @backward.tracks.max_gap == @forward.tracks.max_gap
 
-// Whether it's a tracing of this route, from these marks and with this allowed gap.
-pub spec fn Tracing.is_of(self, route: Route, marks: [Size], max_gap: Int) -> Bool {
+// Whether it's a tracing of this route, from these marks and ties, and with this allowed gap.
+pub spec fn Tracing.is_of(self, route: Route, marks: [Size], ties: [Tie], max_gap: Int) -> Bool {
   (@columns, @drill_column) == (route.columns, route.drill_column)
     and @forward.tracks.marks == marks
     and @forward.tracks.max_gap == max_gap
+    and are_pins_of(@backward.tracks.pins, :backward, ties, @drill_column)
+    and are_pins_of(@forward.tracks.pins, :forward, ties, @drill_column)
 }
 
 // The bands that the tracer was given for a column.
@@ -60,8 +63,12 @@ pub type Tracer { pub readonly backward: Walk, pub readonly forward: Walk }
   claim @backward.tracks.marks == @forward.tracks.marks
   claim @backward.tracks.max_gap == @forward.tracks.max_gap
 
-pub spec fn Tracer.is_of(self, route: Route, marks: [Size], max_gap: Int) -> Bool {
-  @forward.route == route and @forward.tracks.marks == marks and @forward.tracks.max_gap == max_gap
+pub spec fn Tracer.is_of(self, route: Route, marks: [Size], ties: [Tie], max_gap: Int) -> Bool {
+  @forward.route == route
+    and @forward.tracks.marks == marks
+    and @forward.tracks.max_gap == max_gap
+    and are_pins_of(@backward.pins, :backward, ties, route.drill_column)
+    and are_pins_of(@forward.pins, :forward, ties, route.drill_column)
 }
 
 // The bands that it was given for a column, if it has been given that column.
@@ -75,15 +82,19 @@ pub fn Tracer.new(
   take site: List<List<Band>>,
   route: Route,
   marks: [Size],
+  ties: [Tie],
   limits: Limits,
 ) -> Tracer {
   require (first, first + site.size) == route.site()
-  claim result.is_of(route, marks, limits.max_gap)
+  claim result.is_of(route, marks, ties, limits.max_gap)
   claim result.backward.limits == limits and result.forward.limits == limits
   claim every column in 0..route.columns { result.bands_in(column) == site.get(column - first) }
 
-  backward = Walk(site, route, marks, :backward, limits)
-  Tracer { backward, forward: Walk(site, route, marks, :forward, limits) }
+  drill = route.drill_column
+  Tracer {
+    backward: Walk(site, route, marks, pins_on(:backward, ties, drill), :backward, limits),
+    forward: Walk(site, route, marks, pins_on(:forward, ties, drill), :forward, limits),
+  }
 }
 
 // `strip` has the bands of the columns from `first`. It panics if they aren't the next ones.
@@ -98,7 +109,10 @@ pub fn Tracer.add(edit self, first: Size, take strip: List<List<Band>>) {
 
 pub fn Tracer.finish(take self) -> Tracing {
   require @backward.is_done(), @forward.is_done()
-  claim result.is_of(old @forward.route, old @forward.tracks.marks, old @forward.tracks.max_gap)
+  claim result.columns == old @forward.route.columns
+  claim result.drill_column == old @forward.route.drill_column
+  claim result.backward.tracks.pins == old @backward.pins
+  claim result.forward.tracks.pins == old @forward.pins
   claim identical(result.backward.tracks, old @backward.tracks)
   claim identical(result.forward.tracks, old @forward.tracks)
   claim every column in 0..result.columns {
@@ -122,15 +136,16 @@ pub fn trace_layers(
   drill_column: Size,
   marks: [Size],
   limits: Limits,
+  ties: [Tie] = [],
   strip_size: bands.StripSize = bands.strip_columns,
 ) -> Tracing {
   require drill_column < found.size, go_down(marks)
-  claim result.is_of(Route { columns: found.size, rows, drill_column }, marks, limits.max_gap)
+  claim result.is_of(Route { columns: found.size, rows, drill_column }, marks, ties, limits.max_gap)
   claim every column in 0..found.size { result.bands_in(column) == found[column] }
 
   route = Route { columns: found.size, rows, drill_column }
   (site_first, site_end) = route.site()
-  var tracer = Tracer(site_first, found[site_first..site_end].list(), route, marks, limits)
+  var tracer = Tracer(site_first, found[site_first..site_end].list(), route, marks, ties, limits)
   for (first, end) in strips(route, strip_size)[1..] {
     invariant every column in 0..found.size {
       if tracer.bands_in(column) is some(column_bands) { column_bands == found[column] }
@@ -152,7 +167,7 @@ pub spec fn Tracing.pick_at(self, layer: Int, column: Int) -> Pick? {
   }
 }
 
-// A layer's one depth in a column, or none if it was lost before it got there.
+// A layer's one depth in a column, or none if it's lost there.
 pub fn Tracing.pick(self, layer: Size, column: Size) -> Pick? {
   require layer < @layer_count()
   claim result == @pick_at(layer, column)
@@ -172,12 +187,23 @@ pub proof fn layers_never_cross(tracing: Tracing, upper: Size, lower: Size, colu
   }
 }
 
-// Only the drill site's marks, and bands in their own column, pass for more than a guess.
-pub proof fn labels_are_honest(tracing: Tracing, layer: Size, column: Size) {
+pub proof fn ties_are_kept(tracing: Tracing, route: Route, marks: [Size], ties: [Tie], gap: Size) {
+  require tracing.is_of(route, marks, ties, gap)
+  claim every tie in ties {
+    tie.column == route.drill_column
+      or tracing.pick_at(tie.layer, tie.column) == Pick { row: tie.row, source: :marked }
+  }
+}
+
+// Only the drill site's marks, the ties, and bands in their own column, pass for more than a guess.
+pub proof fn labels_are_honest(tracing: Tracing, ties: [Tie], layer: Size, column: Size) {
   require layer < tracing.layer_count()
+  require are_pins_of(tracing.backward.tracks.pins, :backward, ties, tracing.drill_column)
+  require are_pins_of(tracing.forward.tracks.pins, :forward, ties, tracing.drill_column)
   claim if tracing.pick(layer, column) is some(pick) {
     match pick.source {
       :marked => column == tracing.drill_column and pick.row == tracing.forward.tracks.marks[layer]
+        or ties.has(Tie { layer, column, row: pick.row })
       :traced => tracing.bands_in(column).any(band => band.row() == pick.row)
       :bridged => true
     }
@@ -215,12 +241,28 @@ pub proof fn bridges_are_short(tracing: Tracing, layer: Size, first: Size, last:
   }
 }
 
+// Between any two columns where a layer has no depth, it has none at all unless it's marked or
+// tied. So with no ties, its depths are a single stretch around the drill site.
+pub proof fn only_ties_pick_up(
+  tracing: Tracing,
+  layer: Size,
+  before: Int,
+  after: Int,
+  column: Int,
+) {
+  require layer < tracing.layer_count(), before < column < after
+  require tracing.pick_at(layer, before) is none, tracing.pick_at(layer, after) is none
+  require tracing.pick_at(layer, column) is not none
+  claim any tied in before + 1..after { tracing.pick_at(layer, tied)?.source == :marked }
+}
+
 // The first and last columns in which a layer has a depth.
 pub fn Tracing.extent(self, layer: Size) -> (Size, Size) {
   require layer < @layer_count()
   claim result.0 <= @drill_column <= result.1 < @columns
+  claim @pick(layer, result.0) is not none and @pick(layer, result.1) is not none
   claim every column: Size {
-    (@pick(layer, column) is not none) == (result.0 <= column <= result.1)
+    @pick(layer, column) is none or result.0 <= column <= result.1
   }
 
   (
@@ -285,8 +327,8 @@ pub spec fn Tracing.has_issue(self, place: Place) -> Bool {
       side = if column < @drill_column { @backward } else { @forward }
       match place.issue {
         :bridged => @pick_at(place.layer, column)?.source == :bridged
-        :lost(loss) =>
-          @pick_at(place.layer, column)?.source is none and side.losses[place.layer] == loss
+        :lost(loss) => @pick_at(place.layer, column)?.source is none
+          and side.is_lost(place.layer, (column - @drill_column).abs(), loss)
       }
     }
 }
@@ -358,15 +400,22 @@ fn layer_places(
 
     invariant lists(places, picks, layer, gap_start else reached, drill, direction)
     invariant if gap_start is some(start) {
-      0 < start < reached and every step in start..reached { picks.picks[step]?.source == :bridged }
+      0 < start < reached
+        and not is_sure(picks.picks[start])
+        and every step in start..reached { picks.picks[step]?.source == picks.picks[start]?.source }
     }
 
-    if run.source == :bridged {
+    if run.source is none | some(:bridged) {
       gap_start = gap_start else run.first_step
     } else if gap_start.take() is some(start) {
       (first_column, last_column) = columns_of(drill, direction, start, run.first_step - 1)
-      row = row_before(picks, start)
-      places.push(Place { layer, issue: :bridged, first_column, last_column, row })
+      issue: Issue = if picks.get(start) is none {
+        :lost(side.loss_in_hole(layer, start, run.first_step))
+      } else {
+        :bridged
+      }
+
+      places.push(Place { layer, issue, first_column, last_column, row: row_before(picks, start) })
     }
   }
 

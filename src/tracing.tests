@@ -70,7 +70,18 @@ fn Tracing.answer(self) -> Answer {
     side.losses.map(loss => loss.map(reason => "{reason.name}"))
   })
 
-  Answer { depths, losses }
+  review = @places().map(place => model.Line {
+    layer: place.layer,
+    issue: match place.issue {
+      :bridged => "bridged"
+      :lost(loss) => loss.name
+    },
+    first: place.first_column,
+    last: place.last_column,
+    row: place.row,
+  })
+
+  Answer { depths, losses, review }
 }
 
 // Compares a tracing with the plain version's, and checks what its user relies on.
@@ -80,10 +91,14 @@ fn checked_tracing(
   drill: Size,
   marks: [Size],
   limits: Limits,
+  ties: [Tie] = [],
 ) -> Tracing {
-  tracing = trace_layers(found, rows, drill, marks, limits, strip_size: 7)
+  tracing = trace_layers(found, rows, drill, marks, limits, ties, strip_size: 7)
   expect tracing.answer()
-    == model.plain_tracing(found, rows, drill, marks, limits.max_gap, limits.search)
+    == model.plain_tracing(found, rows, drill, marks, limits.max_gap, limits.search, ties)
+  for tie in ties {
+    expect tracing.pick(tie.layer, tie.column) == Pick { row: tie.row, source: :marked }
+  }
 
   places = tracing.places()
   for layer in 0..marks.size {
@@ -134,18 +149,52 @@ fn wandering_bands(
   })
 }
 
-fn unruly_tracing(seed: Int) -> Tracing {
+// Ties that may be accepted, each on a band or else at about its mark's depth.
+fn some_ties(
+  edit rng: random.Rng,
+  found: [List<Band>],
+  rows: Size,
+  drill: Size,
+  marks: [Size],
+  share: F64,
+) -> List<Tie> {
+  var ties = List<Tie>()
+  for column, column_bands in found {
+    if column == drill or not rng.chance(share) { continue }
+    var above = -1
+    for layer, mark in marks {
+      near = mark + rng.below(13) - 6
+      band = column_bands.min_by(each => (each.row() - near).abs())
+      row = if rng.chance(0.7) { band?.row() else near } else { near }
+      if above < row < rows and rng.chance(0.6) {
+        ties.push(Tie { layer, column, row })
+        above = row
+      }
+    }
+  }
+
+  ties
+}
+
+fn unruly_tracing(seed: Int, tied_share: F64 = 0.0) -> Tracing {
   var rng = random.new(seed)
   rows = 1 + rng.below(30)
   columns = 1 + rng.below(40)
   marks = List<Size>.filled_by(rows, row => row).filter(_ => rng.chance(0.2))
   found = wandering_bands(edit rng, marks, columns, rows)
   limits = Limits { max_gap: rng.below(7), search: u8(rng.below(5)) }
-  checked_tracing(found, rows, rng.below(columns), marks, limits)
+  drill = rng.below(columns)
+  ties = some_ties(edit rng, found, rows, drill, marks, tied_share)
+  checked_tracing(found, rows, drill, marks, limits, ties)
 }
 
 test "unruly layers are traced as the plain version traces them" (seed: u32) {
   _ = unruly_tracing(seed)
+}
+
+test "so are unruly layers with ties" (seed: u32) {
+  set_time_limit(120s)
+  _ = unruly_tracing(seed, [0.05, 0.15, 0.6][seed % 3])
 }
 
 test "the unruly layers meet every kind of trouble" {
@@ -181,7 +230,7 @@ test "steady layers are traced as the plain version traces them" (seed: u32) {
 }
 
 // Long layers that run straight, curve together or go their own ways, with blurred fades.
-fn lasting_tracing(seed: Int) {
+fn lasting_tracing(seed: Int, tied_share: F64 = 0.0) {
   var rng = random.new(seed)
   drill = rng.below(160)
   var found = List.filled(160, List<Band>()), marks = List<Size>()
@@ -200,15 +249,20 @@ fn lasting_tracing(seed: Int) {
     }
   }
 
-  _ = checked_tracing(found, 112, drill, marks, Limits {
-    max_gap: 20 + rng.below(60),
-    search: u8(1 + rng.below(5)),
-  })
+  max_gap = if tied_share > 0.0 { 5 + rng.below(30) } else { 20 + rng.below(60) }
+  limits = Limits { max_gap, search: u8(1 + rng.below(5)) }
+  ties = some_ties(edit rng, found, 112, drill, marks, tied_share)
+  _ = checked_tracing(found, 112, drill, marks, limits, ties)
 }
 
 test "long layers with fades are traced as the plain version traces them" (seed: u32) {
   set_time_limit(120s)
   lasting_tracing(seed)
+}
+
+test "so are long layers with ties" (seed: u32) {
+  set_time_limit(120s)
+  lasting_tracing(seed, 0.03)
 }
 
 // The faded layer is steered by as much of its curving neighbor as any rule ever looks at.
@@ -280,4 +334,44 @@ test "a noisy survey is traced close to its true layers" {
   expect (lost.layer, lost.issue, bridge.layer, bridge.issue) == (3, :lost(:faded), 1, :bridged)
   expect (lost.first_column - 281).abs() <= 4
   expect (bridge.first_column - 377).abs() <= 4 and (bridge.last_column - 402).abs() <= 4
+}
+
+// A layer's sources, with a letter or a dot for each column.
+fn Tracing.drawing(self, layer: Size) -> Text {
+  List.filled_by(@columns, column => @pick(layer, column)?.source.name[..1] else ".").join("")
+}
+
+fn tied(layers: [(Size, Str)], marks: [Size], ties: [(Size, Size, Size)]) -> Tracing {
+  listed = ties.map(((layer, column, row)) => Tie { layer, column, row })
+  checked_tracing(level_bands(layers), 40, 0, marks, Limits { max_gap: 3 }, listed)
+}
+
+test "a tie picks up a lost layer" {
+  tracing = tied([(10, "###.....####")], [10], [(0, 8, 10)])
+  expect tracing.drawing(0) == "mtt.....mttt"
+  expect tracing.places()
+    == [Place { layer: 0, issue: :lost(:faded), first_column: 3, last_column: 7, row: 10 }]
+}
+
+test "a tie ends a gap of the allowed length, but not a longer one" {
+  expect tied([(10, "##.......##")], [10], [(0, 5, 10)]).drawing(0) == "mtbbbmbbbtt"
+  expect tied([(10, "##.......##")], [10], [(0, 6, 10)]).drawing(0) == "mt....mbbtt"
+}
+
+test "a bridge bends to meet a tie" {
+  tracing = tied([(10, "##...")], [10], [(0, 4, 13)])
+  expect List.filled_by(5, column => tracing.pick(0, column)?.row else 0) == [10, 10, 11, 12, 13]
+}
+
+test "a layer that would touch or cross a tie is ended" {
+  tracing = tied([(10, "######"), (20, "######")], [10, 20], [(0, 3, each(20, 21, 30))])
+  expect tracing.drawing(1) == "mtt..."
+  expect tracing.forward.losses[1] == :too_close
+}
+
+test "a bridge to a tie isn't made through another layer" {
+  tracing = tied([(10, "##...."), (15, "######")], [10, 15], [(0, 5, 30)])
+  expect (tracing.drawing(0), tracing.drawing(1)) == ("mt...m", "mtttt.")
+  expect tracing.places()
+    .has(Place { layer: 0, issue: :lost(:too_close), first_column: 2, last_column: 4, row: 10 })
 }

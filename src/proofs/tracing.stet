@@ -29,7 +29,7 @@ spec fn is_true(place: Place, side: Side, drill: Int, direction: Direction) -> B
       source = pick_at(side.tracks.layers[place.layer].picks, step)?.source
       0 < step < side.tracks.found.size and match place.issue {
         :bridged => source == :bridged
-        :lost(loss) => source is none and side.losses[place.layer] == loss
+        :lost(loss) => source is none and side.is_lost(place.layer, step, loss)
       }
     }
 }

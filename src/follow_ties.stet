@@ -1,0 +1,140 @@
+// A walk's step to a column that has ties.
+part of follow
+
+// The steps from `first_step` up to a tie, which a layer left empty on its way out.
+pub data Hole { first_step: Size, loss: Loss }
+
+// How a layer came to one of its ties.
+pub data Landing { step: Size, row: Size, hole: Hole?, disagrees: Bool }
+
+// Whether this is why the walk left the layer empty at this step.
+pub spec fn Side.is_lost(self, layer: Int, step: Int, loss: Loss) -> Bool {
+  0 <= layer < @losses.size
+    and if step >= @tracks.layers[layer].size {
+      @losses[layer] == loss
+    } else {
+      any landing in @landings[layer] {
+        landing.hole is some(hole) and hole.first_step <= step < landing.step and hole.loss == loss
+      }
+    }
+}
+
+// Why a layer has no depths from the step `first` up to `end`, which come before one of its ties.
+pub fn Side.loss_in_hole(self, layer: Size, first: Size, end: Size) -> Loss {
+  require layer < @losses.size, end <= @tracks.layers[layer].size
+  claim every step in first..end { @is_lost(layer, step, result) }
+
+  landings = @landings[layer][..]
+  next = landings[landings.partition_point(landing => landing.step < end)]
+  if next.hole is some(hole) and hole.first_step <= first and end <= next.step { return hole.loss }
+  panic("only a tie ends a hole")
+}
+
+// The ties are placed first, so that every other layer gives way to them.
+fn Walk.take_tied_step(edit self) {
+  proved require @step + 1 < @tracks.found.size
+  claim @is_like(old self) and @tracks.found == old @tracks.found and @step == old @step + 1
+
+  (step, sign) = (@step + 1, @direction.sign)
+  column = @route.drill_column - @first_column + sign * step
+  lookout = Lookout { found: @found, column, sign }
+  var followers = List<Follower?>.filled(@losses.size, none)
+  for follower in replace(edit @followers, []) { followers[follower.layer] = follower }
+
+  var tied = List<Size?>.filled(@losses.size, none)
+  while @pins.get(@next_pin) is some(pin) and pin.step == step {
+    layer = pin.layer
+    landing = match followers[layer].take() {
+      some(follower) => follower.land_on_tie(pin, edit @tracks, @route.rows, @limits.search)
+      none => pick_up(pin, @losses[layer].take() else panic("it's tied once"), edit @tracks)
+    }
+
+    @landings[layer].push(landing)
+    (tied[layer], @next_pin) = (pin.row, @next_pin + 1)
+  }
+
+  echoes = choose_echoes(followers, tied, lookout, @limits.search)
+  for layer, echo in echoes {
+    if edit followers[layer] is some(follower) and echo is some(band) {
+      @losses[layer] = follower.land(band, lookout, edit @tracks, @route.rows)
+    }
+  }
+
+  for layer, echo in echoes {
+    if edit followers[layer] is some(follower) and echo is none {
+      @losses[layer] = follower.coast(lookout, @tracks, step, @route.rows, @limits)
+    }
+  }
+
+  rows = @tracks.layers.map(picks => picks.get(step)?.row)
+  for layer in 0..followers.size {
+    if tied[layer] is not none {
+      @followers.push(from_tie(layer, step, lookout, rows, @limits))
+    } else if @losses[layer] is none {
+      var follower = followers[layer].take() else panic("a layer is followed until it's lost")
+      follower.position += sign * follower.tilt
+      @followers.push(follower)
+    }
+  }
+
+  @step = step
+}
+
+// Takes the tie as it would an echo, however far off that is. If it can't bridge the gap behind it,
+// then it was lost there.
+fn Follower.land_on_tie(self, pin: Pin, edit tracks: Tracks, rows: Size, search: u8) -> Landing {
+  miss = pin.row * fine - @position
+  disagrees = miss.abs() > fine * course.search_rows(search, @course.size)
+  planned = @bent_course(miss, rows)
+  if planned is some(bridge) and tracks.has_room_for(pin.layer, bridge) {
+    tracks.tie(pin, bridge)
+    return Landing { step: pin.step, row: pin.row, hole: none, disagrees }
+  }
+
+  loss: Loss = if planned is none { :left_profile } else { :too_close }
+  Landing { ..pick_up(pin, loss, edit tracks), disagrees }
+}
+
+fn pick_up(pin: Pin, loss: Loss, edit tracks: Tracks) -> Landing {
+  hole = Hole { first_step: tracks.layers[pin.layer].size, loss }
+  tracks.tie(pin, [])
+  Landing { step: pin.step, row: pin.row, hole, disagrees: false }
+}
+
+// A layer sets out from a tie as from a mark. `rows` has each layer's depth in the tie's column.
+fn from_tie(layer: Size, step: Size, site: Lookout, rows: [Size?], limits: Limits) -> Follower {
+  claim result.layer == layer and result.course.is_empty() and result.loss is none
+
+  own = rows[..layer].count(row => row is not none)
+  Follower(layer, step, site, rows.filter_map(row => row), own, limits)
+}
+
+// Each follower's echo, by layer. `fixed` has the rows of the layers that already have a depth in
+// the lookout's column, which count as neighbors too.
+fn choose_echoes(
+  followers: [Follower?],
+  fixed: [Size?],
+  lookout: Lookout,
+  search: u8,
+) -> List<Band?> {
+  claim result.size == followers.size
+  claim every echo in result {
+    if echo is some(chosen) { bands_at(lookout).any(band => band.row() == chosen.row()) }
+  }
+
+  positions = List<Int?>.filled_by(followers.size, layer => {
+    followers[layer]?.position else fixed[layer].map(row => row * fine)
+  })
+
+  var echoes = List<Band?>.filled(followers.size, none), upper = -nowhere, cursor: Size = 0
+  for layer, position in positions {
+    if followers[layer] is some(follower) {
+      lower = positions[layer + 1..].first_where(next => next is not none) else none
+      echoes[layer] = follower.choose(upper, lower else nowhere, lookout, edit cursor, search)
+    }
+
+    upper = position else upper
+  }
+
+  echoes
+}
