@@ -19,6 +19,13 @@ pub spec fn Side.is_lost(self, layer: Int, step: Int, loss: Loss) -> Bool {
     }
 }
 
+// Whether this step is past one of the layer's marks or ties, and the next one disagrees.
+pub spec fn Side.is_doubted(self, layer: Int, step: Int) -> Bool {
+  @landings.get(layer) is some(landings) and any i, landing in landings {
+    landing.disagrees and (landings.get(i - 1)?.step else 0) < step <= landing.step
+  }
+}
+
 // Why a layer has no depths from the step `first` up to `end`, which come before one of its ties.
 pub fn Side.loss_in_hole(self, layer: Size, first: Size, end: Size) -> Loss {
   require layer < @losses.size, end <= @tracks.layers[layer].size

@@ -35,6 +35,7 @@ data Walk {
   search: Int,
   // why a layer was lost in a column, going outward
   why_empty: Map<(Int, Int), Text> = Map(),
+  disagreeing: List<Tie> = [],
 }
 
 pub fn plain_tracing(
@@ -96,7 +97,15 @@ fn Walk.issue(self, i: Int, column: Int) -> Text? {
 }
 
 fn Walk.review(self, drill: Int) -> List<Line> {
-  var lines = List<Line>()
+  var lines = @disagreeing.map(tie => {
+    inward = (drill - tie.column).sign()
+    var from = tie.column + inward
+    while @depths[tie.layer][from]?.source != "marked" { from += inward }
+    ends = [tie.column, from - inward].sorted()
+    row = @depths[tie.layer][from]?.row else panic("no depth")
+    Line { layer: tie.layer, issue: "disagrees", first: ends[0], last: ends[1], row }
+  })
+
   for first in 0..@found.size {
     for i in 0..@depths.size {
       issue = @issue(i, first) else continue
@@ -108,7 +117,7 @@ fn Walk.review(self, drill: Int) -> List<Line> {
     }
   }
 
-  lines
+  lines.sorted_by(line => (line.first, line.layer))
 }
 
 // The layer starts afresh from its mark or its tie in this column.
@@ -197,6 +206,8 @@ fn Walk.is_taken(self, i: Int, column: Int, band: Band, back: Int) -> Bool {
 fn Walk.reach_tie(edit self, tie: Tie) {
   (i, depth) = (tie.layer, Depth { row: tie.row, source: "marked" })
   if @layers[i].loss is none {
+    rows = min(@search + @layers[i].gap.size / 16, 2 * @search)
+    if (tie.row * 256 - @layers[i].at).abs() > rows * 256 { @disagreeing.push(tie) }
     @layers[i].loss = @bridge(i, tie.column, depth, tie.row * 256)
   }
 

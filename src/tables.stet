@@ -43,11 +43,13 @@ spec fn Report.names(self, cells: [Text], place: Place) -> Bool {
 fn issue_name(issue: Issue) -> Str {
   // A loss never passes for a bridge, or for another kind of loss.
   claim (result == "bridged") == (issue is :bridged)
+  claim (result == "disagrees") == (issue is :disagrees)
   claim if issue is :lost(loss) { result == loss.name }
 
   match issue {
     :bridged => "bridged"
     :lost(loss) => loss.name
+    :disagrees => "disagrees"
   }
 }
 
@@ -57,7 +59,7 @@ pub fn Report.summary(self, places: [Place]) -> Text {
   for layer, mark in @marks {
     (first_column, last_column) = @tracing.extent(layer)
     own = places.filter(place => place.layer == layer)
-    losses = own.filter(place => place.issue is :lost(_))
+    losses = own.filter(place => place.issue is not :bridged)
     lines.push([
       mark.name,
       @scale.depth(mark.row).text().without_trailing_zeros(),

@@ -303,19 +303,27 @@ pub fn Tracing.thickness(self, layer: Size, column: Size) -> Thickness? {
   Thickness { rows: lower.row - upper.row, source }
 }
 
-pub type Issue = bridged | lost(Loss)
+pub type Issue = bridged | lost(Loss) | disagrees
 
-// Columns where a layer needs a human look, because its depths are guessed or missing. `row` is the
-// layer's last sure depth before them, coming from the drill site.
+// Columns where a layer needs a human look, because its depths are guessed, missing or in doubt.
+// `row` is the layer's last sure depth before them, coming from the drill site.
 pub data Place { layer: Size, issue: Issue, first_column: Size, last_column: Size, row: Size }
 
 pub spec fn Tracing.needs_look(self, layer: Int, column: Int) -> Bool {
   @pick_at(layer, column)?.source is none | some(:bridged)
 }
 
-pub spec fn is_listed(places: [Place], layer: Int, column: Int) -> Bool {
+pub spec fn Tracing.is_doubted(self, layer: Int, column: Int) -> Bool {
+  side = if column < @drill_column { @backward } else { @forward }
+  side.is_doubted(layer, (column - @drill_column).abs())
+}
+
+// A disagreement's line doesn't stand in for any other, nor any other for it.
+pub spec fn is_listed(places: [Place], layer: Int, column: Int, as_doubt: Bool) -> Bool {
   any place in places {
-    place.layer == layer and place.first_column <= column <= place.last_column
+    place.layer == layer
+      and place.first_column <= column <= place.last_column
+      and (place.issue is :disagrees) == as_doubt
   }
 }
 
@@ -329,16 +337,19 @@ pub spec fn Tracing.has_issue(self, place: Place) -> Bool {
         :bridged => @pick_at(place.layer, column)?.source == :bridged
         :lost(loss) => @pick_at(place.layer, column)?.source is none
           and side.is_lost(place.layer, (column - @drill_column).abs(), loss)
+        :disagrees => @is_doubted(place.layer, column)
       }
     }
 }
 
 // Lists the places in the order of the route, and from the top down where they start together.
+// Of one layer's, a disagreement comes first.
 pub fn Tracing.places(self) -> List<Place> {
-  // Every depth that's guessed or missing is listed, and nothing else is.
+  // Every depth that's guessed, missing or in doubt is listed, and nothing else is.
   claim every layer in 0..@layer_count() {
     every column in 0..@columns {
-      if @needs_look(layer, column) { is_listed(result, layer, column) }
+      (not @needs_look(layer, column) or is_listed(result, layer, column, false))
+        and (not @is_doubted(layer, column) or is_listed(result, layer, column, true))
     }
   }
 
@@ -352,7 +363,7 @@ pub fn Tracing.places(self) -> List<Place> {
   prove every place in forward { @has_issue(place) } by { true_of_route(self, place, :forward) }
   prove every layer in 0..@layer_count() {
     every column in 0..@columns {
-      if @needs_look(layer, column) { is_listed(both, layer, column) }
+      if @needs_look(layer, column) { is_listed(both, layer, column, false) }
     }
   } by {
     if column < drill {
@@ -363,7 +374,7 @@ pub fn Tracing.places(self) -> List<Place> {
   }
 
   var places = backward + forward
-  places.sort_by(place => (place.first_column, place.layer))
+  places.sort_by(place => (place.first_column, place.layer, place.issue is not :disagrees))
   places
 }
 
@@ -372,11 +383,13 @@ fn side_places(side: Side, drill: Size, direction: Direction, last_step: Size) -
   claim every place in result { is_true(place, side, drill, direction) }
   claim every layer, track in side.tracks.layers {
     lists(result, track, layer, last_step + 1, drill, direction)
+      and lists_doubts(result, side, layer, drill, direction)
   }
 
   var places = List<Place>()
   for layer in 0..side.losses.size {
     places.append(layer_places(side, layer, drill, direction, last_step))
+    places.append(disagreements(side, layer, drill, direction))
   }
 
   places
@@ -423,6 +436,28 @@ fn layer_places(
     (first_column, last_column) = columns_of(drill, direction, picks.size, last_step)
     row = row_before(picks, picks.size)
     places.push(Place { layer, issue: :lost(loss), first_column, last_column, row })
+  }
+
+  places
+}
+
+fn disagreements(side: Side, layer: Size, drill: Size, direction: Direction) -> List<Place> {
+  proved require layer < side.losses.size
+  claim every place in result { is_true(place, side, drill, direction) }
+  claim lists_doubts(result, side, layer, drill, direction)
+
+  (picks, landings) = (side.tracks.layers[layer], side.landings[layer][..])
+  var places = List<Place>()
+  for i, landing in landings {
+    if not landing.disagrees { continue }
+    start = 1 + (landings.get(i - 1)?.step else 0)
+    if not start <= landing.step < picks.size {
+      panic("a layer's ties go outward, along its track")
+    }
+
+    (first_column, last_column) = columns_of(drill, direction, start, landing.step)
+    row = row_before(picks, start)
+    places.push(Place { layer, issue: :disagrees, first_column, last_column, row })
   }
 
   places

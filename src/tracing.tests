@@ -75,6 +75,7 @@ fn Tracing.answer(self) -> Answer {
     issue: match place.issue {
       :bridged => "bridged"
       :lost(loss) => loss.name
+      :disagrees => "disagrees"
     },
     first: place.first_column,
     last: place.last_column,
@@ -100,7 +101,7 @@ fn checked_tracing(
     expect tracing.pick(tie.layer, tie.column) == Pick { row: tie.row, source: :marked }
   }
 
-  places = tracing.places()
+  places = tracing.places().filter(place => place.issue is not :disagrees)
   for layer in 0..marks.size {
     var gap = 0
     for column in 0..found.size {
@@ -374,4 +375,26 @@ test "a bridge to a tie isn't made through another layer" {
   expect (tracing.drawing(0), tracing.drawing(1)) == ("mt...m", "mtttt.")
   expect tracing.places()
     .has(Place { layer: 0, issue: :lost(:too_close), first_column: 2, last_column: 4, row: 10 })
+}
+
+test "a tie disagrees if it's beyond the search, back to the tie before it" {
+  line = "#".repeat(9)
+  tracing = tied([(10, line[..])], [10], [(0, 2, 13), (0, 6, 14)])
+  expect tracing.drawing(0) == "mtmtttm.."
+  expect tracing.places().filter(place => place.issue is :disagrees)
+    == [Place { layer: 0, issue: :disagrees, first_column: 3, last_column: 6, row: 13 }]
+}
+
+test "in a long gap, a tie has the wider search that an echo would" {
+  (column, expected) = each((16, 1), (17, 0))
+  found = level_bands([(10, ("#" + ".".repeat(19))[..])])
+  tracing = checked_tracing(found, 20, 0, [10], Limits {}, [Tie { layer: 0, column, row: 14 }])
+  expect tracing.places().count(place => place.issue is :disagrees) == expected
+}
+
+test "a disagreement comes before the bridge that starts with it" {
+  expect tied([(10, "#...")], [10], [(0, 3, 19)]).places() == [
+    Place { layer: 0, issue: :disagrees, first_column: 1, last_column: 3, row: 10 },
+    Place { layer: 0, issue: :bridged, first_column: 1, last_column: 2, row: 10 },
+  ]
 }

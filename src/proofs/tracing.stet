@@ -20,6 +20,10 @@ spec fn step_of(column: Int, drill: Int, direction: Direction) -> Int {
   if direction is :forward { column - drill } else { drill - column }
 }
 
+spec fn column_of(step: Int, drill: Int, direction: Direction) -> Int {
+  if direction is :forward { drill + step } else { drill - step }
+}
+
 // Whether all of a place is on this side, and has the issue that it names.
 spec fn is_true(place: Place, side: Side, drill: Int, direction: Direction) -> Bool {
   place.layer < side.losses.size
@@ -30,6 +34,7 @@ spec fn is_true(place: Place, side: Side, drill: Int, direction: Direction) -> B
       0 < step < side.tracks.found.size and match place.issue {
         :bridged => source == :bridged
         :lost(loss) => source is none and side.is_lost(place.layer, step, loss)
+        :disagrees => side.is_doubted(place.layer, step)
       }
     }
 }
@@ -45,7 +50,21 @@ spec fn lists(
 ) -> Bool {
   every step in 0..end {
     if needs_look(track, step) {
-      is_listed(places, layer, if direction is :forward { drill + step } else { drill - step })
+      is_listed(places, layer, column_of(step, drill, direction), false)
+    }
+  }
+}
+
+spec fn lists_doubts(
+  places: [Place],
+  side: Side,
+  layer: Int,
+  drill: Int,
+  direction: Direction,
+) -> Bool {
+  every step in 0..side.tracks.found.size {
+    if side.is_doubted(layer, step) {
+      is_listed(places, layer, column_of(step, drill, direction), true)
     }
   }
 }
