@@ -15,6 +15,7 @@ import ./profile { Choice }
 import ./sample { Survey }
 import ./scale { Scale, Step }
 import ./tables { Report }
+import ./ties { Tie }
 import ./tracing { Tracing }
 
 const largest_held = 1 << 20  // A larger profile is read as it's needed.
@@ -27,6 +28,7 @@ type Command =
 data TraceOptions {
   out: cli.File,                            // the folder for the results
   picture: cli.File?,                       // also draw the layers over the profile
+  ties: cli.File?,                          // a CSV file of marked layers' depths in other columns
   drill_column: Size,                       // the column of the drill site, counting from 0
   row_height: Step,                         // meters of depth in each row
   column_width: Step,                       // meters of route in each column
@@ -56,6 +58,7 @@ SampleOptions is cli.Cli { out as "-o --out FOLDER" }
 TraceOptions is cli.Cli {
   out as "-o --out FOLDER",
   picture as "--picture PNG",
+  ties as "--ties FILE",
   drill_column as "--drill-column COLUMN",
   row_height as "--row-height METERS",
   column_width as "--column-width METERS",
@@ -71,7 +74,7 @@ TraceOptions is cli.Cli {
 // Each case holds the message for the user.
 type Failure = bad_input(Text) | write_failed(Text)
 
-fn write_results(radar: Input, job: Job, is_plain: Bool, files: Outputs) {
+fn write_results(radar: Input, job: Job, options: TraceOptions, files: Outputs) {
   // The review that's saved has all of the tracing's places.
   claim if succeeds {
     last Report.review returned text and any io.save(path, contents, _) returned _ {
@@ -93,7 +96,7 @@ fn write_results(radar: Input, job: Job, is_plain: Bool, files: Outputs) {
   file_changes.save_by_writer(files.depths, depths => {
     file_changes.save_by_writer(files.thicknesses, thicknesses => {
       finished = drafts.syncing_meanwhile(files.folder, () => {
-        pipeline.trace(radar, job, is_plain, edit depths, edit thicknesses)
+        pipeline.trace(radar, job, options.plain, edit depths, edit thicknesses)
       })
 
       files.empty()
@@ -108,7 +111,7 @@ fn write_results(radar: Input, job: Job, is_plain: Bool, files: Outputs) {
     io.save_with(path, add => picture.write(radar, report.tracing, places, add))
   }
 
-  io.with_stdout(add => add(report.summary(places)))
+  io.with_stdout(add => add(report.summary(places, options.ties is not none)))
 }
 
 fn trace_input(
@@ -116,6 +119,7 @@ fn trace_input(
   profile_file: cli.File,
   marks_file: cli.File,
   marks_text: Str,
+  ties_text: Str,
   options: TraceOptions,
 ) {
   (columns, rows) = (radar.header.columns, radar.header.rows)
@@ -128,9 +132,19 @@ fn trace_input(
     fail Failure.bad_input("{marks_file}: {e.message()}")
   }
 
+  route = Route { columns, rows, drill_column: options.drill_column }
+  var inputs: List<Path> = [profile_file.path(), marks_file.path()], tied = List<Tie>()
+  if options.ties is some(ties_file) {
+    inputs.push(ties_file.path())
+    tied = ties.from_csv(ties_text, layers, units, route) catch e {
+      fail Failure.bad_input("{ties_file}: {e.message()}")
+    }
+  }
+
   job = Job {
-    route: Route { columns, rows, drill_column: options.drill_column },
+    route,
     marks: layers,
+    ties: tied,
     scale: units,
     smoothing: Smoothing {
       reach: options.reach,
@@ -141,26 +155,32 @@ fn trace_input(
   }
 
   {
-    inputs = [profile_file.path(), marks_file.path()]
     files = outputs.prepare(options.out.path(), options.picture?.path(), inputs) catch Clash(e) {
       fail Failure.bad_input(e.message)
     }
 
-    write_results(radar, job, options.plain, files)
+    write_results(radar, job, options, files)
   } catch io.Error(e) {
     fail Failure.write_failed("the results are incomplete: {e}")
   }
+}
+
+fn read_table(file: cli.File) -> Text {
+  io.read_text(file.path()) catch e { fail Failure.bad_input("{e}") }
 }
 
 fn run_trace(profile_file: cli.File, marks_file: cli.File, options: TraceOptions, most_held: Int) {
   {
     choice = Choice { black: options.black, white: options.white }
     radar = input.open(profile_file.path(), most_held, choice)
-    marks_text = io.read_text(marks_file.path()) catch e { fail Failure.bad_input("{e}") }
+    marks_text = read_table(marks_file)
+    ties_text = if options.ties is some(ties_file) { read_table(ties_file) } else { "" }
 
     // A profile that changes while it's being traced is read again, whole.
-    trace_input(radar, profile_file, marks_file, marks_text, options) catch InputError(:changed) {
-      trace_input(radar.read_again(), profile_file, marks_file, marks_text, options)
+    trace_input(
+      radar, profile_file, marks_file, marks_text, ties_text, options,
+    ) catch InputError(:changed) {
+      trace_input(radar.read_again(), profile_file, marks_file, marks_text, ties_text, options)
     }
   } catch InputError(e) {
     match e {

@@ -588,3 +588,119 @@ test "two runs into one folder take turns" with scenarios {
     scenarios.check_concurrent("trace {earlier_run} {rest}", "trace {later_run} {rest}")
   })
 }
+
+// A level layer in a row, from the column `first` up to `end`. Its levels go outward from that row.
+data Stripe { row: Int, first: Int = 0, end: Int = 240, levels: Text = "sdMC" }
+
+// Traces a clean picture of 240 columns, and returns what's printed and the review's lines.
+fn trace_tied(
+  rows: Size,
+  stripes: [Stripe],
+  drill: Size,
+  mark_lines: Str,
+  tie_lines: Str,
+) -> (CommandResult, Text?) {
+  var pixels = List.filled(240 * rows, u8('A'))
+  for stripe in stripes {
+    for row in stripe.row - 3..=stripe.row + 3 {
+      for column in stripe.first..stripe.end {
+        pixels[240 * row + column] = stripe.levels[(row - stripe.row).abs()]
+      }
+    }
+  }
+
+  var seen: (CommandResult, Text?) = (CommandResult {}, none)
+  with_survey(concat(["P5 240 {rows} 255\n", pixels]), mark_lines, () => {
+    scenarios.write_file("t.csv", "layer,column,depth_m\n{tie_lines}\n")
+    printed = trace_survey("--ties t.csv --drill-column {drill}")
+    expect io.exists("out") == (printed.exit_code == 0)
+    seen = (printed, read_file("out/review.csv").map(text => text.lines()[1..].join("\n")))
+  })
+
+  seen
+}
+
+fn tied_summary(lines: Str) -> CommandResult {
+  CommandResult { stdout: "layer  depth_m  from_m  to_m  bridges  missing  lost\n{lines}\n" }
+}
+
+fn long_dropout() -> List<Stripe> {
+  [Stripe { row: 12, end: 60 }, Stripe { row: 12, first: 130 }]
+}
+
+test "ties carry a layer through a long dropout" with scenarios {
+  set_time_limit(120s)
+  (printed, review) = trace_tied(24, long_dropout(), 10, "A,0.6", "A,200,0.6\nA,95,0.6")
+  expect printed == tied_summary("A      0.6      0       478   2        0        -")
+  expect review == """
+    A,bridged,61,94,122.0000,188.0000,0.6000
+    A,bridged,96,128,192.0000,256.0000,0.6000
+    """
+}
+
+test "a tie on another band disagrees, and one within the search doesn't" with scenarios {
+  set_time_limit(120s)
+  stripes = [Stripe { row: 10 }, Stripe { row: 28 }, Stripe { row: 42 }]
+  (printed, review) = trace_tied(56, stripes, 10, "A,0.5\nB,1.4", "B,150,2.1\nA,150,0.65")
+  expect printed == tied_summary("""
+    A      0.5      0       478   0        0        -
+    B      1.4      0       478   0        0        disagrees
+    """)
+
+  expect review == "B,disagrees,11,150,22.0000,300.0000,1.4000"
+}
+
+test "a tie on another marked layer ends that layer" with scenarios {
+  set_time_limit(120s)
+  stripes = [Stripe { row: 10 }, Stripe { row: 24 }]
+  (printed, review) = trace_tied(36, stripes, 10, "A,0.5\nB,1.2", "A,150,1.2")
+  expect printed == tied_summary("""
+    A      0.5      0       478   0        0        disagrees
+    B      1.2      0       298   0        90       too_close
+    """)
+
+  expect review == """
+    A,disagrees,11,150,22.0000,300.0000,0.5000
+    B,too_close,150,239,300.0000,478.0000,1.2000
+    """
+}
+
+test "bad ties are refused by their layers' names, before anything is written" with scenarios {
+  (tie_lines, message) = each(
+    (
+      "Y2019,150,1.2\nY2018,150,0.5",
+      "layer Y2019 is marked above Y2018, but tied below it in column 150",
+    ),
+    ("Y2019,150,0.5\nY2017,150,1.2", "layer Y2017 is tied, but isn't marked"),
+    ("Y2019,9,1\nY2018,9,1", "layers Y2019 and Y2018 are tied in the same row of column 9"),
+    ("Y2018,9,1\nY2018,9,1.2", "layer Y2018 is tied twice in column 9"),
+    ("Y2018,240,1", "layer Y2018 is tied outside the profile, in column 240"),
+    ("Y2018,10,1.2", "layer Y2018 is tied in the drill site's column"),
+  )
+
+  stripes = [Stripe { row: 10 }, Stripe { row: 24 }]
+  expect trace_tied(36, stripes, 10, "Y2019,0.5\nY2018,1.2", tie_lines)
+    == (refusal("t.csv: {message}"), none)
+}
+
+test "a file with no ties only adds a column to the summary" with scenarios {
+  with_tool(() => {
+    scenarios.write_file("t.csv", "layer,column,depth_m\n")
+    (printed, files) = trace_into("tied", "in.pgm --max-gap 3 --ties t.csv")
+    expect files == trace_into("out", "in.pgm --max-gap 3").1
+    expect printed == tied_summary("""
+      new    0.5      0       18    1        0        -
+      old    1.8      0       10    0        4        faded
+      """)
+  })
+}
+
+test "the results never overwrite the ties" with scenarios {
+  name = each("depths.csv", "thickness.csv", "layers.png")
+  with_tool(() => {
+    scenarios.write_file(name, "layer,column,depth_m\nold,8,1.8\n")
+    expect trace_into(".", "in.pgm --ties {name}").0
+      == refusal("{name}: the results would overwrite it")
+    expect read_file(name) == "layer,column,depth_m\nold,8,1.8\n"
+  })
+}

@@ -10,16 +10,24 @@ import ./input { Input }
 import ./marks { Mark }
 import ./scale { Scale }
 import ./sheets { Sheet, Sheets, settled_lines_stay }
+import ./ties { Tie }
 import ./track { Track }
 import ./tracing { Tracer, Tracing }
 
-pub data Job { route: Route, marks: List<Mark>, scale: Scale, smoothing: Smoothing, limits: Limits }
+pub data Job {
+  route: Route,
+  marks: List<Mark>,
+  ties: List<Tie>,
+  scale: Scale,
+  smoothing: Smoothing,
+  limits: Limits,
+}
 
 fn Job.mark_rows(self) -> List<Size> { @marks.map(mark => mark.row) }
 
-// Whether the tracing is of this job's route and marks, and keeps to its allowed gap.
+// Whether the tracing is of this job's route, marks and ties, and keeps to its allowed gap.
 pub spec fn Job.is_done_by(self, traced: Tracing) -> Bool {
-  traced.is_of(@route, @marks.map(mark => mark.row), [], @limits.max_gap)
+  traced.is_of(@route, @marks.map(mark => mark.row), @ties, @limits.max_gap)
 }
 
 // Whether each table has been given a line for every column, which shows this tracing.
@@ -78,7 +86,14 @@ fn trace_plainly(radar: Input, job: Job, take output: Output) -> (Tracing, Outpu
 
   route = job.route
   found = bands.find_plainly(radar.whole(), job.smoothing)
-  traced = tracing.trace_layers(found, route.rows, route.drill_column, job.mark_rows(), job.limits)
+  traced = tracing.trace_layers(
+    found,
+    route.rows,
+    route.drill_column,
+    job.mark_rows(),
+    job.limits,
+    job.ties,
+  )
   output.write_up_to(route.columns, traced.backward.tracks.layers, traced.forward.tracks.layers)
   (traced, output)
 }
@@ -127,7 +142,7 @@ fn Progress.add(edit self, first: Size, take found: List<List<Band>>) {
     started.add(first, found)
     proof lines_stay(@output.sheets, before, started)
   } else {
-    @tracer = Tracer(first, found, @job.route, @job.mark_rows(), [], @job.limits)
+    @tracer = Tracer(first, found, @job.route, @job.mark_rows(), @job.ties, @job.limits)
   }
 
   if @tracer is some(tracer) and tracer.backward.is_done() {

@@ -5,6 +5,8 @@ import ./marks { Mark }
 import ./scale { Scale }
 import ./tracing { Issue, Place, Tracing }
 
+const missing_column = 5  // in the summary
+
 pub data Report { tracing: Tracing, marks: List<Mark>, scale: Scale }
   where marks.size == tracing.layer_count()
 
@@ -53,21 +55,30 @@ fn issue_name(issue: Issue) -> Str {
   }
 }
 
-// A line for each layer, with how far it was followed.
-pub fn Report.summary(self, places: [Place]) -> Text {
-  var lines: List<List<Text>> = [["layer", "depth_m", "from_m", "to_m", "bridges", "lost"]]
+// A line for each layer, with how far it was followed. With ties, that may have holes in it, so the
+// columns that have no depth are counted too.
+pub fn Report.summary(self, places: [Place], counts_missing: Bool) -> Text {
+  var lines: List<List<Text>> = [
+    ["layer", "depth_m", "from_m", "to_m", "bridges", "missing", "lost"],
+  ]
   for layer, mark in @marks {
     (first_column, last_column) = @tracing.extent(layer)
     own = places.filter(place => place.layer == layer)
     losses = own.filter(place => place.issue is not :bridged)
+    empty = own.filter(place => place.issue is :lost(_))
     lines.push([
       mark.name,
       @scale.depth(mark.row).text().without_trailing_zeros(),
       @scale.distance(first_column).text().without_trailing_zeros(),
       @scale.distance(last_column).text().without_trailing_zeros(),
       "{own.size - losses.size}",
+      "{empty.sum(place => place.last_column + 1 - place.first_column)}",
       if losses.is_empty() { "-" } else { losses.map(place => issue_name(place.issue)).join(", ") },
     ])
+  }
+
+  if not counts_missing {
+    for edit line in lines { _ = line.remove(missing_column) }
   }
 
   unicode.format_table(lines, [])

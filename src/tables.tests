@@ -22,7 +22,7 @@ test "the review has a line for each place" {
 }
 
 test "the summary has a line for each layer" {
-  expect report().summary(report().tracing.places()) == """
+  expect report().summary(report().tracing.places(), counts_missing: false) == """
     layer  depth_m  from_m  to_m  bridges  lost
     2012   0.1      0       12.5  1        -
     =a,b   1        0       7.5   0        faded

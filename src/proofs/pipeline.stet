@@ -7,7 +7,7 @@ spec fn Job.is_set_up(self, written: Sheets) -> Bool {
 
 spec fn Job.is_under_way(self, tracer: Tracer?) -> Bool {
   if tracer is some(started) {
-    started.is_of(@route, @marks.map(mark => mark.row), [], @limits.max_gap)
+    started.is_of(@route, @marks.map(mark => mark.row), @ties, @limits.max_gap)
   }
 }
 
