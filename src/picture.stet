@@ -76,8 +76,15 @@ fn Line.draw(self, edit piece: Piece, top: Size, bottom: Size) {
   }
 }
 
-// `lines` has each layer's backward line and then its forward one. A loss is a column and a row.
-data Overlay { drill: Size, marks: List<Size>, lines: List<Line>, losses: List<(Size, Size)> }
+// `lines` has each layer's backward line and then its forward one. A loss or a tie is a column and
+// a row.
+data Overlay {
+  drill: Size,
+  marks: List<Size>,
+  lines: List<Line>,
+  losses: List<(Size, Size)>,
+  ties: List<(Size, Size)>,
+}
 
 fn track_of(tracing: Tracing, line: Size) -> read Track {
   if line % 2 == 0 {
@@ -93,13 +100,19 @@ fn Overlay.new(tracing: Tracing, places: [Place]) -> Overlay {
     (if is_backward { place.last_column } else { place.first_column }, place.row)
   })
 
+  drill = tracing.drill_column
+  before =
+    tracing.backward.landings.flat_map(own => own.map(tie => (Size(drill - tie.step), tie.row)))
+  after =
+    tracing.forward.landings.flat_map(own => own.map(tie => (Size(drill + tie.step), tie.row)))
   Overlay {
-    drill: tracing.drill_column,
+    drill,
     marks: tracing.forward.tracks.layers.map(
       picks => picks.get(0)?.row else panic("a layer has a mark")
     ),
     lines: parallel.filled_by(2 * tracing.layer_count(), i => Line(track_of(tracing, i))),
     losses,
+    ties: before + after,
   }
 }
 
@@ -110,7 +123,8 @@ fn Overlay.prepare(edit self, tracing: Tracing, top: Size, bottom: Size) {
   }
 }
 
-// Marks and losses get a cross, so that they stand out from the lines.
+// Marks, losses and ties get a cross, so that they stand out from the lines. Ties come last, since
+// the layer that one ends may be lost at the very same place.
 fn Overlay.draw(self, edit piece: Piece, top: Size, bottom: Size) {
   for layer, row in @marks {
     @lines[2 * layer].draw(edit piece, top, bottom)
@@ -120,6 +134,10 @@ fn Overlay.draw(self, edit piece: Piece, top: Size, bottom: Size) {
 
   for (column, row) in @losses {
     if top - cross_arm <= row < bottom + cross_arm { cross(edit piece, column, row, :lost) }
+  }
+
+  for (column, row) in @ties {
+    if top - cross_arm <= row < bottom + cross_arm { cross(edit piece, column, row, :marked) }
   }
 }
 

@@ -2,8 +2,9 @@ import random
 import ./bands { Band }
 import ./follow { Limits }
 import ./profile { Profile }
+import ./ties { Tie }
 
-fn plainly_drawn(radar: Profile, tracing: Tracing) -> List<u8> {
+fn plainly_drawn(radar: Profile, tracing: Tracing, tied: [Tie]) -> List<u8> {
   var pixels = radar.levels.map(level => u8(Int(level) * (grays - 1) / 255))
   for layer in 0..tracing.layer_count() {
     for column in 0..radar.columns {
@@ -11,7 +12,9 @@ fn plainly_drawn(radar: Profile, tracing: Tracing) -> List<u8> {
       match pick.source {
         :traced => dot(edit pixels, radar, column, pick.row, :traced)
         :bridged => dot(edit pixels, radar, column, pick.row, :bridged)
-        :marked => plain_cross(edit pixels, radar, column, pick.row, :marked)
+        :marked if column == tracing.drill_column =>
+          plain_cross(edit pixels, radar, column, pick.row, :marked)
+        :marked => {}
       }
     }
   }
@@ -22,6 +25,10 @@ fn plainly_drawn(radar: Profile, tracing: Tracing) -> List<u8> {
       column = if is_backward { place.last_column } else { place.first_column }
       plain_cross(edit pixels, radar, column, place.row, :lost)
     }
+  }
+
+  for tie in tied {
+    plain_cross(edit pixels, radar, tie.column, tie.row, :marked)
   }
 
   pixels
@@ -66,8 +73,12 @@ test "a picture matches a plainly drawn one" (seed: u32) {
   })
 
   radar = Profile { columns, rows: 20, levels: List.filled_by(columns * 20, i => u8.wrap(i)) }
-  traced = tracing.trace_layers(found, 20, rng.below(columns), marks, Limits { max_gap: 2 })
-  expect drawn(radar, traced) == plainly_drawn(radar, traced)
+  (drill, share) = (rng.below(columns), [0.0, 0.1][rng.below(2)])
+  tied = List
+    .filled_by(columns, column => Tie { layer: rng.below(3), column, row: rng.below(20) })
+    .filter(tie => tie.column != drill and rng.chance(share))
+  traced = tracing.trace_layers(found, 20, drill, marks, Limits { max_gap: 2 }, tied)
+  expect drawn(radar, traced) == plainly_drawn(radar, traced, tied)
 }
 
 test "each kind of depth has its own ink, and a cross may run off the edge" {
