@@ -36,6 +36,7 @@ pub type Side {
   pub readonly landings: List<List<Landing>>,
 }
   claim @losses.size == @tracks.layers.size and @landings.size == @losses.size
+  claim @tracks.marks.size == @losses.size
   claim every layer, track in @tracks.layers {
     explains(@losses[layer], @tracks.found.size - track.size, @tracks.max_gap)
   }
@@ -93,7 +94,7 @@ pub type Walk {
   step: Size = 0,
 }
   claim @tracks.max_gap == @limits.max_gap and @losses.size == @tracks.layers.size
-  claim @landings.size == @losses.size
+  claim @landings.size == @losses.size and @tracks.marks.size == @losses.size
   claim @next_pin <= @pins.size and @tracks.pins == @pins[..@next_pin]
   claim @step < @tracks.found.size <= @route.last_step(@direction) + 1
   claim is_window(@found, @route.drill_column - @first_column, @direction, @tracks.found)

@@ -1,5 +1,8 @@
 // The depths of the layers on one side of the drill site. Nothing else can add a depth, so the
 // rules here hold whatever the follower proposes.
+part filling
+
+import parallel
 import ./bands { Band }
 import ./track { Pick, Source, Track, pick_at }
 
@@ -28,8 +31,8 @@ pub type Tracks {
   pub readonly max_gap: Size,
   pub readonly layers: List<Track>,
   front: Front,
-  pub readonly marks: ProofOnly<List<Size>>,
-  pub readonly pins: ProofOnly<List<Pin>>,  // those that have been placed
+  pub readonly marks: ProofOnly<List<Size>>,  // none for the tracks that come inward
+  pub readonly pins: ProofOnly<List<Pin>>,    // those that have been placed
   // the bands at each step, as far as they've come
   pub readonly found: ProofOnly<List<List<Band>>>,
 }
@@ -38,8 +41,7 @@ pub type Tracks {
   claim is_front(@layers, @front)
   claim every track in @layers { is_anchored(track.picks) }
   claim every track in @layers { track.size == 1 or track.last is not none }
-  claim @marks.size == @layers.size
-    and every layer, row in @marks { has_pin(@layers, Pin { layer, step: 0, row }) }
+  claim every layer, row in @marks { has_pin(@layers, Pin { layer, step: 0, row }) }
   claim every pin in @pins { has_pin(@layers, pin) }
   claim every layer, track in @layers {
     has_honest_labels(track.picks, layer, @marks, @pins, @found)

@@ -30,6 +30,37 @@ test "a tie comes after a bridge or a hole, and other layers can pass through th
   expect tracks.extend(1, [], 7)
 }
 
+// The upper layer has a hole at steps 2 to 4, where the lower one rises to row 3.
+fn with_hole() -> Filling {
+  var tracks = Tracks.new([2, 6], 2)
+  expect tracks.extend(0, [], 2) and tracks.extend(1, [6, 4], 3) and tracks.extend(1, [], 6)
+  tracks.tie(Pin { layer: 0, step: 5, row: 1 }, [])
+  var filling = Filling(tracks, 6)
+  filling.move_to(5)
+  filling.set_out(0)
+  filling
+}
+
+test "a hole is filled from its tie, and no other depth changes" {
+  var filling = with_hole()
+  filling.move_to(3)
+  expect filling.extend(0, [5], 2)
+  expect filling.into_tracks().layers
+      .map(picks => picks.between(0, 6).map(pick => pick?.row else -1))
+    == [[2, 2, -1, 2, 5, 1], [6, 6, 4, 3, 6, -1]]
+}
+
+test "a filling can't touch another layer, or run into its own" {
+  var filling = with_hole()
+  filling.move_to(3)
+  expect not filling.extend(0, [1], 3) and not filling.extend(0, [6], 1)
+  expect filling.extend(0, [1], 1)
+  filling.move_to(1)
+  expect not filling.extend(0, [1], 1) and not filling.extend(0, [2], 2)
+  filling.move_to(0)
+  expect not filling.extend(0, [1, 1], 1)
+}
+
 type Layer = Int where 0 <= it < 4
 type Row = Int where 0 <= it < 8
 
