@@ -88,10 +88,10 @@ fn measure(layers: [Track], step: Size, edit rows: [Size?], edit rooms: [Room]) 
   require rows.size == layers.size, rooms.size == layers.size
   claim are_rooms_at(rooms, layers, step)
 
-  var above = -1, below = Int.max_value()
+  var above = Int.min_value(), below = Int.max_value()
   for layer, track in layers {
     rows[layer] = track.get(step)?.row
-    above = max(above, rows[layer] else -1)
+    above = max(above, rows[layer] else above)
     rooms[layer].above = above
   }
 
@@ -99,6 +99,11 @@ fn measure(layers: [Track], step: Size, edit rows: [Size?], edit rooms: [Room]) 
     below = min(below, rows[layer] else below)
     rooms[layer].below = below
   }
+}
+
+// Whether a layer in this step's `row` would be over `margin` rows from the outward depths.
+pub fn Filling.is_clear(self, layer: Size, row: Int, margin: u8) -> Bool {
+  @rooms[layer].above < row - margin and row + margin < @rooms[layer].below
 }
 
 // Starts a layer's next stretch, at the tie that it has at this step.
@@ -118,7 +123,7 @@ pub fn Filling.extend(edit self, layer: Size, bridge: [Size], row: Size) -> Bool
   proved require has_band(@inward.found, @origin - @step, row)
   claim @is_like(old self) and @step == old @step
 
-  if not @rooms[layer].above < row < @rooms[layer].below { return false }
+  if not @is_clear(layer, row, 0) { return false }
   for i, guess in bridge {
     step = @step + bridge.size - i
     if @outward.layers[layer].get(step) is not none { return false }

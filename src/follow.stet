@@ -1,5 +1,5 @@
 // Follows the marked layers from band to band, on one side of the drill site.
-part follow_rules, follow_ties, proofs/follow
+part follow_rules, follow_ties, follow_back, proofs/follow
 
 import ./bands { Band, are_sorted }
 import ./course { Opening, Trail }
@@ -7,7 +7,7 @@ import ./lines { Line, fine }
 import ./strands { Lookout, bands_near }
 import ./track { Track }
 import ./tracks {
-  Pin, Tracks, can_continue, fits, go_down, grows, has_band, have_same_picks, is_continued,
+  Filling, Pin, Tracks, can_continue, fits, go_down, grows, has_band, have_same_picks, is_continued,
 }
 
 const tilt_memory = 4         // A layer's tilt is averaged over about this many columns,
@@ -25,6 +25,28 @@ pub table Direction | sign: Int {
   forward           | 1
 }
 
+fn Direction.opposite(self) -> Direction {
+  if self is :forward { :backward } else { :forward }
+}
+
+// Cuts the columns from `first` up to `end` into strips, and lists the first and end of each.
+pub fn strips_in(
+  first: Size,
+  end: Size,
+  order: Direction,
+  size: bands.StripSize,
+) -> List<(Size, Size)> {
+  var listed = List<(Size, Size)>()
+  for done in 0..end - first by size {
+    listed.push(match order {
+      :backward => (max(end - done - size, first), end - done)
+      :forward => (first + done, min(first + done + size, end))
+    })
+  }
+
+  listed
+}
+
 // Why a layer stops before the route does.
 pub type Loss = faded | too_close | left_profile | unconfirmed
 
@@ -35,11 +57,16 @@ pub type Side {
   pub readonly losses: List<Loss?>,
   pub readonly landings: List<List<Landing>>,
 }
-  claim @losses.size == @tracks.layers.size and @landings.size == @losses.size
-  claim @tracks.marks.size == @losses.size
-  claim every layer, track in @tracks.layers {
-    explains(@losses[layer], @tracks.found.size - track.size, @tracks.max_gap)
-  }
+  claim is_finished(@tracks, @losses, @landings)
+
+spec fn is_finished(tracks: Tracks, losses: [Loss?], landings: [[Landing]]) -> Bool {
+  losses.size == tracks.layers.size
+    and landings.size == losses.size
+    and tracks.marks.size == losses.size
+    and every layer, track in tracks.layers {
+      explains(losses[layer], tracks.found.size - track.size, tracks.max_gap)
+    }
+}
 
 // Whether a loss, or the lack of one, goes with a layer that has no depth for its last steps.
 pub spec fn explains(loss: Loss?, missing: Int, max_gap: Int) -> Bool {

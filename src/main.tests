@@ -628,6 +628,45 @@ fn long_dropout() -> List<Stripe> {
   [Stripe { row: 12, end: 60 }, Stripe { row: 12, first: 130 }]
 }
 
+test "a tie past a long dropout is followed back to it" with scenarios {
+  set_time_limit(120s)
+  (printed, review) = trace_tied(24, long_dropout(), 10, "A,0.6", "A,200,0.6")
+  expect printed == tied_summary("A      0.6      0       478   0        68       faded")
+  expect review == "A,faded,61,128,122.0000,256.0000,0.6000"
+}
+
+test "a tie before the drill site only picks up its own layer" with scenarios {
+  set_time_limit(120s)
+  stripes = [
+    Stripe { row: 12, first: 180 },
+    Stripe { row: 30, first: 180 },
+    Stripe { row: 18, end: 110 },
+    Stripe { row: 36, end: 110 },
+  ]
+
+  (printed, review) = trace_tied(48, stripes, 230, "A,0.6\nB,1.5", "A,20,0.9")
+  expect printed == tied_summary("""
+    A      0.6      0       478   0        68       faded
+    B      1.5      358     478   0        179      faded
+    """)
+
+  expect review == """
+    B,faded,0,178,0.0000,356.0000,1.5000
+    A,faded,111,178,222.0000,356.0000,0.6000
+    """
+}
+
+test "a layer that was lost by dimming is filled in from its tie" with scenarios {
+  set_time_limit(120s)
+  stripes = [
+    Stripe { row: 12, end: 100, levels: "}kPD" },
+    Stripe { row: 12, first: 100, levels: "SNEB" },
+  ]
+  (printed, review) = trace_tied(24, stripes, 10, "A,0.6", "A,200,0.6")
+  expect printed == tied_summary("A      0.6      0       478   0        0        -")
+  expect review == ""
+}
+
 test "ties carry a layer through a long dropout" with scenarios {
   set_time_limit(120s)
   (printed, review) = trace_tied(24, long_dropout(), 10, "A,0.6", "A,200,0.6\nA,95,0.6")

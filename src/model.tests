@@ -75,9 +75,40 @@ pub fn plain_tracing(
 
     for i in 0..marks.size { walk.note_loss(i, column) }
     losses.push(walk.layers.map(layer => layer.loss))
+    walk.go_back(column - sign, drill, ties)
   }
 
   Answer { depths: walk.depths, losses, review: walk.review(drill) }
+}
+
+// Comes back from the end of the route, and follows each layer from a tie through its empty
+// columns.
+fn Walk.go_back(edit self, end: Int, drill: Int, ties: [Tie]) {
+  @sign = -@sign
+  var column = end, followed = List<(Tie, Int)>()
+  for edit layer in @layers { layer.loss = "waiting" }
+  while column != drill {
+    for i in @live() {
+      if @depths[i][column] is not none { @layers[i].loss = "met" }
+    }
+
+    @enter(column, [])
+    for tie in ties.filter(each => each.column == column) {
+      var last_empty = column
+      while @depths[tie.layer][last_empty + @sign] is none { last_empty += @sign }
+      if last_empty == column { continue }
+      followed.push((tie, last_empty))
+      @set_out(tie.layer, column)
+    }
+
+    column += @sign
+  }
+
+  for (tie, last_empty) in followed {
+    inner = @depths[tie.layer][last_empty + @sign] else panic("no depth")
+    outer = @depths[tie.layer][last_empty] else continue
+    if (outer.row - inner.row).abs() > @search { @disagreeing.push_unique(tie) }
+  }
 }
 
 // Gives the layer's loss to the empty columns that come just before `end`.

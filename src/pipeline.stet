@@ -1,5 +1,6 @@
 // Takes a profile to its tracing and its two long tables. Every core smooths strips, and they take
 // turns at following the layers through them and writing the lines that have settled.
+// With ties, none is settled until the holes have been smoothed again, and followed back through.
 part proofs/pipeline
 
 import cores
@@ -42,6 +43,7 @@ type Output { sheets: Sheets, depths: Writer, thicknesses: Writer }
 // There's no tracer until the drill site's strip has come.
 type Progress { job: Job, output: Output, tracer: Tracer? = none }
   claim @job.is_under_way(@tracer) and @job.is_set_up(@output.sheets)
+  claim @job.ties.is_empty() or is_blank(@output.sheets)
   claim match @tracer {
     none => is_blank(@output.sheets)
     some(tracer) => has_settled_lines(@output.sheets, tracer)
@@ -112,7 +114,23 @@ fn trace_in_strips(radar: Input, job: Job, take blank: Output) -> (Tracing, Outp
     (edit progress, take found) => progress.add(found.0, take found.1),
   )
 
-  done.finish()
+  var (traced, output) = done.finish()
+  if job.ties.is_empty() { return (traced, output) }
+
+  traced = traced.followed_back(
+    job.route,
+    job.limits,
+    (take walk) => cores.fold(
+      walk.strips(bands.strip_columns),
+      :in_order,
+      walk,
+      ((first, end)) => (first, smooth_strip(radar, job, first, end)),
+      (edit back, take found) => back.add(found.0, take found.1),
+    ),
+  )
+
+  output.write_up_to(traced.columns, traced.backward.tracks.layers, traced.forward.tracks.layers)
+  (traced, output)
 }
 
 fn smooth_strip(radar: Input, job: Job, first: Size, end: Size) -> List<List<Band>> {
@@ -125,12 +143,20 @@ fn smooth_strip(radar: Input, job: Job, first: Size, end: Size) -> List<List<Ban
 
 fn Progress.finish(take self) -> (Tracing, Output) {
   claim if succeeds {
-    (old @job).is_done_by(result.0) and (old @job).is_shown_by(result.0, result.1.sheets)
+    (old @job).is_done_by(result.0)
+      and if (old @job).ties.is_empty() {
+        (old @job).is_shown_by(result.0, result.1.sheets)
+      } else {
+        (old @job).is_set_up(result.1.sheets) and is_blank(result.1.sheets)
+      }
   }
 
-  Progress { output, tracer, .. } = take self
+  Progress { job, output, tracer } = take self
   traced = (take tracer else panic("every route has a drill site")).finish()
-  if output.sheets.columns_written < traced.columns { panic("the last strip settles every line") }
+  if job.ties.is_empty() and output.sheets.columns_written < traced.columns {
+    panic("the last strip settles every line")
+  }
+
   (traced, output)
 }
 
@@ -145,7 +171,7 @@ fn Progress.add(edit self, first: Size, take found: List<List<Band>>) {
     @tracer = Tracer(first, found, @job.route, @job.mark_rows(), @job.ties, @job.limits)
   }
 
-  if @tracer is some(tracer) and tracer.backward.is_done() {
+  if @job.ties.is_empty() and @tracer is some(tracer) and tracer.backward.is_done() {
     // The lines before the drill site are caught up on evenly, or the other cores would be held up.
     (drill, columns) = (@job.route.drill_column, @job.route.columns)
     settled = tracer.forward.settled_steps()

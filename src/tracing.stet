@@ -2,7 +2,7 @@
 part proofs/tracing
 
 import ./bands { Band }
-import ./follow { Direction, Limits, Loss, Route, Side, Walk }
+import ./follow { Direction, Limits, Loss, Route, Side, Walk, WalkBack, strips_in }
 import ./ties { Tie, are_pins_of, pins_on }
 import ./track { Pick, Source, Track, pick_at }
 import ./tracks { Tracks, go_down, is_sure }
@@ -44,16 +44,9 @@ spec fn given(backward: Tracks, forward: Tracks, drill: Int, column: Int) -> [Ba
 // then back to the start of the route, and then on to its end.
 pub fn strips(route: Route, size: bands.StripSize) -> List<(Size, Size)> {
   (site_first, site_end) = route.site()
-  var listed: List<(Size, Size)> = [(site_first, site_end)]
-  for back in 0..site_first by size {
-    listed.push((max(site_first - back - size, 0), site_first - back))
-  }
-
-  for first in site_end..route.columns by size {
-    listed.push((first, min(first + size, route.columns)))
-  }
-
-  listed
+  [(site_first, site_end)].list()
+    + strips_in(0, site_first, :backward, size)
+    + strips_in(site_end, route.columns, :forward, size)
 }
 
 // A tracing that's under way.
@@ -129,6 +122,33 @@ pub fn Tracer.finish(take self) -> Tracing {
   }
 }
 
+// Follows the layers back from their ties. `give_strips` has to give a walk all of its strips.
+pub inline fn Tracing.followed_back<E>(
+  take self,
+  route: Route,
+  limits: Limits,
+  give_strips: fn(take WalkBack) -> WalkBack fails E,
+) -> Tracing {
+  Tracing { columns, drill_column, backward, forward } = take self
+  Tracing {
+    columns,
+    drill_column,
+    backward: filled(backward, route, :backward, limits, give_strips),
+    forward: filled(forward, route, :forward, limits, give_strips),
+  }
+}
+
+inline fn filled<E>(
+  take walked: Side,
+  route: Route,
+  side: Direction,
+  limits: Limits,
+  give_strips: fn(take WalkBack) -> WalkBack fails E,
+) -> Side {
+  if not walked.has_holes() { return walked }
+  give_strips(WalkBack(walked, route, side, limits)).into_side()
+}
+
 // Traces bands that have all been found, by giving them to a Tracer a strip at a time.
 pub fn trace_layers(
   found: [List<Band>],
@@ -154,7 +174,10 @@ pub fn trace_layers(
     tracer.add(first, found[first..end].list())
   }
 
-  tracer.finish()
+  tracer.finish().followed_back(route, limits, (take walk) => {
+    for (first, end) in walk.strips(strip_size) { walk.add(first, found[first..end].list()) }
+    walk
+  })
 }
 
 pub fn Tracing.layer_count(self) -> Size { @forward.tracks.layers.size }
@@ -428,13 +451,13 @@ fn layer_places(
         :bridged
       }
 
-      places.push(Place { layer, issue, first_column, last_column, row: row_before(picks, start) })
+      places.push(Place { layer, issue, first_column, last_column, row: picks.row_before(start) })
     }
   }
 
   if side.losses[layer] is some(loss) {
     (first_column, last_column) = columns_of(drill, direction, picks.size, last_step)
-    row = row_before(picks, picks.size)
+    row = picks.row_before(picks.size)
     places.push(Place { layer, issue: :lost(loss), first_column, last_column, row })
   }
 
@@ -456,15 +479,11 @@ fn disagreements(side: Side, layer: Size, drill: Size, direction: Direction) -> 
     }
 
     (first_column, last_column) = columns_of(drill, direction, start, landing.step)
-    row = row_before(picks, start)
+    row = picks.row_before(start)
     places.push(Place { layer, issue: :disagrees, first_column, last_column, row })
   }
 
   places
-}
-
-fn row_before(picks: Track, step: Size) -> Size {
-  picks.get(step - 1)?.row else panic("a place starts just past a depth")
 }
 
 fn columns_of(drill: Size, direction: Direction, first_step: Int, last_step: Int) -> (Size, Size) {

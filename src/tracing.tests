@@ -398,3 +398,62 @@ test "a disagreement comes before the bridge that starts with it" {
     Place { layer: 0, issue: :bridged, first_column: 1, last_column: 2, row: 10 },
   ]
 }
+
+test "a lost layer is followed back, and only what stays empty is listed" {
+  tracing = tied([(10, "###.....##..###")], [10], [(0, 13, 10)])
+  expect tracing.drawing(0) == "mtt.....ttbbtmt"
+  expect tracing.places() == [
+    Place { layer: 0, issue: :lost(:faded), first_column: 3, last_column: 7, row: 10 },
+    Place { layer: 0, issue: :bridged, first_column: 10, last_column: 11, row: 10 },
+  ]
+}
+
+test "following back never bridges to the outward stretch" {
+  tracing = tied([(10, "###......."), (20, "....######")], [10], [(0, 8, 20)])
+  expect tracing.drawing(0) == "mtt.ttttmt"
+  expect tracing.places()
+    == [Place { layer: 0, issue: :lost(:faded), first_column: 3, last_column: 3, row: 10 }]
+}
+
+test "a hole that's filled disagrees only if the stretches meet beyond the search" {
+  (row, disagrees) = each((13, false), (14, true))
+  dim = List<Band>.filled(1, Band(row, brightness: 40, tilt: 0))
+  found = level_bands([(10, "###")]) + List.filled(7, dim)
+  ties = [Tie { layer: 0, column: 8, row }]
+  tracing = checked_tracing(found, 40, 0, [10], Limits { max_gap: 3 }, ties)
+  expect tracing.drawing(0) == "mtttttttmt"
+  line = Place { layer: 0, issue: :disagrees, first_column: 1, last_column: 8, row: 10 }
+  expect tracing.places() == [line].filter(_ => disagrees)
+}
+
+test "following back ends where it would touch a depth that was found going outward" {
+  layers = [(Size(10), "##.........."[..]), (20, "############")]
+  tracing = tied(layers, [10, 20], [(0, 9, 20), (1, 7, 30)])
+  expect tracing.drawing(1).starts_with("mttttttm")
+  expect tracing.drawing(0) == "mt.....ttmtt"
+}
+
+// Both walks keep only the bands that they may still look at, through gaps that are longer than
+// that.
+test "a tied route that comes a column at a time is traced as if it came whole" {
+  set_time_limit(120s)
+  is_mirrored = each(false, true)
+  var found = List.filled_by(1300, column => {
+    wave = (8.0 * (F64(column) / 90.0).sin()).to_int_clamped(-8, 8)
+    var column_bands: List<Band> = [Band(20 + wave, u16(100 + column / 8), 0)]
+    if column < 330 or column >= 630 and not 660 <= column < 940 {
+      column_bands.push(Band(50 + wave, 100, 0))
+    }
+
+    column_bands
+  })
+
+  var tie = Tie { layer: 0, column: 980, row: found[980][1].row() }, drill = 0
+  if is_mirrored {
+    (found, tie.column, drill) = (found.reversed(), 1299 - 980, 1299)
+  }
+
+  trickled = trace_layers(found, 100, drill, [50], Limits { max_gap: 290, search: 9 }, [tie], 1)
+  expect trickled.answer() == model.plain_tracing(found, 100, drill, [50], 290, 9, [tie])
+  expect trickled.drawing(0).count("b") == 280
+}

@@ -156,6 +156,10 @@ pub fn Track.get(self, step: Size) -> Pick? {
   Pick { row, source }
 }
 
+pub fn Track.row_before(self, step: Size) -> Size {
+  @get(step - 1)?.row else panic("a stretch to look at starts just past a depth")
+}
+
 // Adds up a word's first hops, by counting each upper bit twice.
 inline fn add_hops(word: u64, count: Size) -> Int {
   proved require 1 <= count <= hops_in_word
