@@ -1,6 +1,8 @@
 // The depths that are found by following layers back from their ties, toward the drill site.
 part of tracks
 
+const merged_at_once = 1024  // steps
+
 // A layer's row has to be between these two, to keep clear of the depths in a column.
 data Room { above: Int, below: Int }
 
@@ -180,10 +182,25 @@ fn merged(outward: Track, inward: Track, origin: Size) -> Track {
     pick == (outward.picks[step] else pick_at(inward.picks, origin - step))
   }
 
+  if inward.last is none { return outward }
+
   var track = Track(outward.get(0) else inward.get(origin), outward.size)
-  outward.visit(1, outward.size, (step, pick) => {
-    track.push(if pick is none and step <= origin { inward.get(origin - step) } else { pick })
-  })
+  while track.size < outward.size {
+    invariant track.size <= outward.size and every step, pick in track.picks {
+      pick == (outward.picks[step] else pick_at(inward.picks, origin - step))
+    }
+
+    (first, end) = (track.size, min(track.size + merged_at_once, outward.size))
+    first_back = max(origin + 1 - end, 0)
+    added = inward.between(first_back, max(origin + 1 - first, 0))
+    for i, pick in outward.between(first, end) {
+      invariant track.size == first + i and every step, done in track.picks {
+        done == (outward.picks[step] else pick_at(inward.picks, origin - step))
+      }
+
+      track.push(pick else (added.get(origin - first - i - first_back) else none))
+    }
+  }
 
   track
 }

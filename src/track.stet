@@ -26,12 +26,16 @@ pub type Track {
   pub readonly size: Size,
   pub readonly last: Pick?,
   pub readonly runs: List<Run>,
+  block_runs: List<Size>,  // the run that starts at each multiple of `longest_run`
   words: List<u64>,
   open_word: u64,                              // the hops that don't fill a word yet
   pub readonly picks: ProofOnly<List<Pick?>>,  // all that was pushed, which the other fields pack
 }
   claim @size > 0 and @picks.size == @size and @last == @picks[@size - 1]
   claim are_runs_of(@runs, @picks)
+  claim @block_runs.size == (@size - 1) / longest_run + 1 and every i, run in @block_runs {
+    run < @runs.size and @runs[run].first_step == i * longest_run
+  }
   claim @words.size == (@size - 1) / hops_in_word
   claim @size % hops_in_word == 0 or @open_word >> (2 * (@size % hops_in_word)) == 0
   claim every index in 0..@runs.size {
@@ -85,6 +89,7 @@ pub fn Track.new(first: Pick?, steps: Size = 0) -> Track {
     size: 1,
     last: first,
     runs: [Run { first_step: 0, row: row_of(first), source: first?.source }],
+    block_runs: [0],
     words,
     open_word: 0,
     picks: proof_only([first]),
@@ -98,6 +103,7 @@ pub fn Track.push(edit self, pick: Pick?) {
   if @size % longest_run != 0 and hop_between(@last, pick) is some(hop) {
     @open_word = with_hop(@open_word, @size % hops_in_word, hop)
   } else {
+    if @size % longest_run == 0 { @block_runs.push(@runs.size) }
     @runs.push(Run { first_step: @size, row: row_of(pick), source: pick?.source })
   }
 
@@ -178,16 +184,18 @@ fn Track.hops_from(self, step: Size) -> u64 {
   (@words.get(step / hops_in_word) else @open_word) >> (2 * (step % hops_in_word))
 }
 
-fn Track.run_at(self, step: Size) -> Size {
+inline fn Track.run_at(self, step: Size) -> Size {
   proved require step < @size
   claim result < @runs.size and @runs[result].first_step <= step < end_of_run(@runs, result, @size)
 
-  // Most looks are at a recent step.
-  for index in reverse max(@runs.size - 4, 0)..@runs.size {
-    if @runs[index].first_step <= step { return index }
+  var found = @block_runs[step / longest_run]
+  while found + 1 < @runs.size and @runs[found + 1].first_step <= step {
+    invariant found < @runs.size and @runs[found].first_step <= step
+
+    found += 1
   }
 
-  @runs.partition_point(run => run.first_step <= step) - 1
+  found
 }
 
 // The step after the last of a run.
