@@ -743,3 +743,85 @@ test "the results never overwrite the ties" with scenarios {
     expect read_file(name) == "layer,column,depth_m\nold,8,1.8\n"
   })
 }
+
+test "with any ties, the tables are the plain versions', however the profile is read" (seed: u32)
+    with scenarios {
+  set_time_limit(120s)
+  var rng = random.new(seed)
+  radar = Profile { columns: 24, rows: 16, levels: List.filled_by(384, _ => u8(rng.below(256))) }
+  (drill, search) = (rng.below(24), rng.below(4))
+  tied = List
+    .filled_by(24, column => Tie { layer: rng.below(2), column, row: rng.below(16) })
+    .filter(tie => tie.column != drill and rng.chance(0.2))
+  found = bands.find_plainly(radar, Smoothing { reach: 1, max_tilt: 1 })
+  answer = model.plain_tracing(found, 16, drill, [3, 12], 2, search, tied)
+  depths = List.filled_by(24, column => {
+    cells =
+      answer.depths.map(layer => layer[column].map(at => "{at.row}.0000,{at.source}") else ",")
+    "{column},{column}.0000,{cells.join(",")}"
+  })
+
+  review = answer.review.map(line => {
+    columns = "{line.first},{line.last},{line.first}.0000,{line.last}.0000"
+    "L{line.layer},{line.issue},{columns},{line.row}.0000"
+  })
+
+  tie_lines = tied.reversed().map(tie => "L{tie.layer},{tie.column},{tie.row}\n").join("")
+  (pgm, ties_file) =
+    (concat([radar.pgm_header(), radar.levels]), "layer,column,depth_m\n{tie_lines}")
+  files = [
+    ("in.pgm", pgm[..]),
+    ("m.csv", "layer,depth_m\nL1,12\nL0,3".bytes),
+    ("t.csv", ties_file.bytes),
+  ]
+  options = "--drill-column {drill} --max-gap 2 --search {search} --reach 1 --max-tilt 1"
+    + " --row-height 1 --column-width 1{if rng.chance(0.3) { " --plain" } else { "" }}"
+  scenarios.run(main_in_pieces, autostart: false, files: files, () => {
+    expect run_command("trace in.pgm m.csv --ties t.csv -o out {options}").exit_code == 0
+    for (name, lines) in [("depths", depths[..]), ("review", review[..])] {
+      text = read_file("out/{name}.csv") else panic("no table")
+      expect text.lines()[1..].join("\n") == lines.join("\n")
+    }
+  })
+}
+
+// One layer, which only shows in the first two columns and the last few.
+fn version_with_hole(shown: Size) -> List<u8> {
+  pgm_of(11, 6, 255, List.filled_by(11 * 6, i => {
+    if i / 11 == 2 and not 2 <= i % 11 < 11 - shown { 200 } else { 10 + shown }
+  }))
+}
+
+test "a profile that changes before a hole is read again isn't mixed with the old one"
+    with scenarios {
+  set_time_limit(120s)
+  (earlier, later) = (version_with_hole(1), version_with_hole(3))
+  files = [
+    ("marks.csv", "layer,depth_m\nA,0.2\n".bytes),
+    ("t.csv", "layer,column,depth_m\nA,10,0.2\n".bytes),
+  ]
+  scenarios.run(main_in_pieces, autostart: false, files: files, () => {
+    tied = "in.pgm --ties t.csv --max-gap 2"
+    wholes = [earlier, later].map(radar => {
+      io.save("in.pgm", radar)
+      trace_into("whole", tied)
+    })
+
+    expect wholes.all(whole => whole.0.stdout.ends_with("faded\n")) and wholes[0].0 != wholes[1].0
+    var operation = 2
+    loop {
+      io.save("in.pgm", earlier)
+      _ = tasks.sleep(1s)
+      (results, changed) = sim.pause_at_file_operation(
+        operation,
+        1m,
+        () => trace_into("out{operation}", tied),
+        _ => change_profile(:time_put_back, later),
+      )
+
+      expect wholes.has(results)
+      if changed is none { break }
+      operation += 1
+    }
+  })
+}
