@@ -18,6 +18,7 @@ pub type Filling {
   rooms: List<Room>,
 }
   claim @inward.layers.size == @outward.layers.size and @inward.max_gap == @outward.max_gap
+  claim every track in @outward.layers { track.size <= @outward.found.size }
   claim @step <= @origin and are_rooms_at(@rooms, @outward.layers, @step)
   claim every layer, track in @inward.layers {
     every back, pick in track.picks {
@@ -44,6 +45,7 @@ spec fn are_rooms_at(rooms: [Room], layers: [Track], step: Int) -> Bool {
 }
 
 pub fn Filling.new(take outward: Tracks, origin: Size) -> Filling {
+  proved require every track in outward.layers { track.size <= outward.found.size }
   claim identical(result.outward, old outward) and result.origin == origin and result.step == origin
   claim result.inward.found.is_empty()
 
@@ -92,12 +94,26 @@ fn measure(layers: [Track], step: Size, edit rows: [Size?], edit rooms: [Room]) 
 
   var above = Int.min_value(), below = Int.max_value()
   for layer, track in layers {
+    invariant every other in 0..layer {
+      rows[other] == pick_at(layers[other].picks, step)?.row
+        and (rows[other] else above) <= above
+        and every lower in other..layer { (rows[other] else Int.min_value()) <= rooms[lower].above }
+    }
+
     rows[layer] = track.get(step)?.row
     above = max(above, rows[layer] else above)
     rooms[layer].above = above
   }
 
+  spec bounded_above = rooms
   for layer in reverse 0..layers.size {
+    invariant every other, room in rooms { room.above == bounded_above[other].above }
+    invariant every other in layer..layers.size {
+      below <= (rows[other] else below) and every upper in layer..other + 1 {
+        rooms[upper].below <= (rows[other] else Int.max_value())
+      }
+    }
+
     below = min(below, rows[layer] else below)
     rooms[layer].below = below
   }
@@ -140,15 +156,38 @@ pub fn Filling.into_tracks(take self) -> Tracks {
   claim result.is_filled(old @outward, old @inward.found, old @origin)
 
   Filling { outward, inward, origin, .. } = take self
+  layers = parallel.filled_by(outward.layers.size, layer => {
+    merged(outward.layers[layer], inward.layers[layer], origin)
+  })
+
+  prove every layer, track in layers {
+    is_merged(track.picks, outward.layers[layer].picks, inward.layers[layer].picks, origin)
+  }
+
+  prove every layer, track in layers {
+    has_only_short_gaps(track.picks, outward.max_gap) and is_anchored(track.picks)
+  } by {
+    (own, added) = (outward.layers[layer].picks, inward.layers[layer].picks)
+    merged_gaps_are_short(track.picks, own, added, origin, outward.max_gap)
+    merged_is_anchored(track.picks, own, added, origin)
+  }
+
+  proof merged_are_in_order(layers, outward.layers, inward.layers, origin)
+  spec found = seen_twice(outward.found, inward.found, origin)
+  prove every layer, track in layers {
+    has_honest_labels(track.picks, layer, outward.marks, outward.pins, found)
+  } by {
+    (own, added) = (outward.layers[layer].picks, inward.layers[layer].picks)
+    merged_is_honest(track.picks, own, added, origin, layer, outward, inward)
+  }
+
   Tracks {
     max_gap: outward.max_gap,
-    layers: parallel.filled_by(outward.layers.size, layer => {
-      merged(outward.layers[layer], inward.layers[layer], origin)
-    }),
+    layers,
     front: Front { step: outward.front.step + 1, layer: 0, row: 0 },
     marks: outward.marks,
     pins: outward.pins,
-    found: proof_only(seen_twice(outward.found, inward.found, origin)),
+    found: proof_only(found),
   }
 }
 
@@ -182,7 +221,7 @@ fn merged(outward: Track, inward: Track, origin: Size) -> Track {
     pick == (outward.picks[step] else pick_at(inward.picks, origin - step))
   }
 
-  if inward.last is none { return outward }
+  if inward.size == 1 and inward.last is none { return outward }
 
   var track = Track(outward.get(0) else inward.get(origin), outward.size)
   while track.size < outward.size {

@@ -5,7 +5,7 @@ import ./bands { Band, are_sorted }
 import ./course { Opening, Trail }
 import ./lines { Line, fine }
 import ./strands { Lookout, bands_near }
-import ./track { Track }
+import ./track { Track, pick_at }
 import ./tracks {
   Filling, Pin, Tracks, can_continue, fits, go_down, grows, has_band, have_same_picks, is_continued,
 }
@@ -815,7 +815,7 @@ fn Follower.coast(
   rows: Size,
   limits: Limits,
 ) -> Loss? {
-  claim @layer == old @layer
+  claim @layer == old @layer and @loss == old @loss
   claim result is not none or @course.size == (old @course).size + 1
   claim result == (old self).reason_to_end(tracks.layers, step, rows, limits)
 

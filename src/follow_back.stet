@@ -18,6 +18,7 @@ pub type WalkBack {
   first_column: Size,
 }
   claim is_finished(@filling.outward, @losses, @landings)
+  claim @filling.inward.found.size > 0 and @filling.inward.found[0].is_empty()
   claim is_window(@found, @origin_column() - @first_column, @side.opposite(), @filling.inward.found)
 
 pub fn Side.has_holes(self) -> Bool {
@@ -63,6 +64,12 @@ pub fn WalkBack.new(take walked: Side, route: Route, side: Direction, limits: Li
 
 fn WalkBack.origin_column(self) -> Int { @route.drill_column + @side.sign * @filling.origin }
 
+// The bands that it was given for a column, if it has been given that column.
+pub spec fn WalkBack.bands_in(self, column: Int) -> [Band]? {
+  step = if @side is :forward { column - @route.drill_column } else { @route.drill_column - column }
+  if step < @filling.origin { @filling.inward.found.get(@filling.origin - step) } else { none }
+}
+
 // The first and end columns of each strip that it has to be given, in order.
 pub fn WalkBack.strips(self, size: bands.StripSize) -> List<(Size, Size)> {
   nearest = @route.drill_column + @side.sign * (@last_step - course.sight)
@@ -83,8 +90,9 @@ pub fn WalkBack.add(edit self, first: Size, take strip: List<List<Band>>) {
   }
 
   claim @is_like(old self)
-  claim @filling.inward.found
-    == old @filling.inward.found + in_order_of(@side.opposite(), old strip)
+  claim every column in 0..@route.columns {
+    @bands_in(column) == ((old strip).get(column - first) else (old self).bands_in(column))
+  }
 
   @filling.note_bands(proof_only(in_order_of(@side.opposite(), strip)))
   if @side is :forward {
@@ -104,6 +112,14 @@ pub spec fn WalkBack.is_like(self, before: WalkBack) -> Bool {
     and @filling.origin == before.filling.origin
 }
 
+// Whether it was given just the bands that the walk outward was.
+pub spec fn WalkBack.has_seen_the_same(self) -> Bool {
+  every step, first in @filling.outward.found {
+    back = @filling.origin - step
+    back <= 0 or if @filling.inward.found.get(back) is some(second) { second == first }
+  }
+}
+
 // A tie also disagrees if its hole is filled, but the two stretches don't meet within the search.
 pub fn WalkBack.into_side(take self) -> Side {
   require @filling.step == @last_step
@@ -112,6 +128,8 @@ pub fn WalkBack.into_side(take self) -> Side {
     old @filling.inward.found,
     old @filling.origin,
   )
+
+  claim if (old self).has_seen_the_same() { result.tracks.found == old @filling.outward.found }
 
   WalkBack { filling, losses, landings, limits, .. } = take self
   tracks = filling.into_tracks()

@@ -80,6 +80,7 @@ pub fn Tracer.new(
 ) -> Tracer {
   require (first, first + site.size) == route.site()
   claim result.is_of(route, marks, ties, limits.max_gap)
+  claim site.get(route.drill_column - first) == result.backward.tracks.found[0]
   claim result.backward.limits == limits and result.forward.limits == limits
   claim every column in 0..route.columns { result.bands_in(column) == site.get(column - first) }
 
@@ -93,6 +94,7 @@ pub fn Tracer.new(
 // `strip` has the bands of the columns from `first`. It panics if they aren't the next ones.
 pub fn Tracer.add(edit self, first: Size, take strip: List<List<Band>>) {
   claim @backward.is_like(old @backward) and @forward.is_like(old @forward)
+  claim @backward.tracks.found[0] == (old @backward.tracks.found)[0]
   claim every column in 0..@forward.route.columns {
     @bands_in(column) == ((old strip).get(column - first) else (old self).bands_in(column))
   }
@@ -122,19 +124,19 @@ pub fn Tracer.finish(take self) -> Tracing {
   }
 }
 
-// Follows the layers back from their ties. `give_strips` has to give a walk all of its strips.
+// Follows the layers back from their ties. `feed` has to give a walk all of its strips.
 pub inline fn Tracing.followed_back<E>(
   take self,
   route: Route,
   limits: Limits,
-  give_strips: fn(take WalkBack) -> WalkBack fails E,
+  feed: fn(take WalkBack) -> WalkBack fails E,
 ) -> Tracing {
   Tracing { columns, drill_column, backward, forward } = take self
   Tracing {
     columns,
     drill_column,
-    backward: filled(backward, route, :backward, limits, give_strips),
-    forward: filled(forward, route, :forward, limits, give_strips),
+    backward: filled(backward, route, :backward, limits, feed),
+    forward: filled(forward, route, :forward, limits, feed),
   }
 }
 
@@ -143,10 +145,10 @@ inline fn filled<E>(
   route: Route,
   side: Direction,
   limits: Limits,
-  give_strips: fn(take WalkBack) -> WalkBack fails E,
+  feed: fn(take WalkBack) -> WalkBack fails E,
 ) -> Side {
   if not walked.has_holes() { return walked }
-  give_strips(WalkBack(walked, route, side, limits)).into_side()
+  feed(WalkBack(walked, route, side, limits)).into_side()
 }
 
 // Traces bands that have all been found, by giving them to a Tracer a strip at a time.
@@ -171,13 +173,48 @@ pub fn trace_layers(
       if tracer.bands_in(column) is some(column_bands) { column_bands == found[column] }
     }
 
+    invariant tracer.backward.tracks.found[0] == found[drill_column]
+
     tracer.add(first, found[first..end].list())
   }
 
-  tracer.finish().followed_back(route, limits, (take walk) => {
-    for (first, end) in walk.strips(strip_size) { walk.add(first, found[first..end].list()) }
+  outward = tracer.finish()
+  prove every column in 0..found.size { outward.bands_in(column) == found[column] }
+  prove was_given(outward.forward.tracks, found, drill_column, :forward) by {
+    prove every step, column_bands in outward.forward.tracks.found {
+      column_bands == outward.bands_in(drill_column + step)
+    }
+  }
+
+  prove was_given(outward.backward.tracks, found, drill_column, :backward) by {
+    prove every step, column_bands in outward.backward.tracks.found {
+      step == 0 or column_bands == outward.bands_in(drill_column - step)
+    }
+  }
+
+  outward.followed_back(route, limits, (take walk) => {
+    give_strips(edit walk, found, strip_size)
     walk
   })
+}
+
+fn give_strips(edit walk: WalkBack, found: [List<Band>], strip_size: bands.StripSize) {
+  proved require walk.filling.inward.found.size == 1 and found.size == walk.route.columns
+  proved require was_given(walk.filling.outward, found, walk.route.drill_column, walk.side)
+  claim walk.is_like(old walk) and walk.has_seen_the_same()
+
+  for (first, end) in walk.strips(strip_size) {
+    invariant walk.is_like(old walk) and every column in 0..found.size {
+      if walk.bands_in(column) is some(column_bands) { column_bands == found[column] }
+    }
+
+    walk.add(first, found[first..end].list())
+  }
+
+  prove every step in 0..min(walk.filling.origin, walk.filling.outward.found.size) {
+    walk.filling.inward.found.get(walk.filling.origin - step)
+      == walk.bands_in(column_of(step, walk.route.drill_column, walk.side))
+  }
 }
 
 pub fn Tracing.layer_count(self) -> Size { @forward.tracks.layers.size }
@@ -277,6 +314,22 @@ pub proof fn only_ties_pick_up(
   require tracing.pick_at(layer, before) is none, tracing.pick_at(layer, after) is none
   require tracing.pick_at(layer, column) is not none
   claim any tied in before + 1..after { tracing.pick_at(layer, tied)?.source == :marked }
+
+  drill = tracing.drill_column
+  prove tracing.pick_at(layer, drill)?.source == :marked
+  if after <= drill {
+    picks = tracing.backward.tracks.layers[layer].picks
+    tracks.finds_mark(picks, drill - after, drill - column, drill - before)
+    prove every step in drill - after + 1..drill - before {
+      pick_at(picks, step) == tracing.pick_at(layer, drill - step)
+    }
+  } else if before >= drill {
+    picks = tracing.forward.tracks.layers[layer].picks
+    tracks.finds_mark(picks, before - drill, column - drill, after - drill)
+    prove every step in before - drill + 1..after - drill {
+      pick_at(picks, step) == tracing.pick_at(layer, drill + step)
+    }
+  }
 }
 
 // The first and last columns in which a layer has a depth.
@@ -393,6 +446,20 @@ pub fn Tracing.places(self) -> List<Place> {
       prove needs_look(@backward.tracks.layers[layer], drill - column)
     } else {
       prove needs_look(@forward.tracks.layers[layer], column - drill)
+    }
+  }
+
+  prove every layer in 0..@layer_count() {
+    every column in 0..@columns {
+      if @is_doubted(layer, column) { is_listed(both, layer, column, true) }
+    }
+  } by {
+    if column < drill {
+      prove @backward.is_doubted(layer, drill - column)
+      prove is_listed(backward, layer, column, true)
+    } else {
+      prove @forward.is_doubted(layer, column - drill)
+      prove is_listed(forward, layer, column, true)
     }
   }
 

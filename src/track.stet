@@ -114,6 +114,7 @@ pub fn Track.push(edit self, pick: Pick?) {
 // Pushes the pick and returns true, if that takes no new word or run.
 pub inline fn Track.try_hop(edit self, pick: Pick) -> Bool {
   claim if result { @picks == old @picks + [some(pick)] } else { self == old self }
+  claim if result { old @last is not none }
 
   if @size % hops_in_word == 0 { return false }
   hop = hop_between(@last, pick) else return false

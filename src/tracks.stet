@@ -1,6 +1,6 @@
 // The depths of the layers on one side of the drill site. Nothing else can add a depth, so the
 // rules here hold whatever the follower proposes.
-part filling
+part filling, proofs/tracks
 
 import parallel
 import ./bands { Band }
@@ -41,15 +41,14 @@ pub type Tracks {
   claim is_front(@layers, @front)
   claim every track in @layers { is_anchored(track.picks) }
   claim every track in @layers { track.size == 1 or track.last is not none }
-  claim every layer, row in @marks { has_pin(@layers, Pin { layer, step: 0, row }) }
-  claim every pin in @pins { has_pin(@layers, pin) }
+  claim every layer, row in @marks { is_marked(@layers, layer, 0, row) }
+  claim every pin in @pins { is_marked(@layers, pin.layer, pin.step, pin.row) }
   claim every layer, track in @layers {
     has_honest_labels(track.picks, layer, @marks, @pins, @found)
   }
 
-pub spec fn has_pin(layers: [Track], pin: Pin) -> Bool {
-  pin.layer < layers.size
-    and pick_at(layers[pin.layer].picks, pin.step) == Pick { row: pin.row, source: :marked }
+pub spec fn is_marked(layers: [Track], layer: Int, step: Int, row: Size) -> Bool {
+  0 <= layer < layers.size and pick_at(layers[layer].picks, step) == Pick { row, source: :marked }
 }
 
 // Only the mark, a tie, and a band at its own step, pass for more than a guess.
@@ -73,15 +72,23 @@ pub spec fn has_honest_labels(
 // Whether each unbroken stretch of depths has a mark or a tie in it.
 pub spec fn is_anchored(picks: [Pick?]) -> Bool {
   opaque
-  every before in -1..picks.size {
-    every after in before + 1..picks.size + 1 {
-      if pick_at(picks, before) is none
-          and pick_at(picks, after) is none
-          and any step in before + 1..after { picks[step] is not none } {
-        any step in before + 1..after { picks[step]?.source == :marked }
+  every step in 0..picks.size {
+    every before in -1..step {
+      every after in step + 1..picks.size + 1 {
+        if is_between_holes(picks, before, step, after) { has_mark(picks, before, after) }
       }
     }
   }
+}
+
+pub spec fn is_between_holes(picks: [Pick?], before: Int, step: Int, after: Int) -> Bool {
+  pick_at(picks, before) is none
+    and pick_at(picks, step) is not none
+    and pick_at(picks, after) is none
+}
+
+pub spec fn has_mark(picks: [Pick?], before: Int, after: Int) -> Bool {
+  any step in before + 1..after { pick_at(picks, step)?.source == :marked }
 }
 
 pub spec fn has_band(found: [[Band]], step: Int, row: Int) -> Bool {
@@ -135,13 +142,15 @@ pub spec fn is_sure(pick: Pick?) -> Bool { pick?.source is some(:marked | :trace
 // Each run of guesses has a mark or an echo at both ends, and is at most `max_gap` long.
 pub spec fn has_only_short_gaps(picks: [Pick?], max_gap: Int) -> Bool {
   every step, pick in picks {
-    if pick?.source == :bridged {
-      pick_at(picks, step - 1) is not none
-        and pick_at(picks, step + 1) is not none
-        and (any before in step - max_gap..step { is_sure(pick_at(picks, before)) })
-        and any after in step + 1..step + max_gap + 1 { is_sure(pick_at(picks, after)) }
-    }
+    if pick?.source == :bridged { is_in_short_gap(picks, step, max_gap) }
   }
+}
+
+pub spec fn is_in_short_gap(picks: [Pick?], step: Int, max_gap: Int) -> Bool {
+  pick_at(picks, step - 1) is not none
+    and pick_at(picks, step + 1) is not none
+    and (any before in step - max_gap..step { is_sure(pick_at(picks, before)) })
+    and any after in step + 1..step + max_gap + 1 { is_sure(pick_at(picks, after)) }
 }
 
 pub proof fn gap_is_short(picks: [Pick?], max_gap: Size, first: Int, last: Int) {
@@ -258,6 +267,7 @@ pub fn Tracks.extend(edit self, layer: Size, bridge: [Size], row: Size) -> Bool 
 
   @front = @front.with_depth(step, layer, row)
   append(edit @layers[layer], bridge, Pick { row, source: :traced }, proof_only(@max_gap))
+  proof stays_anchored((old @layers)[layer].picks, @layers[layer].picks, (old @layers)[layer].size)
   true
 }
 
@@ -298,11 +308,25 @@ pub fn Tracks.tie(edit self, pin: Pin, bridge: [Size]) {
   }
 
   edit track = @layers[pin.layer]
-  while track.size + bridge.size < pin.step { track.push(none) }
+  pad(edit track, pin.step - bridge.size, proof_only(@max_gap))
 
   append(edit track, bridge, Pick { row: pin.row, source: :marked }, proof_only(@max_gap))
+  proof stays_anchored((old @layers)[pin.layer].picks, track.picks, pin.step - bridge.size)
   @front = @front.with_depth(pin.step, pin.layer, pin.row)
   @pins = proof_only(@pins + [pin])
+}
+
+fn pad(edit track: Track, size: Size, max_gap: ProofOnly<Size>) {
+  proved require has_only_short_gaps(track.picks, max_gap) and track.size <= size
+  claim track.size == size and has_only_short_gaps(track.picks, max_gap)
+  claim every step, pick in track.picks { pick == pick_at(old track.picks, step) }
+
+  while track.size < size {
+    invariant old track.size <= track.size <= size
+      and every step, pick in track.picks { pick == pick_at(old track.picks, step) }
+
+    track.push(none)
+  }
 }
 
 inline fn append(edit track: Track, bridge: [Size], end: Pick, max_gap: ProofOnly<Size>) {
@@ -346,6 +370,7 @@ pub inline fn Tracks.try_hop(edit self, layer: Size, row: Size) -> Bool {
   if not @front.is_passed_by(step, layer, row) { return false }
   if not @layers[layer].try_hop(Pick { row, source: :traced }) { return false }
   proof keeps_gaps_short((old @layers)[layer].picks, @layers[layer].picks, 0, row, @max_gap)
+  proof stays_anchored((old @layers)[layer].picks, @layers[layer].picks, step)
   @front = Front { step, layer, row }
   true
 }

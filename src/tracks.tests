@@ -35,6 +35,7 @@ fn with_hole() -> Filling {
   var tracks = Tracks.new([2, 6], 2)
   expect tracks.extend(0, [], 2) and tracks.extend(1, [6, 4], 3) and tracks.extend(1, [], 6)
   tracks.tie(Pin { layer: 0, step: 5, row: 1 }, [])
+  tracks.note_bands(proof_only(List.filled(6, List<Band>())))
   var filling = Filling(tracks, 6)
   filling.move_to(5)
   filling.set_out(0)

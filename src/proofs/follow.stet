@@ -136,3 +136,99 @@ spec fn lists_faded(
       }
     }
 }
+
+// Whether it's the same tracks, though they may have more depths and ties.
+spec fn is_further(before: Tracks, after: Tracks) -> Bool {
+  after.max_gap == before.max_gap
+    and after.marks == before.marks
+    and after.found == before.found
+    and grows(before.layers, after.layers)
+}
+
+spec fn is_tied(before: Tracks, after: Tracks, pin: Pin) -> Bool {
+  is_further(before, after)
+    and after.pins == before.pins + [pin]
+    and pin.layer < after.layers.size
+    and after.layers[pin.layer].size == pin.step + 1
+    and every other, track in after.layers {
+      other == pin.layer or identical(track, before.layers[other])
+    }
+}
+
+// Whether the layer is followed up to this step, or else has a loss that explains why not.
+spec fn is_at_or_lost(
+  follower: Follower?,
+  loss: Loss?,
+  tracks: Tracks,
+  layer: Int,
+  step: Int,
+) -> Bool {
+  0 <= layer < tracks.layers.size
+    and if loss is none {
+      follower is some(followed) and followed.layer == layer and followed.is_at(tracks, step)
+    } else {
+      loss != :unconfirmed and explains(loss, step + 1 - tracks.layers[layer].size, tracks.max_gap)
+    }
+}
+
+// Whether each layer has taken its tie at this step, or else is still at the step before.
+spec fn are_arriving(
+  followers: [Follower?],
+  losses: [Loss?],
+  tied: [Size?],
+  tracks: Tracks,
+  step: Int,
+) -> Bool {
+  followers.size == losses.size == tied.size == tracks.layers.size
+    and every layer, follower in followers {
+      if tied[layer] is none {
+        (follower is none) == (losses[layer] is not none)
+          and is_at_or_lost(follower, losses[layer], tracks, layer, step - 1)
+      } else {
+        follower is none and losses[layer] is none and tracks.layers[layer].size == step + 1
+      }
+    }
+}
+
+// Whether each layer that was lost still is unless it's tied, and has no new depth before this
+// step.
+spec fn stay_lost(
+  old_losses: [Loss?],
+  before: [Track],
+  tied: [Size?],
+  losses: [Loss?],
+  after: [Track],
+  step: Int,
+) -> Bool {
+  old_losses.size == before.size == tied.size == losses.size == after.size
+    and every layer, loss in old_losses {
+      if loss is not none {
+        (losses[layer] is not none or tied[layer] is not none) and every earlier in 0..step {
+          pick_at(after[layer].picks, earlier) == pick_at(before[layer].picks, earlier)
+        }
+      }
+    }
+}
+
+spec fn leaves_unfollowed(
+  before: [Follower?],
+  old_losses: [Loss?],
+  old_tracks: Tracks,
+  after: [Follower?],
+  losses: [Loss?],
+  tracks: Tracks,
+) -> Bool {
+  before.size
+      == old_losses.size
+      == old_tracks.layers.size
+      == after.size
+      == losses.size
+      == tracks.layers.size
+    and every layer, follower in before {
+      if follower is none {
+        after[layer] is none
+          and losses[layer] == old_losses[layer]
+          and identical(tracks.layers[layer], old_tracks.layers[layer])
+      }
+    }
+}

@@ -68,3 +68,10 @@ spec fn lists_doubts(
     }
   }
 }
+
+// Whether one side's tracks were given these bands.
+spec fn was_given(side: Tracks, found: [[Band]], drill: Int, direction: Direction) -> Bool {
+  every step, column_bands in side.found {
+    found.get(column_of(step, drill, direction)) == column_bands
+  }
+}
