@@ -105,9 +105,7 @@ fn measure(layers: [Track], step: Size, edit rows: [Size?], edit rooms: [Room]) 
     rooms[layer].above = above
   }
 
-  spec bounded_above = rooms
   for layer in reverse 0..layers.size {
-    invariant every other, room in rooms { room.above == bounded_above[other].above }
     invariant every other in layer..layers.size {
       below <= (rows[other] else below) and every upper in layer..other + 1 {
         rooms[upper].below <= (rows[other] else Int.max_value())

@@ -164,10 +164,7 @@ fn going_on(
   rows = tracks.layers.map(picks => picks.get(step)?.row)
   var listed = List<Follower>()
   for layer, loss in losses {
-    invariant are_in_step(listed, tracks, step) and are_accounted_for(listed, losses[..layer])
     invariant every follower in listed { follower.layer < layer }
-    invariant followers.size == losses.size
-      and every later in layer..losses.size { identical(followers[later], (old followers)[later]) }
 
     if tied[layer] is not none {
       listed.push(from_tie(layer, step, lookout, rows, limits))

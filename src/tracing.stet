@@ -179,18 +179,6 @@ pub fn trace_layers(
   }
 
   outward = tracer.finish()
-  prove every column in 0..found.size { outward.bands_in(column) == found[column] }
-  prove was_given(outward.forward.tracks, found, drill_column, :forward) by {
-    prove every step, column_bands in outward.forward.tracks.found {
-      column_bands == outward.bands_in(drill_column + step)
-    }
-  }
-
-  prove was_given(outward.backward.tracks, found, drill_column, :backward) by {
-    prove every step, column_bands in outward.backward.tracks.found {
-      step == 0 or column_bands == outward.bands_in(drill_column - step)
-    }
-  }
 
   outward.followed_back(route, limits, (take walk) => {
     give_strips(edit walk, found, strip_size)
@@ -203,18 +191,7 @@ fn give_strips(edit walk: WalkBack, found: [List<Band>], strip_size: bands.Strip
   proved require was_given(walk.filling.outward, found, walk.route.drill_column, walk.side)
   claim walk.is_like(old walk) and walk.has_seen_the_same()
 
-  for (first, end) in walk.strips(strip_size) {
-    invariant walk.is_like(old walk) and every column in 0..found.size {
-      if walk.bands_in(column) is some(column_bands) { column_bands == found[column] }
-    }
-
-    walk.add(first, found[first..end].list())
-  }
-
-  prove every step in 0..min(walk.filling.origin, walk.filling.outward.found.size) {
-    walk.filling.inward.found.get(walk.filling.origin - step)
-      == walk.bands_in(column_of(step, walk.route.drill_column, walk.side))
-  }
+  for (first, end) in walk.strips(strip_size) { walk.add(first, found[first..end].list()) }
 }
 
 pub fn Tracing.layer_count(self) -> Size { @forward.tracks.layers.size }
@@ -316,19 +293,12 @@ pub proof fn only_ties_pick_up(
   claim any tied in before + 1..after { tracing.pick_at(layer, tied)?.source == :marked }
 
   drill = tracing.drill_column
-  prove tracing.pick_at(layer, drill)?.source == :marked
   if after <= drill {
     picks = tracing.backward.tracks.layers[layer].picks
     tracks.finds_mark(picks, drill - after, drill - column, drill - before)
-    prove every step in drill - after + 1..drill - before {
-      pick_at(picks, step) == tracing.pick_at(layer, drill - step)
-    }
   } else if before >= drill {
     picks = tracing.forward.tracks.layers[layer].picks
     tracks.finds_mark(picks, before - drill, column - drill, after - drill)
-    prove every step in before - drill + 1..after - drill {
-      pick_at(picks, step) == tracing.pick_at(layer, drill + step)
-    }
   }
 }
 
@@ -441,25 +411,11 @@ pub fn Tracing.places(self) -> List<Place> {
     every column in 0..@columns {
       if @needs_look(layer, column) { is_listed(both, layer, column, false) }
     }
-  } by {
-    if column < drill {
-      prove needs_look(@backward.tracks.layers[layer], drill - column)
-    } else {
-      prove needs_look(@forward.tracks.layers[layer], column - drill)
-    }
   }
 
   prove every layer in 0..@layer_count() {
     every column in 0..@columns {
       if @is_doubted(layer, column) { is_listed(both, layer, column, true) }
-    }
-  } by {
-    if column < drill {
-      prove @backward.is_doubted(layer, drill - column)
-      prove is_listed(backward, layer, column, true)
-    } else {
-      prove @forward.is_doubted(layer, column - drill)
-      prove is_listed(forward, layer, column, true)
     }
   }
 

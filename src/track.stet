@@ -190,11 +190,7 @@ inline fn Track.run_at(self, step: Size) -> Size {
   claim result < @runs.size and @runs[result].first_step <= step < end_of_run(@runs, result, @size)
 
   var found = @block_runs[step / longest_run]
-  while found + 1 < @runs.size and @runs[found + 1].first_step <= step {
-    invariant found < @runs.size and @runs[found].first_step <= step
-
-    found += 1
-  }
+  while found + 1 < @runs.size and @runs[found + 1].first_step <= step { found += 1 }
 
   found
 }

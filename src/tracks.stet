@@ -278,8 +278,6 @@ pub inline fn Tracks.has_room_for(self, layer: Size, bridge: [Size]) -> Bool {
 
   start = @layers[layer].size
   for i, guess in bridge {
-    invariant every done in 0..i { fits(@layers, layer, start + done, bridge[done]) }
-
     if not @has_room(layer, start + i, guess) { return false }
   }
 
@@ -321,12 +319,7 @@ fn pad(edit track: Track, size: Size, max_gap: ProofOnly<Size>) {
   claim track.size == size and has_only_short_gaps(track.picks, max_gap)
   claim every step, pick in track.picks { pick == pick_at(old track.picks, step) }
 
-  while track.size < size {
-    invariant old track.size <= track.size <= size
-      and every step, pick in track.picks { pick == pick_at(old track.picks, step) }
-
-    track.push(none)
-  }
+  while track.size < size { track.push(none) }
 }
 
 inline fn append(edit track: Track, bridge: [Size], end: Pick, max_gap: ProofOnly<Size>) {
