@@ -1,7 +1,7 @@
 # Notes
 
 ## Open questions about the spec
-1. **Should a tie disagree when it's within its layer's search, but over halfway to a neighbor?** An echo isn't taken there. I read "too far" as the search alone, so it doesn't. It only matters where layers are less than two searches apart.
+1. **Should `--every` keep the line of a tie's column?** Its ticket lists the columns that stay, and ties aren't among them. But rule 9 says that every tie is in depths.csv, and the ticket doesn't lift it. So those lines stay too, in both tables, and the summary counts them. With ties, the lines may then be unevenly spaced.
 
 ## Rules that must always hold
 A fade's length is the one that's measured on the smoothed picture.
@@ -16,11 +16,14 @@ A fade's length is the one that's measured on the smoothed picture.
 8. Tracing with `--black` and `--white` gives exactly the results, picture included, of tracing an 8-bit profile that was scaled that way beforehand.
 9. Every tie is in depths.csv just where I put it.
 10. Following a layer back from a tie changes no depth that was found going outward, and never bridges to one.
+11. Thinning only leaves lines out. It never changes a depth, a thickness or a source.
+12. My list of places to look at is the same for any `--every`.
 
 ## Other rules
 - A mark is trusted. It goes to the nearest row, and is never moved onto a band. It counts as a sure depth, so a fade across the drill site is two gaps. A real layer that passes it by more than both `--search` and 4 rows is taken for another layer.
 - Marks may come in any order. Two with the same name or in the same row are refused, as is one outside the profile.
 - At a tie, a layer forgets its course and its brightness, even if the tie agrees. The other layers' depths in that column stand in for the other marks.
+- A tie that's within its layer's search doesn't disagree on arrival, even if it's over halfway to a neighbor.
 - A bridge to a tie is always bent to meet it, even if the tie disagrees. If that would touch another layer or leave the profile, the layer counts as lost in the gap, and is followed back through it.
 - A layer that's faded in a tie's column is ended if it's within `--search` rows of the tie, as it is beside any depth.
 - Layers are followed back together, a column at a time. Each keeps less than halfway to the next one, and to the depths that were found going outward.
