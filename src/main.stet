@@ -15,6 +15,7 @@ import ./profile { Choice }
 import ./sample { Survey }
 import ./scale { Scale, Step }
 import ./tables { Report }
+import ./thinning { Spacing }
 import ./ties { Tie }
 import ./tracing { Tracing }
 
@@ -29,6 +30,7 @@ data TraceOptions {
   out: cli.File,                            // the folder for the results
   picture: cli.File?,                       // also draw the layers over the profile
   ties: cli.File?,                          // a CSV file of marked layers' depths in other columns
+  spacing: Spacing?,                        // thin the two long tables to every Nth column
   drill_column: Size,                       // the column of the drill site, counting from 0
   row_height: Step,                         // meters of depth in each row
   column_width: Step,                       // meters of route in each column
@@ -59,6 +61,7 @@ TraceOptions is cli.Cli {
   out as "-o --out FOLDER",
   picture as "--picture PNG",
   ties as "--ties FILE",
+  spacing as "--every N",
   drill_column as "--drill-column COLUMN",
   row_height as "--row-height METERS",
   column_width as "--column-width METERS",
@@ -111,7 +114,10 @@ fn write_results(radar: Input, job: Job, options: TraceOptions, files: Outputs) 
     io.save_with(path, add => picture.write(radar, report.tracing, places, add))
   }
 
-  io.with_stdout(add => add(report.summary(places, options.ties is not none)))
+  io.with_stdout(add => {
+    add(report.summary(places, options.ties is not none))
+    if options.spacing is not none { add(thinning.summary(job.kept_columns())) }
+  })
 }
 
 fn trace_input(
@@ -152,6 +158,7 @@ fn trace_input(
       min_consistency: options.min_consistency,
     },
     limits: Limits { max_gap: options.max_gap, search: options.search },
+    spacing: options.spacing else thinning.unthinned,
   }
 
   {

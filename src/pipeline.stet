@@ -11,6 +11,7 @@ import ./input { Input }
 import ./marks { Mark }
 import ./scale { Scale }
 import ./sheets { Sheet, Sheets, settled_lines_stay }
+import ./thinning { Spacing }
 import ./ties { Tie }
 import ./track { Track }
 import ./tracing { Tracer, Tracing }
@@ -22,16 +23,19 @@ pub data Job {
   scale: Scale,
   smoothing: Smoothing,
   limits: Limits,
+  spacing: Spacing,
 }
 
 fn Job.mark_rows(self) -> List<Size> { @marks.map(mark => mark.row) }
+
+pub fn Job.kept_columns(self) -> List<Bool> { thinning.kept_columns(@route, @ties, @spacing) }
 
 // Whether the tracing is of this job's route, marks and ties, and keeps to its allowed gap.
 pub spec fn Job.is_done_by(self, traced: Tracing) -> Bool {
   traced.is_of(@route, @marks.map(mark => mark.row), @ties, @limits.max_gap)
 }
 
-// Whether each table has been given a line for every column, which shows this tracing.
+// Whether each table has been given a line for every kept column, which shows this tracing.
 spec fn Job.is_shown_by(self, traced: Tracing, written: Sheets) -> Bool {
   @is_set_up(written)
     and written.columns_written == @route.columns
@@ -62,7 +66,7 @@ pub fn trace(
   depths.add(sheets.header(:depths, job.marks))
   thicknesses.add(sheets.header(:thicknesses, job.marks))
   blank = Output {
-    sheets: Sheets(job.scale, job.route.rows, job.route.drill_column),
+    sheets: Sheets(job.scale, job.route.rows, job.route.drill_column, job.kept_columns()),
     depths: depths.take(),
     thicknesses: thicknesses.take(),
   }

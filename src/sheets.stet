@@ -1,4 +1,4 @@
-// The two long tables, of depths and of thicknesses, which have a line for each column.
+// The two long tables, of depths and of thicknesses, which have a line for each column that's kept.
 part proofs/sheets
 
 import csv
@@ -45,10 +45,11 @@ pub proof fn lines_keep_the_rules(traced: Tracing, column: Size) {
   }
 }
 
-// The lines from the column `first` up to `end`.
+// The lines of the kept columns from `first` up to `end`.
 pub spec fn table_text(
   sheet: Sheet,
   scale: Scale,
+  kept: [Bool],
   layers: [Track],
   drill: Int,
   first: Int,
@@ -57,9 +58,14 @@ pub spec fn table_text(
   decreases end - first
 
   if end <= first { return [] }
-  table_text(sheet, scale, layers, drill, first, end - 1)
-    + start_text(scale, end - 1)
-    + entries(sheet, picks_in(layers, drill, end - 1)).flat_map(entry => cell_text(scale, entry))
+  table_text(sheet, scale, kept, layers, drill, first, end - 1)
+    + if kept.get(end - 1) == true { line_text(sheet, scale, layers, drill, end - 1) } else { [] }
+}
+
+// A column's line, which doesn't depend on which others are kept.
+spec fn line_text(sheet: Sheet, scale: Scale, layers: [Track], drill: Int, column: Int) -> [u8] {
+  start_text(scale, column)
+    + entries(sheet, picks_in(layers, drill, column)).flat_map(entry => cell_text(scale, entry))
     + ['\n']
 }
 
@@ -89,7 +95,8 @@ fn known_cell_start(scale: Scale, rows: Int) -> Text? { cell_start(scale, rows) 
 pub type Sheets {
   pub readonly scale: Scale,
   pub readonly drill_column: Size,
-  pub readonly columns_written: Size = 0,
+  pub readonly kept: List<Bool>,           // whether each column has a line
+  pub readonly columns_written: Size = 0,  // counting those that were left out
   sent: ProofOnly<Sent> = proof_only(Sent { depths: [], thicknesses: [] }),
   cells: List<Cell>,
   depths: List<Int> = [],
@@ -107,13 +114,20 @@ pub spec fn Sheets.text_sent(self, sheet: Sheet) -> [u8] { @sent.of(sheet) }
 pub spec fn Sheets.shows(self, backward: [Track], forward: [Track]) -> Bool {
   every sheet: Sheet {
     @text_sent(sheet)
-      == table_text(sheet, @scale, backward, @drill_column, 0, min(@columns_written, @drill_column))
-        + table_text(sheet, @scale, forward, @drill_column, @drill_column, @columns_written)
+      == table_text(
+        sheet,
+        @scale,
+        @kept,
+        backward,
+        @drill_column,
+        0,
+        min(@columns_written, @drill_column),
+      ) + table_text(sheet, @scale, @kept, forward, @drill_column, @drill_column, @columns_written)
   }
 }
 
-pub fn Sheets.new(scale: Scale, rows: Size, drill_column: Size) -> Sheets {
-  claim result.scale == scale and result.drill_column == drill_column
+pub fn Sheets.new(scale: Scale, rows: Size, drill_column: Size, take kept: List<Bool>) -> Sheets {
+  claim result.scale == scale and result.drill_column == drill_column and result.kept == old kept
   claim result.columns_written == 0 and every sheet: Sheet { result.text_sent(sheet).is_empty() }
 
   var cells = List.filled(rows * kinds, cell(",", ","))
@@ -124,7 +138,7 @@ pub fn Sheets.new(scale: Scale, rows: Size, drill_column: Size) -> Sheets {
     for source in Source.all { cells[code(row, source)] = cell(depth, source.name) }
   }
 
-  Sheets { scale, drill_column, cells }
+  Sheets { scale, drill_column, kept, cells }
 }
 
 fn cell(depth: Str, source: Str) -> Cell {
@@ -170,14 +184,14 @@ pub fn Sheets.write_up_to<E>(
   require backward.size > 0, forward.size > 0
   proved require @shows(backward, forward)
   claim @shows(backward, forward) and @scale == old @scale and @drill_column == old @drill_column
-  claim @columns_written <= max(old @columns_written, end)
+  claim @kept == old @kept and @columns_written <= max(old @columns_written, end)
   claim if succeeds { @columns_written >= end }
 
   while @columns_written < end {
     invariant @shows(backward, forward)
       and @scale == old @scale
       and @drill_column == old @drill_column
-    invariant @columns_written <= max(old @columns_written, end)
+    invariant @kept == old @kept and @columns_written <= max(old @columns_written, end)
 
     first = @columns_written
     is_backward = first < @drill_column
@@ -188,14 +202,14 @@ pub fn Sheets.write_up_to<E>(
 
     spec var sent = @sent
     for sheet in Sheet.all {
-      size = @spell_piece(sheet, layers.size, proof_only(layers), proof_only(first))
+      size = @spell_piece(sheet, layers.size, proof_only(layers), first)
       add(sheet, @text[..size])
       spec sent = sent.plus(sheet, @text[..size])
     }
 
     spec start = if is_backward { 0 } else { @drill_column }
-    proof texts_join(:depths, @scale, layers, @drill_column, start, first, piece_end)
-    proof texts_join(:thicknesses, @scale, layers, @drill_column, start, first, piece_end)
+    proof texts_join(:depths, @scale, @kept, layers, @drill_column, start, first, piece_end)
+    proof texts_join(:thicknesses, @scale, @kept, layers, @drill_column, start, first, piece_end)
     @sent = proof_only(sent)
     @columns_written = piece_end
   }
@@ -208,7 +222,7 @@ fn Sheets.fill_piece(edit self, layers: [Track], first: Size, end: Size) {
   claim @has_piece(layers, first, end)
     and @scale == old @scale
     and @drill_column == old @drill_column
-  claim @columns_written == old @columns_written and @sent == old @sent
+  claim @columns_written == old @columns_written and @sent == old @sent and @kept == old @kept
 
   count = (end - first) * layers.size
   @depths.clear()
@@ -244,14 +258,14 @@ fn Sheets.spell_piece(
   sheet: Sheet,
   layer_count: Size,
   layers: ProofOnly<List<Track>>,
-  first: ProofOnly<Size>,
+  first: Size,
 ) -> Size {
   proved require layer_count == layers.size > 0
     and @has_piece(layers, first, first + @start_ends.size)
   claim identical(self, Sheets { ..old self, text: @text })
   claim result <= @text.size
     and @text[..result]
-      == table_text(sheet, @scale, layers, @drill_column, first, first + @start_ends.size)
+      == table_text(sheet, @scale, @kept, layers, @drill_column, first, first + @start_ends.size)
 
   codes = if sheet is :depths { @depths[..] } else { @thicknesses[..] }
   count = if sheet is :depths { layer_count } else { layer_count - 1 }
@@ -259,7 +273,12 @@ fn Sheets.spell_piece(
   for i, to in @start_ends {
     invariant from == (@start_ends.get(i - 1) else 0)
     invariant size <= @text.size
-      and @text[..size] == table_text(sheet, @scale, layers, @drill_column, first, first + i)
+      and @text[..size] == table_text(sheet, @scale, @kept, layers, @drill_column, first, first + i)
+
+    if not @kept[first + i] {
+      from = to
+      continue
+    }
 
     spec wanted = entries(sheet, picks_in(layers, @drill_column, first + i))
     line = codes[i * layer_count..][..count]

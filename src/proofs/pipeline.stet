@@ -2,7 +2,9 @@
 part of pipeline
 
 spec fn Job.is_set_up(self, written: Sheets) -> Bool {
-  written.scale == @scale and written.drill_column == @route.drill_column
+  written.scale == @scale
+    and written.drill_column == @route.drill_column
+    and thinning.is_choice_for(written.kept, @route, @ties, @spacing)
 }
 
 spec fn Job.is_under_way(self, tracer: Tracer?) -> Bool {
@@ -40,15 +42,20 @@ proof fn lines_stay(written: Sheets, before: Tracer, after: Tracer) {
       == sheets.table_text(
         sheet,
         written.scale,
+        written.kept,
         after.backward.tracks.layers,
         drill,
         0,
         min(end, drill),
-      ) + sheets.table_text(sheet, written.scale, after.forward.tracks.layers, drill, drill, end)
+      )
+        + sheets.table_text(
+          sheet, written.scale, written.kept, after.forward.tracks.layers, drill, drill, end,
+        )
   } by {
     settled_lines_stay(
       sheet,
       written.scale,
+      written.kept,
       before.backward.tracks.layers,
       after.backward.tracks.layers,
       drill,
@@ -56,8 +63,8 @@ proof fn lines_stay(written: Sheets, before: Tracer, after: Tracer) {
       min(end, drill),
     )
     settled_lines_stay(
-      sheet, written.scale, before.forward.tracks.layers, after.forward.tracks.layers, drill, drill,
-      end,
+      sheet, written.scale, written.kept, before.forward.tracks.layers, after.forward.tracks.layers,
+      drill, drill, end,
     )
   }
 }

@@ -37,6 +37,7 @@ spec fn Sent.plus(self, sheet: Sheet, text: [u8]) -> Sent {
 proof fn texts_join(
   sheet: Sheet,
   scale: Scale,
+  kept: [Bool],
   layers: [Track],
   drill: Int,
   first: Int,
@@ -44,13 +45,13 @@ proof fn texts_join(
   end: Int,
 ) {
   require first <= middle <= end
-  claim table_text(sheet, scale, layers, drill, first, end)
-    == table_text(sheet, scale, layers, drill, first, middle)
-      + table_text(sheet, scale, layers, drill, middle, end)
+  claim table_text(sheet, scale, kept, layers, drill, first, end)
+    == table_text(sheet, scale, kept, layers, drill, first, middle)
+      + table_text(sheet, scale, kept, layers, drill, middle, end)
   decreases end - middle
 
   if middle < end {
-    texts_join(sheet, scale, layers, drill, first, middle, end - 1)
+    texts_join(sheet, scale, kept, layers, drill, first, middle, end - 1)
   }
 }
 
@@ -58,6 +59,7 @@ proof fn texts_join(
 pub proof fn settled_lines_stay(
   sheet: Sheet,
   scale: Scale,
+  kept: [Bool],
   before: [Track],
   after: [Track],
   drill: Int,
@@ -65,12 +67,12 @@ pub proof fn settled_lines_stay(
   end: Int,
 ) {
   require every column in first..end { have_same_picks(before, after, (column - drill).abs()) }
-  claim table_text(sheet, scale, after, drill, first, end)
-    == table_text(sheet, scale, before, drill, first, end)
+  claim table_text(sheet, scale, kept, after, drill, first, end)
+    == table_text(sheet, scale, kept, before, drill, first, end)
   decreases end - first
 
   if first < end {
-    settled_lines_stay(sheet, scale, before, after, drill, first, end - 1)
+    settled_lines_stay(sheet, scale, kept, before, after, drill, first, end - 1)
   }
 }
 
