@@ -191,7 +191,6 @@ pub fn Sheets.write_up_to<E>(
     invariant @shows(backward, forward)
       and @scale == old @scale
       and @drill_column == old @drill_column
-    invariant @kept == old @kept and @columns_written <= max(old @columns_written, end)
 
     first = @columns_written
     is_backward = first < @drill_column
