@@ -50,3 +50,56 @@ These could be deliberate, or can't be wholly avoided, but each could hurt. No p
 - Marks and ties with a BOM, CRLF, extra or reordered columns, decimal commas, odd names and huge depths, and odd values of `--every`.
 - Profiles that were piped, doubled, cut short, or truncated or replaced during a run. Two runs in one folder, and stopped runs, whose hidden drafts the next run removed.
 - 1,000,000 by 4,000 with a picture (12 s), 20 million columns, 10,000 layers, and 327,000 ties (4 s). The slowest was `--search 0 --max-gap 1000000` on 300,000 by 2,000, at 45 s.
+
+## 2027-01-08, a second review, of commit 456f3d6
+Three more bugs, of which two give wrong depths. The code hasn't changed, so those above are still open. The first two below use these shell functions, which draw a clean profile and trace it:
+
+    draw() { python3 -c "import math, sys
+    band = lambda rows: math.exp(-rows * rows / 4)
+    sys.stdout.buffer.write(b'P5 500 110 255\n' + bytes(round($1) for r in range(110) for c in range(500)))" > profile.pgm; }
+    trace() { icetrace trace profile.pgm marks.csv --out out --drill-column 20 --row-height 1 --column-width 1; }
+
+### Bugs, worst first
+**1. A layer that sinks into black padding is traced along the padding's edge, with an empty review.** A profile may well be filled with zeros below the end of its record. Here that's from row 55, and the layer gets there at column 250.
+
+    draw '0 if r >= 55 else 60 + 50 * band(r - 30 - c / 10)'
+    printf 'layer,depth_m\nA,32\n' > marks.csv
+    trace
+
+- Right: A is ended near column 250, and listed. There's no echo for the next 250 columns, and rule 2 in NOTES.md ends a layer after 40. It's `left_profile` if those rows are cut off instead, and `faded` if they have the background's gray.
+- Seen: A is `traced` at 53 m to the end of the route, where it's really at 80 m. The summary has no bridge or loss, and review.csv has only its header.
+- With a layer 50 levels bright on a background of 60 or 100, all 200 such pictures went wrong, clean or in noise of 15, and 199 had an empty review. On a background of 40, 90 of 100 went wrong, and on one of 20, none.
+
+**2. After a short dropout, a dim layer carries on as its brighter neighbor.** These three are straight and 10 rows apart, and are all missing for 28 columns, with 40 allowed. A and C are four times as bright as B.
+
+    draw '60 + (not 100 <= c < 128) * sum(s * band(r - y - c / 20) for y, s in [(20, 120), (30, 30), (40, 120)])'
+    printf 'layer,depth_m\nA,21\nB,31\nC,41\n' > marks.csv
+    trace
+
+- Right: three bridges, and depths of 40, 50 and 60 m in column 400, by rule 7. README.md's limits don't cover it, since they're for layers within 7 rows, or dropouts of 40 columns or more.
+- Seen: B is at 60 m there, as `traced`, and C is ended as `too_close` from column 101. B is also `traced` in columns 110 and 117 to 127, where the profile is blank. If only B is marked, it's just as wrong, and the review has only two bridges, of 10 and 6 columns. `--plain` gives the same summary.
+- With neighbors four times as bright and dropouts of 20 to 34 columns, B swapped in 53 of 200 pictures at 9 rows apart, 16 at 10, 6 at 11, 1 at 12 and none at 14. At three times as bright it only did at 9 rows (6 of 200), and at twice, never. One brighter neighbor can be enough.
+- A layer that's gone for good comes back too, against rule 2. With only `B,30` marked in the profile below, B should be `faded` at about column 100, but it's `traced` at 40 m to the end.
+
+      draw '60 + (not 100 <= c < 124) * sum(s * band(r - y) for y, s in [(20, 120), (30, 30 * (c < 100)), (40, 120)])'
+
+**3. `sample` doesn't wait for another run in its folder.** This only spoils made-up data.
+
+    icetrace sample --out demo
+    icetrace sample --out demo --columns 1300 & icetrace sample --out demo --columns 1000 --rows 520; wait
+
+- Right: one whole sample or the other. NOTES.md says that "a run waits for any other that's writing to the same folder".
+- Seen: in 37 of 60 tries, both had exit code 0 and left one's profile beside the other's marks. The next `sample` in that folder is then refused.
+
+### For the owner to decide
+No page names these.
+- **A level stripe can carry off a layer that crosses it,** as an antenna's ringing might. With tilts of 0.03 to 0.15 rows a column, 29 of 200 layers went on along the stripe as `traced`, one of them with an empty review. Another 67 were ended.
+- **A much brighter neighbor can hide a layer that never fades.** It may be broken into many bridges, or ended. That was seen between layers 10 rows away and five times as bright, and 16 rows away and 18 times as bright. The review lists it.
+- **A second `--ties` silently replaces the first,** as with `--out`. With a file for each core, the first one's ties aren't in depths.csv, and the exit code is 0. Should it be refused?
+
+### What was tried, and held
+- 5,200 clean pictures of equally bright layers, 18 to 30 rows apart, against the truth. They had allowed gaps from just over the reach to 100,000, reaches from 1, other values of `--max-tilt`, `--min-consistency` and `--search`, fades at the drill site or on the way back from a tie, black or white dropouts, and layers in the top rows. Leaving out 10 columns at each end of the route, none was lost, swapped or bridged over 2 rows off.
+- 200 layers that meet a bright arc, as from a crevasse. Each was ended and listed.
+- Profiles from 1 by 1 to 40 by 300,000 and 65,535 by 9, with the drill site at one end and a tie at the other. Each matched `--plain`.
+- Ties with thousands separators, exponents, stray quotes, a repeated header or column, bare CRs and Latin-1 text. Each was refused, and none was misread.
+- Options spelled as `--ties=FILE` or `-oFOLDER`, folders with odd names, `--out` as a link, all three inputs through pipes at once, and the largest `--search`.
