@@ -956,3 +956,60 @@ test "thinning only leaves lines out of the two tables" (seed: u32) with scenari
     expect thin[2..] == whole[2..]
   })
 }
+
+// A clean picture whose levels are given by column and row.
+fn drawn(columns: Size, rows: Size, header_white: Int, level: fn(Int, Int) -> Int) -> List<u8> {
+  pixels = List.filled_by(columns * rows, i => level(i % columns, i / columns))
+  pgm_of(columns, rows, header_white, pixels)
+}
+
+// What a soft layer adds to a pixel that's this many rows from it.
+fn glow(strength: F64, rows: F64) -> Int {
+  (strength * (-rows * rows / 4.0).exp()).round().to_int_clamped(0, 255)
+}
+
+fn trace_by_rows(options: Str) -> CommandResult {
+  run_command("trace in.pgm marks.csv -o out --row-height 1 --column-width 1 {options}")
+}
+
+test "a mark on the edge of black padding below the record has no echo" with scenarios {
+  set_time_limit(120s)
+  radar = drawn(120, 45, 126, (_, row) => {
+    if row >= 30 { 32 } else { 54 + glow(18.0, F64(row - 18)) }
+  })
+
+  with_survey(radar, "A,18\nB,28", () => {
+    expect trace_by_rows("--drill-column 60 --black 32") == summary_of("""
+      A      18       0       119   0        -
+      B      28       60      60    0        faded, faded
+      """)
+  })
+}
+
+test "nor has one on a moving edge above the record" with scenarios {
+  set_time_limit(120s)
+  radar = drawn(120, 45, 126, (column, row) => {
+    if row < 10 + column / 30 { 32 } else { 54 + glow(18.0, F64(row - 26)) }
+  })
+
+  with_survey(radar, "A,13\nB,26", () => {
+    expect trace_by_rows("--drill-column 60 --black 32") == summary_of("""
+      A      13       60      60    0        faded, faded
+      B      26       0       119   0        -
+      """)
+  })
+}
+
+test "a layer that sinks into black padding is ended there" with scenarios {
+  set_time_limit(120s)
+  radar = drawn(330, 60, 255, (column, row) => {
+    if row >= 55 { 0 } else { 60 + glow(50.0, F64(row - 30) - F64(column) / 10.0) }
+  })
+
+  with_survey(radar, "A,32", () => {
+    expect trace_by_rows("--drill-column 20 --max-tilt 2").exit_code == 0
+    [line] = thinned_lines("review.csv") else panic("expected one line in the review")
+    [_, "faded", first, "329", ..] = line.split(',').list() else panic("it wasn't ended: {line}")
+    expect 190 <= (first.to_int() else 0) <= 270
+  })
+}
