@@ -61,24 +61,32 @@ def trace(layers, noise, drill=10, options=""):
     if noise:
         levels = [[max(round(rng.gauss(level, noise)), 0) for level in line] for line in levels]
 
-    way = rng.choice([1, -1])
+    marked = [layer for layer in layers if layer.is_marked]
+    traced = trace_picture(levels, [round(layer.rows[drill]) for layer in marked], drill, options)
+    return [
+        (layer, [(source, abs(found - row)) for (source, found), row in zip(depths, layer.rows)])
+        for layer, depths in zip(marked, traced)
+    ]
+
+
+def trace_picture(levels, marks, drill, options=""):
+    """Returns each marked row's layer, as its source and its row in each column."""
+    columns, marks, way = len(levels[0]), list(marks), rng.choice([1, -1])
     with open("profile.pgm", "wb") as file:
         file.write(b"P5 %d %d 255\n" % (columns, len(levels)))
         file.writelines(bytes(line[::way]) for line in levels)
 
-    marked = [layer for layer in layers if layer.is_marked]
     with open("marks.csv", "w") as file:
         file.write("layer,depth_m\n")
-        file.writelines(f"L{i},{round(layer.rows[drill])}\n" for i, layer in enumerate(marked))
+        file.writelines(f"L{i},{row}\n" for i, row in enumerate(marks))
 
     site = f"--drill-column {range(columns)[::way][drill]} --row-height 1 --column-width 1"
     arguments = f"trace profile.pgm marks.csv --out . {site} {options}".split()
     subprocess.run([os.environ["PROGRAM"], *arguments], check=True, capture_output=True)
     lines = list(csv.DictReader(open("depths.csv")))[::way]
     return [
-        (layer, [(line[f"L{i}_source"], abs(float(line[f"L{i}_depth_m"] or "nan") - row))
-                 for line, row in zip(lines, layer.rows)])
-        for i, layer in enumerate(marked)
+        [(line[f"L{i}_source"], float(line[f"L{i}_depth_m"] or "nan")) for line in lines]
+        for i in range(len(marks))
     ]
 
 
