@@ -18,6 +18,7 @@ A fade's length is the one that's measured on the smoothed picture.
 10. Following a layer back from a tie changes no depth that was found going outward, and never bridges to one.
 11. Thinning only leaves lines out. It never changes a depth, a thickness or a source.
 12. My list of places to look at is the same for any `--every`.
+13. The edge of black padding is never taken for an echo.
 
 ## Other rules
 - A mark is trusted. It goes to the nearest row, and is never moved onto a band. It counts as a sure depth, so a fade across the drill site is two gaps. A real layer that passes it by more than both `--search` and 4 rows is taken for another layer.
@@ -32,6 +33,7 @@ A fade's length is the one that's measured on the smoothed picture.
 - The summary's `lost` has a word for each of the layer's lines in the review, other than bridges.
 - Meters have at most four decimal places, and a row's height or a column's width is at most 10,000.
 - A profile that changes while it's being traced is read again, whole, and traced afresh, with `--black` and `--white` judged by its new header. No saved file mixes two versions of it. A change is told by the file's size and times, even if its modified time is put back. A profile that keeps changing through three whole readings is refused.
+- Only black that reaches the profile's top or bottom is padding. A black patch inside the record isn't, and nor is a column that's all black. The picture shows padding as it is.
 - Bands within 4 rows of each other count as one, the brighter.
 - A layer's usual brightness is averaged over about 64 echoes, so it may dim slowly, but a sudden drop to under half is a fade.
 - With layers 50 levels bright in noise of 15, at most about 1 straight layer in 50 is lost in a short dropout.

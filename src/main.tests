@@ -5,6 +5,7 @@ import sim
 import tasks
 import server/scenarios { CommandResult, read_file, read_file_bytes, run_command }
 import ./model
+import ./padding
 import ./profile { Profile }
 
 // Two level layers. The upper has a gap of 3 columns, and the lower stops after column 5.
@@ -83,7 +84,7 @@ test "with any options, depths.csv has the plain versions' depths" (seed: u32) w
   radar = Profile { columns: 16, rows: 16, levels: List.filled_by(256, _ => u8(rng.below(256))) }
   (reach, max_tilt, min_consistency) = (1 + rng.below(3), rng.below(3), rng.below(80))
   (drill, max_gap, search) = (rng.below(16), reach + 1 + rng.below(3), rng.below(5))
-  found = bands.find_plainly(radar, Smoothing { reach, max_tilt, min_consistency })
+  found = padding.find_plainly(radar, Smoothing { reach, max_tilt, min_consistency })
   answer = model.plain_tracing(found, 16, drill, [3, 12], max_gap, search)
   expected = List.filled_by(16, column => {
     cells =
@@ -753,7 +754,7 @@ test "with any ties, the tables are the plain versions', however the profile is 
   tied = List
     .filled_by(24, column => Tie { layer: rng.below(2), column, row: rng.below(16) })
     .filter(tie => tie.column != drill and rng.chance(0.2))
-  found = bands.find_plainly(radar, Smoothing { reach: 1, max_tilt: 1 })
+  found = padding.find_plainly(radar, Smoothing { reach: 1, max_tilt: 1 })
   answer = model.plain_tracing(found, 16, drill, [3, 12], 2, search, tied)
   depths = List.filled_by(24, column => {
     cells =

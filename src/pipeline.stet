@@ -9,6 +9,7 @@ import ./bands { Band, Smoothing, Strip }
 import ./follow { Limits, Route }
 import ./input { Input }
 import ./marks { Mark }
+import ./padding
 import ./scale { Scale }
 import ./sheets { Sheet, Sheets, settled_lines_stay }
 import ./thinning { Spacing }
@@ -91,7 +92,7 @@ fn trace_plainly(radar: Input, job: Job, take output: Output) -> (Tracing, Outpu
   }
 
   route = job.route
-  found = bands.find_plainly(radar.whole(), job.smoothing)
+  found = padding.find_plainly(radar.whole(), job.smoothing)
   traced = tracing.trace_layers(
     found,
     route.rows,
@@ -140,7 +141,7 @@ fn trace_in_strips(radar: Input, job: Job, take blank: Output) -> (Tracing, Outp
 fn smooth_strip(radar: Input, job: Job, first: Size, end: Size) -> List<List<Band>> {
   var scratch = List<u8>()
   strip = Strip { first, end, columns: job.route.columns, rows: job.route.rows }
-  bands.find_in_strip(strip, job.smoothing, proof_only([]), (at, edit levels) => {
+  padding.find_in_strip(strip, job.smoothing, (at, edit levels) => {
     radar.read_levels(at, edit levels, edit scratch)
   })
 }
