@@ -1014,3 +1014,58 @@ test "a layer that sinks into black padding is ended there" with scenarios {
     expect 190 <= (first.to_int() else 0) <= 270
   })
 }
+
+// Three layers 10 rows apart, of which the outer two are four times as bright. All are missing from
+// column 100 up to `back`, and the middle one up to `dim_back`.
+fn dim_between_bright(tilt: F64, back: Int, dim_back: Int) -> List<u8> {
+  drawn(260, 64, 126, (column, row) => {
+    below = F64(row) - tilt * F64(column)
+    outer = if 100 <= column < back {
+      0
+    } else {
+      glow(60.0, below - 20.0) + glow(60.0, below - 40.0)
+    }
+
+    33 + outer + if 100 <= column < dim_back { 0 } else { glow(15.0, below - 30.0) }
+  })
+}
+
+// Whether every depth of the layer in this cell of depths.csv is within 2 rows of a straight line.
+fn keeps_to(cell: Size, start: F64, tilt: F64) -> Bool {
+  thinned_lines("depths.csv").all(line => {
+    cells = line.split(',').list()
+    row = cells[cell].to_float() else return true
+    (row - start - tilt * (cells[0].to_float() else panic("no column"))).abs() <= 2.0
+  })
+}
+
+test "a dim layer between bright ones comes back from a dropout as itself" with scenarios {
+  set_time_limit(120s)
+  with_survey(dim_between_bright(0.05, 128, 128), "A,21\nB,31\nC,41", () => {
+    expect trace_by_rows("--drill-column 20") == summary_of("""
+      A      21       0       259   1        -
+      B      31       0       259   1        -
+      C      41       0       259   1        -
+      """)
+
+    expect keeps_to(2, 20.0, 0.05) and keeps_to(4, 30.0, 0.05) and keeps_to(6, 40.0, 0.05)
+  })
+}
+
+test "a dim layer between unmarked bright ones arrives at its tie" with scenarios {
+  set_time_limit(120s)
+  with_survey(dim_between_bright(0.05, 128, 128), "B,31", () => {
+    scenarios.write_file("t.csv", "layer,column,depth_m\nB,220,41\n")
+    expect trace_by_rows("--drill-column 20 --ties t.csv")
+      == tied_summary("B      31       0       259   1        0        -")
+    expect keeps_to(2, 30.0, 0.05)
+  })
+}
+
+test "a dim layer that's gone doesn't come back on a bright neighbor" with scenarios {
+  set_time_limit(120s)
+  with_survey(dim_between_bright(0.0, 124, 260), "B,30", () => {
+    expect trace_by_rows("--drill-column 20")
+      == summary_of("B      30       0       99    0        faded")
+  })
+}
