@@ -8,6 +8,7 @@ import ./strands { Lookout, Strand, bands_near, largest_hop }
 const widening = 16  // In a gap, the search takes in one more row after each this many columns.
 pub const stride = 8  // A faded layer is steered once in this many columns,
 pub const nearby_rows = 64  // by the strands within this many rows.
+const rival_rows = 20  // A brighter layer that's this near could be taken for it.
 const span = 48  // A course is judged over this many columns,
 pub const longest_span = 256  // or up to this many in a long gap, which tells a tilt to a 256th.
 
@@ -22,10 +23,12 @@ pub const opening_columns = 32
 pub const sight = longest_span + stride + span
 
 // A layer's rows up to its last echo, and what has been learned from them during its gap. `across`
-// is the line to the gap's far side, if it has one and hasn't been steered off it.
+// is the line to the gap's far side, if it has one and hasn't been steered off it. `rivals` are the
+// lines of the brighter layers beside it.
 pub type Trail {
   pub readonly rows: List<Size>,
   pub across: Line? = none,
+  pub rivals: List<Line> = [],
   is_straight: Bool,
   had_bending_neighbor: Bool? = none,
 }
@@ -202,6 +205,39 @@ pub fn is_another_layer(lookout: Lookout, band: Band, row: Size, gap: Size) -> B
   if not does_last { return false }
   beside = links.get(gap + 1) else return true
   (beside.row() - row).abs() > bands.peak_rows
+}
+
+// The brighter layers that ran beside one whose gap starts in the lookout's column, each carried
+// straight on from there. Their glare can bend its course toward them, and they may fade as it
+// does, so it's their own lines that tell them from it when they come back.
+pub fn rivals(
+  lookout: Lookout,
+  aim: Line,
+  last_row: Size,
+  usual_brightness: Int,
+  max_gap: Size,
+) -> List<Line> {
+  var found = List<Line>()
+  for back in 1..=min(max_gap, longest_span) + stride + 1 by strands.shortest {
+    for strand in lookout.moved(-back).strands_near(aim.at(-back), rival_rows, span) {
+      if really_bends(strand) or not outshines(strand.brightness, usual_brightness) { continue }
+      var line = fit(strand.rows)
+      line.start = line.at(strand.here + back)
+      if not is_on(line, -1, last_row) { found.push(line) }
+    }
+  }
+
+  found
+}
+
+// Whether a band is brighter than a layer by a quarter, which noise seldom makes it.
+pub fn outshines(brightness: Int, usual_brightness: Int) -> Bool {
+  4 * fine * brightness >= 5 * usual_brightness
+}
+
+// Whether a row is too near to the line, at this step of it, to be another layer's.
+pub fn is_on(line: Line, step: Int, row: Size) -> Bool {
+  (row * fine - line.at(step)).abs() <= bands.peak_rows * fine
 }
 
 // Where a layer is as it comes out of a fade. Its first echo is blurred, so that's held to within

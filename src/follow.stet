@@ -17,7 +17,8 @@ const nowhere = 1 << 60  // The position of a neighbor that isn't there.
 
 pub data Limits {
   max_gap: Size = 40,  // the most columns in a row that may be bridged
-  search: u8 = 3,      // how many rows a band may be from where its layer is expected
+  search: u8 = 3,  // how many rows a band may be from where its layer is expected
+  reach: bands.Reach = bands.Smoothing {}.reach,  // how far the bands were smoothed on each side
 }
 
 pub table Direction | sign: Int {
@@ -86,6 +87,7 @@ data Follower {
   last_row: Size,    // that of its last echo, or of its mark
   tilt: Int,
   opening: Opening?,
+  reach: bands.Reach,
   usual_brightness: Int = 0,
   echoes: Size = 0,
   course: List<Int> = [],    // its position in each column since its last echo
@@ -653,6 +655,7 @@ fn Follower.new(
     last_row: marks[own],
     tilt: tilt else 0,
     opening,
+    reach: limits.reach,
   }
 
   // A mark may be off by the whole search, so its echo is chosen from this column alone.
@@ -722,11 +725,44 @@ fn Follower.choose(
     cursor += 1
     if position < highest or 2 * fine * band.brightness() < @brightness() { continue }
     if course.is_another_layer(lookout, band, @last_row, @course.size) { continue }
+    if @is_from_brighter_layer(band, lookout) { continue }
     distance = (position - @position).abs()
     if distance < nearest_distance { (nearest, nearest_distance) = (band, distance) }
   }
 
   nearest
+}
+
+// Whether the band only shows because a brighter layer is on the line that it was smoothed along.
+// That's either a rival that has come back, or a layer off this one's course that the line grazes.
+fn Follower.is_from_brighter_layer(self, band: Band, lookout: Lookout) -> Bool {
+  claim if @goes_on_to(band) { not result }
+
+  if @goes_on_to(band) { return false }
+
+  line = Line { start: band.row() * fine, tilt: lookout.sign * fine_tilt(band) }
+  own = Line { start: @position, tilt: lookout.sign * @tilt }
+  for step in -@reach..=@reach {
+    column_bands = lookout.found.get(lookout.moved(step).column) else continue
+    for source in bands_near(column_bands, line.at(step), strands.largest_hop) {
+      if not course.outshines(source.brightness(), @brightness()) { continue }
+      if strands.is_ghost_of(band, source) and not course.is_on(own, step, source.row()) {
+        return true
+      }
+
+      if not @course.is_empty()
+          and @trail.rivals.any(rival => course.is_on(rival, @course.size + step, source.row())) {
+        return true
+      }
+    }
+  }
+
+  false
+}
+
+// Whether the band is the next of a run of echoes, which is too long to be made of ghosts.
+fn Follower.goes_on_to(self, band: Band) -> Bool {
+  @echoes >= course.opening_columns and @course.is_empty() and (band.row() - @last_row).abs() <= 1
 }
 
 // Takes the band as the layer's echo, and bridges any gap behind it.
@@ -840,6 +876,7 @@ fn Follower.set_course(edit self, lookout: Lookout, tracks: Tracks, search: u8) 
     picks = tracks.layers[@layer]
     @trail = Trail(picks.last_rows(min(picks.size - @first_step, course.longest_span)))
     aim = course.straight_on(expected, @trail.rows, @opening, max_gap)
+    @trail.rivals = course.rivals(lookout, aim, @last_row, brightness, max_gap)
     @trail.across =
       course.straight_across(lookout, aim, @trail.rows, @last_row, brightness, max_gap, search)
   }

@@ -157,7 +157,7 @@ fn trace_input(
       max_tilt: options.max_tilt,
       min_consistency: options.min_consistency,
     },
-    limits: Limits { max_gap: options.max_gap, search: options.search },
+    limits: Limits { max_gap: options.max_gap, search: options.search, reach: options.reach },
     spacing: options.spacing else thinning.unthinned,
   }
 

@@ -85,7 +85,7 @@ test "with any options, depths.csv has the plain versions' depths" (seed: u32) w
   (reach, max_tilt, min_consistency) = (1 + rng.below(3), rng.below(3), rng.below(80))
   (drill, max_gap, search) = (rng.below(16), reach + 1 + rng.below(3), rng.below(5))
   found = padding.find_plainly(radar, Smoothing { reach, max_tilt, min_consistency })
-  answer = model.plain_tracing(found, 16, drill, [3, 12], max_gap, search)
+  answer = model.plain_tracing(found, 16, drill, [3, 12], max_gap, search, reach: reach)
   expected = List.filled_by(16, column => {
     cells =
       answer.depths.map(layer => layer[column].map(at => "{at.row}.0000,{at.source}") else ",")
@@ -755,7 +755,7 @@ test "with any ties, the tables are the plain versions', however the profile is 
     .filled_by(24, column => Tie { layer: rng.below(2), column, row: rng.below(16) })
     .filter(tie => tie.column != drill and rng.chance(0.2))
   found = padding.find_plainly(radar, Smoothing { reach: 1, max_tilt: 1 })
-  answer = model.plain_tracing(found, 16, drill, [3, 12], 2, search, tied)
+  answer = model.plain_tracing(found, 16, drill, [3, 12], 2, search, tied, reach: 1)
   depths = List.filled_by(24, column => {
     cells =
       answer.depths.map(layer => layer[column].map(at => "{at.row}.0000,{at.source}") else ",")
@@ -1066,6 +1066,6 @@ test "a dim layer that's gone doesn't come back on a bright neighbor" with scena
   set_time_limit(120s)
   with_survey(dim_between_bright(0.0, 124, 260), "B,30", () => {
     expect trace_by_rows("--drill-column 20")
-      == summary_of("B      30       0       99    0        faded")
+      == summary_of("B      30       0       100   0        faded")
   })
 }

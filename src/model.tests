@@ -22,6 +22,7 @@ data Layer {
   heard_at: Int? = none,
   gap: List<(Int, Int)> = [],
   goes_straight_across: Bool = false,
+  rivals: List<(Int, Int)> = [],  // each one's position in column 0, and its tilt
   loss: Text? = none,
 }
 
@@ -33,6 +34,7 @@ data Walk {
   rows: Int,
   max_gap: Int,
   search: Int,
+  reach: Int,
   // why a layer was lost in a column, going outward
   why_empty: Map<(Int, Int), Text> = Map(),
   disagreeing: List<Tie> = [],
@@ -46,6 +48,7 @@ pub fn plain_tracing(
   max_gap: Int,
   search: Int,
   ties: [Tie] = [],
+  reach: Int = 12,
 ) -> Answer {
   depths = marks.map(row => {
     List<Depth?>.filled_by(found.size, column => if column == drill {
@@ -55,7 +58,8 @@ pub fn plain_tracing(
     })
   })
 
-  var walk = Walk { found, layers: [], depths, rows, max_gap, search }, losses = List<List<Text?>>()
+  var walk = Walk { found, layers: [], depths, rows, max_gap, search, reach }
+  var losses = List<List<Text?>>()
   for sign in [-1, 1] {
     walk.sign = sign
     walk.layers = marks.map(_ => Layer { at: 0, tilt: 0 })
@@ -218,6 +222,7 @@ fn Walk.echo(self, i: Int, column: Int) -> Band? {
       and (upper.map(other => at - other > layer.at - at) else true)
       and (lower.map(other => other - at > at - layer.at) else true)
       and not @is_taken(i, column, band, layer.gap.size + 1)
+      and not @is_borrowed(i, column, band)
   })
 
   allowed.sorted_by(band => ((band.row() * 256 - layer.at).abs(), band.row())).first()
@@ -232,6 +237,49 @@ fn Walk.is_taken(self, i: Int, column: Int, band: Band, back: Int) -> Bool {
   starts_route = @found.get(column - @sign * links.size) is none
   ahead = if starts_route { @chain(column, band, @sign, 24).size - 1 } else { 0 }
   links.size + ahead >= 24 and links.size > back and (links[back].row() - sure).abs() >= 5
+}
+
+// Whether the band's line runs into a brighter layer that it only grazes, or into a rival.
+fn Walk.is_borrowed(self, i: Int, column: Int, band: Band) -> Bool {
+  layer = @layers[i]
+  is_faded = layer.gap.size > 0
+  is_next = layer.heard_at is some(row) and (band.row() - row).abs() <= 1
+  if layer.echoes >= 32 and not is_faded and is_next { return false }
+  if not is_faded and @depths[i][column]?.source == "marked" { return false }
+
+  for there in max(column - @reach, 0)..min(column + @reach + 1, @found.size) {
+    for other in @found[there] {
+      (at, away) = (other.row() * 256, there - column)
+      if (at - band.row() * 256 - away * band.tilt() * 32).abs() > 512 { continue }
+      if other.brightness() * 1024 < 5 * layer.standard() { continue }
+      is_grazed = other.brightness() >= 2 * band.brightness()
+        and (other.tilt() - band.tilt()).abs() > 1
+        and (at - layer.at - away * layer.tilt).abs() > 1024
+      is_rival = layer.rivals.any(((start, tilt)) => (at - start - tilt * there).abs() <= 1024)
+      if is_grazed or is_faded and is_rival { return true }
+    }
+  }
+
+  false
+}
+
+// The straight, brighter layers beside one whose gap starts in this column.
+fn Walk.rivals(self, i: Int, column: Int) -> List<(Int, Int)> {
+  (from, tilt) = @aim(i, column)
+  sure = @layers[i].heard_at else @past(i, column - @sign, 1)[0]
+  var lines = List<(Int, Int)>()
+  for back in 1..=min(@max_gap + 9, 265) by 24 {
+    for real in @real_layers(column - @sign * back, from - tilt * back, 48, 20) {
+      rows = real.rows(-48, 48)
+      at = on_line(rows, back - real.links[0].0)
+      is_beside = (at - slope(rows) - 256 * sure).abs() > 1024
+      if is_beside and real.brightness * 1024 >= 5 * @layers[i].standard() and not real.bends() {
+        lines.push((at - @sign * slope(rows) * column, @sign * slope(rows)))
+      }
+    }
+  }
+
+  lines
 }
 
 fn Walk.reach_tie(edit self, tie: Tie) {
@@ -285,7 +333,11 @@ fn Walk.miss_echo(edit self, i: Int, column: Int) -> Text? {
   if row < 0 or row >= @rows { return "left_profile" }
   if not @is_clear(i, column, row, @search) { return "too_close" }
   across = if @layers[i].gap.size == 0 { @line_to_far_side(i, column) } else { none }
-  if @layers[i].gap.size == 0 { @layers[i].goes_straight_across = across is not none }
+  if @layers[i].gap.size == 0 {
+    @layers[i].goes_straight_across = across is not none
+    @layers[i].rivals = @rivals(i, column)
+  }
+
   if @layers[i].gap.size % 8 == 0 and @tilt_shown(i, column) is some(tilt) {
     @layers[i].tilt = @sign * tilt
     @layers[i].goes_straight_across = false
@@ -317,14 +369,21 @@ fn Walk.past(self, i: Int, last: Int, count: Int) -> List<Int> {
   rows
 }
 
-// Where the line is in this column, and its tilt for each step.
-fn Walk.line_to_far_side(self, i: Int, column: Int) -> (Int, Int)? {
+// Where the layer would be in this column if it were straight, and its tilt for each step.
+fn Walk.aim(self, i: Int, column: Int) -> (Int, Int) {
   layer = @layers[i]
   past = @past(i, column - @sign, @max_gap.clamp(48, 256))
   var from = layer.at, tilt = @sign * layer.tilt
   if past.size >= 8 { (from, tilt) = (on_line(past, past.size), slope(past)) }
   if past.size < 32 and layer.first_tilt is some(first) { tilt = @sign * first }
+  (from, tilt)
+}
 
+// Where the line is in this column, and its tilt for each step.
+fn Walk.line_to_far_side(self, i: Int, column: Int) -> (Int, Int)? {
+  layer = @layers[i]
+  past = @past(i, column - @sign, @max_gap.clamp(48, 256))
+  (from, tilt) = @aim(i, column)
   for planned in 8..=min(@max_gap + 24, 264) by 8 {
     there = (column + @sign * planned).clamp(0, @found.size - 1)
     away = (there - column).abs()
@@ -389,12 +448,7 @@ fn Walk.tilt_shown(self, i: Int, column: Int) -> Int? {
   layer = @layers[i]
   guides = @real_layers(column + 8 * @sign, layer.at, min(49 + layer.gap.size, 256))
     .filter(real => real.brightness * 1024 > layer.standard())
-  is_sure_bend = guides.any(real => {
-    seen = real.links.map(link => link.1.brightness()).sorted()
-    bent_by(real.rows(-256, 256)) > if 2 * seen[0] < seen[seen.size - 1] { 448 } else { 160 }
-  })
-
-  if layer.goes_straight_across and not is_sure_bend { return none }
+  if layer.goes_straight_across and not guides.any(real => real.bends()) { return none }
   last = column - @sign * (layer.gap.size + 1)
   past = @past(i, last, 96)
   half = past.size / 2
@@ -412,6 +466,11 @@ data RealLayer { links: List<(Int, Band)>, brightness: Int }
 
 fn RealLayer.rows(self, first: Int, last: Int) -> List<Int> {
   @links.filter(link => first <= link.0 <= last).map(link => Int(link.1.row()))
+}
+
+fn RealLayer.bends(self) -> Bool {
+  seen = @links.map(link => link.1.brightness()).sorted()
+  bent_by(@rows(-256, 256)) > if 2 * seen[0] < seen[seen.size - 1] { 448 } else { 160 }
 }
 
 fn Walk.real_layers(self, column: Int, at: Int, count: Int, rows: Int = 64) -> List<RealLayer> {

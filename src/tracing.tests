@@ -95,8 +95,9 @@ fn checked_tracing(
   ties: [Tie] = [],
 ) -> Tracing {
   tracing = trace_layers(found, rows, drill, marks, limits, ties, strip_size: 7)
-  expect tracing.answer()
-    == model.plain_tracing(found, rows, drill, marks, limits.max_gap, limits.search, ties)
+  expect tracing.answer() == model.plain_tracing(
+    found, rows, drill, marks, limits.max_gap, limits.search, ties, limits.reach,
+  )
   for tie in ties {
     expect tracing.pick(tie.layer, tie.column) == Pick { row: tie.row, source: :marked }
   }
@@ -183,7 +184,7 @@ fn unruly_tracing(seed: Int, tied_share: F64 = 0.0) -> Tracing {
   columns = 1 + rng.below(40)
   marks = List<Size>.filled_by(rows, row => row).filter(_ => rng.chance(0.2))
   found = wandering_bands(edit rng, marks, columns, rows)
-  limits = Limits { max_gap: rng.below(7), search: u8(rng.below(5)) }
+  limits = Limits { max_gap: rng.below(7), search: u8(rng.below(5)), reach: 1 + seed % 24 }
   drill = rng.below(columns)
   ties = some_ties(edit rng, found, rows, drill, marks, tied_share)
   checked_tracing(found, rows, drill, marks, limits, ties)
