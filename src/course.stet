@@ -67,6 +67,23 @@ pub fn opening(site: Lookout, marks: [Size], layer: Size, max_gap: Size, search:
   none
 }
 
+// The average tilt of the nearest strands, for a layer that has no opening. If its mark is in a
+// dropout, then the bands in that column are only ghosts.
+pub fn surrounding_tilt(site: Lookout, position: Int, max_gap: Size) -> Int? {
+  for distance in 0..=min(max_gap, longest_span) + stride by stride {
+    near = [-distance, distance].flat_map(steps => {
+      site.moved(steps).strands_near(position, nearby_rows, span)
+    })
+
+    weight = near.sum(strand => strand.brightness)
+    if weight > 0 {
+      return near.sum(strand => strand.brightness * fit(strand.rows).tilt) / weight
+    }
+  }
+
+  none
+}
+
 // The straight line on which a layer enters a fade and comes out again, if there is one. The edges
 // of a fade are blurred, so a trail alone may seem to turn there, and more so at a long reach.
 pub fn straight_across(

@@ -646,8 +646,8 @@ fn Follower.new(
 
   position = marks[own] * fine
   opening = course.opening(site, marks, own, limits.max_gap, limits.search)
-  tilt =
-    opening.map(seen => site.sign * seen.tilt) else nearby_tilt(site.found[site.column], position)
+  shown = opening?.tilt else course.surrounding_tilt(site, position, limits.max_gap)
+  tilt = shown.map(seen => site.sign * seen) else nearby_tilt(site.found[site.column], position)
   var follower = Follower {
     layer,
     first_step: step,

@@ -184,6 +184,13 @@ fn Walk.open(edit self, i: Int, drill: Int) {
     @layers[i] = Layer { at: mark, tilt, first_tilt: tilt, first_brightness: real.brightness }
     return
   }
+
+  for away in 0..=min(@max_gap + 8, 264) by 8 {
+    around = @real_layers(drill - away, mark, 48) + @real_layers(drill + away, mark, 48)
+    tilts = around.sum(real => real.brightness * slope(real.rows(-48, 48)))
+    @layers[i].tilt = @sign * (tilts.checked_div(around.sum(real => real.brightness)) else continue)
+    return
+  }
 }
 
 fn Walk.live(self) -> List<Int> {
