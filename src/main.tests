@@ -1069,3 +1069,15 @@ test "a dim layer that's gone doesn't come back on a bright neighbor" with scena
       == summary_of("B      30       0       100   0        faded")
   })
 }
+
+test "a sample doesn't replace a profile of its own size, beside its own marks" with scenarios {
+  own = pgm_of(40, 70, 255, List.filled(40 * 70, 60))
+  with_tool(() => {
+    io.make_folders("demo")
+    scenarios.write_file("demo/profile.pgm", own)
+    scenarios.write_file("demo/marks.csv", "layer,depth_m\nL1,1.5500\n")
+    expect run_command("sample --out demo --columns 40 --rows 70")
+      == refusal("demo/profile.pgm: the sample would overwrite it")
+    expect read_file_bytes("demo/profile.pgm") == own
+  })
+}
