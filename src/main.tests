@@ -1081,3 +1081,58 @@ test "a sample doesn't replace a profile of its own size, beside its own marks" 
     expect read_file_bytes("demo/profile.pgm") == own
   })
 }
+
+type Edit = untouched | header_byte | any_byte | last_byte | cut_short | extended
+
+fn edited(take file: List<u8>, change: Edit, edit rng: random.Rng) -> List<u8> {
+  bit = u8(1 << rng.below(8))
+  match change {
+    :untouched => {}
+    :header_byte => file[rng.below(48)] ^= bit
+    :any_byte => file[rng.below(file.size)] ^= bit
+    :last_byte => file[file.size - 1] ^= bit
+    :cut_short => file.truncate(rng.below(file.size))
+    :extended => file.push(bit)
+  }
+
+  file
+}
+
+test "a sample replaces any other, but nothing that differs from one by a bit" (seed: u32)
+    with scenarios {
+  set_time_limit(120s)
+  var rng = random.new(seed)
+  [earlier, later] = List.filled_by(2, _ => {
+    noise = [rng.below(20), -rng.below(20), Int.min_value(), Int.max_value()][rng.below(4)]
+    "--columns {1 + rng.below(12)} --rows {70 + rng.below(40)} --seed {noise}"
+  }) else panic("there are two")
+
+  change = Edit.all[seed % Edit.all.size]
+  names: List<Text> = ["profile.pgm", "marks.csv"]
+  with_tool(() => {
+    expect run_command("sample -o fresh {later}").exit_code == 0
+    expect run_command("sample -o demo {earlier}").exit_code == 0
+    written = read_file_bytes("demo/profile.pgm") else panic("no profile")
+    scenarios.write_file("demo/profile.pgm", edited(written, change, edit rng))
+
+    before = names.map(name => read_file_bytes("demo/{name}"))
+    printed = run_command("sample -o demo {later}")
+    after = names.map(name => read_file_bytes("demo/{name}"))
+    if change is :untouched {
+      expect printed.exit_code == 0 and after == names.map(name => read_file_bytes("fresh/{name}"))
+    } else {
+      expect printed == refusal("demo/profile.pgm: the sample would overwrite it")
+      expect after == before
+    }
+  })
+}
+
+test "a sample prints its own options, whichever it replaces" with scenarios {
+  steps = "--row-height 0.0500 --column-width 2.0000"
+  with_tool(() => {
+    expect run_command("sample --out demo --columns 40 --rows 70 --seed 7")
+      == CommandResult { stdout: "trace it with --drill-column 10 {steps}\n" }
+    expect run_command("sample --out demo --columns 80 --rows 100")
+      == CommandResult { stdout: "trace it with --drill-column 20 {steps}\n" }
+  })
+}
