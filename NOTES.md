@@ -19,6 +19,7 @@ A fade's length is the one that's measured on the smoothed picture.
 11. Thinning only leaves lines out. It never changes a depth, a thickness or a source.
 12. My list of places to look at is the same for any `--every`.
 13. The edge of black padding is never taken for an echo.
+14. A sample never replaces a profile that isn't a sample.
 
 ## Other rules
 - A mark is trusted. It goes to the nearest row, and is never moved onto a band. It counts as a sure depth, so a fade across the drill site is two gaps. A real layer that passes it by more than both `--search` and 4 rows is taken for another layer.
@@ -44,5 +45,5 @@ A fade's length is the one that's measured on the smoothed picture.
 - Results replace those of an earlier run, each file whole, but never an input or each other. A run that's refused for that may leave a new, empty folder.
 - A run's files never stand beside an earlier run's. Those are kept until the tracing is done, and then emptied, so a run that fails or is stopped after that leaves empty files. A picture that the run wasn't asked for is left alone.
 - A run waits for any other that's writing to the same folder.
-- A sample replaces an earlier sample, but is refused if its folder has any other profile.pgm or marks.csv.
+- A sample replaces an earlier sample, but is refused if its folder has any other profile.pgm or marks.csv. A sample's header names its seed in a comment, and both files have to be exactly what that seed gives. So one from a version without the comment is refused, and replacing a sample takes as long again as making it did.
 - A sample has 70 to 4,000 rows, and at most a million columns. A real profile is only limited by memory.

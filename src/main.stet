@@ -199,13 +199,25 @@ fn run_trace(profile_file: cli.File, marks_file: cli.File, options: TraceOptions
   }
 }
 
-// A sample is told by its marks, which follow from the size of its profile.
+// Makes the sample that the profile's header names again, and compares both files with it.
 fn is_sample(profile_path: Path, marks_path: Path) -> Bool {
-  if not (io.exists(profile_path) and io.exists(marks_path)) { return false }
-  radar = input.open(profile_path, largest_held, Choice {}) catch InputError(_) { return false }
-  columns = sample.Columns.of(radar.header.columns) else return false
-  rows = sample.Rows.of(radar.header.rows) else return false
-  io.read(marks_path) == marks.to_csv(Survey { columns, rows, seed: 0 }.marks(), sample.units).bytes
+  if io.stat(profile_path)?.kind != :file or not io.exists(marks_path) { return false }
+  file = io.open(profile_path) catch _ { return false }
+  start = file.read_exact(0, min(sample.longest_header, file.size())) else return false
+  survey = sample.named_by(start, file.size()) else return false
+  io.read(marks_path) == marks.to_csv(survey.marks(), sample.units).bytes
+    and has_rest(file, survey.pgm_header().size, survey.profile().levels)
+}
+
+// Whether the file has just these bytes from `at` on. It's read in pieces, since it may be huge.
+fn has_rest(file: io.File, at: Size, bytes: [u8]) -> Bool {
+  var matched = 0, is_same = true
+  file.read_with(at, f: chunk => {
+    is_same = is_same and bytes[matched..].starts_with(chunk)
+    if is_same { matched += chunk.size }
+  })
+
+  is_same and matched == bytes.size
 }
 
 fn write_sample(options: SampleOptions) {
@@ -224,7 +236,7 @@ fn write_sample(options: SampleOptions) {
   survey = Survey { columns: options.columns, rows: options.rows, seed: options.seed }
   radar = survey.profile()
   io.save_with(profile_path, add => {
-    add(radar.pgm_header())
+    add(survey.pgm_header())
     add(radar.levels)
   })
 

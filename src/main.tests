@@ -94,7 +94,7 @@ test "with any options, depths.csv has the plain versions' depths" (seed: u32) w
 
   options = "--drill-column {drill} --max-gap {max_gap} --search {search} --reach {reach}"
     + " --max-tilt {max_tilt} --min-consistency {min_consistency} --row-height 1 --column-width 2"
-  with_survey(concat([radar.pgm_header(), radar.levels]), "b,12\na,3", () => {
+  with_survey(concat(["P5 16 16 255\n", radar.levels]), "b,12\na,3", () => {
     expect run_command("trace in.pgm marks.csv -o out {options}").exit_code == 0
     depths = read_file("out/depths.csv") else panic("no depths")
     expect depths.lines()[1..].join("\n") == expected.join("\n")
@@ -768,8 +768,7 @@ test "with any ties, the tables are the plain versions', however the profile is 
   })
 
   tie_lines = tied.reversed().map(tie => "L{tie.layer},{tie.column},{tie.row}\n").join("")
-  (pgm, ties_file) =
-    (concat([radar.pgm_header(), radar.levels]), "layer,column,depth_m\n{tie_lines}")
+  (pgm, ties_file) = (concat(["P5 24 16 255\n", radar.levels]), "layer,column,depth_m\n{tie_lines}")
   files = [
     ("in.pgm", pgm[..]),
     ("m.csv", "layer,depth_m\nL1,12\nL0,3".bytes),

@@ -188,5 +188,3 @@ fn read_header_number(file: [u8], edit at: Size) -> Size {
   at = end
   Size.of(number) else fail PgmError.bad_header
 }
-
-pub fn Profile.pgm_header(self) -> Text { "P5\n{@columns} {@rows}\n255\n" }

@@ -61,7 +61,7 @@ test "damaged files are refused" {
 
 test "a profile that's written reads back the same" (levels: List<u8>) {
   profile = Profile { columns: levels.size + 1, rows: 2, levels: levels + [0, 255] + levels }
-  expect from_pgm(pgm(profile.pgm_header(), profile.levels)) == profile
+  expect from_pgm(pgm("P5\n{profile.columns} {profile.rows}\n255\n", profile.levels)) == profile
 }
 
 test "no damage makes the reader panic" (position: u8, new_byte: u8?) {

@@ -18,6 +18,24 @@ pub type Rows = Int where 70 <= it <= 4000
 
 pub data Survey { columns: Columns, rows: Rows, seed: Int }
 
+const signature = "P5\n# icetrace sample --seed "
+pub const longest_header = 80
+
+// The comment lets a later run make the same sample again, to tell it from a real profile.
+pub fn Survey.pgm_header(self) -> Text { "{signature}{@seed}\n{@columns} {@rows}\n255\n" }
+
+// The survey whose header a file of this size starts with, if any.
+pub fn named_by(start: [u8], file_size: Int) -> Survey? {
+  header = profile.read_header(start, file_size) catch _ { return none }
+  survey = Survey {
+    columns: try Columns.of(header.columns),
+    rows: try Rows.of(header.rows),
+    seed: try (try start.strip_prefix(signature)).cut('\n').0.to_int(),
+  }
+
+  if start.starts_with(survey.pgm_header()) { survey } else { none }
+}
+
 pub fn Survey.drill_column(self) -> Size { @columns / 4 }
 
 pub fn Survey.marks(self) -> List<Mark> {

@@ -13,3 +13,12 @@ test "a seed repeats its noise" {
   expect survey.profile() == survey.profile()
   expect survey.profile() != Survey { ..survey, seed: 2 }.profile()
 }
+
+test "a header gives its survey back, however long it is" (survey: Survey) {
+  longest = Survey { columns: 1_000_000, rows: 4000, seed: Int.min_value() }
+  for named in [survey, longest] {
+    header = named.pgm_header()
+    expect header.size <= longest_header
+    expect named_by(header, header.size + named.columns * named.rows) == named
+  }
+}
