@@ -1135,3 +1135,15 @@ test "a sample prints its own options, whichever it replaces" with scenarios {
       == CommandResult { stdout: "trace it with --drill-column 20 {steps}\n" }
   })
 }
+
+test "a second file of ties is refused" with scenarios {
+  second = each("--ties b.csv", "--ties=b.csv", "--ties a.csv")
+  with_survey(drawn(80, 30, 126, (_, row) => 54 + glow(18.0, F64(row - 15))), "A,15", () => {
+    scenarios.write_file("a.csv", "layer,column,depth_m\nA,40,15\n")
+    scenarios.write_file("b.csv", "layer,column,depth_m\nA,70,15\n")
+    result = trace_by_rows("--drill-column 10 --ties a.csv {second}")
+    expect (result.exit_code, result.stdout) == (2, "")
+    expect result.stderr.contains("--ties") and not result.stderr.contains("unknown")
+    expect not io.exists("out")
+  })
+}
