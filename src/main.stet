@@ -259,11 +259,23 @@ fn report_error(exit_code: u8, message: Str) -> u8 {
   io.report(exit_code, "icetrace: {system.unquoted_line(message)}")
 }
 
+// How often `--ties` is given. Only an option's last value is read, unless it's a list, and then
+// the help would say that it can be repeated.
+fn ties_options() -> Size {
+  words = Env.args()
+  options = words[..words.find_where(word => word == "--") else words.size]
+  options.count(word => word == "--ties" or word.starts_with("--ties="))
+}
+
 fn main() -> u8 { run_arguments(largest_held) }
 
 // Tests hold nothing, so that a small profile is read as a large one is.
 fn run_arguments(most_held: Int) -> u8 {
   command = cli.read<Command>("icetrace") catch e { return cli.report(e) }
+  if ties_options() > 1 {
+    return report_error(2, "--ties was given more than once: put all the ties in one file")
+  }
+
   run(command, most_held) catch failure {
     return match failure {
       :bad_input(message) => report_error(2, message)

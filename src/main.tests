@@ -1147,3 +1147,13 @@ test "a second file of ties is refused" with scenarios {
     expect not io.exists("out")
   })
 }
+
+test "one file of ties is accepted, even beside another option that's repeated" with scenarios {
+  with_tool(() => {
+    scenarios.write_file("t.csv", "layer,column,depth_m\nold,8,1.8\n")
+    scenarios.write_file("--ties", small_profile())
+    options = "{site} --ties=t.csv -o first -o out --drill-column 1"
+    expect run_command("trace {options} -- --ties marks.csv").exit_code == 0
+    expect thinned_lines("depths.csv")[8].ends_with("1.8000,marked")
+  })
+}
