@@ -35,3 +35,9 @@ for command in "trace tiny.pgm marks.csv $site" 'sample --columns 8'; do
   expect_exit 3 sh -c '"$0" "$@" > /dev/full' "$PROGRAM" $command --out results
   expect_text err 'the disk is full'
 done
+
+# A profile that's kept on another disk can be linked into the folder for the results.
+mkdir survey
+ln -s ../tiny.pgm survey/profile.pgm
+expect_exit 0 "$PROGRAM" trace survey/profile.pgm marks.csv --out survey $site
+expect_text survey/depths.csv '2,4.0000,1.0000,traced'
