@@ -1,0 +1,106 @@
+#!/usr/bin/env python3
+"""However an input is linked, it gives the same results wherever they go, and is never overwritten.
+No link lets a result out of its folder."""
+import itertools, os, pathlib, subprocess, sys, tempfile
+
+INPUTS = {
+    "profile.pgm": b"P5 3 5 255\n      zzz      ",
+    "marks.csv": b"layer,depth_m\nmelt,2\n",
+    "ties.csv": b"layer,column,depth_m\nmelt,2,2\n",
+}
+
+RESULTS = ["depths.csv", "thickness.csv", "review.csv", "layers.png"]
+
+
+def link(path, target):
+    os.symlink(target, path)
+    return path
+
+
+# Each gives a path in survey/ to a file in disk/.
+LINKS = {
+    "relative": lambda name: link(f"survey/{name}", f"../disk/{name}"),
+    "absolute": lambda name: link(f"survey/{name}", os.path.abspath(f"disk/{name}")),
+    "in a linked folder": lambda name: link("survey/data", "../disk") + f"/{name}",
+    "by way of another": lambda name: link(f"survey/{name}", "../" + link("hop", f"disk/{name}")),
+}
+
+FOLDERS = {
+    "its own": lambda: "survey",
+    "the one above": lambda: ".",
+    "its target's": lambda: "disk",
+    "a link to its own": lambda: link("alias", "survey"),
+    "another": lambda: "elsewhere",
+}
+
+
+def start():
+    os.chdir(tempfile.mkdtemp(dir=top))
+    for folder in ["disk", "survey"]:
+        os.mkdir(folder)
+    for name, contents in INPUTS.items():
+        pathlib.Path("disk", name).write_bytes(contents)
+
+
+def trace(out, paths={}):
+    profile, marks, ties = (paths.get(name, f"disk/{name}") for name in INPUTS)
+    arguments = (f"trace {profile} {marks} --ties {ties} --out {out} --picture {out}/layers.png"
+                 " --drill-column 0 --row-height 1 --column-width 1")
+    run = subprocess.run([os.environ["PROGRAM"], *arguments.split()], capture_output=True)
+    return run.returncode, run.stdout, run.stderr
+
+
+def files(folder):
+    return {file.name: file.read_bytes() for file in pathlib.Path(folder).iterdir() if file.is_file()}
+
+
+def results(out, paths={}):
+    return trace(out, paths), [files(out).get(name) for name in RESULTS]
+
+
+def reads_the_same(name, way, folder):
+    path = LINKS[way](name)
+    return results(FOLDERS[folder](), {name: path}) == expected
+
+
+def keeps_the_input(name, result, way):
+    """The input and the result are one file, which is in either folder."""
+    path, clash = f"disk/{name}", f"survey/{result}"
+    if way == "the input is a link":
+        os.rename(path, clash)
+        link(path, f"../{clash}")
+    elif way == "hard":
+        os.link(path, clash)
+    else:
+        link(clash, f"../{path}")
+        path = LINKS["relative"](name) if way == "both are links" else path
+
+    # A picture's link that leaves the folder is denied before it's compared with anything.
+    is_denied = result == "layers.png" and os.path.islink(clash)
+    refusal, words = (3, b"is denied") if is_denied else (2, b"would overwrite")
+    before = files("survey")
+    code, _, message = trace("survey", {name: path})
+    return code == refusal and words in message and (files("disk"), files("survey")) == (INPUTS, before)
+
+
+def stays_in_its_folder(result, target):
+    pathlib.Path("disk/notes").write_bytes(b"mine")
+    link(f"survey/{result}", f"../disk/{target}")
+    return trace("survey")[0] == 3 and files("disk") == {**INPUTS, "notes": b"mine"}
+
+
+top, wrong = os.getcwd(), []
+start()
+expected = results("elsewhere")
+assert expected[0][0] == 0 and all(expected[1])
+for rule, *choices in [
+    (reads_the_same, INPUTS, LINKS, FOLDERS),
+    (keeps_the_input, INPUTS, RESULTS, ["the input is a link", "the result is a link", "both are links", "hard"]),
+    (stays_in_its_folder, RESULTS, ["notes", "new"]),
+]:
+    for case in itertools.product(*choices):
+        start()
+        if not rule(*case):
+            wrong.append((rule.__name__, *case))
+
+sys.exit(f"{len(wrong)} are wrong: {wrong}" if wrong else 0)
