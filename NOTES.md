@@ -20,6 +20,7 @@ A fade's length is the one that's measured on the smoothed picture.
 12. My list of places to look at is the same for any `--every`.
 13. The edge of black padding is never taken for an echo.
 14. A sample never replaces a profile that isn't a sample.
+15. No result overwrites an input, even through a link.
 
 ## Other rules
 - A mark is trusted. It goes to the nearest row, and is never moved onto a band. It counts as a sure depth, so a fade across the drill site is two gaps. A real layer that passes it by more than both `--search` and 4 rows is taken for another layer.
@@ -42,7 +43,7 @@ A fade's length is the one that's measured on the smoothed picture.
 - A lost layer's depths stop at its last echo, and its line in the review runs from there to the end of the route, or to the stretch around its next tie.
 - A thickness is only given between layers that were marked next to each other, so losing a layer empties both of its thicknesses.
 - A layer's name that a spreadsheet would run as a formula gets a ' before it in the tables.
-- Results replace those of an earlier run, each file whole, but never an input or each other. A run that's refused for that may leave a new, empty folder.
+- Results replace those of an earlier run, each file whole, but never an input, nor each other except as README.md says of links. A run that's refused for that may leave a new, empty folder.
 - A run's files never stand beside an earlier run's. Those are kept until the tracing is done, and then emptied, so a run that fails or is stopped after that leaves empty files. A picture that the run wasn't asked for is left alone.
 - A run waits for any other that's writing to the same folder.
 - A sample replaces an earlier sample, but is refused if its folder has any other profile.pgm or marks.csv. A sample's header names its seed in a comment, and both files have to be exactly what that seed gives. So one from a version without the comment is refused, and replacing a sample takes as long again as making it did.
