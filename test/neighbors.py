@@ -8,10 +8,10 @@ COLUMNS = 260
 NEAREST = 9
 
 
-def stack(own_fade, other_fade, nearest=NEAREST):
+def stack(own_fade, other_fade, nearest=NEAREST, ratio=None):
     """`other_fade` gives each neighbor's."""
     rows = straight(rng.choice([0, rng.uniform(-0.1, 0.1), rng.uniform(-0.4, 0.4)]), COLUMNS)
-    strength, ratio = rng.choice([15, 30, 45]), rng.choice([4, 4, rng.uniform(1, 4)])
+    strength, ratio = rng.choice([15, 30, 45]), ratio or rng.choice([4, 4, rng.uniform(1, 4)])
     spacing, are_marked = nearest + rng.choice([0, 0, rng.uniform(0, 5)]), rng.random() < 0.5
     above, below = (Layer(rows, other_fade(), round(strength * ratio), are_marked, spacing) for _ in range(2))
     own = Layer(rows, own_fade, strength, spacing=spacing)
@@ -61,6 +61,13 @@ def long_allowed_gap():
     return own_depths(stack(own, lambda: fade), options="--max-gap 100")
 
 
+def gone_beside_equals():
+    """Brightness can't tell these apart. One line may join the layer's end to a neighbor's return."""
+    fade = some_fade(earliest=60)
+    layers = stack(range(fade.start, COLUMNS), nearby(fade), ratio=rng.uniform(0.7, 1.5))
+    return own_depths(layers, some_reach(), f"--search {rng.randint(3, 6)} --max-gap {rng.choice([40, 100])}")
+
+
 def marked_in_the_dropout():
     fade = some_fade()
     return own_depths(stack(fade, lambda: fade), drill=rng.choice(fade))
@@ -79,4 +86,5 @@ sys.exit(not all([
     check(long_allowed_gap, 400),
     check(marked_in_the_dropout, 400),
     check(dropout_in_plain_sight, 200),
+    check(gone_beside_equals, 400),
 ]))
