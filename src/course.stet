@@ -8,12 +8,15 @@ import ./strands { Lookout, Strand, bands_near, largest_hop }
 const widening = 16  // In a gap, the search takes in one more row after each this many columns.
 pub const stride = 8  // A faded layer is steered once in this many columns,
 pub const nearby_rows = 64  // by the strands within this many rows.
-const rival_rows = 20  // A brighter layer that's this near could be taken for it.
+const rival_rows = 20  // A neighbor that's this near could be taken for it.
 const span = 48  // A course is judged over this many columns,
 pub const longest_span = 256  // or up to this many in a long gap, which tells a tilt to a 256th.
 
 // The blur of its own fade can bend a strand by this much.
 const blurred_bend = fine * 7 / 4
+
+// A straight layer's line can be this far off it, past a gap.
+const rival_drift = fine * 3
 
 // A layer that fades by the drill site has too little past of its own. Until it has this many
 // columns, it goes by its opening: the strand that shows it nearest to its mark.
@@ -23,12 +26,11 @@ pub const opening_columns = 32
 pub const sight = longest_span + stride + span
 
 // A layer's rows up to its last echo, and what has been learned from them during its gap. `across`
-// is the line to the gap's far side, if it has one and hasn't been steered off it. `rivals` are the
-// lines of the brighter layers beside it.
+// is the line to the gap's far side, if it has one and hasn't been steered off it.
 pub type Trail {
   pub readonly rows: List<Size>,
   pub across: Line? = none,
-  pub rivals: List<Line> = [],
+  pub rivals: List<Rival> = [],
   is_straight: Bool,
   had_bending_neighbor: Bool? = none,
 }
@@ -36,6 +38,9 @@ pub type Trail {
 pub fn Trail.new(take rows: List<Size>) -> Trail {
   Trail { is_straight: is_straight(rows.last_items(2 * span)), rows }
 }
+
+// A straight layer that ran beside a faded one. Its line starts in the gap's first column.
+pub type Rival { line: Line, is_brighter: Bool }
 
 pub data Opening { tilt: Int, brightness: Int }
 
@@ -224,31 +229,51 @@ pub fn is_another_layer(lookout: Lookout, band: Band, row: Size, gap: Size) -> B
   (beside.row() - row).abs() > bands.peak_rows
 }
 
-// The brighter layers that ran beside one whose gap starts in the lookout's column, each carried
-// straight on from there. Their glare can bend its course toward them, and they may fade as it
-// does, so it's their own lines that tell them from it when they come back.
+// The rivals of a layer whose gap starts in the lookout's column. Their glare can bend its course
+// toward them, and they may fade as it does, so it's their own lines that tell them from it when
+// they come back.
 pub fn rivals(
   lookout: Lookout,
   aim: Line,
+  trail: [Size],
   last_row: Size,
   usual_brightness: Int,
   max_gap: Size,
-) -> List<Line> {
-  var found = List<Line>()
+) -> List<Rival> {
+  var found = List<Rival>()
   for back in 1..=min(max_gap, longest_span) + stride + 1 by strands.shortest {
+    own_row = trail.get(trail.size - back)
     for strand in lookout.moved(-back).strands_near(aim.at(-back), rival_rows, span) {
-      if really_bends(strand) or not outshines(strand.brightness, usual_brightness) { continue }
+      if own_row is some(row) and (strand.rows[strand.here] - row).abs() <= bands.peak_rows {
+        continue
+      }
+
       var line = fit(strand.rows)
       line.start = line.at(strand.here + back)
-      if not is_on(line, -1, last_row) { found.push(line) }
+      if is_on(line, -1, last_row) or really_bends(strand) { continue }
+      found.push(Rival { line, is_brighter: outshines(strand.brightness, usual_brightness) })
     }
   }
 
   found
 }
 
+// Whether a band, after a gap of this many columns, starts a real layer that keeps to this line.
+pub fn Rival.comes_back_as(self, band: Band, lookout: Lookout, gap: Size) -> Bool {
+  if not is_on(@line, gap, band.row()) { return false }
+  links = lookout.chain(band, span)
+  last = links.size - 1
+  links.size >= strands.shortest
+    and (links[last].row() * fine - @line.at(gap + last)).abs() <= rival_drift
+}
+
+// A brighter rival is told by one band on its line, even where it's too blurred to be followed.
+pub fn Rival.shines_as(self, band: Band, step: Int, usual_brightness: Int) -> Bool {
+  @is_brighter and outshines(band.brightness(), usual_brightness) and is_on(@line, step, band.row())
+}
+
 // Whether a band is brighter than a layer by a quarter, which noise seldom makes it.
-pub fn outshines(brightness: Int, usual_brightness: Int) -> Bool {
+fn outshines(brightness: Int, usual_brightness: Int) -> Bool {
   4 * fine * brightness >= 5 * usual_brightness
 }
 

@@ -725,7 +725,7 @@ fn Follower.choose(
     cursor += 1
     if position < highest or 2 * fine * band.brightness() < @brightness() { continue }
     if course.is_another_layer(lookout, band, @last_row, @course.size) { continue }
-    if @is_from_brighter_layer(band, lookout) { continue }
+    if @is_borrowed(band, lookout) { continue }
     distance = (position - @position).abs()
     if distance < nearest_distance { (nearest, nearest_distance) = (band, distance) }
   }
@@ -733,25 +733,24 @@ fn Follower.choose(
   nearest
 }
 
-// Whether the band only shows because a brighter layer is on the line that it was smoothed along.
-// That's either a rival that has come back, or a layer off this one's course that the line grazes.
-fn Follower.is_from_brighter_layer(self, band: Band, lookout: Lookout) -> Bool {
+// Whether the band is a neighbor's, seen at the edge of a fade where that can't be followed back.
+// It may be a rival that has come back, or only show because of a band on its line of smoothing.
+fn Follower.is_borrowed(self, band: Band, lookout: Lookout) -> Bool {
   claim if @goes_on_to(band) { not result }
 
   if @goes_on_to(band) { return false }
+
+  gap = @course.size
+  rivals = if gap > 0 { @trail.rivals[..] } else { [] }
+  if rivals.any(rival => rival.comes_back_as(band, lookout, gap)) { return true }
 
   line = Line { start: band.row() * fine, tilt: lookout.sign * fine_tilt(band) }
   own = Line { start: @position, tilt: lookout.sign * @tilt }
   for step in -@reach..=@reach {
     column_bands = lookout.found.get(lookout.moved(step).column) else continue
     for source in bands_near(column_bands, line.at(step), strands.largest_hop) {
-      if not course.outshines(source.brightness(), @brightness()) { continue }
-      if strands.is_ghost_of(band, source) and not course.is_on(own, step, source.row()) {
-        return true
-      }
-
-      if not @course.is_empty()
-          and @trail.rivals.any(rival => course.is_on(rival, @course.size + step, source.row())) {
+      is_grazed = strands.is_ghost_of(band, source) and not course.is_on(own, step, source.row())
+      if is_grazed or rivals.any(rival => rival.shines_as(source, gap + step, @brightness())) {
         return true
       }
     }
@@ -876,7 +875,7 @@ fn Follower.set_course(edit self, lookout: Lookout, tracks: Tracks, search: u8) 
     picks = tracks.layers[@layer]
     @trail = Trail(picks.last_rows(min(picks.size - @first_step, course.longest_span)))
     aim = course.straight_on(expected, @trail.rows, @opening, max_gap)
-    @trail.rivals = course.rivals(lookout, aim, @last_row, brightness, max_gap)
+    @trail.rivals = course.rivals(lookout, aim, @trail.rows, @last_row, brightness, max_gap)
     @trail.across =
       course.straight_across(lookout, aim, @trail.rows, @last_row, brightness, max_gap, search)
   }

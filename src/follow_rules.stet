@@ -66,7 +66,7 @@ spec fn Follower.is_echo(
     and upper + @position < 2 * band.row() * fine < @position + lower
     and 2 * fine * band.brightness() >= brightness
     and not course.is_another_layer(lookout, band, @last_row, @course.size)
-    and not @is_from_brighter_layer(band, lookout)
+    and not @is_borrowed(band, lookout)
 }
 
 spec fn Follower.is_nearest_echo(

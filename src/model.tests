@@ -22,8 +22,15 @@ data Layer {
   heard_at: Int? = none,
   gap: List<(Int, Int)> = [],
   goes_straight_across: Bool = false,
-  rivals: List<(Int, Int)> = [],  // each one's position in column 0, and its tilt
+  rivals: List<Rival> = [],
   loss: Text? = none,
+}
+
+// `start` is where its line is in column 0.
+data Rival { start: Int, tilt: Int, is_brighter: Bool }
+
+fn Rival.is_within(self, rows: Int, column: Int, band: Band) -> Bool {
+  (band.row() * 256 - @start - @tilt * column).abs() <= rows * 256
 }
 
 data Walk {
@@ -246,7 +253,7 @@ fn Walk.is_taken(self, i: Int, column: Int, band: Band, back: Int) -> Bool {
   links.size + ahead >= 24 and links.size > back and (links[back].row() - sure).abs() >= 5
 }
 
-// Whether the band's line runs into a brighter layer that it only grazes, or into a rival.
+// Whether the band carries on a rival, or its line grazes another layer or meets a brighter rival.
 fn Walk.is_borrowed(self, i: Int, column: Int, band: Band) -> Bool {
   layer = @layers[i]
   is_faded = layer.gap.size > 0
@@ -254,15 +261,23 @@ fn Walk.is_borrowed(self, i: Int, column: Int, band: Band) -> Bool {
   if layer.echoes >= 32 and not is_faded and is_next { return false }
   if not is_faded and @depths[i][column]?.source == "marked" { return false }
 
+  next = @chain(column, band, @sign, 48)
+  for rival in layer.rivals {
+    keeps_on = rival.is_within(3, column + @sign * (next.size - 1), next[next.size - 1])
+    if is_faded and rival.is_within(4, column, band) and next.size >= 24 and keeps_on {
+      return true
+    }
+  }
+
   for there in max(column - @reach, 0)..min(column + @reach + 1, @found.size) {
     for other in @found[there] {
       (at, away) = (other.row() * 256, there - column)
       if (at - band.row() * 256 - away * band.tilt() * 32).abs() > 512 { continue }
-      if other.brightness() * 1024 < 5 * layer.standard() { continue }
-      is_grazed = other.brightness() >= 2 * band.brightness()
+      is_grazed = other.brightness() * 4 >= band.brightness() * 5
         and (other.tilt() - band.tilt()).abs() > 1
         and (at - layer.at - away * layer.tilt).abs() > 1024
-      is_rival = layer.rivals.any(((start, tilt)) => (at - start - tilt * there).abs() <= 1024)
+      is_rival = other.brightness() * 1024 >= 5 * layer.standard()
+        and layer.rivals.any(rival => rival.is_brighter and rival.is_within(4, there, other))
       if is_grazed or is_faded and is_rival { return true }
     }
   }
@@ -270,19 +285,22 @@ fn Walk.is_borrowed(self, i: Int, column: Int, band: Band) -> Bool {
   false
 }
 
-// The straight, brighter layers beside one whose gap starts in this column.
-fn Walk.rivals(self, i: Int, column: Int) -> List<(Int, Int)> {
+// The straight layers beside one whose gap starts in this column.
+fn Walk.rivals(self, i: Int, column: Int) -> List<Rival> {
   (from, tilt) = @aim(i, column)
   sure = @layers[i].heard_at else @past(i, column - @sign, 1)[0]
-  var lines = List<(Int, Int)>()
+  past = @past(i, column - @sign, 256).reversed()
+  var lines = List<Rival>()
   for back in 1..=min(@max_gap + 9, 265) by 24 {
     for real in @real_layers(column - @sign * back, from - tilt * back, 48, 20) {
       rows = real.rows(-48, 48)
       at = on_line(rows, back - real.links[0].0)
-      is_beside = (at - slope(rows) - 256 * sure).abs() > 1024
-      if is_beside and real.brightness * 1024 >= 5 * @layers[i].standard() and not real.bends() {
-        lines.push((at - @sign * slope(rows) * column, @sign * slope(rows)))
-      }
+      is_own = (at - slope(rows) - 256 * sure).abs() <= 1024
+        or past.get(back - 1) is some(row) and (real.rows(0, 0)[0] - row).abs() <= 4
+      if is_own or real.bends() { continue }
+      is_brighter = real.brightness * 1024 >= 5 * @layers[i].standard()
+      lean = @sign * slope(rows)
+      lines.push(Rival { start: at - lean * column, tilt: lean, is_brighter })
     }
   }
 

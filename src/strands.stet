@@ -138,7 +138,7 @@ fn nearest_band(column_bands: [Band], row: Size, guess: Size) -> Size? {
 // Whether a band could come of grazing `source`, which is on its line. It takes two eighths to be
 // sure that their tilts differ.
 pub fn is_ghost_of(band: Band, source: Band) -> Bool {
-  source.brightness() >= 2 * band.brightness() and (source.tilt() - band.tilt()).abs() >= 2
+  4 * source.brightness() >= 5 * band.brightness() and (source.tilt() - band.tilt()).abs() >= 2
 }
 
 pub fn bands_near(column_bands: [Band], position: Int, rows: Int) -> [Band] {
