@@ -1,10 +1,10 @@
 # Notes
 
 ## Open questions about the spec
-1. **Should `--every` keep the line of a tie's column?** Its ticket lists the columns that stay, and ties aren't among them. But rule 9 says that every tie is in depths.csv, and the ticket doesn't lift it. So those lines stay too, in both tables, and the summary counts them. With ties, the lines may then be unevenly spaced.
+1. **Is a very thin or very dark record an acceptable limit to rule 13?** Layers on a wholly black background have to be traced, and two things look just like them: a record that's under 10 rows thick, and one whose background is black under its noise. So their padding isn't always found. README.md says what that can do.
 
 ## Rules that must always hold
-A fade's length is the one that's measured on the smoothed picture.
+A fade's length is the one that's measured on the smoothed picture. I accept the limits to these rules that README.md gives.
 
 1. My layers never cross, touch or swap order, so every thickness is above zero.
 2. A layer that fades for longer than the gap I allow is ended. Only a tie picks up an ended layer: it never comes back by itself, even on a neighbor that I didn't mark. An allowed gap that is too short for the smoothing to see is refused.
@@ -12,7 +12,7 @@ A fade's length is the one that's measured on the smoothed picture.
 4. A layer has at most one depth in each column.
 5. The fast smoothing and the tracing give exactly what a plain version gives, with ties or without, however the profile is read.
 6. Every disagreement, bridge and empty stretch is on my list of places to look at.
-7. Where no real layer nearby shows otherwise, a faded layer keeps the course that it really had. So at every reach that's accepted, a straight layer in a clean picture comes back as itself from a fade that measures within the gap I allow, and its bridge is within 2 rows of the truth. I accept the limits to this that README.md gives.
+7. Where no real layer nearby shows otherwise, a faded layer keeps the course that it really had. So at every reach that's accepted, a straight layer in a clean picture comes back as itself from a fade that measures within the gap I allow, and its bridge is within 2 rows of the truth.
 8. Tracing with `--black` and `--white` gives exactly the results, picture included, of tracing an 8-bit profile that was scaled that way beforehand.
 9. Every tie is in depths.csv just where I put it.
 10. Following a layer back from a tie changes no depth that was found going outward, and never bridges to one.
@@ -21,6 +21,7 @@ A fade's length is the one that's measured on the smoothed picture.
 13. The edge of black padding is never taken for an echo.
 14. A sample never replaces a profile that isn't a sample.
 15. No result overwrites an input, even through a link.
+16. In a clean picture, a straight layer never comes out of a dropout on a neighbor that's 9 or more rows away and up to four times as bright, marked or not. Where it can't be told, it's ended.
 
 ## Other rules
 - A mark is trusted. It goes to the nearest row, and is never moved onto a band. It counts as a sure depth, so a fade across the drill site is two gaps. A real layer that passes it by more than both `--search` and 4 rows is taken for another layer.
@@ -44,7 +45,8 @@ A fade's length is the one that's measured on the smoothed picture.
 - A thickness is only given between layers that were marked next to each other, so losing a layer empties both of its thicknesses.
 - A layer's name that a spreadsheet would run as a formula gets a ' before it in the tables.
 - Results replace those of an earlier run, each file whole, but never an input, nor each other except as README.md says of links. A run that's refused for that may leave a new, empty folder.
-- A run's files never stand beside an earlier run's. Those are kept until the tracing is done, and then emptied, so a run that fails or is stopped after that leaves empty files. A picture that the run wasn't asked for is left alone.
-- A run waits for any other that's writing to the same folder.
+- A `trace`'s files never stand beside an earlier one's. Those are kept until the tracing is done, and then emptied, so a run that fails or is stopped after that leaves empty files. A picture that the run wasn't asked for is left alone.
+- A `trace` waits for any other that's writing to the same folder.
+- Any option but `--ties` may be repeated, and its last value counts.
 - A sample replaces an earlier sample, but is refused if its folder has any other profile.pgm or marks.csv. A sample's header names its seed in a comment, and both files have to be exactly what that seed gives. So one from a version without the comment is refused, and replacing a sample takes as long again as making it did.
 - A sample has 70 to 4,000 rows, and at most a million columns. A real profile is only limited by memory.

@@ -1,4 +1,5 @@
 # Reviews
+Each is about the commit that it names. The bugs below have since been fixed, or accepted as limits that README.md gives.
 
 ## 2027-01-08, of commit 000729b
 Three bugs, all about files. None was found in the tracing, the ties or the thinning. Below, `SITE` stands for `--drill-column 300 --row-height 0.05 --column-width 2`.
