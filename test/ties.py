@@ -25,6 +25,9 @@ def true_row(layer, column, rows):
 
 def survey(columns, rows, dropouts, tie_count, wrong_share):
     """Draws a sample with dropouts of 150 columns, and returns its ties' rows by column and layer."""
+    for name in ["profile.pgm", "marks.csv"]:
+        Path(name).unlink(missing_ok=True)  # The last one was drawn on, so no sample replaces it.
+
     icetrace(f"sample --out . --columns {columns} --rows {rows}")
     with open("profile.pgm", "r+b") as file:
         start = file.seek(0, os.SEEK_END) - columns * rows
