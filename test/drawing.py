@@ -72,17 +72,15 @@ def trace(layers, noise, drill=10, options=""):
 def trace_picture(levels, marks, drill, options=""):
     """Returns each marked row's layer, as its source and its row in each column."""
     columns, marks, way = len(levels[0]), list(marks), rng.choice([1, -1])
-    with open("profile.pgm", "wb") as file:
-        file.write(b"P5 %d %d 255\n" % (columns, len(levels)))
-        file.writelines(bytes(line[::way]) for line in levels)
-
+    profile = b"P5 %d %d 255\n" % (columns, len(levels)) + b"".join(bytes(line[::way]) for line in levels)
     with open("marks.csv", "w") as file:
         file.write("layer,depth_m\n")
         file.writelines(f"L{i},{row}\n" for i, row in enumerate(marks))
 
+    # The profile is piped, since the program would wait for a new file's times to settle.
     site = f"--drill-column {range(columns)[::way][drill]} --row-height 1 --column-width 1"
-    arguments = f"trace profile.pgm marks.csv --out . {site} {options}".split()
-    subprocess.run([os.environ["PROGRAM"], *arguments], check=True, capture_output=True)
+    arguments = f"trace /dev/stdin marks.csv --out . {site} {options}".split()
+    subprocess.run([os.environ["PROGRAM"], *arguments], input=profile, check=True, capture_output=True)
     lines = list(csv.DictReader(open("depths.csv")))[::way]
     return [
         [(line[f"L{i}_source"], float(line[f"L{i}_depth_m"] or "nan")) for line in lines]
