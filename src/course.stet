@@ -242,12 +242,11 @@ pub fn rivals(
 ) -> List<Rival> {
   var found = List<Rival>()
   for back in 1..=min(max_gap, longest_span) + stride + 1 by strands.shortest {
-    own_row = trail.get(trail.size - back)
-    for strand in lookout.moved(-back).strands_near(aim.at(-back), rival_rows, span) {
-      if own_row is some(row) and (strand.rows[strand.here] - row).abs() <= bands.peak_rows {
-        continue
-      }
-
+    (earlier, own_row) = (lookout.moved(-back), trail.get(trail.size - back))
+    column_bands = earlier.found.get(earlier.column) else break
+    for band in bands_near(column_bands, aim.at(-back), rival_rows) {
+      if own_row is some(row) and (band.row() - row).abs() <= bands.peak_rows { continue }
+      [strand] = earlier.strands_near(band.row() * fine, 0, span) else continue
       var line = fit(strand.rows)
       line.start = line.at(strand.here + back)
       if is_on(line, -1, last_row) or really_bends(strand) { continue }

@@ -747,6 +747,10 @@ fn Follower.is_borrowed(self, band: Band, lookout: Lookout) -> Bool {
   line = Line { start: band.row() * fine, tilt: lookout.sign * fine_tilt(band) }
   own = Line { start: @position, tilt: lookout.sign * @tilt }
   for step in -@reach..=@reach {
+    // Where the two lines are this close, any band on one is on the other.
+    apart = (line.at(step) - own.at(step)).abs()
+    if rivals.is_empty() and apart <= (bands.peak_rows - strands.largest_hop) * fine { continue }
+
     column_bands = lookout.found.get(lookout.moved(step).column) else continue
     for source in bands_near(column_bands, line.at(step), strands.largest_hop) {
       is_grazed = strands.is_ghost_of(band, source) and not course.is_on(own, step, source.row())
