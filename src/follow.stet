@@ -734,12 +734,14 @@ fn Follower.choose(
 }
 
 // Whether the band is a neighbor's, seen at the edge of a fade where that can't be followed back.
-// It may be a rival that has come back, or only show because of a band on its line of smoothing.
 fn Follower.is_borrowed(self, band: Band, lookout: Lookout) -> Bool {
   claim if @goes_on_to(band) { not result }
 
-  if @goes_on_to(band) { return false }
+  not @goes_on_to(band) and @leads_to_neighbor(band, lookout)
+}
 
+// The band may be a rival that has come back, or only show because of one on its line of smoothing.
+fn Follower.leads_to_neighbor(self, band: Band, lookout: Lookout) -> Bool {
   gap = @course.size
   rivals = if gap > 0 { @trail.rivals[..] } else { [] }
   if rivals.any(rival => rival.comes_back_as(band, lookout, gap)) { return true }
