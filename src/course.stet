@@ -3,34 +3,18 @@
 // the drill site.
 import ./bands { Band }
 import ./lines { Line, bend, fine, fit, is_straight, slight_bend, steady_columns }
+import ./neighbors { is_another_layer }
+import ./spans { longest_span, opening_columns, span, stride }
 import ./strands { Lookout, Strand, bands_near, largest_hop }
 
 const widening = 16  // In a gap, the search takes in one more row after each this many columns.
-pub const stride = 8  // A faded layer is steered once in this many columns,
-pub const nearby_rows = 64  // by the strands within this many rows.
-const rival_rows = 20  // A neighbor that's this near could be taken for it.
-const span = 48  // A course is judged over this many columns,
-pub const longest_span = 256  // or up to this many in a long gap, which tells a tilt to a 256th.
-
-// The blur of its own fade can bend a strand by this much.
-const blurred_bend = fine * 7 / 4
-
-// A straight layer's line can be this far off it, past a gap.
-const rival_drift = fine * 3
-
-// A layer that fades by the drill site has too little past of its own. Until it has this many
-// columns, it goes by its opening: the strand that shows it nearest to its mark.
-pub const opening_columns = 32
-
-// No rule looks further than this from the drill site, a layer's column or the start of its gap.
-pub const sight = longest_span + stride + span
+pub const nearby_rows = 64  // A faded layer is steered by the strands within this many rows.
 
 // A layer's rows up to its last echo, and what has been learned from them during its gap. `across`
 // is the line to the gap's far side, if it has one and hasn't been steered off it.
 pub type Trail {
   pub readonly rows: List<Size>,
   pub across: Line? = none,
-  pub rivals: List<Rival> = [],
   is_straight: Bool,
   had_bending_neighbor: Bool? = none,
 }
@@ -38,9 +22,6 @@ pub type Trail {
 pub fn Trail.new(take rows: List<Size>) -> Trail {
   Trail { is_straight: is_straight(rows.last_items(2 * span)), rows }
 }
-
-// A straight layer that ran beside a faded one. Its line starts in the gap's first column.
-pub type Rival { line: Line, is_brighter: Bool }
 
 pub data Opening { tilt: Int, brightness: Int }
 
@@ -181,7 +162,7 @@ pub fn guided_tilt(
   if guides.is_empty() { return none }
 
   // A layer that's seen to come out straight isn't led off by the blur of a fade, even its own.
-  if trail.across is not none and not guides.any(really_bends) { return none }
+  if trail.across is not none and not guides.any(guide => guide.really_bends()) { return none }
 
   // A neighbor that merely has another tilt, or that always went its own way, shows nothing.
   if trail.is_straight {
@@ -194,10 +175,6 @@ pub fn guided_tilt(
   guides.sum(guide => guide.brightness * stride_tilt(guide)) / guides.sum(guide => guide.brightness)
 }
 
-fn really_bends(guide: Strand) -> Bool {
-  bend(guide.rows) > if guide.does_fade { blurred_bend } else { slight_bend }
-}
-
 // A guide's tilt in the stride that ends at its lookout, steadied by half a stride on either side.
 fn stride_tilt(guide: Strand) -> Int { fit(guide.stretch(stride + stride / 2, stride / 2)).tilt }
 
@@ -207,78 +184,6 @@ fn neighbor_was_bending(lookout: Lookout, trail: [Size]) -> Bool {
   neighbors =
     lookout.moved(-half).strands_near(trail[trail.size - 1 - half] * fine, nearby_rows, span)
   neighbors.any(neighbor => bend(neighbor.stretch(half, half)) > 2 * slight_bend)
-}
-
-// Whether a band in the lookout's column carries on a real layer other than the one whose last sure
-// depth was in `row`, before a gap of this many columns. It does if it was already running beside
-// that depth, or has run for too much of the gap to be followed back to it.
-pub fn is_another_layer(lookout: Lookout, band: Band, row: Size, gap: Size) -> Bool {
-  claim if gap == 0 and (band.row() - row).abs() <= 1 { not result }
-
-  if (band.row() - row).abs() + largest_hop * (gap + 1) <= bands.peak_rows { return false }
-
-  columns = (gap + 2).clamp(strands.shortest, longest_span)
-  links = lookout.turned().chain(band, columns)
-
-  // By the start of the route, the rest of a real layer's length is ahead.
-  does_last = links.size == columns
-    or links.size > lookout.turned().columns_ahead()
-      and links.size + lookout.chain(band, strands.shortest).size > strands.shortest
-  if not does_last { return false }
-  beside = links.get(gap + 1) else return true
-  (beside.row() - row).abs() > bands.peak_rows
-}
-
-// The rivals of a layer whose gap starts in the lookout's column. Their glare can bend its course
-// toward them, and they may fade as it does, so it's their own lines that tell them from it when
-// they come back.
-pub fn rivals(
-  lookout: Lookout,
-  aim: Line,
-  trail: [Size],
-  last_row: Size,
-  usual_brightness: Int,
-  max_gap: Size,
-) -> List<Rival> {
-  var found = List<Rival>()
-  for back in 1..=min(max_gap, longest_span) + stride + 1 by strands.shortest {
-    (earlier, own_row) = (lookout.moved(-back), trail.get(trail.size - back))
-    column_bands = earlier.found.get(earlier.column) else break
-    for band in bands_near(column_bands, aim.at(-back), rival_rows) {
-      if own_row is some(row) and (band.row() - row).abs() <= bands.peak_rows { continue }
-      [strand] = earlier.strands_near(band.row() * fine, 0, span) else continue
-      var line = fit(strand.rows)
-      line.start = line.at(strand.here + back)
-      if is_on(line, -1, last_row) or really_bends(strand) { continue }
-      found.push(Rival { line, is_brighter: outshines(strand.brightness, usual_brightness) })
-    }
-  }
-
-  found
-}
-
-// Whether a band, after a gap of this many columns, starts a real layer that keeps to this line.
-pub fn Rival.comes_back_as(self, band: Band, lookout: Lookout, gap: Size) -> Bool {
-  if not is_on(@line, gap, band.row()) { return false }
-  links = lookout.chain(band, span)
-  last = links.size - 1
-  links.size >= strands.shortest
-    and (links[last].row() * fine - @line.at(gap + last)).abs() <= rival_drift
-}
-
-// A brighter rival is told by one band on its line, even where it's too blurred to be followed.
-pub fn Rival.shines_as(self, band: Band, step: Int, usual_brightness: Int) -> Bool {
-  @is_brighter and outshines(band.brightness(), usual_brightness) and is_on(@line, step, band.row())
-}
-
-// Whether a band is brighter than a layer by a quarter, which noise seldom makes it.
-fn outshines(brightness: Int, usual_brightness: Int) -> Bool {
-  4 * fine * brightness >= 5 * usual_brightness
-}
-
-// Whether a row is too near to the line, at this step of it, to be another layer's.
-pub fn is_on(line: Line, step: Int, row: Size) -> Bool {
-  (row * fine - line.at(step)).abs() <= bands.peak_rows * fine
 }
 
 // Where a layer is as it comes out of a fade. Its first echo is blurred, so that's held to within

@@ -4,7 +4,9 @@ part follow_rules, follow_ties, follow_back, proofs/follow
 import ./bands { Band, are_sorted }
 import ./course { Opening, Trail }
 import ./lines { Line, fine }
-import ./strands { Lookout, bands_near }
+import ./neighbors { Rival, Seeker }
+import ./spans
+import ./strands { Lookout, bands_near, fine_tilt }
 import ./track { Track, pick_at }
 import ./tracks {
   Filling, Pin, Tracks, can_continue, fits, go_down, grows, has_band, have_same_picks, is_continued,
@@ -92,6 +94,7 @@ data Follower {
   echoes: Size = 0,
   course: List<Int> = [],    // its position in each column since its last echo
   trail: Trail = Trail([]),  // what led up to that gap
+  rivals: List<Rival> = [],  // and what ran beside it
   loss: Loss? = none,
 }
 
@@ -99,7 +102,7 @@ pub data Route { columns: Size, rows: Size, drill_column: Size } where drill_col
 
 // The columns that a walk has to see before it sets out.
 pub fn Route.site(self) -> (Size, Size) {
-  (max(@drill_column - course.sight, 0), min(@drill_column + course.sight + 1, @columns))
+  (max(@drill_column - spans.sight, 0), min(@drill_column + spans.sight + 1, @columns))
 }
 
 pub fn Route.last_step(self, direction: Direction) -> Size {
@@ -273,14 +276,14 @@ fn Walk.advance(edit self) {
 
   drill = @route.drill_column - @first_column
   last_found = if @direction is :forward { @found.size - 1 - drill } else { drill }
-  last = if last_found == @last_step() { last_found } else { last_found - course.sight }
+  last = if last_found == @last_step() { last_found } else { last_found - spans.sight }
   var faded = List<Size>()
   while @step < last {
     if @pins.get(@next_pin)?.step == @step + 1 { @take_tied_step() } else { @take_step(edit faded) }
   }
 
   // A faded layer looks around from where its gap began, too.
-  oldest = drill + @direction.sign * (@settled_steps() - 1 - course.sight)
+  oldest = drill + @direction.sign * (@settled_steps() - 1 - spans.sight)
   if @direction is :backward {
     @found.truncate(if @is_done() { 0 } else { oldest + 1 })
   } else if oldest > 0 {
@@ -724,8 +727,7 @@ fn Follower.choose(
 
     cursor += 1
     if position < highest or 2 * fine * band.brightness() < @brightness() { continue }
-    if course.is_another_layer(lookout, band, @last_row, @course.size) { continue }
-    if @is_borrowed(band, lookout) { continue }
+    if @seeker().must_pass_over(band, lookout) { continue }
     distance = (position - @position).abs()
     if distance < nearest_distance { (nearest, nearest_distance) = (band, distance) }
   }
@@ -733,41 +735,17 @@ fn Follower.choose(
   nearest
 }
 
-// Whether the band is a neighbor's, seen at the edge of a fade where that can't be followed back.
-fn Follower.is_borrowed(self, band: Band, lookout: Lookout) -> Bool {
-  claim if @goes_on_to(band) { not result }
-
-  not @goes_on_to(band) and @leads_to_neighbor(band, lookout)
-}
-
-// The band may be a rival that has come back, or only show because of one on its line of smoothing.
-fn Follower.leads_to_neighbor(self, band: Band, lookout: Lookout) -> Bool {
-  gap = @course.size
-  rivals = if gap > 0 { @trail.rivals[..] } else { [] }
-  if rivals.any(rival => rival.comes_back_as(band, lookout, gap)) { return true }
-
-  line = Line { start: band.row() * fine, tilt: lookout.sign * fine_tilt(band) }
-  own = Line { start: @position, tilt: lookout.sign * @tilt }
-  for step in -@reach..=@reach {
-    // Where the two lines are this close, any band on one is on the other.
-    apart = (line.at(step) - own.at(step)).abs()
-    if rivals.is_empty() and apart <= (bands.peak_rows - strands.largest_hop) * fine { continue }
-
-    column_bands = lookout.found.get(lookout.moved(step).column) else continue
-    for source in bands_near(column_bands, line.at(step), strands.largest_hop) {
-      is_grazed = strands.is_ghost_of(band, source) and not course.is_on(own, step, source.row())
-      if is_grazed or rivals.any(rival => rival.shines_as(source, gap + step, @brightness())) {
-        return true
-      }
-    }
+inline fn Follower.seeker(self) -> Seeker {
+  Seeker {
+    position: @position,
+    tilt: @tilt,
+    last_row: @last_row,
+    gap: @course.size,
+    echoes: @echoes,
+    brightness: @brightness(),
+    rivals: @rivals,
+    reach: @reach,
   }
-
-  false
-}
-
-// Whether the band is the next of a run of echoes, which is too long to be made of ghosts.
-fn Follower.goes_on_to(self, band: Band) -> Bool {
-  @echoes >= course.opening_columns and @course.is_empty() and (band.row() - @last_row).abs() <= 1
 }
 
 // Takes the band as the layer's echo, and bridges any gap behind it.
@@ -869,7 +847,7 @@ fn Follower.coast(
   if not is_clear { return :too_close }
   if @course.size == limits.max_gap { return :faded }
 
-  if @course.size % course.stride == 0 { @set_course(lookout, tracks, limits.search) }
+  if @course.size % spans.stride == 0 { @set_course(lookout, tracks, limits.search) }
   @course.push(@position)
   none
 }
@@ -879,9 +857,9 @@ fn Follower.set_course(edit self, lookout: Lookout, tracks: Tracks, search: u8) 
   expected = Line { start: @position, tilt: lookout.sign * @tilt }
   if @course.is_empty() {
     picks = tracks.layers[@layer]
-    @trail = Trail(picks.last_rows(min(picks.size - @first_step, course.longest_span)))
+    @trail = Trail(picks.last_rows(min(picks.size - @first_step, spans.longest_span)))
     aim = course.straight_on(expected, @trail.rows, @opening, max_gap)
-    @trail.rivals = course.rivals(lookout, aim, @trail.rows, @last_row, brightness, max_gap)
+    @rivals = neighbors.find_rivals(lookout, aim, @trail.rows, @last_row, brightness, max_gap)
     @trail.across =
       course.straight_across(lookout, aim, @trail.rows, @last_row, brightness, max_gap, search)
   }
@@ -899,7 +877,7 @@ fn Follower.set_course(edit self, lookout: Lookout, tracks: Tracks, search: u8) 
 
 // How bright the layer is when it shows. Its first echoes may all be in the blur of a fade.
 fn Follower.brightness(self) -> Int {
-  if @echoes < course.opening_columns and @opening is some(opening) {
+  if @echoes < spans.opening_columns and @opening is some(opening) {
     max(@usual_brightness, fine * opening.brightness)
   } else {
     @usual_brightness
@@ -923,7 +901,5 @@ fn nearby_tilt(column_bands: [Band], position: Int) -> Int? {
   if weight == 0 { return none }
   near.sum(band => band.brightness() * fine_tilt(band)) / weight
 }
-
-fn fine_tilt(band: Band) -> Int { band.tilt() * (fine / bands.tilt_unit) }
 
 fn nearest_row(position: Int) -> Int { (position + fine / 2).floor_div(fine) }

@@ -9,7 +9,7 @@ fn follow(
   direction: Direction,
   limits: Limits,
 ) -> Side {
-  require drill_column < found.size <= course.sight, go_down(marks)
+  require drill_column < found.size <= spans.sight, go_down(marks)
 
   route = Route { columns: found.size, rows, drill_column }
   Walk(found.list(), route, marks, [], direction, limits).into_side()

@@ -43,7 +43,7 @@ pub fn WalkBack.new(take walked: Side, route: Route, side: Direction, limits: Li
   starts.sort_by(pin => pin.step)
 
   // It starts just past the last column that the furthest tie can see, so with no bands.
-  origin = min(starts[starts.size - 1].step + course.sight, route.last_step(side)) + 1
+  origin = min(starts[starts.size - 1].step + spans.sight, route.last_step(side)) + 1
   var filling = Filling(tracks, origin)
   filling.note_bands(proof_only([[]]))
   drill = route.drill_column
@@ -72,7 +72,7 @@ pub spec fn WalkBack.bands_in(self, column: Int) -> [Band]? {
 
 // The first and end columns of each strip that it has to be given, in order.
 pub fn WalkBack.strips(self, size: bands.StripSize) -> List<(Size, Size)> {
-  nearest = @route.drill_column + @side.sign * (@last_step - course.sight)
+  nearest = @route.drill_column + @side.sign * (@last_step - spans.sight)
   if @side is :forward {
     strips_in(max(nearest, 0), @origin_column(), :backward, size)
   } else {
@@ -158,7 +158,7 @@ fn WalkBack.advance(edit self) {
     (drill + 1 - end, end == @route.columns)
   }
 
-  last = if has_all { @last_step } else { max(nearest_found + course.sight, @last_step) }
+  last = if has_all { @last_step } else { max(nearest_found + spans.sight, @last_step) }
   while @filling.step > last {
     is_idle = @followers.all(follower => follower is none)
     @take_step(if is_idle { max(@starts.last()?.step else last, last) } else { @filling.step - 1 })
@@ -166,7 +166,7 @@ fn WalkBack.advance(edit self) {
 
   // A faded layer looks around from where its gap began, too.
   longest_gap = @followers.filter_map(follower => follower?.course.size).max() else 0
-  oldest = drill - @first_column + @side.sign * (@filling.step + longest_gap + course.sight)
+  oldest = drill - @first_column + @side.sign * (@filling.step + longest_gap + spans.sight)
   if @side is :forward {
     @found.truncate(oldest + 1)
   } else if oldest > 0 {

@@ -56,7 +56,7 @@ spec fn Follower.is_echo(
   lower: Int,
   search: u8,
 ) -> Bool {
-  brightness = if @echoes < course.opening_columns and @opening is some(opening) {
+  brightness = if @echoes < spans.opening_columns and @opening is some(opening) {
     max(@usual_brightness, fine * opening.brightness)
   } else {
     @usual_brightness
@@ -65,8 +65,7 @@ spec fn Follower.is_echo(
   @distance_to(band) <= fine * (search + min(@course.size / 16, search))
     and upper + @position < 2 * band.row() * fine < @position + lower
     and 2 * fine * band.brightness() >= brightness
-    and not course.is_another_layer(lookout, band, @last_row, @course.size)
-    and not @is_borrowed(band, lookout)
+    and not @seeker().must_pass_over(band, lookout)
 }
 
 spec fn Follower.is_nearest_echo(

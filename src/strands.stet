@@ -3,10 +3,13 @@
 // Noise makes bands that last for a few columns. And just inside a fade, a line that grazes the end
 // of the layer makes a ghost: a dim band at the wrong depth, with the wrong tilt.
 import ./bands { Band }
-import ./lines { fine }
+import ./lines { bend, fine, slight_bend }
 
 pub const shortest = 24    // A strand lasts for at least this many columns,
 pub const largest_hop = 2  // and moves by at most this many rows from one to the next.
+
+// The blur of its own fade can bend a strand by this much.
+const blurred_bend = fine * 7 / 4
 
 // A column of the route, facing forward if `sign` is 1 and backward if it's -1.
 pub data Lookout { found: [List<Band>], column: Int, sign: Int }
@@ -19,6 +22,10 @@ pub data Strand { rows: List<Size>, here: Size, brightness: Int, does_fade: Bool
 // As much as the strand has of the columns from `behind` before its lookout to `ahead` after it.
 pub fn Strand.stretch(self, behind: Size, ahead: Size) -> [Size] {
   @rows[max(@here - behind, 0)..min(@here + ahead + 1, @rows.size)]
+}
+
+pub fn Strand.really_bends(self) -> Bool {
+  bend(@rows) > if @does_fade { blurred_bend } else { slight_bend }
 }
 
 pub fn Lookout.moved(self, steps: Int) -> Lookout {
@@ -135,11 +142,7 @@ fn nearest_band(column_bands: [Band], row: Size, guess: Size) -> Size? {
   i
 }
 
-// Whether a band could come of grazing `source`, which is on its line. It takes two eighths to be
-// sure that their tilts differ.
-pub fn is_ghost_of(band: Band, source: Band) -> Bool {
-  4 * source.brightness() >= 5 * band.brightness() and (source.tilt() - band.tilt()).abs() >= 2
-}
+pub fn fine_tilt(band: Band) -> Int { band.tilt() * (fine / bands.tilt_unit) }
 
 pub fn bands_near(column_bands: [Band], position: Int, rows: Int) -> [Band] {
   (first, end) = indexes_near(column_bands, position, rows)
