@@ -1,6 +1,9 @@
 // Guesses where a faded layer goes. It goes straight to where it's seen again, or else keeps the
 // course that it had, unless real layers nearby show otherwise. A tilt here is per step away from
 // the drill site.
+//
+// A line into a fade starts in the first faded column. A trail is the layer's rows up to its last
+// echo, and `expected` is where just the last few echoes lead.
 import ./bands { Band }
 import ./lines { Line, bend, fine, fit, is_straight, slight_bend, steady_columns }
 import ./neighbors { is_another_layer }
@@ -106,30 +109,29 @@ pub fn straight_across(
   none
 }
 
-// Where a layer would go if it were straight. The arguments are those of `own_course`.
-pub fn straight_on(expected: Line, trail: [Size], first: Opening?, max_gap: Size) -> Line {
-  var line = expected
-  if trail.size >= stride {
-    rows = trail.last_items(max(max_gap, span))
-    line = fit(rows)
-    line.start = line.at(rows.size)
-  }
-
-  if trail.size < opening_columns and first is some(seen) { line.tilt = seen.tilt }
-  line
+// The line along which to look for a fade's far side, and for rivals. Those are only of use if the
+// layer is straight, so this is fitted to a long trail, and ignores any bend at its end.
+pub fn line_to_search(expected: Line, trail: [Size], first: Opening?, max_gap: Size) -> Line {
+  rows = trail.last_items(max(max_gap, span))
+  line = if trail.size >= stride { fit(rows).from(rows.size) } else { expected }
+  with_opening_tilt(line, trail, first)
 }
 
-// The line on which a layer enters a fade, from the first faded column. A trail is the layer's rows
-// up to its last echo, and `expected` is where just the last few echoes lead.
-pub fn own_course(expected: Line, trail: [Size], first: Opening?, max_gap: Size) -> Line {
-  var line = expected
-  if trail.size >= steady_columns {
-    start = fit(trail.last_items(steady_columns)).at(steady_columns)
-    line = Line { start, tilt: final_tilt(trail, max_gap) }
-  }
+// The line that a faded layer keeps if that search finds none across. The layer may well be
+// curving, so this goes by where its trail ends, and by its tilt there.
+pub fn line_to_keep(expected: Line, trail: [Size], first: Opening?, max_gap: Size) -> Line {
+  if trail.size < steady_columns { return with_opening_tilt(expected, trail, first) }
+  start = fit(trail.last_items(steady_columns)).at(steady_columns)
+  with_opening_tilt(Line { start, tilt: final_tilt(trail, max_gap) }, trail, first)
+}
 
-  if trail.size < opening_columns and first is some(seen) { line.tilt = seen.tilt }
-  line
+// A trail that's this short tells a tilt less well than the layer's opening does.
+fn with_opening_tilt(line: Line, trail: [Size], first: Opening?) -> Line {
+  if trail.size < opening_columns and first is some(seen) {
+    Line { ..line, tilt: seen.tilt }
+  } else {
+    line
+  }
 }
 
 fn final_tilt(trail: [Size], max_gap: Size) -> Int {

@@ -858,7 +858,7 @@ fn Follower.set_course(edit self, lookout: Lookout, tracks: Tracks, search: u8) 
   if @course.is_empty() {
     picks = tracks.layers[@layer]
     @trail = Trail(picks.last_rows(min(picks.size - @first_step, spans.longest_span)))
-    aim = course.straight_on(expected, @trail.rows, @opening, max_gap)
+    aim = course.line_to_search(expected, @trail.rows, @opening, max_gap)
     @rivals = neighbors.find_rivals(lookout, aim, @trail.rows, @last_row, brightness, max_gap)
     @trail.across =
       course.straight_across(lookout, aim, @trail.rows, @last_row, brightness, max_gap, search)
@@ -869,7 +869,7 @@ fn Follower.set_course(edit self, lookout: Lookout, tracks: Tracks, search: u8) 
     @tilt = lookout.sign * tilt
     @trail.across = none
   } else if @course.is_empty() {
-    line = @trail.across else course.own_course(expected, @trail.rows, @opening, max_gap)
+    line = @trail.across else course.line_to_keep(expected, @trail.rows, @opening, max_gap)
     @position = line.start
     @tilt = lookout.sign * line.tilt
   }

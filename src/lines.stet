@@ -18,6 +18,9 @@ pub data Line { start: Int, tilt: Int }
 
 pub fn Line.at(self, step: Int) -> Int { @start + @tilt * step }
 
+// The same line, but starting at this step of it.
+pub fn Line.from(self, step: Int) -> Line { Line { ..self, start: @at(step) } }
+
 // The least-squares line, which starts in the column of the first row. Rows are times `zoom`.
 pub fn fit(rows: [Size], zoom: Int = 1) -> Line {
   require rows.size >= 2

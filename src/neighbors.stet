@@ -113,8 +113,7 @@ pub fn find_rivals(
     for band in bands_near(column_bands, aim.at(-back), rival_rows) {
       if own_row is some(row) and (band.row() - row).abs() <= bands.peak_rows { continue }
       [strand] = earlier.strands_near(band.row() * fine, 0, span) else continue
-      var line = fit(strand.rows)
-      line.start = line.at(strand.here + back)
+      line = fit(strand.rows).from(strand.here + back)
       if is_on(line, -1, last_row) or strand.really_bends() { continue }
       found.push(Rival { line, is_brighter: outshines(strand.brightness, usual_brightness) })
     }
