@@ -5,6 +5,7 @@ import ./bands { Band, are_sorted }
 import ./course { Opening, Trail }
 import ./lines { Line, fine }
 import ./neighbors { Rival, Seeker }
+import ./routes { Direction, Route, strips_in }
 import ./spans
 import ./strands { Lookout, bands_near, fine_tilt }
 import ./track { Track, pick_at }
@@ -21,33 +22,6 @@ pub data Limits {
   max_gap: Size = 40,  // the most columns in a row that may be bridged
   search: u8 = 3,  // how many rows a band may be from where its layer is expected
   reach: bands.Reach = bands.Smoothing {}.reach,  // how far the bands were smoothed on each side
-}
-
-pub table Direction | sign: Int {
-  backward          | -1
-  forward           | 1
-}
-
-fn Direction.opposite(self) -> Direction {
-  if self is :forward { :backward } else { :forward }
-}
-
-// Cuts the columns from `first` up to `end` into strips, and lists the first and end of each.
-pub fn strips_in(
-  first: Size,
-  end: Size,
-  order: Direction,
-  size: bands.StripSize,
-) -> List<(Size, Size)> {
-  var listed = List<(Size, Size)>()
-  for done in 0..end - first by size {
-    listed.push(match order {
-      :backward => (max(end - done - size, first), end - done)
-      :forward => (first + done, min(first + done + size, end))
-    })
-  }
-
-  listed
 }
 
 // Why a layer stops before the route does.
@@ -96,17 +70,6 @@ data Follower {
   trail: Trail = Trail([]),  // what led up to that gap
   rivals: List<Rival> = [],  // and what ran beside it
   loss: Loss? = none,
-}
-
-pub data Route { columns: Size, rows: Size, drill_column: Size } where drill_column < columns
-
-// The columns that a walk has to see before it sets out.
-pub fn Route.site(self) -> (Size, Size) {
-  (max(@drill_column - spans.sight, 0), min(@drill_column + spans.sight + 1, @columns))
-}
-
-pub fn Route.last_step(self, direction: Direction) -> Size {
-  if direction is :forward { @columns - 1 - @drill_column } else { @drill_column }
 }
 
 // Follows the layers as the bands come in, and keeps only those that it may still look at.

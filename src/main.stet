@@ -5,13 +5,14 @@ import io
 import system
 import ./bands { Smoothing }
 import ./drafts
-import ./follow { Limits, Route }
+import ./follow { Limits }
 import ./input { Input, InputError }
 import ./marks { Mark }
 import ./outputs { Clash, Outputs }
 import ./picture
 import ./pipeline { Job }
 import ./profile { Choice }
+import ./routes { Route }
 import ./sample { Survey }
 import ./scale { Scale, Step }
 import ./tables { Report }

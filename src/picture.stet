@@ -2,9 +2,9 @@
 import cores
 import io
 import parallel
-import ./follow { Direction }
 import ./input { Input }
 import ./png { Layout, Piece }
+import ./routes { Direction }
 import ./track { Source, Track }
 import ./tracing { Place, Tracing }
 

@@ -6,10 +6,11 @@ part proofs/pipeline
 import cores
 import file_changes { Writer }
 import ./bands { Band, Smoothing, Strip }
-import ./follow { Limits, Route }
+import ./follow { Limits }
 import ./input { Input }
 import ./marks { Mark }
 import ./padding
+import ./routes { Route }
 import ./scale { Scale }
 import ./sheets { Sheet, Sheets, settled_lines_stay }
 import ./thinning { Spacing }

@@ -1,5 +1,5 @@
 // Chooses the columns that have a line in the two long tables.
-import ./follow { Route }
+import ./routes { Route }
 import ./ties { Tie }
 
 // The number of columns from one line to the next.

@@ -1,7 +1,7 @@
 // The depths that are known away from the drill site, and the CSV file that lists them.
 import csv
-import ./follow { Direction, Route }
 import ./marks { Mark }
+import ./routes { Direction, Route }
 import ./scale { Meters, Scale }
 import ./tracks { Pin }
 

@@ -2,7 +2,8 @@
 part proofs/tracing
 
 import ./bands { Band }
-import ./follow { Direction, Limits, Loss, Route, Side, Walk, WalkBack, strips_in }
+import ./follow { Limits, Loss, Side, Walk, WalkBack }
+import ./routes { Direction, Route, strips_in }
 import ./ties { Tie, are_pins_of, pins_on }
 import ./track { Pick, Source, Track, pick_at }
 import ./tracks { Tracks, go_down, is_sure }
