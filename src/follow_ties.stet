@@ -206,41 +206,3 @@ fn pick_up(pin: Pin, loss: Loss, edit tracks: Tracks) -> Landing {
   tracks.tie(pin, [])
   Landing { step: pin.step, row: pin.row, hole, disagrees: false }
 }
-
-// A layer sets out from a tie as from a mark. `rows` has each layer's depth in the tie's column.
-fn from_tie(layer: Size, step: Size, site: Lookout, rows: [Size?], limits: Limits) -> Follower {
-  claim result.layer == layer and result.course.is_empty() and result.loss is none
-
-  own = rows[..layer].count(row => row is not none)
-  Follower(layer, step, site, rows.filter_map(row => row), own, limits)
-}
-
-// Each follower's echo, by layer. `fixed` has the rows of the layers that already have a depth in
-// the lookout's column, which count as neighbors too.
-fn choose_echoes(
-  followers: [Follower?],
-  fixed: [Size?],
-  lookout: Lookout,
-  search: u8,
-) -> List<Band?> {
-  claim result.size == followers.size
-  claim every echo in result {
-    if echo is some(chosen) { bands_at(lookout).any(band => band.row() == chosen.row()) }
-  }
-
-  positions = List<Int?>.filled_by(followers.size, layer => {
-    followers[layer]?.position else fixed[layer].map(row => row * fine)
-  })
-
-  var echoes = List<Band?>.filled(followers.size, none), upper = -nowhere, cursor: Size = 0
-  for layer, position in positions {
-    if followers[layer] is some(follower) {
-      lower = positions[layer + 1..].first_where(next => next is not none) else none
-      echoes[layer] = follower.choose(upper, lower else nowhere, lookout, edit cursor, search)
-    }
-
-    upper = position else upper
-  }
-
-  echoes
-}
