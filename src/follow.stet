@@ -6,7 +6,7 @@ part follow_ties  // a step outward to a column that has ties
 part follow_back  // the walk back from the ties
 part follow_rules, proofs/follow
 
-import ./bands { Band, are_sorted }
+import ./bands { Band, Smoothing, are_sorted }
 import ./course { Opening, Trail }
 import ./lines { Line, fine }
 import ./neighbors { Rival, Seeker }
@@ -18,10 +18,12 @@ import ./tracks {
   Filling, Pin, Tracks, can_continue, fits, go_down, grows, has_band, have_same_picks, is_continued,
 }
 
+// The smoothing is here, and nowhere else in a job, since a ghost is told by how far that reached.
+// So the bands are found and followed with the same one.
 pub data Limits {
   max_gap: Size = 40,  // the most columns in a row that may be bridged
-  search: u8 = 3,  // how many rows a band may be from where its layer is expected
-  reach: bands.Reach = bands.Smoothing {}.reach,  // how far the bands were smoothed on each side
+  search: u8 = 3,      // how many rows a band may be from where its layer is expected
+  smoothing: Smoothing = Smoothing {},
 }
 
 // Why a layer stops before the route does.

@@ -286,9 +286,9 @@ simd fn cruise(
   }
 
   column_bands = lookout.found[lookout.column][..]
-  (sign, reach) = (lookout.sign, fine * Int(search))
+  (sign, leeway) = (lookout.sign, fine * Int(search))
   var i = scan.follower, cursor = scan.band, upper = scan.upper
-  if cursor > 0 and column_bands[cursor - 1].row() * fine > upper + reach { return }
+  if cursor > 0 and column_bands[cursor - 1].row() * fine > upper + leeway { return }
 
   while i < followers.size and cursor < column_bands.size {
     invariant scan.follower <= i
@@ -297,8 +297,8 @@ simd fn cruise(
     invariant upper
       == if i == scan.follower { scan.upper } else { position_of(old followers, i - 1) }
     invariant cursor == 0
-      or column_bands[cursor - 1].row() * fine <= upper + reach
-      or column_bands[cursor - 1].row() * fine < position_of(old followers, i) - reach
+      or column_bands[cursor - 1].row() * fine <= upper + leeway
+      or column_bands[cursor - 1].row() * fine < position_of(old followers, i) - leeway
     invariant if are_sorted(column_bands) {
       every k in scan.follower..i {
         above = if k == scan.follower { scan.upper } else { position_of(old followers, k - 1) }
@@ -309,15 +309,15 @@ simd fn cruise(
     position = followers[i].position
     band = column_bands[cursor]
     miss = band.row() * fine - position
-    if miss < -reach {
+    if miss < -leeway {
       cursor += 1
       continue
     }
 
-    if miss > reach or position - upper <= 2 * reach { break }
-    if i + 1 < followers.size and followers[i + 1].position - position <= 2 * reach { break }
+    if miss > leeway or position - upper <= 2 * leeway { break }
+    if i + 1 < followers.size and followers[i + 1].position - position <= 2 * leeway { break }
     if cursor + 1 < column_bands.size
-        and column_bands[cursor + 1].row() * fine - reach <= position {
+        and column_bands[cursor + 1].row() * fine - leeway <= position {
       break
     }
 

@@ -15,7 +15,7 @@ data Follower {
   last_row: Size,    // that of its last echo, or of its mark
   tilt: Int,
   opening: Opening?,
-  reach: bands.Reach,
+  reach: bands.Reach,  // that of the smoothing
   usual_brightness: Int = 0,
   echoes: Size = 0,
   course: List<Int> = [],    // its position in each column since its last echo
@@ -46,7 +46,7 @@ fn Follower.new(
     last_row: marks[own],
     tilt: tilt else 0,
     opening,
-    reach: limits.reach,
+    reach: limits.smoothing.reach,
   }
 
   // A mark may be off by the whole search, so its echo is chosen from this column alone.
@@ -94,9 +94,9 @@ fn Follower.choose(
   column_bands = lookout.found[lookout.column][..]
 
   // A band that's halfway to a neighbor or further isn't this layer's to take.
-  reach = fine * course.search_rows(search, @course.size)
-  highest = max(@position - reach, (upper + @position).floor_div(2) + 1)
-  lowest = min(@position + reach, (@position + lower - 1).floor_div(2))
+  leeway = fine * course.search_rows(search, @course.size)
+  highest = max(@position - leeway, (upper + @position).floor_div(2) + 1)
+  lowest = min(@position + leeway, (@position + lower - 1).floor_div(2))
   while cursor > 0 and column_bands[cursor - 1].row() * fine >= highest { cursor -= 1 }
 
   var nearest: Band? = none, nearest_distance = Int.max_value()

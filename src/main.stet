@@ -75,6 +75,11 @@ TraceOptions is cli.Cli {
   min_consistency as "--min-consistency PERCENT"
 }
 
+fn TraceOptions.limits(self) -> Limits {
+  smoothing = Smoothing { reach: @reach, max_tilt: @max_tilt, min_consistency: @min_consistency }
+  Limits { max_gap: @max_gap, search: @search, smoothing }
+}
+
 // Each case holds the message for the user.
 type Failure = bad_input(Text) | write_failed(Text)
 
@@ -153,12 +158,7 @@ fn trace_input(
     marks: layers,
     ties: tied,
     scale: units,
-    smoothing: Smoothing {
-      reach: options.reach,
-      max_tilt: options.max_tilt,
-      min_consistency: options.min_consistency,
-    },
-    limits: Limits { max_gap: options.max_gap, search: options.search, reach: options.reach },
+    limits: options.limits(),
     spacing: options.spacing else thinning.unthinned,
   }
 

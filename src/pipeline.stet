@@ -5,7 +5,7 @@ part proofs/pipeline
 
 import cores
 import file_changes { Writer }
-import ./bands { Band, Smoothing, Strip }
+import ./bands { Band, Strip }
 import ./follow { Limits }
 import ./input { Input }
 import ./marks { Mark }
@@ -23,7 +23,6 @@ pub data Job {
   marks: List<Mark>,
   ties: List<Tie>,
   scale: Scale,
-  smoothing: Smoothing,
   limits: Limits,
   spacing: Spacing,
 }
@@ -93,7 +92,7 @@ fn trace_plainly(radar: Input, job: Job, take output: Output) -> (Tracing, Outpu
   }
 
   route = job.route
-  found = padding.find_plainly(radar.whole(), job.smoothing)
+  found = padding.find_plainly(radar.whole(), job.limits.smoothing)
   traced = tracing.trace_layers(
     found,
     route.rows,
@@ -142,7 +141,7 @@ fn trace_in_strips(radar: Input, job: Job, take blank: Output) -> (Tracing, Outp
 fn smooth_strip(radar: Input, job: Job, first: Size, end: Size) -> List<List<Band>> {
   var scratch = List<u8>()
   strip = Strip { first, end, columns: job.route.columns, rows: job.route.rows }
-  padding.find_in_strip(strip, job.smoothing, (at, edit levels) => {
+  padding.find_in_strip(strip, job.limits.smoothing, (at, edit levels) => {
     radar.read_levels(at, edit levels, edit scratch)
   })
 }

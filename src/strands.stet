@@ -150,8 +150,8 @@ pub fn bands_near(column_bands: [Band], position: Int, rows: Int) -> [Band] {
 }
 
 fn indexes_near(column_bands: [Band], position: Int, rows: Int) -> (Size, Size) {
-  reach = rows * fine
-  first = column_bands.partition_point(band => band.row() * fine < position - reach)
+  leeway = rows * fine
+  first = column_bands.partition_point(band => band.row() * fine < position - leeway)
   rest = column_bands[first..]
-  (first, first + (rest.find_where(band => band.row() * fine > position + reach) else rest.size))
+  (first, first + (rest.find_where(band => band.row() * fine > position + leeway) else rest.size))
 }

@@ -152,7 +152,8 @@ inline fn filled<E>(
   feed(WalkBack(walked, route, side, limits)).into_side()
 }
 
-// Traces bands that have all been found, by giving them to a Tracer a strip at a time.
+// Traces bands that have all been found with the limits' smoothing, by giving them to a Tracer a
+// strip at a time.
 pub fn trace_layers(
   found: [List<Band>],
   rows: Size,

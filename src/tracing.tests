@@ -48,9 +48,9 @@ test "a fade in a clean picture is measured at its true length" {
     if i / 60 == 4 and not 30 <= i % 60 < 30 + gap { 180 } else { 100 }
   })
 
-  found =
-    bands.find(Profile { columns: 60, rows: 9, levels }, bands.Smoothing { reach: 3, max_tilt: 1 })
-  [place] = trace_layers(found, 9, 0, [4], Limits { max_gap: 12 }).places() else panic("one place")
+  limits = Limits { max_gap: 12, smoothing: bands.Smoothing { reach: 3, max_tilt: 1 } }
+  found = bands.find(Profile { columns: 60, rows: 9, levels }, limits.smoothing)
+  [place] = trace_layers(found, 9, 0, [4], limits).places() else panic("one place")
   expect place.first_column == 30
   if gap <= 12 {
     expect (place.issue, place.last_column) == (:bridged, 29 + gap)
@@ -96,7 +96,7 @@ fn checked_tracing(
 ) -> Tracing {
   tracing = trace_layers(found, rows, drill, marks, limits, ties, strip_size: 7)
   expect tracing.answer() == model.plain_tracing(
-    found, rows, drill, marks, limits.max_gap, limits.search, ties, limits.reach,
+    found, rows, drill, marks, limits.max_gap, limits.search, ties, limits.smoothing.reach,
   )
   for tie in ties {
     expect tracing.pick(tie.layer, tie.column) == Pick { row: tie.row, source: :marked }
@@ -184,7 +184,8 @@ fn unruly_tracing(seed: Int, tied_share: F64 = 0.0) -> Tracing {
   columns = 1 + rng.below(40)
   marks = List<Size>.filled_by(rows, row => row).filter(_ => rng.chance(0.2))
   found = wandering_bands(edit rng, marks, columns, rows)
-  limits = Limits { max_gap: rng.below(7), search: u8(rng.below(5)), reach: 1 + seed % 24 }
+  smoothing = bands.Smoothing { reach: 1 + seed % 24 }
+  limits = Limits { max_gap: rng.below(7), search: u8(rng.below(5)), smoothing }
   drill = rng.below(columns)
   ties = some_ties(edit rng, found, rows, drill, marks, tied_share)
   checked_tracing(found, rows, drill, marks, limits, ties)
@@ -322,9 +323,10 @@ test "wherever a layer stops for good, it stays off its neighbor" (seed: u32) {
 test "a noisy survey is traced close to its true layers" {
   set_time_limit(120s)
   survey = Survey { columns: 450, rows: 170, seed: 3 }
-  found = bands.find(survey.profile(), bands.Smoothing { max_tilt: 3 })
+  limits = Limits { smoothing: bands.Smoothing { max_tilt: 3 } }
+  found = bands.find(survey.profile(), limits.smoothing)
   marks = survey.marks().map(mark => mark.row)
-  tracing = checked_tracing(found, survey.rows, survey.drill_column(), marks, Limits {})
+  tracing = checked_tracing(found, survey.rows, survey.drill_column(), marks, limits)
   for layer in 0..marks.size {
     for column in 0..survey.columns {
       pick = tracing.pick(layer, column) else continue
