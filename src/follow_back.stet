@@ -193,9 +193,11 @@ fn WalkBack.take_step(edit self, step: Size) {
   echoes = choose_echoes(@followers, @filling.rows, lookout, @limits.search)
   for layer, echo in echoes {
     if edit @followers[layer] is some(follower) and echo is some(band) {
-      if not follower.land_back(band, lookout, edit @filling, @route.rows) {
-        @followers[layer] = none
-      }
+      loss = follower.land_by(band, lookout, @route.rows, bridge => {
+        @filling.extend(layer, bridge, band.row())
+      })
+
+      if loss is not none { @followers[layer] = none }
     }
   }
 
@@ -217,23 +219,4 @@ fn WalkBack.take_step(edit self, step: Size) {
     @followers[pin.layer] = from_tie(pin.layer, back, lookout, rows, @limits)
     _ = @starts.pop()
   }
-}
-
-// Does what `land` does on the way out, and returns whether the layer goes on.
-fn Follower.land_back(
-  edit self,
-  band: Band,
-  lookout: Lookout,
-  edit filling: Filling,
-  rows: Size,
-) -> Bool {
-  proved require has_band(filling.inward.found, filling.origin - filling.step, band.row())
-  claim filling.is_like(old filling) and filling.step == old filling.step
-
-  bridge = @bridge_to(band, lookout, rows) else return false
-  if not filling.extend(@layer, bridge, band.row()) { return false }
-
-  @course.clear()
-  @take_echo(band)
-  true
 }

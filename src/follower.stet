@@ -174,7 +174,7 @@ fn choose_echoes(
   echoes
 }
 
-// Takes the band as the layer's echo, and bridges any gap behind it.
+// Takes the band as the layer's echo on the way out, and bridges any gap behind it.
 fn Follower.land(
   edit self,
   band: Band,
@@ -205,8 +205,21 @@ fn Follower.land(
   claim grows(old tracks.layers, tracks.layers)
   claim (old self).lands_on(band, result, lookout, rows, old tracks.layers, tracks.layers)
 
+  layer = @layer
+  @land_by(band, lookout, rows, bridge => tracks.extend(layer, bridge, band.row()))
+}
+
+// Takes the band as the layer's echo, going either way. `extend` is given the rows across any gap
+// behind it, and adds those and the echo to the layer, or returns false if they have no room.
+inline fn Follower.land_by(
+  edit self,
+  band: Band,
+  lookout: Lookout,
+  rows: Size,
+  extend: fn([Size]) -> Bool,
+) -> Loss? {
   bridge = @bridge_to(band, lookout, rows) else return :left_profile
-  if not tracks.extend(@layer, bridge, band.row()) { return :too_close }
+  if not extend(bridge) { return :too_close }
 
   @course.clear()
   @take_echo(band)
