@@ -13,7 +13,7 @@ import ./picture
 import ./pipeline { Job }
 import ./profile { Choice }
 import ./routes { Route }
-import ./sample { Survey }
+import ./sample { InTheWay, Survey }
 import ./scale { Scale, Step }
 import ./tables { Report }
 import ./thinning { Spacing }
@@ -200,59 +200,24 @@ fn run_trace(profile_file: cli.File, marks_file: cli.File, options: TraceOptions
   }
 }
 
-// Makes the sample that the profile's header names again, and compares both files with it.
-fn is_sample(profile_path: Path, marks_path: Path) -> Bool {
-  if io.stat(profile_path)?.kind != :file or not io.exists(marks_path) { return false }
-  file = io.open(profile_path) catch _ { return false }
-  start = file.read_exact(0, min(sample.longest_header, file.size())) else return false
-  survey = sample.named_by(start, file.size()) else return false
-  io.read(marks_path) == marks.to_csv(survey.marks(), sample.units).bytes
-    and has_rest(file, survey.pgm_header().size, survey.profile().levels)
-}
-
-// Whether the file has just these bytes from `at` on. It's read in pieces, since it may be huge.
-fn has_rest(file: io.File, at: Size, bytes: [u8]) -> Bool {
-  var matched = 0, is_same = true
-  file.read_with(at, f: chunk => {
-    is_same = is_same and bytes[matched..].starts_with(chunk)
-    if is_same { matched += chunk.size }
-  })
-
-  is_same and matched == bytes.size
-}
-
-fn write_sample(options: SampleOptions) {
-  folder = options.out.path()
-  profile_path: Path = "{folder}/profile.pgm"
-  marks_path: Path = "{folder}/marks.csv"
-  io.make_folders(folder)
-  if not is_sample(profile_path, marks_path) {
-    for path in [profile_path, marks_path] {
-      if io.exists(path) {
-        fail Failure.bad_input("{path}: the sample would overwrite it")
-      }
+fn run_sample(options: SampleOptions) {
+  survey = Survey { columns: options.columns, rows: options.rows, seed: options.seed }
+  {
+    survey.save(options.out.path())
+    io.with_stdout(add => add("trace it with {survey.trace_options()}\n"))
+  } catch e {
+    fail match e {
+      InTheWay(file) => Failure.bad_input("{file.path}: the sample would overwrite it")
+      io.Error(reason) => Failure.write_failed("the sample is incomplete: {reason}")
     }
   }
-
-  survey = Survey { columns: options.columns, rows: options.rows, seed: options.seed }
-  radar = survey.profile()
-  io.save_with(profile_path, add => {
-    add(survey.pgm_header())
-    add(radar.levels)
-  })
-
-  io.save(marks_path, marks.to_csv(survey.marks(), sample.units))
-  steps = "--row-height {sample.units.row_height} --column-width {sample.units.column_width}"
-  io.with_stdout(add => add("trace it with --drill-column {survey.drill_column()} {steps}\n"))
 }
 
 fn run(command: Command, most_held: Int) {
   match command {
     :trace(profile_file, marks_file, options) =>
       run_trace(profile_file, marks_file, options, most_held)
-    :sample(options) => write_sample(options) catch io.Error(e) {
-      fail Failure.write_failed("the sample is incomplete: {e}")
-    }
+    :sample(options) => run_sample(options)
   }
 }
 

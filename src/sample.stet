@@ -1,11 +1,12 @@
 // A made-up survey whose true layers are known, for trying the command and judging its answers.
+import io
 import math { tau }
 import random
 import ./marks { Mark }
 import ./profile { Profile }
 import ./scale { Scale }
 
-pub const units = Scale { row_height: 0.05, column_width: 2 }
+const units = Scale { row_height: 0.05, column_width: 2 }
 
 const layer_spacing = 30  // rows
 const noise = 14.0        // The noise's standard deviation, in levels.
@@ -19,13 +20,13 @@ pub type Rows = Int where 70 <= it <= 4000
 pub data Survey { columns: Columns, rows: Rows, seed: Int }
 
 const signature = "P5\n# icetrace sample --seed "
-pub const longest_header = 80
+const longest_header = 80
 
 // The comment lets a later run make the same sample again, to tell it from a real profile.
-pub fn Survey.pgm_header(self) -> Text { "{signature}{@seed}\n{@columns} {@rows}\n255\n" }
+fn Survey.pgm_header(self) -> Text { "{signature}{@seed}\n{@columns} {@rows}\n255\n" }
 
 // The survey whose header a file of this size starts with, if any.
-pub fn named_by(start: [u8], file_size: Int) -> Survey? {
+fn named_by(start: [u8], file_size: Int) -> Survey? {
   header = profile.read_header(start, file_size) catch _ { return none }
   survey = Survey {
     columns: try Columns.of(header.columns),
@@ -37,6 +38,12 @@ pub fn named_by(start: [u8], file_size: Int) -> Survey? {
 }
 
 pub fn Survey.drill_column(self) -> Size { @columns / 4 }
+
+// The options that tracing it needs.
+pub fn Survey.trace_options(self) -> Text {
+  steps = "--row-height {units.row_height} --column-width {units.column_width}"
+  "--drill-column {@drill_column()} {steps}"
+}
 
 pub fn Survey.marks(self) -> List<Mark> {
   List.filled_by(@layer_count(), layer => {
@@ -96,3 +103,47 @@ pub fn Survey.profile(self) -> Profile {
 
 // The receiver saturates at black and at white.
 fn to_level(echo: F64) -> u8 { u8((echo + 0.5).to_int_clamped(0, 255)) }
+
+// A file that a sample would replace, but that isn't an earlier sample's.
+pub data InTheWay { path: Path }
+
+// Writes profile.pgm and marks.csv in the folder.
+pub fn Survey.save(self, folder: Path) {
+  profile_path: Path = "{folder}/profile.pgm"
+  marks_path: Path = "{folder}/marks.csv"
+  io.make_folders(folder)
+  if not is_sample(profile_path, marks_path) {
+    for path in [profile_path, marks_path] {
+      if io.exists(path) { fail InTheWay { path } }
+    }
+  }
+
+  radar = @profile()
+  io.save_with(profile_path, add => {
+    add(@pgm_header())
+    add(radar.levels)
+  })
+
+  io.save(marks_path, marks.to_csv(@marks(), units))
+}
+
+// Makes the sample that the profile's header names again, and compares both files with it.
+fn is_sample(profile_path: Path, marks_path: Path) -> Bool {
+  if io.stat(profile_path)?.kind != :file or not io.exists(marks_path) { return false }
+  file = io.open(profile_path) catch _ { return false }
+  start = file.read_exact(0, min(longest_header, file.size())) else return false
+  survey = named_by(start, file.size()) else return false
+  io.read(marks_path) == marks.to_csv(survey.marks(), units).bytes
+    and has_rest(file, survey.pgm_header().size, survey.profile().levels)
+}
+
+// Whether the file has just these bytes from `at` on. It's read in pieces, since it may be huge.
+fn has_rest(file: io.File, at: Size, bytes: [u8]) -> Bool {
+  var matched = 0, is_same = true
+  file.read_with(at, f: chunk => {
+    is_same = is_same and bytes[matched..].starts_with(chunk)
+    if is_same { matched += chunk.size }
+  })
+
+  is_same and matched == bytes.size
+}
