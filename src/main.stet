@@ -7,17 +7,16 @@ import ./bands { Smoothing }
 import ./drafts
 import ./follow { Limits }
 import ./input { Input, InputError }
-import ./marks { Mark }
 import ./outputs { Clash, Outputs }
 import ./picture
 import ./pipeline { Job }
-import ./profile { Choice }
+import ./profile { Choice, Header }
 import ./routes { Route }
 import ./sample { InTheWay, Survey }
 import ./scale { Scale, Step }
+import ./sources { BadSource, Sources }
 import ./tables { Report }
 import ./thinning { Spacing }
-import ./ties { Tie }
 import ./tracing { Tracing }
 
 const largest_held = 1 << 20  // A larger profile is read as it's needed.
@@ -75,13 +74,25 @@ TraceOptions is cli.Cli {
   min_consistency as "--min-consistency PERCENT"
 }
 
+// Each case holds the message for the user.
+type Failure = bad_input(Text) | write_failed(Text)
+
+fn TraceOptions.job(self, header: Header, inputs: Sources) -> Job {
+  (columns, rows) = (header.columns, header.rows)
+  if @drill_column >= columns {
+    fail Failure.bad_input("--drill-column is past the profile's last column, {columns - 1}")
+  }
+
+  route = Route { columns, rows, drill_column: @drill_column }
+  scale = Scale { row_height: @row_height, column_width: @column_width }
+  (marks, ties) = inputs.parse(scale, route)
+  Job { route, marks, ties, scale, limits: @limits(), spacing: @spacing else thinning.unthinned }
+}
+
 fn TraceOptions.limits(self) -> Limits {
   smoothing = Smoothing { reach: @reach, max_tilt: @max_tilt, min_consistency: @min_consistency }
   Limits { max_gap: @max_gap, search: @search, smoothing }
 }
-
-// Each case holds the message for the user.
-type Failure = bad_input(Text) | write_failed(Text)
 
 fn write_results(radar: Input, job: Job, options: TraceOptions, files: Outputs) {
   // The review that's saved has all of the tracing's places.
@@ -126,76 +137,35 @@ fn write_results(radar: Input, job: Job, options: TraceOptions, files: Outputs) 
   })
 }
 
-fn trace_input(
-  radar: Input,
-  profile_file: cli.File,
-  marks_file: cli.File,
-  marks_text: Str,
-  ties_text: Str,
-  options: TraceOptions,
-) {
-  (columns, rows) = (radar.header.columns, radar.header.rows)
-  if options.drill_column >= columns {
-    fail Failure.bad_input("--drill-column is past the profile's last column, {columns - 1}")
-  }
-
-  units = Scale { row_height: options.row_height, column_width: options.column_width }
-  layers = marks.from_csv(marks_text, units, rows) catch e {
-    fail Failure.bad_input("{marks_file}: {e.message()}")
-  }
-
-  route = Route { columns, rows, drill_column: options.drill_column }
-  var inputs: List<Path> = [profile_file.path(), marks_file.path()], tied = List<Tie>()
-  if options.ties is some(ties_file) {
-    inputs.push(ties_file.path())
-    tied = ties.from_csv(ties_text, layers, units, route) catch e {
-      fail Failure.bad_input("{ties_file}: {e.message()}")
-    }
-  }
-
-  job = Job {
-    route,
-    marks: layers,
-    ties: tied,
-    scale: units,
-    limits: options.limits(),
-    spacing: options.spacing else thinning.unthinned,
-  }
-
+fn trace_input(radar: Input, inputs: Sources, options: TraceOptions) {
+  job = options.job(radar.header, inputs)
   {
-    files = outputs.prepare(options.out.path(), options.picture?.path(), inputs) catch Clash(e) {
-      fail Failure.bad_input(e.message)
-    }
-
+    files = outputs.prepare(options.out.path(), options.picture?.path(), inputs.paths())
     write_results(radar, job, options, files)
   } catch io.Error(e) {
     fail Failure.write_failed("the results are incomplete: {e}")
   }
 }
 
-fn read_table(file: cli.File) -> Text {
-  io.read_text(file.path()) catch e { fail Failure.bad_input("{e}") }
-}
-
 fn run_trace(profile_file: cli.File, marks_file: cli.File, options: TraceOptions, most_held: Int) {
   {
     choice = Choice { black: options.black, white: options.white }
     radar = input.open(profile_file.path(), most_held, choice)
-    marks_text = read_table(marks_file)
-    ties_text = if options.ties is some(ties_file) { read_table(ties_file) } else { "" }
+    inputs = sources.read(profile_file, marks_file, options.ties)
 
     // A profile that changes while it's being traced is read again, whole.
-    trace_input(
-      radar, profile_file, marks_file, marks_text, ties_text, options,
-    ) catch InputError(:changed) {
-      trace_input(radar.read_again(), profile_file, marks_file, marks_text, ties_text, options)
+    trace_input(radar, inputs, options) catch InputError(:changed) {
+      trace_input(radar.read_again(), inputs, options)
     }
-  } catch InputError(e) {
-    match e {
-      :unreadable(reason) => fail Failure.bad_input("{reason}")
-      :damaged(damage) => fail Failure.bad_input("{profile_file}: {damage.message}")
-      :bad_range(reason) => fail Failure.bad_input(reason.message())
-      :changed => panic("a profile that's held in memory can't change")
+  } catch e {
+    fail match e {
+      Failure(failure) => failure
+      BadSource(source) => Failure.bad_input(source.message)
+      Clash(clash) => Failure.bad_input(clash.message)
+      InputError(:unreadable(reason)) => Failure.bad_input("{reason}")
+      InputError(:damaged(damage)) => Failure.bad_input("{profile_file}: {damage.message}")
+      InputError(:bad_range(reason)) => Failure.bad_input(reason.message())
+      InputError(:changed) => panic("a profile that's held in memory can't change")
     }
   }
 }

@@ -7,6 +7,7 @@ import server/scenarios { CommandResult, read_file, read_file_bytes, run_command
 import ./model
 import ./padding
 import ./profile { Profile }
+import ./ties { Tie }
 
 // Two level layers. The upper has a gap of 3 columns, and the lower stops after column 5.
 fn small_profile() -> List<u8> {
