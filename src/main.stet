@@ -11,11 +11,11 @@ import ./outputs { Clash, Outputs }
 import ./picture
 import ./pipeline { Job }
 import ./profile { Choice, Header }
+import ./report { Report }
 import ./routes { Route }
 import ./sample { InTheWay, Survey }
 import ./scale { Scale, Step }
 import ./sources { BadSource, Sources }
-import ./tables { Report }
 import ./thinning { Spacing }
 import ./tracing { Tracing }
 
@@ -131,10 +131,8 @@ fn write_results(radar: Input, job: Job, options: TraceOptions, files: Outputs) 
     io.save_with(path, add => picture.write(radar, report.tracing, places, add))
   }
 
-  io.with_stdout(add => {
-    add(report.summary(places, options.ties is not none))
-    if options.spacing is not none { add(thinning.summary(job.kept_columns())) }
-  })
+  kept = options.spacing.map(_ => job.kept_columns())
+  io.with_stdout(add => add(report.summary(places, options.ties is not none, kept)))
 }
 
 fn trace_input(radar: Input, inputs: Sources, options: TraceOptions) {

@@ -53,8 +53,3 @@ pub fn kept_columns(route: Route, ties: [Tie], spacing: Spacing) -> List<Bool> {
   for tie in ties { kept[tie.column] = true }
   kept
 }
-
-// The last line of a thinned run's summary.
-pub fn summary(kept: [Bool]) -> Text {
-  "tables: {kept.count(stays => stays)} of {kept.size} columns\n"
-}

@@ -5,7 +5,8 @@ import ./marks { Mark }
 import ./scale { Scale }
 import ./tracing { Issue, Place, Tracing }
 
-const missing_column = 5  // in the summary
+// The summary's columns, in order.
+type Heading = layer | depth_m | from_m | to_m | bridges | missing | lost
 
 pub data Report { tracing: Tracing, marks: List<Mark>, scale: Scale }
   where marks.size == tracing.layer_count()
@@ -56,30 +57,39 @@ fn issue_name(issue: Issue) -> Str {
 }
 
 // A line for each layer, with how far it was followed. With ties, that may have holes in it, so the
-// columns that have no depth are counted too.
-pub fn Report.summary(self, places: [Place], counts_missing: Bool) -> Text {
-  var lines: List<List<Text>> = [
-    ["layer", "depth_m", "from_m", "to_m", "bridges", "missing", "lost"],
-  ]
-  for layer, mark in @marks {
-    (first_column, last_column) = @tracing.extent(layer)
+// columns that have no depth are counted too. If the tables were thinned to the `kept` columns, a
+// last line counts those.
+pub fn Report.summary(self, places: [Place], counts_missing: Bool, kept: [Bool]?) -> Text {
+  headings = Heading.all.filter(heading => counts_missing or heading is not :missing)
+  var lines: List<List<Text>> = [headings.map(heading => "{heading.name}")]
+  for layer in 0..@marks.size {
     own = places.filter(place => place.layer == layer)
-    losses = own.filter(place => place.issue is not :bridged)
-    empty = own.filter(place => place.issue is :lost(_))
-    lines.push([
-      mark.name,
-      @scale.depth(mark.row).text().without_trailing_zeros(),
-      @scale.distance(first_column).text().without_trailing_zeros(),
-      @scale.distance(last_column).text().without_trailing_zeros(),
-      "{own.size - losses.size}",
-      "{empty.sum(place => place.last_column + 1 - place.first_column)}",
-      if losses.is_empty() { "-" } else { losses.map(place => issue_name(place.issue)).join(", ") },
-    ])
+    lines.push(headings.map(heading => @summary_cell(heading, layer, own)))
   }
 
-  if not counts_missing {
-    for edit line in lines { _ = line.remove(missing_column) }
+  var text = unicode.format_table(lines, [])
+  if kept is some(columns) {
+    text.add("tables: {columns.count(stays => stays)} of {columns.size} columns\n")
   }
 
-  unicode.format_table(lines, [])
+  text
+}
+
+// `own` has the layer's places.
+fn Report.summary_cell(self, heading: Heading, layer: Size, own: [Place]) -> Text {
+  match heading {
+    :layer => @marks[layer].name
+    :depth_m => @scale.depth(@marks[layer].row).text().without_trailing_zeros()
+    :from_m => @scale.distance(@tracing.extent(layer).0).text().without_trailing_zeros()
+    :to_m => @scale.distance(@tracing.extent(layer).1).text().without_trailing_zeros()
+    :bridges => "{own.count(place => place.issue is :bridged)}"
+    :missing => {
+      empty = own.filter(place => place.issue is :lost(_))
+      "{empty.sum(place => place.last_column + 1 - place.first_column)}"
+    }
+    :lost => {
+      losses = own.filter(place => place.issue is not :bridged)
+      if losses.is_empty() { "-" } else { losses.map(place => issue_name(place.issue)).join(", ") }
+    }
+  }
 }

@@ -22,10 +22,21 @@ test "the review has a line for each place" {
 }
 
 test "the summary has a line for each layer" {
-  expect report().summary(report().tracing.places(), counts_missing: false) == """
+  expect report().summary(report().tracing.places(), counts_missing: false, kept: none) == """
     layer  depth_m  from_m  to_m  bridges  lost
     2012   0.1      0       12.5  1        -
     =a,b   1        0       7.5   0        faded
+
+    """
+}
+
+test "it can also count the missing columns, and the tables' lines" {
+  kept = [true, true, false, false, false, true]
+  expect report().summary(report().tracing.places(), counts_missing: true, kept: kept[..]) == """
+    layer  depth_m  from_m  to_m  bridges  missing  lost
+    2012   0.1      0       12.5  1        0        -
+    =a,b   1        0       7.5   0        2        faded
+    tables: 3 of 6 columns
 
     """
 }
