@@ -12,7 +12,7 @@ import ./marks { Mark }
 import ./padding
 import ./routes { Route }
 import ./scale { Scale }
-import ./sheets { Sheet, Sheets, settled_lines_stay }
+import ./tables { Table, Tables, settled_lines_stay }
 import ./thinning { Spacing }
 import ./ties { Tie }
 import ./track { Track }
@@ -37,21 +37,21 @@ pub spec fn Job.is_done_by(self, traced: Tracing) -> Bool {
 }
 
 // Whether each table has been given a line for every kept column, which shows this tracing.
-spec fn Job.is_shown_by(self, traced: Tracing, written: Sheets) -> Bool {
+spec fn Job.is_shown_by(self, traced: Tracing, written: Tables) -> Bool {
   @is_set_up(written)
     and written.columns_written == @route.columns
     and written.shows(traced.backward.tracks.layers, traced.forward.tracks.layers)
 }
 
-type Output { sheets: Sheets, depths: Writer, thicknesses: Writer }
+type Output { tables: Tables, depths: Writer, thicknesses: Writer }
 
 // There's no tracer until the drill site's strip has come.
 type Progress { job: Job, output: Output, tracer: Tracer? = none }
-  claim @job.is_under_way(@tracer) and @job.is_set_up(@output.sheets)
-  claim @job.ties.is_empty() or is_blank(@output.sheets)
+  claim @job.is_under_way(@tracer) and @job.is_set_up(@output.tables)
+  claim @job.ties.is_empty() or is_blank(@output.tables)
   claim match @tracer {
-    none => is_blank(@output.sheets)
-    some(tracer) => has_settled_lines(@output.sheets, tracer)
+    none => is_blank(@output.tables)
+    some(tracer) => has_settled_lines(@output.tables, tracer)
   }
 
 pub fn trace(
@@ -64,10 +64,10 @@ pub fn trace(
   require job.route.columns == radar.header.columns, job.route.rows == radar.header.rows
   claim if succeeds { job.is_done_by(result) }
 
-  depths.add(sheets.header(:depths, job.marks))
-  thicknesses.add(sheets.header(:thicknesses, job.marks))
+  depths.add(tables.header(:depths, job.marks))
+  thicknesses.add(tables.header(:thicknesses, job.marks))
   blank = Output {
-    sheets: Sheets(job.scale, job.route.rows, job.route.drill_column, job.kept_columns()),
+    tables: Tables(job.scale, job.route.rows, job.route.drill_column, job.kept_columns()),
     depths: depths.take(),
     thicknesses: thicknesses.take(),
   }
@@ -86,9 +86,9 @@ pub fn trace(
 
 fn trace_plainly(radar: Input, job: Job, take output: Output) -> (Tracing, Output) {
   proved require job.route.columns == radar.header.columns
-  proved require job.is_set_up(output.sheets) and is_blank(output.sheets)
+  proved require job.is_set_up(output.tables) and is_blank(output.tables)
   claim if succeeds {
-    job.is_done_by(result.0) and job.is_shown_by(result.0, result.1.sheets)
+    job.is_done_by(result.0) and job.is_shown_by(result.0, result.1.tables)
   }
 
   route = job.route
@@ -106,9 +106,9 @@ fn trace_plainly(radar: Input, job: Job, take output: Output) -> (Tracing, Outpu
 }
 
 fn trace_in_strips(radar: Input, job: Job, take blank: Output) -> (Tracing, Output) {
-  proved require job.is_set_up(blank.sheets) and is_blank(blank.sheets)
+  proved require job.is_set_up(blank.tables) and is_blank(blank.tables)
   claim if succeeds {
-    job.is_done_by(result.0) and job.is_shown_by(result.0, result.1.sheets)
+    job.is_done_by(result.0) and job.is_shown_by(result.0, result.1.tables)
   }
 
   done = cores.fold(
@@ -150,15 +150,15 @@ fn Progress.finish(take self) -> (Tracing, Output) {
   claim if succeeds {
     (old @job).is_done_by(result.0)
       and if (old @job).ties.is_empty() {
-        (old @job).is_shown_by(result.0, result.1.sheets)
+        (old @job).is_shown_by(result.0, result.1.tables)
       } else {
-        (old @job).is_set_up(result.1.sheets) and is_blank(result.1.sheets)
+        (old @job).is_set_up(result.1.tables) and is_blank(result.1.tables)
       }
   }
 
   Progress { job, output, tracer } = take self
   traced = (take tracer else panic("every route has a drill site")).finish()
-  if job.ties.is_empty() and output.sheets.columns_written < traced.columns {
+  if job.ties.is_empty() and output.tables.columns_written < traced.columns {
     panic("the last strip settles every line")
   }
 
@@ -171,7 +171,7 @@ fn Progress.add(edit self, first: Size, take found: List<List<Band>>) {
   if edit @tracer is some(started) {
     spec before = started
     started.add(first, found)
-    proof lines_stay(@output.sheets, before, started)
+    proof lines_stay(@output.tables, before, started)
   } else {
     @tracer = Tracer(first, found, @job.route, @job.mark_rows(), @job.ties, @job.limits)
   }
@@ -188,10 +188,10 @@ fn Progress.add(edit self, first: Size, take found: List<List<Band>>) {
 }
 
 inline fn Output.write_up_to(edit self, end: Size, backward: [Track], forward: [Track]) {
-  proved require @sheets.shows(backward, forward)
+  proved require @tables.shows(backward, forward)
 
-  @sheets.write_up_to(end, backward, forward, (sheet, lines) => {
-    match sheet {
+  @tables.write_up_to(end, backward, forward, (which, lines) => {
+    match which {
       :depths => @depths.add(lines)
       :thicknesses => @thicknesses.add(lines)
     }

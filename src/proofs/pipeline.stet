@@ -1,7 +1,7 @@
 // What holds between one strip and the next.
 part of pipeline
 
-spec fn Job.is_set_up(self, written: Sheets) -> Bool {
+spec fn Job.is_set_up(self, written: Tables) -> Bool {
   written.scale == @scale
     and written.drill_column == @route.drill_column
     and thinning.is_choice_for(written.kept, @route, @ties, @spacing)
@@ -13,12 +13,12 @@ spec fn Job.is_under_way(self, tracer: Tracer?) -> Bool {
   }
 }
 
-spec fn is_blank(written: Sheets) -> Bool {
-  written.columns_written == 0 and every sheet: Sheet { written.text_sent(sheet).is_empty() }
+spec fn is_blank(written: Tables) -> Bool {
+  written.columns_written == 0 and every which: Table { written.text_sent(which).is_empty() }
 }
 
 // Whether the lines so far show the tracer's layers, and none of them can change.
-spec fn has_settled_lines(written: Sheets, tracer: Tracer) -> Bool {
+spec fn has_settled_lines(written: Tables, tracer: Tracer) -> Bool {
   drill = written.drill_column
   written.shows(tracer.backward.tracks.layers, tracer.forward.tracks.layers)
     and written.columns_written <= tracer.forward.route.columns
@@ -31,16 +31,16 @@ spec fn has_settled_lines(written: Sheets, tracer: Tracer) -> Bool {
     }
 }
 
-proof fn lines_stay(written: Sheets, before: Tracer, after: Tracer) {
+proof fn lines_stay(written: Tables, before: Tracer, after: Tracer) {
   require has_settled_lines(written, before)
   require after.backward.is_like(before.backward), after.forward.is_like(before.forward)
   claim has_settled_lines(written, after)
 
   (drill, end) = (written.drill_column, written.columns_written)
-  prove every sheet: Sheet {
-    written.text_sent(sheet)
-      == sheets.table_text(
-        sheet,
+  prove every which: Table {
+    written.text_sent(which)
+      == tables.table_text(
+        which,
         written.scale,
         written.kept,
         after.backward.tracks.layers,
@@ -48,12 +48,12 @@ proof fn lines_stay(written: Sheets, before: Tracer, after: Tracer) {
         0,
         min(end, drill),
       )
-        + sheets.table_text(
-          sheet, written.scale, written.kept, after.forward.tracks.layers, drill, drill, end,
+        + tables.table_text(
+          which, written.scale, written.kept, after.forward.tracks.layers, drill, drill, end,
         )
   } by {
     settled_lines_stay(
-      sheet,
+      which,
       written.scale,
       written.kept,
       before.backward.tracks.layers,
@@ -63,7 +63,7 @@ proof fn lines_stay(written: Sheets, before: Tracer, after: Tracer) {
       min(end, drill),
     )
     settled_lines_stay(
-      sheet, written.scale, written.kept, before.forward.tracks.layers, after.forward.tracks.layers,
+      which, written.scale, written.kept, before.forward.tracks.layers, after.forward.tracks.layers,
       drill, drill, end,
     )
   }

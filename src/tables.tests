@@ -3,23 +3,23 @@ import ./bands { Band }
 import ./follow { Limits }
 import ./tracing { Tracing }
 
-fn written(sheet: Sheet, traced: Tracing, scale: Scale, rows: Size, kept: [Bool]) -> Text {
-  var sheets = Sheets(scale, rows, traced.drill_column, kept), text = List<u8>()
+fn written(which: Table, traced: Tracing, scale: Scale, rows: Size, kept: [Bool]) -> Text {
+  var tables = Tables(scale, rows, traced.drill_column, kept), text = List<u8>()
   (backward, forward) = (traced.backward.tracks.layers, traced.forward.tracks.layers)
-  sheets.write_up_to(traced.columns, backward, forward, (each, bytes) => {
-    if each == sheet { text.extend(bytes) }
+  tables.write_up_to(traced.columns, backward, forward, (each, bytes) => {
+    if each == which { text.extend(bytes) }
   })
 
   text.utf8_lossy()
 }
 
-fn plainly_written(sheet: Sheet, traced: Tracing, scale: Scale, kept: [Bool]) -> Text {
+fn plainly_written(which: Table, traced: Tracing, scale: Scale, kept: [Bool]) -> Text {
   var text = ""
   for column in 0..traced.columns {
     if not kept[column] { continue }
     text.add("{column},{scale.distance(column)}")
-    for layer in 0..traced.layer_count() - Int(sheet is :thicknesses) {
-      shown = match sheet {
+    for layer in 0..traced.layer_count() - Int(which is :thicknesses) {
+      shown = match which {
         :depths => traced.pick(layer, column).map(pick => (Int(pick.row), pick.source))
         :thicknesses => traced.thickness(layer, column).map(gap => (gap.rows, gap.source))
       }
@@ -34,12 +34,12 @@ fn plainly_written(sheet: Sheet, traced: Tracing, scale: Scale, kept: [Bool]) ->
 }
 
 // The upper layer is bridged in column 2, and the lower one is lost after column 3.
-fn small_table(sheet: Sheet) -> Text {
+fn small_table(which: Table) -> Text {
   rows: List<List<Size>> = [[2, 20], [2, 20], [21], [2, 22], [3], [3]]
   found = rows.map(column => column.map(row => Band(row, brightness: 100, tilt: 0)))
   traced = tracing.trace_layers(found, 30, 1, [2, 20], Limits { max_gap: 1 })
-  header(sheet, [Mark { name: "2012", row: 2 }, Mark { name: "=a,b", row: 20 }])
-    + written(sheet, traced, Scale { row_height: 0.05, column_width: 2.5 }, 30, [true; 6])
+  header(which, [Mark { name: "2012", row: 2 }, Mark { name: "=a,b", row: 20 }])
+    + written(which, traced, Scale { row_height: 0.05, column_width: 2.5 }, 30, [true; 6])
 }
 
 test "depths have a line for each column" {
@@ -92,9 +92,9 @@ fn check_against_plain(seed: Int, layers: Size, columns: Size, drill: Size, scal
 
   traced = tracing.trace_layers(found, 10 * layers, drill, marks, Limits { max_gap: 1 })
   for kept in [List.filled(columns, true), List.filled_by(columns, _ => rng.chance(0.3))] {
-    for sheet in Sheet.all {
-      expect written(sheet, traced, scale, 10 * layers, kept)
-        == plainly_written(sheet, traced, scale, kept)
+    for which in Table.all {
+      expect written(which, traced, scale, 10 * layers, kept)
+        == plainly_written(which, traced, scale, kept)
     }
   }
 }

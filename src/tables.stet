@@ -1,5 +1,5 @@
 // The two long tables, of depths and of thicknesses, which have a line for each column that's kept.
-part proofs/sheets
+part proofs/tables
 
 import csv
 import ./marks { Mark }
@@ -8,7 +8,7 @@ import ./tracing { Tracing, between }
 import ./tracks { have_same_picks }
 import ./track { Pick, Source, Track, pick_at }
 
-pub type Sheet = depths | thicknesses
+pub type Table = depths | thicknesses
 
 // Lines are made about this many cells at a time, which is enough to be written without a copy.
 const piece_cells = 24_576
@@ -24,8 +24,8 @@ const longest_start = 48  // A line's column and distance, and its newline, fit 
 
 // What a table has to say of a column, whose `picks` go from the top layer down: the rows and the
 // source of each depth, or of each thickness.
-pub spec fn entries(sheet: Sheet, picks: [Pick?]) -> [(Int, Source)?] {
-  match sheet {
+pub spec fn entries(which: Table, picks: [Pick?]) -> [(Int, Source)?] {
+  match which {
     :depths => picks.map(pick => pick.map(shown => (Int(shown.row), shown.source)))
     :thicknesses => range_list(0, picks.size - 1).map(layer => {
       between(picks.get(layer) else none, picks.get(layer + 1) else none)
@@ -47,7 +47,7 @@ pub proof fn lines_keep_the_rules(traced: Tracing, column: Size) {
 
 // The lines of the kept columns from `first` up to `end`.
 pub spec fn table_text(
-  sheet: Sheet,
+  which: Table,
   scale: Scale,
   kept: [Bool],
   layers: [Track],
@@ -58,14 +58,14 @@ pub spec fn table_text(
   decreases end - first
 
   if end <= first { return [] }
-  table_text(sheet, scale, kept, layers, drill, first, end - 1)
-    + if kept.get(end - 1) == true { line_text(sheet, scale, layers, drill, end - 1) } else { [] }
+  table_text(which, scale, kept, layers, drill, first, end - 1)
+    + if kept.get(end - 1) == true { line_text(which, scale, layers, drill, end - 1) } else { [] }
 }
 
 // A column's line, which doesn't depend on which others are kept.
-spec fn line_text(sheet: Sheet, scale: Scale, layers: [Track], drill: Int, column: Int) -> [u8] {
+spec fn line_text(which: Table, scale: Scale, layers: [Track], drill: Int, column: Int) -> [u8] {
   start_text(scale, column)
-    + entries(sheet, picks_in(layers, drill, column)).flat_map(entry => cell_text(scale, entry))
+    + entries(which, picks_in(layers, drill, column)).flat_map(entry => cell_text(scale, entry))
     + ['\n']
 }
 
@@ -92,7 +92,7 @@ fn known_line_start(scale: Scale, column: Int) -> Text? { line_start(scale, colu
 fn known_cell_start(scale: Scale, rows: Int) -> Text? { cell_start(scale, rows) }
 
 // The fields after `cells` have the piece that's being written.
-pub type Sheets {
+pub type Tables {
   pub readonly scale: Scale,
   pub readonly drill_column: Size,
   pub readonly kept: List<Bool>,           // whether each column has a line
@@ -108,27 +108,27 @@ pub type Sheets {
   claim @cells.size % kinds == 0 and are_cells_of(@cells, @scale, @cells.size / kinds)
 
 // All the lines that a table has been given.
-pub spec fn Sheets.text_sent(self, sheet: Sheet) -> [u8] { @sent.of(sheet) }
+pub spec fn Tables.text_sent(self, which: Table) -> [u8] { @sent.of(which) }
 
 // Whether the lines so far are those of these layers, on the two sides of the drill site.
-pub spec fn Sheets.shows(self, backward: [Track], forward: [Track]) -> Bool {
-  every sheet: Sheet {
-    @text_sent(sheet)
+pub spec fn Tables.shows(self, backward: [Track], forward: [Track]) -> Bool {
+  every which: Table {
+    @text_sent(which)
       == table_text(
-        sheet,
+        which,
         @scale,
         @kept,
         backward,
         @drill_column,
         0,
         min(@columns_written, @drill_column),
-      ) + table_text(sheet, @scale, @kept, forward, @drill_column, @drill_column, @columns_written)
+      ) + table_text(which, @scale, @kept, forward, @drill_column, @drill_column, @columns_written)
   }
 }
 
-pub fn Sheets.new(scale: Scale, rows: Size, drill_column: Size, take kept: List<Bool>) -> Sheets {
+pub fn Tables.new(scale: Scale, rows: Size, drill_column: Size, take kept: List<Bool>) -> Tables {
   claim result.scale == scale and result.drill_column == drill_column and result.kept == old kept
-  claim result.columns_written == 0 and every sheet: Sheet { result.text_sent(sheet).is_empty() }
+  claim result.columns_written == 0 and every which: Table { result.text_sent(which).is_empty() }
 
   var cells = List.filled(rows * kinds, cell(",", ","))
   for row in 0..rows {
@@ -138,7 +138,7 @@ pub fn Sheets.new(scale: Scale, rows: Size, drill_column: Size, take kept: List<
     for source in Source.all { cells[code(row, source)] = cell(depth, source.name) }
   }
 
-  Sheets { scale, drill_column, kept, cells }
+  Tables { scale, drill_column, kept, cells }
 }
 
 fn cell(depth: Str, source: Str) -> Cell {
@@ -154,11 +154,11 @@ fn cell(depth: Str, source: Str) -> Cell {
 
 fn code(rows: Int, source: Source) -> Int { rows * kinds + Int(source) + 1 }
 
-pub fn header(sheet: Sheet, marks: [Mark]) -> Text {
+pub fn header(which: Table, marks: [Mark]) -> Text {
   var writer = csv.Writer.for_people(',', line_ending: :lf)
   writer.write_cell("column")
   writer.write_cell("distance_m")
-  match sheet {
+  match which {
     :depths => for mark in marks {
       writer.write_cell("{mark.name}_depth_m")
       writer.write_cell("{mark.name}_source")
@@ -174,12 +174,12 @@ pub fn header(sheet: Sheet, marks: [Mark]) -> Text {
 }
 
 // Writes the lines that are still to come before the column `end`.
-pub fn Sheets.write_up_to<E>(
+pub fn Tables.write_up_to<E>(
   edit self,
   end: Size,
   backward: [Track],
   forward: [Track],
-  add: fn(Sheet, [u8]) fails E,
+  add: fn(Table, [u8]) fails E,
 ) {
   require backward.size > 0, forward.size > 0
   proved require @shows(backward, forward)
@@ -200,10 +200,10 @@ pub fn Sheets.write_up_to<E>(
     @fill_piece(layers, first, piece_end)
 
     spec var sent = @sent
-    for sheet in Sheet.all {
-      size = @spell_piece(sheet, layers.size, proof_only(layers), first)
-      add(sheet, @text[..size])
-      spec sent = sent.plus(sheet, @text[..size])
+    for which in Table.all {
+      size = @spell_piece(which, layers.size, proof_only(layers), first)
+      add(which, @text[..size])
+      spec sent = sent.plus(which, @text[..size])
     }
 
     spec start = if is_backward { 0 } else { @drill_column }
@@ -214,7 +214,7 @@ pub fn Sheets.write_up_to<E>(
   }
 }
 
-fn Sheets.fill_piece(edit self, layers: [Track], first: Size, end: Size) {
+fn Tables.fill_piece(edit self, layers: [Track], first: Size, end: Size) {
   proved require layers.size > 0
     and first < end
     and (end <= @drill_column or @drill_column <= first)
@@ -252,34 +252,34 @@ fn Sheets.fill_piece(edit self, layers: [Track], first: Size, end: Size) {
 }
 
 // Puts one table's lines for the piece in `text`, and returns their size.
-fn Sheets.spell_piece(
+fn Tables.spell_piece(
   edit self,
-  sheet: Sheet,
+  which: Table,
   layer_count: Size,
   layers: ProofOnly<List<Track>>,
   first: Size,
 ) -> Size {
   proved require layer_count == layers.size > 0
     and @has_piece(layers, first, first + @start_ends.size)
-  claim identical(self, Sheets { ..old self, text: @text })
+  claim identical(self, Tables { ..old self, text: @text })
   claim result <= @text.size
     and @text[..result]
-      == table_text(sheet, @scale, @kept, layers, @drill_column, first, first + @start_ends.size)
+      == table_text(which, @scale, @kept, layers, @drill_column, first, first + @start_ends.size)
 
-  codes = if sheet is :depths { @depths[..] } else { @thicknesses[..] }
-  count = if sheet is :depths { layer_count } else { layer_count - 1 }
+  codes = if which is :depths { @depths[..] } else { @thicknesses[..] }
+  count = if which is :depths { layer_count } else { layer_count - 1 }
   var size: Size = 0, from: Size = 0
   for i, to in @start_ends {
     invariant from == (@start_ends.get(i - 1) else 0)
     invariant size <= @text.size
-      and @text[..size] == table_text(sheet, @scale, @kept, layers, @drill_column, first, first + i)
+      and @text[..size] == table_text(which, @scale, @kept, layers, @drill_column, first, first + i)
 
     if not @kept[first + i] {
       from = to
       continue
     }
 
-    spec wanted = entries(sheet, picks_in(layers, @drill_column, first + i))
+    spec wanted = entries(which, picks_in(layers, @drill_column, first + i))
     line = codes[i * layer_count..][..count]
     prove every k in 0..count { line[k] == code_of(wanted[k]) }
     @text[size..][..to - from].copy_from(@starts.bytes[from..to])

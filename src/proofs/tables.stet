@@ -1,5 +1,5 @@
 // What the codes and cells of a piece stand for.
-part of sheets
+part of tables
 
 spec fn code_of(entry: (Int, Source)?) -> Int {
   (rows, source) = entry else return 0
@@ -22,12 +22,12 @@ spec fn are_cells_of(cells: [Cell], scale: Scale, rows: Int) -> Bool {
 
 spec data Sent { depths: List<u8>, thicknesses: List<u8> }
 
-spec fn Sent.of(self, sheet: Sheet) -> [u8] {
-  if sheet is :depths { @depths } else { @thicknesses }
+spec fn Sent.of(self, which: Table) -> [u8] {
+  if which is :depths { @depths } else { @thicknesses }
 }
 
-spec fn Sent.plus(self, sheet: Sheet, text: [u8]) -> Sent {
-  if sheet is :depths {
+spec fn Sent.plus(self, which: Table, text: [u8]) -> Sent {
+  if which is :depths {
     Sent { ..self, depths: @depths + text }
   } else {
     Sent { ..self, thicknesses: @thicknesses + text }
@@ -35,7 +35,7 @@ spec fn Sent.plus(self, sheet: Sheet, text: [u8]) -> Sent {
 }
 
 proof fn texts_join(
-  sheet: Sheet,
+  which: Table,
   scale: Scale,
   kept: [Bool],
   layers: [Track],
@@ -45,19 +45,19 @@ proof fn texts_join(
   end: Int,
 ) {
   require first <= middle <= end
-  claim table_text(sheet, scale, kept, layers, drill, first, end)
-    == table_text(sheet, scale, kept, layers, drill, first, middle)
-      + table_text(sheet, scale, kept, layers, drill, middle, end)
+  claim table_text(which, scale, kept, layers, drill, first, end)
+    == table_text(which, scale, kept, layers, drill, first, middle)
+      + table_text(which, scale, kept, layers, drill, middle, end)
   decreases end - middle
 
   if middle < end {
-    texts_join(sheet, scale, kept, layers, drill, first, middle, end - 1)
+    texts_join(which, scale, kept, layers, drill, first, middle, end - 1)
   }
 }
 
 // Layers that have grown have the same lines where they had settled.
 pub proof fn settled_lines_stay(
-  sheet: Sheet,
+  which: Table,
   scale: Scale,
   kept: [Bool],
   before: [Track],
@@ -67,17 +67,17 @@ pub proof fn settled_lines_stay(
   end: Int,
 ) {
   require every column in first..end { have_same_picks(before, after, (column - drill).abs()) }
-  claim table_text(sheet, scale, kept, after, drill, first, end)
-    == table_text(sheet, scale, kept, before, drill, first, end)
+  claim table_text(which, scale, kept, after, drill, first, end)
+    == table_text(which, scale, kept, before, drill, first, end)
   decreases end - first
 
   if first < end {
-    settled_lines_stay(sheet, scale, kept, before, after, drill, first, end - 1)
+    settled_lines_stay(which, scale, kept, before, after, drill, first, end - 1)
   }
 }
 
 // Whether the piece is that of these layers, from the column `first` up to `end`.
-spec fn Sheets.has_piece(self, layers: [Track], first: Int, end: Int) -> Bool {
+spec fn Tables.has_piece(self, layers: [Track], first: Int, end: Int) -> Bool {
   @start_ends.size == end - first
     and are_starts(@starts.bytes, @start_ends, @scale, first)
     and every line in 0..end - first {
