@@ -21,7 +21,7 @@ fn plainly_written(which: Table, traced: Tracing, scale: Scale, kept: [Bool]) ->
     for layer in 0..traced.layer_count() - Int(which is :thicknesses) {
       shown = match which {
         :depths => traced.pick(layer, column).map(pick => (Int(pick.row), pick.source))
-        :thicknesses => traced.thickness(layer, column).map(gap => (gap.rows, gap.source))
+        :thicknesses => traced.plain_thickness(layer, column).map(gap => (gap.rows, gap.source))
       }
 
       text.add(shown.map(((rows, source)) => ",{scale.depth(rows)},{source.name}") else ",,")

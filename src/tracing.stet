@@ -333,9 +333,10 @@ pub spec fn between(upper: Pick?, lower: Pick?) -> Thickness? {
   Thickness { rows: below.row - above.row, source }
 }
 
-// How far it is from a layer down to the next one, where both have a depth. The table works out
+// How far it is from a layer down to the next one, where both have a depth. This is the plain
+// version, which only tests call, to compare with. The command's is in tables.stet, which works out
 // many at once, and has the same `between` in its claims.
-pub fn Tracing.thickness(self, layer: Size, column: Size) -> Thickness? {
+pub fn Tracing.plain_thickness(self, layer: Size, column: Size) -> Thickness? {
   require layer + 1 < @layer_count()
   claim result == between(@pick_at(layer, column), @pick_at(layer + 1, column))
   claim if result is some(thickness) { thickness.rows > 0 }

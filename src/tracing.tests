@@ -28,9 +28,9 @@ test "layers run both ways from the mark" {
 
 test "a thickness needs both layers, and is bridged if either is" {
   tracing = two_layers()
-  expect tracing.thickness(0, 2) is none
-  expect tracing.thickness(0, 4) == Thickness { rows: 15, source: :marked }
-  expect tracing.thickness(0, 7) == Thickness { rows: 15, source: :bridged }
+  expect tracing.plain_thickness(0, 2) is none
+  expect tracing.plain_thickness(0, 4) == Thickness { rows: 15, source: :marked }
+  expect tracing.plain_thickness(0, 7) == Thickness { rows: 15, source: :bridged }
 }
 
 test "bridges and losses are listed along the route" {
