@@ -127,6 +127,8 @@ pub fn Filling.set_out(edit self, layer: Size) {
   claim @is_like(old self) and @step == old @step
 
   some(Pick { row, source: :marked }) = @outward.layers[layer].get(@step) else panic("it's tied")
+
+  // allow(slow-guard): It checks that the tie has room, by one look at the layers for each tie.
   @inward.tie(Pin { layer, step: @origin - @step, row }, [])
 }
 

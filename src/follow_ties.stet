@@ -187,6 +187,7 @@ fn Follower.land_on_tie(self, pin: Pin, edit tracks: Tracks, rows: Size, search:
   disagrees = miss.abs() > fine * course.search_rows(search, @course.size)
   planned = @bent_course(miss, rows)
   if planned is some(bridge) and tracks.has_room_for(pin.layer, bridge) {
+    // allow(slow-guard): It checks that the tie and its bridge have room, just once for each tie.
     tracks.tie(pin, bridge)
     return Landing { step: pin.step, row: pin.row, hole: none, disagrees }
   }
@@ -203,6 +204,8 @@ fn pick_up(pin: Pin, loss: Loss, edit tracks: Tracks) -> Landing {
   }
 
   hole = Hole { first_step: tracks.layers[pin.layer].size, loss }
+
+  // allow(slow-guard): It checks that the tie has room, by one look at the layers for each tie.
   tracks.tie(pin, [])
   Landing { step: pin.step, row: pin.row, hole, disagrees: false }
 }
