@@ -65,7 +65,14 @@ spec fn Follower.is_echo(
   @distance_to(band) <= fine * (search + min(@course.size / 16, search))
     and upper + @position < 2 * band.row() * fine < @position + lower
     and 2 * fine * band.brightness() >= brightness
-    and not @seeker().must_pass_over(band, lookout)
+    and @may_take(band, lookout)
+}
+
+// Asking how the calls end gives this an answer even for a band on which they wouldn't return.
+spec fn Follower.may_take(self, band: Band, lookout: Lookout) -> Bool {
+  if @seeker() returns seeker and seeker.must_pass_over(band, lookout) returns is_neighbors {
+    not is_neighbors
+  }
 }
 
 spec fn Follower.is_nearest_echo(

@@ -89,7 +89,14 @@ fn Walk.take_step(edit self, edit faded: List<Size>) {
       arrival.ends_in(k, @losses[before[k].layer], @tracks.layers, step, @limits)
     }
   } by {
-    cases faded.has(k)
+    loss = @losses[before[k].layer]
+    if are_sorted(@tracks.found[step]) {
+      if faded.has(k) {
+        ends_without_echo(arrival, k, loss, @tracks.layers, step, @limits)
+      } else {
+        ends_with_echo(arrival, k, loss, @tracks.layers, step, @limits)
+      }
+    }
   }
 
   @step = step

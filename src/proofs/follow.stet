@@ -35,6 +35,32 @@ proof fn stays_taken(arrival: Arrival, k: Int, loss: Loss?, after: [Track], late
   }
 }
 
+// The two ways to keep the rules at a step. Amid all that a walk knows, they take a long search.
+proof fn ends_with_echo(
+  arrival: Arrival,
+  k: Int,
+  loss: Loss?,
+  after: [Track],
+  step: Int,
+  limits: Limits,
+) {
+  require arrival.took_echo(k, loss, after), not arrival.has_no_echo(k)
+  claim arrival.ends_in(k, loss, after, step, limits)
+}
+
+proof fn ends_without_echo(
+  arrival: Arrival,
+  k: Int,
+  loss: Loss?,
+  after: [Track],
+  step: Int,
+  limits: Limits,
+) {
+  require arrival.has_no_echo(k)
+  require loss == arrival.followers[k].reason_to_end(after, step, arrival.rows, limits)
+  claim arrival.ends_in(k, loss, after, step, limits)
+}
+
 // Whether the columns that a walk still holds are the last that came. `drill` is where the drill
 // site would be among them.
 spec fn is_window(held: [[Band]], drill: Int, direction: Direction, by_step: [[Band]]) -> Bool {
