@@ -4,30 +4,15 @@ import random
 import sim
 import tasks
 import server/scenarios { CommandResult, read_file, read_file_bytes, run_command }
+import ./drawing { Stripe, drawn, file_of, glow, pgm_of, striped, tiny_profile }
 import ./model
 import ./padding
 import ./profile { Profile }
 import ./ties { Tie }
 
-// Two level layers. The upper has a gap of 3 columns, and the lower stops after column 5.
-fn small_profile() -> List<u8> {
-  var file = copy "P5 10 24 255\n".bytes
-  for row in 0..24 {
-    line = match row {
-      5 => "zzz   zzzz"
-      18 => "zzzzzz    "
-      else => "          "
-    }
-
-    file.extend(line)
-  }
-
-  file
-}
-
 fn with_tool(scene: fn()) {
   marks_file = copy "layer,depth_m\nnew,0.5\nold,1.8\n".bytes
-  files = [("in.pgm", small_profile()), ("marks.csv", marks_file), ("review.csv", marks_file)]
+  files = [("in.pgm", tiny_profile()), ("marks.csv", marks_file), ("review.csv", marks_file)]
   scenarios.run(main, autostart: false, files: files.map(file => (file.0, file.1[..])), scene)
 }
 
@@ -95,7 +80,7 @@ test "with any options, depths.csv has the plain versions' depths" (seed: u32) w
 
   options = "--drill-column {drill} --max-gap {max_gap} --search {search} --reach {reach}"
     + " --max-tilt {max_tilt} --min-consistency {min_consistency} --row-height 1 --column-width 2"
-  with_survey(concat(["P5 16 16 255\n", radar.levels]), "b,12\na,3", () => {
+  with_survey(file_of(radar), "b,12\na,3", () => {
     expect run_command("trace in.pgm marks.csv -o out {options}").exit_code == 0
     depths = read_file("out/depths.csv") else panic("no depths")
     expect depths.lines()[1..].join("\n") == expected.join("\n")
@@ -141,7 +126,7 @@ test "the picture can't reach the profile through a folder that's yet to be made
   with_tool(() => {
     printed = trace_with("in.pgm marks.csv -o out --picture out/../in.pgm --drill-column 1")
     expect printed == refusal("in.pgm: the results would overwrite it")
-    expect read_file_bytes("in.pgm") == small_profile()
+    expect read_file_bytes("in.pgm") == tiny_profile()
   })
 }
 
@@ -165,10 +150,10 @@ test "a sample can be traced with the options that it prints" with scenarios {
 
 test "a sample doesn't replace a real survey" with scenarios {
   with_tool(() => {
-    scenarios.write_file("profile.pgm", small_profile())
+    scenarios.write_file("profile.pgm", tiny_profile())
     expect run_command("sample -o . --columns 8 --rows 70")
       == refusal("./profile.pgm: the sample would overwrite it")
-    expect read_file_bytes("profile.pgm") == small_profile()
+    expect read_file_bytes("profile.pgm") == tiny_profile()
     expect read_file("marks.csv") == "layer,depth_m\nnew,0.5\nold,1.8\n"
   })
 }
@@ -178,7 +163,7 @@ type Origin = nobody | sample | user
 test "a sample is written exactly if it replaces nothing, or an earlier sample" with scenarios {
   origins = [each(Origin.all), each(Origin.all)]
   names: List<Text> = ["demo/profile.pgm", "demo/marks.csv"]
-  own = [small_profile(), copy "layer,depth_m\nmelt,1.5\n".bytes]
+  own = [tiny_profile(), copy "layer,depth_m\nmelt,1.5\n".bytes]
   with_tool(() => {
     expect run_command("sample -o demo --columns 40 --rows 100").exit_code == 0
     for i, name in names {
@@ -199,13 +184,10 @@ test "a sample is written exactly if it replaces nothing, or an earlier sample" 
 
 // One straight layer with no noise, which starts in row 10 and is missing from `first` to `last`.
 fn clean_profile(columns: Size, rows: Size, first: Int, last: Int, eighths: Int = 0) -> List<u8> {
-  levels = List<u8>.filled_by(columns * rows, i => {
-    column = i % columns
-    distance = (i / columns - 10 - column * eighths / 8).abs()
-    if first <= column <= last or distance > 1 { 65 } else if distance == 1 { 100 } else { 115 }
+  drawn(columns, rows, 255, (column, row) => {
+    distance = (row - 10 - column * eighths / 8).abs()
+    if first <= column <= last { 65 } else { [115, 100].get(distance) else 65 }
   })
-
-  concat(["P5\n{columns} {rows}\n255\n", levels])
 }
 
 fn with_survey(radar: [u8], mark_lines: Str, scene: fn()) {
@@ -280,11 +262,10 @@ fn soft_profile(
   first: Int,
   last: Int,
 ) -> List<u8> {
-  pgm_of(170, rows, 255, List.filled_by(170 * rows, i => {
-    distance = F64(i / 170) - start - tilt * F64(i % 170)
-    if first <= i % 170 <= last or distance.abs() > 5.0 { return 65 }
-    65 + (strength * (-distance * distance / 2.88).exp()).round().to_int_clamped(0, 190)
-  }))
+  drawn(170, rows, 255, (column, row) => {
+    distance = F64(row) - start - tilt * F64(column)
+    65 + if first <= column <= last { 0 } else { glow(strength, distance, spread: 2.88) }
+  })
 }
 
 test "a long reach doesn't end a level layer in a short fade" with scenarios {
@@ -319,13 +300,11 @@ test "a long reach doesn't lead a bridge astray" with scenarios {
 
 // The marked layer stops for good in column 40, and the one 5 rows below it never fades.
 test "a layer that's gone isn't picked up again on an unmarked neighbor" with scenarios {
-  levels = List<u8>.filled_by(100 * 26, i => {
-    (row, column) = (i / 100, i % 100)
-    distance = min((row - 15).abs(), if column < 40 { (row - 10).abs() } else { 2 })
-    [u8(115), 100, 65][min(distance, 2)]
-  })
-
-  with_survey(concat(["P5 100 26 255\n", levels]), "L1,0.50", () => {
+  stripes = [
+    Stripe { row: 10, end: 40, levels: [115, 100] },
+    Stripe { row: 15, levels: [115, 100] },
+  ]
+  with_survey(striped(100, 26, stripes), "L1,0.50", () => {
     expect trace_survey("--drill-column 10").stdout.ends_with("0        faded\n")
     expect read_file("out/depths.csv")?.contains("0.7500") == false
   })
@@ -358,21 +337,16 @@ test "a small allowed gap ends a layer if the reach is smaller still" with scena
 // Two layers 336 counts above a background of 16,416, under a surface echo of 32,382. The lower one
 // is missing in columns 50 to 74.
 fn faint_profile() -> List<u8> {
-  var file = copy "P5\n120 60\n65535\n".bytes
-  for row in 0..60 {
-    for column in 0..120 {
-      is_faded = row > 30 and 50 <= column <= 74
-      file.put_be16(match row {
-        0 | 1 => 32_382
-        20 | 40 if not is_faded => 16_752
-        19 | 21 | 39 | 41 if not is_faded => 16_672
-        58 | 59 => 8224
-        else => 16_416
-      })
+  drawn(120, 60, 65_535, (column, row) => {
+    is_faded = row > 30 and 50 <= column <= 74
+    match row {
+      0 | 1 => 32_382
+      20 | 40 if not is_faded => 16_752
+      19 | 21 | 39 | 41 if not is_faded => 16_672
+      58 | 59 => 8224
+      else => 16_416
     }
-  }
-
-  file
+  })
 }
 
 test "faint 16-bit layers are followed once their range is given" with scenarios {
@@ -394,9 +368,7 @@ fn main_in_pieces() -> u8 { run_arguments(most_held: 0) }
 
 // Two level layers, `sunk` rows below their marks. Its size doesn't depend on the arguments.
 fn version(sunk: Size, white: u8) -> List<u8> {
-  levels =
-    List<u8>.filled_by(4 * 12, i => if i / 4 - sunk is 2 | 8 { white } else { 10 + u8(sunk) })
-  concat(["P5 4 12 {white}\n", levels])
+  drawn(4, 12, white, (_, row) => if row - sunk is 2 | 8 { white } else { 10 + sunk })
 }
 
 fn trace_into(folder: Str, radar: Str, drill: Size = 1) -> (CommandResult, List<List<u8>?>) {
@@ -404,15 +376,6 @@ fn trace_into(folder: Str, radar: Str, drill: Size = 1) -> (CommandResult, List<
     trace_with("{radar} marks.csv -o {folder} --picture {folder}/layers.png --drill-column {drill}")
   names: List<Text> = ["depths.csv", "thickness.csv", "review.csv", "layers.png"]
   (printed, names.map(name => read_file_bytes("{folder}/{name}")))
-}
-
-fn pgm_of(columns: Size, rows: Size, header_white: Int, pixels: [Int]) -> List<u8> {
-  var file = copy "P5 {columns} {rows} {header_white}\n".bytes
-  for pixel in pixels {
-    if header_white > 255 { file.put_be16(u16(pixel)) } else { file.push(u8(pixel)) }
-  }
-
-  file
 }
 
 test "any range gives the results of a profile that was scaled beforehand" (seed: u32)
@@ -591,9 +554,6 @@ test "two runs into one folder take turns" with scenarios {
   })
 }
 
-// A level layer in a row, from the column `first` up to `end`. Its levels go outward from that row.
-data Stripe { row: Int, first: Int = 0, end: Int = 240, levels: Text = "sdMC" }
-
 // Traces a clean picture of 240 columns, and returns what's printed and the review's lines.
 fn trace_tied(
   rows: Size,
@@ -602,17 +562,8 @@ fn trace_tied(
   mark_lines: Str,
   tie_lines: Str,
 ) -> (CommandResult, Text?) {
-  var pixels = List.filled(240 * rows, u8('A'))
-  for stripe in stripes {
-    for row in stripe.row - 3..=stripe.row + 3 {
-      for column in stripe.first..stripe.end {
-        pixels[240 * row + column] = stripe.levels[(row - stripe.row).abs()]
-      }
-    }
-  }
-
   var seen: (CommandResult, Text?) = (CommandResult {}, none)
-  with_survey(concat(["P5 240 {rows} 255\n", pixels]), mark_lines, () => {
+  with_survey(striped(240, rows, stripes), mark_lines, () => {
     scenarios.write_file("t.csv", "layer,column,depth_m\n{tie_lines}\n")
     printed = trace_survey("--ties t.csv --drill-column {drill}")
     expect io.exists("out") == (printed.exit_code == 0)
@@ -661,8 +612,8 @@ test "a tie before the drill site only picks up its own layer" with scenarios {
 test "a layer that was lost by dimming is filled in from its tie" with scenarios {
   set_time_limit(120s)
   stripes = [
-    Stripe { row: 12, end: 100, levels: "}kPD" },
-    Stripe { row: 12, first: 100, levels: "SNEB" },
+    Stripe { row: 12, end: 100, levels: [125, 107, 80, 68] },
+    Stripe { row: 12, first: 100, levels: [83, 78, 69, 66] },
   ]
   (printed, review) = trace_tied(24, stripes, 10, "A,0.6", "A,200,0.6")
   expect printed == tied_summary("A      0.6      0       478   0        0        -")
@@ -769,7 +720,7 @@ test "with any ties, the tables are the plain versions', however the profile is 
   })
 
   tie_lines = tied.reversed().map(tie => "L{tie.layer},{tie.column},{tie.row}\n").join("")
-  (pgm, ties_file) = (concat(["P5 24 16 255\n", radar.levels]), "layer,column,depth_m\n{tie_lines}")
+  (pgm, ties_file) = (file_of(radar), "layer,column,depth_m\n{tie_lines}")
   files = [
     ("in.pgm", pgm[..]),
     ("m.csv", "layer,depth_m\nL1,12\nL0,3".bytes),
@@ -788,9 +739,9 @@ test "with any ties, the tables are the plain versions', however the profile is 
 
 // One layer, which only shows in the first two columns and the last few.
 fn version_with_hole(shown: Size) -> List<u8> {
-  pgm_of(11, 6, 255, List.filled_by(11 * 6, i => {
-    if i / 11 == 2 and not 2 <= i % 11 < 11 - shown { 200 } else { 10 + shown }
-  }))
+  drawn(11, 6, 255, (column, row) => {
+    if row == 2 and not 2 <= column < 11 - shown { 200 } else { 10 + shown }
+  })
 }
 
 test "a profile that changes before a hole is read again isn't mixed with the old one"
@@ -829,11 +780,10 @@ test "a profile that changes before a hole is read again isn't mixed with the ol
 
 // Level layers in rows 6 and 18. Past 150 columns the lower is gone, and the upper may have a fade.
 fn two_layers(columns: Size, has_fade: Bool = false) -> List<u8> {
-  pgm_of(columns, 24, 255, List.filled_by(columns * 24, i => {
-    (row, column) = (i / columns, i % columns)
+  drawn(columns, 24, 255, (column, row) => {
     is_missing = if row < 12 { has_fade and 50 <= column < 80 } else { column >= 150 }
-    if is_missing { 65 } else { [125, 107, 80, 68, 65][min((row % 12 - 6).abs(), 4)] }
-  }))
+    if is_missing { 65 } else { [125, 107, 80, 68].get((row % 12 - 6).abs()) else 65 }
+  })
 }
 
 // A table's header, and its lines for these columns.
@@ -937,7 +887,7 @@ test "thinning only leaves lines out of the two tables" (seed: u32) with scenari
   kept = kept.filter(column => 0 <= column < columns).sorted()
   kept.dedup()
 
-  radar = pgm_of(columns, 12, 255, List.filled_by(columns * 12, _ => rng.below(256)))
+  radar = drawn(columns, 12, 255, (_, _) => rng.below(256))
   ties_file = "layer,column,depth_m\n" + tied.map(column => "a,{column},0.3\n").join("")
   files = [
     ("in.pgm", radar[..]),
@@ -956,17 +906,6 @@ test "thinning only leaves lines out of the two tables" (seed: u32) with scenari
     for i in 0..2 { expect thin[i] == lines_for(whole[i], kept) }
     expect thin[2..] == whole[2..]
   })
-}
-
-// A clean picture whose levels are given by column and row.
-fn drawn(columns: Size, rows: Size, header_white: Int, level: fn(Int, Int) -> Int) -> List<u8> {
-  pixels = List.filled_by(columns * rows, i => level(i % columns, i / columns))
-  pgm_of(columns, rows, header_white, pixels)
-}
-
-// What a soft layer adds to a pixel that's this many rows from it.
-fn glow(strength: F64, rows: F64) -> Int {
-  (strength * (-rows * rows / 4.0).exp()).round().to_int_clamped(0, 255)
 }
 
 fn trace_by_rows(options: Str) -> CommandResult {
@@ -1071,7 +1010,7 @@ test "a dim layer that's gone doesn't come back on a bright neighbor" with scena
 }
 
 test "a sample doesn't replace a profile of its own size, beside its own marks" with scenarios {
-  own = pgm_of(40, 70, 255, List.filled(40 * 70, 60))
+  own = drawn(40, 70, 255, (_, _) => 60)
   with_tool(() => {
     io.make_folders("demo")
     scenarios.write_file("demo/profile.pgm", own)
@@ -1152,7 +1091,7 @@ test "a second file of ties is refused" with scenarios {
 test "one file of ties is accepted, even beside another option that's repeated" with scenarios {
   with_tool(() => {
     scenarios.write_file("t.csv", "layer,column,depth_m\nold,8,1.8\n")
-    scenarios.write_file("--ties", small_profile())
+    scenarios.write_file("--ties", tiny_profile())
     options = "{site} --ties=t.csv -o first -o out --drill-column 1"
     expect run_command("trace {options} -- --ties marks.csv").exit_code == 0
     expect thinned_lines("depths.csv")[8].ends_with("1.8000,marked")
