@@ -10,22 +10,90 @@ import ./padding
 import ./profile { Profile }
 import ./ties { Tie }
 
-fn with_tool(scene: fn()) {
-  marks_file = copy "layer,depth_m\nnew,0.5\nold,1.8\n".bytes
-  files = [("in.pgm", tiny_profile()), ("marks.csv", marks_file), ("review.csv", marks_file)]
-  scenarios.run(main, autostart: false, files: files.map(file => (file.0, file.1[..])), scene)
+// Runs the scene on a machine that has the command, and these files.
+pub fn with_files(files: [(Str, [u8])], scene: fn()) {
+  scenarios.run(main, autostart: false, files: files, scene)
 }
 
-const site = "--row-height 0.1 --column-width 2 --reach 1 --max-tilt 0"
+// The same, but even a small profile is read in pieces, as a large one is.
+pub fn with_files_in_pieces(files: [(Str, [u8])], scene: fn()) {
+  scenarios.run(main_in_pieces, autostart: false, files: files, scene)
+}
 
-fn trace_with(arguments: Str) -> CommandResult { run_command("trace {arguments} {site}") }
+fn main_in_pieces() -> u8 { run_arguments(most_held: 0) }
 
-fn refusal(message: Str) -> CommandResult {
+// The usual scene, which has in.pgm and marks.csv.
+pub fn with_survey(radar: [u8], mark_lines: Str, scene: fn()) {
+  marks_file = "layer,depth_m\n{mark_lines}\n"
+  with_files([("in.pgm", radar), ("marks.csv", marks_file.bytes)], scene)
+}
+
+// The quickest scene, for a test that isn't about the picture. Trace it with `tiny`.
+pub fn with_tiny_survey(scene: fn()) { with_survey(tiny_profile(), "new,0.5\nold,1.8", scene) }
+
+pub fn write_ties(tie_lines: Str) {
+  scenarios.write_file("t.csv", "layer,column,depth_m\n{tie_lines}\n")
+}
+
+// The scales to trace in. A profile of a few columns needs a smoothing to match.
+const in_meters = "--row-height 0.05 --column-width 2"
+pub const in_rows = "--row-height 1 --column-width 1"
+pub const tiny = "--row-height 0.1 --column-width 2 --reach 1 --max-tilt 0"
+
+// Runs `trace`, and returns what it printed.
+pub fn trace_with(
+  options: Str,
+  scale: Str = in_meters,
+  inputs: Str = "in.pgm marks.csv",
+  out: Str = "out",
+) -> CommandResult {
+  run_command("trace {inputs} -o {out} {options} {scale}")
+}
+
+// All that a run left, to compare with another's.
+pub data Results {
+  printed: CommandResult,
+  depths: List<u8>?,
+  thicknesses: List<u8>?,
+  review: List<u8>?,
+  picture: List<u8>?,
+}
+
+pub fn Results.files(self) -> List<List<u8>?> { [@depths, @thicknesses, @review, @picture] }
+
+// Traces a tiny profile with a picture, and reads back what that wrote.
+pub fn results_of(options: Str, profile: Str = "in.pgm", out: Str = "out") -> Results {
+  printed = trace_with("--picture {out}/layers.png {options}", tiny, "{profile} marks.csv", out)
+  Results {
+    printed,
+    depths: read_file_bytes("{out}/depths.csv"),
+    thicknesses: read_file_bytes("{out}/thickness.csv"),
+    review: read_file_bytes("{out}/review.csv"),
+    picture: read_file_bytes("{out}/layers.png"),
+  }
+}
+
+// The lines under the header of a table in out/.
+pub fn table_lines(name: Str) -> List<Text> {
+  text = read_file("out/{name}") else panic("no table")
+  text.lines()[1..].map(line => "{line}")
+}
+
+// What a run prints if it succeeds, if it succeeds with ties, and if it's refused.
+pub fn summary_of(lines: Str) -> CommandResult {
+  CommandResult { stdout: "layer  depth_m  from_m  to_m  bridges  lost\n{lines}\n" }
+}
+
+pub fn tied_summary(lines: Str) -> CommandResult {
+  CommandResult { stdout: "layer  depth_m  from_m  to_m  bridges  missing  lost\n{lines}\n" }
+}
+
+pub fn refusal(message: Str) -> CommandResult {
   CommandResult { exit_code: 2, stderr: "icetrace: {message}\n" }
 }
 
 test "a profile is traced into three tables and a summary" with scenarios {
-  with_tool(() => {
+  with_tiny_survey(() => {
     summary = """
       layer  depth_m  from_m  to_m  bridges  lost
       new    0.5      0       18    1        -
@@ -33,8 +101,7 @@ test "a profile is traced into three tables and a summary" with scenarios {
 
       """
 
-    expect trace_with("in.pgm marks.csv -o out --drill-column 1 --max-gap 3")
-      == CommandResult { stdout: summary }
+    expect trace_with("--drill-column 1 --max-gap 3", tiny) == CommandResult { stdout: summary }
 
     expect read_file("out/depths.csv") == """
       column,distance_m,new_depth_m,new_source,old_depth_m,old_source
@@ -79,66 +146,63 @@ test "with any options, depths.csv has the plain versions' depths" (seed: u32) w
   })
 
   options = "--drill-column {drill} --max-gap {max_gap} --search {search} --reach {reach}"
-    + " --max-tilt {max_tilt} --min-consistency {min_consistency} --row-height 1 --column-width 2"
+    + " --max-tilt {max_tilt} --min-consistency {min_consistency}"
   with_survey(file_of(radar), "b,12\na,3", () => {
-    expect run_command("trace in.pgm marks.csv -o out {options}").exit_code == 0
-    depths = read_file("out/depths.csv") else panic("no depths")
-    expect depths.lines()[1..].join("\n") == expected.join("\n")
+    expect trace_with(options, "--row-height 1 --column-width 2").exit_code == 0
+    expect table_lines("depths.csv") == expected
   })
 }
 
 test "bad input is refused before anything is written" with scenarios {
-  with_tool(() => {
-    expect trace_with("x marks.csv -o out --drill-column 1")
+  with_tiny_survey(() => {
+    expect trace_with("--drill-column 1", tiny, inputs: "x marks.csv")
       == refusal("\"x\": no such file or folder")
-    expect trace_with("marks.csv marks.csv -o out --drill-column 1")
+    expect trace_with("--drill-column 1", tiny, inputs: "marks.csv marks.csv")
       == refusal("marks.csv: it isn't a binary PGM picture, which starts with P5")
-    expect trace_with("in.pgm marks.csv -o out --drill-column 10")
+    expect trace_with("--drill-column 10", tiny)
       == refusal("--drill-column is past the profile's last column, 9")
-    expect run_command(
-      "trace in.pgm marks.csv -o out --drill-column 1 --row-height 0.05 --column-width 1"
-    ) == refusal("marks.csv: layer old is marked outside the profile")
-    expect run_command(
-      "trace in.pgm marks.csv -o out --drill-column 1 --row-height 0 --column-width 1"
-    ).exit_code == 2
+    expect trace_with("--drill-column 1", "--row-height 0.05 --column-width 1")
+      == refusal("marks.csv: layer old is marked outside the profile")
+    expect trace_with("--drill-column 1", "--row-height 0 --column-width 1").exit_code == 2
     expect read_file("out/depths.csv") is none
   })
 }
 
 test "the results never overwrite an input" with scenarios {
-  with_tool(() => {
-    expect trace_with("in.pgm review.csv -o . --drill-column 1")
+  with_tiny_survey(() => {
+    scenarios.write_file("review.csv", "layer,depth_m\nnew,0.5\nold,1.8\n")
+    expect trace_with("--drill-column 1", tiny, inputs: "in.pgm review.csv", out: ".")
       == refusal("review.csv: the results would overwrite it")
-    expect trace_with("in.pgm marks.csv -o out --picture in.pgm --drill-column 1")
+    expect trace_with("--picture in.pgm --drill-column 1", tiny)
       == refusal("in.pgm: the results would overwrite it")
     expect read_file("review.csv") == read_file("marks.csv")
   })
 }
 
 test "the picture can't replace a table" with scenarios {
-  with_tool(() => {
-    expect trace_with("in.pgm marks.csv -o out --picture out/depths.csv --drill-column 1")
+  with_tiny_survey(() => {
+    expect trace_with("--picture out/depths.csv --drill-column 1", tiny)
       == refusal("out/depths.csv: another result would overwrite it")
   })
 }
 
 test "the picture can't reach the profile through a folder that's yet to be made" with scenarios {
-  with_tool(() => {
-    printed = trace_with("in.pgm marks.csv -o out --picture out/../in.pgm --drill-column 1")
+  with_tiny_survey(() => {
+    printed = trace_with("--picture out/../in.pgm --drill-column 1", tiny)
     expect printed == refusal("in.pgm: the results would overwrite it")
     expect read_file_bytes("in.pgm") == tiny_profile()
   })
 }
 
 test "results that can't be written end the command with 3" with scenarios {
-  with_tool(() => {
-    result = trace_with("in.pgm marks.csv -o marks.csv --drill-column 1")
+  with_tiny_survey(() => {
+    result = trace_with("--drill-column 1", tiny, out: "marks.csv")
     expect (result.exit_code, result.stdout) == (3, "")
   })
 }
 
 test "a sample can be traced with the options that it prints" with scenarios {
-  with_tool(() => {
+  with_tiny_survey(() => {
     options = "--drill-column 2 --row-height 0.0500 --column-width 2.0000"
     expect run_command("sample -o demo --columns 8 --rows 70")
       == CommandResult { stdout: "trace it with {options}\n" }
@@ -149,7 +213,7 @@ test "a sample can be traced with the options that it prints" with scenarios {
 }
 
 test "a sample doesn't replace a real survey" with scenarios {
-  with_tool(() => {
+  with_tiny_survey(() => {
     scenarios.write_file("profile.pgm", tiny_profile())
     expect run_command("sample -o . --columns 8 --rows 70")
       == refusal("./profile.pgm: the sample would overwrite it")
@@ -164,7 +228,7 @@ test "a sample is written exactly if it replaces nothing, or an earlier sample" 
   origins = [each(Origin.all), each(Origin.all)]
   names: List<Text> = ["demo/profile.pgm", "demo/marks.csv"]
   own = [tiny_profile(), copy "layer,depth_m\nmelt,1.5\n".bytes]
-  with_tool(() => {
+  with_tiny_survey(() => {
     expect run_command("sample -o demo --columns 40 --rows 100").exit_code == 0
     for i, name in names {
       match origins[i] {
@@ -190,65 +254,48 @@ fn clean_profile(columns: Size, rows: Size, first: Int, last: Int, eighths: Int 
   })
 }
 
-fn with_survey(radar: [u8], mark_lines: Str, scene: fn()) {
-  marks_file = "layer,depth_m\n{mark_lines}\n"
-  files = [("in.pgm", radar), ("marks.csv", marks_file.bytes)]
-  scenarios.run(main, autostart: false, files: files, scene)
-}
-
-fn trace_survey(options: Str) -> CommandResult {
-  run_command("trace in.pgm marks.csv -o out --row-height 0.05 --column-width 2 {options}")
-}
-
-fn summary_of(line: Str) -> CommandResult {
-  CommandResult { stdout: "layer  depth_m  from_m  to_m  bridges  lost\n{line}\n" }
-}
-
 // Five noisy layers that sink a row in 10 columns, and are all missing in columns 70 to 105.
 const dropout: [u8] = embed "../test/dropout.pgm"
 
 test "after a dropout, each layer comes back on its own band" with scenarios {
   set_time_limit(120s)
   with_survey(dropout, "L1,0.80\nL2,1.70\nL3,2.60\nL4,3.50\nL5,4.40", () => {
-    expect trace_survey("--drill-column 10").exit_code == 0
-    depths = read_file("out/depths.csv") else panic("no depths")
-    expect depths.lines()[1 + 88].count("bridged") == 5
-    expect depths.lines()[1 + 180]
+    expect trace_with("--drill-column 10").exit_code == 0
+    depths = table_lines("depths.csv")
+    expect depths[88].count("bridged") == 5
+    expect depths[180]
       == "180,360.0000,1.6500,traced,2.5500,traced,3.4500,traced,4.3500,traced,5.2500,traced"
   })
 }
 
 test "a level layer is bridged across a short fade" with scenarios {
   with_survey(clean_profile(160, 20, 66, 95), "L1,0.50", () => {
-    expect trace_survey("--drill-column 10")
-      == summary_of("L1     0.5      0       318   1        -")
+    expect trace_with("--drill-column 10") == summary_of("L1     0.5      0       318   1        -")
   })
 }
 
 test "a sloping layer is bridged across a short fade" with scenarios {
   with_survey(clean_profile(130, 85, 62, 91, eighths: 4), "L1,0.75", () => {
-    expect trace_survey("--drill-column 10")
-      == summary_of("L1     0.75     0       258   1        -")
+    expect trace_with("--drill-column 10") == summary_of("L1     0.75     0       258   1        -")
   })
 }
 
 test "a short fade is bridged going backward" with scenarios {
   with_survey(clean_profile(160, 20, 61, 94), "L1,0.50", () => {
-    expect trace_survey("--drill-column 150")
+    expect trace_with("--drill-column 150")
       == summary_of("L1     0.5      0       318   1        -")
   })
 }
 
 test "a sloping layer is bridged both ways from a mark in its fade" with scenarios {
   with_survey(clean_profile(130, 85, 62, 91, eighths: 4), "L1,2.40", () => {
-    expect trace_survey("--drill-column 76")
-      == summary_of("L1     2.4      0       258   2        -")
+    expect trace_with("--drill-column 76") == summary_of("L1     2.4      0       258   2        -")
   })
 }
 
 test "a level layer doesn't leave the profile in a long fade" with scenarios {
   with_survey(clean_profile(160, 20, 66, 125), "L1,0.50", () => {
-    expect trace_survey("--drill-column 10")
+    expect trace_with("--drill-column 10")
       == summary_of("L1     0.5      0       132   0        faded")
   })
 }
@@ -271,7 +318,7 @@ fn soft_profile(
 test "a long reach doesn't end a level layer in a short fade" with scenarios {
   set_time_limit(120s)
   with_survey(soft_profile(38, 12.5, 0.08, 50.0, 80, 109), "L1,0.65", () => {
-    expect trace_survey("--drill-column 10 --reach 20")
+    expect trace_with("--drill-column 10 --reach 20")
       == summary_of("L1     0.65     0       338   1        -")
   })
 }
@@ -279,7 +326,7 @@ test "a long reach doesn't end a level layer in a short fade" with scenarios {
 test "a long reach doesn't end a rising layer in a short fade" with scenarios {
   set_time_limit(120s)
   with_survey(soft_profile(74, 61.75, -0.29, 30.0, 97, 131), "L1,2.95", () => {
-    expect trace_survey("--drill-column 10 --reach 24")
+    expect trace_with("--drill-column 10 --reach 24")
       == summary_of("L1     2.95     0       338   1        -")
   })
 }
@@ -287,10 +334,9 @@ test "a long reach doesn't end a rising layer in a short fade" with scenarios {
 test "a long reach doesn't lead a bridge astray" with scenarios {
   set_time_limit(120s)
   with_survey(soft_profile(100, 87.6, -0.44, 50.0, 82, 117), "L1,4.15", () => {
-    expect trace_survey("--drill-column 10 --reach 24")
+    expect trace_with("--drill-column 10 --reach 24")
       == summary_of("L1     4.15     0       338   1        -")
-    depths = read_file("out/depths.csv") else panic("no depths")
-    for column, line in depths.lines()[1..] {
+    for column, line in table_lines("depths.csv") {
       [_, _, meters, "bridged"] = line.split(',').list() else continue
       row = (meters.to_float() else panic("no depth")) / 0.05
       expect (row - (87.6 - 0.44 * F64(column))).abs() <= 2.0
@@ -305,7 +351,7 @@ test "a layer that's gone isn't picked up again on an unmarked neighbor" with sc
     Stripe { row: 15, levels: [115, 100] },
   ]
   with_survey(striped(100, 26, stripes), "L1,0.50", () => {
-    expect trace_survey("--drill-column 10").stdout.ends_with("0        faded\n")
+    expect trace_with("--drill-column 10").stdout.ends_with("0        faded\n")
     expect read_file("out/depths.csv")?.contains("0.7500") == false
   })
 }
@@ -313,7 +359,7 @@ test "a layer that's gone isn't picked up again on an unmarked neighbor" with sc
 test "an allowed gap that the smoothing would hide is refused" with scenarios {
   max_gap = each(0, 5, 12)
   with_survey(clean_profile(80, 20, 40, 52), "L1,0.50", () => {
-    result = trace_survey("--drill-column 10 --max-gap {max_gap}")
+    result = trace_with("--drill-column 10 --max-gap {max_gap}")
     expect (result.exit_code, result.stdout) == (2, "")
     expect result.stderr.contains("raise --max-gap or lower --reach")
     expect read_file("out/depths.csv") is none
@@ -322,14 +368,14 @@ test "an allowed gap that the smoothing would hide is refused" with scenarios {
 
 test "an allowed gap just over the reach is accepted" with scenarios {
   with_survey(clean_profile(80, 20, 80, 80), "L1,0.50", () => {
-    expect trace_survey("--drill-column 10 --max-gap 13")
+    expect trace_with("--drill-column 10 --max-gap 13")
       == summary_of("L1     0.5      0       158   0        -")
   })
 }
 
 test "a small allowed gap ends a layer if the reach is smaller still" with scenarios {
   with_survey(clean_profile(80, 20, 40, 52), "L1,0.50", () => {
-    expect trace_survey("--drill-column 10 --max-gap 5 --reach 3 --max-tilt 0")
+    expect trace_with("--drill-column 10 --max-gap 5 --reach 3 --max-tilt 0")
       == summary_of("L1     0.5      0       78    0        faded")
   })
 }
@@ -352,30 +398,21 @@ fn faint_profile() -> List<u8> {
 test "faint 16-bit layers are followed once their range is given" with scenarios {
   set_time_limit(120s)
   with_survey(faint_profile(), "L1,1.00\nL2,2.00", () => {
-    expect trace_survey("--drill-column 10 --black 16000 --white 17500") == summary_of("""
+    expect trace_with("--drill-column 10 --black 16000 --white 17500") == summary_of("""
       L1     1        0       238   0        -
       L2     2        0       238   1        -
       """)
 
-    expect trace_survey("--drill-column 10") == summary_of("""
+    expect trace_with("--drill-column 10") == summary_of("""
       L1     1        20      20    0        unconfirmed, faded
       L2     2        20      20    0        unconfirmed, faded
       """)
   })
 }
 
-fn main_in_pieces() -> u8 { run_arguments(most_held: 0) }
-
 // Two level layers, `sunk` rows below their marks. Its size doesn't depend on the arguments.
 fn version(sunk: Size, white: u8) -> List<u8> {
   drawn(4, 12, white, (_, row) => if row - sunk is 2 | 8 { white } else { 10 + sunk })
-}
-
-fn trace_into(folder: Str, radar: Str, drill: Size = 1) -> (CommandResult, List<List<u8>?>) {
-  printed =
-    trace_with("{radar} marks.csv -o {folder} --picture {folder}/layers.png --drill-column {drill}")
-  names: List<Text> = ["depths.csv", "thickness.csv", "review.csv", "layers.png"]
-  (printed, names.map(name => read_file_bytes("{folder}/{name}")))
 }
 
 test "any range gives the results of a profile that was scaled beforehand" (seed: u32)
@@ -401,10 +438,10 @@ test "any range gives the results of a profile that was scaled beforehand" (seed
   (raw, scaled) = (pgm_of(8, 12, header_white, pixels), pgm_of(8, 12, 255, levels))
   marks_file = "layer,depth_m\nnew,0.2\nold,0.8\n"
   files = [("raw.pgm", raw[..]), ("scaled.pgm", scaled[..]), ("marks.csv", marks_file.bytes)]
-  scenarios.run(main_in_pieces, autostart: false, files: files, () => {
-    expected = trace_into("scaled", "scaled.pgm")
-    expect expected.0.exit_code == 0
-    expect trace_into("raw", "raw.pgm{options}") == expected
+  with_files_in_pieces(files, () => {
+    expected = results_of("--drill-column 1", profile: "scaled.pgm", out: "scaled")
+    expect expected.printed.exit_code == 0
+    expect results_of("--drill-column 1{options}", profile: "raw.pgm", out: "raw") == expected
   })
 }
 
@@ -424,17 +461,17 @@ test "a range is refused unless it rises, within the header's white level" with 
   )
 
   with_survey(pgm_of(1, 2, 120, [65, 115]), "L1,0.05", () => {
-    result = trace_survey("--drill-column 0 {options}")
+    result = trace_with("--drill-column 0 {options}")
     expect (result.exit_code, result.stdout) == (2, "")
     expect result.stderr.contains(culprit) and not result.stderr.contains("unknown")
     expect not io.exists("out")
-    expect trace_survey("--drill-column 0 --black 119 --white 120").exit_code == 0
+    expect trace_with("--drill-column 0 --black 119 --white 120").exit_code == 0
   })
 }
 
 test "a pixel above the header's white level is refused, whatever the range" with scenarios {
   with_survey(pgm_of(1, 2, 100, [65, 115]), "L1,0.05", () => {
-    expect trace_survey("--drill-column 0 --white 80")
+    expect trace_with("--drill-column 0 --white 80")
       == refusal("in.pgm: a pixel is brighter than the header's white level")
     expect not io.exists("out")
   })
@@ -460,11 +497,11 @@ test "whenever a profile changes, all the results are of one version" with scena
   (earlier, later) = (version(0, 200), version(1, if change is :whiter { 250 } else { 200 }))
   marks_file = "layer,depth_m\nnew,0.2\nold,0.8\n"
   files = [("earlier.pgm", earlier[..]), ("later.pgm", later[..]), ("marks.csv", marks_file.bytes)]
-  scenarios.run(main_in_pieces, autostart: false, files: files, () => {
-    (of_earlier, of_later) =
-      (trace_into("earlier", "earlier.pgm"), trace_into("later", "later.pgm"))
-    expect of_earlier.0.exit_code == 0 and of_later.0.exit_code == 0
-    expect of_earlier.1[0] != of_later.1[0] and of_earlier.1[3] != of_later.1[3]
+  with_files_in_pieces(files, () => {
+    of_earlier = results_of("--drill-column 1", profile: "earlier.pgm", out: "earlier")
+    of_later = results_of("--drill-column 1", profile: "later.pgm", out: "later")
+    expect of_earlier.printed.exit_code == 0 and of_later.printed.exit_code == 0
+    expect of_earlier.depths != of_later.depths and of_earlier.picture != of_later.picture
 
     // The first operation opens the profile.
     var operation = 2, later_runs = 0
@@ -474,7 +511,7 @@ test "whenever a profile changes, all the results are of one version" with scena
       (results, changed) = sim.pause_at_file_operation(
         operation,
         1m,
-        () => trace_into("out{operation}", "in.pgm"),
+        () => results_of("--drill-column 1", out: "out{operation}"),
         _ => change_profile(change, later),
       )
 
@@ -489,24 +526,24 @@ test "whenever a profile changes, all the results are of one version" with scena
 }
 
 // The upper layer's gap is bridged in the earlier run, and ends it in the later one.
-const earlier_run = "in.pgm --max-gap 3"
-const later_run = "in.pgm --max-gap 2"
+const earlier_run = "--drill-column 1 --max-gap 3"
+const later_run = "--drill-column 1 --max-gap 2"
 
 test "new depths never stand beside an earlier run's review" with scenarios {
   set_time_limit(120s)
-  with_tool(() => {
+  with_tiny_survey(() => {
     var operation = 1
     loop {
-      (_, earlier) = trace_into("out", earlier_run)
+      earlier = results_of(earlier_run)
       (_, seen) = sim.pause_at_file_operation(
         operation,
         1m,
-        () => trace_into("out", later_run),
+        () => results_of(later_run),
         _ => (read_file_bytes("out/depths.csv"), read_file_bytes("out/review.csv")),
       )
 
       (depths, review) = seen else break
-      expect depths == earlier[0] or review != earlier[2]
+      expect depths == earlier.depths or review != earlier.review
       operation += 1
     }
   })
@@ -517,16 +554,16 @@ type Mishap = kill | power_loss | disk_error
 test "however a run is cut short, the results that are left are of one run" with scenarios {
   set_time_limit(120s)
   mishap = each(Mishap.all)
-  with_tool(() => {
-    (_, later) = trace_into("later", later_run)
+  with_tiny_survey(() => {
+    later = results_of(later_run, out: "later")
     var operation = 1
     loop {
-      (printed, earlier) = trace_into("out", earlier_run)
-      expect printed.exit_code == 0
-      ((ended, left), struck) = sim.pause_at_file_operation(
+      earlier = results_of(earlier_run)
+      expect earlier.printed.exit_code == 0
+      (left, struck) = sim.pause_at_file_operation(
         operation,
         1m,
-        () => trace_into("out", later_run),
+        () => results_of(later_run),
         caller => match mishap {
           :kill => sim.kill(caller)
           :power_loss => scenarios.power_loss()
@@ -534,9 +571,9 @@ test "however a run is cut short, the results that are left are of one run" with
         },
       )
 
-      if ended.exit_code == 0 { expect left == later }
-      expect [earlier, later].any(whole => every i, file in left {
-        file == whole[i] or file?.size == 0
+      if left.printed.exit_code == 0 { expect left.files() == later.files() }
+      expect [earlier, later].any(whole => every i, file in left.files() {
+        file == whole.files()[i] or file?.size == 0
       })
 
       if struck is none { break }
@@ -548,33 +585,10 @@ test "however a run is cut short, the results that are left are of one run" with
 
 test "two runs into one folder take turns" with scenarios {
   set_time_limit(120s)
-  rest = "marks.csv -o out --picture out/layers.png --drill-column 1 {site}"
-  with_tool(() => {
-    scenarios.check_concurrent("trace {earlier_run} {rest}", "trace {later_run} {rest}")
+  command = "trace in.pgm marks.csv -o out --picture out/layers.png {tiny}"
+  with_tiny_survey(() => {
+    scenarios.check_concurrent("{command} {earlier_run}", "{command} {later_run}")
   })
-}
-
-// Traces a clean picture of 240 columns, and returns what's printed and the review's lines.
-fn trace_tied(
-  rows: Size,
-  stripes: [Stripe],
-  drill: Size,
-  mark_lines: Str,
-  tie_lines: Str,
-) -> (CommandResult, Text?) {
-  var seen: (CommandResult, Text?) = (CommandResult {}, none)
-  with_survey(striped(240, rows, stripes), mark_lines, () => {
-    scenarios.write_file("t.csv", "layer,column,depth_m\n{tie_lines}\n")
-    printed = trace_survey("--ties t.csv --drill-column {drill}")
-    expect io.exists("out") == (printed.exit_code == 0)
-    seen = (printed, read_file("out/review.csv").map(text => text.lines()[1..].join("\n")))
-  })
-
-  seen
-}
-
-fn tied_summary(lines: Str) -> CommandResult {
-  CommandResult { stdout: "layer  depth_m  from_m  to_m  bridges  missing  lost\n{lines}\n" }
 }
 
 fn long_dropout() -> List<Stripe> {
@@ -583,9 +597,12 @@ fn long_dropout() -> List<Stripe> {
 
 test "a tie past a long dropout is followed back to it" with scenarios {
   set_time_limit(120s)
-  (printed, review) = trace_tied(24, long_dropout(), 10, "A,0.6", "A,200,0.6")
-  expect printed == tied_summary("A      0.6      0       478   0        68       faded")
-  expect review == "A,faded,61,128,122.0000,256.0000,0.6000"
+  with_survey(striped(240, 24, long_dropout()), "A,0.6", () => {
+    write_ties("A,200,0.6")
+    expect trace_with("--ties t.csv --drill-column 10")
+      == tied_summary("A      0.6      0       478   0        68       faded")
+    expect table_lines("review.csv") == ["A,faded,61,128,122.0000,256.0000,0.6000"]
+  })
 }
 
 test "a tie before the drill site only picks up its own layer" with scenarios {
@@ -597,16 +614,18 @@ test "a tie before the drill site only picks up its own layer" with scenarios {
     Stripe { row: 36, end: 110 },
   ]
 
-  (printed, review) = trace_tied(48, stripes, 230, "A,0.6\nB,1.5", "A,20,0.9")
-  expect printed == tied_summary("""
-    A      0.6      0       478   0        68       faded
-    B      1.5      358     478   0        179      faded
-    """)
+  with_survey(striped(240, 48, stripes), "A,0.6\nB,1.5", () => {
+    write_ties("A,20,0.9")
+    expect trace_with("--ties t.csv --drill-column 230") == tied_summary("""
+      A      0.6      0       478   0        68       faded
+      B      1.5      358     478   0        179      faded
+      """)
 
-  expect review == """
-    B,faded,0,178,0.0000,356.0000,1.5000
-    A,faded,111,178,222.0000,356.0000,0.6000
-    """
+    expect table_lines("review.csv") == [
+      "B,faded,0,178,0.0000,356.0000,1.5000",
+      "A,faded,111,178,222.0000,356.0000,0.6000",
+    ]
+  })
 }
 
 test "a layer that was lost by dimming is filled in from its tie" with scenarios {
@@ -615,46 +634,56 @@ test "a layer that was lost by dimming is filled in from its tie" with scenarios
     Stripe { row: 12, end: 100, levels: [125, 107, 80, 68] },
     Stripe { row: 12, first: 100, levels: [83, 78, 69, 66] },
   ]
-  (printed, review) = trace_tied(24, stripes, 10, "A,0.6", "A,200,0.6")
-  expect printed == tied_summary("A      0.6      0       478   0        0        -")
-  expect review == ""
+  with_survey(striped(240, 24, stripes), "A,0.6", () => {
+    write_ties("A,200,0.6")
+    expect trace_with("--ties t.csv --drill-column 10")
+      == tied_summary("A      0.6      0       478   0        0        -")
+    expect table_lines("review.csv").is_empty()
+  })
 }
 
 test "ties carry a layer through a long dropout" with scenarios {
   set_time_limit(120s)
-  (printed, review) = trace_tied(24, long_dropout(), 10, "A,0.6", "A,200,0.6\nA,95,0.6")
-  expect printed == tied_summary("A      0.6      0       478   2        0        -")
-  expect review == """
-    A,bridged,61,94,122.0000,188.0000,0.6000
-    A,bridged,96,128,192.0000,256.0000,0.6000
-    """
+  with_survey(striped(240, 24, long_dropout()), "A,0.6", () => {
+    write_ties("A,200,0.6\nA,95,0.6")
+    expect trace_with("--ties t.csv --drill-column 10")
+      == tied_summary("A      0.6      0       478   2        0        -")
+    expect table_lines("review.csv") == [
+      "A,bridged,61,94,122.0000,188.0000,0.6000",
+      "A,bridged,96,128,192.0000,256.0000,0.6000",
+    ]
+  })
 }
 
 test "a tie on another band disagrees, and one within the search doesn't" with scenarios {
   set_time_limit(120s)
   stripes = [Stripe { row: 10 }, Stripe { row: 28 }, Stripe { row: 42 }]
-  (printed, review) = trace_tied(56, stripes, 10, "A,0.5\nB,1.4", "B,150,2.1\nA,150,0.65")
-  expect printed == tied_summary("""
-    A      0.5      0       478   0        0        -
-    B      1.4      0       478   0        0        disagrees
-    """)
+  with_survey(striped(240, 56, stripes), "A,0.5\nB,1.4", () => {
+    write_ties("B,150,2.1\nA,150,0.65")
+    expect trace_with("--ties t.csv --drill-column 10") == tied_summary("""
+      A      0.5      0       478   0        0        -
+      B      1.4      0       478   0        0        disagrees
+      """)
 
-  expect review == "B,disagrees,11,150,22.0000,300.0000,1.4000"
+    expect table_lines("review.csv") == ["B,disagrees,11,150,22.0000,300.0000,1.4000"]
+  })
 }
 
 test "a tie on another marked layer ends that layer" with scenarios {
   set_time_limit(120s)
   stripes = [Stripe { row: 10 }, Stripe { row: 24 }]
-  (printed, review) = trace_tied(36, stripes, 10, "A,0.5\nB,1.2", "A,150,1.2")
-  expect printed == tied_summary("""
-    A      0.5      0       478   0        0        disagrees
-    B      1.2      0       298   0        90       too_close
-    """)
+  with_survey(striped(240, 36, stripes), "A,0.5\nB,1.2", () => {
+    write_ties("A,150,1.2")
+    expect trace_with("--ties t.csv --drill-column 10") == tied_summary("""
+      A      0.5      0       478   0        0        disagrees
+      B      1.2      0       298   0        90       too_close
+      """)
 
-  expect review == """
-    A,disagrees,11,150,22.0000,300.0000,0.5000
-    B,too_close,150,239,300.0000,478.0000,1.2000
-    """
+    expect table_lines("review.csv") == [
+      "A,disagrees,11,150,22.0000,300.0000,0.5000",
+      "B,too_close,150,239,300.0000,478.0000,1.2000",
+    ]
+  })
 }
 
 test "bad ties are refused by their layers' names, before anything is written" with scenarios {
@@ -671,16 +700,19 @@ test "bad ties are refused by their layers' names, before anything is written" w
   )
 
   stripes = [Stripe { row: 10 }, Stripe { row: 24 }]
-  expect trace_tied(36, stripes, 10, "Y2019,0.5\nY2018,1.2", tie_lines)
-    == (refusal("t.csv: {message}"), none)
+  with_survey(striped(240, 36, stripes), "Y2019,0.5\nY2018,1.2", () => {
+    write_ties(tie_lines)
+    expect trace_with("--ties t.csv --drill-column 10") == refusal("t.csv: {message}")
+    expect not io.exists("out")
+  })
 }
 
 test "a file with no ties only adds a column to the summary" with scenarios {
-  with_tool(() => {
+  with_tiny_survey(() => {
     scenarios.write_file("t.csv", "layer,column,depth_m\n")
-    (printed, files) = trace_into("tied", "in.pgm --max-gap 3 --ties t.csv")
-    expect files == trace_into("out", "in.pgm --max-gap 3").1
-    expect printed == tied_summary("""
+    tied = results_of("--drill-column 1 --max-gap 3 --ties t.csv", out: "tied")
+    expect tied.files() == results_of("--drill-column 1 --max-gap 3").files()
+    expect tied.printed == tied_summary("""
       new    0.5      0       18    1        0        -
       old    1.8      0       10    0        4        faded
       """)
@@ -689,9 +721,9 @@ test "a file with no ties only adds a column to the summary" with scenarios {
 
 test "the results never overwrite the ties" with scenarios {
   name = each("depths.csv", "thickness.csv", "layers.png")
-  with_tool(() => {
+  with_tiny_survey(() => {
     scenarios.write_file(name, "layer,column,depth_m\nold,8,1.8\n")
-    expect trace_into(".", "in.pgm --ties {name}").0
+    expect results_of("--drill-column 1 --ties {name}", out: ".").printed
       == refusal("{name}: the results would overwrite it")
     expect read_file(name) == "layer,column,depth_m\nold,8,1.8\n"
   })
@@ -723,17 +755,15 @@ test "with any ties, the tables are the plain versions', however the profile is 
   (pgm, ties_file) = (file_of(radar), "layer,column,depth_m\n{tie_lines}")
   files = [
     ("in.pgm", pgm[..]),
-    ("m.csv", "layer,depth_m\nL1,12\nL0,3".bytes),
+    ("marks.csv", "layer,depth_m\nL1,12\nL0,3".bytes),
     ("t.csv", ties_file.bytes),
   ]
   options = "--drill-column {drill} --max-gap 2 --search {search} --reach 1 --max-tilt 1"
-    + " --row-height 1 --column-width 1{if rng.chance(0.3) { " --plain" } else { "" }}"
-  scenarios.run(main_in_pieces, autostart: false, files: files, () => {
-    expect run_command("trace in.pgm m.csv --ties t.csv -o out {options}").exit_code == 0
-    for (name, lines) in [("depths", depths[..]), ("review", review[..])] {
-      text = read_file("out/{name}.csv") else panic("no table")
-      expect text.lines()[1..].join("\n") == lines.join("\n")
-    }
+    + (if rng.chance(0.3) { " --plain" } else { "" })
+  with_files_in_pieces(files, () => {
+    expect trace_with("--ties t.csv {options}", in_rows).exit_code == 0
+    expect table_lines("depths.csv") == depths
+    expect table_lines("review.csv") == review
   })
 }
 
@@ -752,14 +782,15 @@ test "a profile that changes before a hole is read again isn't mixed with the ol
     ("marks.csv", "layer,depth_m\nA,0.2\n".bytes),
     ("t.csv", "layer,column,depth_m\nA,10,0.2\n".bytes),
   ]
-  scenarios.run(main_in_pieces, autostart: false, files: files, () => {
-    tied = "in.pgm --ties t.csv --max-gap 2"
+  with_files_in_pieces(files, () => {
+    tied = "--drill-column 1 --ties t.csv --max-gap 2"
     wholes = [earlier, later].map(radar => {
       io.save("in.pgm", radar)
-      trace_into("whole", tied)
+      results_of(tied, out: "whole")
     })
 
-    expect wholes.all(whole => whole.0.stdout.ends_with("faded\n")) and wholes[0].0 != wholes[1].0
+    expect wholes.all(whole => whole.printed.stdout.ends_with("faded\n"))
+    expect wholes[0].printed != wholes[1].printed
     var operation = 2
     loop {
       io.save("in.pgm", earlier)
@@ -767,7 +798,7 @@ test "a profile that changes before a hole is read again isn't mixed with the ol
       (results, changed) = sim.pause_at_file_operation(
         operation,
         1m,
-        () => trace_into("out{operation}", tied),
+        () => results_of(tied, out: "out{operation}"),
         _ => change_profile(:time_put_back, later),
       )
 
@@ -793,11 +824,6 @@ fn lines_for(table_bytes: List<u8>?, columns: [Int]) -> List<u8> {
   concat([lines[0], "\n", columns.map(column => "{lines[1 + column]}\n").join("")])
 }
 
-fn thinned_lines(name: Str) -> List<Text> {
-  text = read_file("out/{name}") else panic("no table")
-  text.lines()[1..].map(line => "{line}")
-}
-
 test "thinned tables have a line every N columns, and the summary counts them" with scenarios {
   set_time_limit(120s)
   cases: List<(Size, Text, List<Int>)> = [
@@ -810,14 +836,14 @@ test "thinned tables have a line every N columns, and the summary counts them" w
 
   (columns, options, kept) = cases[each(0..5)]
   with_survey(two_layers(columns), "A,0.3\nB,0.9", () => {
-    expect trace_survey(options) == summary_of("""
+    expect trace_with(options) == summary_of("""
       A      0.3      0       {2 * columns - 2}   0        -
       B      0.9      0       {2 * columns - 2}   0        -
       tables: {kept.size} of {columns} columns
       """)
 
     for name in ["depths.csv", "thickness.csv"] {
-      expect thinned_lines(name).map(line => line.cut(',').0.to_int() else -1) == kept
+      expect table_lines(name).map(line => line.cut(',').0.to_int() else -1) == kept
     }
   })
 }
@@ -825,13 +851,13 @@ test "thinned tables have a line every N columns, and the summary counts them" w
 test "a bridge between two lines is still counted and listed" with scenarios {
   set_time_limit(120s)
   with_survey(two_layers(240, has_fade: true), "A,0.3\nB,0.9", () => {
-    expect trace_survey("--drill-column 10 --every 100") == summary_of("""
+    expect trace_with("--drill-column 10 --every 100") == summary_of("""
       A      0.3      0       478   1        -
       B      0.9      0       300   0        faded
       tables: 5 of 240 columns
       """)
 
-    expect thinned_lines("depths.csv") == [
+    expect table_lines("depths.csv") == [
       "0,0.0000,0.3000,traced,0.9000,traced",
       "10,20.0000,0.3000,marked,0.9000,marked",
       "110,220.0000,0.3000,traced,0.9000,traced",
@@ -839,7 +865,7 @@ test "a bridge between two lines is still counted and listed" with scenarios {
       "239,478.0000,0.3000,traced,,",
     ]
 
-    expect thinned_lines("review.csv") == [
+    expect table_lines("review.csv") == [
       "A,bridged,51,78,102.0000,156.0000,0.3000",
       "B,faded,151,239,302.0000,478.0000,0.9000",
     ]
@@ -847,12 +873,12 @@ test "a bridge between two lines is still counted and listed" with scenarios {
 }
 
 test "a line stays where every layer is lost, and so does a tie's" with scenarios {
-  with_tool(() => {
+  with_tiny_survey(() => {
     scenarios.write_file("marks.csv", "layer,depth_m\nold,1.8\n")
-    scenarios.write_file("t.csv", "layer,column,depth_m\nold,3,1.8\n")
-    printed = trace_with("in.pgm marks.csv -o out --drill-column 1 --ties t.csv --every 6")
+    write_ties("old,3,1.8")
+    printed = trace_with("--drill-column 1 --ties t.csv --every 6", tiny)
     expect printed.stdout.ends_with("\ntables: 5 of 10 columns\n")
-    expect thinned_lines("depths.csv") == [
+    expect table_lines("depths.csv") == [
       "0,0.0000,1.8000,traced",
       "1,2.0000,1.8000,marked",
       "3,6.0000,1.8000,marked",
@@ -864,8 +890,8 @@ test "a line stays where every layer is lost, and so does a tie's" with scenario
 
 test "an N that isn't a whole number of 1 or more is refused" with scenarios {
   spacing = each("0", "2.5", "-3", "ten", "--plain")
-  with_tool(() => {
-    result = trace_with("in.pgm marks.csv -o out --drill-column 1 --every {spacing}")
+  with_tiny_survey(() => {
+    result = trace_with("--drill-column 1 --every {spacing}", tiny)
     expect (result.exit_code, result.stdout) == (2, "")
     expect result.stderr.contains("--every") and not result.stderr.contains("unknown")
     expect not io.exists("out")
@@ -895,21 +921,19 @@ test "thinning only leaves lines out of the two tables" (seed: u32) with scenari
     ("t.csv", ties_file.bytes),
   ]
 
-  options = "in.pgm --max-gap 2"
+  options = "--drill-column {drill} --max-gap 2"
     + (if tied.is_empty() { "" } else { " --ties t.csv" })
     + (if rng.chance(0.3) { " --plain" } else { "" })
-  scenarios.run(main_in_pieces, autostart: false, files: files, () => {
-    (printed, whole) = trace_into("whole", options, drill)
-    (thin_printed, thin) = trace_into("thin", "{options} --every {spacing}", drill)
-    expect thin_printed
-      == CommandResult { stdout: "{printed.stdout}tables: {kept.size} of {columns} columns\n" }
-    for i in 0..2 { expect thin[i] == lines_for(whole[i], kept) }
-    expect thin[2..] == whole[2..]
+  with_files_in_pieces(files, () => {
+    whole = results_of(options, out: "whole")
+    last_line = "tables: {kept.size} of {columns} columns\n"
+    expect results_of("{options} --every {spacing}", out: "thin") == Results {
+      ..whole,
+      printed: CommandResult { stdout: whole.printed.stdout + last_line },
+      depths: lines_for(whole.depths, kept),
+      thicknesses: lines_for(whole.thicknesses, kept),
+    }
   })
-}
-
-fn trace_by_rows(options: Str) -> CommandResult {
-  run_command("trace in.pgm marks.csv -o out --row-height 1 --column-width 1 {options}")
 }
 
 test "a mark on the edge of black padding below the record has no echo" with scenarios {
@@ -919,7 +943,7 @@ test "a mark on the edge of black padding below the record has no echo" with sce
   })
 
   with_survey(radar, "A,18\nB,28", () => {
-    expect trace_by_rows("--drill-column 60 --black 32") == summary_of("""
+    expect trace_with("--drill-column 60 --black 32", in_rows) == summary_of("""
       A      18       0       119   0        -
       B      28       60      60    0        faded, faded
       """)
@@ -933,7 +957,7 @@ test "nor has one on a moving edge above the record" with scenarios {
   })
 
   with_survey(radar, "A,13\nB,26", () => {
-    expect trace_by_rows("--drill-column 60 --black 32") == summary_of("""
+    expect trace_with("--drill-column 60 --black 32", in_rows) == summary_of("""
       A      13       60      60    0        faded, faded
       B      26       0       119   0        -
       """)
@@ -947,8 +971,8 @@ test "a layer that sinks into black padding is ended there" with scenarios {
   })
 
   with_survey(radar, "A,32", () => {
-    expect trace_by_rows("--drill-column 20 --max-tilt 2").exit_code == 0
-    [line] = thinned_lines("review.csv") else panic("expected one line in the review")
+    expect trace_with("--drill-column 20 --max-tilt 2", in_rows).exit_code == 0
+    [line] = table_lines("review.csv") else panic("expected one line in the review")
     [_, "faded", first, "329", ..] = line.split(',').list() else panic("it wasn't ended: {line}")
     expect 190 <= (first.to_int() else 0) <= 270
   })
@@ -971,7 +995,7 @@ fn dim_between_bright(tilt: F64, back: Int, dim_back: Int) -> List<u8> {
 
 // Whether every depth of the layer in this cell of depths.csv is within 2 rows of a straight line.
 fn keeps_to(cell: Size, start: F64, tilt: F64) -> Bool {
-  thinned_lines("depths.csv").all(line => {
+  table_lines("depths.csv").all(line => {
     cells = line.split(',').list()
     row = cells[cell].to_float() else return true
     (row - start - tilt * (cells[0].to_float() else panic("no column"))).abs() <= 2.0
@@ -981,7 +1005,7 @@ fn keeps_to(cell: Size, start: F64, tilt: F64) -> Bool {
 test "a dim layer between bright ones comes back from a dropout as itself" with scenarios {
   set_time_limit(120s)
   with_survey(dim_between_bright(0.05, 128, 128), "A,21\nB,31\nC,41", () => {
-    expect trace_by_rows("--drill-column 20") == summary_of("""
+    expect trace_with("--drill-column 20", in_rows) == summary_of("""
       A      21       0       259   1        -
       B      31       0       259   1        -
       C      41       0       259   1        -
@@ -994,8 +1018,8 @@ test "a dim layer between bright ones comes back from a dropout as itself" with 
 test "a dim layer between unmarked bright ones arrives at its tie" with scenarios {
   set_time_limit(120s)
   with_survey(dim_between_bright(0.05, 128, 128), "B,31", () => {
-    scenarios.write_file("t.csv", "layer,column,depth_m\nB,220,41\n")
-    expect trace_by_rows("--drill-column 20 --ties t.csv")
+    write_ties("B,220,41")
+    expect trace_with("--drill-column 20 --ties t.csv", in_rows)
       == tied_summary("B      31       0       259   1        0        -")
     expect keeps_to(2, 30.0, 0.05)
   })
@@ -1004,14 +1028,14 @@ test "a dim layer between unmarked bright ones arrives at its tie" with scenario
 test "a dim layer that's gone doesn't come back on a bright neighbor" with scenarios {
   set_time_limit(120s)
   with_survey(dim_between_bright(0.0, 124, 260), "B,30", () => {
-    expect trace_by_rows("--drill-column 20")
+    expect trace_with("--drill-column 20", in_rows)
       == summary_of("B      30       0       100   0        faded")
   })
 }
 
 test "a sample doesn't replace a profile of its own size, beside its own marks" with scenarios {
   own = drawn(40, 70, 255, (_, _) => 60)
-  with_tool(() => {
+  with_tiny_survey(() => {
     io.make_folders("demo")
     scenarios.write_file("demo/profile.pgm", own)
     scenarios.write_file("demo/marks.csv", "layer,depth_m\nL1,1.5500\n")
@@ -1048,7 +1072,7 @@ test "a sample replaces any other, but nothing that differs from one by a bit" (
 
   change = Edit.all[seed % Edit.all.size]
   names: List<Text> = ["profile.pgm", "marks.csv"]
-  with_tool(() => {
+  with_tiny_survey(() => {
     expect run_command("sample -o fresh {later}").exit_code == 0
     expect run_command("sample -o demo {earlier}").exit_code == 0
     written = read_file_bytes("demo/profile.pgm") else panic("no profile")
@@ -1068,7 +1092,7 @@ test "a sample replaces any other, but nothing that differs from one by a bit" (
 
 test "a sample prints its own options, whichever it replaces" with scenarios {
   steps = "--row-height 0.0500 --column-width 2.0000"
-  with_tool(() => {
+  with_tiny_survey(() => {
     expect run_command("sample --out demo --columns 40 --rows 70 --seed 7")
       == CommandResult { stdout: "trace it with --drill-column 10 {steps}\n" }
     expect run_command("sample --out demo --columns 80 --rows 100")
@@ -1081,7 +1105,7 @@ test "a second file of ties is refused" with scenarios {
   with_survey(drawn(80, 30, 126, (_, row) => 54 + glow(18.0, F64(row - 15))), "A,15", () => {
     scenarios.write_file("a.csv", "layer,column,depth_m\nA,40,15\n")
     scenarios.write_file("b.csv", "layer,column,depth_m\nA,70,15\n")
-    result = trace_by_rows("--drill-column 10 --ties a.csv {second}")
+    result = trace_with("--drill-column 10 --ties a.csv {second}", in_rows)
     expect (result.exit_code, result.stdout) == (2, "")
     expect result.stderr.contains("--ties") and not result.stderr.contains("unknown")
     expect not io.exists("out")
@@ -1089,11 +1113,11 @@ test "a second file of ties is refused" with scenarios {
 }
 
 test "one file of ties is accepted, even beside another option that's repeated" with scenarios {
-  with_tool(() => {
-    scenarios.write_file("t.csv", "layer,column,depth_m\nold,8,1.8\n")
+  with_tiny_survey(() => {
+    write_ties("old,8,1.8")
     scenarios.write_file("--ties", tiny_profile())
-    options = "{site} --ties=t.csv -o first -o out --drill-column 1"
+    options = "{tiny} --ties=t.csv -o first -o out --drill-column 1"
     expect run_command("trace {options} -- --ties marks.csv").exit_code == 0
-    expect thinned_lines("depths.csv")[8].ends_with("1.8000,marked")
+    expect table_lines("depths.csv")[8].ends_with("1.8000,marked")
   })
 }
