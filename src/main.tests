@@ -1,4 +1,6 @@
-// These tests run the real main on a simulated machine.
+// These tests run the real main on a simulated machine. This file has the helpers for that, and the
+// tests of a plain run. Each other subject has a file in command/, and drawing.tests makes
+// profiles.
 import file_details
 import random
 import sim
@@ -243,140 +245,6 @@ test "a sample is written exactly if it replaces nothing, or an earlier sample" 
     expect run_command("sample -o demo --columns 8 --rows 70").exit_code
       == if is_free { 0 } else { 2 }
     for i, name in names { expect (read_file_bytes(name) != before[i]) == is_free }
-  })
-}
-
-// One straight layer with no noise, which starts in row 10 and is missing from `first` to `last`.
-fn clean_profile(columns: Size, rows: Size, first: Int, last: Int, eighths: Int = 0) -> List<u8> {
-  drawn(columns, rows, 255, (column, row) => {
-    distance = (row - 10 - column * eighths / 8).abs()
-    if first <= column <= last { 65 } else { [115, 100].get(distance) else 65 }
-  })
-}
-
-// Five noisy layers that sink a row in 10 columns, and are all missing in columns 70 to 105.
-const dropout: [u8] = embed "../test/dropout.pgm"
-
-test "after a dropout, each layer comes back on its own band" with scenarios {
-  set_time_limit(120s)
-  with_survey(dropout, "L1,0.80\nL2,1.70\nL3,2.60\nL4,3.50\nL5,4.40", () => {
-    expect trace_with("--drill-column 10").exit_code == 0
-    depths = table_lines("depths.csv")
-    expect depths[88].count("bridged") == 5
-    expect depths[180]
-      == "180,360.0000,1.6500,traced,2.5500,traced,3.4500,traced,4.3500,traced,5.2500,traced"
-  })
-}
-
-test "a level layer is bridged across a short fade" with scenarios {
-  with_survey(clean_profile(160, 20, 66, 95), "L1,0.50", () => {
-    expect trace_with("--drill-column 10") == summary_of("L1     0.5      0       318   1        -")
-  })
-}
-
-test "a sloping layer is bridged across a short fade" with scenarios {
-  with_survey(clean_profile(130, 85, 62, 91, eighths: 4), "L1,0.75", () => {
-    expect trace_with("--drill-column 10") == summary_of("L1     0.75     0       258   1        -")
-  })
-}
-
-test "a short fade is bridged going backward" with scenarios {
-  with_survey(clean_profile(160, 20, 61, 94), "L1,0.50", () => {
-    expect trace_with("--drill-column 150")
-      == summary_of("L1     0.5      0       318   1        -")
-  })
-}
-
-test "a sloping layer is bridged both ways from a mark in its fade" with scenarios {
-  with_survey(clean_profile(130, 85, 62, 91, eighths: 4), "L1,2.40", () => {
-    expect trace_with("--drill-column 76") == summary_of("L1     2.4      0       258   2        -")
-  })
-}
-
-test "a level layer doesn't leave the profile in a long fade" with scenarios {
-  with_survey(clean_profile(160, 20, 66, 125), "L1,0.50", () => {
-    expect trace_with("--drill-column 10")
-      == summary_of("L1     0.5      0       132   0        faded")
-  })
-}
-
-// One straight layer with soft edges and no noise, which is missing from `first` to `last`.
-fn soft_profile(
-  rows: Size,
-  start: F64,
-  tilt: F64,
-  strength: F64,
-  first: Int,
-  last: Int,
-) -> List<u8> {
-  drawn(170, rows, 255, (column, row) => {
-    distance = F64(row) - start - tilt * F64(column)
-    65 + if first <= column <= last { 0 } else { glow(strength, distance, spread: 2.88) }
-  })
-}
-
-test "a long reach doesn't end a level layer in a short fade" with scenarios {
-  set_time_limit(120s)
-  with_survey(soft_profile(38, 12.5, 0.08, 50.0, 80, 109), "L1,0.65", () => {
-    expect trace_with("--drill-column 10 --reach 20")
-      == summary_of("L1     0.65     0       338   1        -")
-  })
-}
-
-test "a long reach doesn't end a rising layer in a short fade" with scenarios {
-  set_time_limit(120s)
-  with_survey(soft_profile(74, 61.75, -0.29, 30.0, 97, 131), "L1,2.95", () => {
-    expect trace_with("--drill-column 10 --reach 24")
-      == summary_of("L1     2.95     0       338   1        -")
-  })
-}
-
-test "a long reach doesn't lead a bridge astray" with scenarios {
-  set_time_limit(120s)
-  with_survey(soft_profile(100, 87.6, -0.44, 50.0, 82, 117), "L1,4.15", () => {
-    expect trace_with("--drill-column 10 --reach 24")
-      == summary_of("L1     4.15     0       338   1        -")
-    for column, line in table_lines("depths.csv") {
-      [_, _, meters, "bridged"] = line.split(',').list() else continue
-      row = (meters.to_float() else panic("no depth")) / 0.05
-      expect (row - (87.6 - 0.44 * F64(column))).abs() <= 2.0
-    }
-  })
-}
-
-// The marked layer stops for good in column 40, and the one 5 rows below it never fades.
-test "a layer that's gone isn't picked up again on an unmarked neighbor" with scenarios {
-  stripes = [
-    Stripe { row: 10, end: 40, levels: [115, 100] },
-    Stripe { row: 15, levels: [115, 100] },
-  ]
-  with_survey(striped(100, 26, stripes), "L1,0.50", () => {
-    expect trace_with("--drill-column 10").stdout.ends_with("0        faded\n")
-    expect read_file("out/depths.csv")?.contains("0.7500") == false
-  })
-}
-
-test "an allowed gap that the smoothing would hide is refused" with scenarios {
-  max_gap = each(0, 5, 12)
-  with_survey(clean_profile(80, 20, 40, 52), "L1,0.50", () => {
-    result = trace_with("--drill-column 10 --max-gap {max_gap}")
-    expect (result.exit_code, result.stdout) == (2, "")
-    expect result.stderr.contains("raise --max-gap or lower --reach")
-    expect read_file("out/depths.csv") is none
-  })
-}
-
-test "an allowed gap just over the reach is accepted" with scenarios {
-  with_survey(clean_profile(80, 20, 80, 80), "L1,0.50", () => {
-    expect trace_with("--drill-column 10 --max-gap 13")
-      == summary_of("L1     0.5      0       158   0        -")
-  })
-}
-
-test "a small allowed gap ends a layer if the reach is smaller still" with scenarios {
-  with_survey(clean_profile(80, 20, 40, 52), "L1,0.50", () => {
-    expect trace_with("--drill-column 10 --max-gap 5 --reach 3 --max-tilt 0")
-      == summary_of("L1     0.5      0       78    0        faded")
   })
 }
 
@@ -933,103 +801,6 @@ test "thinning only leaves lines out of the two tables" (seed: u32) with scenari
       depths: lines_for(whole.depths, kept),
       thicknesses: lines_for(whole.thicknesses, kept),
     }
-  })
-}
-
-test "a mark on the edge of black padding below the record has no echo" with scenarios {
-  set_time_limit(120s)
-  radar = drawn(120, 45, 126, (_, row) => {
-    if row >= 30 { 32 } else { 54 + glow(18.0, F64(row - 18)) }
-  })
-
-  with_survey(radar, "A,18\nB,28", () => {
-    expect trace_with("--drill-column 60 --black 32", in_rows) == summary_of("""
-      A      18       0       119   0        -
-      B      28       60      60    0        faded, faded
-      """)
-  })
-}
-
-test "nor has one on a moving edge above the record" with scenarios {
-  set_time_limit(120s)
-  radar = drawn(120, 45, 126, (column, row) => {
-    if row < 10 + column / 30 { 32 } else { 54 + glow(18.0, F64(row - 26)) }
-  })
-
-  with_survey(radar, "A,13\nB,26", () => {
-    expect trace_with("--drill-column 60 --black 32", in_rows) == summary_of("""
-      A      13       60      60    0        faded, faded
-      B      26       0       119   0        -
-      """)
-  })
-}
-
-test "a layer that sinks into black padding is ended there" with scenarios {
-  set_time_limit(120s)
-  radar = drawn(330, 60, 255, (column, row) => {
-    if row >= 55 { 0 } else { 60 + glow(50.0, F64(row - 30) - F64(column) / 10.0) }
-  })
-
-  with_survey(radar, "A,32", () => {
-    expect trace_with("--drill-column 20 --max-tilt 2", in_rows).exit_code == 0
-    [line] = table_lines("review.csv") else panic("expected one line in the review")
-    [_, "faded", first, "329", ..] = line.split(',').list() else panic("it wasn't ended: {line}")
-    expect 190 <= (first.to_int() else 0) <= 270
-  })
-}
-
-// Three layers 10 rows apart, of which the outer two are four times as bright. All are missing from
-// column 100 up to `back`, and the middle one up to `dim_back`.
-fn dim_between_bright(tilt: F64, back: Int, dim_back: Int) -> List<u8> {
-  drawn(260, 64, 126, (column, row) => {
-    below = F64(row) - tilt * F64(column)
-    outer = if 100 <= column < back {
-      0
-    } else {
-      glow(60.0, below - 20.0) + glow(60.0, below - 40.0)
-    }
-
-    33 + outer + if 100 <= column < dim_back { 0 } else { glow(15.0, below - 30.0) }
-  })
-}
-
-// Whether every depth of the layer in this cell of depths.csv is within 2 rows of a straight line.
-fn keeps_to(cell: Size, start: F64, tilt: F64) -> Bool {
-  table_lines("depths.csv").all(line => {
-    cells = line.split(',').list()
-    row = cells[cell].to_float() else return true
-    (row - start - tilt * (cells[0].to_float() else panic("no column"))).abs() <= 2.0
-  })
-}
-
-test "a dim layer between bright ones comes back from a dropout as itself" with scenarios {
-  set_time_limit(120s)
-  with_survey(dim_between_bright(0.05, 128, 128), "A,21\nB,31\nC,41", () => {
-    expect trace_with("--drill-column 20", in_rows) == summary_of("""
-      A      21       0       259   1        -
-      B      31       0       259   1        -
-      C      41       0       259   1        -
-      """)
-
-    expect keeps_to(2, 20.0, 0.05) and keeps_to(4, 30.0, 0.05) and keeps_to(6, 40.0, 0.05)
-  })
-}
-
-test "a dim layer between unmarked bright ones arrives at its tie" with scenarios {
-  set_time_limit(120s)
-  with_survey(dim_between_bright(0.05, 128, 128), "B,31", () => {
-    write_ties("B,220,41")
-    expect trace_with("--drill-column 20 --ties t.csv", in_rows)
-      == tied_summary("B      31       0       259   1        0        -")
-    expect keeps_to(2, 30.0, 0.05)
-  })
-}
-
-test "a dim layer that's gone doesn't come back on a bright neighbor" with scenarios {
-  set_time_limit(120s)
-  with_survey(dim_between_bright(0.0, 124, 260), "B,30", () => {
-    expect trace_with("--drill-column 20", in_rows)
-      == summary_of("B      30       0       100   0        faded")
   })
 }
 
