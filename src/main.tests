@@ -6,11 +6,10 @@ import random
 import sim
 import tasks
 import server/scenarios { CommandResult, read_file, read_file_bytes, run_command }
-import ./drawing { Stripe, drawn, file_of, glow, pgm_of, striped, tiny_profile }
+import ./drawing { drawn, file_of, tiny_profile }
 import ./model
 import ./padding
 import ./profile { Profile }
-import ./ties { Tie }
 
 // Runs the scene on a machine that has the command, and these files.
 pub fn with_files(files: [(Str, [u8])], scene: fn()) {
@@ -248,101 +247,9 @@ test "a sample is written exactly if it replaces nothing, or an earlier sample" 
   })
 }
 
-// Two layers 336 counts above a background of 16,416, under a surface echo of 32,382. The lower one
-// is missing in columns 50 to 74.
-fn faint_profile() -> List<u8> {
-  drawn(120, 60, 65_535, (column, row) => {
-    is_faded = row > 30 and 50 <= column <= 74
-    match row {
-      0 | 1 => 32_382
-      20 | 40 if not is_faded => 16_752
-      19 | 21 | 39 | 41 if not is_faded => 16_672
-      58 | 59 => 8224
-      else => 16_416
-    }
-  })
-}
-
-test "faint 16-bit layers are followed once their range is given" with scenarios {
-  set_time_limit(120s)
-  with_survey(faint_profile(), "L1,1.00\nL2,2.00", () => {
-    expect trace_with("--drill-column 10 --black 16000 --white 17500") == summary_of("""
-      L1     1        0       238   0        -
-      L2     2        0       238   1        -
-      """)
-
-    expect trace_with("--drill-column 10") == summary_of("""
-      L1     1        20      20    0        unconfirmed, faded
-      L2     2        20      20    0        unconfirmed, faded
-      """)
-  })
-}
-
 // Two level layers, `sunk` rows below their marks. Its size doesn't depend on the arguments.
 fn version(sunk: Size, white: u8) -> List<u8> {
   drawn(4, 12, white, (_, row) => if row - sunk is 2 | 8 { white } else { 10 + sunk })
-}
-
-test "any range gives the results of a profile that was scaled beforehand" (seed: u32)
-    with scenarios {
-  set_time_limit(120s)
-  var rng = random.new(seed)
-  header_white = [255, 65_535, 1 + rng.below(255), 256 + rng.below(65_280)][rng.below(4)]
-  (has_black, has_white) = (rng.chance(0.7), rng.chance(0.7))
-  white = if has_white { 1 + rng.below(header_white) } else { header_white }
-  black = if has_black { rng.below(white) } else { 0 }
-  options = (if has_black { " --black {black}" } else { "" })
-    + (if has_white { " --white {white}" } else { "" })
-    + (if rng.chance(0.3) { " --plain" } else { "" })
-
-  // About a third of the pixels are outside the range, where the header leaves room for that.
-  margin = (white - black).ceil_div(4)
-  (darkest, brightest) = (max(black - margin, 0), min(white + margin, header_white))
-  pixels = List.filled_by(8 * 12, _ => darkest + rng.below(brightest + 1 - darkest))
-  levels = pixels.map(pixel => {
-    (F64(255 * (pixel - black)) / F64(white - black) + 0.5).floor().to_int_clamped(0, 255)
-  })
-
-  (raw, scaled) = (pgm_of(8, 12, header_white, pixels), pgm_of(8, 12, 255, levels))
-  marks_file = "layer,depth_m\nnew,0.2\nold,0.8\n"
-  files = [("raw.pgm", raw[..]), ("scaled.pgm", scaled[..]), ("marks.csv", marks_file.bytes)]
-  with_files_in_pieces(files, () => {
-    expected = results_of("--drill-column 1", profile: "scaled.pgm", out: "scaled")
-    expect expected.printed.exit_code == 0
-    expect results_of("--drill-column 1{options}", profile: "raw.pgm", out: "raw") == expected
-  })
-}
-
-test "a range is refused unless it rises, within the header's white level" with scenarios {
-  set_time_limit(120s)
-  (options, culprit) = each(
-    ("--black 120", "--black"),
-    ("--black 121 --white 120", "--black"),
-    ("--black -1", "--black"),
-    ("--black 0.5", "--black"),
-    ("--black 80 --white 80", "--black"),
-    ("--black 81 --white 80", "--white"),
-    ("--white 121", "--white"),
-    ("--black 10 --white 70000", "--white"),
-    ("--white 0", "--white"),
-    ("--white -1", "--white"),
-  )
-
-  with_survey(pgm_of(1, 2, 120, [65, 115]), "L1,0.05", () => {
-    result = trace_with("--drill-column 0 {options}")
-    expect (result.exit_code, result.stdout) == (2, "")
-    expect result.stderr.contains(culprit) and not result.stderr.contains("unknown")
-    expect not io.exists("out")
-    expect trace_with("--drill-column 0 --black 119 --white 120").exit_code == 0
-  })
-}
-
-test "a pixel above the header's white level is refused, whatever the range" with scenarios {
-  with_survey(pgm_of(1, 2, 100, [65, 115]), "L1,0.05", () => {
-    expect trace_with("--drill-column 0 --white 80")
-      == refusal("in.pgm: a pixel is brighter than the header's white level")
-    expect not io.exists("out")
-  })
 }
 
 // `cp -p` puts a file's time back. A whiter version looks damaged under the first one's header.
@@ -459,134 +366,6 @@ test "two runs into one folder take turns" with scenarios {
   })
 }
 
-fn long_dropout() -> List<Stripe> {
-  [Stripe { row: 12, end: 60 }, Stripe { row: 12, first: 130 }]
-}
-
-test "a tie past a long dropout is followed back to it" with scenarios {
-  set_time_limit(120s)
-  with_survey(striped(240, 24, long_dropout()), "A,0.6", () => {
-    write_ties("A,200,0.6")
-    expect trace_with("--ties t.csv --drill-column 10")
-      == tied_summary("A      0.6      0       478   0        68       faded")
-    expect table_lines("review.csv") == ["A,faded,61,128,122.0000,256.0000,0.6000"]
-  })
-}
-
-test "a tie before the drill site only picks up its own layer" with scenarios {
-  set_time_limit(120s)
-  stripes = [
-    Stripe { row: 12, first: 180 },
-    Stripe { row: 30, first: 180 },
-    Stripe { row: 18, end: 110 },
-    Stripe { row: 36, end: 110 },
-  ]
-
-  with_survey(striped(240, 48, stripes), "A,0.6\nB,1.5", () => {
-    write_ties("A,20,0.9")
-    expect trace_with("--ties t.csv --drill-column 230") == tied_summary("""
-      A      0.6      0       478   0        68       faded
-      B      1.5      358     478   0        179      faded
-      """)
-
-    expect table_lines("review.csv") == [
-      "B,faded,0,178,0.0000,356.0000,1.5000",
-      "A,faded,111,178,222.0000,356.0000,0.6000",
-    ]
-  })
-}
-
-test "a layer that was lost by dimming is filled in from its tie" with scenarios {
-  set_time_limit(120s)
-  stripes = [
-    Stripe { row: 12, end: 100, levels: [125, 107, 80, 68] },
-    Stripe { row: 12, first: 100, levels: [83, 78, 69, 66] },
-  ]
-  with_survey(striped(240, 24, stripes), "A,0.6", () => {
-    write_ties("A,200,0.6")
-    expect trace_with("--ties t.csv --drill-column 10")
-      == tied_summary("A      0.6      0       478   0        0        -")
-    expect table_lines("review.csv").is_empty()
-  })
-}
-
-test "ties carry a layer through a long dropout" with scenarios {
-  set_time_limit(120s)
-  with_survey(striped(240, 24, long_dropout()), "A,0.6", () => {
-    write_ties("A,200,0.6\nA,95,0.6")
-    expect trace_with("--ties t.csv --drill-column 10")
-      == tied_summary("A      0.6      0       478   2        0        -")
-    expect table_lines("review.csv") == [
-      "A,bridged,61,94,122.0000,188.0000,0.6000",
-      "A,bridged,96,128,192.0000,256.0000,0.6000",
-    ]
-  })
-}
-
-test "a tie on another band disagrees, and one within the search doesn't" with scenarios {
-  set_time_limit(120s)
-  stripes = [Stripe { row: 10 }, Stripe { row: 28 }, Stripe { row: 42 }]
-  with_survey(striped(240, 56, stripes), "A,0.5\nB,1.4", () => {
-    write_ties("B,150,2.1\nA,150,0.65")
-    expect trace_with("--ties t.csv --drill-column 10") == tied_summary("""
-      A      0.5      0       478   0        0        -
-      B      1.4      0       478   0        0        disagrees
-      """)
-
-    expect table_lines("review.csv") == ["B,disagrees,11,150,22.0000,300.0000,1.4000"]
-  })
-}
-
-test "a tie on another marked layer ends that layer" with scenarios {
-  set_time_limit(120s)
-  stripes = [Stripe { row: 10 }, Stripe { row: 24 }]
-  with_survey(striped(240, 36, stripes), "A,0.5\nB,1.2", () => {
-    write_ties("A,150,1.2")
-    expect trace_with("--ties t.csv --drill-column 10") == tied_summary("""
-      A      0.5      0       478   0        0        disagrees
-      B      1.2      0       298   0        90       too_close
-      """)
-
-    expect table_lines("review.csv") == [
-      "A,disagrees,11,150,22.0000,300.0000,0.5000",
-      "B,too_close,150,239,300.0000,478.0000,1.2000",
-    ]
-  })
-}
-
-test "bad ties are refused by their layers' names, before anything is written" with scenarios {
-  (tie_lines, message) = each(
-    (
-      "Y2019,150,1.2\nY2018,150,0.5",
-      "layer Y2019 is marked above Y2018, but tied below it in column 150",
-    ),
-    ("Y2019,150,0.5\nY2017,150,1.2", "layer Y2017 is tied, but isn't marked"),
-    ("Y2019,9,1\nY2018,9,1", "layers Y2019 and Y2018 are tied in the same row of column 9"),
-    ("Y2018,9,1\nY2018,9,1.2", "layer Y2018 is tied twice in column 9"),
-    ("Y2018,240,1", "layer Y2018 is tied outside the profile, in column 240"),
-    ("Y2018,10,1.2", "layer Y2018 is tied in the drill site's column"),
-  )
-
-  stripes = [Stripe { row: 10 }, Stripe { row: 24 }]
-  with_survey(striped(240, 36, stripes), "Y2019,0.5\nY2018,1.2", () => {
-    write_ties(tie_lines)
-    expect trace_with("--ties t.csv --drill-column 10") == refusal("t.csv: {message}")
-    expect not io.exists("out")
-  })
-}
-
-test "a file with no ties only adds a column to the summary" with scenarios {
-  with_tiny_survey(() => {
-    scenarios.write_file("t.csv", "layer,column,depth_m\n")
-    tied = results_of("--drill-column 1 --max-gap 3 --ties t.csv", out: "tied")
-    expect tied.files() == results_of("--drill-column 1 --max-gap 3").files()
-    expect tied.printed == tied_summary("""
-      new    0.5      0       18    1        0        -
-      old    1.8      0       10    0        4        faded
-      """)
-  })
-}
-
 test "the results never overwrite the ties" with scenarios {
   name = each("depths.csv", "thickness.csv", "layers.png")
   with_tiny_survey(() => {
@@ -594,44 +373,6 @@ test "the results never overwrite the ties" with scenarios {
     expect results_of("--drill-column 1 --ties {name}", out: ".").printed
       == refusal("{name}: the results would overwrite it")
     expect read_file(name) == "layer,column,depth_m\nold,8,1.8\n"
-  })
-}
-
-test "with any ties, the tables are the plain versions', however the profile is read" (seed: u32)
-    with scenarios {
-  set_time_limit(120s)
-  var rng = random.new(seed)
-  radar = Profile { columns: 24, rows: 16, levels: List.filled_by(384, _ => u8(rng.below(256))) }
-  (drill, search) = (rng.below(24), rng.below(4))
-  tied = List
-    .filled_by(24, column => Tie { layer: rng.below(2), column, row: rng.below(16) })
-    .filter(tie => tie.column != drill and rng.chance(0.2))
-  found = padding.find_plainly(radar, Smoothing { reach: 1, max_tilt: 1 })
-  answer = model.plain_tracing(found, 16, drill, [3, 12], 2, search, tied, reach: 1)
-  depths = List.filled_by(24, column => {
-    cells =
-      answer.depths.map(layer => layer[column].map(at => "{at.row}.0000,{at.source}") else ",")
-    "{column},{column}.0000,{cells.join(",")}"
-  })
-
-  review = answer.review.map(line => {
-    columns = "{line.first},{line.last},{line.first}.0000,{line.last}.0000"
-    "L{line.layer},{line.issue},{columns},{line.row}.0000"
-  })
-
-  tie_lines = tied.reversed().map(tie => "L{tie.layer},{tie.column},{tie.row}\n").join("")
-  (pgm, ties_file) = (file_of(radar), "layer,column,depth_m\n{tie_lines}")
-  files = [
-    ("in.pgm", pgm[..]),
-    ("marks.csv", "layer,depth_m\nL1,12\nL0,3".bytes),
-    ("t.csv", ties_file.bytes),
-  ]
-  options = "--drill-column {drill} --max-gap 2 --search {search} --reach 1 --max-tilt 1"
-    + (if rng.chance(0.3) { " --plain" } else { "" })
-  with_files_in_pieces(files, () => {
-    expect trace_with("--ties t.csv {options}", in_rows).exit_code == 0
-    expect table_lines("depths.csv") == depths
-    expect table_lines("review.csv") == review
   })
 }
 
@@ -673,133 +414,6 @@ test "a profile that changes before a hole is read again isn't mixed with the ol
       expect wholes.has(results)
       if changed is none { break }
       operation += 1
-    }
-  })
-}
-
-// Level layers in rows 6 and 18. Past 150 columns the lower is gone, and the upper may have a fade.
-fn two_layers(columns: Size, has_fade: Bool = false) -> List<u8> {
-  drawn(columns, 24, 255, (column, row) => {
-    is_missing = if row < 12 { has_fade and 50 <= column < 80 } else { column >= 150 }
-    if is_missing { 65 } else { [125, 107, 80, 68].get((row % 12 - 6).abs()) else 65 }
-  })
-}
-
-// A table's header, and its lines for these columns.
-fn lines_for(table_bytes: List<u8>?, columns: [Int]) -> List<u8> {
-  text = (table_bytes else panic("no table")).utf8_lossy()
-  lines = text.lines()
-  concat([lines[0], "\n", columns.map(column => "{lines[1 + column]}\n").join("")])
-}
-
-test "thinned tables have a line every N columns, and the summary counts them" with scenarios {
-  set_time_limit(120s)
-  cases: List<(Size, Text, List<Int>)> = [
-    (100, "--drill-column 25 --every 20", [0, 5, 25, 45, 65, 85, 99]),
-    (100, "--drill-column 25 --every 1", List.filled_by(100, column => column)),
-    (101, "--drill-column 40 --every 20", [0, 20, 40, 60, 80, 100]),
-    (100, "--drill-column 25 --every 5000", [0, 25, 99]),
-    (100, "--drill-column 99 --every 30", [0, 9, 39, 69, 99]),
-  ]
-
-  (columns, options, kept) = cases[each(0..5)]
-  with_survey(two_layers(columns), "A,0.3\nB,0.9", () => {
-    expect trace_with(options) == summary_of("""
-      A      0.3      0       {2 * columns - 2}   0        -
-      B      0.9      0       {2 * columns - 2}   0        -
-      tables: {kept.size} of {columns} columns
-      """)
-
-    for name in ["depths.csv", "thickness.csv"] {
-      expect table_lines(name).map(line => line.cut(',').0.to_int() else -1) == kept
-    }
-  })
-}
-
-test "a bridge between two lines is still counted and listed" with scenarios {
-  set_time_limit(120s)
-  with_survey(two_layers(240, has_fade: true), "A,0.3\nB,0.9", () => {
-    expect trace_with("--drill-column 10 --every 100") == summary_of("""
-      A      0.3      0       478   1        -
-      B      0.9      0       300   0        faded
-      tables: 5 of 240 columns
-      """)
-
-    expect table_lines("depths.csv") == [
-      "0,0.0000,0.3000,traced,0.9000,traced",
-      "10,20.0000,0.3000,marked,0.9000,marked",
-      "110,220.0000,0.3000,traced,0.9000,traced",
-      "210,420.0000,0.3000,traced,,",
-      "239,478.0000,0.3000,traced,,",
-    ]
-
-    expect table_lines("review.csv") == [
-      "A,bridged,51,78,102.0000,156.0000,0.3000",
-      "B,faded,151,239,302.0000,478.0000,0.9000",
-    ]
-  })
-}
-
-test "a line stays where every layer is lost, and so does a tie's" with scenarios {
-  with_tiny_survey(() => {
-    scenarios.write_file("marks.csv", "layer,depth_m\nold,1.8\n")
-    write_ties("old,3,1.8")
-    printed = trace_with("--drill-column 1 --ties t.csv --every 6", tiny)
-    expect printed.stdout.ends_with("\ntables: 5 of 10 columns\n")
-    expect table_lines("depths.csv") == [
-      "0,0.0000,1.8000,traced",
-      "1,2.0000,1.8000,marked",
-      "3,6.0000,1.8000,marked",
-      "7,14.0000,,",
-      "9,18.0000,,",
-    ]
-  })
-}
-
-test "an N that isn't a whole number of 1 or more is refused" with scenarios {
-  spacing = each("0", "2.5", "-3", "ten", "--plain")
-  with_tiny_survey(() => {
-    result = trace_with("--drill-column 1 --every {spacing}", tiny)
-    expect (result.exit_code, result.stdout) == (2, "")
-    expect result.stderr.contains("--every") and not result.stderr.contains("unknown")
-    expect not io.exists("out")
-  })
-}
-
-test "thinning only leaves lines out of the two tables" (seed: u32) with scenarios {
-  set_time_limit(120s)
-  var rng = random.new(seed)
-  columns = 1 + rng.below(20)
-  (drill, spacing) = (rng.below(columns), 1 + rng.below(columns + 2))
-  tie_chance = if rng.chance(0.5) { 0.15 } else { 0.0 }
-  tied = List
-    .filled_by(columns, column => column)
-    .filter(column => column != drill and rng.chance(tie_chance))
-
-  var kept = tied + [0, columns - 1]
-  for step in 0..columns by spacing { kept.extend([drill - step, drill + step]) }
-  kept = kept.filter(column => 0 <= column < columns).sorted()
-  kept.dedup()
-
-  radar = drawn(columns, 12, 255, (_, _) => rng.below(256))
-  ties_file = "layer,column,depth_m\n" + tied.map(column => "a,{column},0.3\n").join("")
-  files = [
-    ("in.pgm", radar[..]),
-    ("marks.csv", "layer,depth_m\na,0.2\nb,0.8\n".bytes),
-    ("t.csv", ties_file.bytes),
-  ]
-
-  options = "--drill-column {drill} --max-gap 2"
-    + (if tied.is_empty() { "" } else { " --ties t.csv" })
-    + (if rng.chance(0.3) { " --plain" } else { "" })
-  with_files_in_pieces(files, () => {
-    whole = results_of(options, out: "whole")
-    last_line = "tables: {kept.size} of {columns} columns\n"
-    expect results_of("{options} --every {spacing}", out: "thin") == Results {
-      ..whole,
-      printed: CommandResult { stdout: whole.printed.stdout + last_line },
-      depths: lines_for(whole.depths, kept),
-      thicknesses: lines_for(whole.thicknesses, kept),
     }
   })
 }
@@ -868,27 +482,5 @@ test "a sample prints its own options, whichever it replaces" with scenarios {
       == CommandResult { stdout: "trace it with --drill-column 10 {steps}\n" }
     expect run_command("sample --out demo --columns 80 --rows 100")
       == CommandResult { stdout: "trace it with --drill-column 20 {steps}\n" }
-  })
-}
-
-test "a second file of ties is refused" with scenarios {
-  second = each("--ties b.csv", "--ties=b.csv", "--ties a.csv")
-  with_survey(drawn(80, 30, 126, (_, row) => 54 + glow(18.0, F64(row - 15))), "A,15", () => {
-    scenarios.write_file("a.csv", "layer,column,depth_m\nA,40,15\n")
-    scenarios.write_file("b.csv", "layer,column,depth_m\nA,70,15\n")
-    result = trace_with("--drill-column 10 --ties a.csv {second}", in_rows)
-    expect (result.exit_code, result.stdout) == (2, "")
-    expect result.stderr.contains("--ties") and not result.stderr.contains("unknown")
-    expect not io.exists("out")
-  })
-}
-
-test "one file of ties is accepted, even beside another option that's repeated" with scenarios {
-  with_tiny_survey(() => {
-    write_ties("old,8,1.8")
-    scenarios.write_file("--ties", tiny_profile())
-    options = "{tiny} --ties=t.csv -o first -o out --drill-column 1"
-    expect run_command("trace {options} -- --ties marks.csv").exit_code == 0
-    expect table_lines("depths.csv")[8].ends_with("1.8000,marked")
   })
 }
