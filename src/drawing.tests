@@ -52,3 +52,15 @@ pub fn tiny_profile() -> List<u8> {
     if row == 5 and not 3 <= column <= 5 or row == 18 and column <= 5 { 122 } else { 32 }
   })
 }
+
+// Two soft, level layers that never fade, in rows 10 and 24.
+pub fn steady_pair() -> List<u8> {
+  drawn(100, 36, 126, (_, row) => 54 + glow(24.0, F64(row - 10)) + glow(24.0, F64(row - 24)))
+}
+
+// One soft, level layer in row 12, which is missing for 60 columns from column 70.
+pub fn long_fade() -> List<u8> {
+  drawn(200, 24, 126, (column, row) => {
+    54 + if 70 <= column < 130 { 0 } else { glow(24.0, F64(row - 12)) }
+  })
+}

@@ -1,9 +1,11 @@
 // These tests run the real main on a simulated machine. This file has the helpers for that, and the
-// tests of a plain run. Each other subject has a file in command/, and drawing.tests makes
-// profiles.
+// tests of a run as a whole. Each other subject has a file in command/.
+//
+// A new test usually draws a profile with drawing.tests, puts it in `with_survey`, and calls
+// `trace_with`. To compare one run with another, it calls `results_of`.
 import random
 import server/scenarios { CommandResult, read_file, read_file_bytes, run_command }
-import ./drawing { file_of, tiny_profile }
+import ./drawing { file_of, long_fade, tiny_profile }
 import ./model
 import ./padding
 import ./profile { Profile }
@@ -163,5 +165,13 @@ test "bad input is refused before anything is written" with scenarios {
       == refusal("marks.csv: layer old is marked outside the profile")
     expect trace_with("--drill-column 1", "--row-height 0 --column-width 1").exit_code == 2
     expect read_file("out/depths.csv") is none
+  })
+}
+
+test "an option that's repeated has its last value" with scenarios {
+  set_time_limit(120s)
+  with_survey(long_fade(), "A,12", () => {
+    expect trace_with("--drill-column 20 --max-gap 20 --max-gap 70", in_rows)
+      == summary_of("A      12       0       199   1        -")
   })
 }

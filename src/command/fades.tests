@@ -1,7 +1,7 @@
 // Layers that fade, and are bridged or ended.
 import server/scenarios { read_file }
 import ../drawing { drawn, glow }
-import ../main { summary_of, table_lines, trace_with, with_survey }
+import ../main { in_rows, summary_of, table_lines, trace_with, with_survey }
 
 // One straight layer with no noise, which starts in row 10 and is missing from `first` to `last`.
 fn clean_profile(columns: Size, rows: Size, first: Int, last: Int, eighths: Int = 0) -> List<u8> {
@@ -122,5 +122,19 @@ test "after a dropout, each layer comes back on its own band" with scenarios {
     expect depths[88].count("bridged") == 5
     expect depths[180]
       == "180,360.0000,1.6500,traced,2.5500,traced,3.4500,traced,4.3500,traced,5.2500,traced"
+  })
+}
+
+test "a layer that sinks out of the profile has left it, and hasn't faded" with scenarios {
+  set_time_limit(120s)
+  radar = drawn(120, 36, 126, (column, row) => {
+    54 + glow(24.0, F64(row - 10)) + glow(24.0, F64(row - 20) - F64(column) / 4.0)
+  })
+
+  with_survey(radar, "A,10\nB,25", () => {
+    expect trace_with("--drill-column 20", in_rows) == summary_of("""
+      A      10       0       119   0        -
+      B      25       0       59    0        left_profile
+      """)
   })
 }

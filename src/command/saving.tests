@@ -1,8 +1,9 @@
 // What the results may replace, and what's left if a run is cut short or meets another.
+import io
 import sim
 import server/scenarios { read_file, read_file_bytes }
-import ../drawing { tiny_profile }
-import ../main { refusal, results_of, tiny, trace_with, with_tiny_survey }
+import ../drawing { steady_pair, tiny_profile }
+import ../main { in_rows, refusal, results_of, tiny, trace_with, with_files, with_tiny_survey }
 
 test "the results never overwrite an input" with scenarios {
   with_tiny_survey(() => {
@@ -12,6 +13,18 @@ test "the results never overwrite an input" with scenarios {
     expect trace_with("--picture in.pgm --drill-column 1", tiny)
       == refusal("in.pgm: the results would overwrite it")
     expect read_file("review.csv") == read_file("marks.csv")
+  })
+}
+
+test "marks that are in the review's place stay, and nothing is written beside them"
+    with scenarios {
+  marks_file = "layer,depth_m\nA,10\n"
+  radar = steady_pair()
+  with_files([("in.pgm", radar[..]), ("out/review.csv", marks_file.bytes)], () => {
+    expect trace_with("--drill-column 25", in_rows, inputs: "in.pgm out/review.csv")
+      == refusal("out/review.csv: the results would overwrite it")
+    expect read_file("out/review.csv") == marks_file
+    expect io.list_names("out").size == 1
   })
 }
 

@@ -2,10 +2,10 @@
 import io
 import random
 import server/scenarios { CommandResult }
-import ../drawing { drawn }
+import ../drawing { drawn, steady_pair }
 import ../main {
-  Results, results_of, summary_of, table_lines, tiny, trace_with, with_files_in_pieces, with_survey,
-  with_tiny_survey, write_ties,
+  Results, in_rows, results_of, summary_of, table_lines, tied_summary, tiny, trace_with,
+  with_files_in_pieces, with_survey, with_tiny_survey, write_ties,
 }
 
 // Level layers in rows 6 and 18. Past 150 columns the lower is gone, and the upper may have a fade.
@@ -77,6 +77,19 @@ test "a line stays where every layer is lost, and so does a tie's" with scenario
       "7,14.0000,,",
       "9,18.0000,,",
     ]
+  })
+}
+
+test "a tie's column is counted with the plain version too" with scenarios {
+  set_time_limit(120s)
+  with_survey(steady_pair(), "A,10\nB,24", () => {
+    write_ties("B,70,24")
+    printed = trace_with("--drill-column 25 --ties t.csv --every 20 --plain", in_rows)
+    expect printed == tied_summary("""
+      A      10       0       99    0        0        -
+      B      24       0       99    0        0        -
+      tables: 8 of 100 columns
+      """)
   })
 }
 

@@ -3,7 +3,7 @@ import io
 import random
 import server/scenarios { run_command }
 import ../bands { Smoothing }
-import ../drawing { Stripe, drawn, file_of, glow, striped, tiny_profile }
+import ../drawing { Stripe, drawn, file_of, glow, steady_pair, striped, tiny_profile }
 import ../main {
   in_rows, refusal, results_of, table_lines, tied_summary, tiny, trace_with, with_files_in_pieces,
   with_survey, with_tiny_survey, write_ties,
@@ -137,6 +137,17 @@ test "a file with no ties only adds a column to the summary" with scenarios {
     expect tied.printed == tied_summary("""
       new    0.5      0       18    1        0        -
       old    1.8      0       10    0        4        faded
+      """)
+  })
+}
+
+test "a file of ties needn't even have a header" with scenarios {
+  set_time_limit(120s)
+  with_survey(steady_pair(), "A,10\nB,24", () => {
+    scenarios.write_file("t.csv", "")
+    expect trace_with("--drill-column 25 --black 54 --ties t.csv", in_rows) == tied_summary("""
+      A      10       0       99    0        0        -
+      B      24       0       99    0        0        -
       """)
   })
 }
