@@ -1,6 +1,7 @@
 """Draws layers, traces them, and compares what is traced with what was drawn."""
-import csv, math, os, random, subprocess
+import math, random
 from dataclasses import dataclass
+from program import IN_ROWS, icetrace, records
 
 rng = random.Random(1)
 BLUR = 5  # In a clean picture, a fade may measure this many columns off.
@@ -78,10 +79,9 @@ def trace_picture(levels, marks, drill, options=""):
         file.writelines(f"L{i},{row}\n" for i, row in enumerate(marks))
 
     # The profile is piped, since the program would wait for a new file's times to settle.
-    site = f"--drill-column {range(columns)[::way][drill]} --row-height 1 --column-width 1"
-    arguments = f"trace /dev/stdin marks.csv --out . {site} {options}".split()
-    subprocess.run([os.environ["PROGRAM"], *arguments], input=profile, check=True, capture_output=True)
-    lines = list(csv.DictReader(open("depths.csv")))[::way]
+    site = f"--drill-column {range(columns)[::way][drill]} {IN_ROWS}"
+    icetrace(f"trace /dev/stdin marks.csv --out . {site} {options}", input=profile)
+    lines = list(records("depths.csv"))[::way]
     return [
         [(line[f"L{i}_source"], float(line[f"L{i}_depth_m"] or "nan")) for line in lines]
         for i in range(len(marks))

@@ -1,7 +1,8 @@
 #!/usr/bin/env python3
 """Draws layers with fades of many kinds, and compares what is traced with what was drawn."""
-import csv, math, subprocess, sys
+import math, sys
 from drawing import BLUR, Layer, check, rng, some_fade, some_tilt, straight, trace, verdicts, wave
+from program import Failed, records
 
 
 def lone_layer():
@@ -68,10 +69,10 @@ def fade_that_is_too_long():
     fade = range(70, 70 + max_gap + 2 + reach * 2 // 3)  # A longer reach blurs the edges more.
     try:
         [(_, depths)] = trace([Layer(straight(0), fade)], noise=0, options=f"--reach {reach} --max-gap {max_gap}")
-    except subprocess.CalledProcessError as refusal:
-        return ["right" if refusal.returncode == 2 and max_gap <= reach else "refused"]
+    except Failed as refusal:
+        return ["right" if refusal.code == 2 and max_gap <= reach else "refused"]
 
-    issues = [line["issue"] for line in csv.DictReader(open("review.csv"))]
+    issues = [line["issue"] for line in records("review.csv")]
     is_ended = issues == ["faded"] and not any(source for source, _ in depths[fade.stop:])
     return ["right" if is_ended else "not ended"]
 

@@ -1,19 +1,8 @@
 #!/usr/bin/env python3
 """Traces a 200 km route, and checks the rules on the tables as they were written."""
-import csv, os, subprocess
+from program import IN_METERS, icetrace, table
 
 COLUMNS, DRILL, MAX_GAP = 100_000, 25_000, 40
-
-
-def icetrace(arguments):
-    command = [os.environ["PROGRAM"], *arguments.split()]
-    subprocess.run(command, check=True, stdout=subprocess.DEVNULL, timeout=120)
-
-
-def table(name):
-    lines = csv.reader(open(name))
-    next(lines)
-    return lines
 
 
 def units(meters):
@@ -21,7 +10,7 @@ def units(meters):
 
 
 icetrace(f"sample --out . --columns {COLUMNS} --rows 2000")
-icetrace(f"trace profile.pgm marks.csv --out . --drill-column {DRILL} --row-height 0.05 --column-width 2")
+icetrace(f"trace profile.pgm marks.csv --out . --drill-column {DRILL} {IN_METERS}")
 
 names = [name for name, _ in table("marks.csv")]
 listed = {name: bytearray(b"." * COLUMNS) for name in names}

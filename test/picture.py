@@ -1,17 +1,12 @@
 #!/usr/bin/env python3
 """Reads the picture back with Python's zlib, and checks that it shows what depths.csv says."""
-import csv, os, struct, subprocess, zlib
+import struct, zlib
+from program import IN_METERS, icetrace, records
 
 COLUMNS, ROWS = 40_000, 300  # enough for several batches of pieces
 
-
-def icetrace(arguments):
-    subprocess.run([os.environ["PROGRAM"], *arguments.split()], check=True, stdout=subprocess.DEVNULL)
-
-
 icetrace(f"sample --out . --columns {COLUMNS} --rows {ROWS}")
-icetrace("trace profile.pgm marks.csv --out . --picture layers.png"
-         " --drill-column 175 --row-height 0.05 --column-width 2")
+icetrace(f"trace profile.pgm marks.csv --out . --picture layers.png --drill-column 175 {IN_METERS}")
 
 png = open("layers.png", "rb").read()
 assert png.startswith(b"\x89PNG\r\n\x1a\n")
@@ -28,13 +23,13 @@ lines = zlib.decompress(chunks[b"IDAT"])
 assert len(lines) == (COLUMNS + 1) * ROWS
 
 ends = [[] for _ in range(9)]
-for place in csv.DictReader(open("review.csv")):
+for place in records("review.csv"):
     if place["issue"] != "bridged":
         ends[int(place["layer"][1:])].append(int(place["first_column"]) or int(place["last_column"]))
 
 colors = {"traced": (0, 230, 255), "marked": (120, 255, 60), "bridged": (255, 170, 0)}
 sources, inked = set(), set()
-for line in csv.DictReader(open("depths.csv")):
+for line in records("depths.csv"):
     column = int(line["column"])
     for layer in range(1, 9):
         source = line[f"L{layer}_source"]

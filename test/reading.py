@@ -1,27 +1,25 @@
 #!/usr/bin/env python3
 """A profile that's read in pieces has to give what one that's read whole gives."""
-import os, pathlib, struct, subprocess
+import os, pathlib, struct
+from program import IN_METERS, files, icetrace, start
 
-PROGRAM = os.environ["PROGRAM"]
 SIZE = b"9000 130"  # over the megabyte that is read whole
 RANGE = "--black 2500 --white 3520"
 
 
-def start(profile, out, counts="", **options):
-    arguments = (f"trace {profile} marks.csv --out {out} --picture {out}/layers.png"
-                 f" --drill-column 2250 --row-height 0.05 --column-width 2 {counts}")
-    return subprocess.Popen([PROGRAM, *arguments.split()], stdin=subprocess.PIPE,
-                            stdout=subprocess.PIPE, stderr=subprocess.PIPE, **options)
+def start_trace(profile, out, counts="", **how):
+    site = f"--drill-column 2250 {IN_METERS}"
+    return start(f"trace {profile} marks.csv --out {out} --picture {out}/layers.png {site} {counts}", **how)
 
 
 def results(process, out):
     printed = process.communicate(timeout=120)
-    return process.returncode, printed, {file.name: file.read_bytes() for file in pathlib.Path(out).glob("*")}
+    return process.returncode, printed, files(out)
 
 
 def traced(name, contents, **options):
     pathlib.Path(f"{name}.pgm").write_bytes(contents)
-    return results(start(f"{name}.pgm", name, **options), name)
+    return results(start_trace(f"{name}.pgm", name, **options), name)
 
 
 def wide(white, count=None):
@@ -34,13 +32,12 @@ def faint(white):
     return wide(white, lambda level: {0: 7, 255: white}.get(level, 2500 + 4 * level))
 
 
-subprocess.run([PROGRAM, *"sample --out . --columns 9000 --rows 130".split()], check=True,
-               stdout=subprocess.DEVNULL)
+icetrace("sample --out . --columns 9000 --rows 130")
 original = pathlib.Path("profile.pgm").read_bytes()
 levels = original[-9000 * 130:]
 
 os.mkfifo("pipe")
-reader = start("pipe", "whole")
+reader = start_trace("pipe", "whole")
 pathlib.Path("pipe").write_bytes(original)
 expected = results(reader, "whole")
 assert expected[0] == 0 and len(expected[2]) == 4
@@ -53,7 +50,7 @@ assert traced("twelve_bits", wide(4095)) == expected
 
 assert traced("faint", faint(65535), counts=RANGE) == expected
 assert traced("faint_twelve_bits", faint(4095), counts=RANGE) == expected
-reader = start("pipe", "faint_whole", RANGE)
+reader = start_trace("pipe", "faint_whole", RANGE)
 pathlib.Path("pipe").write_bytes(faint(65535))
 assert results(reader, "faint_whole") == expected
 
@@ -66,7 +63,7 @@ assert traced("bright", wide(4095)[:-2] + b"\x10\x00") == (2, (b"", message), {}
 assert not os.path.exists("bright")
 
 # The marks are read after the profile is opened, so a pipe can hold the program up at that point.
-# src/main.tests tries a change at every later point.
+# src/command/changing.tests tries a change at every later point.
 marks = pathlib.Path("marks.csv").read_bytes()
 os.replace("pipe", "marks.csv")
 
@@ -75,7 +72,7 @@ def changed(name, before, after, put_time_back=False, counts=""):
     profile = pathlib.Path(f"{name}.pgm")
     profile.write_bytes(before)
     times = profile.stat()
-    reader = start(profile, name, counts)
+    reader = start_trace(profile, name, counts)
     with open("marks.csv", "wb") as pipe:
         profile.write_bytes(after)
         if put_time_back:

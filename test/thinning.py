@@ -1,19 +1,14 @@
 #!/usr/bin/env python3
 """Thins a full traverse, whose lines are written a strip at a time, and compares it with a whole one.
 At this size it needs the optimized build of `stet test --thorough --scripts`."""
-import os, subprocess
 from pathlib import Path
+from program import IN_METERS, icetrace
 
 COLUMNS, DRILL = 300_000, 75_000
 
 
-def icetrace(arguments):
-    command = [os.environ["PROGRAM"], *arguments.split()]
-    return subprocess.run(command, check=True, stdout=subprocess.PIPE, text=True, timeout=120).stdout
-
-
 def trace(out, options):
-    site = f"--drill-column {DRILL} --row-height 0.05 --column-width 2"
+    site = f"--drill-column {DRILL} {IN_METERS}"
     return icetrace(f"trace profile.pgm marks.csv --out {out} --picture {out}/layers.png {site} {options}")
 
 

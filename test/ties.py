@@ -1,19 +1,10 @@
 #!/usr/bin/env python3
 """Mends routes that have long dropouts with ties, and checks the rules on what was written."""
-import csv, math, os, random, subprocess
+import math, os, random
 from pathlib import Path
+from program import IN_ROWS, files, icetrace, records, start, table
 
 rng = random.Random(1)
-TABLES = ["depths.csv", "thickness.csv", "review.csv"]
-
-
-def icetrace(arguments, **how):
-    """Returns what it prints, and the most memory that it used."""
-    with subprocess.Popen([os.environ["PROGRAM"], *arguments.split()], stdout=subprocess.PIPE, **how) as run:
-        printed = run.stdout.read()
-        _, status, usage = os.wait4(run.pid, 0)
-        assert status == 0
-        return printed, usage.ru_maxrss * 1024
 
 
 def true_row(layer, column, rows):
@@ -30,10 +21,10 @@ def survey(columns, rows, dropouts, tie_count, wrong_share):
 
     icetrace(f"sample --out . --columns {columns} --rows {rows}")
     with open("profile.pgm", "r+b") as file:
-        start = file.seek(0, os.SEEK_END) - columns * rows
+        pixels = file.seek(0, os.SEEK_END) - columns * rows
         for first in dropouts:
             for row in range(rows):
-                file.seek(start + row * columns + first)
+                file.seek(pixels + row * columns + first)
                 file.write(b"d" * 150)
 
     layers = len(Path("marks.csv").read_text().splitlines()) - 1
@@ -50,21 +41,29 @@ def survey(columns, rows, dropouts, tie_count, wrong_share):
     return ties
 
 
-def trace(columns, out, profile="profile.pgm", options="", **how):
-    site = f"--drill-column {columns // 4} --row-height 1 --column-width 1"
-    return icetrace(f"trace {profile} rows.csv --ties ties.csv --out {out} {site} {options}", **how)
+def trace_arguments(columns, out, options="", profile="profile.pgm"):
+    return f"trace {profile} rows.csv --ties ties.csv --out {out} --drill-column {columns // 4} {IN_ROWS} {options}"
+
+
+def measured(arguments):
+    """Returns what a run prints, and the most memory that it used."""
+    with start(arguments) as run:
+        printed = run.stdout.read().decode()
+        _, status, usage = os.wait4(run.pid, 0)
+        assert status == 0, run.stderr.read()
+        return printed, usage.ru_maxrss * 1024
 
 
 def check_rules(columns, ties, printed):
-    review = list(csv.DictReader(open("out/review.csv")))
-    summary = [line.split() for line in printed.decode().splitlines()[1:]]
+    review = list(records("out/review.csv"))
+    summary = [line.split() for line in printed.splitlines()[1:]]
     listed = {line[0]: ["" for _ in range(columns)] for line in summary}
     for place in review:
         if place["issue"] != "disagrees":
             for column in range(int(place["first_column"]), int(place["last_column"]) + 1):
                 listed[place["layer"]][column] += "bridged" if place["issue"] == "bridged" else "empty"
 
-    tables = zip(*(list(csv.reader(open(f"out/{name}")))[1:] for name in TABLES[:2]))
+    tables = zip(table("out/depths.csv"), table("out/thickness.csv"))
     for column, (line, between) in enumerate(tables):
         rows, sources = [float(cell) for cell in line[2::2] if cell], line[3::2]
         assert rows == sorted(set(rows)), f"layers cross in column {column}"
@@ -81,25 +80,20 @@ def check_rules(columns, ties, printed):
     assert {"bridged", "faded", "too_close", "disagrees"} <= {place["issue"] for place in review}
 
 
-def results(out):
-    return [Path(out, name).read_bytes() for name in TABLES]
-
-
 # It's too large to be held, and has holes across the strips' seams on both sides of the drill site.
 ties = survey(12_000, 170, [300, 2500, 3400, 7400, 11_000], 40, wrong_share=0.5)
-printed, _ = trace(12_000, "out", options="--max-tilt 3")
+printed = icetrace(trace_arguments(12_000, "out", "--max-tilt 3"))
 check_rules(12_000, ties, printed)
-assert trace(12_000, "plain", options="--max-tilt 3 --plain")[0] == printed
-with subprocess.Popen(["cat", "profile.pgm"], stdout=subprocess.PIPE) as pipe:
-    assert trace(12_000, "piped", "/dev/stdin", "--max-tilt 3", stdin=pipe.stdout)[0] == printed
+assert icetrace(trace_arguments(12_000, "plain", "--max-tilt 3 --plain")) == printed
+piped = trace_arguments(12_000, "piped", "--max-tilt 3", profile="/dev/stdin")
+assert icetrace(piped, input=Path("profile.pgm").read_bytes()) == printed
+assert files("out") == files("plain") == files("piped")
 
-assert results("out") == results("plain") == results("piped")
-
-# The largest route that the ticket names. Each dropout ends every layer, and true ties mend most.
+# A whole traverse, as README.md times it. Each dropout ends every layer, and true ties mend most.
 ties = survey(300_000, 2000, [40_000, 200_000], 1000, wrong_share=0)
-printed, memory = trace(300_000, "out")
+printed, memory = measured(trace_arguments(300_000, "out"))
 assert memory < 300_000 * 2000 / 3, "the profile mustn't be held in memory"
-missing = sorted(int(line.split()[5]) for line in printed.decode().splitlines()[1:])
+missing = sorted(int(line.split()[5]) for line in printed.splitlines()[1:])
 assert missing[len(missing) // 2] < 1000
 with open("out/depths.csv") as file:
     for column, line in enumerate(file, -1):
