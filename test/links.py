@@ -1,21 +1,11 @@
 #!/usr/bin/env python3
 """However an input is linked, it gives the same results wherever they go, and is never overwritten.
 No link lets a result out of its folder."""
-import itertools, os, pathlib, subprocess, sys, tempfile
+import os, pathlib
+from program import files
+from tiny_survey import INPUTS, TABLES, check_cases, link, start_afresh, trace
 
-INPUTS = {
-    "profile.pgm": b"P5 3 5 255\n      zzz      ",
-    "marks.csv": b"layer,depth_m\nmelt,2\n",
-    "ties.csv": b"layer,column,depth_m\nmelt,2,2\n",
-}
-
-RESULTS = ["depths.csv", "thickness.csv", "review.csv", "layers.png"]
-
-
-def link(path, target):
-    os.symlink(target, path)
-    return path
-
+RESULTS = [*TABLES, "layers.png"]
 
 # Each gives a path in survey/ to a file in disk/.
 LINKS = {
@@ -34,28 +24,18 @@ FOLDERS = {
 }
 
 
-def start():
-    os.chdir(tempfile.mkdtemp(dir=top))
-    for folder in ["disk", "survey"]:
-        os.mkdir(folder)
-    for name, contents in INPUTS.items():
-        pathlib.Path("disk", name).write_bytes(contents)
+def set_up():
+    start_afresh("disk")
+    os.mkdir("survey")
 
 
-def trace(out, paths={}):
-    profile, marks, ties = (paths.get(name, f"disk/{name}") for name in INPUTS)
-    arguments = (f"trace {profile} {marks} --ties {ties} --out {out} --picture {out}/layers.png"
-                 " --drill-column 0 --row-height 1 --column-width 1")
-    run = subprocess.run([os.environ["PROGRAM"], *arguments.split()], capture_output=True)
-    return run.returncode, run.stdout, run.stderr
-
-
-def files(folder):
-    return {file.name: file.read_bytes() for file in pathlib.Path(folder).iterdir() if file.is_file()}
+def trace_into(out, paths={}):
+    """`paths` has the inputs that aren't named by their place in disk/."""
+    return trace(out, *(paths.get(name, f"disk/{name}") for name in INPUTS), picture=f"{out}/layers.png")
 
 
 def results(out, paths={}):
-    return trace(out, paths), [files(out).get(name) for name in RESULTS]
+    return trace_into(out, paths), [files(out).get(name) for name in RESULTS]
 
 
 def reads_the_same(name, way, folder):
@@ -79,28 +59,22 @@ def keeps_the_input(name, result, way):
     is_denied = result == "layers.png" and os.path.islink(clash)
     refusal, words = (3, b"is denied") if is_denied else (2, b"would overwrite")
     before = files("survey")
-    code, _, message = trace("survey", {name: path})
+    code, _, message = trace_into("survey", {name: path})
     return code == refusal and words in message and (files("disk"), files("survey")) == (INPUTS, before)
 
 
 def stays_in_its_folder(result, target):
     pathlib.Path("disk/notes").write_bytes(b"mine")
     link(f"survey/{result}", f"../disk/{target}")
-    return trace("survey")[0] == 3 and files("disk") == {**INPUTS, "notes": b"mine"}
+    return trace_into("survey")[0] == 3 and files("disk") == {**INPUTS, "notes": b"mine"}
 
 
-top, wrong = os.getcwd(), []
-start()
+set_up()
 expected = results("elsewhere")
 assert expected[0][0] == 0 and all(expected[1])
-for rule, *choices in [
+check_cases(
+    set_up,
     (reads_the_same, INPUTS, LINKS, FOLDERS),
     (keeps_the_input, INPUTS, RESULTS, ["the input is a link", "the result is a link", "both are links", "hard"]),
     (stays_in_its_folder, RESULTS, ["notes", "new"]),
-]:
-    for case in itertools.product(*choices):
-        start()
-        if not rule(*case):
-            wrong.append((rule.__name__, *case))
-
-sys.exit(f"{len(wrong)} are wrong: {wrong}" if wrong else 0)
+)
