@@ -42,6 +42,18 @@ def stepped(row, center):
     return {0: 1, 1: 0.7}.get(abs(row - round(center)), 0)
 
 
+def painted(columns, rows, background, layers, shape):
+    """The levels of a clean picture, row by row. A layer may run off its bottom."""
+    levels = [[background] * columns for _ in range(rows)]
+    for layer in layers:
+        for column, center in enumerate(layer.rows):
+            if column not in layer.fade:
+                for row in range(round(center) - 4, min(round(center) + 5, rows)):
+                    levels[row][column] += round(layer.strength * shape(row, center))
+
+    return levels
+
+
 def trace(layers, noise, drill=10, options=""):
     """Stacks the layers, and traces them from one end of the route or the other.
     Returns each marked layer with its source, and how many rows it's off, in each column."""
@@ -51,14 +63,8 @@ def trace(layers, noise, drill=10, options=""):
         shift = layer.spacing + rng.random() + max(upper - row for upper, row in zip(above, layer.rows))
         above = layer.rows = [row + shift for row in layer.rows]
 
-    levels = [[65] * columns for _ in range(int(max(above)) + 18)]
     shape = soft if noise else rng.choice([soft, stepped])
-    for layer in layers:
-        for column, center in enumerate(layer.rows):
-            if column not in layer.fade:
-                for row in range(round(center) - 4, round(center) + 5):
-                    levels[row][column] += round(layer.strength * shape(row, center))
-
+    levels = painted(columns, int(max(above)) + 18, 65, layers, shape)
     if noise:
         levels = [[max(round(rng.gauss(level, noise)), 0) for level in line] for line in levels]
 

@@ -1,7 +1,7 @@
 #!/usr/bin/env python3
 """Draws records in black padding of many shapes. Only a layer that was drawn may give an echo."""
 import math, pathlib, sys
-from drawing import check, rng, soft, stepped, trace_picture
+from drawing import Layer, check, painted, rng, soft, stepped, trace_picture
 
 COLUMNS, ROWS, DRILL = 300, 90, 60
 
@@ -21,15 +21,10 @@ def some_edge():
     return [60 + round(shape(column)) for column in range(COLUMNS)]
 
 
-def trace(edge, layers, marks, background, noise, shape=soft):
-    """Each layer is its strength and its rows. The padding may be thin, and may end up on top."""
+def trace_padded(edge, layers, marks, background, noise, shape=soft):
+    """The padding may be thin, and may end up on top."""
     rows = rng.choice([ROWS, max(edge) + 2]) if max(edge) < ROWS else ROWS
-    levels = [[background] * COLUMNS for _ in range(rows)]
-    for strength, centers in layers:
-        for column, center in enumerate(centers):
-            for row in range(round(center) - 5, min(round(center) + 6, rows)):
-                levels[row][column] += round(strength * shape(row, center))
-
+    levels = painted(COLUMNS, rows, background, layers, shape)
     blend = rng.choice([1, 1, rng.uniform(0.2, 1)])  # Resampling leaves the last row partly black.
     for row, line in enumerate(levels):
         for column, last in enumerate(edge):
@@ -47,7 +42,7 @@ def some_record():
 
 def mark_on_the_edge():
     edge, (background, noise) = some_edge(), some_record()
-    [depths] = trace(edge, [], [edge[DRILL] - rng.randint(0, 2)], background, noise)
+    [depths] = trace_padded(edge, [], [edge[DRILL] - rng.randint(0, 2)], background, noise)
 
     # With no layer to go by, a mark may take a speck of noise further in, as it would anywhere.
     echoes = [last - row for (source, row), last in zip(depths, edge) if source == "traced"]
@@ -57,7 +52,8 @@ def mark_on_the_edge():
 def sinking_layer():
     edge, tilt = some_edge(), rng.uniform(0.15, 0.3)
     centers = [20 + tilt * column for column in range(COLUMNS)]
-    [depths] = trace(edge, [(rng.choice([40, 50, 70]), centers)], [round(centers[DRILL])], *some_record())
+    layer = Layer(centers, strength=rng.choice([40, 50, 70]))
+    [depths] = trace_padded(edge, [layer], [round(centers[DRILL])], *some_record())
     for column, ((source, row), center, last) in enumerate(zip(depths, centers, edge)):
         if source == "traced" and (abs(row - center) > 4 or row > last):
             return ["echo"]
@@ -75,20 +71,21 @@ def whole(depths, centers):
 def layer_clear_of_the_edge():
     edge = some_edge()
     centers = [min(edge) + 1 - 10] * COLUMNS
-    [depths] = trace(edge, [(50, centers)], [centers[0]], *some_record())
+    [depths] = trace_padded(edge, [Layer(centers)], [centers[0]], *some_record())
     return [whole(depths, centers)]
 
 
 def layers_on_black():
     tilt, spacing, noise = rng.uniform(-0.04, 0.1), rng.uniform(9, 16), rng.choice([0, 0, 15])
     shape = soft if noise else rng.choice([soft, stepped, lambda row, center: row == round(center)])
+    strengths = [50, 80] if noise else [20, 40]
     layers = [
-        (rng.choice([50, 80] if noise else [20, 40]), [20 + i * spacing + tilt * column for column in range(COLUMNS)])
+        Layer([20 + i * spacing + tilt * column for column in range(COLUMNS)], strength=rng.choice(strengths))
         for i in range(rng.randint(1, 3))
     ]
 
-    traced = trace([ROWS] * COLUMNS, layers, [round(centers[DRILL]) for _, centers in layers], 0, noise, shape)
-    return [whole(depths, centers) for depths, (_, centers) in zip(traced, layers)]
+    traced = trace_padded([ROWS] * COLUMNS, layers, [round(layer.rows[DRILL]) for layer in layers], 0, noise, shape)
+    return [whole(depths, layer.rows) for depths, layer in zip(traced, layers)]
 
 
 def across_seams():
