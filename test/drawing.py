@@ -113,7 +113,7 @@ def verdicts(layers, noise=0, clean_within=2, reach=None, **how):
             yield "right"
 
 
-def check(kind, pictures, allowed_losses=0):
-    found = [verdict for _ in range(pictures) for verdict in kind()]
+def check(kind, pictures, allowed_losses=0, **choices):
+    found = [verdict for _ in range(pictures) for verdict in kind(**choices)]
     print(kind.__name__, {verdict: found.count(verdict) for verdict in sorted(set(found))})
     return set(found) <= {"right", "lost"} and found.count("lost") <= allowed_losses * len(found)

@@ -3,36 +3,20 @@
 import math, sys
 from drawing import BLUR, Layer, check, rng, some_fade, some_tilt, straight, trace, verdicts, wave
 from program import Failed, records
-
-
-def lone_layer():
-    return verdicts([Layer(straight(some_tilt()), some_fade())])
+from straight_fades import dropout, in_or_near, lone_layer, long_allowed_gap, noisy_dropout
 
 
 def short_reach():
     return verdicts([Layer(straight(some_tilt()), some_fade())], options="--reach 4")
 
 
-def long_allowed_gap():
-    layer = Layer(straight(some_tilt(), 320), some_fade(100, 170, max_gap=120))
-    return verdicts([layer], options="--max-gap 120")
-
-
-def dropout():
-    rows, fade = straight(some_tilt()), some_fade()
-    return verdicts([Layer(rows, fade) for _ in range(5)])
-
-
 def dropout_by_the_drill_site():
-    rows, fade = straight(some_tilt()), some_fade(earliest=12, latest=60)
-    drill = rng.randint(max(fade.start - 30, 0), fade.stop + 30)
-    return verdicts([Layer(rows, fade) for _ in range(3)], drill=drill)
+    return dropout(3, fade=lambda: some_fade(earliest=12, latest=60), drill=in_or_near)
 
 
-def noisy_dropout():
-    rows, first = straight(rng.choice([0, 0.1, 0.3])), rng.randint(50, 130)
-    fade = range(first, first + rng.choice([30, 36]))
-    return verdicts([Layer(rows, fade) for _ in range(5)], noise=15)
+def nearly_too_long():
+    first = rng.randint(50, 130)
+    return range(first, first + rng.choice([30, 36]))
 
 
 def neighbors_at_other_tilts():
@@ -112,9 +96,9 @@ sys.exit(not all([
     check(lone_layer, 150),
     check(short_reach, 30),
     check(long_allowed_gap, 30),
-    check(dropout, 40),
+    check(dropout, 40, count=5),
     check(dropout_by_the_drill_site, 100),
-    check(noisy_dropout, 120, allowed_losses=1 / 50),
+    check(noisy_dropout, 120, allowed_losses=1 / 50, fade=nearly_too_long),
     check(neighbors_at_other_tilts, 60),
     check(neighbor_that_always_wavered, 20),
     check(curving_with_neighbors, 60),

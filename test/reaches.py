@@ -2,10 +2,15 @@
 """However far the smoothing reaches, a layer has to come back from a short fade."""
 import sys
 from drawing import Layer, check, rng, some_fade, some_tilt, straight, verdicts, wave
+from straight_fades import dropout, in_or_near, lone_layer, long_allowed_gap, noisy_dropout
 
 
 def some_reach():
     return rng.choice([rng.randint(1, 24), rng.randint(18, 24), 24])
+
+
+def long_reach():
+    return rng.randint(18, 24)
 
 
 def awkward_tilt():
@@ -13,20 +18,12 @@ def awkward_tilt():
     return rng.choice([some_tilt(), (rng.randint(-8, 7) + rng.uniform(0.3, 0.7)) / 8])
 
 
-def lone_layer():
-    layer = Layer(straight(awkward_tilt()), some_fade(), strength=rng.choice([30, 50, 150]))
-    return verdicts([layer], reach=some_reach())
+def some_strength():
+    return rng.choice([30, 50, 150])
 
 
-def long_allowed_gap():
-    layer = Layer(straight(awkward_tilt(), 320), some_fade(100, 170, max_gap=120))
-    return verdicts([layer], reach=some_reach(), options="--max-gap 120")
-
-
-def dropout():
-    rows, fade = straight(awkward_tilt()), some_fade()
-    drill = rng.choice([10, rng.randint(fade.start - 30, fade.stop + 30)])
-    return verdicts([Layer(rows, fade) for _ in range(3)], drill=drill, reach=some_reach())
+def some_drill_site(faded):
+    return rng.choice([10, in_or_near(faded)])
 
 
 def other_tilts():
@@ -34,23 +31,18 @@ def other_tilts():
     return verdicts(layers, reach=some_reach())
 
 
-def noisy_dropout():
-    rows, fade = straight(rng.choice([0, 0.1, 0.3])), some_fade()
-    return verdicts([Layer(rows, fade) for _ in range(5)], noise=15, reach=rng.randint(18, 24))
-
-
 def curving():
     # The smoothing flattens a curve, and more so at a long reach.
     rows = wave(rng.uniform(150, 500), rng.uniform(0.1, 0.5))
     layers = [Layer(rows), Layer(rows, some_fade())]
-    return verdicts(layers, noise=rng.choice([0, 15]), clean_within=4, reach=rng.randint(18, 24))
+    return verdicts(layers, noise=rng.choice([0, 15]), clean_within=4, reach=long_reach())
 
 
 sys.exit(not all([
-    check(lone_layer, 600),
-    check(long_allowed_gap, 150),
-    check(dropout, 200),
+    check(lone_layer, 600, tilt=awkward_tilt, strength=some_strength, reach=some_reach),
+    check(long_allowed_gap, 150, tilt=awkward_tilt, reach=some_reach),
+    check(dropout, 200, count=3, tilt=awkward_tilt, drill=some_drill_site, reach=some_reach),
     check(other_tilts, 150),
-    check(noisy_dropout, 60, allowed_losses=1 / 50),
+    check(noisy_dropout, 60, allowed_losses=1 / 50, reach=long_reach),
     check(curving, 40),
 ]))
