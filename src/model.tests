@@ -1,4 +1,4 @@
-// A plain version of the steps that README.md lists for following a layer. It keeps a grid of
+// A plain version of the steps that METHOD.md lists for following a layer. It keeps a grid of
 // depths, looks at every band and every layer each time, and calls none of the real code.
 import ./bands { Band }
 import ./ties { Tie }

@@ -13,7 +13,7 @@ fn profile_of(columns: [List<u8>]) -> Profile {
   Profile { columns: columns.size, rows, levels }
 }
 
-// A plain version of README.md's rule: each column's rows of padding at its start, and their fill.
+// A plain version of METHOD.md's rule: each column's rows of padding at its start, and their fill.
 fn plain_padding(columns: [List<u8>]) -> List<(Size, u8)> {
   starts = columns.map(pixels => pixels.find_where(level => level > 0) else 0)
   rims = List.filled_by(columns.size, i => {
