@@ -20,12 +20,12 @@ pub type Rival { line: Line, is_brighter: Bool }
 
 // What's known of a layer as it looks for its echo in a column.
 pub data Seeker {
-  position: Int,   // where it's expected
-  tilt: Int,       // toward the end of the route, whichever way it's being followed
-  last_row: Size,  // that of its last sure depth
-  gap: Size,       // how many columns it has been faded for
-  echoes: Size,    // how many it has had since its mark or tie
-  brightness: Int,
+  position: Int,       // where it's expected
+  tilt: Int,           // toward the end of the route, whichever way it's being followed
+  last_row: Size,      // that of its last sure depth
+  gap: Size,           // how many columns it has been faded for
+  echoes: Size,        // how many it has had since its mark or tie
+  brightness: Int,     // its usual one, in 256ths
   rivals: [Rival],     // those of its latest gap
   reach: bands.Reach,  // how far the bands were smoothed on each side
 }
